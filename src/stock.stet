@@ -1,0 +1,84 @@
+// Where one ingredient is: how much of it is in each place.
+import big { Nat }
+import ./fraction { Fraction }
+
+pub type Place = unused | bowl(Int) | discarded
+
+// Each place's share is its units over `whole`. With one denominator, the shares are easy to add
+// up.
+pub type Stock { pub readonly whole: Nat, pub readonly units: Map<Place, Nat> }
+  claim @whole.value() > 0
+  // No food appears or vanishes.
+  claim @units.values().sum(count => count.value()) == @whole.value()
+
+pub spec fn Stock.units_at(self, place: Place) -> Int {
+  if @units.get(place) is some(count) { count.value() } else { 0 }
+}
+
+pub fn Stock.new() -> Stock {
+  claim result.units_at(:unused) == result.whole.value()
+
+  var units = Map<Place, Nat>()
+  units[:unused] = Nat.from_u64(1)
+  Stock { whole: Nat.from_u64(1), units }
+}
+
+pub fn Stock.is_at(self, place: Place) -> Bool {
+  claim result == (@units_at(place) > 0)
+
+  @units.get(place) is some(count) and not count.is_zero()
+}
+
+pub fn Stock.share_at(self, place: Place) -> Fraction {
+  claim result.is_ratio(@units_at(place), @whole.value())
+
+  count = @units.get(place) else return fraction.of(0)
+  fraction.ratio(count, @whole)
+}
+
+// Moves this part of what's in one place to another.
+pub fn Stock.move(edit self, source: Place, target: Place, part: Fraction) {
+  require source != target, part.numerator.compare(part.denominator) <= 0
+
+  // Every unit is cut into `part.bottom()` smaller ones, so that a whole number of them moves.
+  claim @whole.value() == (old self).whole.value() * part.bottom()
+  claim @units_at(source) == (old self).units_at(source) * (part.bottom() - part.top())
+  claim @units_at(target)
+    == (old self).units_at(target) * part.bottom() + (old self).units_at(source) * part.top()
+  claim every other: Place {
+    other == source
+      or other == target
+      or @units_at(other) == (old self).units_at(other) * part.bottom()
+  }
+
+  moved = count_at(@units, source).mul(part.numerator)
+  var units = scaled(@units, part.denominator)
+  kept = count_at(units, source).checked_sub(moved) else panic("a part is at most all")
+  if kept.is_zero() { _ = units.swap_remove(source) } else { units[source] = kept }
+  units[target] = count_at(units, target).add(moved)
+  self = Stock { whole: @whole.mul(part.denominator), units }
+}
+
+fn count_at(units: Map<Place, Nat>, place: Place) -> Nat {
+  if units.get(place) is some(count) { count } else { Nat.zero() }
+}
+
+fn scaled(units: Map<Place, Nat>, factor: Nat) -> Map<Place, Nat> {
+  claim result.values().sum(count => count.value())
+    == units.values().sum(count => count.value()) * factor.value()
+  claim every place: Place { result.has(place) == units.has(place) }
+  claim every place, count in units { result[place].value() == count.value() * factor.value() }
+
+  var larger = Map<Place, Nat>()
+  for place, count in units { larger[place] = count.mul(factor) }
+  larger
+}
+
+test "a third, then half of the rest, then the rest are three equal shares" {
+  var sugar = Stock.new()
+  sugar.move(:unused, :bowl(0), fraction.of(1, 3))
+  sugar.move(:unused, :bowl(1), fraction.of(1, 2))
+  sugar.move(:unused, :discarded, fraction.of(1))
+  expect sugar.share_at(each(Place.bowl(0), :bowl(1), :discarded)) == fraction.of(1, 3)
+  expect not sugar.is_at(:unused)
+}
