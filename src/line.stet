@@ -1,0 +1,124 @@
+// A line of a submission in one standard spelling, which remembers where each character came from.
+import unicode
+
+// A piece of a submission, as its author wrote it. Lines and columns count characters from 1.
+pub data Quote { line: Int, column: Int, text: Text }
+
+pub type Line {
+  pub readonly number: Int,
+  pub readonly chars: List<Char>,
+  original: List<Char>,
+  origins: List<Int>,  // for each of `chars`, where it starts in `original`
+}
+
+pub fn Line.new(number: Int, text: Str) -> Line {
+  var chars = List<Char>(), origins = List<Int>(), origin = 0
+  for grapheme in unicode.graphemes(text) {
+    follows_digit = chars.last() is some('0'..='9')
+    for c in respell(grapheme, follows_digit).chars {
+      if unicode.is_default_ignorable(c) { continue }
+      chars.push(standard_char(c))
+      origins.push(origin)
+    }
+
+    origin += grapheme.char_count()
+  }
+
+  Line { number, chars, original: text.char_list(), origins }
+}
+
+// Returns the standard spelling of a word, so that ｼｮｳｶﾞ matches ショウガ and ａ matches A.
+pub fn normalize(text: Str) -> Text { text_of(Line.new(1, text).chars) }
+
+pub fn text_of(chars: [Char]) -> Text {
+  var text = ""
+  for c in chars { text.push_char(c) }
+  text
+}
+
+// NFKC alone would turn ①2 into 12, and 1½ into 11/2.
+fn respell(grapheme: Str, follows_digit: Bool) -> Text {
+  if grapheme.char_list().first() is some(first) {
+    if circled_number(first) is some(number) { return "({number})" }
+  }
+
+  plain = unicode.nfkc(grapheme).upper_ascii()
+  if follows_digit and plain.size > grapheme.size and plain.contains("\u{2044}") {
+    "と{plain}"
+  } else {
+    plain
+  }
+}
+
+fn circled_number(c: Char) -> Int? {
+  match c {
+    '①'..='⑳' => Int(c) - Int('①') + 1
+    '❶'..='❿' => Int(c) - Int('❶') + 1
+    '➀'..='➉' => Int(c) - Int('➀') + 1
+    else => none
+  }
+}
+
+// Characters that look alike, and that authors use for each other.
+fn standard_char(c: Char) -> Char {
+  match c {
+    '〇' | '◯' | '⚪' => '○'
+    '⚫' => '●'
+    '⭐' => '★'
+    '\u{2044}' => '/'
+    '〜' => '~'
+    ',' => '、'
+    '\t' => ' '
+    '[' | '【' | '<' | '〈' | '《' | '〔' | '「' | '『' => '('
+    ']' | '】' | '>' | '〉' | '》' | '〕' | '」' | '』' => ')'
+    else => c
+  }
+}
+
+pub fn Line.text(self, start: Int, end: Int) -> Text { text_of(@chars[start..end]) }
+
+// Returns what the author wrote for `chars[start..end]`.
+pub fn Line.quote(self, start: Int, end: Int) -> Quote {
+  require 0 <= start < end <= @chars.size
+
+  last = @origins[end - 1]
+  after = @origins[end..].first_where(origin => origin > last) else @original.size
+  first = @origins[start]
+  Quote { line: @number, column: first + 1, text: text_of(@original[first..after]) }
+}
+
+// Splits a text into lines, which may end with LF, CR LF or CR.
+pub fn split(text: Str) -> List<Line> {
+  var lines = List<Line>()
+  for index, row in text.trim_prefix("\u{feff}").replace("\r\n", "\n").replace("\r", "\n").lines() {
+    lines.push(Line.new(index + 1, row))
+  }
+
+  lines
+}
+
+expect normalize("ｼｮｳｶﾞ　１００ｇ") == "ショウガ 100G"
+expect normalize("①2【ａ】") == "(1)2(A)"
+expect normalize("大さじ1½、½個") == "大さじ1と1/2、1/2個"
+expect normalize("⭐\u{fe0f}〇") == "★○"
+
+expect split("\u{feff}a\r\nb\rc\n").map(line => line.quote(0, 1)) == [
+  Quote { line: 1, column: 1, text: "a" },
+  Quote { line: 2, column: 1, text: "b" },
+  Quote { line: 3, column: 1, text: "c" },
+]
+
+test "a quote has the author's spelling and column" {
+  line = Line.new(7, "①にｺﾞﾏを")
+  expect line.text(4, 6) == "ゴマ"
+  expect line.quote(4, 6) == Quote { line: 7, column: 3, text: "ｺﾞﾏ" }
+  expect line.quote(1, 2) == Quote { line: 7, column: 1, text: "①" }
+}
+
+test "any quote is found at its column" (text: Text) {
+  line = Line.new(1, text)
+  for at in 0..line.chars.size {
+    quote = line.quote(at, at + 1)
+    expect text_of(text.char_list()[quote.column - 1..]).starts_with(quote.text)
+  }
+}

@@ -1,0 +1,115 @@
+// The kinds of action that a step can ask for, and how their Japanese verbs are conjugated.
+import ./line
+
+pub type Action =
+  | prepare    // changes something without moving it, as in cutting
+  | divide     // splits something, so that later steps can take portions of it
+  | put        // puts something in a bowl or a pan, which may be a new one
+  | add        // adds something to a mixture that's under way
+  | top        // puts something on what was last handled
+  | mix        // stirs things together
+  | beat       // like mix, but it's also done to one food alone
+  | cook       // heats something in a pan
+  | make       // gives a mixture its name
+  | set_aside  // takes something out, or keeps it for later
+  | drain      // throws away the liquid
+  | discard    // throws something away
+  | serve      // puts something on the table
+
+pub type Form =
+  | plain       // 加える, 加えて, 加えます
+  | stem        // 加え, which may also be part of a longer word
+  | past        // 加えた, which may describe the next noun
+  | condition   // 加えたら
+  | in_advance  // 加えておく
+  | kept        // 加えておいた
+  | negative    // 加えない, 加えずに
+
+pub data Verb { action: Action, form: Form }
+
+// The parts of a verb that endings are joined to. For 焼く they're 焼き, 焼いて, 焼いた and 焼か.
+data Bases { stem: Text, te: Text, ta: Text, negative: Text }
+
+table godan_endings(last: Char) -> (Str, Str, Str, Str)? {
+  'う' => ("い", "って", "った", "わ")
+  'く' => ("き", "いて", "いた", "か")
+  'ぐ' => ("ぎ", "いで", "いだ", "が")
+  'す' => ("し", "して", "した", "さ")
+  'つ' => ("ち", "って", "った", "た")
+  'ぶ' => ("び", "んで", "んだ", "ば")
+  'む' => ("み", "んで", "んだ", "ま")
+  'る' => ("り", "って", "った", "ら")
+  else => none
+}
+
+fn ichidan_bases(stem: Str) -> Bases {
+  Bases { stem, te: "{stem}て", ta: "{stem}た", negative: stem }
+}
+
+// An ichidan verb's stem ends in a kanji, or in a kana with the vowel i or e.
+fn may_end_ichidan_stem(c: Char) -> Bool {
+  c is not 'ぁ'..='ん' or "いきぎしじちにひびみりえけげせぜてでねへべめれ".contains("{c}")
+}
+
+// Returns every form of a verb that's given in its dictionary form. Any other word is taken as a
+// noun that's followed by する, such as みじん切り.
+pub fn conjugate(word: Str) -> List<(Text, Form)> {
+  chars = word.char_list()
+  last = chars.last() else return []
+  if word.strip_suffix("する") is some(noun) { return inflect(word, ichidan_bases("{noun}し")) }
+  (stem, te, ta, negative) = godan_endings(last)
+    else return [("{word}", Form.stem)]
+      + ["", "に", "を"].flat_map(link => conjugate("{word}{link}する"))
+
+  root = line.text_of(chars[..chars.size - 1])
+  godan = Bases { stem: root + stem, te: root + te, ta: root + ta, negative: root + negative }
+  var forms = inflect(word, godan)
+
+  // Spelling doesn't say how 煮る and 切る conjugate, so such a verb gets both sets of forms.
+  if last == 'る' and root.char_list().last() is some(before) and may_end_ichidan_stem(before) {
+    forms.append(inflect(word, ichidan_bases(root)))
+  }
+
+  forms
+}
+
+fn inflect(word: Str, bases: Bases) -> List<(Text, Form)> {
+  var forms: List<(Text, Form)> = [("{word}", :plain), (bases.stem, :stem), (bases.ta, :past)]
+  add_forms(edit forms, bases.stem, "ます ました ましょう ながら つつ", :plain)
+  add_forms(edit forms, bases.stem, "ません", :negative)
+  forms.push((bases.te, :plain))
+  add_forms(edit forms, bases.te, "から ください 下さい いく いき いきます あげる あげます", :plain)
+  add_forms(
+    edit forms,
+    bases.te,
+    "おく おき おきます おいて おきましょう おいてください 置く",
+    :in_advance,
+  )
+  add_forms(edit forms, bases.te, "おいた あった ある", :kept)
+  add_forms(edit forms, bases.ta, "ら", :condition)
+  add_forms(edit forms, bases.ta, "後 あと まま", :plain)
+  add_forms(edit forms, bases.negative, "ない ないで ないでください ないように ず ずに", :negative)
+  forms
+}
+
+fn add_forms(edit forms: List<(Text, Form)>, base: Str, endings: Str, form: Form) {
+  for ending in endings.words() { forms.push(("{base}{ending}", form)) }
+}
+
+test "each kind of verb is conjugated" {
+  (verb, written, form) = each(
+    ("加える", "加えて", Form.plain),
+    ("加える", "加え", :stem),
+    ("焼く", "焼いたら", :condition),
+    ("注ぐ", "注いだ", :past),
+    ("煮る", "煮ます", :plain),
+    ("切る", "切っておく", :in_advance),
+    ("取る", "取っておいた", :kept),
+    ("捨てる", "捨てずに", :negative),
+    ("熱する", "熱して", :plain),
+    ("みじん切り", "みじん切りにして", :plain),
+  )
+  expect conjugate(verb).has(("{written}", form))
+}
+
+expect not conjugate("ふる").any(((written, _)) => written == "ふ")
