@@ -1,0 +1,216 @@
+// The supplied dictionary, which has every word that the checker knows apart from grammar.
+import ./fraction { Fraction }
+import ./line
+import ./verbs { Action, Verb }
+
+pub type FoodKind =
+  | solid      // can be taken out of a pan again, and can lend a mixture its name
+  | seasoning  // blends into whatever it's added to
+  | steeped    // a solid that has done its job once it's taken out, such as kombu
+  | staple     // such as water, which a recipe may use freely without listing it
+
+pub type PortionWord =
+  | share(Fraction)  // 半量
+  | rest             // 残り
+  | a_little         // 少々
+  | to_taste         // 適量
+
+// A Text here is the first word on the entry's line, which stands for all of its aliases.
+pub type Meaning =
+  | food(Text)
+  | family(Text)
+  | mixture(Text)
+  | byproduct(Text)
+  | vessel(Text)
+  | dish(Text)
+  | verb(Verb)
+  | portion(PortionWord)
+  | filler
+
+// A unit that measures food is `size` times its `base`. Others, such as minutes, have no base.
+pub data Unit { base: Text?, size: Fraction }
+
+pub type Dictionary {
+  pub readonly words: Map<Text, Meaning> = Map(),
+  pub readonly units: Map<Text, Unit> = Map(),
+  pub readonly kinds: Map<Text, FoodKind> = Map(),
+  pub readonly families: Map<Text, List<Text>> = Map(),
+  pub readonly longest_word: Int = 0,  // in characters
+}
+
+pub data Error { line_number: Int, message: Text }
+
+type Section =
+  | foods
+  | seasonings
+  | steeped
+  | staples
+  | families
+  | mixtures
+  | byproducts
+  | vessels
+  | dishes
+  | actions
+  | portions
+  | units
+  | other_units
+  | fillers
+
+// What's wrong with one entry, before its line number is added.
+data Mistake { message: Text }
+
+pub fn parse(text: Str) -> Dictionary {
+  var dictionary = Dictionary {}, section: Section? = none
+  for row in line.split(text) {
+    whole = line.text_of(row.chars)
+    entry = whole.cut('#').0.trim()
+    if entry.is_empty() { continue }
+    {
+      if entry.starts_with("(") {
+        section = parse_heading(entry)
+      } else {
+        dictionary.add_entry(section else fail Mistake { message: "expected a [section]" }, entry)
+      }
+    } catch mistake {
+      fail Error { line_number: row.number, message: mistake.message }
+    }
+  }
+
+  dictionary
+}
+
+fn parse_heading(entry: Str) -> Section {
+  name = entry.trim_chars(ascii_set("() ")).lower_ascii()
+  Section.from_name(name) else fail Mistake { message: "there's no section [{name}]" }
+}
+
+fn Dictionary.add_entry(edit self, section: Section, entry: Str) {
+  first = "{entry.cut(' ').0}"
+  match section {
+    :foods => @add_food(entry, :solid)
+    :seasonings => @add_food(entry, :seasoning)
+    :steeped => @add_food(entry, :steeped)
+    :staples => @add_food(entry, :staple)
+    :families => @add_family(entry)
+    :mixtures => @add_words(entry, :mixture(first))
+    :byproducts => @add_words(entry, :byproduct(first))
+    :vessels => @add_words(entry, :vessel(first))
+    :dishes => @add_words(entry, :dish(first))
+    :actions => @add_verbs(entry)
+    :portions => @add_portions(entry)
+    :units => @add_measures(entry)
+    :other_units => @add_units(entry, Unit { base: none, size: fraction.of(1) })
+    :fillers => @add_words(entry, :filler)
+  }
+}
+
+fn cut_at_colon(entry: Str) -> (Str, Str) {
+  (before, some(after)) = entry.cut(':') else fail Mistake { message: "expected a colon" }
+  if before.is_blank() or after.is_blank() {
+    fail Mistake { message: "expected words on both sides of the colon" }
+  }
+
+  (before.trim(), after.trim())
+}
+
+fn Dictionary.add_words(edit self, words: Str, meaning: Meaning) {
+  if words.has(':') {
+    fail Mistake { message: "this section's entries have no colon" }
+  }
+
+  for word in words.words() {
+    // A word that's written out wins over a verb's form that happens to be spelled the same.
+    if @words.get(word) is some(earlier) and earlier is not :verb(_) and earlier != meaning {
+      fail Mistake { message: "{word} already has another meaning" }
+    }
+
+    @put_word(word, meaning)
+  }
+}
+
+fn Dictionary.put_word(edit self, word: Str, meaning: Meaning) {
+  @words[word] = meaning
+  @longest_word = max(@longest_word, word.char_count())
+}
+
+fn Dictionary.add_food(edit self, entry: Str, kind: FoodKind) {
+  name = "{entry.cut(' ').0}"
+  if @kinds.has(name) { fail Mistake { message: "{name} already has an entry" } }
+  @add_words(entry, :food(name))
+  @kinds[name] = kind
+}
+
+fn Dictionary.add_family(edit self, entry: Str) {
+  (names, members) = cut_at_colon(entry)
+  name = "{names.cut(' ').0}"
+  @add_words(names, :family(name))
+  for member in members.words() {
+    food = @food_named(member) else fail Mistake { message: "{member} isn't a food above" }
+    @families.get_or_insert(name, []).push(food)
+  }
+}
+
+fn Dictionary.add_verbs(edit self, entry: Str) {
+  (label, words) = cut_at_colon(entry)
+  name = label.lower_ascii()
+  action = Action.from_name(name) else fail Mistake { message: "there's no action {name}" }
+  for word in words.words() {
+    if @words.get(word) is some(:verb(earlier)) and earlier.form == :plain {
+      if earlier.action != action {
+        fail Mistake { message: "{word} already has another action" }
+      }
+    }
+
+    for (written, form) in verbs.conjugate(word) {
+      if not @words.has(written) { @put_word(written, :verb(Verb { action, form })) }
+    }
+  }
+}
+
+fn Dictionary.add_portions(edit self, entry: Str) {
+  (label, words) = cut_at_colon(entry)
+  portion: PortionWord = match label {
+    "REST" => :rest
+    "A_LITTLE" => :a_little
+    "TO_TASTE" => :to_taste
+    else => :share(parse_size(label))
+  }
+
+  if portion is :share(share) and share.exceeds(fraction.of(1)) {
+    fail Mistake { message: "a portion can't be more than 1" }
+  }
+
+  @add_words(words, :portion(portion))
+}
+
+// Reads "個 コ", which is a unit of its own, or "大さじ 大匙: 15 ml".
+fn Dictionary.add_measures(edit self, entry: Str) {
+  if not entry.has(':') {
+    return @add_units(entry, Unit { base: "{entry.cut(' ').0}", size: fraction.of(1) })
+  }
+
+  (names, definition) = cut_at_colon(entry)
+  [size, other] = definition.words().list()
+    else fail Mistake { message: "expected a number and a unit after the colon" }
+
+  unit = @units.get(other) else fail Mistake { message: "{other} isn't a unit above" }
+  @add_units(names, Unit { base: unit.base, size: parse_size(size).times(unit.size) })
+}
+
+fn Dictionary.add_units(edit self, names: Str, unit: Unit) {
+  for name in names.words() {
+    if @units.has(name) { fail Mistake { message: "{name} is already a unit" } }
+    @units[name] = unit
+    @longest_word = max(@longest_word, name.char_count())
+  }
+}
+
+fn parse_size(text: Str) -> Fraction {
+  if fraction.parse(text) is some(size) and not size.is_zero() { return size }
+  fail Mistake { message: "expected a number above zero, and found {text}" }
+}
+
+// Returns the main name of the food that this word is an alias of.
+pub fn Dictionary.food_named(self, word: Str) -> Text? {
+  if @words.get(word) is some(:food(name)) { name } else { none }
+}
