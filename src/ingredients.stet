@@ -1,0 +1,250 @@
+// Reads a submission's list of ingredients, and works out which groups each one is in.
+import ./dictionary { Dictionary, FoodKind }
+import ./line { Line, Quote, text_of }
+import ./marks
+import ./quantity { Found, Measure }
+
+pub data Ingredient {
+  quote: Quote,
+  name: Text,      // the dictionary's main name for it, or else the name that's listed
+  spelling: Text,  // the name that's listed
+  kind: FoodKind,
+  groups: List<Text> = [],
+  amount: Amount = Amount {},
+}
+
+pub data Amount {
+  measures: List<Measure> = [],  // there may be several, as in 1個(200g)
+  is_to_taste: Bool = false,
+}
+
+// One line of the list, taken apart.
+data Row {
+  labels: List<Text>,
+  start: Int,  // where its names are
+  end: Int,
+  has_amount: Bool,
+  amount: Amount,
+}
+
+pub fn read_list(dictionary: Dictionary, lines: [Line]) -> List<Ingredient> {
+  var ingredients = List<Ingredient>(), heading = List<Text>()
+  for index, source in lines {
+    if is_blank(source) {
+      // A blank line ends a group, unless it comes straight after the heading.
+      if ingredients.last() is some(last) and heading.all(label => last.groups.has(label)) {
+        heading = []
+      }
+
+      continue
+    }
+
+    if is_only_amount(dictionary, source.chars) {
+      if edit ingredients.last() is some(last) and last.amount == Amount {} {
+        last.amount = read_amount(dictionary, source.chars)
+      }
+
+      continue
+    }
+
+    row = read_row(dictionary, source.chars)
+    has_next = lines.get(index + 1) is some(next) and not is_blank(next)
+    if heading_labels(dictionary, source, row, has_next) is some(labels) {
+      heading = labels
+      continue
+    }
+
+    var groups = copy heading
+    for label in row.labels { groups.push_unique(label) }
+    for (start, end) in split_names(dictionary, source.chars, row.start, row.end) {
+      ingredients.push(Ingredient {
+        ..identify(dictionary, source, start, end, row.amount),
+        groups,
+      })
+    }
+  }
+
+  ingredients
+}
+
+fn is_blank(source: Line) -> Bool { source.chars.all(c => c == ' ') }
+
+// A line may hold just the number of servings, or the amount for the line above it.
+fn is_only_amount(dictionary: Dictionary, chars: [Char]) -> Bool {
+  start = chars.find_where(c => c is not ' ' | '(') else return false
+  if quantity.read_quantity(dictionary, chars, start) is some(found) {
+    return found.value is not :number(_)
+  }
+
+  read_portion_word(dictionary, chars, start) is some(end)
+    and skip_padding(chars, end) == chars.size
+}
+
+// Returns the labels that a line such as 【A】 or ★タレ gives to the lines below it.
+fn heading_labels(dictionary: Dictionary, source: Line, row: Row, has_next: Bool) -> List<Text>? {
+  if row.start == row.end { return row.labels }
+  name = source.text(row.start, row.end)
+  is_title = name.ends_with("用")
+    or dictionary.words.get(name) is some(:mixture(_))
+    or (source.chars.last() == ':' and dictionary.food_named(name) is none)
+  if is_title and has_next and not row.has_amount {
+    row.labels + [group_label(dictionary, name)]
+  } else {
+    none
+  }
+}
+
+// A group that's named after a mixture goes by that mixture's aliases too.
+fn group_label(dictionary: Dictionary, name: Str) -> Text {
+  if dictionary.words.get(name) is some(:mixture(main_name)) { main_name } else { name }
+}
+
+fn read_row(dictionary: Dictionary, chars: [Char]) -> Row {
+  var labels = List<Text>(), start = skip_padding(chars, 0)
+  while read_label(chars, start) is some(label) {
+    labels.push_unique(group_label(dictionary, label.value))
+    start = skip_padding(chars, label.end)
+  }
+
+  // お好みで may come before the name.
+  if read_portion_word(dictionary, chars, start) is some(end) and end < chars.size {
+    start = skip_padding(chars, end)
+  }
+
+  var end = start
+  while end < chars.size and not ends_name(dictionary, chars, start, end) { end += 1 }
+
+  // A mark may also follow the name, as in しょうゆ★ or しょうゆ(A).
+  is_bracketed = chars.get(end) == '(' and chars.get(end + 2) == ')'
+  if marks.read_mark(chars, if is_bracketed { end + 1 } else { end }) is some(mark) {
+    labels.push_unique(mark.value)
+  }
+
+  has_amount = skip_padding(chars, end) < chars.size
+  Row { labels, start, end, has_amount, amount: read_amount(dictionary, chars[end..]) }
+}
+
+fn skip_padding(chars: [Char], from: Int) -> Int {
+  var at = from
+  while chars.get(at) is some(' ' | '・' | '•' | '-' | ':' | '.' | ')' | '─' | '=') { at += 1 }
+  at
+}
+
+// Reads a mark, or any text in brackets.
+fn read_label(chars: [Char], at: Int) -> Found<Text>? {
+  if chars.get(at) != '(' { return marks.read_mark(chars, at) }
+  size = try chars[at..].find(')')
+  label = text_of(chars[at + 1..at + size])
+  if label.is_blank() { none } else { Found { value: label.trim(), end: at + size + 1 } }
+}
+
+fn ends_name(dictionary: Dictionary, chars: [Char], start: Int, at: Int) -> Bool {
+  if at == start { return false }
+  chars[at] is ' ' | '(' | ':' | '.' | '各' | '約' | '0'..='9'
+    or marks.is_symbol(chars[at])
+    or read_portion_word(dictionary, chars, at) is not none
+    // 油揚げ1枚 and 鷹の爪1本 have no unit before the number, but 酒大さじ1 has.
+    or (quantity.read_quantity(dictionary, chars, at) is not none
+      and not is_inside_food(dictionary, chars, start, at))
+}
+
+// Whether this position is inside a food's name, as 缶 is in トマト缶1個.
+fn is_inside_food(dictionary: Dictionary, chars: [Char], start: Int, at: Int) -> Bool {
+  for end in at + 1..=min(chars.size, start + dictionary.longest_word) {
+    if dictionary.food_named(text_of(chars[start..end])) is not none { return true }
+  }
+
+  false
+}
+
+// Returns where a word such as 少々 ends, if one starts here.
+fn read_portion_word(dictionary: Dictionary, chars: [Char], at: Int) -> Int? {
+  for end in reverse at + 1..min(chars.size, at + dictionary.longest_word) + 1 {
+    if dictionary.words.get(text_of(chars[at..end])) is some(:portion(_)) { return end }
+  }
+
+  none
+}
+
+fn read_amount(dictionary: Dictionary, chars: [Char]) -> Amount {
+  var amount = Amount {}, at = 0
+  while at < chars.size {
+    if quantity.read_quantity(dictionary, chars, at) is some(found) {
+      if found.value is :measure(measure) { amount.measures.push_unique(measure) }
+      at = found.end
+    } else if read_portion_word(dictionary, chars, at) is some(end) {
+      if dictionary.words[text_of(chars[at..end])] == :portion(:to_taste) {
+        amount.is_to_taste = true
+      }
+
+      at = end
+    } else {
+      at += 1
+    }
+  }
+
+  amount
+}
+
+// Returns where each name is, in 酒・みりん or 塩こしょう.
+fn split_names(dictionary: Dictionary, chars: [Char], start: Int, end: Int) -> List<(Int, Int)> {
+  var names = List<(Int, Int)>(), from = start
+  for at in start..=end {
+    if at < end and chars[at] is not '・' | '、' { continue }
+    if seam(dictionary, chars[from..at]) is some(size) {
+      names.extend([(from, from + size), (from + size, at)])
+    } else if at > from {
+      names.push((from, at))
+    }
+
+    from = at + 1
+  }
+
+  names
+}
+
+// If an unknown name is two seasonings that are written together, returns the size of the first.
+fn seam(dictionary: Dictionary, name: [Char]) -> Int? {
+  if dictionary.words.has(text_of(name)) { return none }
+  for size in 1..min(name.size, dictionary.longest_word + 1) {
+    if is_seasoning(dictionary, name[..size]) and is_seasoning(dictionary, name[size..]) {
+      return size
+    }
+  }
+
+  none
+}
+
+fn is_seasoning(dictionary: Dictionary, word: [Char]) -> Bool {
+  dictionary.food_named(text_of(word)) is some(name) and dictionary.kinds[name] == :seasoning
+}
+
+fn identify(
+  dictionary: Dictionary,
+  source: Line,
+  start: Int,
+  end: Int,
+  amount: Amount,
+) -> Ingredient {
+  quote = source.quote(start, end)
+  spelling = source.text(start, end)
+  if dictionary.food_named(spelling) is some(name) {
+    return Ingredient { quote, name, spelling, kind: dictionary.kinds[name], amount }
+  }
+
+  // A food that the dictionary lacks is a seasoning if it's measured like one.
+  is_poured = amount.measures.any(measure => measure.base == "ML")
+  Ingredient {
+    quote,
+    name: spelling,
+    spelling,
+    kind: if is_poured { :seasoning } else { :solid },
+    amount,
+  }
+}
+
+// Returns the listed amount in this base unit, unless the list gives none or several.
+pub fn Amount.measure_in(self, base: Str) -> Measure? {
+  [measure] = @measures.filter(measure => measure.base == base) else return none
+  measure
+}
