@@ -1,0 +1,117 @@
+// Splits a submission into its ingredient list and its numbered steps.
+import ./dictionary { Dictionary }
+import ./ingredients { Ingredient }
+import ./line { Line, text_of }
+import ./marks
+import ./quantity { Found }
+
+pub data Recipe { ingredients: List<Ingredient>, steps: List<Step> }
+
+// Preparations that come before the first numbered step are step 0.
+pub data Step { number: Int, passages: List<Passage> }
+
+// A line of a step, whose wording begins at `start`, after any number.
+pub data Passage { source: Line, start: Int }
+
+pub table Unreadable | message: Str {
+  no_ingredients     | "there are no ingredients under a 材料 heading"
+  no_steps           | "there are no steps under a 作り方 heading"
+}
+
+type Section = title | ingredients | steps | remarks
+
+table section_named(heading: Str) -> Section? {
+  "材料" => :ingredients
+  "作り方" or "作りかた" or "つくり方" or "手順" or "下準備" or "下ごしらえ" => :steps
+  "コツ" or "ポイント" or "コツ・ポイント" or "メモ" or "このレシピの生い立ち" => :remarks
+  else   => none
+}
+
+pub fn read(dictionary: Dictionary, text: Str) -> Recipe {
+  var section = Section.title, listed = List<Line>(), steps = List<Step>()
+  for source in line.split(text) {
+    if read_heading(source.chars) is some(next) {
+      section = next
+      continue
+    }
+
+    expected = (steps.last()?.number else 0) + 1
+    label = read_label(dictionary, source.chars, expected)
+
+    // Remarks may come between two steps.
+    if section == :remarks and steps.size > 0 and label?.value == expected { section = :steps }
+    match section {
+      :ingredients => listed.push(source)
+      :steps => add_line(edit steps, source, label)
+      :title | :remarks => {}
+    }
+  }
+
+  recipe = Recipe {
+    ingredients: ingredients.read_list(dictionary, listed),
+    steps: if steps.all(step => step.number == 0) { number_lines(steps) } else { steps },
+  }
+
+  if recipe.ingredients.is_empty() { fail Unreadable.no_ingredients }
+  if recipe.steps.is_empty() { fail Unreadable.no_steps }
+  recipe
+}
+
+// A heading may be decorated, and may say how many people it's for.
+fn read_heading(chars: [Char]) -> Section? {
+  start = try chars.find_where(c => not is_decoration(c))
+  size = chars[start..].find_where(c => is_decoration(c) or c.is_digit()) else chars.size - start
+  section = try section_named(text_of(chars[start..start + size]))
+  if section == :steps and not chars[start + size..].all(is_decoration) { return none }
+  section
+}
+
+fn is_decoration(c: Char) -> Bool { c is ' ' | '(' | ')' | ':' | '=' | '-' or marks.is_symbol(c) }
+
+fn add_line(edit steps: List<Step>, source: Line, label: Found<Int>?) {
+  if label is some(found) {
+    return steps.push(Step {
+      number: found.value,
+      passages: [Passage { source, start: found.end }],
+    })
+  }
+
+  if source.chars.all(c => c == ' ') { return }
+  if steps.is_empty() { steps.push(Step { number: 0, passages: [] }) }
+  steps[steps.size - 1].passages.push(Passage { source, start: 0 })
+}
+
+// If no step has a number, each line is one.
+fn number_lines(steps: [Step]) -> List<Step> {
+  var numbered = List<Step>()
+  for index, passage in steps.flat_map(step => step.passages) {
+    numbered.push(Step { number: index + 1, passages: [passage] })
+  }
+
+  numbered
+}
+
+// Reads a step's number. A line can also start with an earlier step's, as in ①を加える, or with an
+// amount, so a number that isn't the next one has to be set off clearly.
+fn read_label(dictionary: Dictionary, chars: [Char], expected: Int) -> Found<Int>? {
+  margin = try chars.find_where(c => c != ' ')
+  start = ["(", "STEP ", "STEP", "手順"]
+      .filter_map(word => quantity.skip(chars, margin, word))
+      .first()
+    else margin
+  end = try quantity.skip_digits(chars, start)
+  number = Int(try u32.of(try text_of(chars[start..end]).to_int()))
+  delimiter = chars.get(end) else return Found { value: number, end }
+  after = chars.get(end + 1)
+  is_label = match delimiter {
+    '.' | ':' => number == expected or after is not some('0'..='9')
+    ')' => number == expected or after is none | some(' ' | '.')
+    ' ' | '、' => number == expected
+    else => {
+      is_plain = quantity.read_quantity(dictionary, chars, start)?.end == end
+      return if number == expected and is_plain { Found { value: number, end } } else { none }
+    }
+  }
+
+  if is_label { Found { value: number, end: end + 1 } } else { none }
+}

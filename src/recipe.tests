@@ -1,0 +1,45 @@
+import ./samples
+
+// Returns each step's number and wording.
+fn steps_of(text: Str) -> Text {
+  recipe = read(samples.dictionary(), "材料\n卵 1個\n作り方\n{text}")
+  recipe.steps
+    .map(step => {
+      wording =
+        step.passages.map(passage => text_of(passage.source.chars[passage.start..]).trim() + "")
+      "{step.number}={wording.join("/")}"
+    })
+    .join(" ")
+}
+
+test "steps can be numbered in many ways, or not at all" {
+  text = each(
+    "1. 切る\n2. 煮る",
+    "①切る\n\n②煮る",
+    "【１】切る\n【２】煮る",
+    "1切る\n2 煮る",
+    "STEP1 切る\n手順2:煮る",
+    "切る\n\n煮る",
+  )
+  expect steps_of(text) == "1=切る 2=煮る"
+}
+
+test "a line may start with an earlier step or an amount" {
+  expect steps_of("①切る\n②煮る\n①を足す\n3分煮る\n3.1を盛る")
+    == "1=切る 2=煮る/(1)を足す/3分煮る 3=1を盛る"
+}
+
+test "preparations are step 0, numbers may skip, and remarks are left out" {
+  expect steps_of("洗う\n1. 切る\nポイント\n1. 薄く\n2. 煮る\n4. 盛る\n■コツ・ポイント\n塩を足す")
+    == "0=洗う 1=切る 2=煮る 4=盛る"
+}
+
+test "headings may be decorated" {
+  recipe = read(samples.dictionary(), "目玉焼き\n【材料】（2人分）\n卵 2個\n## 作り方\n材料を焼く")
+  expect recipe.ingredients.size == 1 and recipe.steps.size == 1
+}
+
+test "a submission needs ingredients and steps" {
+  expect read(samples.dictionary(), each("", "卵 1個\n作り方\n焼く")) fails :no_ingredients
+  expect read(samples.dictionary(), "材料\n卵 1個\n作り方\n\n") fails :no_steps
+}
