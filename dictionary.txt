@@ -214,7 +214,7 @@ prepare: 切る 刻む むく 剥く 洗う ちぎる 裂く すりおろす お
 prepare: 丸める のばす 伸ばす 広げる 整える 冷ます 冷やす 休ませる 寝かせる 置く 蒸らす なじませる 研ぐ
 prepare: みじん切り 薄切り 千切り せん切り 細切り 乱切り くし切り くし形切り 輪切り 小口切り ざく切り
 prepare: 角切り いちょう切り 斜め切り 半月切り そぎ切り ささがき 成形 カット 解凍 予熱 用意
-prepare: 水にさらす 常温に戻す 室温に戻す 粗熱を取る 粗熱をとる ラップをする ラップをかける 火を止める
+prepare: 水にさらす 水で戻す 常温に戻す 室温に戻す 粗熱を取る 粗熱をとる ラップをする ラップをかける 火を止める
 prepare: 蓋をする ふたをする フタをする 落とし蓋をする 蓋を取る ふたを取る 裏返す ひっくり返す 固める
 prepare: 切り込みを入れる 火からおろす 空気を抜く 冷蔵庫に入れる
 divide: 分ける 等分 小分け
@@ -276,6 +276,6 @@ kg: 1000 g
 よく 軽く さっと ざっと さっくり しっかり ざっくり ゆっくり じっくり 手早く こんがり ふんわり そっと
 細かく 薄く 粗く 小さく 大きめ 小さめ 均等 均一 たっぷり まんべんなく カリッと 少しずつ 一気 数回
 まず 次 最後 仕上げ さらに 再び 再度 一度 いったん 一旦 そのまま あらかじめ すぐ 先 それぞれ 各
-約 ほど 程 程度 くらい ぐらい 位 ずつ 一緒 すべて 全て 全部 順 途中 時々 しばらく 一晩 だけ
+約 ほど 程 程度 くらい ぐらい 位 一緒 順 途中 時々 しばらく 一晩 だけ
 一口大 ひと口大 食べやすい大きさ 食べやすい長さ 食べやすく 大きさ 長さ 厚さ 幅 角 形 小判形 小房 縦 横
-両面 片面 表面 皮目 全体 上 中 周り 真ん中 色 香り 飾り用 仕上げ用 熱いうち 温かい 冷たい
+両面 片面 表面 皮目 全体 上 下 中 周り 真ん中 色 焼き色 香り 飾り用 仕上げ用 熱いうち 温かい 冷たい

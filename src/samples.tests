@@ -1,9 +1,24 @@
 // What the other tests share.
 import ./dictionary as dictionaries { Dictionary }
+import ./recipe
+import ./words { Token, Vocabulary }
 
 pub const dictionary_file: [u8] = embed "../dictionary.txt"
 
 pub fn dictionary() -> Dictionary {
   text = dictionary_file.utf8() else panic("dictionary.txt is UTF-8")
   dictionaries.parse(text) catch e { panic("dictionary.txt:{e.line_number}: {e.message}") }
+}
+
+// Returns a submission with these ingredients and steps, each list separated by slashes with
+// spaces. The first ingredient is on line 2.
+pub fn submission(listed: Str, steps: Str) -> Text {
+  "材料\n{listed.replace(" / ", "\n")}\n作り方\n{steps.replace(" / ", "\n")}\n"
+}
+
+// Returns the sentences of a submission's first step.
+pub fn sentences(listed: Str, steps: Str) -> List<List<Token>> {
+  supplied = dictionary()
+  read = recipe.read(supplied, submission(listed, steps)) catch e { panic("{e.message}") }
+  Vocabulary.new(supplied, read.ingredients).sentences(supplied, read.steps[0])
 }

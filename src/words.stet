@@ -1,0 +1,232 @@
+// Splits a step into sentences of words. Japanese has no spaces, so of all the ways to split a
+// line, this takes the one that leaves the fewest characters unknown and has the fewest words.
+import ./dictionary { Dictionary, Meaning }
+import ./ingredients { Ingredient }
+import ./line { Line, Quote, text_of }
+import ./marks
+import ./quantity { Found, Quantity }
+import ./recipe { Passage, Step }
+import ./verbs { Form }
+
+pub type Particle = object | topic | also | target | means | source | of | along_with | subject
+
+pub type Word =
+  | known(Meaning)
+  | group(Text)
+  | step(Int)
+  | quantity(Quantity)
+  | particle(Particle)
+  | does(Form)  // する, which takes its meaning from the word before it
+  | another
+  | same
+  | except
+  | each
+  | all
+  | everything
+  | seasonings
+  | it
+  | here
+  | unlisted
+  | until
+  | when
+  | comma
+  | stop
+  | space
+  | unknown
+
+pub data Token { word: Word, quote: Quote }
+
+table grammar(text: Str) -> Word? {
+  "を"                               => :particle(:object)
+  "は"                               => :particle(:topic)
+  "も"                               => :particle(:also)
+  "に" or "へ"                       => :particle(:target)
+  "で"                               => :particle(:means)
+  "から"                             => :particle(:source)
+  "の"                               => :particle(:of)
+  "と" or "や" or "・" or "+" or "&" => :particle(:along_with)
+  "が"                               => :particle(:subject)
+  "別の" or "新しい"                 => :another
+  "同じ" or "その" or "この"         => :same
+  "以外"                             => :except
+  "ずつ"                             => :each
+  "すべて" or "全て" or "全部"       => :all
+  "材料" or "全材料" or "中身"       => :everything
+  "調味料"                           => :seasonings
+  "これ" or "それ" or "もの"         => :it
+  "ここ" or "そこ"                   => :here
+  "分量外"                           => :unlisted
+  "まで" or "ように"                 => :until
+  "たら" or "だら" or "れば"         => :when
+  "、"                               => :comma
+  "。" or "." or "!" or "?"          => :stop
+  " " or "(" or ")" or "印" or "手順" or "~" or "です" => :space
+  else                               => none
+}
+
+const longest_grammar = 3
+
+// The words that one submission may use besides the dictionary's.
+pub type Vocabulary { words: Map<Text, Word>, groups: Set<Text>, longest_word: Int }
+
+pub fn Vocabulary.new(dictionary: Dictionary, listed: [Ingredient]) -> Vocabulary {
+  var words = Map<Text, Word>(), groups = Set<Text>()
+  for (written, form) in verbs.conjugate("する") { words[written] = :does(form) }
+  for ingredient in listed {
+    for label in ingredient.groups {
+      groups.add(label)
+      if label.char_count() > 1 and not dictionary.kinds.has(label) { words[label] = :group(label) }
+    }
+  }
+
+  for ingredient in listed {
+    if not dictionary.kinds.has(ingredient.name) {
+      words[ingredient.name] = :known(:food(ingredient.name))
+    }
+  }
+
+  longest = words.keys().map(word => word.char_count()).max() else 0
+  Vocabulary {
+    words,
+    groups,
+    longest_word: max(longest, max(dictionary.longest_word, longest_grammar)),
+  }
+}
+
+fn Vocabulary.look_up(self, dictionary: Dictionary, text: Str) -> Word? {
+  if @words.get(text) is some(word) { return word }
+  if grammar(text) is some(word) { return word }
+  meaning = try dictionary.words.get(text)
+  if meaning is :mixture(name) and @groups.has(name) { :group(name) } else { :known(meaning) }
+}
+
+pub fn Vocabulary.sentences(self, dictionary: Dictionary, step: Step) -> List<List<Token>> {
+  var sentences = List<List<Token>>(), sentence = List<Token>()
+  for passage in step.passages {
+    for token in @settle(@split(dictionary, passage)) {
+      if token.word == :stop { finish(edit sentences, edit sentence) } else { sentence.push(token) }
+    }
+
+    // A sentence goes on in the next line only if it's plainly unfinished.
+    if sentence.last()?.word is not some(:comma | :particle(_)) {
+      finish(edit sentences, edit sentence)
+    }
+  }
+
+  finish(edit sentences, edit sentence)
+  sentences
+}
+
+fn finish(edit sentences: List<List<Token>>, edit sentence: List<Token>) {
+  if not sentence.is_empty() { sentences.push(replace(edit sentence, [])) }
+}
+
+// The best way to split the rest of a line: its first word, and what the whole of it costs.
+data Choice { first: Found<Word>, unknowns: Int, words: Int }
+
+fn Vocabulary.split(self, dictionary: Dictionary, passage: Passage) -> List<Token> {
+  chars = passage.source.chars
+  var best = List.filled(chars.size + 1, Choice {
+    first: Found { value: :stop, end: 0 },
+    unknowns: 0,
+    words: 0,
+  })
+
+  for at in reverse passage.start..chars.size {
+    choices = @words_at(dictionary, chars, at).map(first => Choice {
+      first,
+      unknowns: best[first.end].unknowns + if first.value == :unknown { 1 } else { 0 },
+      words: best[first.end].words + 1,
+    })
+
+    best[at] = choices.min_by(choice => (choice.unknowns, choice.words, -choice.first.end))
+      else panic("any character can be unknown")
+  }
+
+  var tokens = List<Token>(), at = passage.start
+  while at < chars.size {
+    word = best[at].first.value
+    var end = best[at].first.end
+    while word == :unknown and best[end].first.value == :unknown { end += 1 }
+    if word != :space {
+      tokens.push(Token { word, quote: passage.source.quote(at, end) })
+    }
+
+    at = end
+  }
+
+  tokens
+}
+
+// Returns every word that could start here.
+fn Vocabulary.words_at(self, dictionary: Dictionary, chars: [Char], at: Int) -> List<Found<Word>> {
+  var found = List<Found<Word>>(), text = ""
+  for end in at + 1..=min(chars.size, at + @longest_word) {
+    text.push_char(chars[end - 1])
+    if @look_up(dictionary, text) is some(word) { found.push(Found { value: word, end }) }
+  }
+
+  // A number is never split in two.
+  if not (chars[at].is_digit() and chars.get(at - 1) is some('0'..='9')) {
+    if quantity.read_quantity(dictionary, chars, at) is some(amount) {
+      found.push(Found { value: :quantity(amount.value), end: amount.end })
+    }
+  }
+
+  if marks.read_mark(chars, at) is some(mark) {
+    found.push(Found { value: :group(mark.value), end: mark.end })
+  }
+
+  if @read_bracketed(dictionary, chars, at) is some(label) { found.push(label) }
+  found.push(Found { value: :unknown, end: at + 1 })
+  found
+}
+
+// Reads a step such as (1), or a group such as (タレ).
+fn Vocabulary.read_bracketed(self, dictionary: Dictionary, chars: [Char], at: Int) -> Found<Word>? {
+  if chars[at] != '(' { return none }
+  size = try chars[at..].first_items(@longest_word + 2).find(')')
+  inside = text_of(chars[at + 1..at + size])
+  end = at + size + 1
+  if inside.parse_digits(10) is not none { return Found { value: :step(try inside.to_int()), end } }
+  if @look_up(dictionary, inside) is some(:known(:mixture(name))) {
+    return Found { value: :group(name), end }
+  }
+
+  none
+}
+
+// Decides from the next word whether a number is a step, and whether a mark is just decoration.
+fn Vocabulary.settle(self, tokens: [Token]) -> List<Token> {
+  var settled = List<Token>()
+  for token in reverse tokens {
+    next = settled.last()?.word else Word.stop
+    is_noun = next is :particle(_) | :comma | :except | :group(_) | :step(_)
+    word: Word = match token.word {
+      :quantity(:number(number)) if is_noun => :step(number)
+      :quantity(:number(_)) if next is :known(:verb(verb)) and verb.action == :divide =>
+        :quantity(:other)
+      :quantity(:number(_)) => :unknown
+      :group(label) if not is_noun and (next == :stop or not @groups.has(label)) => {
+        if next is :everything
+            | :seasonings
+            | :quantity(:share(_))
+            | :known(:verb(_) | :portion(_)) {
+          token.word
+        } else if label.chars.all(marks.is_symbol) {
+          continue
+        } else if label.char_count() == 1 {
+          :unknown
+        } else {
+          token.word
+        }
+      }
+      else => token.word
+    }
+
+    settled.push(Token { word, quote: token.quote })
+  }
+
+  settled.reverse()
+  settled
+}
