@@ -1,0 +1,54 @@
+// Leaves out wording that only says when or how far to do something, such as 肉の色が変わったら or
+// しんなりするまで. It moves no food, so it doesn't matter whether the dictionary has its words.
+import ./words { Token, Word }
+
+pub fn without_descriptions(sentence: [Token]) -> List<Token> {
+  var kept = List<Token>()
+  for token in sentence {
+    kept.push(token)
+    if description_start(kept) is some(start) { kept.truncate(start) }
+  }
+
+  kept
+}
+
+// If these tokens end with a description, returns where it starts.
+fn description_start(tokens: [Token]) -> Size? {
+  last = try tokens.last()
+  is_action = last.word is :known(:verb(verb)) and verb.form == :condition
+  is_condition = is_action or last.word is :when | :does(:condition)
+  if not is_condition and last.word != :until { return none }
+
+  var start: Size = tokens.size - 1
+  while start > 0 and not is_boundary(tokens, start - 1) { start -= 1 }
+  stretch = tokens[start..]
+  if stretch.find_last_where(token => token.word == :particle(:subject)) is some(at) {
+    return if stretch[at..].any(token => names_food(token.word)) { none } else { start }
+  }
+
+  // With no が, this may be an instruction in words that we don't know, as in 砂糖をぶち込んだら.
+  if is_action or stretch.any(token => names_food(token.word)) { return none }
+  if is_condition and start > 0 and tokens[start - 1].word is :particle(_) { none } else { start }
+}
+
+// Whether this token ends a phrase that belongs to an instruction.
+fn is_boundary(tokens: [Token], at: Int) -> Bool {
+  before = tokens.get(at - 1)?.word else Word.stop
+  after = tokens[at + 1].word
+  match tokens[at].word {
+    :comma | :particle(:object) => true
+    :particle(:topic) => before != :unknown and before != :stop
+    :particle(:means) => before is :known(_) | :group(_) | :step(_)
+    :particle(:target) => before is :known(:vessel(_) | :dish(_))
+    :does(_) => names_food(before)
+    // A verb may be a piece of an unknown word, as 煮 is of 煮えたら.
+    :known(:verb(verb)) => after != :until
+      and before is not :unknown | :particle(:subject)
+      and (verb.form != :stem or before is not :stop | :comma)
+    else => false
+  }
+}
+
+fn names_food(word: Word) -> Bool {
+  word is :known(:food(_) | :family(_) | :mixture(_)) | :group(_) | :step(_) | :everything
+}
