@@ -1,0 +1,374 @@
+// Parses a sentence into clauses, each of which is one action and the things that it's done to.
+import ./line { Quote }
+import ./mention { Extent, Mention, Thing, extent_of, thing_of }
+import ./verbs { Action, Verb }
+import ./words { Particle, Token, Word }
+
+pub data Clause {
+  action: Action,
+  quote: Quote,
+  objects: List<Mention> = [],  // with を or も
+  targets: List<Mention> = [],  // with に
+  means: List<Mention> = [],    // with で
+  is_in_advance: Bool = false,  // 混ぜておく
+  is_topical: Bool = false,     // it turns to something new, with は
+  is_relative: Bool = false,    // 油をひいた(フライパン), which an earlier step may have done
+}
+
+// The parser stopped at this token.
+pub data Puzzling { at: Int }
+
+// What came just before, which decides what a particle or a portion word belongs to.
+type Previous = nothing | noun | filler | particle(Particle) | verb
+
+// The words before a noun that say which one is meant.
+data Prefix {
+  extent: Extent = :unsaid,
+  except: List<Thing> = [],
+  is_another: Bool = false,
+  is_earlier: Bool = false,
+  relative: Clause? = none,
+}
+
+type Parser {
+  tokens: List<Token>,
+  at: Int = 0,
+  previous: Previous = :nothing,
+  prefix: Prefix = Prefix {},
+  phrase: List<Mention> = [],   // nouns that are waiting for their particle
+  is_possessive: Bool = false,  // the last of them is followed by の
+  topic: List<Mention> = [],
+  objects: List<Mention> = [],
+  targets: List<Mention> = [],
+  means: List<Mention> = [],
+  adverb: Mention? = none,  // a portion that comes after its particle, as in 砂糖を半量加える
+  clauses: List<Clause> = [],
+}
+
+// The tokens must have had their descriptions left out.
+pub fn parse(tokens: [Token]) -> List<Clause> {
+  var parser = Parser { tokens }
+  while parser.at < tokens.size {
+    parser.read(tokens[parser.at])
+    parser.at += 1
+  }
+
+  unused = [parser.phrase, parser.topic, parser.objects, parser.targets, parser.means]
+  if unused.any(mentions => not mentions.is_empty()) or parser.adverb is not none {
+    fail Puzzling { at: tokens.size - 1 }
+  }
+
+  parser.clauses
+}
+
+fn Parser.read(edit self, token: Token) {
+  if thing_of(token.word) is some(thing) { return @read_noun(thing, token.quote) }
+  if extent_of(token.word) is some(extent) { return @read_extent(extent, token.quote) }
+  match token.word {
+    :particle(particle) => @read_particle(particle)
+    :known(:verb(verb)) => @read_verb(verb, token.quote)
+    :does(form) => @read_verb(Verb { action: @action_of_suru(), form }, token.quote)
+    :known(:filler) | :quantity(:other) => @read_filler()
+    :another => @prefix.is_another = true
+    :same => @prefix.is_earlier = true
+    :except => @read_except(token.quote)
+    :all => if @is_bare() and @ahead(1) is :particle(:object) | :known(:verb(_)) {
+      @read_noun(:everything, token.quote)
+    } else {
+      @read_filler()
+    }
+    :each => @read_filler()
+    :unlisted => if @phrase.is_empty() {
+      fail Puzzling { at: @at }
+    } else {
+      @phrase[@phrase.size - 1].is_unlisted = true
+    }
+    :comma => {
+      @previous = :nothing
+      @is_possessive = false
+    }
+    else => fail Puzzling { at: @at }
+  }
+}
+
+fn Parser.ahead(self, distance: Int) -> Word { @tokens.get(@at + distance)?.word else Word.stop }
+
+// Returns the next word that's more than a filler or a portion, or a particle after one.
+fn Parser.next_substantial(self) -> Word {
+  var distance = 1
+  while is_modifier(@ahead(distance)) {
+    distance += if @ahead(distance + 1) is :particle(:of | :target) { 2 } else { 1 }
+  }
+
+  @ahead(distance)
+}
+
+fn is_modifier(word: Word) -> Bool {
+  word is :known(:filler | :portion(_)) | :quantity(_) | :another | :same | :all
+}
+
+// Whether the clause has nothing to act on so far.
+fn Parser.is_bare(self) -> Bool {
+  @phrase.is_empty() and @objects.is_empty() and @topic.is_empty()
+}
+
+fn Parser.read_noun(edit self, thing: Thing, quote: Quote) {
+  prefix = replace(edit @prefix, Prefix {})
+  var noun = Mention {
+    thing,
+    quote,
+    extent: prefix.extent,
+    except: prefix.except,
+    is_another: prefix.is_another,
+    is_earlier: prefix.is_earlier,
+  }
+
+  // ★砂糖 means the same as ★の砂糖.
+  follows_mark = @previous == :noun and @ahead(-1) is :group(_) and thing is :food(_) | :everything
+  if @is_possessive or follows_mark {
+    owner = @phrase.pop() else panic("の follows a noun")
+    noun = mention.qualify(owner, noun) else fail Puzzling { at: @at }
+  }
+
+  if prefix.relative is some(relative) {
+    @clauses.push(Clause { ..relative, targets: [noun] })
+    noun = Mention { ..noun, is_another: false, is_earlier: true }
+  }
+
+  @phrase.push(noun)
+  @previous = :noun
+  @is_possessive = false
+}
+
+// A filler takes the next particle with it, as in 弱火で, unless that's a noun's, as in 肉の上に.
+fn Parser.read_filler(edit self) {
+  is_transparent =
+    @is_possessive or (@previous == :noun and @ahead(1) is not :particle(:target | :means | :of))
+  @previous = if is_transparent { :noun } else { :filler }
+  @is_possessive = false
+}
+
+fn Parser.read_except(edit self, quote: Quote) {
+  if @previous != :noun { fail Puzzling { at: @at } }
+  @prefix.except = replace(edit @phrase, []).map(noun => noun.thing)
+  if @ahead(1) == :particle(:of) { @previous = :filler } else { @read_noun(:everything, quote) }
+}
+
+fn Parser.read_extent(edit self, extent: Extent, quote: Quote) {
+  if @ahead(1) == :each {
+    // 半量ずつ uses both halves, but 塩と砂糖を大さじ1ずつ may leave some.
+    if extent is :measure(_) {
+      for edit noun in @objects { noun.is_loose = true }
+    }
+
+    return @read_filler()
+  }
+
+  if @is_about_cutting() {
+    @is_possessive = false
+    @previous = :filler
+  } else if @is_possessive or @previous == :noun {
+    edit last = @phrase[@phrase.size - 1]
+    last.extent = last.extent.then(extent)
+    @is_possessive = false
+    @previous = :noun
+  } else if @ahead(1) == :particle(:of) or (@is_before_noun() and not @follows_object()) {
+    @prefix.extent = @prefix.extent.then(extent)
+    @previous = :filler
+  } else if @ahead(1) is :particle(_) and @ahead(1) != :particle(:means) {
+    @prefix.extent = @prefix.extent.then(extent)
+    @read_noun(:it, quote)
+  } else {
+    whole = replace(edit @prefix.extent, :unsaid).then(extent)
+    @adverb = Mention {
+      thing: :it,
+      quote,
+      extent: (@adverb?.extent else Extent.unsaid).then(whole),
+    }
+
+    @previous = :filler
+  }
+}
+
+fn Parser.follows_object(self) -> Bool { @previous is :particle(:object | :topic | :also) }
+
+fn Parser.is_before_noun(self) -> Bool { thing_of(@next_substantial()) is not none }
+
+// Whether this portion word says what to cut something into, as in 半分に切る or 4枚にする.
+fn Parser.is_about_cutting(self) -> Bool {
+  if @ahead(1) != :particle(:target) { return false }
+  var distance = 2
+  while @ahead(distance) is :known(:filler) { distance += 1 }
+  match @ahead(distance) {
+    :known(:verb(verb)) => verb.action is :prepare | :divide
+    :does(_) => true
+    else => false
+  }
+}
+
+fn Parser.read_particle(edit self, particle: Particle) {
+  match @previous {
+    :noun => {}
+    :filler => return
+    // The second particle of には or にも adds nothing, and nor does that of 切っても.
+    :particle(_) | :verb if particle is :topic | :also => return
+    else => fail Puzzling { at: @at }
+  }
+
+  @previous = :particle(particle)
+  match particle {
+    :of => @is_possessive = true
+    :along_with => {}
+    :object | :also => @objects.append(@finish_phrase())
+    :topic => @topic.append(@finish_phrase())
+    :target => @targets.append(@finish_phrase())
+    :means => @means.append(@finish_phrase())
+    // A food is taken from wherever it is.
+    :source => _ = @finish_phrase()
+    :subject => fail Puzzling { at: @at }
+  }
+}
+
+fn Parser.finish_phrase(edit self) -> List<Mention> {
+  var nouns = replace(edit @phrase, [])
+  @is_possessive = false
+
+  // In ボウルに卵、鍋に牛乳を入れる, the first verb is left out.
+  if nouns.any(noun => noun.thing.is_container())
+      and not nouns.all(noun => noun.thing.is_container()) {
+    fail Puzzling { at: @at }
+  }
+
+  // In 塩と砂糖の半量, the half may be of both.
+  if nouns.any(noun => noun.extent is :portion(:of_whole(_) | :of_rest(_))) {
+    for edit noun in nouns {
+      if noun.extent == :unsaid { noun.is_loose = true }
+    }
+  }
+
+  nouns
+}
+
+// 塩こしょうをする seasons something, but 弱火にする moves nothing.
+fn Parser.action_of_suru(self) -> Action {
+  if @previous is :noun | :particle(:object) { :top } else { :prepare }
+}
+
+fn Parser.read_verb(edit self, verb: Verb, quote: Quote) {
+  if verb.form == :stem and @ahead(1) is :particle(_) {
+    // It's a noun, as in みじん切りの玉ねぎ.
+    if verb.action is not :prepare | :divide | :serve { fail Puzzling { at: @at } }
+    @previous = :filler
+  } else if verb.form == :stem and @is_part_of_name(verb.action) {
+    @previous = :nothing
+  } else if verb.form is :past | :kept and @is_before_noun() {
+    @read_relative(verb, quote)
+  } else if verb.form == :negative {
+    @read_negative(verb.action, quote)
+  } else {
+    @finish_clause(verb.action, quote, is_in_advance: verb.form == :in_advance)
+  }
+}
+
+// Whether this verb's stem is part of a food's name, as in 刻みねぎ or 水溶き片栗粉.
+fn Parser.is_part_of_name(self, action: Action) -> Bool {
+  action is :prepare | :beat | :cook
+    and @ahead(1) is :known(:food(_) | :family(_))
+    and @objects.is_empty()
+    and @topic.is_empty()
+    and (@previous is not :filler | :verb or action == :prepare)
+}
+
+// Reads a verb that describes the next noun. 塩をふった肉 says that the salt is on the meat, even
+// if no step has put it there.
+fn Parser.read_relative(edit self, verb: Verb, quote: Quote) {
+  is_container = thing_of(@next_substantial()) is some(head) and head.is_container()
+  combines = verb.action is :put | :add | :top | :mix | :beat
+  var added = List<Mention>()
+  if @previous == :particle(:means) {
+    added = take_foods(edit @means)
+  } else if @previous == :particle(:along_with) and combines {
+    added = @finish_phrase()
+  } else if @previous == :particle(:target) and verb.action is :put | :top {
+    added = take_foods(edit @targets)
+  } else if @previous is :particle(:object) | :filler and (is_container or combines) {
+    added = replace(edit @objects, [])
+  } else {
+    @objects.retain(noun => noun.thing is not :byproduct(_))
+  }
+
+  if not added.is_empty() {
+    action: Action = if is_container and verb.action == :cook { :cook } else { :top }
+    @prefix.relative = Clause { action, quote, objects: added, is_relative: true }
+  }
+
+  if verb.form == :kept or verb.action == :set_aside or is_container { @prefix.is_earlier = true }
+  @previous = :nothing
+}
+
+// Leaves the containers, which belong to the main verb too.
+fn take_foods(edit nouns: List<Mention>) -> List<Mention> {
+  foods = nouns.filter(noun => not noun.thing.is_container())
+  nouns.retain(noun => noun.thing.is_container())
+  foods
+}
+
+fn Parser.read_negative(edit self, action: Action, quote: Quote) {
+  match action {
+    :discard => return @finish_clause(:set_aside, quote, is_in_advance: false)
+    // 砂糖は入れずに leaves the sugar alone, but 肉は焼かずに鍋に入れる goes on about the meat.
+    :put | :add | :top | :serve => {
+      @phrase = []
+      @topic = []
+      @objects = []
+      @targets = []
+    }
+    else => {}
+  }
+
+  @is_possessive = false
+  @previous = :verb
+}
+
+fn Parser.finish_clause(edit self, action: Action, quote: Quote, is_in_advance: Bool) {
+  var objects = replace(edit @objects, []) + @finish_phrase()
+  var targets = replace(edit @targets, [])
+  topic = replace(edit @topic, [])
+  if objects.is_empty() {
+    objects = topic
+  } else if not topic.is_empty() {
+    // In 砂糖は半量を加える the topic is what's divided, and in 肉は塩をふる it's what's seasoned.
+    if objects is [portion] and portion.thing == :it {
+      objects = topic.map(noun => Mention { ..noun, extent: noun.extent.then(portion.extent) })
+    } else {
+      @clauses.push(Clause { action: :prepare, quote, objects: topic, is_topical: true })
+      if targets.is_empty() and action is :add | :mix { targets = [Mention { thing: :it, quote }] }
+    }
+  }
+
+  // 少し煮る is about time, and not a portion.
+  if @adverb.take() is some(adverb)
+      and (adverb.extent is :portion(_) | :measure(_) or moves(action)) {
+    if objects.is_empty() {
+      if adverb.extent != :to_taste { objects = [adverb] }
+    } else {
+      for edit noun in objects { noun.extent = noun.extent.then(adverb.extent) }
+    }
+  }
+
+  if @prefix.extent != :unsaid or @prefix.relative is not none { fail Puzzling { at: @at } }
+  @clauses.push(Clause {
+    action,
+    quote,
+    objects,
+    targets,
+    means: replace(edit @means, []),
+    is_in_advance,
+    is_topical: not topic.is_empty(),
+  })
+
+  @prefix = Prefix {}
+  @previous = :verb
+}
+
+fn moves(action: Action) -> Bool { action is :put | :add | :top | :set_aside | :discard }

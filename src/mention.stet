@@ -1,0 +1,112 @@
+// What a noun phrase in a step refers to, and how much of it.
+import ./fraction
+import ./line { Quote }
+import ./portion { Portion }
+import ./quantity { Measure }
+import ./words { Word }
+
+pub type Thing =
+  | food(Text)
+  | family(Text)
+  | group(Text)
+  | step(Int)
+  | mixture(Text)
+  | byproduct(Text)
+  | vessel(Text)
+  | dish(Text)
+  | everything  // 材料
+  | seasonings  // 調味料
+  | it          // それ, or a portion by itself
+  | here        // そこ
+
+pub type Extent =
+  | unsaid
+  | portion(Portion)
+  | measure(Measure)
+  | a_little  // some of it, but not how much
+  | to_taste
+
+pub data Mention {
+  thing: Thing,
+  quote: Quote,
+  extent: Extent = :unsaid,
+  owner: Thing? = none,       // the ★ of ★の砂糖, or the レモン of レモンの皮
+  except: List<Thing> = [],   // the ねぎ of ねぎ以外の材料
+  is_another: Bool = false,   // 別のボウル
+  is_earlier: Bool = false,   // 同じボウル, 取っておいたねぎ
+  is_unlisted: Bool = false,  // 塩(分量外)
+  is_loose: Bool = false,     // the wording may mean less of it than it's taken to
+}
+
+pub fn thing_of(word: Word) -> Thing? {
+  match word {
+    :known(:food(name)) => :food(name)
+    :known(:family(name)) => :family(name)
+    :known(:mixture(name)) => :mixture(name)
+    :known(:byproduct(name)) => :byproduct(name)
+    :known(:vessel(name)) => :vessel(name)
+    :known(:dish(name)) => :dish(name)
+    :group(label) => :group(label)
+    :step(number) => :step(number)
+    :everything => :everything
+    :seasonings => :seasonings
+    :it => :it
+    :here => :here
+    else => none
+  }
+}
+
+pub fn extent_of(word: Word) -> Extent? {
+  match word {
+    :known(:portion(:share(share))) | :quantity(:share(share)) => :portion(:of_whole(share))
+    :known(:portion(:rest)) => :portion(:rest)
+    :known(:portion(:a_little)) | :quantity(:rough) => :a_little
+    :known(:portion(:to_taste)) => :to_taste
+    :quantity(:measure(measure)) => :measure(measure)
+    else => none
+  }
+}
+
+// Joins two portion words, as in 残りの半分 or 残りの大さじ1.
+pub fn Extent.then(take self, take next: Extent) -> Extent {
+  match (self, next) {
+    (:portion(:rest), :portion(:of_whole(share))) => :portion(:of_rest(share))
+    (:portion(:of_whole(outer)), :portion(:of_whole(inner))) =>
+      :portion(:of_whole(outer.times(inner)))
+    (_, :unsaid) => self
+    // The second word only restates the first, as in 半量(大さじ1).
+    (:portion(_), :measure(_)) | (:measure(_), :measure(_)) => self
+    else => next
+  }
+}
+
+pub fn Thing.is_container(self) -> Bool { self is :vessel(_) | :dish(_) }
+
+// Returns what "owner の head" refers to, or none if that can't be followed.
+pub fn qualify(take owner: Mention, take head: Mention) -> Mention? {
+  is_earlier = owner.is_earlier or head.is_earlier
+  extent = owner.extent.then(head.extent)
+  as_owner = Mention { ..owner, extent, is_earlier }
+  as_head = Mention {
+    ..head,
+    extent,
+    is_earlier,
+    is_another: owner.is_another or head.is_another,
+    owner: owner.thing,
+  }
+
+  match (owner.thing, head.thing) {
+    (_, :everything | :seasonings | :it) => as_owner
+    (:group(_), :food(_) | :family(_)) => as_head
+    (:group(_), :mixture(_)) => as_owner
+    (:food(_) | :family(_) | :group(_) | :mixture(_), :vessel(_) | :dish(_)) => as_owner
+    (_, :byproduct(_) | :mixture(_)) => as_head
+    (:step(_) | :vessel(_) | :dish(_), _) => Mention { ..as_head, is_earlier: true }
+    else => none
+  }
+}
+
+test "a portion of the rest isn't a portion of the whole" {
+  half = fraction.of(1, 2)
+  expect Extent.portion(:rest).then(:portion(:of_whole(half))) == :portion(:of_rest(half))
+}
