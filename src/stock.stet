@@ -29,6 +29,13 @@ pub fn Stock.is_at(self, place: Place) -> Bool {
   @units.get(place) is some(count) and not count.is_zero()
 }
 
+// Returns each place that has some of it.
+pub fn Stock.places(self) -> List<Place> {
+  claim every place: Place { result.has(place) == (@units_at(place) > 0) }
+
+  @units.keys().filter(place => @is_at(place))
+}
+
 pub fn Stock.share_at(self, place: Place) -> Fraction {
   claim result.is_ratio(@units_at(place), @whole.value())
 

@@ -1,0 +1,193 @@
+// The ingredients of a recipe and the bowls that hold them, at one moment.
+import ./dictionary { FoodKind }
+import ./fraction { Fraction }
+import ./ingredients { Ingredient }
+import ./line { Quote }
+import ./stock { Place, Stock }
+
+// Where in the steps something happened.
+pub data Site { step: Int, quote: Quote }
+
+pub data Item {
+  ingredient: Ingredient,
+  stock: Stock,
+  last_use: Site? = none,
+  preparation: Site? = none,
+  is_loose: Bool = false,    // a step may have used less of it than we took it to
+  is_inexact: Bool = false,  // a step didn't say how much it used, so the shares are only a guess
+}
+
+// Anything that holds a mixture: a bowl, a pan, a plate or just a heap on the counter.
+pub data Bowl {
+  last_touch: Site,
+  turn: Int = 0,  // which bowl was touched more recently
+  vessel: Text? = none,
+  name: Text? = none,
+  arrivals: List<Int> = [],         // every item that has ever been in it, in order
+  left: Fraction = fraction.of(1),  // how much of the mixture hasn't been taken out
+  moved_to: Int? = none,            // the empty bowl that all of it was poured into
+  is_pan: Bool = false,
+  is_stirred: Bool = false,
+  is_served: Bool = false,
+  is_set_aside: Bool = false,
+  is_spent: Bool = false,  // it holds only the water, oil or marinade that a food was taken out of
+  is_doubtful: Bool = false,  // the wording may mean that it went on with another mixture
+}
+
+pub data Kitchen { items: List<Item>, bowls: List<Bowl> = [], turns: Int = 0 }
+
+pub fn Kitchen.new(listed: [Ingredient]) -> Kitchen {
+  Kitchen { items: listed.map(ingredient => Item { ingredient, stock: Stock.new() }) }
+}
+
+pub fn Kitchen.kind(self, item: Int) -> FoodKind { @items[item].ingredient.kind }
+pub fn Kitchen.is_solid(self, item: Int) -> Bool { @kind(item) is :solid | :steeped }
+pub fn Kitchen.is_unused(self, item: Int) -> Bool { @items[item].stock.is_at(:unused) }
+
+pub fn Kitchen.holds(self, bowl: Int, item: Int) -> Bool { @items[item].stock.is_at(:bowl(bowl)) }
+
+pub fn Kitchen.contents(self, bowl: Int) -> List<Int> {
+  @bowls[bowl].arrivals.filter(item => @holds(bowl, item))
+}
+
+pub fn Kitchen.is_empty(self, bowl: Int) -> Bool {
+  not @bowls[bowl].arrivals.any(item => @holds(bowl, item))
+}
+
+pub fn Kitchen.has_solids(self, bowl: Int) -> Bool {
+  @bowls[bowl].arrivals.any(item => @is_solid(item) and @holds(bowl, item))
+}
+
+// Returns the most recently touched of the bowls that pass the test.
+pub fn Kitchen.latest(self, is_wanted: fn(Int) -> Bool) -> Int? {
+  var found: Int? = none
+  for id in reverse 0..@bowls.size {
+    if found is some(best) and @bowls[best].turn >= @bowls[id].turn { continue }
+    if is_wanted(id) { found = id }
+  }
+
+  found
+}
+
+pub fn Kitchen.touch(edit self, bowl: Int, site: Site) {
+  @turns += 1
+  @bowls[bowl].turn = @turns
+  @bowls[bowl].last_touch = site
+}
+
+pub fn Kitchen.add_bowl(edit self, site: Site) -> Int {
+  @bowls.push(Bowl { last_touch: site })
+  @touch(@bowls.size - 1, site)
+  @bowls.size - 1
+}
+
+// Moves this part of what there is of an item in one place to another.
+pub fn Kitchen.move(edit self, item: Int, source: Place, target: Place, part: Fraction) {
+  // allow(slow-guard): it only compares a fraction's two numbers.
+  @items[item].stock.move(source, target, part)
+  if target is :bowl(id) {
+    edit bowl = @bowls[id]
+    bowl.arrivals.push_unique(item)
+    bowl.left = fraction.of(1)
+    bowl.is_spent = false
+  }
+}
+
+// Moves this part of everything in a bowl.
+pub fn Kitchen.pour(edit self, source: Int, target: Place, part: Fraction) {
+  if part.is_one() and target is :bowl(id) and @is_empty(id) {
+    // It's the same mixture in a new place.
+    @bowls[source].moved_to = id
+    @bowls[id].moved_to = none
+    @bowls[id].is_stirred = @bowls[source].is_stirred
+    if @bowls[source].name is not none { @bowls[id].name = @bowls[source].name.take() }
+  }
+
+  for item in @contents(source) { @move(item, :bowl(source), target, part) }
+  @bowls[source].left = @bowls[source].left.times(part.complement())
+}
+
+// Some of an item that hasn't reached the dish.
+pub data Leftover { item: Int, place: Place }
+
+// Whether it's fine for an item to end the recipe in this place.
+fn Kitchen.is_final(self, item: Int, place: Place) -> Bool {
+  match place {
+    :unused => false
+    :discarded => true
+    :bowl(id) => @bowls[id].is_served
+      or @bowls[id].is_spent
+      or @kind(item) == :staple
+      or (@kind(item) == :steeped and @bowls[id].is_set_aside)
+  }
+}
+
+pub fn Kitchen.leftovers(self) -> List<Leftover> {
+  // What's drained, discarded or served is never called forgotten, and nor is what isn't there.
+  claim every leftover in result {
+    leftover.place != :discarded
+      and not (leftover.place is :bowl(id) and 0 <= id < @bowls.size and @bowls[id].is_served)
+      and 0 <= leftover.item < @items.size
+      and @items[leftover.item].stock.units_at(leftover.place) > 0
+  }
+
+  // Any share that was never added is reported, however small.
+  claim every item in 0..@items.size {
+    if @items[item].stock.units_at(:unused) > 0 { result.has(Leftover { item, place: :unused }) }
+  }
+
+  // So is any food or seasoning in a bowl that's neither served nor spent.
+  claim every item in 0..@items.size {
+    every id in 0..@bowls.size {
+      if @items[item].stock.units_at(:bowl(id)) > 0
+          and @items[item].ingredient.kind is :solid | :seasoning
+          and not @bowls[id].is_served
+          and not @bowls[id].is_spent {
+        result.has(Leftover { item, place: :bowl(id) })
+      }
+    }
+  }
+
+  var found = List<Leftover>()
+  for item in 0..@items.size {
+    invariant every leftover in found { @is_leftover(leftover.item, leftover.place) }
+    invariant every done in 0..item {
+      every place: Place {
+        if @is_leftover(done, place) { found.has(Leftover { item: done, place }) }
+      }
+    }
+
+    found.append(@leftovers_of(item))
+  }
+
+  found
+}
+
+spec fn Kitchen.is_leftover(self, item: Int, place: Place) -> Bool {
+  0 <= item < @items.size and @items[item].stock.units_at(place) > 0 and match place {
+    :unused => true
+    :discarded => false
+    :bowl(id) => 0 <= id < @bowls.size and not @is_final(item, place)
+  }
+}
+
+fn Kitchen.leftovers_of(self, item: Int) -> List<Leftover> {
+  require 0 <= item < @items.size
+  claim every leftover in result { @is_leftover(leftover.item, leftover.place) }
+  claim every place: Place {
+    if @is_leftover(item, place) { result.has(Leftover { item, place }) }
+  }
+
+  places = @items[item].stock.places()
+  var found = List<Leftover>()
+  for at, place in places {
+    invariant every leftover in found { @is_leftover(leftover.item, leftover.place) }
+    invariant every done in places[..at] {
+      if @is_leftover(item, done) { found.has(Leftover { item, place: done }) }
+    }
+
+    if not @is_final(item, place) { found.push(Leftover { item, place }) }
+  }
+
+  found
+}
