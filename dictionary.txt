@@ -140,15 +140,18 @@
 氷 氷水
 
 [families]
-ねぎ ネギ 葱: 長ねぎ 小ねぎ
 野菜: 玉ねぎ 長ねぎ にんじん じゃがいも さつまいも 里芋 大根 ごぼう れんこん キャベツ 白菜 レタス
 野菜: ほうれん草 小松菜 にら もやし ピーマン パプリカ なす きゅうり トマト かぼちゃ ブロッコリー
 きのこ キノコ きのこ類: しいたけ しめじ えのき
 肉 お肉: 豚肉 牛肉 鶏肉 ひき肉
 魚: 鮭 ぶり さば
 麺 めん: パスタ うどん そば 中華麺
-油 オイル: サラダ油 揚げ油 ごま油 オリーブオイル
 粉類 粉: 薄力粉 強力粉 ベーキングパウダー ココア
+
+[general_names]
+ねぎ ネギ 葱: 長ねぎ 小ねぎ
+油 オイル: サラダ油 揚げ油 オリーブオイル ごま油
+ワイン: 白ワイン 赤ワイン
 
 [mixtures]
 タレ たれ

@@ -27,6 +27,9 @@ pub type Meaning =
   | portion(PortionWord)
   | filler
 
+// A collective word such as 野菜 means all of its members, and a general one such as 油 means one.
+pub data Family { members: List<Text>, is_collective: Bool }
+
 // A unit that measures food is `size` times its `base`. Others, such as minutes, have no base.
 pub data Unit { base: Text?, size: Fraction }
 
@@ -34,7 +37,7 @@ pub type Dictionary {
   pub readonly words: Map<Text, Meaning> = Map(),
   pub readonly units: Map<Text, Unit> = Map(),
   pub readonly kinds: Map<Text, FoodKind> = Map(),
-  pub readonly families: Map<Text, List<Text>> = Map(),
+  pub readonly families: Map<Text, Family> = Map(),
   pub readonly longest_word: Int = 0,  // in characters
 }
 
@@ -46,6 +49,7 @@ type Section =
   | steeped
   | staples
   | families
+  | general_names
   | mixtures
   | byproducts
   | vessels
@@ -91,7 +95,8 @@ fn Dictionary.add_entry(edit self, section: Section, entry: Str) {
     :seasonings => @add_food(entry, :seasoning)
     :steeped => @add_food(entry, :steeped)
     :staples => @add_food(entry, :staple)
-    :families => @add_family(entry)
+    :families => @add_family(entry, is_collective: true)
+    :general_names => @add_family(entry, is_collective: false)
     :mixtures => @add_words(entry, :mixture(first))
     :byproducts => @add_words(entry, :byproduct(first))
     :vessels => @add_words(entry, :vessel(first))
@@ -140,13 +145,13 @@ fn Dictionary.add_food(edit self, entry: Str, kind: FoodKind) {
   @kinds[name] = kind
 }
 
-fn Dictionary.add_family(edit self, entry: Str) {
+fn Dictionary.add_family(edit self, entry: Str, is_collective: Bool) {
   (names, members) = cut_at_colon(entry)
   name = "{names.cut(' ').0}"
   @add_words(names, :family(name))
   for member in members.words() {
     food = @food_named(member) else fail Mistake { message: "{member} isn't a food above" }
-    @families.get_or_insert(name, []).push(food)
+    @families.get_or_insert(name, Family { members: [], is_collective }).members.push(food)
   }
 }
 

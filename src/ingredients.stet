@@ -232,6 +232,11 @@ fn identify(
     return Ingredient { quote, name, spelling, kind: dictionary.kinds[name], amount }
   }
 
+  if dictionary.words.get(spelling) is some(:family(name)) {
+    kind = dictionary.kinds[dictionary.families[name].members[0]]
+    return Ingredient { quote, name, spelling, kind, amount }
+  }
+
   // A food that the dictionary lacks is a seasoning if it's measured like one.
   is_poured = amount.measures.any(measure => measure.base == "ML")
   Ingredient {
