@@ -1,0 +1,122 @@
+// Decides what an editor is told, and whether it's stated as a problem or asked as a question.
+import ./line { Quote }
+
+pub table Kind    | code: Str {
+  never_added     | "never-added"
+  partly_added    | "partly-added"
+  used_twice      | "used-twice"
+  undefined_group | "undefined-group"
+  set_aside       | "set-aside"
+  not_in_dish     | "not-in-dish"
+  not_listed      | "not-listed"
+  unclear         | "unclear"
+}
+
+// Something that's wrong, if the steps mean what we took them to.
+pub data Finding {
+  kind: Kind,
+  quote: Quote,
+  message: Text,
+  items: List<Int> = [],
+  is_guess: Bool = false,      // it rests on one reading of wording that has several
+  is_untouched: Bool = false,  // it's about ingredients that no step that we followed has handled
+}
+
+// Wording that we couldn't follow.
+pub data Gap {
+  kind: Kind = :unclear,
+  quote: Quote,
+  message: Text,
+  items: List<Int> = [],       // the ingredients that it names
+  is_contained: Bool = false,  // only a verb is unknown, so it can't name any others
+}
+
+pub type Severity = problem | question
+pub data Note { severity: Severity, kind: Kind, quote: Quote, message: Text }
+
+fn precedes(a: Quote, b: Quote) -> Bool { (a.line, a.column) < (b.line, b.column) }
+
+// Whether the finding might go away if we could follow the wording.
+fn could_explain(gap: Gap, finding: Finding) -> Bool {
+  match finding.kind {
+    :undefined_group => false
+    :used_twice => precedes(gap.quote, finding.quote)
+    else => not gap.is_contained
+      or not finding.is_untouched
+      or finding.items.any(item => gap.items.has(item))
+  }
+}
+
+// If the unclear wording names all that seems forgotten, its own question is enough.
+fn is_covered(finding: Finding, gaps: [Gap]) -> Bool {
+  finding.kind is :never_added | :partly_added | :set_aside | :not_in_dish
+    and not finding.items.is_empty()
+    and finding.items.all(item => gaps.any(gap => gap.items.has(item)))
+}
+
+fn note_on(finding: Finding, gaps: [Gap]) -> Note {
+  claim result.kind == finding.kind and result.quote == finding.quote
+  claim (result.severity == :problem)
+    == (not finding.is_guess and every gap in gaps { not could_explain(gap, finding) })
+
+  var note = Note {
+    severity: :question,
+    kind: finding.kind,
+    quote: finding.quote,
+    message: finding.message,
+  }
+
+  if gaps.first_where(gap => could_explain(gap, finding)) is some(gap) {
+    note.message.add(", or does the wording on line {gap.quote.line} explain it?")
+  } else if finding.is_guess {
+    note.message.add(", or do the steps mean something else?")
+  } else {
+    note.severity = :problem
+  }
+
+  note
+}
+
+// Returns the notes in the order of their places.
+pub fn judge(findings: [Finding], gaps: [Gap]) -> List<Note> {
+  // Wording that can't be followed gets a question.
+  claim every gap in gaps {
+    any note in result { note.severity == :question and note.quote == gap.quote }
+  }
+
+  // If it could mean anything, nothing is flatly called forgotten, and nor is anything that comes
+  // after it flatly called a second use.
+  claim every note in result {
+    every gap in gaps {
+      if note.severity == :problem and not gap.is_contained {
+        note.kind == :undefined_group
+          or (note.kind == :used_twice and not precedes(gap.quote, note.quote))
+      }
+    }
+  }
+
+  // If all of the wording was followed, every finding is reported, and a sure one is a problem.
+  claim if gaps.is_empty() {
+    every finding in findings {
+      any note in result {
+        note.kind == finding.kind
+          and note.quote == finding.quote
+          and (note.severity == :problem) == not finding.is_guess
+      }
+    }
+  }
+
+  var notes = gaps.map(gap => Note {
+    severity: :question,
+    kind: gap.kind,
+    quote: gap.quote,
+    message: gap.message,
+  })
+
+  for finding in findings {
+    if not is_covered(finding, gaps) { notes.push(note_on(finding, gaps)) }
+  }
+
+  notes.sort_by(note => (note.quote.line, note.quote.column))
+  notes
+}

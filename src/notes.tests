@@ -1,0 +1,31 @@
+fn on_line(line: Int) -> Quote { Quote { line, column: 1, text: "" } }
+
+fn finding(kind: Kind, line: Int) -> Finding {
+  Finding { kind, quote: on_line(line), message: "found", items: [0, 1] }
+}
+
+fn verdicts(found: Finding, gap: Gap) -> List<Text> {
+  judge([found], [gap]).map(note => "{note.severity.name} {note.kind.code}")
+}
+
+const vague = Gap { quote: Quote { line: 5, column: 1, text: "" }, message: "what?" }
+
+test "unclear wording turns what it might explain into a question" {
+  expect verdicts(finding(:not_in_dish, 4), vague) == ["question not-in-dish", "question unclear"]
+  expect verdicts(finding(:used_twice, 6), vague) == ["question unclear", "question used-twice"]
+  expect judge([finding(:never_added, 2)], [vague])[0].message
+    == "found, or does the wording on line 5 explain it?"
+}
+
+test "it can't explain an earlier second use, or an undefined group" {
+  expect verdicts(finding(:used_twice, 4), vague)[0] == "problem used-twice"
+  expect verdicts(finding(:undefined_group, 6), vague)[1] == "problem undefined-group"
+}
+
+test "an unknown verb can't explain an ingredient that's never mentioned" {
+  untouched = Finding { ..finding(:never_added, 2), is_untouched: true }
+  verb = Gap { ..vague, is_contained: true }
+  expect verdicts(untouched, verb)[0] == "problem never-added"
+  expect verdicts(untouched, Gap { ..verb, items: [1] })[0] == "question never-added"
+  expect verdicts(untouched, Gap { ..verb, items: [0, 1] }) == ["question unclear"]
+}
