@@ -190,17 +190,20 @@
 石づき
 ワタ わた 背わた
 
-[vessels]
-ボウル ボール 耐熱ボウル
+[pans]
 フライパン
 鍋 お鍋
 小鍋
+卵焼き器
+炊飯器
+
+[bowls]
+ボウル ボール 耐熱ボウル
 バット
 耐熱容器 耐熱皿 容器 保存容器
 ポリ袋 ビニール袋 保存袋 袋
 型
 天板
-炊飯器
 ミキサー
 すり鉢
 ザル ざる

@@ -24,7 +24,7 @@ type Previous = nothing | noun | filler | particle(Particle) | verb
 // The words before a noun that say which one is meant.
 data Prefix {
   extent: Extent = :unsaid,
-  except: List<Thing> = [],
+  except: List<(Thing, Quote)> = [],
   is_another: Bool = false,
   is_earlier: Bool = false,
   relative: Clause? = none,
@@ -150,7 +150,7 @@ fn Parser.read_filler(edit self) {
 
 fn Parser.read_except(edit self, quote: Quote) {
   if @previous != :noun { fail Puzzling { at: @at } }
-  @prefix.except = replace(edit @phrase, []).map(noun => noun.thing)
+  @prefix.except = replace(edit @phrase, []).map(noun => (noun.thing, noun.quote))
   if @ahead(1) == :particle(:of) { @previous = :filler } else { @read_noun(:everything, quote) }
 }
 

@@ -38,7 +38,8 @@ pub type Dictionary {
   pub readonly units: Map<Text, Unit> = Map(),
   pub readonly kinds: Map<Text, FoodKind> = Map(),
   pub readonly families: Map<Text, Family> = Map(),
-  pub readonly longest_word: Int = 0,  // in characters
+  pub readonly pans: Set<Text> = Set(),  // the vessels that food is heated in
+  pub readonly longest_word: Int = 0,    // in characters
 }
 
 pub data Error { line_number: Int, message: Text }
@@ -52,7 +53,8 @@ type Section =
   | general_names
   | mixtures
   | byproducts
-  | vessels
+  | bowls
+  | pans
   | dishes
   | actions
   | portions
@@ -99,7 +101,11 @@ fn Dictionary.add_entry(edit self, section: Section, entry: Str) {
     :general_names => @add_family(entry, is_collective: false)
     :mixtures => @add_words(entry, :mixture(first))
     :byproducts => @add_words(entry, :byproduct(first))
-    :vessels => @add_words(entry, :vessel(first))
+    :bowls => @add_words(entry, :vessel(first))
+    :pans => {
+      @add_words(entry, :vessel(first))
+      @pans.add(first)
+    }
     :dishes => @add_words(entry, :dish(first))
     :actions => @add_verbs(entry)
     :portions => @add_portions(entry)

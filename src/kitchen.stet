@@ -14,6 +14,7 @@ pub data Item {
   last_use: Site? = none,
   preparation: Site? = none,
   is_loose: Bool = false,    // a step may have used less of it than we took it to
+  is_carried: Bool = false,  // it went along with a food, as a marinade may or may not
   is_inexact: Bool = false,  // a step didn't say how much it used, so the shares are only a guess
 }
 
@@ -56,6 +57,20 @@ pub fn Kitchen.is_empty(self, bowl: Int) -> Bool {
 
 pub fn Kitchen.has_solids(self, bowl: Int) -> Bool {
   @bowls[bowl].arrivals.any(item => @is_solid(item) and @holds(bowl, item))
+}
+
+// A bowl that has been emptied is never filled again, so that it still says what it once held.
+pub fn Kitchen.is_in_use(self, bowl: Int) -> Bool {
+  @bowls[bowl].arrivals.is_empty() or not @is_empty(bowl)
+}
+
+// Returns the bowls that have some of an item.
+pub fn Kitchen.holders(self, item: Int) -> List<Int> {
+  @items[item].stock.places().filter_map(place => if place is :bowl(id) { id } else { none })
+}
+
+pub fn Kitchen.names(self, items: [Int]) -> Text {
+  items.map(item => @items[item].ingredient.quote.text).join("、")
 }
 
 // Returns the most recently touched of the bowls that pass the test.

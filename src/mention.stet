@@ -30,12 +30,12 @@ pub data Mention {
   thing: Thing,
   quote: Quote,
   extent: Extent = :unsaid,
-  owner: Thing? = none,       // the ★ of ★の砂糖, or the レモン of レモンの皮
-  except: List<Thing> = [],   // the ねぎ of ねぎ以外の材料
-  is_another: Bool = false,   // 別のボウル
-  is_earlier: Bool = false,   // 同じボウル, 取っておいたねぎ
-  is_unlisted: Bool = false,  // 塩(分量外)
-  is_loose: Bool = false,     // the wording may mean less of it than it's taken to
+  owner: Thing? = none,               // the ★ of ★の砂糖, or the レモン of レモンの皮
+  except: List<(Thing, Quote)> = [],  // the ねぎ of ねぎ以外の材料
+  is_another: Bool = false,           // 別のボウル
+  is_earlier: Bool = false,           // 同じボウル, 取っておいたねぎ
+  is_unlisted: Bool = false,          // 塩(分量外)
+  is_loose: Bool = false,             // the wording may mean less of it than it's taken to
 }
 
 pub fn thing_of(word: Word) -> Thing? {

@@ -1,0 +1,97 @@
+import ./samples
+
+fn notes_on(listed: Str, steps: Str) -> List<Note> {
+  check(samples.dictionary(), samples.submission(listed, steps)) catch e { panic("{e.message}") }
+}
+
+// Returns the notes' messages. Those of questions, and no others, end with a question mark.
+fn messages(listed: Str, steps: Str) -> List<Text> {
+  found = notes_on(listed, steps)
+  for note in found {
+    expect note.message.ends_with("?") == (note.severity == :question)
+  }
+
+  found.map(note => note.message)
+}
+
+const salad = "トマト 1個 / 砂糖 大さじ3 / ★酢 大さじ1 / ★塩 少々"
+
+test "a recipe that uses everything once gets no notes" {
+  expect messages(salad, "トマトを切り、ボウルに入れる。 / 砂糖と★を加える。 / 皿に盛る。") == []
+}
+
+test "an ingredient that's never added is reported where it's listed" {
+  expect notes_on(salad, "ボウルにトマトと★を入れる").map(note => (note.quote.line, note.kind.code))
+    == [(3, "never-added")]
+  expect messages(salad, "トマトを切る / ボウルに砂糖と塩を入れる")
+    == ["トマト is prepared in step 1 but never added", "酢 is never added"]
+  expect messages(salad, "トマトに砂糖をふる") == ["★ (酢、塩) is never added"]
+}
+
+test "using a group uses each of its members" {
+  expect messages(salad, "トマトに砂糖と★をかける / 酢を加える")
+    == ["酢 is used again, but none is left after step 1"]
+  expect messages(salad, "トマトに砂糖と塩をふる / ★を加える")
+    == ["★ (塩) is used again, but none is left after step 1"]
+  expect messages(salad, "トマトに砂糖と塩をふる / 残りの★を加える") == []
+  expect messages(salad, "トマトに砂糖と塩以外の★をかける") == ["塩 is never added"]
+}
+
+test "a group that the list doesn't have is reported where it's used" {
+  found = notes_on(salad, "トマトに砂糖と★、☆をかける")
+  expect found.map(note => note.message) == ["no ingredient is marked ☆ (the list has ★)"]
+  expect found[0].quote.line == 7 and found[0].quote.column == 10
+}
+
+test "portions are exact, and the rest is whatever remains" {
+  start = "トマトに★と砂糖1/3をかける"
+  expect messages(salad, start) == ["2/3 of 砂糖 is left after step 1 and never added"]
+  expect messages(
+    salad,
+    "{start} / {each("残りの砂糖", "残り", "砂糖", "砂糖の2/3", "砂糖大さじ2", "砂糖小さじ6")}を加える",
+  ) == []
+  expect messages(salad, "{start} / 残りの砂糖の半量を加える")
+    == ["1/3 of 砂糖 is left after step 2 and never added"]
+  expect messages(salad, "{start} / 砂糖の3/4を加える")
+    == ["this takes 3/4 of 砂糖, but only 2/3 is left"]
+  expect messages(salad, "{start} / 残りの砂糖を加える / 残りの砂糖を加える")
+    == ["砂糖 is used again, but none is left after step 2"]
+}
+
+test "残りの半分 is all that's left, if that's a half" {
+  expect messages(salad, "トマトに★と砂糖の半分をかける / 残りの半分を加える") == []
+}
+
+test "an amount that isn't exact yields a question at most" {
+  expect messages(salad, "トマトに★と砂糖少々をかける")
+    == ["some of 砂糖 is left after step 1 and never added, or do the steps mean something else?"]
+  expect messages(salad, "トマトに★と砂糖少々をかける / 残りの砂糖をふる") == []
+  expect messages("トマト / 塩 適量 / 水 100ml", "トマトに塩と水をかける / 塩と水を加える") == []
+}
+
+test "a mixture goes by the name of its food, or of all its seasonings" {
+  expect messages(salad, "トマトに砂糖をふる / ボウルに★を入れる / 皿にトマトを盛り、★をかける")
+    == []
+  expect messages(salad, "トマトに砂糖をふる / ボウルに★を入れる / 皿にトマトを盛る")
+    == ["the mixture of 酢、塩 from step 2 never reaches the dish"]
+  expect messages(
+    salad,
+    "トマトに砂糖をふる / ボウルに★を入れる / 皿にトマトを盛り、★の1/3をかける",
+  ) == ["2/3 of the mixture of 酢、塩 from step 2 never reaches the dish"]
+  expect messages(
+    salad,
+    "トマトに砂糖をふる / ボウルに★と砂糖を入れる / 皿にトマトを盛り、★をかける",
+  ) == ["砂糖 is used again, but none is left after step 1"]
+}
+
+test "材料 means all that hasn't been used" {
+  expect messages(salad, "ボウルに{each("全ての材料", "材料すべて", "トマトと調味料")}を入れる")
+    == []
+  expect messages(salad, "ボウルに砂糖以外の材料を入れる") == ["砂糖 is never added"]
+}
+
+test "a name that isn't listed gets a question" {
+  expect messages("トマト", "トマトに水とみりんをかける")
+    == ["みりん isn't in the ingredient list: is it missing, or listed by another name?"]
+  expect messages("トマト", "トマトに塩(分量外)をふる") == []
+}

@@ -1,0 +1,87 @@
+// Decides which bowl a step is working in, since recipes seldom say.
+part of cook
+
+// Returns the bowl that things are being added to.
+fn Cook.workplace(self) -> Int? {
+  @kitchen.latest(id => not @kitchen.bowls[id].is_set_aside and @kitchen.is_in_use(id))
+}
+
+// Returns the bowl that these things would be added to, which isn't one that they're coming from.
+fn Cook.workplace_besides(self, sources: [Source]) -> Int? {
+  origins = sources.filter_map(source => if source.origin is :whole(id) { id } else { none })
+  @kitchen.latest(
+    id => not origins.has(id) and not @kitchen.bowls[id].is_set_aside and @kitchen.is_in_use(id)
+  )
+    else @kitchen.latest(
+      id => not origins.has(id) and not @kitchen.is_empty(id) and origins.size < sources.size
+    )
+}
+
+fn Cook.find_vessel(self, name: Text) -> Int? {
+  @kitchen.latest(id => @kitchen.bowls[id].vessel == name and @kitchen.is_in_use(id))
+}
+
+fn Cook.new_bowl(edit self) -> Int { @kitchen.add_bowl(@site) }
+
+// Returns the bowl that a word such as ボウル means, which may be a clean one.
+fn Cook.open_vessel(edit self, noun: Mention, action: Action) -> Int {
+  (:vessel(name) | :dish(name)) = noun.thing else panic("the noun is a container")
+  if not noun.is_another and @find_vessel(name) is some(id) {
+    if noun.is_earlier or @is_continued(id, action) { return id }
+    if not @kitchen.bowls[id].is_set_aside and action != :serve {
+      @kitchen.bowls[id].is_doubtful = true
+    }
+  }
+
+  id = @new_bowl()
+  @kitchen.bowls[id].vessel = name
+  @kitchen.bowls[id].is_pan = @dictionary.pans.has(name)
+  id
+}
+
+// Whether a step that names this kind of vessel again means the same one.
+fn Cook.is_continued(self, id: Int, action: Action) -> Bool {
+  bowl = @kitchen.bowls[id]
+  if bowl.is_served or action == :add { return true }
+  not bowl.is_set_aside and (bowl.is_pan or bowl.turn > @step_turn)
+}
+
+// Returns the bowl that a clause's に names, after gathering those things in it.
+fn Cook.open_target(edit self, targets: [Mention], action: Action) -> Int? {
+  if targets.is_empty() { return none }
+  referents = @resolve_all(foods_among(targets), :prepare)
+  if targets.first_where(noun => noun.thing.is_container()) is some(container) {
+    id = @open_vessel(container, action)
+    @gather_in(@locate(referents, none), id)
+    return id
+  }
+
+  @gather(referents)
+}
+
+// Brings things together in the bowl that one of them is in, or else in a new one.
+fn Cook.gather(edit self, referents: [Referent]) -> Int {
+  sources = @locate(referents, none)
+  home =
+    sources.filter(source => takes_all(source.referent.mention)).filter_map(source => source.bowl())
+  id = home.first() else @new_bowl()
+  @gather_in(sources, id)
+  id
+}
+
+// Naming something as a target never uses it a second time.
+fn Cook.gather_in(edit self, sources: [Source], id: Int) {
+  movable = sources.filter(source => source.origin is not :mixed_in(_, _) | :discarded(_))
+  @transfer(movable, :bowl(id), :arrangement)
+}
+
+fn takes_all(noun: Mention) -> Bool { noun.extent is :unsaid | :portion(:rest) }
+
+fn Cook.focus_on(edit self, id: Int) {
+  @kitchen.touch(id, @site)
+  @focus = refer_to_bowls(Mention { thing: :it, quote: @site.quote }, [id])
+}
+
+fn Cook.focus_bowl(self) -> Int? {
+  if @focus is [only] and only.stuff is :bowl(id) { id } else { none }
+}

@@ -1,0 +1,90 @@
+// Follows a recipe's steps as a cook would, moving the ingredients through the kitchen.
+part actions, bowls, nouns, sources
+
+import /src/clauses { Clause }
+import /src/descriptions
+import /src/dictionary { Dictionary }
+import /src/fraction { Fraction }
+import /src/ingredients { Ingredient }
+import /src/kitchen { Kitchen, Site }
+import /src/line { Quote }
+import /src/lookup
+import /src/mention { Extent, Mention, Thing }
+import /src/notes { Finding, Gap }
+import /src/portion { Portion }
+import /src/recipe { Recipe }
+import /src/stock { Place }
+import /src/verbs { Action }
+import /src/words { Token, Vocabulary }
+
+// How the kitchen stands after the last step, and what was noticed on the way.
+pub data Outcome { kitchen: Kitchen, findings: List<Finding>, gaps: List<Gap> }
+
+type Cook {
+  dictionary: read Dictionary,
+  listed: [Ingredient],
+  kitchen: Kitchen,
+  site: Site,  // the verb that's being followed
+  findings: List<Finding> = [],
+  gaps: List<Gap> = [],
+  focus: List<Referent> = [],    // what was last handled, which a verb with no object acts on
+  divided: List<Referent> = [],  // what 残り means when it's by itself
+  previous: Action? = none,      // the action before this one, in the same sentence
+  is_step_start: Bool = true,
+  step_turn: Int = 0,  // the kitchen's turn when this step began
+}
+
+pub fn follow(dictionary: Dictionary, recipe: Recipe) -> Outcome {
+  vocabulary = Vocabulary.new(dictionary, recipe.ingredients)
+  var cook = Cook {
+    dictionary,
+    listed: recipe.ingredients,
+    kitchen: Kitchen.new(recipe.ingredients),
+    site: Site { step: 0, quote: Quote { line: 1, column: 1, text: "" } },
+  }
+
+  for step in recipe.steps {
+    cook.begin_step(step.number)
+    for sentence in vocabulary.sentences(dictionary, step) { cook.follow_sentence(sentence) }
+  }
+
+  cook.assume_dish()
+  Outcome { kitchen: cook.kitchen, findings: cook.findings, gaps: cook.gaps }
+}
+
+fn Cook.begin_step(edit self, number: Int) {
+  @site.step = number
+  @is_step_start = true
+  @step_turn = @kitchen.turns
+}
+
+// A sentence is followed as a whole or not at all.
+fn Cook.follow_sentence(edit self, sentence: [Token]) {
+  tokens = descriptions.without_descriptions(sentence)
+  parsed = clauses.parse(tokens) catch puzzling { return @ask(tokens[puzzling.at].quote) }
+  @previous = none
+  for clause in parsed {
+    @site.quote = clause.quote
+    @act(clause)
+    @previous = clause.action
+    @is_step_start = false
+  }
+}
+
+fn Cook.ask(edit self, quote: Quote) {
+  @gaps.push(Gap { quote, message: "what does {quote.text} mean here?" })
+}
+
+// Many recipes stop without serving anything. Their dish is the main mixture that they end with.
+fn Cook.assume_dish(edit self) {
+  filled = range_of(@kitchen.bowls.size).filter(id => not @kitchen.is_empty(id))
+  if filled.any(id => @kitchen.bowls[id].is_served) { return }
+  dish = filled.max_by(id => {
+    bowl = @kitchen.bowls[id]
+    (@kitchen.has_solids(id), not bowl.is_spent, not bowl.is_set_aside, bowl.turn)
+  }) else return
+
+  @kitchen.bowls[dish].is_served = true
+}
+
+fn range_of(size: Size) -> List<Int> { List.filled_by(size, index => index) }

@@ -1,0 +1,149 @@
+// What each noun in a step refers to, at that point in the recipe.
+part of cook
+
+type Stuff =
+  | item(Int)  // an ingredient, wherever it is
+  | bowl(Int)  // a mixture
+
+data Referent { stuff: Stuff, mention: Mention }
+
+fn Cook.resolve_all(edit self, mentions: [Mention], action: Action) -> List<Referent> {
+  var referents = List<Referent>()
+  for noun in mentions { referents.append(@resolve(noun, action)) }
+  referents
+}
+
+fn Cook.resolve(edit self, noun: Mention, action: Action) -> List<Referent> {
+  if noun.is_unlisted { return [] }
+  var referents = match noun.thing {
+    :food(name) | :family(name) => @resolve_food(noun, name)
+    :group(label) => @resolve_group(noun, label)
+    :everything | :seasonings => @resolve_everything(noun, action)
+    :it => @resolve_it(noun, action)
+    :here => refer_to_bowls(noun, [@workplace() else return []])
+    :vessel(name) | :dish(name) => refer_to_bowls(noun, [@find_vessel(name) else return []])
+    :step(_) | :mixture(_) | :byproduct(_) => {
+      @ask(noun.quote)
+      return []
+    }
+  }
+
+  for (thing, quote) in noun.except {
+    excepted = @items_named(thing)
+
+    // In 砂糖と塩以外の★, sugar that isn't a ★ is meant as well, and not left out.
+    if noun.thing is :group(_) and not @items_named(noun.thing).any(item => excepted.has(item)) {
+      referents.append(@resolve(Mention { thing, quote }, action))
+      continue
+    }
+
+    referents.retain(referent => not (referent.stuff is :item(item) and excepted.has(item)))
+  }
+
+  if noun.extent is :portion(_) | :measure(_) | :a_little and not referents.is_empty() {
+    @divided = referents
+  }
+
+  referents
+}
+
+fn refer_to_items(noun: Mention, items: [Int]) -> List<Referent> {
+  items.map(item => Referent { stuff: :item(item), mention: noun })
+}
+
+fn refer_to_bowls(noun: Mention, bowls: [Int]) -> List<Referent> {
+  bowls.map(bowl => Referent { stuff: :bowl(bowl), mention: noun })
+}
+
+fn loosened(noun: Mention, is_loose: Bool) -> Mention {
+  Mention { ..noun, is_loose: noun.is_loose or is_loose }
+}
+
+// Returns every listed ingredient that a thing may stand for, wherever they are by now.
+fn Cook.items_named(self, thing: Thing) -> List<Int> {
+  match thing {
+    :food(name) | :family(name) => lookup.candidates(@dictionary, @listed, name, name).items
+    :group(label) => lookup.members(@listed, label)
+    :seasonings => range_of(@listed.size).filter(item => not @kitchen.is_solid(item))
+    :everything => range_of(@listed.size)
+    else => []
+  }
+}
+
+fn Cook.resolve_food(edit self, noun: Mention, name: Str) -> List<Referent> {
+  found = lookup.candidates(@dictionary, @listed, name, line.normalize(noun.quote.text))
+  var items = found.items
+  if noun.owner is some(:group(label)) {
+    members = @members(label, noun.quote)
+    if items.any(item => members.has(item)) { items.retain(item => members.has(item)) }
+  }
+
+  if items.is_empty() {
+    if @dictionary.kinds.get(name) != :staple {
+      message =
+        "{noun.quote.text} isn't in the ingredient list: is it missing, or listed by another name?"
+      @gaps.push(Gap { kind: :not_listed, quote: noun.quote, message })
+    }
+
+    return []
+  }
+
+  unused = items.filter(item => @kitchen.is_unused(item))
+  if not found.means_one {
+    return refer_to_items(
+      loosened(noun, found.is_loose),
+      if unused.is_empty() { items } else { unused },
+    )
+  }
+
+  // An entry that's taken out of a group by its bare name may be meant for that group instead.
+  item = unused.first() else items[0]
+  is_borrowed = noun.owner is none and @listed[item].groups != @listed[items[0]].groups
+  refer_to_items(loosened(noun, is_borrowed or (found.is_loose and item != items[0])), [item])
+}
+
+fn Cook.resolve_group(edit self, noun: Mention, label: Text) -> List<Referent> {
+  refer_to_items(noun, @members(label, noun.quote))
+}
+
+// Returns a group's members, and reports a group that has none.
+fn Cook.members(edit self, label: Text, quote: Quote) -> List<Int> {
+  members = lookup.members(@listed, label)
+  if members.is_empty() and not @findings.any(finding => finding.quote == quote) {
+    defined = Set.of(@listed.flat_map(ingredient => ingredient.groups)).keys()
+    hint = if defined.is_empty() { "" } else { " (the list has {defined.join("、")})" }
+    message = "no ingredient is marked {label}{hint}"
+    @findings.push(Finding { kind: :undefined_group, quote, message })
+  }
+
+  members
+}
+
+// 材料 means whatever hasn't been used yet. If that's nothing, it means all that has.
+fn Cook.resolve_everything(self, noun: Mention, action: Action) -> List<Referent> {
+  items = @items_named(noun.thing).filter(item => action != :prepare or @kitchen.is_solid(item))
+  unused = items.filter(item => @kitchen.is_unused(item))
+  refer_to_items(loosened(noun, true), if unused.is_empty() { items } else { unused })
+}
+
+// Resolves それ, or a portion that doesn't say what it's a portion of.
+fn Cook.resolve_it(edit self, noun: Mention, action: Action) -> List<Referent> {
+  goes_on = noun.extent != :unsaid
+    and action is :add | :top
+    and @divided.any(referent => @remains(referent.stuff))
+  is_rest = noun.extent is :portion(:rest | :of_rest(_))
+  referents = if is_rest or goes_on { @divided } else { @focus }
+  if referents.is_empty() { @ask(noun.quote) }
+  if noun.extent == :unsaid { return referents }
+  referents.map(referent => Referent {
+    ..referent,
+    mention: loosened(noun, referent.mention.is_loose),
+  })
+}
+
+fn Cook.remains(self, stuff: Stuff) -> Bool {
+  match stuff {
+    :item(item) => @kitchen.is_unused(item)
+    :bowl(bowl) => not @kitchen.is_empty(bowl)
+  }
+}

@@ -1,0 +1,231 @@
+// Finds where the things that a step names are, and moves them.
+part of cook
+
+type Origin =
+  | unused(item: Int)
+  | whole(bowl: Int)                // a mixture, which may go by the name of what's in it
+  | pick(item: Int, bowl: Int)      // a food that can be taken out from among others
+  | mixed_in(item: Int, bowl: Int)  // it can't be had separately any more
+  | discarded(item: Int)
+
+data Source { origin: Origin, referent: Referent }
+
+fn Source.bowl(self) -> Int? {
+  match @origin {
+    :whole(bowl) | :pick(_, bowl) | :mixed_in(_, bowl) => bowl
+    :unused(_) | :discarded(_) => none
+  }
+}
+
+fn Referent.item(self) -> Int? {
+  if @stuff is :item(item) { item } else { none }
+}
+
+// If something is in several bowls, this takes any other in preference to `avoided`.
+fn Cook.locate(self, referents: [Referent], avoided: Int?) -> List<Source> {
+  named = Set.of(referents.filter_map(referent => referent.item()))
+  var sources = List<Source>()
+  for referent in referents {
+    origin = match referent.stuff {
+      :bowl(bowl) => Origin.whole(bowl)
+      :item(item) => @origin_of(item, referent.mention, named, avoided)
+    }
+
+    // Several names may stand for one mixture, which moves only once.
+    if origin is not :whole(_) or not sources.any(source => source.origin == origin) {
+      sources.push(Source { origin, referent })
+    }
+  }
+
+  sources
+}
+
+fn Cook.origin_of(self, item: Int, noun: Mention, named: Set<Int>, avoided: Int?) -> Origin {
+  means_earlier = noun.is_earlier and noun.extent == :unsaid
+  if @kitchen.is_unused(item) and not means_earlier { return :unused(item) }
+  holder = @kitchen.holders(item)
+    .max_by(id => (id != avoided, @goes_by(id, noun, named), @kitchen.bowls[id].turn))
+  if @kitchen.is_unused(item) and (holder is none or holder == avoided) { return :unused(item) }
+  id = holder else return :discarded(item)
+  bowl = @kitchen.bowls[id]
+  if @goes_by(id, noun, named) {
+    :whole(id)
+  } else if @kitchen.is_solid(item) and not bowl.is_stirred and not bowl.is_served {
+    :pick(item, id)
+  } else {
+    :mixed_in(item, id)
+  }
+}
+
+// Whether naming these items names the whole mixture. 鶏肉 names salted chicken, but 塩 doesn't.
+fn Cook.goes_by(self, id: Int, noun: Mention, named: Set<Int>) -> Bool {
+  bowl = @kitchen.bowls[id]
+  contents = @kitchen.contents(id)
+  solids = contents.filter(item => @kitchen.kind(item) == :solid)
+  if solids.first() is some(first) {
+    return solids.all(item => named.has(item)) or (bowl.is_stirred and named.has(first))
+  }
+
+  // Oil that's left in a pan isn't what a later 油 means, but it's what 残った油 means.
+  if bowl.is_spent and not noun.is_earlier and noun.extent != :portion(:rest) { return false }
+  contents.all(item => named.has(item) or @kitchen.kind(item) == :staple)
+}
+
+// Whether a step says to add its objects, so that it's a mistake if they're there already.
+type Intent = addition | arrangement
+
+fn Cook.transfer(edit self, sources: [Source], target: Place, intent: Intent) {
+  var repeated = List<Source>(), moved = List<Quote>()
+  for source in sources {
+    is_there = source.bowl() is some(id) and target == :bowl(id)
+    if is_there and intent == :arrangement { continue }
+    if is_there or source.origin is :mixed_in(_, _) | :discarded(_) or @is_refill(source) {
+      repeated.push(source)
+    } else {
+      @take(source, target)
+      moved.push(source.referent.mention.quote)
+    }
+  }
+
+  // 残りの★ asks only for the members that remain.
+  repeated.retain(source => {
+    noun = source.referent.mention
+    not @is_free(source) and not (noun.extent == :portion(:rest) and moved.has(noun.quote))
+  })
+
+  for chunk in repeated.chunks_by(source => source.referent.mention.quote) { @report_repeat(chunk) }
+  if target is :bowl(id) { @kitchen.touch(id, @site) }
+}
+
+// More water is new water, and not the water that's in another bowl.
+fn Cook.is_refill(self, source: Source) -> Bool {
+  source.origin is :whole(id)
+    and source.referent.mention.thing is :food(_)
+    and @kitchen.contents(id).all(item => @kitchen.kind(item) == :staple)
+}
+
+// Whether there's no set amount of this, so that it can't run out.
+fn Cook.is_free(self, source: Source) -> Bool {
+  if source.referent.mention.extent == :to_taste { return true }
+  item = source.referent.item() else return false
+  @kitchen.kind(item) == :staple or @kitchen.items[item].ingredient.amount.is_to_taste
+}
+
+fn Cook.take(edit self, source: Source, target: Place) {
+  noun = source.referent.mention
+  left = match source.origin {
+    :whole(id) => @kitchen.bowls[id].left
+    :pick(item, id) => @kitchen.items[item].stock.share_at(:bowl(id))
+    :unused(item) => @kitchen.items[item].stock.share_at(:unused)
+    :mixed_in(_, _) | :discarded(_) => panic("there's nothing to take")
+  }
+
+  reading = @read_extent(source.referent, left)
+  taking = reading.portion.take_from(left)
+  items = if source.origin is :whole(id) {
+    @kitchen.contents(id)
+  } else {
+    [source.referent.item() else panic("an item")]
+  }
+
+  if taking.is_short and not items.is_empty() and not @is_free(source) {
+    @report_shortage(source, items, reading.portion, left)
+  }
+
+  is_named_for_food =
+    source.origin is :whole(_) and source.referent.item() is some(name) and @kitchen.is_solid(name)
+  for item in items {
+    is_carried = is_named_for_food and not @kitchen.is_solid(item)
+    edit tracked = @kitchen.items[item]
+    tracked.last_use = @site
+    if noun.is_loose or reading.is_loose { tracked.is_loose = true }
+    if reading.is_inexact { tracked.is_inexact = true }
+    if is_carried { tracked.is_carried = true }
+  }
+
+  match source.origin {
+    :whole(id) => @kitchen.pour(id, target, taking.part)
+    :pick(item, id) => {
+      @kitchen.move(item, :bowl(id), target, taking.part)
+      @kitchen.bowls[id].is_doubtful = true
+    }
+    else => @kitchen.move(items[0], :unused, target, taking.part)
+  }
+}
+
+data Reading { portion: Portion, is_inexact: Bool = false, is_loose: Bool = false }
+
+// Works out what portion the wording asks for, when `left` of the whole remains.
+fn Cook.read_extent(self, referent: Referent, left: Fraction) -> Reading {
+  half = fraction.of(1, 2)
+  some_of_it = Reading { portion: :of_rest(half), is_inexact: true }
+  ingredient = referent.item().map(item => @kitchen.items[item].ingredient)
+  match referent.mention.extent {
+    :unsaid => Reading { portion: :rest }
+    :to_taste => Reading { portion: :rest, is_loose: true }
+    // 残りの半分 is "the remaining half" if that's what remains, and otherwise half of the rest.
+    :portion(:of_rest(share)) if share == left => Reading { portion: :rest }
+    :portion(:of_rest(share)) => Reading { portion: :of_rest(share), is_inexact: share != half }
+    :portion(portion) => {
+      // If the list has 玉ねぎ 1/2個, a step's 玉ねぎ1/2 may be all of it.
+      is_restated = portion is :of_whole(share)
+        and not share.is_one()
+        and ingredient is some(listed)
+        and listed.amount.measures.any(measure => measure.size == share)
+      Reading { portion, is_inexact: is_restated }
+    }
+    :measure(measure) => {
+      if referent.mention.thing is :group(_) { return some_of_it }
+      whole = ingredient?.amount.measure_in(measure.base) else return some_of_it
+      Reading { portion: :of_whole(measure.size.over(whole.size)) }
+    }
+    :a_little => {
+      is_pinch =
+        ingredient is some(listed) and listed.kind != :solid and listed.amount.measures.is_empty()
+      if is_pinch { Reading { portion: :rest, is_loose: true } } else { some_of_it }
+    }
+  }
+}
+
+fn Cook.is_unsure_of(self, items: [Int]) -> Bool {
+  items.any(item => @kitchen.items[item].is_loose or @kitchen.items[item].is_inexact)
+}
+
+fn Cook.report_shortage(edit self, source: Source, items: [Int], portion: Portion, left: Fraction) {
+  noun = source.referent.mention
+  asked = match portion {
+    :of_whole(share) => share
+    :of_rest(share) => share.times(left)
+    :rest => left
+  }
+
+  @findings.push(Finding {
+    kind: :used_twice,
+    quote: noun.quote,
+    message: "this takes {asked} of {@kitchen.names(items)}, but only {left} is left",
+    items,
+    is_guess: noun.is_loose or @is_unsure_of(items) or source.origin is :pick(_, _),
+  })
+}
+
+// The sources all come from one noun.
+fn Cook.report_repeat(edit self, sources: [Source]) {
+  noun = sources[0].referent.mention
+  items = sources.flat_map(source => match source.origin {
+    :whole(id) if noun.thing is not :food(_) => @kitchen.contents(id)
+    else => [source.referent.item() else panic("a food is an item")]
+  })
+
+  step = items.filter_map(item => @kitchen.items[item].last_use?.step).max() else return
+  names = @kitchen.names(items)
+  subject = if noun.thing is :food(_) { noun.quote.text } else { "{noun.quote.text} ({names})" }
+  may_be_left =
+    noun.extent == :portion(:rest) and items.any(item => @kitchen.items[item].is_carried)
+  @findings.push(Finding {
+    kind: :used_twice,
+    quote: noun.quote,
+    message: "{subject} is used again, but none is left after step {step}",
+    items,
+    is_guess: noun.is_loose or may_be_left or @is_unsure_of(items),
+  })
+}
