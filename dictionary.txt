@@ -224,7 +224,7 @@ prepare: 水にさらす 水で戻す 常温に戻す 室温に戻す 粗熱を�
 prepare: 蓋をする ふたをする フタをする 落とし蓋をする 蓋を取る ふたを取る 裏返す ひっくり返す 固める
 prepare: 切り込みを入れる 火からおろす 空気を抜く 冷蔵庫に入れる
 divide: 分ける 等分 小分け
-put: 入れる 移す 並べる 流す 流し入れる 流し込む 注ぐ ひく 敷く 割り入れる 詰める 漬ける 浸す 漬け込む
+put: 入れる 移す 並べる 流す 流し入れる 流し込む 注ぐ 敷く 割り入れる 詰める 漬ける 浸す 漬け込む
 add: 加える 足す 戻す 戻し入れる 回し入れる 溶き入れる ふるい入れる 投入 味付け 味つけ
 add: 味を調える 味をととのえる 味を整える とろみをつける
 top: かける 回しかける ふる 振る ふりかける まぶす のせる 乗せる 散らす ちらす 添える 飾る 塗る つける
@@ -232,7 +232,7 @@ top: からめる 絡める もみ込む 揉み込む 包む 巻く はさむ �
 mix: 混ぜる まぜる 合わせる 混ぜ合わせる かき混ぜる 混ぜ込む こねる 練る 和える あえる もむ 揉む
 beat: 溶く 溶きほぐす 泡立てる 溶かす
 cook: 焼く 炒める 炒め合わせる 煮る 煮込む 煮詰める 煮立てる 煮立たせる ゆでる 茹でる 揚げる 蒸す 炊く
-cook: 熱する 温める 沸かす 沸騰させる 加熱 蒸し焼き 下ゆで 火にかける 火を通す 焼き色をつける
+cook: ひく 熱する 温める 沸かす 沸騰させる 加熱 蒸し焼き 下ゆで 火にかける 火を通す 焼き色をつける
 make: 作る
 set_aside: 取り出す とり出す 取っておく とっておく 取り分ける 取り置く 残す よける 引き上げる
 drain: 水を切る 水気を切る 水気をきる 湯を切る 油を切る 汁気を切る 水切り 湯切り 水気を絞る 水気をしぼる

@@ -95,3 +95,44 @@ test "a name that isn't listed gets a question" {
     == ["みりん isn't in the ingredient list: is it missing, or listed by another name?"]
   expect messages("トマト", "トマトに塩(分量外)をふる") == []
 }
+
+const stir_fry = "豚肉 200g / 玉ねぎ 1個 / サラダ油 大さじ1 / A しょうゆ 大さじ1 / A 砂糖 小さじ1"
+
+test "mixing and cooking follow the usual wordings" {
+  steps = each(
+    "フライパンに油を熱し、豚肉と玉ねぎを炒める。 / Aを加えて混ぜ、皿に盛る。",
+    "Aを混ぜておく。 / 油で豚肉を焼き、玉ねぎも炒める。 / Aを回し入れて完成。",
+    "豚肉にAをもみ込む。 / フライパンに油をひき、両面を焼く。 / 玉ねぎを加えて煮る。",
+    "玉ねぎは薄切り。豚肉も切る。油を熱したフライパンに入れる。 / Aを混ぜて加える。",
+    "フライパンに油を熱しておく。 / 豚肉と玉ねぎを炒める。 / Aで味を調える。",
+    "油で豚肉を炒める。 / Aを入れる。玉ねぎを刻む。器に盛り、玉ねぎを散らす。",
+  )
+  expect messages(stir_fry, steps) == []
+}
+
+test "a mixture that never reaches the dish is reported where it was last handled" {
+  found = notes_on(stir_fry, "ボウルにAを混ぜておく。 / 油で豚肉と玉ねぎを炒める。 / 皿に盛る。")
+  expect found.map(note => note.message)
+    == ["the mixture of しょうゆ、砂糖 is set aside in step 1 and never reaches the dish"]
+  expect found[0].quote.line == 8 and found[0].quote.text == "混ぜておく"
+}
+
+test "if nothing is served, the dish is the main mixture" {
+  expect messages(stir_fry, "油で豚肉と玉ねぎを炒める。 / 小鍋でAを煮詰める。")
+    == ["the mixture of しょうゆ、砂糖 from step 2 never reaches the dish"]
+}
+
+test "a seasoning can't be used again once it's cooked in" {
+  expect messages(
+    stir_fry,
+    "フライパンに油を熱し、豚肉を焼く。 / フライパンに油を熱し、玉ねぎとAを加える。",
+  ) == ["油 (サラダ油) is used again, but none is left after step 1"]
+  expect messages(stir_fry, "油で豚肉と玉ねぎを炒める。 / Aと豚肉を加える。")
+    == ["豚肉 is used again, but none is left after step 1"]
+}
+
+test "if it isn't clear that two steps share a pan, that's a question" {
+  expect messages(stir_fry, "油で豚肉を焼く。 / 玉ねぎを炒め、Aを加えて盛る。") == [
+    "the mixture of 豚肉、サラダ油 from step 1 never reaches the dish, or do the steps mean something else?",
+  ]
+}

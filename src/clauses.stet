@@ -37,10 +37,12 @@ type Parser {
   prefix: Prefix = Prefix {},
   phrase: List<Mention> = [],   // nouns that are waiting for their particle
   is_possessive: Bool = false,  // the last of them is followed by の
+  is_joined: Bool = false,      // or by と
   topic: List<Mention> = [],
   objects: List<Mention> = [],
   targets: List<Mention> = [],
   means: List<Mention> = [],
+  has_other_object: Bool = false,  // it's done to something that isn't food, as in ラップを敷く
   adverb: Mention? = none,  // a portion that comes after its particle, as in 砂糖を半量加える
   clauses: List<Clause> = [],
 }
@@ -136,6 +138,7 @@ fn Parser.read_noun(edit self, thing: Thing, quote: Quote) {
   }
 
   @phrase.push(noun)
+  @is_joined = false
   @previous = :noun
   @is_possessive = false
 }
@@ -209,7 +212,10 @@ fn Parser.is_about_cutting(self) -> Bool {
 fn Parser.read_particle(edit self, particle: Particle) {
   match @previous {
     :noun => {}
-    :filler => return
+    :filler => {
+      if particle == :object { @has_other_object = true }
+      return
+    }
     // The second particle of には or にも adds nothing, and nor does that of 切っても.
     :particle(_) | :verb if particle is :topic | :also => return
     else => fail Puzzling { at: @at }
@@ -218,7 +224,7 @@ fn Parser.read_particle(edit self, particle: Particle) {
   @previous = :particle(particle)
   match particle {
     :of => @is_possessive = true
-    :along_with => {}
+    :along_with => @is_joined = true
     :object | :also => @objects.append(@finish_phrase())
     :topic => @topic.append(@finish_phrase())
     :target => @targets.append(@finish_phrase())
@@ -331,6 +337,11 @@ fn Parser.read_negative(edit self, action: Action, quote: Quote) {
 }
 
 fn Parser.finish_clause(edit self, action: Action, quote: Quote, is_in_advance: Bool) {
+  // ツナと和える mixes the tuna with something that's understood.
+  if replace(edit @is_joined, false) and @objects.is_empty() and @topic.is_empty() {
+    @objects.push(Mention { thing: :it, quote })
+  }
+
   var objects = replace(edit @objects, []) + @finish_phrase()
   var targets = replace(edit @targets, [])
   topic = replace(edit @topic, [])
@@ -357,8 +368,10 @@ fn Parser.finish_clause(edit self, action: Action, quote: Quote, is_in_advance: 
   }
 
   if @prefix.extent != :unsaid or @prefix.relative is not none { fail Puzzling { at: @at } }
+  is_idle = replace(edit @has_other_object, false) and objects.is_empty() and moves(action)
+  if is_idle { targets = [] }
   @clauses.push(Clause {
-    action,
+    action: if is_idle { :prepare } else { action },
     quote,
     objects,
     targets,

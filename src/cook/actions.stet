@@ -5,9 +5,78 @@ fn Cook.act(edit self, clause: Clause) {
   match clause.action {
     :prepare | :divide => @prepare(clause)
     :put | :add | :top => @add(turned_around(clause) else clause)
+    :mix | :beat | :cook => @combine(clause)
     :serve => @serve(clause)
     else => @ask(clause.quote)
   }
+}
+
+// Returns what a verb with no object acts on. That's usually what was last handled.
+fn Cook.subject(edit self, clause: Clause) -> List<Referent> {
+  is_opening = @previous is none
+  if not @has_solids(@focus) {
+    if not @turns_back(clause.action) { return @focus }
+    if is_opening and @focus_bowl() is some(id) and not @kitchen.bowls[id].is_set_aside {
+      @kitchen.bowls[id].is_doubtful = true
+    }
+
+    return @in_hand.map(held => Referent {
+      ..held,
+      mention: loosened(held.mention, held.stuff is :item(_)),
+    })
+  }
+
+  if not is_opening or @focus[0].item() is none { return @focus }
+
+  // After ねぎを刻む。, the sentence 器に盛る is still about the pan.
+  is_placeless =
+    clause.targets.is_empty() and clause.means.is_empty() and clause.action is :mix | :cook
+  if @workplace() is some(id) and @kitchen.has_solids(id) and not @kitchen.bowls[id].is_served {
+    if clause.action == :serve or (is_placeless and @kitchen.bowls[id].is_pan) {
+      return refer_to_bowls(Mention { thing: :it, quote: clause.quote }, [id])
+    }
+  }
+
+  // After 玉ねぎは切る。にんじんも切る。, the sentence 鍋に入れる is about both.
+  step = @kitchen.items[@focus[0].item() else panic("an item")].preparation?.step else return @focus
+  others = @prepared_in(step).filter(item => not @focus.any(held => held.stuff == :item(item)))
+  refer_to_items(Mention { thing: :it, quote: clause.quote, is_loose: true }, others) + @focus
+}
+
+// Whether a verb goes back from a sauce or a hot pan to the food, as in 油を熱して焼く.
+fn Cook.turns_back(self, action: Action) -> Bool {
+  if @in_hand.is_empty() or not @in_hand.all(held => @remains(held.stuff)) { return false }
+  bowls =
+    @in_hand.filter_map(held => if held.stuff is :bowl(id) { @kitchen.bowls[id] } else { none })
+  if bowls.any(bowl => bowl.is_served) { return false }
+  match action {
+    :serve => @previous is none and not bowls.any(bowl => bowl.is_set_aside)
+    :put => @is_step_start
+    :cook => (@is_step_start or @previous == :cook) and not bowls.any(bowl => bowl.is_pan)
+    else => false
+  }
+}
+
+fn Cook.has_solids(self, referents: [Referent]) -> Bool {
+  referents.any(referent => match referent.stuff {
+    :item(item) => @kitchen.is_solid(item)
+    :bowl(id) => @kitchen.has_solids(id)
+  })
+}
+
+// Returns the ingredients that a step prepared, and that are still waiting.
+fn Cook.prepared_in(self, step: Int) -> List<Int> {
+  range_of(@kitchen.items.size)
+    .filter(item => @kitchen.items[item].preparation?.step == step and @kitchen.is_unused(item))
+}
+
+// 混ぜておく puts a mixture to one side, but 油を熱しておく leaves the pan ready for the next step.
+fn Cook.keep_for_later(edit self, clause: Clause) {
+  id = @focus_bowl() else return
+  if clause.action == :prepare and clause.objects.is_empty() and @previous is none { return }
+  flavors = @kitchen.contents(id).count(item => @kitchen.kind(item) != :staple)
+  is_ready = @kitchen.bowls[id].is_pan and not @kitchen.has_solids(id) and flavors <= 1
+  if flavors > 0 and not is_ready { @kitchen.bowls[id].is_set_aside = true }
 }
 
 fn Cook.prepare(edit self, clause: Clause) {
@@ -73,7 +142,7 @@ fn foods_among(nouns: [Mention]) -> List<Mention> {
 fn Cook.add(edit self, clause: Clause) {
   nouns = clause.objects + foods_among(clause.means)
   is_implicit = nouns.is_empty()
-  objects = if is_implicit { @focus } else { @resolve_all(nouns, clause.action) }
+  objects = if is_implicit { @subject(clause) } else { @resolve_all(nouns, clause.action) }
   named_target = @open_target(clause.targets, clause.action)
   var sources = @locate(objects, named_target else @workplace())
   target = named_target else @unnamed_target(sources, clause)
@@ -126,9 +195,8 @@ fn Cook.unnamed_target(edit self, sources: [Source], clause: Clause) -> Int {
 fn Cook.is_ready_to_add(self, id: Int, workplace: Int?, action: Action) -> Bool {
   other = workplace else return false
   if @previous is some(:put | :add | :top) or @kitchen.bowls[id].is_served { return false }
-  action == :add
-    or not @kitchen.has_solids(id)
-    or (action == :top and @kitchen.bowls[other].is_served)
+  if not @kitchen.has_solids(id) or @kitchen.bowls[id].is_set_aside { return true }
+  id >= @sentence_bowls and (action == :add or @kitchen.bowls[other].is_served)
 }
 
 // Whether things go on what was last handled, as in 肉を切り、塩をふる, and not into the workplace.
@@ -141,7 +209,12 @@ fn Cook.goes_on_focus(self, sources: [Source], workplace: Int?, clause: Clause) 
 }
 
 fn Cook.serve(edit self, clause: Clause) {
-  objects = if clause.objects.is_empty() { @focus } else { @resolve_all(clause.objects, :serve) }
+  objects = if clause.objects.is_empty() {
+    @subject(clause)
+  } else {
+    @resolve_all(clause.objects, :serve)
+  }
+
   target = @open_target(clause.targets, :serve)
     else @kitchen.latest(id => @kitchen.bowls[id].is_served and @kitchen.is_in_use(id))
     else @new_bowl()

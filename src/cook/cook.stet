@@ -1,5 +1,5 @@
 // Follows a recipe's steps as a cook would, moving the ingredients through the kitchen.
-part actions, bowls, nouns, sources
+part actions, bowls, combining, nouns, sources
 
 import /src/clauses { Clause }
 import /src/descriptions
@@ -28,10 +28,12 @@ type Cook {
   findings: List<Finding> = [],
   gaps: List<Gap> = [],
   focus: List<Referent> = [],    // what was last handled, which a verb with no object acts on
+  in_hand: List<Referent> = [],  // the last focus that had solid food in it
   divided: List<Referent> = [],  // what 残り means when it's by itself
   previous: Action? = none,      // the action before this one, in the same sentence
   is_step_start: Bool = true,
-  step_turn: Int = 0,  // the kitchen's turn when this step began
+  sentence_bowls: Int = 0,  // how many bowls there were when this sentence began
+  step_turn: Int = 0,       // the kitchen's turn when this step began
 }
 
 pub fn follow(dictionary: Dictionary, recipe: Recipe) -> Outcome {
@@ -63,12 +65,25 @@ fn Cook.follow_sentence(edit self, sentence: [Token]) {
   tokens = descriptions.without_descriptions(sentence)
   parsed = clauses.parse(tokens) catch puzzling { return @ask(tokens[puzzling.at].quote) }
   @previous = none
-  for clause in parsed {
-    @site.quote = clause.quote
+  @sentence_bowls = @kitchen.bowls.size
+  for clause in parsed { @follow_clause(clause) }
+}
+
+fn Cook.follow_clause(edit self, clause: Clause) {
+  @site.quote = clause.quote
+  if clause.is_relative {
+    // It only describes a noun, so the sentence is still about what it was.
+    focus = @focus
     @act(clause)
-    @previous = clause.action
-    @is_step_start = false
+    @focus = focus
+    return
   }
+
+  @act(clause)
+  if clause.is_in_advance { @keep_for_later(clause) }
+  if @has_solids(@focus) { @in_hand = @focus }
+  @previous = clause.action
+  @is_step_start = false
 }
 
 fn Cook.ask(edit self, quote: Quote) {

@@ -82,6 +82,13 @@ fn Cook.transfer(edit self, sources: [Source], target: Place, intent: Intent) {
     if is_there or source.origin is :mixed_in(_, _) | :discarded(_) or @is_refill(source) {
       repeated.push(source)
     } else {
+      // A food that's added from among others may be picked out, or may be a second helping.
+      if source.origin is :pick(_, id)
+          and intent == :addition
+          and not @kitchen.bowls[id].is_set_aside {
+        if not @is_free(source) { @report_repeat([source], target) }
+      }
+
       @take(source, target)
       moved.push(source.referent.mention.quote)
     }
@@ -93,7 +100,10 @@ fn Cook.transfer(edit self, sources: [Source], target: Place, intent: Intent) {
     not @is_free(source) and not (noun.extent == :portion(:rest) and moved.has(noun.quote))
   })
 
-  for chunk in repeated.chunks_by(source => source.referent.mention.quote) { @report_repeat(chunk) }
+  for chunk in repeated.chunks_by(source => source.referent.mention.quote) {
+    @report_repeat(chunk, target)
+  }
+
   if target is :bowl(id) { @kitchen.touch(id, @site) }
 }
 
@@ -111,6 +121,13 @@ fn Cook.is_free(self, source: Source) -> Bool {
   @kitchen.kind(item) == :staple or @kitchen.items[item].ingredient.amount.is_to_taste
 }
 
+fn Cook.items_of(self, source: Source) -> List<Int> {
+  match source.origin {
+    :whole(id) => @kitchen.contents(id)
+    :unused(item) | :pick(item, _) | :mixed_in(item, _) | :discarded(item) => [item]
+  }
+}
+
 fn Cook.take(edit self, source: Source, target: Place) {
   noun = source.referent.mention
   left = match source.origin {
@@ -122,12 +139,7 @@ fn Cook.take(edit self, source: Source, target: Place) {
 
   reading = @read_extent(source.referent, left)
   taking = reading.portion.take_from(left)
-  items = if source.origin is :whole(id) {
-    @kitchen.contents(id)
-  } else {
-    [source.referent.item() else panic("an item")]
-  }
-
+  items = @items_of(source)
   if taking.is_short and not items.is_empty() and not @is_free(source) {
     @report_shortage(source, items, reading.portion, left)
   }
@@ -209,7 +221,7 @@ fn Cook.report_shortage(edit self, source: Source, items: [Int], portion: Portio
 }
 
 // The sources all come from one noun.
-fn Cook.report_repeat(edit self, sources: [Source]) {
+fn Cook.report_repeat(edit self, sources: [Source], target: Place) {
   noun = sources[0].referent.mention
   items = sources.flat_map(source => match source.origin {
     :whole(id) if noun.thing is not :food(_) => @kitchen.contents(id)
@@ -219,6 +231,7 @@ fn Cook.report_repeat(edit self, sources: [Source]) {
   step = items.filter_map(item => @kitchen.items[item].last_use?.step).max() else return
   names = @kitchen.names(items)
   subject = if noun.thing is :food(_) { noun.quote.text } else { "{noun.quote.text} ({names})" }
+  is_picked = sources[0].origin is :pick(_, id) and target != :bowl(id)
   may_be_left =
     noun.extent == :portion(:rest) and items.any(item => @kitchen.items[item].is_carried)
   @findings.push(Finding {
@@ -226,6 +239,6 @@ fn Cook.report_repeat(edit self, sources: [Source]) {
     quote: noun.quote,
     message: "{subject} is used again, but none is left after step {step}",
     items,
-    is_guess: noun.is_loose or may_be_left or @is_unsure_of(items),
+    is_guess: noun.is_loose or may_be_left or is_picked or @is_unsure_of(items),
   })
 }

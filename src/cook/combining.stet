@@ -1,0 +1,100 @@
+// Mixing and cooking, which may go on in a bowl that's in use or may start a new mixture.
+part of cook
+
+fn Cook.combine(edit self, clause: Clause) {
+  // フライパンを熱する names no food, and doesn't act on any.
+  subject = if clause.objects.is_empty() {
+    @subject(clause)
+  } else {
+    @resolve_all(foods_among(clause.objects), clause.action)
+  }
+
+  referents = subject + @resolve_all(foods_among(clause.means), clause.action)
+  vessels = (clause.means + clause.objects).filter(noun => noun.thing.is_container())
+  named_target = @open_target(clause.targets + vessels, clause.action)
+  var sources = @locate(referents, named_target)
+  if clause.is_relative { sources.retain(source => source.origin is :unused(_)) }
+  target = named_target
+    else if clause.action == :cook { @pan_for(sources, clause) } else { @bowl_for(sources, clause) }
+
+  is_addition = not clause.objects.is_empty() and not clause.targets.is_empty()
+  @transfer(sources, :bowl(target), if is_addition { :addition } else { :arrangement })
+  edit bowl = @kitchen.bowls[target]
+  bowl.is_set_aside = false
+  if clause.action == :cook { bowl.is_pan = true } else { bowl.is_stirred = true }
+  @focus_on(target)
+}
+
+// Returns the bowls that some of these things are in as a whole, so that they needn't move.
+fn Cook.homes(self, sources: [Source]) -> List<Int> {
+  workplace = @workplace()
+  sources.filter_map(source => {
+    id = try source.bowl()
+    stays = source.origin is not :mixed_in(_, _) or id == workplace
+    if stays and takes_all(source.referent.mention) and @kitchen.is_in_use(id) { id } else { none }
+  })
+}
+
+// Returns the bowl that the sentence has been working in, if this clause carries on there.
+fn Cook.continued_bowl(self, clause: Clause) -> Int? {
+  id = try @focus_bowl()
+  bowl = @kitchen.bowls[id]
+  goes_on =
+    @previous is not none and not clause.is_topical and not bowl.is_set_aside and not bowl.is_served
+  if goes_on and @kitchen.is_in_use(id) { id } else { none }
+}
+
+fn Cook.pan_for(edit self, sources: [Source], clause: Clause) -> Int {
+  homes = @homes(sources)
+  if @continued_bowl(clause) is some(id) and @kitchen.bowls[id].is_pan { return id }
+  if homes.first_where(id => @kitchen.bowls[id].is_pan) is some(id) { return id }
+  if clause.objects.is_empty() and homes.first() is some(id) { return id }
+
+  last_pan = @kitchen.latest(id => @kitchen.bowls[id].is_pan and @kitchen.is_in_use(id))
+  if last_pan is some(id) and not clause.is_topical and not sources.is_empty() {
+    pan = @kitchen.bowls[id]
+    is_recent = pan.turn > @step_turn
+    has_solids = @kitchen.has_solids(id)
+    if not pan.is_set_aside and not pan.is_served and (is_recent or not has_solids) {
+      // It may be a pan of its own, which a later step will add.
+      if has_solids or not is_recent { @loosen_contents(id) }
+      return id
+    }
+
+    // It may be the same pan after all.
+    if not pan.is_set_aside or not has_solids { @kitchen.bowls[id].is_doubtful = true }
+  }
+
+  homes.first() else @new_bowl()
+}
+
+fn Cook.loosen_contents(edit self, id: Int) {
+  has_solids = @kitchen.has_solids(id)
+  for item in @kitchen.contents(id) {
+    if @kitchen.is_solid(item) or not has_solids { @kitchen.items[item].is_loose = true }
+  }
+}
+
+fn Cook.bowl_for(edit self, sources: [Source], clause: Clause) -> Int {
+  home = @homes(sources).first()
+  if clause.objects.is_empty() or clause.is_in_advance { return home else @new_bowl() }
+  if @continued_bowl(clause) is some(id) { return id }
+  if clause.objects.size > 1 or not clause.means.is_empty() { return home else @new_bowl() }
+
+  // きゅうりを切り、★を和える
+  is_other = not sources.any(source => @focus.any(held => held.stuff == source.referent.stuff))
+  if @previous == :prepare and not clause.is_topical and is_other and not @focus.is_empty() {
+    return @gather(copy @focus)
+  }
+
+  // One thing can only be mixed into another, though an egg can be beaten alone.
+  if sources is [only] and home != @workplace() and @workplace_besides(sources) is some(id) {
+    is_seasoning = only.referent.item() is some(item) and not @kitchen.is_solid(item)
+    if clause.action == :mix or (is_seasoning and @kitchen.bowls[id].is_pan) {
+      for item in @items_of(only) { @kitchen.items[item].is_loose = true }
+      return id
+    }
+  }
+
+  home else @new_bowl()
+}
