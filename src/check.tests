@@ -136,3 +136,52 @@ test "if it isn't clear that two steps share a pan, that's a question" {
     "the mixture of 豚肉、サラダ油 from step 1 never reaches the dish, or do the steps mean something else?",
   ]
 }
+
+test "a step's number stands for what the step made" {
+  steps = each(
+    "①Aを混ぜる。 / ②豚肉と玉ねぎを切る。 / ③油で②を炒め、①を加える。 / ④③を皿に盛る。",
+    "1. ボウルにAを合わせる。 / 2. 別のボウルに豚肉と油を入れる。 / 3. 1のボウルに玉ねぎを入れる。 / 4. 2を焼き、3をかける。",
+    "1. Aを混ぜておく。 / 2. 豚肉に1の1/3をもみ込む。 / 3. 2と玉ねぎを油で炒め、1の2/3を加える。",
+  )
+  expect messages(stir_fry, steps) == []
+}
+
+test "a step's mixture can only be added once" {
+  start = "1. Aを混ぜておく。 / 2. 油で豚肉と玉ねぎを炒め、1を加える。"
+  expect messages(stir_fry, "{start} / 3. 1をかける。")
+    == ["1 (しょうゆ、砂糖) is used again, but none is left after step 2"]
+  expect messages(stir_fry, "{start} / 3. 5をかける。")
+    == ["there's no step 5 before this, so what is meant?"]
+}
+
+test "a mixture can be given a name" {
+  cooking = "油で豚肉と玉ねぎを炒める。"
+  making = each(
+    "タレを作る。しょうゆと砂糖を混ぜる。",
+    "Aでタレを作る。",
+    "Aを合わせてタレにする。",
+    "Aを混ぜる。",
+  )
+  expect messages(stir_fry, "{cooking} / {making} / 1にタレをかける。") == []
+  expect messages(stir_fry, "{making} / {cooking} / タレの半量を加える。")
+    == ["1/2 of the mixture of しょうゆ、砂糖 from step 1 never reaches the dish"]
+}
+
+test "a group with a name is a mixture too" {
+  listed = "豆腐 1丁 / ねぎ 少々 / 【たれ】 / しょうゆ 大さじ1 / 酢 大さじ1"
+  expect messages(listed, "タレの材料を混ぜ、ねぎを加える。 / 豆腐を器に盛り、タレをかける。") == []
+  expect messages(listed, "豆腐にねぎとタレと【ソース】をかける。")
+    == ["no ingredient is marked ソース (the list has タレ)"]
+}
+
+test "a mixture that was never made gets a question" {
+  expect messages("豆腐", "豆腐を焼き、タレをかける。") == ["which mixture is タレ?"]
+}
+
+test "a mixture can be divided" {
+  listed = "卵 2個 / 薄力粉 100g / ココア 5g / 砂糖 10g"
+  start = "ボウルで卵と薄力粉を混ぜる。 / 生地を3等分する。 / 生地の1/3にココアを混ぜ、型に入れる。"
+  expect messages(listed, "{start} / 残りの生地に砂糖を混ぜ、型に加えて焼く。") == []
+  expect messages(listed, "{start} / 砂糖をふって焼き、皿に盛る。")
+    == ["2/3 of the mixture of 卵、薄力粉 from step 2 never reaches the dish"]
+}

@@ -36,7 +36,14 @@ pub fn read(dictionary: Dictionary, text: Str) -> Recipe {
     }
 
     expected = (steps.last()?.number else 0) + 1
-    label = read_label(dictionary, source.chars, expected)
+    var label = read_label(dictionary, source.chars, expected)
+
+    // Lines with no numbers may still call the first of them 1.
+    if steps.last()?.number == 0
+        and label is some(found)
+        and is_particle_at(dictionary, source.chars, found.end) {
+      label = none
+    }
 
     // Remarks may come between two steps.
     if section == :remarks and steps.size > 0 and label?.value == expected { section = :steps }
@@ -114,4 +121,14 @@ fn read_label(dictionary: Dictionary, chars: [Char], expected: Int) -> Found<Int
   }
 
   if is_label { Found { value: number, end: end + 1 } } else { none }
+}
+
+// Whether a particle is here, and not just the first letter of a word such as にんじん.
+fn is_particle_at(dictionary: Dictionary, chars: [Char], at: Int) -> Bool {
+  if chars.get(at) is not some('を' | 'に' | 'と' | 'の') { return false }
+  for end in at + 2..=min(chars.size, at + dictionary.longest_word) {
+    if dictionary.words.has(text_of(chars[at..end])) { return false }
+  }
+
+  true
 }

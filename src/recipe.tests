@@ -29,6 +29,11 @@ test "a line may start with an earlier step or an amount" {
     == "1=切る 2=煮る/(1)を足す/3分煮る 3=1を盛る"
 }
 
+test "steps with no numbers can still refer to the first" {
+  expect steps_of("切る\n1に塩をふる") == "1=切る 2=1に塩をふる"
+  expect steps_of("洗う\n①にんじんを切る") == "0=洗う 1=にんじんを切る"
+}
+
 test "preparations are step 0, numbers may skip, and remarks are left out" {
   expect steps_of("洗う\n1. 切る\nポイント\n1. 薄く\n2. 煮る\n4. 盛る\n■コツ・ポイント\n塩を足す")
     == "0=洗う 1=切る 2=煮る 4=盛る"

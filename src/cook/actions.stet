@@ -3,7 +3,13 @@ part of cook
 
 fn Cook.act(edit self, clause: Clause) {
   match clause.action {
+    // ★を合わせてタレにする
+    :prepare
+      if clause.objects.is_empty()
+        and @previous is not none
+        and clause.targets.first()?.thing is some(:mixture(_)) => @make(clause, clause.targets)
     :prepare | :divide => @prepare(clause)
+    :make => @make(clause, clause.objects)
     :put | :add | :top => @add(turned_around(clause) else clause)
     :mix | :beat | :cook => @combine(clause)
     :serve => @serve(clause)

@@ -21,11 +21,12 @@ fn Cook.find_vessel(self, name: Text) -> Int? {
   @kitchen.latest(id => @kitchen.bowls[id].vessel == name and @kitchen.is_in_use(id))
 }
 
-fn Cook.new_bowl(edit self) -> Int { @kitchen.add_bowl(@site) }
+fn Cook.new_bowl(edit self) -> Int { @blank_bowl() else @kitchen.add_bowl(@site) }
 
 // Returns the bowl that a word such as ボウル means, which may be a clean one.
 fn Cook.open_vessel(edit self, noun: Mention, action: Action) -> Int {
   (:vessel(name) | :dish(name)) = noun.thing else panic("the noun is a container")
+  if noun.owner is some(:step(number)) and @vessel_of_step(number, name) is some(id) { return id }
   if not noun.is_another and @find_vessel(name) is some(id) {
     if noun.is_earlier or @is_continued(id, action) { return id }
     if not @kitchen.bowls[id].is_set_aside and action != :serve {

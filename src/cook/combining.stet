@@ -19,6 +19,7 @@ fn Cook.combine(edit self, clause: Clause) {
 
   is_addition = not clause.objects.is_empty() and not clause.targets.is_empty()
   @transfer(sources, :bowl(target), if is_addition { :addition } else { :arrangement })
+  @name_after_group(target, clause.objects)
   edit bowl = @kitchen.bowls[target]
   bowl.is_set_aside = false
   if clause.action == :cook { bowl.is_pan = true } else { bowl.is_stirred = true }

@@ -1,5 +1,5 @@
 // Follows a recipe's steps as a cook would, moving the ingredients through the kitchen.
-part actions, bowls, combining, nouns, sources
+part actions, bowls, combining, mixtures, nouns, sources
 
 import /src/clauses { Clause }
 import /src/descriptions
@@ -27,10 +27,11 @@ type Cook {
   site: Site,  // the verb that's being followed
   findings: List<Finding> = [],
   gaps: List<Gap> = [],
-  focus: List<Referent> = [],    // what was last handled, which a verb with no object acts on
+  focus: List<Referent> = [],  // what was last handled, which a verb with no object acts on
   in_hand: List<Referent> = [],  // the last focus that had solid food in it
   divided: List<Referent> = [],  // what 残り means when it's by itself
-  previous: Action? = none,      // the action before this one, in the same sentence
+  results: Map<Int, List<Stuff>> = Map(),  // what each finished step left behind
+  previous: Action? = none,  // the action before this one, in the same sentence
   is_step_start: Bool = true,
   sentence_bowls: Int = 0,  // how many bowls there were when this sentence began
   step_turn: Int = 0,       // the kitchen's turn when this step began
@@ -48,6 +49,7 @@ pub fn follow(dictionary: Dictionary, recipe: Recipe) -> Outcome {
   for step in recipe.steps {
     cook.begin_step(step.number)
     for sentence in vocabulary.sentences(dictionary, step) { cook.follow_sentence(sentence) }
+    cook.end_step()
   }
 
   cook.assume_dish()

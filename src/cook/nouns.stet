@@ -22,7 +22,9 @@ fn Cook.resolve(edit self, noun: Mention, action: Action) -> List<Referent> {
     :it => @resolve_it(noun, action)
     :here => refer_to_bowls(noun, [@workplace() else return []])
     :vessel(name) | :dish(name) => refer_to_bowls(noun, [@find_vessel(name) else return []])
-    :step(_) | :mixture(_) | :byproduct(_) => {
+    :step(number) => @resolve_step(noun, number)
+    :mixture(name) => @resolve_mixture(noun, name, action)
+    :byproduct(_) => {
       @ask(noun.quote)
       return []
     }
@@ -103,6 +105,7 @@ fn Cook.resolve_food(edit self, noun: Mention, name: Str) -> List<Referent> {
 }
 
 fn Cook.resolve_group(edit self, noun: Mention, label: Text) -> List<Referent> {
+  if @bowl_named(label) is some(id) { return @refer_to_mixture(noun, id) }
   refer_to_items(noun, @members(label, noun.quote))
 }
 

@@ -94,10 +94,11 @@ fn Cook.transfer(edit self, sources: [Source], target: Place, intent: Intent) {
     }
   }
 
-  // 残りの★ asks only for the members that remain.
+  // 残りの★ asks only for the members that remain, and ① for what isn't there already.
   repeated.retain(source => {
     noun = source.referent.mention
-    not @is_free(source) and not (noun.extent == :portion(:rest) and moved.has(noun.quote))
+    is_partial = noun.extent == :portion(:rest) or noun.thing is :step(_)
+    not @is_free(source) and not (is_partial and moved.has(noun.quote))
   })
 
   for chunk in repeated.chunks_by(source => source.referent.mention.quote) {

@@ -1,0 +1,142 @@
+// Mixtures that go by the number of the step that made them, or by a name such as タレ.
+part of cook
+
+// Remembers what this step leaves behind, so that a later one can say ①を加える.
+fn Cook.end_step(edit self) {
+  touched = range_of(@kitchen.bowls.size)
+    .filter(id => @kitchen.bowls[id].turn > @step_turn and @kitchen.is_in_use(id))
+  @results[@site.step] =
+    @prepared_in(@site.step).map(item => Stuff.item(item)) + touched.map(id => Stuff.bowl(id))
+  if @blank_bowl() is some(id) { @kitchen.bowls[id].is_set_aside = true }
+}
+
+fn Cook.resolve_step(edit self, noun: Mention, number: Int) -> List<Referent> {
+  all = @results.get(number) else {
+    @gaps.push(Gap {
+      quote: noun.quote,
+      message: "there's no step {number} before this, so what is meant?",
+    })
+
+    return []
+  }
+
+  // An empty pan is only meant if the step left nothing else.
+  foods = all.filter(
+    stuff => stuff is not :bowl(id)
+      or not (@kitchen.bowls[id].arrivals.is_empty() or @kitchen.bowls[id].is_spent)
+  )
+  waiting = foods.filter(stuff => @remains(stuff))
+  meant = if not waiting.is_empty() { waiting } else if not foods.is_empty() { foods } else { all }
+  each_one = loosened(noun, meant.size > 1)
+  meant.flat_map(stuff => if stuff is :bowl(id) {
+    @refer_to_mixture(each_one, id)
+  } else {
+    [Referent { stuff, mention: each_one }]
+  })
+}
+
+// Returns the bowl that "①のボウル" means.
+fn Cook.vessel_of_step(self, number: Int, name: Text) -> Int? {
+  made = try @results.get(number)
+  bowls =
+    made.filter_map(stuff => if stuff is :bowl(id) and @kitchen.is_in_use(id) { id } else { none })
+  bowls.first_where(id => @kitchen.bowls[id].vessel == name) else bowls.first_where(
+    id => @kitchen.bowls[id].vessel is none and not @kitchen.bowls[id].is_set_aside
+  )
+}
+
+// Finds what was once in this bowl. If it has joined another mixture, it's known by its contents.
+fn Cook.refer_to_mixture(self, noun: Mention, first: Int) -> List<Referent> {
+  var id = first
+  while @kitchen.is_empty(id) and @kitchen.bowls[id].moved_to is some(next) { id = next }
+  if @kitchen.is_in_use(id) { return refer_to_bowls(noun, [id]) }
+  former = @kitchen.bowls[id].arrivals
+  solids = former.filter(item => @kitchen.is_solid(item))
+  refer_to_items(
+    Mention { ..noun, is_earlier: true },
+    if solids.is_empty() { former } else { solids },
+  )
+}
+
+fn Cook.bowl_named(self, name: Text) -> Int? {
+  @kitchen.latest(
+    id => @kitchen.bowls[id].name == name and not @kitchen.bowls[id].arrivals.is_empty()
+  )
+}
+
+fn Cook.resolve_mixture(edit self, noun: Mention, name: Text, action: Action) -> List<Referent> {
+  if noun.owner is some(:step(number)) and @results.get(number)?.size == 1 {
+    return @resolve_step(noun, number)
+  }
+
+  if @bowl_named(name) is some(id) { return @refer_to_mixture(noun, id) }
+
+  // A recipe often mixes something in one step, and first calls it 生地 in a later one.
+  unnamed = range_of(@kitchen.bowls.size).filter(id => {
+    bowl = @kitchen.bowls[id]
+    bowl.name is none and not bowl.is_served and not bowl.is_spent and not @kitchen.is_empty(id)
+  })
+
+  sauces = unnamed.filter(id => not @kitchen.has_solids(id))
+  stirred = unnamed.filter(id => @kitchen.bowls[id].is_stirred)
+  likely = if action is not :add | :top {
+    if stirred.is_empty() { unnamed.filter(id => not sauces.has(id)) } else { stirred }
+  } else if sauces.is_empty() {
+    stirred.filter(id => unnamed.size > 1 or id != @workplace())
+  } else {
+    sauces
+  }
+
+  id = likely.max_by(id => @kitchen.bowls[id].turn) else {
+    @gaps.push(Gap { quote: noun.quote, message: "which mixture is {noun.quote.text}?" })
+    return []
+  }
+
+  for other in likely {
+    if likely.size > 1 { @kitchen.bowls[other].is_doubtful = true }
+  }
+
+  @kitchen.bowls[id].name = name
+  refer_to_bowls(loosened(noun, likely.size > 1), [id])
+}
+
+// Follows タレを作る, which may come before the mixing or after it.
+fn Cook.make(edit self, clause: Clause, nouns: [Mention]) {
+  name = match nouns.first()?.thing {
+    some(:mixture(name) | :group(name)) => name
+    else => return @prepare(clause)
+  }
+
+  if not clause.means.is_empty() {
+    @combine(Clause {
+      action: :mix,
+      quote: clause.quote,
+      objects: foods_among(clause.means),
+      targets: clause.means.filter(noun => noun.thing.is_container()),
+      is_in_advance: true,
+    })
+  } else if @previous is none {
+    @focus_on(@kitchen.add_bowl(@site))
+  } else {
+    @focus_on(@gather(copy @focus))
+  }
+
+  @kitchen.bowls[@focus_bowl() else panic("the mixture is in focus")].name = name
+}
+
+// Returns the bowl that タレを作る has just named, if nothing has been put in it yet.
+fn Cook.blank_bowl(self) -> Int? {
+  id = try @workplace()
+  bowl = @kitchen.bowls[id]
+  if bowl.name is not none and bowl.vessel is none and bowl.arrivals.is_empty() { id } else { none }
+}
+
+// A mixture that starts as all of a group such as 【タレ】 keeps that name when more is added.
+fn Cook.name_after_group(edit self, id: Int, objects: [Mention]) {
+  some(:group(label)) = objects.first()?.thing else return
+  if label.char_count() > 1 and @kitchen.contents(id) == lookup.members(@listed, label) {
+    if not @kitchen.contents(id).any(item => @kitchen.is_unused(item)) {
+      @kitchen.bowls[id].name = label
+    }
+  }
+}
