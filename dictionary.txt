@@ -170,13 +170,15 @@
 下味
 トッピング
 
-[byproducts]
+[liquids]
 ゆで汁 茹で汁
 戻し汁 もどし汁
 煮汁
 漬け汁 つけ汁
 汁 汁気 汁け
 水気 水け 水分
+
+[scraps]
 脂 余分な油 余分な脂
 アク あく 灰汁
 皮
@@ -220,7 +222,7 @@ prepare: 切る 刻む むく 剥く 洗う ちぎる 裂く すりおろす お
 prepare: 丸める のばす 伸ばす 広げる 整える 冷ます 冷やす 休ませる 寝かせる 置く 蒸らす なじませる 研ぐ
 prepare: みじん切り 薄切り 千切り せん切り 細切り 乱切り くし切り くし形切り 輪切り 小口切り ざく切り
 prepare: 角切り いちょう切り 斜め切り 半月切り そぎ切り ささがき 成形 カット 解凍 予熱 用意
-prepare: 水にさらす 水で戻す 常温に戻す 室温に戻す 粗熱を取る 粗熱をとる ラップをする ラップをかける 火を止める
+prepare: 水にさらす 取る とる 常温に戻す 室温に戻す 粗熱を取る 粗熱をとる ラップをする ラップをかける 火を止める
 prepare: 蓋をする ふたをする フタをする 落とし蓋をする 蓋を取る ふたを取る 裏返す ひっくり返す 固める
 prepare: 切り込みを入れる 火からおろす 空気を抜く 冷蔵庫に入れる
 divide: 分ける 等分 小分け
@@ -237,7 +239,7 @@ make: 作る
 set_aside: 取り出す とり出す 取っておく とっておく 取り分ける 取り置く 残す よける 引き上げる
 drain: 水を切る 水気を切る 水気をきる 湯を切る 油を切る 汁気を切る 水切り 湯切り 水気を絞る 水気をしぼる
 drain: ザルにあげる ザルに上げる ざるにあげる ざるに上げる 拭く 拭き取る ふき取る ゆでこぼす 洗い流す
-discard: 捨てる すてる 取り除く 除く 取る 切り落とす
+discard: 捨てる すてる 取り除く 除く 切り落とす
 serve: 盛る 盛り付ける 盛りつける よそう 完成 出来上がり できあがり 出来上がる いただく 食べる
 
 [portions]

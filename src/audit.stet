@@ -70,12 +70,15 @@ fn stranded_finding(kitchen: Kitchen, id: Int, items: [Int]) -> Finding {
   is_inexact = items.any(item => kitchen.items[item].is_inexact)
   names = kitchen.names(items)
   mixture = if items.size == 1 { names } else { "the mixture of {names}" }
-  subject = if bowl.left.is_one() {
+  share = kitchen.items[items[0]].stock.share_at(:bowl(id))
+  is_uniform = items.all(item => kitchen.items[item].stock.share_at(:bowl(id)) == share)
+  part = if is_uniform { share } else { bowl.left }
+  subject = if part.is_one() {
     mixture
   } else if is_inexact {
     "some of {mixture}"
   } else {
-    "{bowl.left} of {mixture}"
+    "{part} of {mixture}"
   }
 
   step = bowl.last_touch.step

@@ -185,3 +185,79 @@ test "a mixture can be divided" {
   expect messages(listed, "{start} / 砂糖をふって焼き、皿に盛る。")
     == ["2/3 of the mixture of 卵、薄力粉 from step 2 never reaches the dish"]
 }
+
+test "what's taken out has to come back" {
+  start = "1. 油で豚肉を焼く。 / 2. {each("取り出す", "豚肉をバットに取り出す")}。 / 3. 玉ねぎを炒め、Aを加える。"
+  expect messages(
+    stir_fry,
+    "{start} / 4. {each("豚肉を戻す", "1を戻す", "2を戻し入れる")}。 / 5. 盛る。",
+  ) == []
+  [note] = notes_on(stir_fry, "{start} / 4. 盛る。") else panic("one note")
+  expect note.severity == :problem and note.kind == :set_aside and note.quote.text == "取り出す"
+  expect note.message.contains("豚肉")
+    and note.message.ends_with("is set aside in step 2 and never reaches the dish")
+}
+
+test "a portion that's kept back has to be used" {
+  listed = "豚肉 / ねぎ 1本"
+  start = each(
+    "ねぎは半量を取っておく。 / 豚肉とねぎを炒める。",
+    "豚肉を炒める。ねぎを半分残して加える。 / 煮る。",
+  )
+  expect messages(
+    listed,
+    "{start} / 器に盛り、{each("残りのねぎ", "取っておいたねぎ", "残り")}を散らす。",
+  ) == []
+  expect messages(listed, "{start} / 器に盛る。")
+    == ["1/2 of ねぎ is set aside in step 1 and never reaches the dish"]
+}
+
+const pasta = "パスタ 100g / 塩 小さじ1 / 水 1L / バター 10g"
+
+test "a liquid that's kept is tracked, though it isn't listed" {
+  start = "鍋に水と塩を入れ、パスタをゆでる。 / ゆで汁を{each("大さじ2取っておき", "捨てずに")}、ザルにあげる。"
+  expect messages(pasta, "{start} / パスタをバターとゆで汁で和える。") == []
+  expect messages(pasta, "{start} / パスタをバターで和える。")
+    == ["ゆで汁 is set aside in step 2 and never reaches the dish"]
+}
+
+test "what's drained or discarded is never called forgotten" {
+  (listed, steps) = each(
+    (pasta, "水と塩でパスタをゆで、湯を切る。 / バターを加えて盛る。"),
+    (
+      pasta,
+      "水と塩でパスタをゆでる。 / パスタを取り出し、ゆで汁は捨てる。 / パスタにバターをのせる。",
+    ),
+    ("豚肉 / ★酒 / ★塩", "豚肉に★の半量をふる。 / 残りの★は捨てる。 / 豚肉を焼く。"),
+    (
+      "豚肉 / ★酒 / ★塩",
+      "ボウルで★を混ぜる。 / 豚肉に★の1/3をふる。 / ★が余ったら捨てる。 / 豚肉を焼く。",
+    ),
+    (
+      "豚肉 / ★酒 / ★塩",
+      "ボウルに★を入れ、豚肉を漬ける。 / 豚肉を取り出して焼く。 / 漬け汁は捨てる。",
+    ),
+    (
+      "豚肉 / ねぎ / しょうが / 水",
+      "鍋に材料を入れて煮る。 / アクが出たら取り除く。 / ねぎとしょうがを取り出して捨てる。",
+    ),
+    ("昆布 / 水 / 味噌", "鍋に水と昆布を入れて火にかける。 / 昆布を取り出す。 / 味噌を溶く。"),
+    (
+      "ピーマン / 揚げ油",
+      "ピーマンは種を取り除き、油で揚げる。 / ピーマンを皿に盛る。 / 油は捨てる。",
+    ),
+  )
+  expect messages(listed, steps) == []
+}
+
+test "draining doesn't excuse the food itself" {
+  expect messages(pasta, "水と塩でパスタをゆで、湯を切る。 / 皿にバターを盛る。")
+    == ["パスタ is set aside in step 1 and never reaches the dish"]
+  expect messages("にんじん / 卵", "にんじんの皮を取り除く。 / 卵を焼く。")
+    == ["にんじん is prepared in step 1 but never added"]
+}
+
+test "what has been discarded can't be used" {
+  expect messages("豚肉 / 酒", "酒は捨てる。 / 豚肉に酒をふる。")
+    == ["酒 is used again, but none is left after step 1"]
+}

@@ -4,12 +4,29 @@ import ./words { Token, Word }
 
 pub fn without_descriptions(sentence: [Token]) -> List<Token> {
   var kept = List<Token>()
-  for token in sentence {
+  for at, token in sentence {
     kept.push(token)
-    if description_start(kept) is some(start) { kept.truncate(start) }
+    start = description_start(kept) else continue
+    subject = kept[start..].find_last_where(word => word.word == :particle(:subject))
+
+    // In アクが出たら取り除く, the description says what's thrown away.
+    if subject is some(size)
+        and size > 0
+        and throws_away(sentence[at + 1..], kept[start + size - 1].word) {
+      kept.truncate(start + size + 1)
+      kept[start + size].word = :particle(:object)
+    } else {
+      kept.truncate(start)
+    }
   }
 
   kept
+}
+
+fn throws_away(rest: [Token], subject: Word) -> Bool {
+  next = rest.first_where(token => token.word is not :comma | :known(:filler)) else return false
+  :known(:verb(verb)) = next.word else return false
+  verb.action == :discard or (verb.action == :drain and subject is :known(_))
 }
 
 // If these tokens end with a description, returns where it starts.

@@ -10,6 +10,7 @@ test "a description is left out, and the instruction around it stays" {
   expect kept_of("★を加えて肉に火が通るまで煮る") == "★を加えて煮る"
   expect kept_of("沸騰したら、煮えたら、火を止める") == "、、火を止める"
   expect kept_of("鍋に材料がかぶるまで水を注ぐ") == "鍋に水を注ぐ"
+  expect kept_of("アクが出たら取り除く") == "アクが取り除く"
   expect kept_of("塩で味が決まるまで煮る") == "塩で煮る"
 }
 

@@ -38,8 +38,9 @@ pub type Dictionary {
   pub readonly units: Map<Text, Unit> = Map(),
   pub readonly kinds: Map<Text, FoodKind> = Map(),
   pub readonly families: Map<Text, Family> = Map(),
-  pub readonly pans: Set<Text> = Set(),  // the vessels that food is heated in
-  pub readonly longest_word: Int = 0,    // in characters
+  pub readonly pans: Set<Text> = Set(),     // the vessels that food is heated in
+  pub readonly liquids: Set<Text> = Set(),  // the byproducts that hold a mixture's seasonings
+  pub readonly longest_word: Int = 0,       // in characters
 }
 
 pub data Error { line_number: Int, message: Text }
@@ -52,7 +53,8 @@ type Section =
   | families
   | general_names
   | mixtures
-  | byproducts
+  | liquids
+  | scraps
   | bowls
   | pans
   | dishes
@@ -100,7 +102,11 @@ fn Dictionary.add_entry(edit self, section: Section, entry: Str) {
     :families => @add_family(entry, is_collective: true)
     :general_names => @add_family(entry, is_collective: false)
     :mixtures => @add_words(entry, :mixture(first))
-    :byproducts => @add_words(entry, :byproduct(first))
+    :liquids => {
+      @add_words(entry, :byproduct(first))
+      @liquids.add(first)
+    }
+    :scraps => @add_words(entry, :byproduct(first))
     :bowls => @add_words(entry, :vessel(first))
     :pans => {
       @add_words(entry, :vessel(first))
@@ -173,7 +179,15 @@ fn Dictionary.add_verbs(edit self, entry: Str) {
     }
 
     for (written, form) in verbs.conjugate(word) {
-      if not @words.has(written) { @put_word(written, :verb(Verb { action, form })) }
+      // 取っておく is a verb of its own, and not just a form of 取る.
+      is_free = match @words.get(written) {
+        none => true
+        some(:verb(earlier)) =>
+          earlier.form is :in_advance | :kept and form is not :in_advance | :kept
+        else => false
+      }
+
+      if is_free { @put_word(written, :verb(Verb { action, form })) }
     }
   }
 }

@@ -17,6 +17,13 @@ test "a verb is known in all of its forms" {
   expect dictionary.words["捨てずに"] == :verb(Verb { action: :discard, form: :negative })
 }
 
+test "a verb that's written out wins over another verb's form" {
+  dictionary = parse(
+    "[actions]\n{each("prepare: 取る\nset_aside: 取っておく", "set_aside: 取っておく\nprepare: 取る")}"
+  )
+  expect dictionary.words["取っておき"] == :verb(Verb { action: :set_aside, form: :stem })
+}
+
 test "a unit can be defined by another" {
   dictionary = parse("[units]\nml cc\n小さじ: 5 cc\n大さじ: 3 小さじ")
   expect dictionary.units["大さじ"] == Unit { base: "ML", size: fraction.of(15) }

@@ -32,6 +32,7 @@ pub data Bowl {
   is_served: Bool = false,
   is_set_aside: Bool = false,
   is_spent: Bool = false,  // it holds only the water, oil or marinade that a food was taken out of
+  has_juices: Bool = false,  // a food has been taken out of it, so it's what 煮汁 means
   is_doubtful: Bool = false,  // the wording may mean that it went on with another mixture
 }
 
@@ -88,6 +89,11 @@ pub fn Kitchen.touch(edit self, bowl: Int, site: Site) {
   @turns += 1
   @bowls[bowl].turn = @turns
   @bowls[bowl].last_touch = site
+}
+
+pub fn Kitchen.add_item(edit self, ingredient: Ingredient) -> Int {
+  @items.push(Item { ingredient, stock: Stock.new() })
+  @items.size - 1
 }
 
 pub fn Kitchen.add_bowl(edit self, site: Site) -> Int {

@@ -13,7 +13,8 @@ fn Cook.act(edit self, clause: Clause) {
     :put | :add | :top => @add(turned_around(clause) else clause)
     :mix | :beat | :cook => @combine(clause)
     :serve => @serve(clause)
-    else => @ask(clause.quote)
+    :set_aside => @set_aside(clause)
+    :drain | :discard => @dispose(clause)
   }
 }
 
@@ -208,7 +209,7 @@ fn Cook.is_ready_to_add(self, id: Int, workplace: Int?, action: Action) -> Bool 
 // Whether things go on what was last handled, as in 肉を切り、塩をふる, and not into the workplace.
 fn Cook.goes_on_focus(self, sources: [Source], workplace: Int?, clause: Clause) -> Bool {
   if workplace is none { return true }
-  if @focus_bowl() is not none { return clause.action == :top }
+  if @focus_bowl() is not none { return clause.action == :top or @previous == :drain }
   is_seasoning =
     sources.all(source => source.origin is :unused(item) and not @kitchen.is_solid(item))
   if clause.action == :top { not @is_step_start } else { @previous is not none and is_seasoning }

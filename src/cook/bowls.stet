@@ -50,7 +50,7 @@ fn Cook.is_continued(self, id: Int, action: Action) -> Bool {
 // Returns the bowl that a clause's に names, after gathering those things in it.
 fn Cook.open_target(edit self, targets: [Mention], action: Action) -> Int? {
   if targets.is_empty() { return none }
-  referents = @resolve_all(foods_among(targets), :prepare)
+  referents = @resolve_all(foods_among(targets), none)
   if targets.first_where(noun => noun.thing.is_container()) is some(container) {
     id = @open_vessel(container, action)
     @gather_in(@locate(referents, none), id)

@@ -48,6 +48,10 @@ fn Cook.continued_bowl(self, clause: Clause) -> Int? {
 fn Cook.pan_for(edit self, sources: [Source], clause: Clause) -> Int {
   homes = @homes(sources)
   if @continued_bowl(clause) is some(id) and @kitchen.bowls[id].is_pan { return id }
+  if @workplace() is some(id) and not clause.objects.is_empty() and @is_hot_and_waiting(id) {
+    return id
+  }
+
   if homes.first_where(id => @kitchen.bowls[id].is_pan) is some(id) { return id }
   if clause.objects.is_empty() and homes.first() is some(id) { return id }
 
@@ -67,6 +71,11 @@ fn Cook.pan_for(edit self, sources: [Source], clause: Clause) -> Int {
   }
 
   homes.first() else @new_bowl()
+}
+
+// Whether this step has got a pan ready, with nothing but oil or water in it.
+fn Cook.is_hot_and_waiting(self, id: Int) -> Bool {
+  @kitchen.bowls[id].is_pan and @kitchen.bowls[id].turn > @step_turn and not @kitchen.has_solids(id)
 }
 
 fn Cook.loosen_contents(edit self, id: Int) {

@@ -1,11 +1,11 @@
 // Follows a recipe's steps as a cook would, moving the ingredients through the kitchen.
-part actions, bowls, combining, mixtures, nouns, sources
+part actions, bowls, combining, mixtures, nouns, removing, sources
 
 import /src/clauses { Clause }
 import /src/descriptions
 import /src/dictionary { Dictionary }
 import /src/fraction { Fraction }
-import /src/ingredients { Ingredient }
+import /src/ingredients { Amount, Ingredient }
 import /src/kitchen { Kitchen, Site }
 import /src/line { Quote }
 import /src/lookup
@@ -31,6 +31,7 @@ type Cook {
   in_hand: List<Referent> = [],  // the last focus that had solid food in it
   divided: List<Referent> = [],  // what 残り means when it's by itself
   results: Map<Int, List<Stuff>> = Map(),  // what each finished step left behind
+  reserved: Map<Text, Int> = Map(),  // the item that stands for each byproduct that was kept
   previous: Action? = none,  // the action before this one, in the same sentence
   is_step_start: Bool = true,
   sentence_bowls: Int = 0,  // how many bowls there were when this sentence began
@@ -98,7 +99,8 @@ fn Cook.assume_dish(edit self) {
   if filled.any(id => @kitchen.bowls[id].is_served) { return }
   dish = filled.max_by(id => {
     bowl = @kitchen.bowls[id]
-    (@kitchen.has_solids(id), not bowl.is_spent, not bowl.is_set_aside, bowl.turn)
+    has_food = @kitchen.contents(id).any(item => @kitchen.kind(item) == :solid)
+    (has_food, not bowl.is_spent, not bowl.is_set_aside, bowl.turn)
   }) else return
 
   @kitchen.bowls[dish].is_served = true

@@ -64,7 +64,7 @@ fn Cook.bowl_named(self, name: Text) -> Int? {
   )
 }
 
-fn Cook.resolve_mixture(edit self, noun: Mention, name: Text, action: Action) -> List<Referent> {
+fn Cook.resolve_mixture(edit self, noun: Mention, name: Text, action: Action?) -> List<Referent> {
   if noun.owner is some(:step(number)) and @results.get(number)?.size == 1 {
     return @resolve_step(noun, number)
   }
@@ -79,7 +79,7 @@ fn Cook.resolve_mixture(edit self, noun: Mention, name: Text, action: Action) ->
 
   sauces = unnamed.filter(id => not @kitchen.has_solids(id))
   stirred = unnamed.filter(id => @kitchen.bowls[id].is_stirred)
-  likely = if action is not :add | :top {
+  likely = if action is not some(:add | :top) {
     if stirred.is_empty() { unnamed.filter(id => not sauces.has(id)) } else { stirred }
   } else if sauces.is_empty() {
     stirred.filter(id => unnamed.size > 1 or id != @workplace())

@@ -7,13 +7,14 @@ type Stuff =
 
 data Referent { stuff: Stuff, mention: Mention }
 
-fn Cook.resolve_all(edit self, mentions: [Mention], action: Action) -> List<Referent> {
+// `action` is what's done to the nouns, or none if they're its targets.
+fn Cook.resolve_all(edit self, mentions: [Mention], action: Action?) -> List<Referent> {
   var referents = List<Referent>()
   for noun in mentions { referents.append(@resolve(noun, action)) }
   referents
 }
 
-fn Cook.resolve(edit self, noun: Mention, action: Action) -> List<Referent> {
+fn Cook.resolve(edit self, noun: Mention, action: Action?) -> List<Referent> {
   if noun.is_unlisted { return [] }
   var referents = match noun.thing {
     :food(name) | :family(name) => @resolve_food(noun, name)
@@ -24,10 +25,7 @@ fn Cook.resolve(edit self, noun: Mention, action: Action) -> List<Referent> {
     :vessel(name) | :dish(name) => refer_to_bowls(noun, [@find_vessel(name) else return []])
     :step(number) => @resolve_step(noun, number)
     :mixture(name) => @resolve_mixture(noun, name, action)
-    :byproduct(_) => {
-      @ask(noun.quote)
-      return []
-    }
+    :byproduct(name) => @resolve_byproduct(noun, name, action)
   }
 
   for (thing, quote) in noun.except {
@@ -123,16 +121,16 @@ fn Cook.members(edit self, label: Text, quote: Quote) -> List<Int> {
 }
 
 // 材料 means whatever hasn't been used yet. If that's nothing, it means all that has.
-fn Cook.resolve_everything(self, noun: Mention, action: Action) -> List<Referent> {
+fn Cook.resolve_everything(self, noun: Mention, action: Action?) -> List<Referent> {
   items = @items_named(noun.thing).filter(item => action != :prepare or @kitchen.is_solid(item))
   unused = items.filter(item => @kitchen.is_unused(item))
   refer_to_items(loosened(noun, true), if unused.is_empty() { items } else { unused })
 }
 
 // Resolves それ, or a portion that doesn't say what it's a portion of.
-fn Cook.resolve_it(edit self, noun: Mention, action: Action) -> List<Referent> {
+fn Cook.resolve_it(edit self, noun: Mention, action: Action?) -> List<Referent> {
   goes_on = noun.extent != :unsaid
-    and action is :add | :top
+    and action is some(:add | :top)
     and @divided.any(referent => @remains(referent.stuff))
   is_rest = noun.extent is :portion(:rest | :of_rest(_))
   referents = if is_rest or goes_on { @divided } else { @focus }

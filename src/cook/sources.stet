@@ -82,11 +82,13 @@ fn Cook.transfer(edit self, sources: [Source], target: Place, intent: Intent) {
     if is_there or source.origin is :mixed_in(_, _) | :discarded(_) or @is_refill(source) {
       repeated.push(source)
     } else {
-      // A food that's added from among others may be picked out, or may be a second helping.
-      if source.origin is :pick(_, id)
-          and intent == :addition
-          and not @kitchen.bowls[id].is_set_aside {
-        if not @is_free(source) { @report_repeat([source], target) }
+      // A food that's named from among others may be picked out, or may stand for them all, or may
+      // be a second helping.
+      if source.origin is :pick(_, id) {
+        @kitchen.bowls[id].is_doubtful = true
+        if intent == :addition and not @kitchen.bowls[id].is_set_aside and not @is_free(source) {
+          @report_repeat([source], target)
+        }
       }
 
       @take(source, target)
@@ -150,20 +152,30 @@ fn Cook.take(edit self, source: Source, target: Place) {
   for item in items {
     is_carried = is_named_for_food and not @kitchen.is_solid(item)
     edit tracked = @kitchen.items[item]
-    tracked.last_use = @site
     if noun.is_loose or reading.is_loose { tracked.is_loose = true }
     if reading.is_inexact { tracked.is_inexact = true }
     if is_carried { tracked.is_carried = true }
   }
 
   match source.origin {
-    :whole(id) => @kitchen.pour(id, target, taking.part)
-    :pick(item, id) => {
-      @kitchen.move(item, :bowl(id), target, taking.part)
-      @kitchen.bowls[id].is_doubtful = true
+    :whole(id) => {
+      for item in items { @kitchen.items[item].last_use = @site }
+      @kitchen.pour(id, target, taking.part)
     }
-    else => @kitchen.move(items[0], :unused, target, taking.part)
+    :pick(item, id) => {
+      @take_item(item, :bowl(id), target, taking.part)
+      if @kitchen.kind(item) == :solid and not @kitchen.has_solids(id) {
+        @kitchen.bowls[id].is_spent = true
+        @kitchen.bowls[id].has_juices = true
+      }
+    }
+    else => @take_item(items[0], :unused, target, taking.part)
   }
+}
+
+fn Cook.take_item(edit self, item: Int, source: Place, target: Place, part: Fraction) {
+  @kitchen.items[item].last_use = @site
+  @kitchen.move(item, source, target, part)
 }
 
 data Reading { portion: Portion, is_inexact: Bool = false, is_loose: Bool = false }

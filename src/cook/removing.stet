@@ -1,0 +1,217 @@
+// Setting things aside, draining them and throwing them away.
+part of cook
+
+fn Cook.set_aside(edit self, clause: Clause) {
+  var referents = if clause.objects.is_empty() { copy @focus } else { List<Referent>() }
+  for noun in foods_among(clause.objects) {
+    if noun.thing is :byproduct(name) and @tracked_byproduct(noun, name).is_empty() {
+      @reserve(noun, name)
+    } else {
+      referents.append(@resolve(noun, :set_aside))
+    }
+  }
+
+  // Each noun gets a bowl of its own, since they may come back at different times.
+  var focus = List<Referent>()
+  for sources in @locate(referents, none).chunks_by(source => source.referent.mention.quote) {
+    focus.append(@put_by(sources))
+  }
+
+  if not focus.is_empty() { @focus = focus }
+}
+
+// Sets aside what one noun names, and returns what the sentence goes on about.
+fn Cook.put_by(edit self, sources: [Source]) -> List<Referent> {
+  var focus = List<Referent>(), aside: Int? = none
+  it = Mention { thing: :it, quote: @site.quote }
+  for found in sources {
+    source = @singled_out(found)
+    if source.bowl() is some(id) and @kitchen.bowls[id].is_served { continue }
+    if source.origin is :mixed_in(_, _) | :discarded(_) { continue }
+    if source.origin is :whole(id) and takes_all(source.referent.mention) {
+      @take_out(id, leaves_liquid: source.referent.item() is not none)
+      focus.push(Referent { stuff: :bowl(id), mention: it })
+      continue
+    }
+
+    id = aside else @kitchen.add_bowl(@site)
+    aside = id
+    @take(source, :bowl(id))
+    @kitchen.bowls[id].is_set_aside = true
+
+    // ねぎを少し残して加える adds the rest.
+    goes_on = source.origin is :unused(item) and @kitchen.is_unused(item)
+    focus.push_unique(Referent {
+      stuff: if goes_on { source.referent.stuff } else { :bowl(id) },
+      mention: it,
+    })
+  }
+
+  focus
+}
+
+// A step that takes a food out by its name can do so, even from a stirred pan.
+fn Cook.singled_out(self, source: Source) -> Source {
+  item = source.referent.item() else return source
+  id = source.bowl() else return source
+  is_apart = @kitchen.kind(item) == :steeped
+    or (@kitchen.is_solid(item) and source.origin is :mixed_in(_, _))
+  if is_apart { Source { ..source, origin: :pick(item, id) } } else { source }
+}
+
+// Takes a mixture out of its vessel. The mixture keeps its identity, so that a step's number still
+// finds it, and the vessel becomes a new bowl that cooking goes on in.
+fn Cook.take_out(edit self, id: Int, leaves_liquid: Bool) {
+  if @kitchen.is_empty(id) { return }
+  before = @kitchen.bowls[id]
+  @kitchen.touch(id, @site)
+  @kitchen.bowls[id].is_set_aside = true
+  is_soaking = before.vessel is not none and not before.is_stirred and leaves_liquid
+  if not @kitchen.has_solids(id) or not (before.is_pan or is_soaking) { return }
+  @kitchen.bowls[id].vessel = none
+  @kitchen.bowls[id].is_pan = false
+
+  vessel = @kitchen.add_bowl(@site)
+  if leaves_liquid { @move_liquid(id, :bowl(vessel)) }
+  edit emptied = @kitchen.bowls[vessel]
+  emptied.vessel = before.vessel
+  emptied.is_pan = before.is_pan
+  emptied.is_set_aside = not before.is_pan
+  emptied.is_spent = true
+  emptied.has_juices = true
+}
+
+fn Cook.move_liquid(edit self, id: Int, target: Place) {
+  for item in @kitchen.contents(id) {
+    if not @kitchen.is_solid(item) { @take_item(item, :bowl(id), target, fraction.of(1)) }
+  }
+}
+
+// Starts to track something that isn't in the list, such as ゆで汁, because a step says to keep it.
+fn Cook.reserve(edit self, noun: Mention, name: Text) {
+  item = @kitchen.add_item(Ingredient {
+    quote: noun.quote,
+    name,
+    spelling: name,
+    kind: :seasoning,
+    amount: Amount { is_to_taste: true },
+  })
+
+  @reserved[name] = item
+  id = @kitchen.add_bowl(@site)
+  @take_item(item, :unused, :bowl(id), fraction.of(1))
+  @kitchen.bowls[id].is_set_aside = true
+}
+
+fn Cook.tracked_byproduct(self, noun: Mention, name: Text) -> List<Referent> {
+  listed = lookup.unknown_names_with(@dictionary, @listed, line.normalize(noun.quote.text))
+  if listed.first() is some(item) and @dictionary.liquids.has(name) {
+    return refer_to_items(noun, [item])
+  }
+
+  // Nobody knows how much was kept, so any use of it is all of it.
+  refer_to_items(Mention { ..noun, extent: :to_taste }, [@reserved.get(name) else return []])
+}
+
+// `action` is none if the noun is a target.
+fn Cook.resolve_byproduct(edit self, noun: Mention, name: Text, action: Action?) -> List<Referent> {
+  tracked = @tracked_byproduct(noun, name)
+  if not tracked.is_empty() { return tracked }
+
+  // Peeling a carrot prepares the carrot, and adding a lemon's zest uses the lemon.
+  owners = if noun.owner is some(owner) {
+    @items_named(owner).first_items(1) + []
+  } else {
+    List<Int>()
+  }
+
+  if action == :prepare or owners.any(item => @kitchen.is_unused(item)) {
+    return refer_to_items(loosened(noun, action != :prepare), owners)
+  }
+
+  if not @dictionary.liquids.has(name) { return [] }
+  id = if action is some(:put | :add | :top | :serve) {
+    @juices()
+  } else {
+    @juices() else @workplace()
+  }
+
+  refer_to_bowls(Mention { ..noun, extent: :to_taste }, [id else return []])
+}
+
+// Returns the pan or the marinade that a food was last taken out of, if no other has gone in.
+fn Cook.juices(self) -> Int? {
+  @kitchen.latest(
+    id => @kitchen.bowls[id].has_juices and @kitchen.is_in_use(id) and not @kitchen.has_solids(id)
+  )
+}
+
+// Follows both draining and discarding, since 湯を捨てる drains and 油を拭き取る discards.
+fn Cook.dispose(edit self, clause: Clause) {
+  if clause.objects.is_empty() { @dispose_of(copy @focus, clause) }
+  for noun in foods_among(clause.objects) {
+    if noun.thing is :byproduct(name) {
+      @dispose_of_byproduct(noun, name, clause)
+    } else if @is_staple(noun) {
+      @pour_off()
+    } else if noun.thing is not :family(_) or not @items_named(noun.thing).is_empty() {
+      // 油を捨てる means the oil that's in the pan, and not any that's still to be used.
+      @dispose_of(@resolve(Mention { ..noun, is_earlier: true }, clause.action), clause)
+    }
+  }
+}
+
+fn Cook.dispose_of_byproduct(edit self, noun: Mention, name: Text, clause: Clause) {
+  tracked = @tracked_byproduct(noun, name)
+  if not tracked.is_empty() {
+    return @dispose_of(tracked, Clause { ..clause, action: :discard })
+  }
+
+  if noun.owner is some(thing) and thing is :food(_) | :family(_) | :group(_) | :step(_) {
+    @pick_up(@resolve(Mention { thing, quote: noun.quote }, :prepare), clause)
+  }
+
+  if @dictionary.liquids.has(name) { @pour_off() }
+}
+
+// Throws away the liquid of the mixture in hand, or of the pan that it was just taken out of.
+fn Cook.pour_off(edit self) {
+  held = @focus_bowl() else return
+  id = if @kitchen.bowls[held].is_set_aside and @juices() is some(pan) and pan > held {
+    pan
+  } else {
+    held
+  }
+
+  @move_liquid(id, :discarded)
+}
+
+fn Cook.dispose_of(edit self, referents: [Referent], clause: Clause) {
+  var drained = List<Referent>()
+  for source in @locate(referents, none) {
+    item = source.referent.item()
+    is_food = @has_solids([source.referent])
+    match source.origin {
+      :discarded(_) => {}
+      :unused(_) if clause.action == :drain => drained.push(source.referent)
+      :unused(_) => @take(source, :discarded)
+      :whole(id) | :pick(_, id) | :mixed_in(_, id) => if clause.action == :drain and is_food {
+        @drain(id)
+        drained.push(source.referent)
+      } else if item is some(named) and (is_food or source.origin is not :whole(_)) {
+        @take(Source { ..source, origin: :pick(named, id) }, :discarded)
+      } else {
+        @take(source, :discarded)
+      }
+    }
+  }
+
+  @pick_up(drained, clause)
+}
+
+// The food comes off the heat, and waits for a later step.
+fn Cook.drain(edit self, id: Int) {
+  @move_liquid(id, :discarded)
+  @kitchen.bowls[id].is_pan = false
+  @kitchen.bowls[id].is_set_aside = true
+}
