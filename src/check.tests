@@ -261,3 +261,27 @@ test "what has been discarded can't be used" {
   expect messages("豚肉 / 酒", "酒は捨てる。 / 豚肉に酒をふる。")
     == ["酒 is used again, but none is left after step 1"]
 }
+
+test "wording that can't be followed yields only a question" {
+  found = notes_on(stir_fry, "油で豚肉と玉ねぎを炒める。 / Aをぶち込む。 / 盛る。")
+  expect found.map(note => note.message) == ["what does ぶち込む mean?"]
+  expect found[0].quote.line == 9 and found[0].quote.column == 3
+  expect messages(
+    stir_fry,
+    "油で豚肉を焼いて取り出す。 / 玉ねぎとAを炒める。 / 豚肉をリターンする。 / 盛る。",
+  ) == ["what does リターンする mean?"]
+  expect messages("豚肉 / ねぎ", "豚肉を焼く。最後にねぎ。")
+    == ["what does the sentence mean around ねぎ?"]
+}
+
+test "an unknown word may be an ingredient's other name" {
+  expect messages("豚肉 / しょうゆ", "豚肉に正油をかける。") == [
+    "しょうゆ is never added, or does the wording on line 5 explain it?",
+    "what does 正油 mean?",
+  ]
+}
+
+test "an unknown verb doesn't hide an ingredient that's never mentioned" {
+  expect messages("豚肉 / しょうゆ", "豚肉をソテーする。")
+    == ["しょうゆ is never added", "what does ソテーする mean?"]
+}

@@ -1,5 +1,5 @@
 // Follows a recipe's steps as a cook would, moving the ingredients through the kitchen.
-part actions, bowls, combining, mixtures, nouns, removing, sources
+part actions, bowls, combining, mixtures, nouns, questions, removing, sources
 
 import /src/clauses { Clause }
 import /src/descriptions
@@ -66,7 +66,7 @@ fn Cook.begin_step(edit self, number: Int) {
 // A sentence is followed as a whole or not at all.
 fn Cook.follow_sentence(edit self, sentence: [Token]) {
   tokens = descriptions.without_descriptions(sentence)
-  parsed = clauses.parse(tokens) catch puzzling { return @ask(tokens[puzzling.at].quote) }
+  parsed = clauses.parse(tokens) catch puzzling { return @ask_about(tokens, puzzling.at) }
   @previous = none
   @sentence_bowls = @kitchen.bowls.size
   for clause in parsed { @follow_clause(clause) }
@@ -87,10 +87,6 @@ fn Cook.follow_clause(edit self, clause: Clause) {
   if @has_solids(@focus) { @in_hand = @focus }
   @previous = clause.action
   @is_step_start = false
-}
-
-fn Cook.ask(edit self, quote: Quote) {
-  @gaps.push(Gap { quote, message: "what does {quote.text} mean here?" })
 }
 
 // Many recipes stop without serving anything. Their dish is the main mixture that they end with.

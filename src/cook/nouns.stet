@@ -134,7 +134,10 @@ fn Cook.resolve_it(edit self, noun: Mention, action: Action?) -> List<Referent> 
     and @divided.any(referent => @remains(referent.stuff))
   is_rest = noun.extent is :portion(:rest | :of_rest(_))
   referents = if is_rest or goes_on { @divided } else { @focus }
-  if referents.is_empty() { @ask(noun.quote) }
+  if referents.is_empty() {
+    @gaps.push(Gap { quote: noun.quote, message: "what does {noun.quote.text} refer to?" })
+  }
+
   if noun.extent == :unsaid { return referents }
   referents.map(referent => Referent {
     ..referent,

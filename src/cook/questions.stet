@@ -1,0 +1,74 @@
+// Asks about a sentence that can't be followed, and records how far the doubt reaches.
+part of cook
+
+fn Cook.ask_about(edit self, tokens: [Token], at: Int) {
+  unknowns = unknown_words(tokens)
+  quote = unknowns.first() else tokens[at].quote
+  message = if unknowns.is_empty() {
+    "what does the sentence mean around {quote.text}?"
+  } else {
+    "what does {unknowns.map(word => word.text).join(" or ")} mean?"
+  }
+
+  things = tokens.filter_map(token => mention.thing_of(token.word))
+  is_contained = not unknowns.is_empty()
+    and not things.any(thing => thing is :everything | :seasonings)
+    and range_of(tokens.size)
+      .all(index => tokens[index].word != :unknown or is_unknown_verb(tokens, index))
+  @gaps.push(Gap {
+    quote,
+    message,
+    items: things.flat_map(thing => @items_affected(thing)),
+    is_contained,
+  })
+}
+
+// Part of an unknown word may look like a known one, as 油 does in 正油, so this quotes all of the
+// phrase that it's in.
+fn unknown_words(tokens: [Token]) -> List<Quote> {
+  var found = List<Quote>(), start = 0
+  for end in 0..=tokens.size {
+    if end < tokens.size and not ends_phrase(tokens, end) { continue }
+    phrase = tokens[start..end]
+    if phrase.any(token => token.word == :unknown) {
+      found.push(Quote { ..phrase[0].quote, text: phrase.map(token => token.quote.text).join("") })
+    }
+
+    start = end + 1
+  }
+
+  found
+}
+
+fn ends_phrase(tokens: [Token], at: Int) -> Bool {
+  match tokens[at].word {
+    :comma | :particle(:object) => true
+    :particle(_) => tokens.get(at - 1)?.word != :unknown or tokens.get(at + 1)?.word != :unknown
+    :known(:verb(verb)) => verb.form != :stem and tokens.get(at - 1)?.word != :unknown
+    else => false
+  }
+}
+
+// Whether this unknown word is all of the verb in a clause such as 肉をソテーする.
+fn is_unknown_verb(tokens: [Token], at: Int) -> Bool {
+  tokens.get(at - 2)?.word is some(:known(:food(_) | :family(_)) | :group(_) | :step(_))
+    and tokens[at - 1].word == :particle(:object)
+    and tokens.get(at + 1)?.word is none | some(:does(_))
+}
+
+// Returns the ingredients that would move if this thing did.
+fn Cook.items_affected(self, thing: Thing) -> List<Int> {
+  stuffs = match thing {
+    :step(number) => @results.get(number) else return []
+    :mixture(name) => [Stuff.bowl(@bowl_named(name) else return [])]
+    :everything | :seasonings => return []
+    else => @items_named(thing).map(item => Stuff.item(item))
+  }
+
+  stuffs.flat_map(stuff => match stuff {
+    :bowl(id) => @kitchen.bowls[id].arrivals
+    :item(item) if @kitchen.is_solid(item) =>
+      [item] + @kitchen.holders(item).flat_map(id => @kitchen.contents(id))
+    :item(item) => [item]
+  })
+}
