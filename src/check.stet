@@ -2,10 +2,14 @@
 import ./audit
 import ./cook/cook
 import ./dictionary { Dictionary }
+import ./kitchen { Kitchen }
 import ./notes { Note }
 import ./recipe
 
-pub fn check(dictionary: Dictionary, submission: Str) -> List<Note> {
+pub data Report { notes: List<Note>, kitchen: Kitchen }
+
+pub fn check(dictionary: Dictionary, submission: Str) -> Report {
   outcome = cook.follow(dictionary, recipe.read(dictionary, submission))
-  notes.judge(outcome.findings + audit.forgotten(outcome.kitchen), outcome.gaps)
+  findings = outcome.findings + audit.forgotten(outcome.kitchen)
+  Report { notes: notes.judge(findings, outcome.gaps), kitchen: outcome.kitchen }
 }

@@ -1,7 +1,11 @@
 import ./samples
 
 fn notes_on(listed: Str, steps: Str) -> List<Note> {
-  check(samples.dictionary(), samples.submission(listed, steps)) catch e { panic("{e.message}") }
+  report = check(samples.dictionary(), samples.submission(listed, steps)) catch e {
+    panic("{e.message}")
+  }
+
+  report.notes
 }
 
 // Returns the notes' messages. Those of questions, and no others, end with a question mark.

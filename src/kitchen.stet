@@ -36,7 +36,15 @@ pub data Bowl {
   is_doubtful: Bool = false,  // the wording may mean that it went on with another mixture
 }
 
-pub data Kitchen { items: List<Item>, bowls: List<Bowl> = [], turns: Int = 0 }
+// One ingredient's part in an action. `share` is a fraction of the listed amount.
+pub data Move { site: Site, item: Int, share: Fraction, source: Place, target: Place }
+
+pub data Kitchen {
+  items: List<Item>,
+  bowls: List<Bowl> = [],
+  moves: List<Move> = [],
+  turns: Int = 0,
+}
 
 pub fn Kitchen.new(listed: [Ingredient]) -> Kitchen {
   Kitchen { items: listed.map(ingredient => Item { ingredient, stock: Stock.new() }) }
@@ -103,7 +111,18 @@ pub fn Kitchen.add_bowl(edit self, site: Site) -> Int {
 }
 
 // Moves this part of what there is of an item in one place to another.
-pub fn Kitchen.move(edit self, item: Int, source: Place, target: Place, part: Fraction) {
+pub fn Kitchen.move(
+  edit self,
+  item: Int,
+  source: Place,
+  target: Place,
+  part: Fraction,
+  site: Site,
+) {
+  share = @items[item].stock.share_at(source).times(part)
+  @moves.push(Move { site, item, share, source, target })
+  @items[item].last_use = site
+
   // allow(slow-guard): it only compares a fraction's two numbers.
   @items[item].stock.move(source, target, part)
   if target is :bowl(id) {
@@ -115,7 +134,7 @@ pub fn Kitchen.move(edit self, item: Int, source: Place, target: Place, part: Fr
 }
 
 // Moves this part of everything in a bowl.
-pub fn Kitchen.pour(edit self, source: Int, target: Place, part: Fraction) {
+pub fn Kitchen.pour(edit self, source: Int, target: Place, part: Fraction, site: Site) {
   if part.is_one() and target is :bowl(id) and @is_empty(id) {
     // It's the same mixture in a new place.
     @bowls[source].moved_to = id
@@ -124,7 +143,7 @@ pub fn Kitchen.pour(edit self, source: Int, target: Place, part: Fraction) {
     if @bowls[source].name is not none { @bowls[id].name = @bowls[source].name.take() }
   }
 
-  for item in @contents(source) { @move(item, :bowl(source), target, part) }
+  for item in @contents(source) { @move(item, :bowl(source), target, part, site) }
   @bowls[source].left = @bowls[source].left.times(part.complement())
 }
 

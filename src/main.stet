@@ -1,4 +1,4 @@
-// recipe-check --dictionary FILE [RECIPE...]
+// recipe-check --dictionary FILE [--trace] [RECIPE...]
 //
 // Prints the notes on each submission. Exits with 1 if any has a problem, and with 2 if anything
 // couldn't be read.
@@ -8,11 +8,13 @@ import printf
 import system
 import ./check
 import ./dictionary { Dictionary }
-import ./notes { Note }
+import ./line { Quote }
+import ./trace
 
 // Checks that every ingredient of a recipe reaches the dish, once.
 data Options {
   dictionary: cli.File,           // the ingredient aliases, actions and portion words
+  trace: Bool,                    // also print where each step moves each ingredient
   recipes: List<cli.FileOrDash>,  // the submissions, or standard input if there are none
 }
 
@@ -39,23 +41,26 @@ fn read_dictionary(file: cli.File) -> Dictionary {
   }
 }
 
-fn format_note(name: Str, note: Note) -> Text {
-  place = "{name}:{note.quote.line}:{note.quote.column}"
-  "{place}: {note.severity.name}: {note.message} [{note.kind.code}]"
+// The text quotes the submission, which mustn't be able to control the editor's terminal.
+fn print_at(name: Str, quote: Quote, text: Str) {
+  Console.print(printf.replace_control_chars("{name}:{quote.line}:{quote.column}: {text}"))
 }
 
-fn check_file(supplied: Dictionary, path: Path?, name: Str) -> Status {
+fn check_file(supplied: Dictionary, path: Path?, name: Str, shows_trace: Bool) -> Status {
   submission = read_text(path, name)
   found = check.check(supplied, submission) catch e {
     fail Failure { message: "{name}: {e.message}" }
   }
 
-  // A note quotes the submission, which mustn't be able to control the editor's terminal.
-  for note in found {
-    Console.print(printf.replace_control_chars(format_note(name, note)))
+  if shows_trace {
+    for (quote, text) in trace.describe(found.kitchen) { print_at(name, quote, text) }
   }
 
-  if found.any(note => note.severity == :problem) { :has_problems } else { :passed }
+  for note in found.notes {
+    print_at(name, note.quote, "{note.severity.name}: {note.message} [{note.kind.code}]")
+  }
+
+  if found.notes.any(note => note.severity == :problem) { :has_problems } else { :passed }
 }
 
 fn report(failure: Failure) -> u8 {
@@ -66,13 +71,15 @@ fn main() -> u8 {
   options = cli.read<Options>("recipe-check") catch e { return cli.report(e) }
   supplied = read_dictionary(options.dictionary) catch e { return report(e) }
   if options.recipes.is_empty() {
-    return (check_file(supplied, none, "-").code) catch e { report(e) }
+    return (check_file(supplied, none, "-", options.trace).code) catch e { report(e) }
   }
 
   // One submission that can't be read doesn't hold up the others.
   var code: u8 = 0
   for file in options.recipes {
-    code = max(code, (check_file(supplied, file.path(), file.text()).code) catch e { report(e) })
+    code = max(code, (check_file(supplied, file.path(), file.text(), options.trace).code) catch e {
+      report(e)
+    })
   }
 
   code

@@ -25,6 +25,19 @@ test "a problem is printed with its place, and the exit code is 1" with scenario
   })
 }
 
+test "a trace shows each move" with scenarios {
+  with_tool(() => {
+    steps = "ボウルに★の1/3とトマトを入れる。 / 残りの★は捨てる。 / 皿にトマトを盛る。"
+    input = samples.submission("トマト / ★塩 / ★酢", steps)
+    expect run_command("-d words --trace", input: input).stdout == """
+      -:6:15: step 1: 1/3 of 塩, 1/3 of 酢, トマト -> ボウル #1
+      -:7:6: step 2: 2/3 of 塩, 2/3 of 酢 -> discarded
+      -:8:7: step 3: 1/3 of 塩, 1/3 of 酢, トマト -> 皿 #2 (served)
+
+      """
+  })
+}
+
 test "a question alone doesn't fail the check" with scenarios {
   with_tool(() => {
     result = run_command(

@@ -83,7 +83,9 @@ fn Cook.take_out(edit self, id: Int, leaves_liquid: Bool) {
 
 fn Cook.move_liquid(edit self, id: Int, target: Place) {
   for item in @kitchen.contents(id) {
-    if not @kitchen.is_solid(item) { @take_item(item, :bowl(id), target, fraction.of(1)) }
+    if not @kitchen.is_solid(item) {
+      @kitchen.move(item, :bowl(id), target, fraction.of(1), @site)
+    }
   }
 }
 
@@ -99,7 +101,7 @@ fn Cook.reserve(edit self, noun: Mention, name: Text) {
 
   @reserved[name] = item
   id = @kitchen.add_bowl(@site)
-  @take_item(item, :unused, :bowl(id), fraction.of(1))
+  @kitchen.move(item, :unused, :bowl(id), fraction.of(1), @site)
   @kitchen.bowls[id].is_set_aside = true
 }
 

@@ -158,24 +158,16 @@ fn Cook.take(edit self, source: Source, target: Place) {
   }
 
   match source.origin {
-    :whole(id) => {
-      for item in items { @kitchen.items[item].last_use = @site }
-      @kitchen.pour(id, target, taking.part)
-    }
+    :whole(id) => @kitchen.pour(id, target, taking.part, @site)
     :pick(item, id) => {
-      @take_item(item, :bowl(id), target, taking.part)
+      @kitchen.move(item, :bowl(id), target, taking.part, @site)
       if @kitchen.kind(item) == :solid and not @kitchen.has_solids(id) {
         @kitchen.bowls[id].is_spent = true
         @kitchen.bowls[id].has_juices = true
       }
     }
-    else => @take_item(items[0], :unused, target, taking.part)
+    else => @kitchen.move(items[0], :unused, target, taking.part, @site)
   }
-}
-
-fn Cook.take_item(edit self, item: Int, source: Place, target: Place, part: Fraction) {
-  @kitchen.items[item].last_use = @site
-  @kitchen.move(item, source, target, part)
 }
 
 data Reading { portion: Portion, is_inexact: Bool = false, is_loose: Bool = false }

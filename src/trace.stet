@@ -1,0 +1,34 @@
+// Describes how the checker read the steps, so that an editor can see why it left a note.
+import ./kitchen { Kitchen, Move }
+import ./line { Quote }
+import ./stock { Place }
+
+// Returns a line for each action and each place that it moves things to.
+pub fn describe(kitchen: Kitchen) -> List<(Quote, Text)> {
+  var lines = List<(Quote, Text)>()
+  for moves in kitchen.moves.chunks_by(move => (move.site.quote, move.target)) {
+    first = moves[0]
+    foods = moves.map(move => describe_share(kitchen, move)).join(", ")
+    lines.push(
+      (
+        first.site.quote,
+        "step {first.site.step}: {foods} -> {describe_place(kitchen, first.target)}",
+      )
+    )
+  }
+
+  lines
+}
+
+fn describe_share(kitchen: Kitchen, move: Move) -> Text {
+  name = kitchen.names([move.item])
+  if move.share.is_one() { return name }
+  if kitchen.items[move.item].is_inexact { "some {name}" } else { "{move.share} of {name}" }
+}
+
+fn describe_place(kitchen: Kitchen, place: Place) -> Text {
+  :bowl(id) = place else return "discarded"
+  bowl = kitchen.bowls[id]
+  label = "{bowl.vessel else "mixture"} #{id + 1}"
+  if bowl.is_served { "{label} (served)" } else { label }
+}
