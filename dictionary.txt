@@ -224,6 +224,7 @@ prepare: みじん切り 薄切り 千切り せん切り 細切り 乱切り �
 prepare: 角切り いちょう切り 斜め切り 半月切り そぎ切り ささがき 成形 カット 解凍 予熱 用意
 prepare: 水にさらす 取る とる 常温に戻す 室温に戻す 粗熱を取る 粗熱をとる ラップをする ラップをかける 火を止める
 prepare: 蓋をする ふたをする フタをする 落とし蓋をする 蓋を取る ふたを取る 裏返す ひっくり返す 固める
+prepare: おく 外す はずす 刺す 寄せる 弱める 強める 短冊切り 拍子木切り ぶつ切り 粗みじん 粗みじん切り
 prepare: 切り込みを入れる 火からおろす 空気を抜く 冷蔵庫に入れる
 divide: 分ける 等分 小分け
 put: 入れる 移す 並べる 流す 流し入れる 流し込む 注ぐ 敷く 割り入れる 詰める 漬ける 浸す 漬け込む
@@ -235,6 +236,7 @@ mix: 混ぜる まぜる 合わせる 混ぜ合わせる かき混ぜる 混ぜ�
 beat: 溶く 溶きほぐす 泡立てる 溶かす
 cook: 焼く 炒める 炒め合わせる 煮る 煮込む 煮詰める 煮立てる 煮立たせる ゆでる 茹でる 揚げる 蒸す 炊く
 cook: ひく 熱する 温める 沸かす 沸騰させる 加熱 蒸し焼き 下ゆで 火にかける 火を通す 焼き色をつける
+cook: 弱火にかける 中火にかける 強火にかける ひと煮立ちさせる 固ゆで 塩ゆで 素揚げ 炒る
 make: 作る
 set_aside: 取り出す とり出す 取っておく とっておく 取り分ける 取り置く 残す よける 引き上げる
 drain: 水を切る 水気を切る 水気をきる 湯を切る 油を切る 汁気を切る 水切り 湯切り 水気を絞る 水気をしぼる
@@ -268,6 +270,7 @@ kg: 1000 g
 束
 株
 切れ
+杯
 尾
 玉
 合
@@ -283,7 +286,8 @@ kg: 1000 g
 ラップ キッチンペーパー 泡立て器 ハンドミキサー ゴムベラ ヘラ 箸 菜箸 フォーク 包丁 手 湯せん
 よく 軽く さっと ざっと さっくり しっかり ざっくり ゆっくり じっくり 手早く こんがり ふんわり そっと
 細かく 薄く 粗く 小さく 大きめ 小さめ 均等 均一 たっぷり まんべんなく カリッと 少しずつ 一気 数回
-まず 次 最後 仕上げ さらに 再び 再度 一度 いったん 一旦 そのまま あらかじめ すぐ 先 それぞれ 各
-約 ほど 程 程度 くらい ぐらい 位 一緒 順 途中 時々 しばらく 一晩 だけ
+まず 次 最後 仕上げ さらに 再び 再度 一度 いったん 一旦 そのまま あらかじめ すぐ 先 各 その都度 ともに
+約 ほど 程 程度 くらい ぐらい 位 一緒 順に 順番に 途中 時々 しばらく 一晩 だけ
 一口大 ひと口大 食べやすい大きさ 食べやすい長さ 食べやすく 大きさ 長さ 厚さ 幅 角 形 小判形 小房 縦 横
+逆さ 空いた 竹串 かぶるくらい ひたひた 強め 弱め
 両面 片面 表面 皮目 全体 上 下 中 周り 真ん中 色 焼き色 香り 飾り用 仕上げ用 熱いうち 温かい 冷たい

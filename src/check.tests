@@ -289,3 +289,23 @@ test "an unknown verb doesn't hide an ingredient that's never mentioned" {
   expect messages("豚肉 / しょうゆ", "豚肉をソテーする。")
     == ["しょうゆ is never added", "what does ソテーする mean?"]
 }
+
+test "それぞれ makes a mixture of each" {
+  listed = "豆腐 / ●酒 / ●塩 / ○片栗粉 / ○水"
+  start = "●と○はそれぞれ混ぜておく。 / 豆腐を熱湯でゆで、●を加える。"
+  expect messages(listed, "{start} / ○を回し入れる。") == []
+  expect messages(listed, start) == ["片栗粉 is set aside in step 1 and never reaches the dish"]
+}
+
+test "water that isn't listed stands for the pan that it's in" {
+  steps =
+    each("鍋に湯を沸かし、塩を入れる。 / 湯にパスタを入れる。", "塩を入れた熱湯でパスタをゆでる。")
+  expect messages("パスタ / 塩", "{steps} / パスタを盛る。") == []
+}
+
+test "a sentence that turns to another food doesn't use the last one's pan" {
+  expect messages(
+    "しらたき / 絹さや",
+    "しらたきはゆでる。絹さやは筋を取り、ゆでておく。 / しらたきを盛る。",
+  ) == ["絹さや is set aside in step 1 and never reaches the dish"]
+}

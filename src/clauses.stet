@@ -43,6 +43,7 @@ type Parser {
   targets: List<Mention> = [],
   means: List<Mention> = [],
   has_other_object: Bool = false,  // it's done to something that isn't food, as in ラップを敷く
+  is_separate: Bool = false,  // it's done to each object by itself
   adverb: Mention? = none,  // a portion that comes after its particle, as in 砂糖を半量加える
   clauses: List<Clause> = [],
 }
@@ -80,6 +81,10 @@ fn Parser.read(edit self, token: Token) {
       @read_filler()
     }
     :each => @read_filler()
+    :separately => {
+      @is_separate = true
+      @read_filler()
+    }
     :unlisted => if @phrase.is_empty() {
       fail Puzzling { at: @at }
     } else {
@@ -370,7 +375,7 @@ fn Parser.finish_clause(edit self, action: Action, quote: Quote, is_in_advance: 
   if @prefix.extent != :unsaid or @prefix.relative is not none { fail Puzzling { at: @at } }
   is_idle = replace(edit @has_other_object, false) and objects.is_empty() and moves(action)
   if is_idle { targets = [] }
-  @clauses.push(Clause {
+  clause = Clause {
     action: if is_idle { :prepare } else { action },
     quote,
     objects,
@@ -378,10 +383,28 @@ fn Parser.finish_clause(edit self, action: Action, quote: Quote, is_in_advance: 
     means: replace(edit @means, []),
     is_in_advance,
     is_topical: not topic.is_empty(),
-  })
+  }
+
+  is_separate = replace(edit @is_separate, false) and action is :mix | :beat | :cook | :put
+  if is_separate and clause.objects.size > 1 {
+    @clauses.append(separated(clause))
+  } else {
+    @clauses.push(clause)
+  }
 
   @prefix = Prefix {}
   @previous = :verb
 }
 
 fn moves(action: Action) -> Bool { action is :put | :add | :top | :set_aside | :discard }
+
+// AとBをそれぞれ混ぜる makes two mixtures, each in a bowl of its own.
+fn separated(clause: Clause) -> List<Clause> {
+  clause.objects.map(noun => Clause {
+    ..clause,
+    objects: [noun],
+    targets: clause.targets.map(target => Mention { ..target, is_another: true }),
+    means: clause.means.map(means => Mention { ..means, is_another: true, is_loose: true }),
+    is_topical: true,
+  })
+}

@@ -37,7 +37,7 @@ pub data Bowl {
 }
 
 // One ingredient's part in an action. `share` is a fraction of the listed amount.
-pub data Move { site: Site, item: Int, share: Fraction, source: Place, target: Place }
+pub data Move { site: Site, item: Int, share: Fraction, target: Place, vessel: Text? }
 
 pub data Kitchen {
   items: List<Item>,
@@ -120,7 +120,8 @@ pub fn Kitchen.move(
   site: Site,
 ) {
   share = @items[item].stock.share_at(source).times(part)
-  @moves.push(Move { site, item, share, source, target })
+  vessel = if target is :bowl(id) { @bowls[id].vessel } else { none }
+  @moves.push(Move { site, item, share, target, vessel })
   @items[item].last_use = site
 
   // allow(slow-guard): it only compares a fraction's two numbers.

@@ -32,7 +32,7 @@ test "a trace shows each move" with scenarios {
     expect run_command("-d words --trace", input: input).stdout == """
       -:6:15: step 1: 1/3 of 塩, 1/3 of 酢, トマト -> ボウル #1
       -:7:6: step 2: 2/3 of 塩, 2/3 of 酢 -> discarded
-      -:8:7: step 3: 1/3 of 塩, 1/3 of 酢, トマト -> 皿 #2 (served)
+      -:8:7: step 3: 1/3 of 塩, 1/3 of 酢, トマト -> 皿 #2 (the dish)
 
       """
   })

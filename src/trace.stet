@@ -1,7 +1,6 @@
 // Describes how the checker read the steps, so that an editor can see why it left a note.
 import ./kitchen { Kitchen, Move }
 import ./line { Quote }
-import ./stock { Place }
 
 // Returns a line for each action and each place that it moves things to.
 pub fn describe(kitchen: Kitchen) -> List<(Quote, Text)> {
@@ -10,10 +9,7 @@ pub fn describe(kitchen: Kitchen) -> List<(Quote, Text)> {
     first = moves[0]
     foods = moves.map(move => describe_share(kitchen, move)).join(", ")
     lines.push(
-      (
-        first.site.quote,
-        "step {first.site.step}: {foods} -> {describe_place(kitchen, first.target)}",
-      )
+      (first.site.quote, "step {first.site.step}: {foods} -> {describe_place(kitchen, first)}")
     )
   }
 
@@ -26,9 +22,8 @@ fn describe_share(kitchen: Kitchen, move: Move) -> Text {
   if kitchen.items[move.item].is_inexact { "some {name}" } else { "{move.share} of {name}" }
 }
 
-fn describe_place(kitchen: Kitchen, place: Place) -> Text {
-  :bowl(id) = place else return "discarded"
-  bowl = kitchen.bowls[id]
-  label = "{bowl.vessel else "mixture"} #{id + 1}"
-  if bowl.is_served { "{label} (served)" } else { label }
+fn describe_place(kitchen: Kitchen, move: Move) -> Text {
+  :bowl(id) = move.target else return "discarded"
+  label = "{move.vessel else "mixture"} #{id + 1}"
+  if kitchen.bowls[id].is_served { "{label} (the dish)" } else { label }
 }

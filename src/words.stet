@@ -21,6 +21,7 @@ pub type Word =
   | same
   | except
   | each
+  | separately
   | all
   | everything
   | seasonings
@@ -50,6 +51,7 @@ table grammar(text: Str) -> Word? {
   "同じ" or "その" or "この"         => :same
   "以外"                             => :except
   "ずつ"                             => :each
+  "それぞれ" or "別々に"             => :separately
   "すべて" or "全て" or "全部"       => :all
   "材料" or "全材料" or "中身"       => :everything
   "調味料"                           => :seasonings
@@ -64,7 +66,7 @@ table grammar(text: Str) -> Word? {
   else                               => none
 }
 
-const longest_grammar = 3
+const longest_grammar = 4
 
 // The words that one submission may use besides the dictionary's.
 pub type Vocabulary { words: Map<Text, Word>, groups: Set<Text>, longest_word: Int }

@@ -17,6 +17,7 @@ fn Cook.combine(edit self, clause: Clause) {
   target = named_target
     else if clause.action == :cook { @pan_for(sources, clause) } else { @bowl_for(sources, clause) }
 
+  if clause.action == :cook { @keep_coatings(sources) }
   is_addition = not clause.objects.is_empty() and not clause.targets.is_empty()
   @transfer(sources, :bowl(target), if is_addition { :addition } else { :arrangement })
   @name_after_group(target, clause.objects)
@@ -24,6 +25,17 @@ fn Cook.combine(edit self, clause: Clause) {
   bowl.is_set_aside = false
   if clause.action == :cook { bowl.is_pan = true } else { bowl.is_stirred = true }
   @focus_on(target)
+}
+
+// Flour or a marinade that's on a food before it's cooked stays on it when it's drained.
+fn Cook.keep_coatings(edit self, sources: [Source]) {
+  for source in sources {
+    :whole(id) = source.origin else continue
+    if @kitchen.bowls[id].is_pan or not @kitchen.has_solids(id) { continue }
+    for item in @kitchen.contents(id) {
+      if @kitchen.kind(item) == :seasoning { @kitchen.items[item].is_carried = true }
+    }
+  }
 }
 
 // Returns the bowls that some of these things are in as a whole, so that they needn't move.
@@ -57,6 +69,7 @@ fn Cook.pan_for(edit self, sources: [Source], clause: Clause) -> Int {
 
   last_pan = @kitchen.latest(id => @kitchen.bowls[id].is_pan and @kitchen.is_in_use(id))
   if last_pan is some(id) and not clause.is_topical and not sources.is_empty() {
+    if @has_topic and @kitchen.has_solids(id) { return homes.first() else @new_bowl() }
     pan = @kitchen.bowls[id]
     is_recent = pan.turn > @step_turn
     has_solids = @kitchen.has_solids(id)
@@ -87,15 +100,16 @@ fn Cook.loosen_contents(edit self, id: Int) {
 
 fn Cook.bowl_for(edit self, sources: [Source], clause: Clause) -> Int {
   home = @homes(sources).first()
-  if clause.objects.is_empty() or clause.is_in_advance { return home else @new_bowl() }
+  if clause.objects.is_empty() or clause.is_in_advance or clause.is_topical {
+    return home else @new_bowl()
+  }
+
   if @continued_bowl(clause) is some(id) { return id }
   if clause.objects.size > 1 or not clause.means.is_empty() { return home else @new_bowl() }
 
   // きゅうりを切り、★を和える
   is_other = not sources.any(source => @focus.any(held => held.stuff == source.referent.stuff))
-  if @previous == :prepare and not clause.is_topical and is_other and not @focus.is_empty() {
-    return @gather(copy @focus)
-  }
+  if @previous == :prepare and is_other and not @focus.is_empty() { return @gather(copy @focus) }
 
   // One thing can only be mixed into another, though an egg can be beaten alone.
   if sources is [only] and home != @workplace() and @workplace_besides(sources) is some(id) {

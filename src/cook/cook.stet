@@ -23,6 +23,7 @@ pub data Outcome { kitchen: Kitchen, findings: List<Finding>, gaps: List<Gap> }
 type Cook {
   dictionary: read Dictionary,
   listed: [Ingredient],
+  used_groups: Set<Text>,  // every mark that's in the steps
   kitchen: Kitchen,
   site: Site,  // the verb that's being followed
   findings: List<Finding> = [],
@@ -33,6 +34,7 @@ type Cook {
   results: Map<Int, List<Stuff>> = Map(),  // what each finished step left behind
   reserved: Map<Text, Int> = Map(),  // the item that stands for each byproduct that was kept
   previous: Action? = none,  // the action before this one, in the same sentence
+  has_topic: Bool = false,  // the sentence has turned to something new, with は
   is_step_start: Bool = true,
   sentence_bowls: Int = 0,  // how many bowls there were when this sentence began
   step_turn: Int = 0,       // the kitchen's turn when this step began
@@ -40,16 +42,21 @@ type Cook {
 
 pub fn follow(dictionary: Dictionary, recipe: Recipe) -> Outcome {
   vocabulary = Vocabulary.new(dictionary, recipe.ingredients)
+  steps = recipe.steps.map(step => (step.number, vocabulary.sentences(dictionary, step)))
+  words = steps.flat_map(
+    ((_, sentences)) => sentences.flat_map(sentence => sentence.map(token => token.word))
+  )
   var cook = Cook {
     dictionary,
     listed: recipe.ingredients,
+    used_groups: Set.of(words.filter_map(word => if word is :group(label) { label } else { none })),
     kitchen: Kitchen.new(recipe.ingredients),
     site: Site { step: 0, quote: Quote { line: 1, column: 1, text: "" } },
   }
 
-  for step in recipe.steps {
-    cook.begin_step(step.number)
-    for sentence in vocabulary.sentences(dictionary, step) { cook.follow_sentence(sentence) }
+  for (number, sentences) in steps {
+    cook.begin_step(number)
+    for sentence in sentences { cook.follow_sentence(sentence) }
     cook.end_step()
   }
 
@@ -68,12 +75,14 @@ fn Cook.follow_sentence(edit self, sentence: [Token]) {
   tokens = descriptions.without_descriptions(sentence)
   parsed = clauses.parse(tokens) catch puzzling { return @ask_about(tokens, puzzling.at) }
   @previous = none
+  @has_topic = false
   @sentence_bowls = @kitchen.bowls.size
   for clause in parsed { @follow_clause(clause) }
 }
 
 fn Cook.follow_clause(edit self, clause: Clause) {
   @site.quote = clause.quote
+  if clause.is_topical { @has_topic = true }
   if clause.is_relative {
     // It only describes a noun, so the sentence is still about what it was.
     focus = @focus

@@ -17,7 +17,7 @@ fn Cook.resolve_all(edit self, mentions: [Mention], action: Action?) -> List<Ref
 fn Cook.resolve(edit self, noun: Mention, action: Action?) -> List<Referent> {
   if noun.is_unlisted { return [] }
   var referents = match noun.thing {
-    :food(name) | :family(name) => @resolve_food(noun, name)
+    :food(name) | :family(name) => @resolve_food(noun, name, action)
     :group(label) => @resolve_group(noun, label)
     :everything | :seasonings => @resolve_everything(noun, action)
     :it => @resolve_it(noun, action)
@@ -70,7 +70,7 @@ fn Cook.items_named(self, thing: Thing) -> List<Int> {
   }
 }
 
-fn Cook.resolve_food(edit self, noun: Mention, name: Str) -> List<Referent> {
+fn Cook.resolve_food(edit self, noun: Mention, name: Str, action: Action?) -> List<Referent> {
   found = lookup.candidates(@dictionary, @listed, name, line.normalize(noun.quote.text))
   var items = found.items
   if noun.owner is some(:group(label)) {
@@ -78,13 +78,19 @@ fn Cook.resolve_food(edit self, noun: Mention, name: Str) -> List<Referent> {
     if items.any(item => members.has(item)) { items.retain(item => members.has(item)) }
   }
 
-  if items.is_empty() {
-    if @dictionary.kinds.get(name) != :staple {
-      message =
-        "{noun.quote.text} isn't in the ingredient list: is it missing, or listed by another name?"
-      @gaps.push(Gap { kind: :not_listed, quote: noun.quote, message })
+  if @is_staple(noun) {
+    // Water for boiling isn't the water that a group needs.
+    if noun.owner is none {
+      items.retain(item => not @listed[item].groups.any(label => @used_groups.has(label)))
     }
 
+    if not items.any(item => @kitchen.is_unused(item)) { return @resolve_water(noun, action) }
+  }
+
+  if items.is_empty() {
+    message =
+      "{noun.quote.text} isn't in the ingredient list: is it missing, or listed by another name?"
+    @gaps.push(Gap { kind: :not_listed, quote: noun.quote, message })
     return []
   }
 
@@ -100,6 +106,14 @@ fn Cook.resolve_food(edit self, noun: Mention, name: Str) -> List<Referent> {
   item = unused.first() else items[0]
   is_borrowed = noun.owner is none and @listed[item].groups != @listed[items[0]].groups
   refer_to_items(loosened(noun, is_borrowed or (found.is_loose and item != items[0])), [item])
+}
+
+// Water that isn't listed isn't tracked, but 湯に入れる means the pan that it's boiling in.
+fn Cook.resolve_water(self, noun: Mention, action: Action?) -> List<Referent> {
+  id = @workplace() else return []
+  is_place = action is none or (action == :cook and noun.is_earlier)
+  is_ready = (@kitchen.bowls[id].is_pan or noun.is_earlier) and not @kitchen.has_solids(id)
+  if is_place and is_ready { refer_to_bowls(Mention { ..noun, extent: :unsaid }, [id]) } else { [] }
 }
 
 fn Cook.resolve_group(edit self, noun: Mention, label: Text) -> List<Referent> {

@@ -82,8 +82,10 @@ fn Cook.take_out(edit self, id: Int, leaves_liquid: Bool) {
 }
 
 fn Cook.move_liquid(edit self, id: Int, target: Place) {
+  has_solids = @kitchen.has_solids(id)
   for item in @kitchen.contents(id) {
-    if not @kitchen.is_solid(item) {
+    stays = @kitchen.is_solid(item) or (has_solids and @kitchen.items[item].is_carried)
+    if not stays {
       @kitchen.move(item, :bowl(id), target, fraction.of(1), @site)
     }
   }

@@ -79,7 +79,7 @@ fn Cook.transfer(edit self, sources: [Source], target: Place, intent: Intent) {
   for source in sources {
     is_there = source.bowl() is some(id) and target == :bowl(id)
     if is_there and intent == :arrangement { continue }
-    if is_there or source.origin is :mixed_in(_, _) | :discarded(_) or @is_refill(source) {
+    if is_there or source.origin is :mixed_in(_, _) | :discarded(_) {
       repeated.push(source)
     } else {
       // A food that's named from among others may be picked out, or may stand for them all, or may
@@ -108,13 +108,6 @@ fn Cook.transfer(edit self, sources: [Source], target: Place, intent: Intent) {
   }
 
   if target is :bowl(id) { @kitchen.touch(id, @site) }
-}
-
-// More water is new water, and not the water that's in another bowl.
-fn Cook.is_refill(self, source: Source) -> Bool {
-  source.origin is :whole(id)
-    and source.referent.mention.thing is :food(_)
-    and @kitchen.contents(id).all(item => @kitchen.kind(item) == :staple)
 }
 
 // Whether there's no set amount of this, so that it can't run out.
