@@ -153,6 +153,9 @@
 油 オイル: サラダ油 揚げ油 オリーブオイル ごま油
 ワイン: 白ワイン 赤ワイン
 
+[parts]
+卵: 卵黄 卵白
+
 [mixtures]
 タレ たれ
 ソース

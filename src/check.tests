@@ -309,3 +309,11 @@ test "a sentence that turns to another food doesn't use the last one's pan" {
     "しらたきはゆでる。絹さやは筋を取り、ゆでておく。 / しらたきを盛る。",
   ) == ["絹さや is set aside in step 1 and never reaches the dish"]
 }
+
+test "an egg can be separated, and both parts have to be used" {
+  start = "卵を卵黄と卵白に分ける。 / ボウルで卵黄と砂糖を混ぜる。"
+  expect messages("卵 2個 / 砂糖", "{start} / 卵白を加えて焼く。") == []
+  expect messages("卵 2個 / 砂糖", start) == ["卵の卵白 is prepared in step 1 but never added"]
+  expect messages("卵 2個 / 砂糖", "卵1個と卵黄1個、砂糖を混ぜる。")
+    == ["1/2 of 卵の卵白 is left after step 1 and never added"]
+}

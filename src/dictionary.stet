@@ -38,9 +38,10 @@ pub type Dictionary {
   pub readonly units: Map<Text, Unit> = Map(),
   pub readonly kinds: Map<Text, FoodKind> = Map(),
   pub readonly families: Map<Text, Family> = Map(),
-  pub readonly pans: Set<Text> = Set(),     // the vessels that food is heated in
+  pub readonly parts: Map<Text, List<Text>> = Map(),  // what a food can be separated into
+  pub readonly pans: Set<Text> = Set(),  // the vessels that food is heated in
   pub readonly liquids: Set<Text> = Set(),  // the byproducts that hold a mixture's seasonings
-  pub readonly longest_word: Int = 0,       // in characters
+  pub readonly longest_word: Int = 0,  // in characters
 }
 
 pub data Error { line_number: Int, message: Text }
@@ -52,6 +53,7 @@ type Section =
   | staples
   | families
   | general_names
+  | parts
   | mixtures
   | liquids
   | scraps
@@ -101,6 +103,7 @@ fn Dictionary.add_entry(edit self, section: Section, entry: Str) {
     :staples => @add_food(entry, :staple)
     :families => @add_family(entry, is_collective: true)
     :general_names => @add_family(entry, is_collective: false)
+    :parts => @add_parts(entry)
     :mixtures => @add_words(entry, :mixture(first))
     :liquids => {
       @add_words(entry, :byproduct(first))
@@ -161,10 +164,17 @@ fn Dictionary.add_family(edit self, entry: Str, is_collective: Bool) {
   (names, members) = cut_at_colon(entry)
   name = "{names.cut(' ').0}"
   @add_words(names, :family(name))
-  for member in members.words() {
-    food = @food_named(member) else fail Mistake { message: "{member} isn't a food above" }
-    @families.get_or_insert(name, Family { members: [], is_collective }).members.push(food)
-  }
+  foods = members.words().map(member => @known_food(member))
+  @families.get_or_insert(name, Family { members: [], is_collective }).members.append(foods)
+}
+
+fn Dictionary.add_parts(edit self, entry: Str) {
+  (whole, parts) = cut_at_colon(entry)
+  @parts[@known_food(whole)] = parts.words().map(part => @known_food(part))
+}
+
+fn Dictionary.known_food(self, word: Str) -> Text {
+  @food_named(word) else fail Mistake { message: "{word} isn't a food above" }
 }
 
 fn Dictionary.add_verbs(edit self, entry: Str) {

@@ -10,6 +10,7 @@ pub data Ingredient {
   spelling: Text,  // the name that's listed
   kind: FoodKind,
   groups: List<Text> = [],
+  whole: Text? = none,  // the listed food that it's a part of
   amount: Amount = Amount {},
 }
 
@@ -252,4 +253,34 @@ fn identify(
 pub fn Amount.measure_in(self, base: Str) -> Measure? {
   [measure] = @measures.filter(measure => measure.base == base) else return none
   measure
+}
+
+// If the steps use a part of a listed food, such as the yolk of an egg, this lists each part in its
+// place, so that the other parts can't be forgotten.
+pub fn separate_parts(
+  dictionary: Dictionary,
+  listed: [Ingredient],
+  used: Set<Text>,
+) -> List<Ingredient> {
+  var separated = List<Ingredient>(), present = Set.of(listed.map(ingredient => ingredient.name))
+  for ingredient in listed {
+    parts = dictionary.parts.get(ingredient.name)
+    if parts is some(names) and names.any(name => used.has(name) and not present.has(name)) {
+      present.extend(names)
+      for name in names {
+        quote = Quote { ..ingredient.quote, text: "{ingredient.quote.text}の{name}" }
+        separated.push(Ingredient {
+          ..ingredient,
+          quote,
+          name,
+          spelling: name,
+          whole: ingredient.name,
+        })
+      }
+    } else {
+      separated.push(ingredient)
+    }
+  }
+
+  separated
 }

@@ -32,6 +32,12 @@ pub fn candidates(
   name: Str,
   spelling: Str,
 ) -> Candidates {
+  parts = positions(listed, ingredient => ingredient.whole == name)
+  if not parts.is_empty() {
+    others = positions(listed, ingredient => ingredient.name == name)
+    return Candidates { items: parts + others, means_one: false, is_loose: not others.is_empty() }
+  }
+
   same = positions(listed, ingredient => ingredient.name == name)
   if not same.is_empty() {
     // A list may have both 鶏もも肉 and 鶏むね肉, or 砂糖 in two places.

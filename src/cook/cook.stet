@@ -46,11 +46,14 @@ pub fn follow(dictionary: Dictionary, recipe: Recipe) -> Outcome {
   words = steps.flat_map(
     ((_, sentences)) => sentences.flat_map(sentence => sentence.map(token => token.word))
   )
+  foods: List<Text> =
+    words.filter_map(word => if word is :known(:food(name)) { name } else { none })
+  listed = ingredients.separate_parts(dictionary, recipe.ingredients, Set.of(foods))
   var cook = Cook {
     dictionary,
-    listed: recipe.ingredients,
+    listed,
     used_groups: Set.of(words.filter_map(word => if word is :group(label) { label } else { none })),
-    kitchen: Kitchen.new(recipe.ingredients),
+    kitchen: Kitchen.new(listed),
     site: Site { step: 0, quote: Quote { line: 1, column: 1, text: "" } },
   }
 
