@@ -62,6 +62,11 @@ test "portions are exact, and the rest is whatever remains" {
     == ["砂糖 is used again, but none is left after step 2"]
 }
 
+test "a group that runs short gets one note" {
+  expect messages(salad, "トマトに砂糖と★の半量をかける / ★の2/3を加える")
+    == ["this takes 2/3 of 酢、塩, but only 1/2 is left"]
+}
+
 test "残りの半分 is all that's left, if that's a half" {
   expect messages(salad, "トマトに★と砂糖の半分をかける / 残りの半分を加える") == []
 }
@@ -259,6 +264,11 @@ test "draining doesn't excuse the food itself" {
     == ["パスタ is set aside in step 1 and never reaches the dish"]
   expect messages("にんじん / 卵", "にんじんの皮を取り除く。 / 卵を焼く。")
     == ["にんじん is prepared in step 1 but never added"]
+}
+
+test "part of what's in a pan can be discarded" {
+  expect messages("豚肉 / 塩", "豚肉に塩の1/3をふる。 / 塩の2/3を捨てる。 / 塩の2/3を捨てる。")
+    == []
 }
 
 test "what has been discarded can't be used" {

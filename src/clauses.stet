@@ -159,7 +159,8 @@ fn Parser.read_filler(edit self) {
 fn Parser.read_except(edit self, quote: Quote) {
   if @previous != :noun { fail Puzzling { at: @at } }
   @prefix.except = replace(edit @phrase, []).map(noun => (noun.thing, noun.quote))
-  if @ahead(1) == :particle(:of) { @previous = :filler } else { @read_noun(:everything, quote) }
+  @previous = :filler
+  if @ahead(1) != :particle(:of) { @read_noun(:everything, quote) }
 }
 
 fn Parser.read_extent(edit self, extent: Extent, quote: Quote) {

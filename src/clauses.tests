@@ -40,6 +40,7 @@ test "particles give each noun its role" {
   expect parsed("肉の両面に塩こしょうをする") == "top 塩 こしょう >肉"
   expect parsed("肉は一口大に切り、塩をふる") == "prepare 肉; top 塩"
   expect parsed("肉をゆで、ツナと一緒に和える") == "cook 肉; mix it ツナ"
+  expect parsed("★以外を煮る") == "cook 以外"
   expect parsed("バットにラップを敷く") == "prepare"
   expect parsed("肉は塩を加えてもむ") == "prepare 肉; add 塩 >it; mix"
 }

@@ -128,6 +128,8 @@ fn Cook.take(edit self, source: Source, target: Place) {
   noun = source.referent.mention
   left = match source.origin {
     :whole(id) => @kitchen.bowls[id].left
+    // 油の半分を捨てる throws away half of what's in the pan, however much that is.
+    :pick(_, _) if target == :discarded => fraction.of(1)
     :pick(item, id) => @kitchen.items[item].stock.share_at(:bowl(id))
     :unused(item) => @kitchen.items[item].stock.share_at(:unused)
     :mixed_in(_, _) | :discarded(_) => panic("there's nothing to take")
@@ -209,13 +211,26 @@ fn Cook.report_shortage(edit self, source: Source, items: [Int], portion: Portio
     :rest => left
   }
 
+  // The members of a group that are short by the same amount share a note.
+  var all = copy items
+  if @findings.last() is some(last)
+      and last.quote == noun.quote
+      and last.message == @shortage(last.items, asked, left) {
+    all = last.items + all
+    _ = @findings.pop()
+  }
+
   @findings.push(Finding {
     kind: :used_twice,
     quote: noun.quote,
-    message: "this takes {asked} of {@kitchen.names(items)}, but only {left} is left",
-    items,
-    is_guess: noun.is_loose or @is_unsure_of(items) or source.origin is :pick(_, _),
+    message: @shortage(all, asked, left),
+    is_guess: noun.is_loose or @is_unsure_of(all) or source.origin is :pick(_, _),
+    items: all,
   })
+}
+
+fn Cook.shortage(self, items: [Int], asked: Fraction, left: Fraction) -> Text {
+  "this takes {asked} of {@kitchen.names(items)}, but only {left} is left"
 }
 
 // The sources all come from one noun.

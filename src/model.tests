@@ -1,0 +1,67 @@
+// Compares the checker with a plain model of the spec's rules, on generated recipes.
+import ./check
+import ./samples
+
+// The model counts in sixths, and the members are positions among 砂糖, ★酒 and ★塩.
+table Named | text: Str | first: Size | last: Size {
+  sugar     | "お砂糖"  | 0           | 0
+  sake      | "料理酒"  | 1           | 1
+  salt      | "塩"      | 2           | 2
+  star      | "★"       | 1           | 2
+}
+
+table Amount | before: Str | after: Str | sixths: Int? {
+  unsaid     | ""          | ""         | none
+  rest       | "残りの"    | ""         | none
+  third      | ""          | "の1/3"    | 2
+  half       | "半量の"    | ""         | 3
+  two_thirds | ""          | "の3分の2" | 4
+  spoonful   | ""          | "大さじ1"  | 1
+}
+
+data Use { named: Named, amount: Amount, is_discarded: Bool }
+
+const listed = "豚肉 100g / 砂糖 大さじ6 / ★酒 90ml / ★塩 大さじ6"
+const first_use_line = 8
+
+// A spoonful of a group isn't an exact amount, and 塩を捨てる may mean the salt in the pan.
+fn is_exact(use: Use) -> Bool {
+  not (use.named == :star and use.amount == :spoonful)
+    and not (use.is_discarded and use.amount == :unsaid)
+}
+
+test "groups, portions and discards agree with a plain count" (generated: List<Use>) {
+  var steps = "フライパンで豚肉を焼く。", left = [6, 6, 6], repeats = List<Int>()
+  for index, use in generated.filter(is_exact) {
+    verb = if use.is_discarded { "捨てる" } else { "加える" }
+    steps.add(" / {use.amount.before}{use.named.text}{use.amount.after}を{verb}。")
+
+    var is_short = false, has_any = false, lacks_any = false
+    for member in use.named.first..=use.named.last {
+      wanted = use.amount.sixths else left[member]
+      if left[member] == 0 { lacks_any = true } else { has_any = true }
+      if 0 < left[member] < wanted { is_short = true }
+      left[member] = max(left[member] - wanted, 0)
+    }
+
+    // What's already in the pan can still be thrown away.
+    is_repeat = not use.is_discarded and lacks_any and not (use.amount == :rest and has_any)
+    if is_short or is_repeat { repeats.push(first_use_line + index) }
+  }
+
+  report = check.check(samples.dictionary(), samples.submission(listed, steps))
+  expect report.notes.all(note => note.severity == :problem)
+  var found = report.notes.filter(note => note.kind == :used_twice).map(note => note.quote.line)
+  found.dedup()
+  expect found == repeats
+
+  forgotten = report.notes.filter(note => note.kind != :used_twice).map(note => note.message)
+  for member, name in ["砂糖", "酒", "塩"] {
+    about = forgotten.filter(message => message.contains(name))
+    expect about.size == min(left[member], 1)
+    share = ["", "1/6 of ", "1/3 of ", "1/2 of ", "2/3 of ", "5/6 of ", ""][left[member]]
+    expect about.all(
+      message => message.starts_with(share) and message.contains(" of ") == (share != "")
+    )
+  }
+}
