@@ -40,12 +40,26 @@ fn description_start(tokens: [Token]) -> Size? {
   while start > 0 and not is_boundary(tokens, start - 1) { start -= 1 }
   stretch = tokens[start..]
   if stretch.find_last_where(token => token.word == :particle(:subject)) is some(at) {
-    return if stretch[at..].any(token => names_food(token.word)) { none } else { start }
+    is_plain =
+      is_subject_phrase(stretch[..at]) and not stretch[at..].any(token => names_food(token.word))
+    return if is_plain { start } else { none }
   }
 
   // With no が, this may be an instruction in words that we don't know, as in 砂糖をぶち込んだら.
   if is_action or stretch.any(token => names_food(token.word)) { return none }
   if is_condition and start > 0 and tokens[start - 1].word is :particle(_) { none } else { start }
+}
+
+// Whether the foods before a が are only being described, as in 肉の色 or 肉に火.
+fn is_subject_phrase(tokens: [Token]) -> Bool {
+  first = tokens.find_where(token => names_food(token.word)) else return true
+  for at in first + 1..tokens.size {
+    word = tokens[at].word
+    if word is :known(:verb(verb)) and verb.form != :stem { return false }
+    if word == :unknown and names_food(tokens[at - 1].word) { return false }
+  }
+
+  true
 }
 
 // Whether this token ends a phrase that belongs to an instruction.

@@ -20,6 +20,7 @@ test "an instruction is never taken for a description" {
     "砂糖をぶち込んだら煮る",
     "砂糖もぶち込んだら煮る",
     "塩したら焼く",
+    "★ぜんぶ入れて粘りが出るまでこねる",
     "色が変わり★も加えたら煮る",
     "混ぜたら焼く",
   )

@@ -1,0 +1,107 @@
+// Tests on whole recipes, and on steps that are made of any words at all.
+import ./check
+import ./fraction
+import ./line
+import ./notes { Note }
+import ./samples
+
+const examples = embed "../examples/"
+
+fn notes_on(submission: Str) -> List<Note> {
+  report = check.check(samples.dictionary(), submission) catch e { panic("{e.message}") }
+  report.notes
+}
+
+fn any_example() -> Text { examples[each(0..examples.size)].1.utf8_lossy() }
+
+test "a sound recipe gets no notes" { expect notes_on(any_example()) == [] }
+
+test "an extra ingredient is always noticed" {
+  lines = any_example().lines().map(row => "{row}")
+  at = lines.find_where(row => row.contains("材料")) else panic("a list")
+  found = notes_on((lines[..=at] + ["クミン 少々"] + lines[at + 1..]).join("\n"))
+  expect found.map(note => (note.severity.name, note.kind.code, note.quote.line))
+    == [("problem", "never-added", at + 2)]
+}
+
+test "garbling any one character of a sound recipe's steps never yields a problem" {
+  set_time_limit(120s)
+  supplied = samples.dictionary()
+  (before, some(steps)) = any_example().cut_text("作り方") else panic("steps")
+  chars = steps.char_list()
+  for at in 2..chars.size {
+    // These are the layout and the numbers, and not the wording.
+    if chars[at] is '\n' | ' ' | '.' | '0'..='9' | '①'..='⑳' { continue }
+    var garbled = copy chars
+    garbled[at] = '鵺'
+    submission = "{before}作り方{line.text_of(garbled)}"
+    problems = check.check(supplied, submission).notes.filter(note => note.severity == :problem)
+    expect problems.map(
+      note => "{note.quote.line}: {note.message} in {line.text_of(garbled[max(at - 9, 0)..].first_items(18))}"
+    ) == []
+  }
+}
+
+const nouns = [
+  "豚肉", "玉ねぎ", "卵黄", "卵", "砂糖", "油", "★", "☆", "1", "2", "タレ", "生地", "ゆで汁",
+  "豚肉の皮", "昆布", "湯", "材料", "それ", "そこ", "野菜", "ボウル", "別のボウル", "1のフライパン",
+  "フライパン", "皿", "残り", "半量", "謎",
+]
+
+const extents = [
+  "", "", "", "の半量", "の残り", "少々", "大さじ1", "の残りの1/3", "の3/2", "適量", "以外",
+]
+
+const particles = ["を", "を", "に", "で", "は", "と", "の"]
+
+const actions = [
+  "切り、", "分ける。", "入れて", "加える。", "ふる。", "混ぜておく。", "溶き、", "焼き、",
+  "作る。", "取り出す。", "水気を切る。", "捨てる。", "盛る。", "ふった", "熱した", "にする。",
+  "それぞれ混ぜる。", "残して", "煮る。\n",
+]
+
+fn pick(words: [Str], number: u8) -> Text { words[Int(number) % words.size] }
+
+// Each clause is some noun phrases and a verb.
+fn steps_from(clauses: [(List<(u8, u8, u8)>, u8)]) -> Text {
+  var steps = "豚肉を切る。"
+  for (phrases, action) in clauses {
+    for (noun, extent, particle) in phrases.first_items(2) {
+      steps.add("{pick(nouns, noun)}{pick(extents, extent)}{pick(particles, particle)}")
+    }
+
+    steps.add(pick(actions, action))
+  }
+
+  steps
+}
+
+test "any steps can be checked, and the notes agree with where the food is" (
+  clauses: List<(List<(u8, u8, u8)>, u8)>,
+) {
+  listed = "豚肉 100g / 玉ねぎ 1個 / 卵 2個 / 砂糖 大さじ2 / サラダ油 適量 / 昆布 / ★酒 / ★塩 / 水"
+  submission = samples.submission(listed, steps_from(clauses))
+  report = check.check(samples.dictionary(), submission)
+  for note in report.notes {
+    written = submission.lines()[note.quote.line - 1].char_list()
+    expect written[note.quote.column - 1] == note.quote.text.char_list()[0]
+  }
+
+  is_followed = not report.notes.any(note => note.kind is :unclear | :not_listed)
+  for item in report.kitchen.items {
+    var total = fraction.of(0)
+    for place in item.stock.places() { total = total.plus(item.stock.share_at(place)) }
+    expect total.is_one()
+    if is_followed {
+      is_noted = report.notes.any(
+        note => note.kind is :never_added | :partly_added
+          and note.message.contains(item.ingredient.quote.text)
+      )
+      expect is_noted == item.stock.is_at(:unused)
+    }
+  }
+}
+
+test "any text can be checked or is refused" (listed: Text, steps: Text) {
+  _ = check.check(samples.dictionary(), samples.submission(listed, steps)) catch _ { return }
+}
