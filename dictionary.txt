@@ -234,7 +234,7 @@ put: 入れる 移す 並べる 流す 流し入れる 流し込む 注ぐ 敷�
 add: 加える 足す 戻す 戻し入れる 回し入れる 溶き入れる ふるい入れる 投入 味付け 味つけ
 add: 味を調える 味をととのえる 味を整える とろみをつける
 top: かける 回しかける ふる 振る ふりかける まぶす のせる 乗せる 散らす ちらす 添える 飾る 塗る つける
-top: からめる 絡める もみ込む 揉み込む 包む 巻く はさむ 垂らす 下味をつける
+top: からめる 絡める もみ込む 揉み込む 包む 巻く はさむ 垂らす 下味をつける 衣をつける
 mix: 混ぜる まぜる 合わせる 混ぜ合わせる かき混ぜる 混ぜ込む こねる 練る 和える あえる もむ 揉む
 beat: 溶く 溶きほぐす 泡立てる 溶かす
 cook: 焼く 炒める 炒め合わせる 煮る 煮込む 煮詰める 煮立てる 煮立たせる ゆでる 茹でる 揚げる 蒸す 炊く

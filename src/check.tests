@@ -62,6 +62,11 @@ test "portions are exact, and the rest is whatever remains" {
     == ["砂糖 is used again, but none is left after step 2"]
 }
 
+test "a step can't take more than is listed" {
+  expect messages(salad, "トマトに★と砂糖大さじ4をかける")
+    == ["this takes 4/3 of 砂糖, which is more than there is"]
+}
+
 test "a group that runs short gets one note" {
   expect messages(salad, "トマトに砂糖と★の半量をかける / ★の2/3を加える")
     == ["this takes 2/3 of 酢、塩, but only 1/2 is left"]
@@ -190,6 +195,7 @@ test "a mixture that was never made gets a question" {
 test "a mixture can be divided" {
   listed = "卵 2個 / 薄力粉 100g / ココア 5g / 砂糖 10g"
   start = "ボウルで卵と薄力粉を混ぜる。 / 生地を3等分する。 / 生地の1/3にココアを混ぜ、型に入れる。"
+  expect messages(listed, "{start} / それぞれ天板に並べ、砂糖をふる。") == []
   expect messages(listed, "{start} / 残りの生地に砂糖を混ぜ、型に加えて焼く。") == []
   expect messages(listed, "{start} / 砂糖をふって焼き、皿に盛る。")
     == ["2/3 of the mixture of 卵、薄力粉 from step 2 never reaches the dish"]
@@ -326,4 +332,9 @@ test "an egg can be separated, and both parts have to be used" {
   expect messages("卵 2個 / 砂糖", start) == ["卵の卵白 is prepared in step 1 but never added"]
   expect messages("卵 2個 / 砂糖", "卵1個と卵黄1個、砂糖を混ぜる。")
     == ["1/2 of 卵の卵白 is left after step 1 and never added"]
+}
+
+test "what a sentence goes on about isn't used a second time" {
+  expect messages("卵 / 豚肉", "卵を混ぜておく。卵を切り、豚肉と入れる。") == []
+  expect messages("卵", "卵を切る。{"それと分ける。".repeat(100)}焼く。") == []
 }

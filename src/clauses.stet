@@ -12,6 +12,7 @@ pub data Clause {
   means: List<Mention> = [],    // with で
   is_in_advance: Bool = false,  // 混ぜておく
   is_topical: Bool = false,     // it turns to something new, with は
+  is_each: Bool = false,        // それぞれ, with no object
   is_relative: Bool = false,    // 油をひいた(フライパン), which an earlier step may have done
 }
 
@@ -376,12 +377,14 @@ fn Parser.finish_clause(edit self, action: Action, quote: Quote, is_in_advance: 
   if @prefix.extent != :unsaid or @prefix.relative is not none { fail Puzzling { at: @at } }
   is_idle = replace(edit @has_other_object, false) and objects.is_empty() and moves(action)
   if is_idle { targets = [] }
+  is_each = @is_separate and objects.is_empty()
   clause = Clause {
     action: if is_idle { :prepare } else { action },
     quote,
     objects,
     targets,
     means: replace(edit @means, []),
+    is_each,
     is_in_advance,
     is_topical: not topic.is_empty(),
   }

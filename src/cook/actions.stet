@@ -50,6 +50,17 @@ fn Cook.subject(edit self, clause: Clause) -> List<Referent> {
   refer_to_items(Mention { thing: :it, quote: clause.quote, is_loose: true }, others) + @focus
 }
 
+// After 生地の半分にココアを混ぜる, それぞれ means both halves.
+fn Cook.take_up_other_parts(edit self) {
+  for part in copy @divided {
+    if part.stuff is :bowl(_)
+        and @remains(part.stuff)
+        and not @focus.any(held => held.stuff == part.stuff) {
+      @focus.push(Referent { ..part, mention: Mention { ..part.mention, extent: :unsaid } })
+    }
+  }
+}
+
 // Whether a verb goes back from a sauce or a hot pan to the food, as in 油を熱して焼く.
 fn Cook.turns_back(self, action: Action) -> Bool {
   if @in_hand.is_empty() or not @in_hand.all(held => @remains(held.stuff)) { return false }
@@ -132,7 +143,13 @@ fn Cook.pick_up(edit self, referents: [Referent], clause: Clause) {
     }
   }
 
-  @focus = focus
+  // A thing may be named twice, as in それとそれ, and the focus mustn't double each time.
+  var seen = Set<Stuff>()
+  @focus = []
+  for held in focus {
+    if not seen.has(held.stuff) { @focus.push(held) }
+    seen.add(held.stuff)
+  }
 }
 
 // In 肉を★で味付けする, it's the ★ that's added, and it goes on the meat.

@@ -94,6 +94,7 @@ fn Cook.follow_clause(edit self, clause: Clause) {
     return
   }
 
+  if clause.is_each { @take_up_other_parts() }
   @act(clause)
   if clause.is_in_advance { @keep_for_later(clause) }
   if @has_solids(@focus) { @in_hand = @focus }

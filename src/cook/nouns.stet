@@ -152,10 +152,12 @@ fn Cook.resolve_it(edit self, noun: Mention, action: Action?) -> List<Referent> 
     @gaps.push(Gap { quote: noun.quote, message: "what does {noun.quote.text} refer to?" })
   }
 
-  if noun.extent == :unsaid { return referents }
-  referents.map(referent => Referent {
-    ..referent,
-    mention: loosened(noun, referent.mention.is_loose),
+  referents.map(referent => {
+    extent = if noun.extent == :unsaid { referent.mention.extent } else { noun.extent }
+    Referent {
+      ..referent,
+      mention: Mention { ..loosened(noun, referent.mention.is_loose), extent },
+    }
   })
 }
 

@@ -100,7 +100,8 @@ fn Cook.transfer(edit self, sources: [Source], target: Place, intent: Intent) {
   repeated.retain(source => {
     noun = source.referent.mention
     is_partial = noun.extent == :portion(:rest) or noun.thing is :step(_)
-    not @is_free(source) and not (is_partial and moved.has(noun.quote))
+    is_understood = noun.thing == :it and noun.extent == :unsaid
+    not @is_free(source) and not is_understood and not (is_partial and moved.has(noun.quote))
   })
 
   for chunk in repeated.chunks_by(source => source.referent.mention.quote) {
@@ -230,15 +231,19 @@ fn Cook.report_shortage(edit self, source: Source, items: [Int], portion: Portio
 }
 
 fn Cook.shortage(self, items: [Int], asked: Fraction, left: Fraction) -> Text {
-  "this takes {asked} of {@kitchen.names(items)}, but only {left} is left"
+  limit = if left.is_one() { "which is more than there is" } else { "but only {left} is left" }
+  "this takes {asked} of {@kitchen.names(items)}, {limit}"
 }
 
 // The sources all come from one noun.
 fn Cook.report_repeat(edit self, sources: [Source], target: Place) {
   noun = sources[0].referent.mention
-  items = sources.flat_map(source => match source.origin {
-    :whole(id) if noun.thing is not :food(_) => @kitchen.contents(id)
-    else => [source.referent.item() else panic("a food is an item")]
+  items = sources.flat_map(source => {
+    if noun.thing is :food(_) and source.referent.item() is some(item) {
+      [item]
+    } else {
+      @items_of(source)
+    }
   })
 
   step = items.filter_map(item => @kitchen.items[item].last_use?.step).max() else return
