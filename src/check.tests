@@ -265,6 +265,15 @@ test "what's drained or discarded is never called forgotten" {
   expect messages(listed, steps) == []
 }
 
+test "a liquid can be thrown away while another food is in hand" {
+  expect messages(
+    "豚肉 / ★酒 / ★塩",
+    "★を混ぜる。 / 豚肉に★の半量をふって焼く。 / 残った漬け汁は捨てる。",
+  ) == []
+  expect messages("ねぎ / 塩", "鍋に湯と塩を入れる。 / ねぎを切る。湯を捨てる。 / ねぎを盛る。")
+    == []
+}
+
 test "draining doesn't excuse the food itself" {
   expect messages(pasta, "水と塩でパスタをゆで、湯を切る。 / 皿にバターを盛る。")
     == ["パスタ is set aside in step 1 and never reaches the dish"]

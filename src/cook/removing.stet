@@ -173,21 +173,28 @@ fn Cook.dispose_of_byproduct(edit self, noun: Mention, name: Text, clause: Claus
 
   if noun.owner is some(thing) and thing is :food(_) | :family(_) | :group(_) | :step(_) {
     @pick_up(@resolve(Mention { thing, quote: noun.quote }, :prepare), clause)
+    if @focus_bowl() is none { return }
   }
 
-  if @dictionary.liquids.has(name) { @pour_off() }
+  if not @dictionary.liquids.has(name) { return }
+
+  // 残った漬け汁 is what's left of the seasonings that were last divided.
+  leftovers = @divided.filter(part => @remains(part.stuff) and not @has_solids([part]))
+  if noun.extent == :portion(:rest) and not leftovers.is_empty() {
+    @dispose_of(leftovers.map(part => Referent { ..part, mention: noun }), clause)
+  } else {
+    @pour_off()
+  }
 }
 
 // Throws away the liquid of the mixture in hand, or of the pan that it was just taken out of.
 fn Cook.pour_off(edit self) {
-  held = @focus_bowl() else return
-  id = if @kitchen.bowls[held].is_set_aside and @juices() is some(pan) and pan > held {
-    pan
-  } else {
-    held
-  }
-
-  @move_liquid(id, :discarded)
+  // 肉は水気を拭く is about the meat, but a sentence that starts with 湯を捨てる is about the pan.
+  fallback = if @previous is none { @workplace() } else { none }
+  held = @focus_bowl() else fallback else return
+  is_taken_out = @kitchen.bowls[held].is_set_aside or @kitchen.bowls[held].is_served
+  id = if is_taken_out and @juices() is some(pan) and pan > held { pan } else { held }
+  if not @kitchen.bowls[id].is_served { @move_liquid(id, :discarded) }
 }
 
 fn Cook.dispose_of(edit self, referents: [Referent], clause: Clause) {

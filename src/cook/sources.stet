@@ -154,7 +154,16 @@ fn Cook.take(edit self, source: Source, target: Place) {
   }
 
   match source.origin {
-    :whole(id) => @kitchen.pour(id, target, taking.part, @site)
+    :whole(id) => {
+      @kitchen.pour(id, target, taking.part, @site)
+
+      // The rest of a group that has been mixed is in its bowl.
+      for edit part in @divided {
+        if not taking.part.is_one() and part.item() is some(item) and items.has(item) {
+          part.stuff = :bowl(id)
+        }
+      }
+    }
     :pick(item, id) => {
       @kitchen.move(item, :bowl(id), target, taking.part, @site)
       if @kitchen.kind(item) == :solid and not @kitchen.has_solids(id) {
