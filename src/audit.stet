@@ -49,7 +49,7 @@ fn unused_finding(kitchen: Kitchen, subject: Str, items: [Int]) -> Finding {
   first = kitchen.items[items[0]]
   is_inexact = items.any(item => kitchen.items[item].is_inexact)
   finding = Finding { kind: :never_added, quote: first.ingredient.quote, message: "", items }
-  if first.last_use is some(site) {
+  if first.last_draw is some(site) {
     share = if is_inexact { "some" } else { "{first.stock.share_at(:unused)}" }
     message = "{share} of {subject} is left after step {site.step} and never added"
     return Finding { ..finding, kind: :partly_added, message, is_guess: is_inexact }

@@ -62,6 +62,23 @@ test "portions are exact, and the rest is whatever remains" {
     == ["砂糖 is used again, but none is left after step 2"]
 }
 
+test "a note names the step that used something, and not the one that served it" {
+  expect messages(salad, "トマトに砂糖の1/3と★をかける / 皿に盛る / 酢をかける") == [
+    "2/3 of 砂糖 is left after step 1 and never added",
+    "酢 is used again, but none is left after step 1",
+  ]
+}
+
+test "a fraction that may be of two things yields a question at most" {
+  expect messages(
+    salad,
+    "トマトに{each("★と砂糖の半量", "半量の砂糖と★")}をかける / 砂糖と★を加える",
+  )
+    == [
+      "★ (酢、塩) is used again, but none is left after step 1, or do the steps mean something else?",
+    ]
+}
+
 test "a step can't take more than is listed" {
   expect messages(salad, "トマトに★と砂糖大さじ4をかける")
     == ["this takes 4/3 of 砂糖, which is more than there is"]

@@ -36,9 +36,10 @@ type Parser {
   at: Int = 0,
   previous: Previous = :nothing,
   prefix: Prefix = Prefix {},
-  phrase: List<Mention> = [],   // nouns that are waiting for their particle
+  phrase: List<Mention> = [],  // nouns that are waiting for their particle
   is_possessive: Bool = false,  // the last of them is followed by の
-  is_joined: Bool = false,      // or by と
+  is_joined: Bool = false,  // or by と
+  is_shared: Bool = false,  // the first of them has a fraction before it, which may be of them all
   topic: List<Mention> = [],
   objects: List<Mention> = [],
   targets: List<Mention> = [],
@@ -129,7 +130,10 @@ fn Parser.read_noun(edit self, thing: Thing, quote: Quote) {
     except: prefix.except,
     is_another: prefix.is_another,
     is_earlier: prefix.is_earlier,
+    is_loose: @is_shared and prefix.extent == :unsaid,
   }
+
+  if prefix.extent.is_fraction() { @is_shared = true }
 
   // ★砂糖 means the same as ★の砂糖.
   follows_mark = @previous == :noun and @ahead(-1) is :group(_) and thing is :food(_) | :everything
@@ -178,6 +182,11 @@ fn Parser.read_extent(edit self, extent: Extent, quote: Quote) {
     @is_possessive = false
     @previous = :filler
   } else if @is_possessive or @previous == :noun {
+    // In 塩と砂糖の半量, the half may be of both.
+    for edit noun in @phrase[..@phrase.size - 1] {
+      if extent.is_fraction() and noun.extent == :unsaid { noun.is_loose = true }
+    }
+
     edit last = @phrase[@phrase.size - 1]
     last.extent = last.extent.then(extent)
     @is_possessive = false
@@ -243,7 +252,7 @@ fn Parser.read_particle(edit self, particle: Particle) {
 }
 
 fn Parser.finish_phrase(edit self) -> List<Mention> {
-  var nouns = replace(edit @phrase, [])
+  nouns = replace(edit @phrase, [])
   @is_possessive = false
 
   // In ボウルに卵、鍋に牛乳を入れる, the first verb is left out.
@@ -252,13 +261,7 @@ fn Parser.finish_phrase(edit self) -> List<Mention> {
     fail Puzzling { at: @at }
   }
 
-  // In 塩と砂糖の半量, the half may be of both.
-  if nouns.any(noun => noun.extent is :portion(:of_whole(_) | :of_rest(_))) {
-    for edit noun in nouns {
-      if noun.extent == :unsaid { noun.is_loose = true }
-    }
-  }
-
+  @is_shared = false
   nouns
 }
 

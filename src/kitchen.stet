@@ -11,7 +11,8 @@ pub data Site { step: Int, quote: Quote }
 pub data Item {
   ingredient: Ingredient,
   stock: Stock,
-  last_use: Site? = none,
+  last_draw: Site? = none,  // when some was last taken from what's unused
+  last_use: Site? = none,   // that, or when it was last added as part of a mixture
   preparation: Site? = none,
   is_loose: Bool = false,    // a step may have used less of it than we took it to
   is_carried: Bool = false,  // it went along with a food, as a marinade may or may not
@@ -122,7 +123,10 @@ pub fn Kitchen.move(
   share = @items[item].stock.share_at(source).times(part)
   vessel = if target is :bowl(id) { @bowls[id].vessel } else { none }
   @moves.push(Move { site, item, share, target, vessel })
-  @items[item].last_use = site
+  if source == :unused {
+    @items[item].last_draw = site
+    @items[item].last_use = site
+  }
 
   // allow(slow-guard): it only compares a fraction's two numbers.
   @items[item].stock.move(source, target, part)
@@ -142,6 +146,8 @@ pub fn Kitchen.pour(edit self, source: Int, target: Place, part: Fraction, site:
     @bowls[id].moved_to = none
     @bowls[id].is_stirred = @bowls[source].is_stirred
     if @bowls[source].name is not none { @bowls[id].name = @bowls[source].name.take() }
+  } else {
+    for item in @contents(source) { @items[item].last_use = site }
   }
 
   for item in @contents(source) { @move(item, :bowl(source), target, part, site) }

@@ -80,6 +80,8 @@ pub fn Extent.then(take self, take next: Extent) -> Extent {
   }
 }
 
+pub fn Extent.is_fraction(self) -> Bool { self is :portion(:of_whole(_) | :of_rest(_)) }
+
 pub fn Thing.is_container(self) -> Bool { self is :vessel(_) | :dish(_) }
 
 // Returns what "owner の head" refers to, or none if that can't be followed.
