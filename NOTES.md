@@ -1,11 +1,11 @@
 # Notes
 
 ## Open questions about the spec
-- **What does draining throw away?** The checker takes it to be the liquid and the seasonings, so
-  pasta that's drained and then never used is still reported.
+- **What does draining throw away?** The checker takes it to be the liquid and the seasonings in it,
+  so pasta that's drained and then never used is still reported.
 - **How far does wording that can't be followed reach?** An unknown word might stand for any
-  ingredient or bowl. So it gets a question, and any note that it might explain becomes a question
-  too, and is neither dropped nor called a problem.
+  ingredient or bowl. So its sentence gets a question and is skipped, and any note that it might
+  explain becomes a question too, or is left out if the sentence names all that the note is about.
 - **What do the files look like?** The spec gives no formats. A submission is plain Japanese text,
   the dictionary is a text file with sections, and the notes are in English. README.md has all three.
 
@@ -15,5 +15,26 @@
 3. Using a group uses each of its members.
 4. What's deliberately drained or discarded is never called forgotten.
 5. Wording that the checker can't follow yields only a question, and never a problem.
-6. In a recipe that's followed throughout, nothing that fails to reach the dish goes unreported.
+6. In a recipe that's followed throughout, any food that fails to reach the dish is reported.
 7. Each note points to the line and column that it's about.
+
+## Other rules
+- A fraction is of the listed amount, or of a mixture as it was when something was last added to it.
+- A name with no portion takes whatever remains of it.
+- 残りの半分 is all that remains if that's a half, and otherwise half of what remains.
+- 残り by itself is the rest of what was last divided.
+- After an amount that isn't exact, such as 少々, a leftover or a shortage is only a question.
+- Water, and anything listed as 適量, can be used any number of times. 分量外 isn't tracked.
+- Cutting or washing an ingredient doesn't count as adding it.
+- A mixture goes by the name of its foods, or of its first food once it's stirred. If it has only
+  seasonings, it goes by all of them. So naming a seasoning that's in with a food is a second use.
+- If a name is listed twice, steps use the unmarked entry first, and then the others in order.
+- A pan that's named again is the same pan, unless it was set aside or the step says 別の. A bowl
+  that's named again in a later step is a clean one, unless the step says 同じ or ①の, or adds to it.
+- 〜ておく sets a mixture aside, and so does draining it.
+- If no step serves anything, the dish is the last mixture with a food in it, and one that wasn't set
+  aside if there is one.
+- Water in a bowl is never called forgotten, and nor is oil or a marinade that a food was taken out
+  of, unless more is added to it.
+- Wording that only says when or how far, such as 色が変わったら, is passed over without a question.
+- Text under a コツ, ポイント or メモ heading isn't read.
