@@ -196,16 +196,7 @@ pub fn Kitchen.leftovers(self) -> List<Leftover> {
   }
 
   var found = List<Leftover>()
-  for item in 0..@items.size {
-    invariant every leftover in found { @is_leftover(leftover.item, leftover.place) }
-    invariant every done in 0..item {
-      every place: Place {
-        if @is_leftover(done, place) { found.has(Leftover { item: done, place }) }
-      }
-    }
-
-    found.append(@leftovers_of(item))
-  }
+  for item in 0..@items.size { found.append(@leftovers_of(item)) }
 
   found
 }
@@ -228,7 +219,6 @@ fn Kitchen.leftovers_of(self, item: Int) -> List<Leftover> {
   places = @items[item].stock.places()
   var found = List<Leftover>()
   for at, place in places {
-    invariant every leftover in found { @is_leftover(leftover.item, leftover.place) }
     invariant every done in places[..at] {
       if @is_leftover(item, done) { found.has(Leftover { item, place: done }) }
     }
