@@ -1,0 +1,70 @@
+// Everyday wordings of home recipes. A sound recipe gets no problem, and a forgotten food does.
+import ./check
+import ./dictionary
+import ./samples
+
+// A site's own dictionary may be this small, so nothing here may depend on dictionary.txt.
+const few_words = """
+  [foods]
+  豚肉
+  ひき肉
+  卵
+  バナナ
+  [seasonings]
+  しょうゆ 醤油
+  酢
+  塩
+  バター
+  牛乳
+  パン粉
+  片栗粉
+  薄力粉
+  [staples]
+  水
+  [mixtures]
+  タレ
+  [pans]
+  フライパン
+  [bowls]
+  ボウル
+  [dishes]
+  皿
+  [actions]
+  prepare: つぶす 輪切り 切る おく
+  put: 入れる 浸す
+  add: 加える 味を調える
+  top: まぶす のせる ふる
+  mix: 混ぜる こねる
+  beat: 溶く 溶かす
+  cook: 焼く 熱する
+  serve: 盛る
+  [portions]
+  1/2: 半量 半分
+  rest: 残り
+  a_little: 少々
+  [units]
+  ml
+  小さじ: 5 ml
+  大さじ: 15 ml
+  g
+  個
+  本
+  """
+
+// Returns each note as the command prints it, without the file's name.
+fn printed(listed: Str, steps: Str) -> List<Text> {
+  supplied = dictionary.parse(few_words) catch e { panic("{e.message}") }
+  report = check.check(supplied, samples.submission(listed, steps)) catch e { panic("{e.message}") }
+  report.notes.map(note => {
+    place = "{note.quote.line}:{note.quote.column}"
+    "{place}: {note.severity.name}: {note.message} [{note.kind.code}]"
+  })
+}
+
+test "a marked heading names a group, and isn't an ingredient" {
+  listed = "豚肉 200g / ■甘酢 / 醤油 大さじ2 / 酢 大さじ2"
+  start = "1. フライパンで豚肉を焼く。"
+  expect printed(listed, "{start} / 2. 甘酢を加える。 / 3. 皿に盛る。") == []
+  expect printed(listed, "{start} / 2. 醤油を加える。 / 3. 皿に盛る。")
+    == ["5:1: problem: 酢 is never added [never-added]"]
+}
