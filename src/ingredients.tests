@@ -49,3 +49,67 @@ test "a line that's only an amount isn't an ingredient" {
   expect sugar.groups.is_empty() and sugar.amount.measure_in("ML") is not none
   expect salt.amount.is_to_taste
 }
+
+table Mark | text: Str {
+  unmarked | ""
+  square   | "■"
+  letter   | "A"
+}
+
+table Name     | text: Str        | is_food: Bool {
+  food         | "酢"             | true
+  two_foods    | "塩こしょう"     | true
+  general_name | "油"             | true
+  family       | "粉類"           | false
+  unknown      | "タルタルソース" | false
+}
+
+table Ending | text: Str   | has_amount: Bool {
+  bare       | ""          | false
+  gap_below  | "\n"        | false
+  measured   | " 大さじ1"  | true
+  pinch      | " 少々"     | true
+  wrapped    | "\n大さじ1" | true
+}
+
+data Entry { mark: Mark, name: Name, ending: Ending }
+
+// README.md's rule for a marked heading.
+fn is_heading(entries: [Entry], at: Int) -> Bool {
+  entry = entries[at]
+  entry.mark != :unmarked
+    and entry.ending == :bare
+    and not entry.name.is_food
+    and at + 1 < entries.size
+    and not is_heading(entries, at + 1)
+    and not entries.any(other => other.mark == entry.mark and other.ending.has_amount)
+}
+
+fn expect_headings(supplied: Dictionary, entries: [Entry]) {
+  text = entries.map(entry => "{entry.mark.text}{entry.name.text}{entry.ending.text}").join("\n")
+  listed = read_list(supplied, line.split(text))
+  var line_number = 1, heading = List<Text>()
+  for at, entry in entries {
+    found = listed.filter(item => item.quote.line == line_number)
+    expect found.is_empty() == is_heading(entries, at)
+    if found.is_empty() { heading = ["{entry.mark.text}", "{entry.name.text}"] }
+    own: List<Text> = if entry.mark == :unmarked { [] } else { ["{entry.mark.text}"] }
+    expect found.all(item => Set.of(item.groups) == Set.of(heading + own))
+    if entry.ending == :gap_below { heading = [] }
+    line_number += 1 + entry.ending.text.count("\n")
+  }
+}
+
+test "each line of any list is a heading or an ingredient, as the rule says" (
+  entries: List<Entry>,
+) {
+  // Few generated lines are headings, so each kind of marked name is also tried above them.
+  supplied = samples.dictionary()
+  expect_headings(supplied, entries)
+  for name in Name.all {
+    expect_headings(
+      supplied,
+      [Entry { mark: :square, name, ending: :bare }] + entries.first_items(3),
+    )
+  }
+}

@@ -68,3 +68,14 @@ test "a marked heading names a group, and isn't an ingredient" {
   expect printed(listed, "{start} / 2. 醤油を加える。 / 3. 皿に盛る。")
     == ["5:1: problem: 酢 is never added [never-added]"]
 }
+
+test "steps may call a marked heading's group by its name or its mark" {
+  (mark, name) = each(("■", "甘酢"), ("●", "調味料"), ("A", "タルタルソース"), ("◆", "衣"))
+  heading = each("{mark}{name}", "({mark}) {name}", "{name}({mark})")
+  listed = "豚肉 200g / {heading} / 醤油 大さじ2 / 酢 大さじ2"
+  group = each(name, mark, "{name}の材料", "{mark}{name}", "{mark}の{name}")
+  expect printed(listed, "豚肉を焼く。 / {group}を加える。") == []
+  expect printed(listed, "{group}を混ぜておく。 / 豚肉を焼き、{name}を加える。") == []
+  [note] = printed(listed, "豚肉を焼く。 / {group}の1/3を加える。") else panic("one note")
+  expect note.contains("problem: 2/3 of {mark} (醤油、酢) is left")
+}
