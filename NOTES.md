@@ -19,6 +19,8 @@
 7. Each note points to the line and column that it's about.
 
 ## Other rules
+- For a marked heading, a mark is a symbol or a letter, and a remark in brackets isn't an amount. A
+  general name such as 油 counts as a food, and a family such as 粉類 doesn't.
 - A fraction is of the listed amount, or of a mixture as it was when something was last added to it.
 - A name with no portion takes whatever remains of it.
 - 残りの半分 is all that remains if that's a half, and otherwise half of what remains.

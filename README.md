@@ -42,6 +42,9 @@ examples/ has seven sound ones.
 
 - **Groups** are marked on each line (`★砂糖`, `A 砂糖`, `砂糖(A)`), or by a heading (`【タレ】`) that lasts
   until a blank line or the next heading.
+- **A marked heading** (`■甘酢`) is a line with a mark, no amount and a name that the dictionary
+  doesn't have as a food, with an ingredient straight below it, unless a line with an amount has the
+  same mark. Steps may call the group by its name or its mark.
 - **Steps** are numbered (`1.`, `①`, `【1】`), or else each line is one. `①を加える` adds what step 1 made.
 - **Portions** are fractions (`半量`, `1/3`, `3分の2`), amounts (`大さじ1` of a listed `大さじ3`) or `残り`.
 

@@ -364,3 +364,9 @@ test "what a sentence goes on about isn't used a second time" {
   expect messages("卵 / 豚肉", "卵を混ぜておく。卵を切り、豚肉と入れる。") == []
   expect messages("卵", "卵を切る。{"それと分ける。".repeat(100)}焼く。") == []
 }
+
+test "a marked heading doesn't hide a word's everyday meaning" {
+  listed = "豚肉 / ■仕上げ / ごま 大さじ1 / ねぎ 1本"
+  expect messages(listed, "豚肉を焼く。 / 皿に盛り、仕上げに{each("ごまとねぎ", "■")}をふる。")
+    == []
+}

@@ -24,11 +24,14 @@ data Row {
   labels: List<Text>,
   start: Int,  // where its names are
   end: Int,
+  ends_with_name: Bool,
   has_amount: Bool,
   amount: Amount,
 }
 
 pub fn read_list(dictionary: Dictionary, lines: [Line]) -> List<Ingredient> {
+  rows = lines.map(source => read_row(dictionary, source.chars))
+  headings = find_headings(dictionary, lines, rows)
   var ingredients = List<Ingredient>(), heading = List<Text>()
   for index, source in lines {
     if is_blank(source) {
@@ -48,10 +51,13 @@ pub fn read_list(dictionary: Dictionary, lines: [Line]) -> List<Ingredient> {
       continue
     }
 
-    row = read_row(dictionary, source.chars)
-    has_next = lines.get(index + 1) is some(next) and not is_blank(next)
-    if heading_labels(dictionary, source, row, has_next) is some(labels) {
-      heading = labels
+    row = rows[index]
+    if headings.has(index) {
+      heading = copy row.labels
+      if row.start < row.end {
+        heading.push(group_label(dictionary, source.text(row.start, row.end)))
+      }
+
       continue
     }
 
@@ -81,18 +87,58 @@ fn is_only_amount(dictionary: Dictionary, chars: [Char]) -> Bool {
     and skip_padding(chars, end) == chars.size
 }
 
-// Returns the labels that a line such as 【A】 or ★タレ gives to the lines below it.
-fn heading_labels(dictionary: Dictionary, source: Line, row: Row, has_next: Bool) -> List<Text>? {
-  if row.start == row.end { return row.labels }
+// Returns the positions of the lines that give their marks and their name to the lines below them.
+fn find_headings(dictionary: Dictionary, lines: [Line], rows: [Row]) -> Set<Int> {
+  // A mark that's ever beside an amount marks ingredients, and not headings.
+  var member_marks = Set<Text>()
+  for index, row in rows {
+    is_wrapped = lines.get(index + 1) is some(next) and is_only_amount(dictionary, next.chars)
+    if row.has_amount or is_wrapped { member_marks.extend(row.labels.filter(marks.is_mark)) }
+  }
+
+  var headings = Set<Int>(), is_above_ingredient = false
+  for index, source in reverse lines {
+    if is_blank(source) or is_only_amount(dictionary, source.chars) {
+      is_above_ingredient = false
+      continue
+    }
+
+    row = rows[index]
+    has_next = lines.get(index + 1) is some(next) and not is_blank(next)
+    is_marked_heading = is_above_ingredient
+      and row.labels.any(marks.is_mark)
+      and not row.labels.any(label => member_marks.has(label))
+      and not names_food(dictionary, source, row)
+    if row.start == row.end
+        or (has_next and is_title(dictionary, source, row))
+        or is_marked_heading {
+      headings.add(index)
+    }
+
+    is_above_ingredient = not headings.has(index)
+  }
+
+  headings
+}
+
+// Whether a line such as タレ or 飾り用 is a heading by its wording, with a mark or without.
+fn is_title(dictionary: Dictionary, source: Line, row: Row) -> Bool {
   name = source.text(row.start, row.end)
-  is_title = name.ends_with("用")
+  is_title_name = name.ends_with("用")
     or dictionary.words.get(name) is some(:mixture(_))
     or (source.chars.last() == ':' and dictionary.food_named(name) is none)
-  if is_title and has_next and not row.has_amount {
-    row.labels + [group_label(dictionary, name)]
-  } else {
-    none
-  }
+  is_title_name and row.ends_with_name
+}
+
+// A general name such as 油 is a food, but a family such as 粉類 may well be a heading.
+fn names_food(dictionary: Dictionary, source: Line, row: Row) -> Bool {
+  split_names(dictionary, source.chars, row.start, row.end).any(((start, end)) => {
+    match dictionary.words.get(source.text(start, end)) {
+      some(:food(_)) => true
+      some(:family(name)) => not dictionary.families[name].is_collective
+      else => false
+    }
+  })
 }
 
 // A group that's named after a mixture goes by that mixture's aliases too.
@@ -108,8 +154,10 @@ fn read_row(dictionary: Dictionary, chars: [Char]) -> Row {
   }
 
   // お好みで may come before the name.
+  var is_optional = false
   if read_portion_word(dictionary, chars, start) is some(end) and end < chars.size {
     start = skip_padding(chars, end)
+    is_optional = true
   }
 
   var end = start
@@ -121,8 +169,33 @@ fn read_row(dictionary: Dictionary, chars: [Char]) -> Row {
     labels.push_unique(mark.value)
   }
 
-  has_amount = skip_padding(chars, end) < chars.size
-  Row { labels, start, end, has_amount, amount: read_amount(dictionary, chars[end..]) }
+  Row {
+    labels,
+    start,
+    end,
+    ends_with_name: skip_padding(chars, end) == chars.size,
+    has_amount: is_optional or gives_amount(dictionary, chars[end..]),
+    amount: read_amount(dictionary, chars[end..]),
+  }
+}
+
+// Whatever follows a name may be an amount in unknown words, unless it's a mark or a remark in
+// brackets.
+fn gives_amount(dictionary: Dictionary, chars: [Char]) -> Bool {
+  var at = skip_padding(chars, 0)
+  while read_label(chars, at) is some(label) {
+    for inside in at..label.end {
+      if read_portion_word(dictionary, chars, inside) is not none { return true }
+      if quantity.read_quantity(dictionary, chars, inside) is some(found)
+          and found.value != :other {
+        return true
+      }
+    }
+
+    at = skip_padding(chars, label.end)
+  }
+
+  at < chars.size
 }
 
 fn skip_padding(chars: [Char], from: Int) -> Int {

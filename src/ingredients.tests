@@ -21,8 +21,17 @@ test "a heading marks the lines below it, as far as a blank line or another head
   expect summary("飾り用\nパセリ 少々") == "飾り用:パセリ"
 }
 
-test "an ingredient with no amount isn't a heading" {
-  expect summary("★ナンプラー\n★酒\nソース") == "★:ナンプラー ★:酒 ソース"
+test "a marked heading may have a remark or a second mark" {
+  heading = each("■甘酢■", "■ 甘酢 ■", "■甘酢(合わせておく)", "■甘酢(2人分)")
+  expect summary("{heading}\n酢 大さじ1") == "■:甘酢:酢"
+}
+
+test "an ingredient isn't a heading just because it has no known amount" {
+  expect summary("★ナンプラー\n★酒 少々\nソース") == "★:ナンプラー ★:酒 ソース"
+  first = each("★クミン ひとふり", "★クミン(少々)", "★クミン(2~3g)", "★お好みでクミン")
+  expect summary("{first}\n酒") == "★:クミン 酒"
+  expect summary("(あれば)クミン\n酒") == "あれば:クミン 酒"
+  expect summary("★クミン\n【タレ】\n酒") == "★:クミン タレ:酒"
   expect summary("ソース 大さじ1\n酒") == "ソース 酒"
 }
 

@@ -13,6 +13,9 @@ pub fn read_mark(chars: [Char], at: Int) -> Found<Text>? {
   if is_symbol(c) or is_lone_letter { Found { value: "{c}", end: at + 1 } } else { none }
 }
 
+// Whether a group's label is a mark, and not a name such as タレ.
+pub fn is_mark(label: Text) -> Bool { read_mark(label.char_list(), 0)?.value == label }
+
 expect read_mark("★塩".char_list(), 0) == Found { value: "★", end: 1 }
 expect read_mark("A塩".char_list(), 0) == Found { value: "A", end: 1 }
 expect read_mark("EXV".char_list(), each(0..4)) is none

@@ -69,15 +69,28 @@ table grammar(text: Str) -> Word? {
 const longest_grammar = 4
 
 // The words that one submission may use besides the dictionary's.
-pub type Vocabulary { words: Map<Text, Word>, groups: Set<Text>, longest_word: Int }
+pub type Vocabulary {
+  words: Map<Text, Word>,
+  groups: Set<Text>,
+  headings: Set<(Text, Text)>,  // the mark and the name of each heading such as ■甘酢
+  longest_word: Int,
+}
 
 pub fn Vocabulary.new(dictionary: Dictionary, listed: [Ingredient]) -> Vocabulary {
-  var words = Map<Text, Word>(), groups = Set<Text>()
+  var words = Map<Text, Word>(), groups = Set<Text>(), headings = Set<(Text, Text)>()
   for (written, form) in verbs.conjugate("する") { words[written] = :does(form) }
   for ingredient in listed {
-    for label in ingredient.groups {
+    for at, label in ingredient.groups {
       groups.add(label)
-      if label.char_count() > 1 and not dictionary.kinds.has(label) { words[label] = :group(label) }
+      var is_name = label.char_count() > 1
+      if ingredient.groups.get(at - 1) is some(mark)
+          and marks.is_mark(mark)
+          and not marks.is_mark(label) {
+        headings.add((mark, label))
+        is_name = true
+      }
+
+      if is_name and not dictionary.kinds.has(label) { words[label] = :group(label) }
     }
   }
 
@@ -91,6 +104,7 @@ pub fn Vocabulary.new(dictionary: Dictionary, listed: [Ingredient]) -> Vocabular
   Vocabulary {
     words,
     groups,
+    headings,
     longest_word: max(longest, max(dictionary.longest_word, longest_grammar)),
   }
 }
@@ -105,7 +119,7 @@ fn Vocabulary.look_up(self, dictionary: Dictionary, text: Str) -> Word? {
 pub fn Vocabulary.sentences(self, dictionary: Dictionary, step: Step) -> List<List<Token>> {
   var sentences = List<List<Token>>(), sentence = List<Token>()
   for passage in step.passages {
-    for token in @settle(@split(dictionary, passage)) {
+    for token in @settle(dictionary, @split(dictionary, passage)) {
       if token.word == :stop { finish(edit sentences, edit sentence) } else { sentence.push(token) }
     }
 
@@ -199,9 +213,18 @@ fn Vocabulary.read_bracketed(self, dictionary: Dictionary, chars: [Char], at: In
 }
 
 // Decides from the next word whether a number is a step, and whether a mark is just decoration.
-fn Vocabulary.settle(self, tokens: [Token]) -> List<Token> {
+fn Vocabulary.settle(self, dictionary: Dictionary, tokens: [Token]) -> List<Token> {
   var settled = List<Token>()
   for token in reverse tokens {
+    // ■甘酢 and ■の甘酢 name their group only once.
+    name_at = settled.size - if settled.last()?.word == :particle(:of) { 2 } else { 1 }
+    if token.word is :group(mark)
+        and settled.get(name_at)?.word is some(:group(name))
+        and @headings.has((mark, name)) {
+      settled.truncate(name_at + 1)
+      continue
+    }
+
     next = settled.last()?.word else Word.stop
     is_noun = next is :particle(_) | :comma | :except | :group(_) | :step(_)
     word: Word = match token.word {
@@ -209,6 +232,11 @@ fn Vocabulary.settle(self, tokens: [Token]) -> List<Token> {
       :quantity(:number(_)) if next is :known(:verb(verb)) and verb.action == :divide =>
         :quantity(:other)
       :quantity(:number(_)) => :unknown
+      // 仕上げに still means "to finish" if the list has ■仕上げ.
+      :group(label)
+        if next == :particle(:target)
+          and dictionary.words.get(label) == :filler
+          and @headings.any(heading => heading.1 == label) => :known(:filler)
       :group(label) if not is_noun and (next == :stop or not @groups.has(label)) => {
         if next is :everything
             | :seasonings
