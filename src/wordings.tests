@@ -79,3 +79,10 @@ test "steps may call a marked heading's group by its name or its mark" {
   [note] = printed(listed, "豚肉を焼く。 / {group}の1/3を加える。") else panic("one note")
   expect note.contains("problem: 2/3 of {mark} (醤油、酢) is left")
 }
+
+test "全ての材料 takes the crumbs that were soaked" {
+  expect printed(
+    "ひき肉 200g / パン粉 大さじ3 / 牛乳 大さじ2",
+    "1. パン粉は牛乳に浸しておく。 / 2. ボウルに全ての材料を入れてこねる。 / 3. フライパンで焼く。 / 4. 皿に盛る。",
+  ) == []
+}
