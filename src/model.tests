@@ -65,3 +65,50 @@ test "groups, portions and discards agree with a plain count" (generated: List<U
     )
   }
 }
+
+// What an earlier step does with a food, in a vessel of its own.
+table Earlier | before: Str        | after: Str             | is_waiting: Bool {
+  nothing     | ""                 | "を洗う"               | true
+  soaked      | "別のボウルに"     | "を浸しておく"         | true
+  fried       | "別のフライパンで" | "を炒める"             | true
+  taken_out   | "別のフライパンで" | "を焼いて取り出す"     | true
+  drained     | "別の鍋で"         | "をゆでてザルにあげる" | true
+  half_kept   | ""                 | "の半量を取っておく"   | true
+  served      | "別の皿に"         | "を盛る"               | false
+  thrown_away | ""                 | "を捨てる"             | false
+}
+
+table Everything | text: Str                     | takes_star: Bool {
+  before         | "ボウルに全ての材料を入れる"  | true
+  after          | "材料をすべて鍋に加える"      | true
+  one_word       | "全材料を混ぜる"              | true
+  pronoun        | "全部を炒める"                | true
+  into_latest    | "全ての材料を加える"          | true
+  but_star       | "ボウルに★以外の材料を入れる" | false
+  but_star_short | "★以外を炒める"               | false
+}
+
+test "全ての材料 brings together all that's waiting, and nothing else" (
+  earlier: [Earlier; 3],
+  is_star_mixed: Bool,
+) {
+  supplied = samples.dictionary()
+  foods = ["玉ねぎ", "じゃがいも", "にんじん"]
+  var start = if is_star_mixed { "別のボウルで★を混ぜておく。" } else { "" }
+  for at, done in earlier { start.add(" / {done.before}{foods[at]}{done.after}。") }
+  for everything in Everything.all {
+    // With no vessel named, things are added to a dish that has just been served.
+    if everything == :into_latest and earlier.has(:served) { continue }
+    submission = samples.submission(
+      "{foods.join(" / ")} / ひき肉 / ★酒 / ★塩",
+      "{start} / {everything.text}。 / 別の器に盛る。",
+    )
+    report = check.check(supplied, submission)
+    places = report.kitchen.items.map(item => item.stock.places())
+    [dish] = places[3] else panic("the meat is in one place")
+    for at, done in earlier { expect (places[at] == [dish]) == done.is_waiting }
+    expect (places[4] == [dish]) == everything.takes_star
+    expect report.notes.map(note => note.severity == :problem and note.message.contains("酒、塩"))
+      == if everything.takes_star { List<Bool>() } else { [true] }
+  }
+}
