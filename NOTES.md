@@ -24,6 +24,10 @@
 - A fraction is of the listed amount, or of a mixture as it was when something was last added to it.
 - A name with no portion takes whatever remains of it.
 - 残りの半分 is all that remains if that's a half, and otherwise half of what remains.
+- 全ての材料 takes what's unused, and what earlier steps have mixed, cooked or set aside, but nothing
+  that's served or discarded. Adding one of those mixtures again later is only a question.
+- ★以外の材料 does the same apart from ★. It leaves a sauce that ★ has gone into, and takes a food
+  that ★ is on. 残りの材料 and a bare 材料 take only what's unused, if anything is.
 - 残り by itself is the rest of what was last divided.
 - After an amount that isn't exact, such as 少々, a leftover or a shortage is only a question.
 - Water, and anything listed as 適量, can be used any number of times. 分量外 isn't tracked.

@@ -28,6 +28,7 @@ data Prefix {
   except: List<(Thing, Quote)> = [],
   is_another: Bool = false,
   is_earlier: Bool = false,
+  is_all: Bool = false,
   relative: Clause? = none,
 }
 
@@ -67,6 +68,7 @@ pub fn parse(tokens: [Token]) -> List<Clause> {
 }
 
 fn Parser.read(edit self, token: Token) {
+  if token.word == :everything(true) { @prefix.is_all = true }
   if thing_of(token.word) is some(thing) { return @read_noun(thing, token.quote) }
   if extent_of(token.word) is some(extent) { return @read_extent(extent, token.quote) }
   match token.word {
@@ -77,11 +79,7 @@ fn Parser.read(edit self, token: Token) {
     :another => @prefix.is_another = true
     :same => @prefix.is_earlier = true
     :except => @read_except(token.quote)
-    :all => if @is_bare() and @ahead(1) is :particle(:object) | :known(:verb(_)) {
-      @read_noun(:everything, token.quote)
-    } else {
-      @read_filler()
-    }
+    :all => @read_all(token.quote)
     :each => @read_filler()
     :separately => {
       @is_separate = true
@@ -130,6 +128,7 @@ fn Parser.read_noun(edit self, thing: Thing, quote: Quote) {
     except: prefix.except,
     is_another: prefix.is_another,
     is_earlier: prefix.is_earlier,
+    is_all: prefix.is_all,
     is_loose: @is_shared and prefix.extent == :unsaid,
   }
 
@@ -159,6 +158,25 @@ fn Parser.read_filler(edit self) {
     @is_possessive or (@previous == :noun and @ahead(1) is not :particle(:target | :means | :of))
   @previous = if is_transparent { :noun } else { :filler }
   @is_possessive = false
+}
+
+// 全て may stand alone, come before its noun, or follow it, as in 材料はボウルに全て入れる.
+fn Parser.read_all(edit self, quote: Quote) {
+  if @is_bare() and @ahead(1) is :particle(:object) | :known(:verb(_)) {
+    @prefix.is_all = true
+    return @read_noun(:everything, quote)
+  }
+
+  if @previous == :noun or @is_possessive {
+    @phrase[@phrase.size - 1].is_all = true
+  } else if @ahead(1) is :particle(:of) | :everything(_) {
+    @prefix.is_all = true
+  } else {
+    for edit noun in @objects { noun.is_all = true }
+    for edit noun in @topic { noun.is_all = true }
+  }
+
+  @read_filler()
 }
 
 fn Parser.read_except(edit self, quote: Quote) {

@@ -81,5 +81,5 @@ fn is_boundary(tokens: [Token], at: Int) -> Bool {
 }
 
 fn names_food(word: Word) -> Bool {
-  word is :known(:food(_) | :family(_) | :mixture(_)) | :group(_) | :step(_) | :everything
+  word is :known(:food(_) | :family(_) | :mixture(_)) | :group(_) | :step(_) | :everything(_)
 }

@@ -45,7 +45,7 @@ test "garbling any one character of a sound recipe's steps never yields a proble
 const nouns = [
   "豚肉", "玉ねぎ", "卵黄", "卵", "砂糖", "油", "★", "☆", "1", "2", "タレ", "生地", "ゆで汁",
   "豚肉の皮", "昆布", "湯", "材料", "それ", "そこ", "野菜", "ボウル", "別のボウル", "1のフライパン",
-  "フライパン", "皿", "残り", "半量", "謎",
+  "フライパン", "皿", "残り", "半量", "謎", "全ての材料", "全て",
 ]
 
 const extents = [

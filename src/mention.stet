@@ -34,8 +34,16 @@ pub data Mention {
   except: List<(Thing, Quote)> = [],  // the ねぎ of ねぎ以外の材料
   is_another: Bool = false,           // 別のボウル
   is_earlier: Bool = false,           // 同じボウル, 取っておいたねぎ
+  is_all: Bool = false,               // 全ての材料, 材料を全て
   is_unlisted: Bool = false,          // 塩(分量外)
   is_loose: Bool = false,             // the wording may mean less of it than it's taken to
+}
+
+// Whether this is 全ての材料 or ★以外の材料, and not 残りの材料 or just 材料.
+pub fn Mention.means_all_ingredients(self) -> Bool {
+  @thing == :everything
+    and (@is_all or not @except.is_empty())
+    and @extent is not :portion(:rest | :of_rest(_))
 }
 
 pub fn thing_of(word: Word) -> Thing? {
@@ -48,7 +56,7 @@ pub fn thing_of(word: Word) -> Thing? {
     :known(:dish(name)) => :dish(name)
     :group(label) => :group(label)
     :step(number) => :step(number)
-    :everything => :everything
+    :everything(_) => :everything
     :seasonings => :seasonings
     :it => :it
     :here => :here

@@ -23,7 +23,7 @@ pub type Word =
   | each
   | separately
   | all
-  | everything
+  | everything(is_all: Bool)
   | seasonings
   | it
   | here
@@ -53,7 +53,8 @@ table grammar(text: Str) -> Word? {
   "ずつ"                             => :each
   "それぞれ" or "別々に"             => :separately
   "すべて" or "全て" or "全部"       => :all
-  "材料" or "全材料" or "中身"       => :everything
+  "材料" or "中身"                   => :everything(false)
+  "全材料"                           => :everything(true)
   "調味料"                           => :seasonings
   "これ" or "それ" or "もの"         => :it
   "ここ" or "そこ"                   => :here
@@ -238,7 +239,7 @@ fn Vocabulary.settle(self, dictionary: Dictionary, tokens: [Token]) -> List<Toke
           and dictionary.words.get(label) == :filler
           and @headings.any(heading => heading.1 == label) => :known(:filler)
       :group(label) if not is_noun and (next == :stop or not @groups.has(label)) => {
-        if next is :everything
+        if next is :everything(_)
             | :seasonings
             | :quantity(:share(_))
             | :known(:verb(_) | :portion(_)) {

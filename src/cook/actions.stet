@@ -169,6 +169,13 @@ fn Cook.add(edit self, clause: Clause) {
   objects = if is_implicit { @subject(clause) } else { @resolve_all(nouns, clause.action) }
   named_target = @open_target(clause.targets, clause.action)
   var sources = @locate(objects, named_target else @workplace())
+  if named_target is none and @workplace() is some(id) {
+    // 全ての材料を加える adds the others to the mixture that's under way.
+    sources.retain(
+      source => source.origin != :whole(id) or not source.referent.mention.means_all_ingredients()
+    )
+  }
+
   target = named_target else @unnamed_target(sources, clause)
   if clause.is_relative { sources.retain(source => source.origin is :unused(_)) }
 

@@ -19,6 +19,7 @@ fn Cook.resolve(edit self, noun: Mention, action: Action?) -> List<Referent> {
   var referents = match noun.thing {
     :food(name) | :family(name) => @resolve_food(noun, name, action)
     :group(label) => @resolve_group(noun, label)
+    :everything if noun.means_all_ingredients() => @resolve_all_ingredients(noun, action)
     :everything | :seasonings => @resolve_everything(noun, action)
     :it => @resolve_it(noun, action)
     :here => refer_to_bowls(noun, [@workplace() else return []])
@@ -139,6 +140,52 @@ fn Cook.resolve_everything(self, noun: Mention, action: Action?) -> List<Referen
   items = @items_named(noun.thing).filter(item => action != :prepare or @kitchen.is_solid(item))
   unused = items.filter(item => @kitchen.is_unused(item))
   refer_to_items(loosened(noun, true), if unused.is_empty() { items } else { unused })
+}
+
+// 全ての材料 means all that would be left over if the recipe stopped here. It goes in the order of
+// the list, since a mixture is named after its first food.
+fn Cook.resolve_all_ingredients(edit self, noun: Mention, action: Action?) -> List<Referent> {
+  var excepted = Set<Int>(), settled_bowls = Set<Int>()
+  for (thing, quote) in noun.except {
+    excepted.extend(@items_named(thing))
+    if thing is not :step(_) | :mixture(_) { continue }
+    for made in @resolve(Mention { thing, quote }, :add) {
+      match made.stuff {
+        :item(item) => excepted.add(item)
+        :bowl(id) => settled_bowls.add(id)
+      }
+    }
+  }
+
+  var referents = List<Referent>()
+  for leftover in @kitchen.leftovers() {
+    if leftover.place is :bowl(id) {
+      if not settled_bowls.has(id) { referents.append(@mixture_except(noun, id, excepted)) }
+      settled_bowls.add(id)
+    } else if not excepted.has(leftover.item) {
+      referents.append(refer_to_items(loosened(noun, true), [leftover.item]))
+    }
+  }
+
+  // Only foods are cut or drained.
+  if action is some(:prepare | :drain) { referents.retain(referent => @has_solids([referent])) }
+  referents
+}
+
+// Returns what 以外 leaves of a mixture: all of it, the foods that can be picked out, or nothing.
+fn Cook.mixture_except(self, noun: Mention, id: Int, excepted: Set<Int>) -> List<Referent> {
+  if @goes_by(id, noun, excepted) { return [] }
+  contents = @kitchen.contents(id)
+  solids = contents.filter(item => @kitchen.is_solid(item))
+  if solids.any(item => excepted.has(item)) and not @kitchen.bowls[id].is_stirred {
+    others = solids.filter(item => not excepted.has(item))
+    return refer_to_items(Mention { ..noun, is_earlier: true, is_loose: true }, others)
+  }
+
+  // A sauce that has all of the ★ in it is what the step leaves out.
+  is_left_out =
+    solids.is_empty() and contents.any(item => excepted.has(item) and not @kitchen.is_unused(item))
+  if is_left_out { [] } else { refer_to_bowls(noun, [id]) }
 }
 
 // Resolves それ, or a portion that doesn't say what it's a portion of.

@@ -100,7 +100,7 @@ fn Cook.transfer(edit self, sources: [Source], target: Place, intent: Intent) {
   repeated.retain(source => {
     noun = source.referent.mention
     is_partial = noun.extent == :portion(:rest) or noun.thing is :step(_)
-    is_understood = noun.thing == :it and noun.extent == :unsaid
+    is_understood = (noun.thing == :it and noun.extent == :unsaid) or noun.means_all_ingredients()
     not @is_free(source) and not is_understood and not (is_partial and moved.has(noun.quote))
   })
 
@@ -155,6 +155,8 @@ fn Cook.take(edit self, source: Source, target: Place) {
 
   match source.origin {
     :whole(id) => {
+      // A later step may show that 全ての材料 didn't mean this mixture.
+      if noun.means_all_ingredients() { @loosen_contents(id) }
       @kitchen.pour(id, target, taking.part, @site)
 
       // The rest of a group that has been mixed is in its bowl.
