@@ -86,3 +86,7 @@ test "全ての材料 takes the crumbs that were soaked" {
     "1. パン粉は牛乳に浸しておく。 / 2. ボウルに全ての材料を入れてこねる。 / 3. フライパンで焼く。 / 4. 皿に盛る。",
   ) == []
 }
+
+test "a food is cooked in the butter that was just melted" {
+  expect printed("豚肉 200g / バター 10g", "1. バターを溶かし、豚肉を焼く。 / 2. 皿に盛る。") == []
+}
