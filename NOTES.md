@@ -37,6 +37,9 @@
 - If a name is listed twice, steps use the unmarked entry first, and then the others in order.
 - A pan that's named again is the same pan, unless it was set aside or the step says 別の. A bowl
   that's named again in a later step is a clean one, unless the step says 同じ or ①の, or adds to it.
+- A seasoning that's melted by itself (溶かす) with no vessel named is what the sentence goes on to
+  cook in, unless it's set aside or a later step asks for 溶かしたバター. The next sentence cooks in it
+  too, if that names no pan and no later step names the butter.
 - 〜ておく sets a mixture aside, and so does draining it.
 - If no step serves anything, the dish is the last mixture with a food in it, and one that wasn't set
   aside if there is one.

@@ -7,6 +7,7 @@ import ./words { Particle, Token, Word }
 pub data Clause {
   action: Action,
   quote: Quote,
+  verb: Text = "",              // as the dictionary gives it
   objects: List<Mention> = [],  // with を or も
   targets: List<Mention> = [],  // with に
   means: List<Mention> = [],    // with で
@@ -74,7 +75,7 @@ fn Parser.read(edit self, token: Token) {
   match token.word {
     :particle(particle) => @read_particle(particle)
     :known(:verb(verb)) => @read_verb(verb, token.quote)
-    :does(form) => @read_verb(Verb { action: @action_of_suru(), form }, token.quote)
+    :does(form) => @read_verb(Verb { word: "する", action: @action_of_suru(), form }, token.quote)
     :known(:filler) | :quantity(:other) => @read_filler()
     :another => @prefix.is_another = true
     :same => @prefix.is_earlier = true
@@ -298,9 +299,9 @@ fn Parser.read_verb(edit self, verb: Verb, quote: Quote) {
   } else if verb.form is :past | :kept and @is_before_noun() {
     @read_relative(verb, quote)
   } else if verb.form == :negative {
-    @read_negative(verb.action, quote)
+    @read_negative(verb, quote)
   } else {
-    @finish_clause(verb.action, quote, is_in_advance: verb.form == :in_advance)
+    @finish_clause(verb, quote)
   }
 }
 
@@ -347,9 +348,9 @@ fn take_foods(edit nouns: List<Mention>) -> List<Mention> {
   foods
 }
 
-fn Parser.read_negative(edit self, action: Action, quote: Quote) {
-  match action {
-    :discard => return @finish_clause(:set_aside, quote, is_in_advance: false)
+fn Parser.read_negative(edit self, verb: Verb, quote: Quote) {
+  match verb.action {
+    :discard => return @finish_clause(Verb { ..verb, action: :set_aside }, quote)
     // 砂糖は入れずに leaves the sugar alone, but 肉は焼かずに鍋に入れる goes on about the meat.
     :put | :add | :top | :serve => {
       @phrase = []
@@ -364,7 +365,9 @@ fn Parser.read_negative(edit self, action: Action, quote: Quote) {
   @previous = :verb
 }
 
-fn Parser.finish_clause(edit self, action: Action, quote: Quote, is_in_advance: Bool) {
+fn Parser.finish_clause(edit self, verb: Verb, quote: Quote) {
+  action = verb.action
+
   // ツナと和える mixes the tuna with something that's understood.
   if replace(edit @is_joined, false) and @objects.is_empty() and @topic.is_empty() {
     @objects.push(Mention { thing: :it, quote })
@@ -402,11 +405,12 @@ fn Parser.finish_clause(edit self, action: Action, quote: Quote, is_in_advance: 
   clause = Clause {
     action: if is_idle { :prepare } else { action },
     quote,
+    verb: verb.word,
     objects,
     targets,
     means: replace(edit @means, []),
     is_each,
-    is_in_advance,
+    is_in_advance: verb.form == :in_advance,
     is_topical: not topic.is_empty(),
   }
 

@@ -197,7 +197,7 @@ fn Dictionary.add_verbs(edit self, entry: Str) {
         else => false
       }
 
-      if is_free { @put_word(written, :verb(Verb { action, form })) }
+      if is_free { @put_word(written, :verb(Verb { word, action, form })) }
     }
   }
 }

@@ -14,14 +14,16 @@ test "aliases share a main name, however they're typed" {
 
 test "a verb is known in all of its forms" {
   dictionary = parse("[actions]\ndiscard: 捨てる")
-  expect dictionary.words["捨てずに"] == :verb(Verb { action: :discard, form: :negative })
+  expect dictionary.words["捨てずに"]
+    == :verb(Verb { word: "捨てる", action: :discard, form: :negative })
 }
 
 test "a verb that's written out wins over another verb's form" {
   dictionary = parse(
     "[actions]\n{each("prepare: 取る\nset_aside: 取っておく", "set_aside: 取っておく\nprepare: 取る")}"
   )
-  expect dictionary.words["取っておき"] == :verb(Verb { action: :set_aside, form: :stem })
+  expect dictionary.words["取っておき"]
+    == :verb(Verb { word: "取っておく", action: :set_aside, form: :stem })
 }
 
 test "a unit can be defined by another" {

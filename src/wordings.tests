@@ -98,6 +98,7 @@ test "melting butter gets a pan ready, just as heating it does" {
     ("", "、豚肉を切って焼く。"),
     ("", "、塩をふった豚肉を焼く。"),
     ("", "、塩を入れ、豚肉を焼く。"),
+    ("", "、卵を入れ、豚肉を焼く。"),
     ("", "、豚肉の半量を焼く。"),
     ("", "、豚肉を焼いておく。 / 卵を焼く。"),
     ("", "ます。豚肉を焼く。"),

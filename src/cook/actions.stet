@@ -67,10 +67,12 @@ fn Cook.turns_back(self, action: Action) -> Bool {
   bowls =
     @in_hand.filter_map(held => if held.stuff is :bowl(id) { @kitchen.bowls[id] } else { none })
   if bowls.any(bowl => bowl.is_served) { return false }
+  is_heated =
+    @previous == :cook or (@previous == :beat and @melted is some(id) and @kitchen.bowls[id].is_pan)
   match action {
     :serve => @previous is none and not bowls.any(bowl => bowl.is_set_aside)
     :put => @is_step_start
-    :cook => (@is_step_start or @previous == :cook) and not bowls.any(bowl => bowl.is_pan)
+    :cook => (@is_step_start or is_heated) and not bowls.any(bowl => bowl.is_pan)
     else => false
   }
 }

@@ -2,6 +2,13 @@
 part of cook
 
 fn Cook.combine(edit self, clause: Clause) {
+  // In バターを溶かし、肉を焼く, the butter turns out to have been melted in the pan.
+  fat = @cooking_fat(clause)
+  if fat is some(id) {
+    @kitchen.bowls[id].is_pan = true
+    @kitchen.bowls[id].is_stirred = false
+  }
+
   // フライパンを熱する names no food, and doesn't act on any.
   subject = if clause.objects.is_empty() {
     @subject(clause)
@@ -17,9 +24,17 @@ fn Cook.combine(edit self, clause: Clause) {
   target = named_target
     else if clause.action == :cook { @pan_for(sources, clause) } else { @bowl_for(sources, clause) }
 
+  if fat is some(id) and named_target is some(pan) and pan != id {
+    @kitchen.pour(id, :bowl(pan), fraction.of(1), @site)
+  }
+
   if clause.action == :cook { @keep_coatings(sources) }
   is_addition = not clause.objects.is_empty() and not clause.targets.is_empty()
   @transfer(sources, :bowl(target), if is_addition { :addition } else { :arrangement })
+  if clause.action != :cook {
+    @melted = if @melts_fat(clause, sources, target) { target } else { none }
+  }
+
   @name_after_group(target, clause.objects)
   edit bowl = @kitchen.bowls[target]
   bowl.is_set_aside = false

@@ -1,5 +1,5 @@
 // Follows a recipe's steps as a cook would, moving the ingredients through the kitchen.
-part actions, bowls, combining, mixtures, nouns, questions, removing, sources
+part actions, bowls, combining, melting, mixtures, nouns, questions, removing, sources
 
 import /src/clauses { Clause }
 import /src/descriptions
@@ -23,6 +23,7 @@ pub data Outcome { kitchen: Kitchen, findings: List<Finding>, gaps: List<Gap> }
 type Cook {
   dictionary: read Dictionary,
   listed: [Ingredient],
+  tokens: [Token],         // all of the steps
   used_groups: Set<Text>,  // every mark that's in the steps
   kitchen: Kitchen,
   site: Site,  // the verb that's being followed
@@ -33,6 +34,7 @@ type Cook {
   divided: List<Referent> = [],  // what 残り means when it's by itself
   results: Map<Int, List<Stuff>> = Map(),  // what each finished step left behind
   reserved: Map<Text, Int> = Map(),  // the item that stands for each byproduct that was kept
+  melted: Int? = none,  // the bowl that butter has just been melted in
   previous: Action? = none,  // the action before this one, in the same sentence
   has_topic: Bool = false,  // the sentence has turned to something new, with は
   is_step_start: Bool = true,
@@ -43,15 +45,15 @@ type Cook {
 pub fn follow(dictionary: Dictionary, recipe: Recipe) -> Outcome {
   vocabulary = Vocabulary.new(dictionary, recipe.ingredients)
   steps = recipe.steps.map(step => (step.number, vocabulary.sentences(dictionary, step)))
-  words = steps.flat_map(
-    ((_, sentences)) => sentences.flat_map(sentence => sentence.map(token => token.word))
-  )
+  tokens = steps.flat_map(((_, sentences)) => sentences.flat_map(sentence => sentence))
+  words = tokens.map(token => token.word)
   foods: List<Text> =
     words.filter_map(word => if word is :known(:food(name)) { name } else { none })
   listed = ingredients.separate_parts(dictionary, recipe.ingredients, Set.of(foods))
   var cook = Cook {
     dictionary,
     listed,
+    tokens,
     used_groups: Set.of(words.filter_map(word => if word is :group(label) { label } else { none })),
     kitchen: Kitchen.new(listed),
     site: Site { step: 0, quote: Quote { line: 1, column: 1, text: "" } },
@@ -77,6 +79,7 @@ fn Cook.begin_step(edit self, number: Int) {
 fn Cook.follow_sentence(edit self, sentence: [Token]) {
   tokens = descriptions.without_descriptions(sentence)
   parsed = clauses.parse(tokens) catch puzzling { return @ask_about(tokens, puzzling.at) }
+  if @previous != :beat { @melted = none }
   @previous = none
   @has_topic = false
   @sentence_bowls = @kitchen.bowls.size
@@ -100,6 +103,12 @@ fn Cook.follow_clause(edit self, clause: Clause) {
   if @has_solids(@focus) { @in_hand = @focus }
   @previous = clause.action
   @is_step_start = false
+}
+
+// Returns the wording after the verb that's being followed.
+fn Cook.later_tokens(self) -> [Token] {
+  here = (@site.quote.line, @site.quote.column)
+  @tokens[@tokens.partition_point(token => (token.quote.line, token.quote.column) <= here)..]
 }
 
 // Many recipes stop without serving anything. Their dish is the main mixture that they end with.
