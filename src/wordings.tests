@@ -143,3 +143,11 @@ test "melted butter goes into the pan that the sentence then names" {
   expect printed("豚肉 200g / バター 10g", "バターを溶かし、フライパンで豚肉を焼く。 / 皿に盛る。")
     == []
 }
+
+test "the mashed half of a banana isn't the sliced half" {
+  listed = "バナナ 1本 / 薄力粉 100g / 卵 1個"
+  start = "1. バナナは半分をつぶし、残りは輪切りにする。 / 2. ボウルに卵、薄力粉、つぶしたバナナを入れて混ぜる。 / 3. フライパンで焼く。"
+  expect printed(listed, "{start} / 4. 皿に盛り、残りのバナナをのせる。") == []
+  expect printed(listed, "{start} / 4. 皿に盛る。")
+    == ["2:1: problem: 1/2 of バナナ is left after step 2 and never added [partly-added]"]
+}
