@@ -1,6 +1,7 @@
 // Everyday wordings of home recipes. A sound recipe gets no problem, and a forgotten food does.
 import ./check
 import ./dictionary
+import ./fraction
 import ./samples
 
 // A site's own dictionary may be this small, so nothing here may depend on dictionary.txt.
@@ -150,4 +151,55 @@ test "the mashed half of a banana isn't the sliced half" {
   expect printed(listed, "{start} / 4. 皿に盛り、残りのバナナをのせる。") == []
   expect printed(listed, "{start} / 4. 皿に盛る。")
     == ["2:1: problem: 1/2 of バナナ is left after step 2 and never added [partly-added]"]
+}
+
+// Ways to mash some twelfths of a banana and slice the others.
+table Split  | text: Str                                    | mashed: Int {
+  halves     | "バナナは半分をつぶし、残りは輪切りにする。" | 6
+  both_named | "バナナは半分はつぶし、半分は輪切りにする。" | 6
+  other_half | "バナナの半量をつぶし、残りの半分は輪切りにしておく。" | 6
+  third      | "バナナの1/3をつぶす。 / 残りのバナナを輪切りにする。" | 4
+  counted    | "バナナは1本を輪切りに、残りをつぶす。"      | 8
+  cut_first  | "バナナは3/4を切ってつぶし、残りは切って輪切りにする。" | 9
+}
+
+table Naming  | text: Str                  | mashed_part: Int | sliced_part: Int {
+  mashed      | "つぶしたバナナ"           | 2                | 0
+  kept        | "つぶしておいたバナナ"     | 2                | 0
+  sliced      | "輪切りにしたバナナ"       | 0                | 2
+  slices      | "輪切りのバナナ"           | 0                | 2
+  compound    | "輪切りバナナ"             | 0                | 2
+  possessive  | "バナナの輪切り"           | 0                | 2
+  noun        | "輪切り"                   | 0                | 2
+  pronoun     | "つぶしたもの"             | 2                | 0
+  half_mashed | "つぶしたバナナの半量"     | 1                | 0
+  half_sliced | "半量の輪切りにしたバナナ" | 0                | 1
+  bare        | "バナナ"                   | 2                | 2
+  rest        | "残りのバナナ"             | 2                | 2
+}
+
+test "each preparation takes its own portion, and what's left is reported exactly" (
+  split: Split,
+  namings: List<Naming>,
+) {
+  // This counts in 24ths, and a naming's parts are in halves of what was prepared.
+  var mashed = split.mashed * 2, sliced = 24 - mashed, repeats = 0
+  var steps = "{split.text} / フライパンで卵を焼く。"
+  for naming in namings.first_items(4) {
+    steps.add(" / {naming.text}を加える。")
+    from_mashed = min(mashed, split.mashed * naming.mashed_part)
+    from_sliced = min(sliced, (12 - split.mashed) * naming.sliced_part)
+    if from_mashed + from_sliced == 0 { repeats += 1 }
+    mashed -= from_mashed
+    sliced -= from_sliced
+  }
+
+  found = printed("バナナ 3本 / 卵 1個", "{steps} / 皿に盛る。")
+  left = mashed + sliced
+  expect found.all(note => note.contains(": problem: "))
+  expect found.count(note => note.ends_with("[used-twice]")) == repeats
+  expect found.size == repeats + min(left, 1)
+  if 0 < left < 24 {
+    expect found[0].contains(" {fraction.of(u64(left), 24)} of バナナ is left after")
+  }
 }
