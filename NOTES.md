@@ -23,6 +23,11 @@
   general name such as 油 counts as a food, and a family such as 粉類 doesn't.
 - A fraction is of the listed amount, or of a mixture as it was when something was last added to it.
 - A name with no portion takes whatever remains of it.
+- If a portion of a food is prepared in its own way, naming the food by that verb (つぶしたバナナ,
+  輪切りのバナナ, 輪切り) takes just that portion, and a fraction is then of the portion. A verb that
+  fits several portions takes whatever remains. So does one that fits none, but a second use is
+  then only a question.
+- 残りは刻んで鍋に入れる puts in all of the food, unless a later step names the other portion by its verb.
 - 残りの半分 is all that remains if that's a half, and otherwise half of what remains.
 - 全ての材料 takes what's unused, and what earlier steps have mixed, cooked or set aside, but nothing
   that's served or discarded. Adding one of those mixtures again later is only a question.

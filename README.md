@@ -47,6 +47,7 @@ examples/ has seven sound ones.
   same mark. Steps may call the group by its name or its mark.
 - **Steps** are numbered (`1.`, `①`, `【1】`), or else each line is one. `①を加える` adds what step 1 made.
 - **Portions** are fractions (`半量`, `1/3`, `3分の2`), amounts (`大さじ1` of a listed `大さじ3`) or `残り`.
+  After `半分をつぶし、残りは輪切りにする`, `つぶしたバナナ` takes just the half that was mashed.
 
 ## The dictionary
 dictionary.txt is one to start from. It has `[section]` headings, and `#` starts a comment. Words on

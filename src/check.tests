@@ -415,3 +415,39 @@ test "cutting or draining 全ての材料 leaves a sauce alone" {
     "★を混ぜておく。 / 全ての材料を{each("切る", "水切りする")}。 / 皿に盛る。",
   ) == ["the mixture of 酢、塩 is set aside in step 1 and never reaches the dish"]
 }
+
+test "portions that are prepared differently can go their own ways" {
+  split = "バナナは半分をつぶし、残りは輪切りに"
+  steps = each(
+    "{split}する。 / ボウルに入れ、卵を加える。",
+    "{split}する。 / 卵と{each("つぶしたバナナと輪切りのバナナ", "残りのバナナとつぶしたバナナ")}を盛る。",
+    "{split}して取っておく。 / 卵とつぶしたバナナを混ぜて焼く。 / 残りのバナナをのせる。",
+    "{split}して皿に並べる。 / 卵とつぶしたバナナを混ぜて焼き、1にのせる。",
+    "{split}する。 / 卵と1でつぶしたバナナを焼く。 / 皿に盛り、1で輪切りにしたバナナをのせる。",
+    "{split}する。 / 輪切りのバナナ以外の材料を焼く。 / 輪切りのバナナをのせる。",
+    "{split}する。 / つぶしたバナナに卵を混ぜる。 / 輪切りのバナナは捨てる。",
+    "バナナは半分を薄く切り、残りは細かく切る。 / 卵と細かく切ったバナナを焼く。 / バナナをのせる。",
+    "バナナの半分をつぶして卵を混ぜ、残りは輪切りにする。 / つぶしたバナナを焼く。 / バナナをのせる。",
+  )
+  expect messages("バナナ 1本 / 卵 1個", steps) == []
+}
+
+test "a food that's been cooked can be prepared in two ways too" {
+  listed = "じゃがいも 3個 / ハム 2枚"
+  start = "じゃがいもをゆでてザルにあげる。 / 1/3をつぶし、残りは角切りにする。 / つぶしたじゃがいもにハムを混ぜる。"
+  expect messages(listed, "{start} / {each("角切りの", "残りの")}じゃがいもを加えて盛る。") == []
+  expect messages(listed, "{start} / 皿に盛る。")
+    == ["2/3 of じゃがいも is set aside in step 2 and never reaches the dish"]
+}
+
+test "a preparation takes all of a food that may have been prepared whole" {
+  start = each("玉ねぎ1/2を刻む。", "玉ねぎ100gを刻む。", "玉ねぎを半分に切り、刻む。")
+  expect messages("玉ねぎ 1/2個", "{start} / 刻んだ玉ねぎを炒める。") == []
+}
+
+test "a verb that fits neither portion yields a question at most" {
+  expect messages(
+    "玉ねぎ 1個",
+    "玉ねぎは半分をみじん切りに、残りを薄切りにする。 / 刻んだ玉ねぎを炒める。 / 残りの玉ねぎを加える。",
+  ) == ["玉ねぎ is used again, but none is left after step 2, or do the steps mean something else?"]
+}

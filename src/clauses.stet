@@ -1,6 +1,6 @@
 // Parses a sentence into clauses, each of which is one action and the things that it's done to.
 import ./line { Quote }
-import ./mention { Extent, Mention, Thing, extent_of, thing_of }
+import ./mention { Extent, Mention, Thing, Treatment, extent_of, thing_of }
 import ./verbs { Action, Verb }
 import ./words { Particle, Token, Word }
 
@@ -8,6 +8,7 @@ pub data Clause {
   action: Action,
   quote: Quote,
   verb: Text = "",              // as the dictionary gives it
+  manner: Text = "",            // the 薄く of 薄く切る
   objects: List<Mention> = [],  // with を or も
   targets: List<Mention> = [],  // with に
   means: List<Mention> = [],    // with で
@@ -26,7 +27,8 @@ type Previous = nothing | noun | filler | particle(Particle) | verb
 // The words before a noun that say which one is meant.
 data Prefix {
   extent: Extent = :unsaid,
-  except: List<(Thing, Quote)> = [],
+  except: List<Mention> = [],
+  treatment: Treatment? = none,
   is_another: Bool = false,
   is_earlier: Bool = false,
   is_all: Bool = false,
@@ -127,6 +129,7 @@ fn Parser.read_noun(edit self, thing: Thing, quote: Quote) {
     quote,
     extent: prefix.extent,
     except: prefix.except,
+    treatment: prefix.treatment,
     is_another: prefix.is_another,
     is_earlier: prefix.is_earlier,
     is_all: prefix.is_all,
@@ -182,7 +185,8 @@ fn Parser.read_all(edit self, quote: Quote) {
 
 fn Parser.read_except(edit self, quote: Quote) {
   if @previous != :noun { fail Puzzling { at: @at } }
-  @prefix.except = replace(edit @phrase, []).map(noun => (noun.thing, noun.quote))
+  @prefix.except = replace(edit @phrase, [])
+    .map(noun => Mention { thing: noun.thing, quote: noun.quote, treatment: noun.treatment })
   @previous = :filler
   if @ahead(1) != :particle(:of) { @read_noun(:everything, quote) }
 }
@@ -211,6 +215,8 @@ fn Parser.read_extent(edit self, extent: Extent, quote: Quote) {
     @is_possessive = false
     @previous = :noun
   } else if @ahead(1) == :particle(:of) or (@is_before_noun() and not @follows_object()) {
+    // The half of つぶした半分のバナナ is of the banana, and not of what was mashed.
+    if extent.is_fraction() { @prefix.treatment = none }
     @prefix.extent = @prefix.extent.then(extent)
     @previous = :filler
   } else if @ahead(1) is :particle(_) and @ahead(1) != :particle(:means) {
@@ -293,16 +299,37 @@ fn Parser.read_verb(edit self, verb: Verb, quote: Quote) {
   if verb.form == :stem and @ahead(1) is :particle(_) {
     // It's a noun, as in みじん切りの玉ねぎ.
     if verb.action is not :prepare | :divide | :serve { fail Puzzling { at: @at } }
+    if @ahead(1) == :particle(:of) { @prefix.treatment = @treatment(verb) }
+    if verb.action == :prepare and @ends_portion_clause() { @finish_clause(verb, quote) }
     @previous = :filler
   } else if verb.form == :stem and @is_part_of_name(verb.action) {
+    @prefix.treatment = @treatment(verb)
     @previous = :nothing
   } else if verb.form is :past | :kept and @is_before_noun() {
+    @prefix.treatment = @treatment(verb)
     @read_relative(verb, quote)
   } else if verb.form == :negative {
     @read_negative(verb, quote)
   } else {
     @finish_clause(verb, quote)
   }
+}
+
+fn Parser.treatment(self, verb: Verb) -> Treatment {
+  before = @tokens.get(@at - if @ahead(-1) == :particle(:target) { 2 } else { 1 })
+  manner = if before is some(token) and token.word == :known(:filler) {
+    token.quote.text
+  } else {
+    ""
+  }
+
+  Treatment { action: verb.action, verb: verb.word, manner }
+}
+
+// Whether する is left out here, as in 半分は輪切りに、残りはみじん切りにする.
+fn Parser.ends_portion_clause(self) -> Bool {
+  noun = @objects.last() else @topic.last() else return false
+  noun.extent != :unsaid and @ahead(1) == :particle(:target) and @ahead(2) == :comma
 }
 
 // Whether this verb's stem is part of a food's name, as in 刻みねぎ or 水溶き片栗粉.
@@ -373,6 +400,14 @@ fn Parser.finish_clause(edit self, verb: Verb, quote: Quote) {
     @objects.push(Mention { thing: :it, quote })
   }
 
+  // バナナは半分はつぶす means バナナは半分をつぶす.
+  if action == :prepare
+      and @objects.is_empty()
+      and @topic is [_, portion]
+      and portion.thing == :it {
+    @objects = @topic.split_off(1)
+  }
+
   var objects = replace(edit @objects, []) + @finish_phrase()
   var targets = replace(edit @targets, [])
   topic = replace(edit @topic, [])
@@ -406,6 +441,7 @@ fn Parser.finish_clause(edit self, verb: Verb, quote: Quote) {
     action: if is_idle { :prepare } else { action },
     quote,
     verb: verb.word,
+    manner: @treatment(verb).manner,
     objects,
     targets,
     means: replace(edit @means, []),

@@ -45,7 +45,8 @@ test "garbling any one character of a sound recipe's steps never yields a proble
 const nouns = [
   "豚肉", "玉ねぎ", "卵黄", "卵", "砂糖", "油", "★", "☆", "1", "2", "タレ", "生地", "ゆで汁",
   "豚肉の皮", "昆布", "湯", "材料", "それ", "そこ", "野菜", "ボウル", "別のボウル", "1のフライパン",
-  "フライパン", "皿", "残り", "半量", "謎", "全ての材料", "全て",
+  "フライパン", "皿", "残り", "半量", "謎", "全ての材料", "全て", "切った豚肉", "輪切りの豚肉",
+  "輪切り",
 ]
 
 const extents = [
@@ -57,7 +58,7 @@ const particles = ["を", "を", "に", "で", "は", "と", "の"]
 const actions = [
   "切り、", "分ける。", "入れて", "加える。", "ふる。", "混ぜておく。", "溶き、", "焼き、",
   "作る。", "取り出す。", "水気を切る。", "捨てる。", "盛る。", "ふった", "熱した", "にする。",
-  "それぞれ混ぜる。", "残して", "煮る。\n",
+  "それぞれ混ぜる。", "残して", "煮る。\n", "輪切りにし、", "溶かし、",
 ]
 
 fn pick(words: [Str], number: u8) -> Text { words[Int(number) % words.size] }

@@ -3,6 +3,7 @@ import ./fraction
 import ./line { Quote }
 import ./portion { Portion }
 import ./quantity { Measure }
+import ./verbs { Action }
 import ./words { Word }
 
 pub type Thing =
@@ -26,17 +27,22 @@ pub type Extent =
   | a_little  // some of it, but not how much
   | to_taste
 
+// What's done to a food. The verb is as the dictionary gives it, and the manner is a word such as
+// 薄く.
+pub data Treatment { action: Action, verb: Text = "", manner: Text = "" }
+
 pub data Mention {
   thing: Thing,
   quote: Quote,
   extent: Extent = :unsaid,
-  owner: Thing? = none,               // the ★ of ★の砂糖, or the レモン of レモンの皮
-  except: List<(Thing, Quote)> = [],  // the ねぎ of ねぎ以外の材料
-  is_another: Bool = false,           // 別のボウル
-  is_earlier: Bool = false,           // 同じボウル, 取っておいたねぎ
-  is_all: Bool = false,               // 全ての材料, 材料を全て
-  is_unlisted: Bool = false,          // 塩(分量外)
-  is_loose: Bool = false,             // the wording may mean less of it than it's taken to
+  owner: Thing? = none,          // the ★ of ★の砂糖, or the レモン of レモンの皮
+  except: List<Mention> = [],    // the ねぎ of ねぎ以外の材料
+  treatment: Treatment? = none,  // つぶしたバナナ, 刻みねぎ
+  is_another: Bool = false,      // 別のボウル
+  is_earlier: Bool = false,      // 同じボウル, 取っておいたねぎ
+  is_all: Bool = false,          // 全ての材料, 材料を全て
+  is_unlisted: Bool = false,     // 塩(分量外)
+  is_loose: Bool = false,        // the wording may mean less of it than it's taken to
 }
 
 // Whether this is 全ての材料 or ★以外の材料, and not 残りの材料 or just 材料.
@@ -103,6 +109,7 @@ pub fn qualify(take owner: Mention, take head: Mention) -> Mention? {
     is_earlier,
     is_another: owner.is_another or head.is_another,
     owner: owner.thing,
+    treatment: head.treatment else owner.treatment,
   }
 
   match (owner.thing, head.thing) {

@@ -111,7 +111,13 @@ fn Cook.prepare(edit self, clause: Clause) {
   }
 
   named = if objects.is_empty() and clause.action == :prepare { targets } else { objects }
-  if not named.is_empty() { @pick_up(@resolve_all(named, :prepare), clause) }
+  var referents = @resolve_all(named, :prepare)
+  if clause.action == :prepare {
+    treatment = Treatment { action: :prepare, verb: clause.verb, manner: clause.manner }
+    referents = @prepare_batches(referents, treatment)
+  }
+
+  @pick_up(referents, clause)
   if clause.action == :divide { @divided = @focus }
 }
 
@@ -146,11 +152,11 @@ fn Cook.pick_up(edit self, referents: [Referent], clause: Clause) {
   }
 
   // A thing may be named twice, as in それとそれ, and the focus mustn't double each time.
-  var seen = Set<Stuff>()
+  var seen = Set<(Stuff, Int?)>()
   @focus = []
   for held in focus {
-    if not seen.has(held.stuff) { @focus.push(held) }
-    seen.add(held.stuff)
+    if not seen.has((held.stuff, held.batch)) { @focus.push(held) }
+    seen.add((held.stuff, held.batch))
   }
 }
 
@@ -256,9 +262,8 @@ fn Cook.serve(edit self, clause: Clause) {
   var sources = List<Source>()
   for source in @locate(objects, none) {
     origin = if source.origin is :mixed_in(_, id) { Origin.whole(id) } else { source.origin }
-    if not sources.any(earlier => earlier.origin == origin) {
-      sources.push(Source { ..source, origin })
-    }
+    served = Source { ..source, origin }
+    if not sources.any(earlier => earlier.is_same(served)) { sources.push(served) }
   }
 
   @gather_in(sources, target)

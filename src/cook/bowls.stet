@@ -63,8 +63,7 @@ fn Cook.open_target(edit self, targets: [Mention], action: Action) -> Int? {
 // Brings things together in the bowl that one of them is in, or else in a new one.
 fn Cook.gather(edit self, referents: [Referent]) -> Int {
   sources = @locate(referents, none)
-  home =
-    sources.filter(source => takes_all(source.referent.mention)).filter_map(source => source.bowl())
+  home = sources.filter(source => source.takes_all()).filter_map(source => source.bowl())
   id = home.first() else @new_bowl()
   @gather_in(sources, id)
   id
@@ -77,6 +76,8 @@ fn Cook.gather_in(edit self, sources: [Source], id: Int) {
 }
 
 fn takes_all(noun: Mention) -> Bool { noun.extent is :unsaid | :portion(:rest) }
+
+fn Source.takes_all(self) -> Bool { takes_all(@referent.mention) and @referent.batch is none }
 
 fn Cook.focus_on(edit self, id: Int) {
   @kitchen.touch(id, @site)

@@ -59,7 +59,7 @@ fn Cook.homes(self, sources: [Source]) -> List<Int> {
   sources.filter_map(source => {
     id = try source.bowl()
     stays = source.origin is not :mixed_in(_, _) or id == workplace
-    if stays and takes_all(source.referent.mention) and @kitchen.is_in_use(id) { id } else { none }
+    if stays and source.takes_all() and @kitchen.is_in_use(id) { id } else { none }
   })
 }
 

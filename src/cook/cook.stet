@@ -1,5 +1,5 @@
 // Follows a recipe's steps as a cook would, moving the ingredients through the kitchen.
-part actions, bowls, combining, melting, mixtures, nouns, questions, removing, sources
+part actions, batches, bowls, combining, melting, mixtures, nouns, questions, removing, sources
 
 import /src/clauses { Clause }
 import /src/descriptions
@@ -9,7 +9,7 @@ import /src/ingredients { Amount, Ingredient }
 import /src/kitchen { Kitchen, Site }
 import /src/line { Quote }
 import /src/lookup
-import /src/mention { Extent, Mention, Thing }
+import /src/mention { Extent, Mention, Thing, Treatment }
 import /src/notes { Finding, Gap }
 import /src/portion { Portion }
 import /src/recipe { Recipe }
@@ -34,9 +34,11 @@ type Cook {
   divided: List<Referent> = [],  // what 残り means when it's by itself
   results: Map<Int, List<Stuff>> = Map(),  // what each finished step left behind
   reserved: Map<Text, Int> = Map(),  // the item that stands for each byproduct that was kept
-  melted: Int? = none,  // the bowl that butter has just been melted in
-  previous: Action? = none,  // the action before this one, in the same sentence
-  has_topic: Bool = false,  // the sentence has turned to something new, with は
+  batches: List<Batch> = [],
+  batches_in_hand: List<Int> = [],  // those that the sentence is preparing
+  melted: Int? = none,              // the bowl that butter has just been melted in
+  previous: Action? = none,         // the action before this one, in the same sentence
+  has_topic: Bool = false,          // the sentence has turned to something new, with は
   is_step_start: Bool = true,
   sentence_bowls: Int = 0,  // how many bowls there were when this sentence began
   step_turn: Int = 0,       // the kitchen's turn when this step began
@@ -77,7 +79,7 @@ fn Cook.begin_step(edit self, number: Int) {
 
 // A sentence is followed as a whole or not at all.
 fn Cook.follow_sentence(edit self, sentence: [Token]) {
-  tokens = descriptions.without_descriptions(sentence)
+  tokens = @with_batches_named(descriptions.without_descriptions(sentence))
   parsed = clauses.parse(tokens) catch puzzling { return @ask_about(tokens, puzzling.at) }
   if @previous != :beat { @melted = none }
   @previous = none
@@ -90,9 +92,12 @@ fn Cook.follow_clause(edit self, clause: Clause) {
   @site.quote = clause.quote
   if clause.is_topical { @has_topic = true }
   if clause.is_relative {
+    objects = @added_by(clause)
+    if objects.is_empty() { return }
+
     // It only describes a noun, so the sentence is still about what it was.
     focus = @focus
-    @act(clause)
+    @act(Clause { ..clause, objects })
     @focus = focus
     return
   }

@@ -5,7 +5,7 @@ type Stuff =
   | item(Int)  // an ingredient, wherever it is
   | bowl(Int)  // a mixture
 
-data Referent { stuff: Stuff, mention: Mention }
+data Referent { stuff: Stuff, mention: Mention, batch: Int? = none }
 
 // `action` is what's done to the nouns, or none if they're its targets.
 fn Cook.resolve_all(edit self, mentions: [Mention], action: Action?) -> List<Referent> {
@@ -29,18 +29,20 @@ fn Cook.resolve(edit self, noun: Mention, action: Action?) -> List<Referent> {
     :byproduct(name) => @resolve_byproduct(noun, name, action)
   }
 
-  for (thing, quote) in noun.except {
-    excepted = @items_named(thing)
+  for other in noun.except {
+    excepted = @items_named(other.thing)
 
     // In 砂糖と塩以外の★, sugar that isn't a ★ is meant as well, and not left out.
     if noun.thing is :group(_) and not @items_named(noun.thing).any(item => excepted.has(item)) {
-      referents.append(@resolve(Mention { thing, quote }, action))
+      referents.append(@resolve(other, action))
       continue
     }
 
     referents.retain(referent => not (referent.stuff is :item(item) and excepted.has(item)))
+    if noun.thing == :everything { referents.append(@batches_besides(other, noun)) }
   }
 
+  for edit referent in referents { referent = @narrowed(referent) }
   if noun.extent is :portion(_) | :measure(_) | :a_little and not referents.is_empty() {
     @divided = referents
   }
@@ -146,10 +148,10 @@ fn Cook.resolve_everything(self, noun: Mention, action: Action?) -> List<Referen
 // the list, since a mixture is named after its first food.
 fn Cook.resolve_all_ingredients(edit self, noun: Mention, action: Action?) -> List<Referent> {
   var excepted = Set<Int>(), settled_bowls = Set<Int>()
-  for (thing, quote) in noun.except {
-    excepted.extend(@items_named(thing))
-    if thing is not :step(_) | :mixture(_) { continue }
-    for made in @resolve(Mention { thing, quote }, :add) {
+  for other in noun.except {
+    excepted.extend(@items_named(other.thing))
+    if other.thing is not :step(_) | :mixture(_) { continue }
+    for made in @resolve(other, :add) {
       match made.stuff {
         :item(item) => excepted.add(item)
         :bowl(id) => settled_bowls.add(id)
@@ -204,6 +206,8 @@ fn Cook.resolve_it(edit self, noun: Mention, action: Action?) -> List<Referent> 
     Referent {
       ..referent,
       mention: Mention { ..loosened(noun, referent.mention.is_loose), extent },
+      // In 半分をつぶし、半分を刻む, the second half is of the whole too.
+      batch: if is_rest or goes_on or noun.extent == :unsaid { referent.batch } else { none },
     }
   })
 }

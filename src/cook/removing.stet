@@ -28,7 +28,7 @@ fn Cook.put_by(edit self, sources: [Source]) -> List<Referent> {
     source = @singled_out(found)
     if source.bowl() is some(id) and @kitchen.bowls[id].is_served { continue }
     if source.origin is :mixed_in(_, _) | :discarded(_) { continue }
-    if source.origin is :whole(id) and takes_all(source.referent.mention) {
+    if source.origin is :whole(id) and source.takes_all() {
       @take_out(id, leaves_liquid: source.referent.item() is not none)
       focus.push(Referent { stuff: :bowl(id), mention: it })
       continue

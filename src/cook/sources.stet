@@ -17,6 +17,10 @@ fn Source.bowl(self) -> Int? {
   }
 }
 
+fn Source.is_same(self, other: Source) -> Bool {
+  @origin == other.origin and @referent.batch == other.referent.batch
+}
+
 fn Referent.item(self) -> Int? {
   if @stuff is :item(item) { item } else { none }
 }
@@ -26,26 +30,51 @@ fn Cook.locate(self, referents: [Referent], avoided: Int?) -> List<Source> {
   named = Set.of(referents.filter_map(referent => referent.item()))
   var sources = List<Source>()
   for referent in referents {
+    batch = referent.batch.map(at => @batches[at])
+    if batch is some(waiting) and @is_waiting(waiting) {
+      origin: Origin = if waiting.place is :bowl(id) { :whole(id) } else { :unused(waiting.item) }
+      sources.push(Source { origin, referent })
+      continue
+    }
+
     origin = match referent.stuff {
       :bowl(bowl) => Origin.whole(bowl)
-      :item(item) => @origin_of(item, referent.mention, named, avoided)
+      :item(item) => @origin_of(item, referent.mention, named, avoided, batch)
     }
 
     // Several names may stand for one mixture, which moves only once.
-    if origin is not :whole(_) or not sources.any(source => source.origin == origin) {
-      sources.push(Source { origin, referent })
+    source = Source { origin, referent: Referent { ..referent, batch: none } }
+    if origin is not :whole(_) or not sources.any(earlier => earlier.is_same(source)) {
+      sources.push(source)
     }
   }
 
   sources
 }
 
-fn Cook.origin_of(self, item: Int, noun: Mention, named: Set<Int>, avoided: Int?) -> Origin {
+// `used` is the batch that the noun names, if that has been taken. Another batch can't stand in.
+fn Cook.origin_of(
+  self,
+  item: Int,
+  noun: Mention,
+  named: Set<Int>,
+  avoided: Int?,
+  used: Batch?,
+) -> Origin {
   means_earlier = noun.is_earlier and noun.extent == :unsaid
-  if @kitchen.is_unused(item) and not means_earlier { return :unused(item) }
+  is_unused = @kitchen.is_unused(item) and used is none
+  if is_unused and not means_earlier { return :unused(item) }
   holder = @kitchen.holders(item)
-    .max_by(id => (id != avoided, @goes_by(id, noun, named), @kitchen.bowls[id].turn))
-  if @kitchen.is_unused(item) and (holder is none or holder == avoided) { return :unused(item) }
+    .filter(id => used?.place != :bowl(id))
+    .max_by(
+      id => (
+        used?.destination == :bowl(id),
+        id != avoided,
+        @goes_by(id, noun, named),
+        @kitchen.bowls[id].turn,
+      )
+    )
+  if is_unused and (holder is none or holder == avoided) { return :unused(item) }
   id = holder else return :discarded(item)
   bowl = @kitchen.bowls[id]
   if @goes_by(id, noun, named) {
@@ -127,7 +156,9 @@ fn Cook.items_of(self, source: Source) -> List<Int> {
 
 fn Cook.take(edit self, source: Source, target: Place) {
   noun = source.referent.mention
+  batch = source.referent.batch
   left = match source.origin {
+    _ if batch is some(at) => @left_of_batch(at)
     :whole(id) => @kitchen.bowls[id].left
     // 油の半分を捨てる throws away half of what's in the pan, however much that is.
     :pick(_, _) if target == :discarded => fraction.of(1)
@@ -136,7 +167,14 @@ fn Cook.take(edit self, source: Source, target: Place) {
     :mixed_in(_, _) | :discarded(_) => panic("there's nothing to take")
   }
 
-  reading = @read_extent(source.referent, left)
+  // In 残りのバナナとつぶしたバナナ, the first noun has taken both.
+  if batch is not none and left.is_zero() { return }
+  reading = if batch is some(at) {
+    @read_batch_extent(source.referent, at)
+  } else {
+    @read_extent(source.referent, left)
+  }
+
   taking = reading.portion.take_from(left)
   items = @items_of(source)
   if taking.is_short and not items.is_empty() and not @is_free(source) {
@@ -153,27 +191,28 @@ fn Cook.take(edit self, source: Source, target: Place) {
     if is_carried { tracked.is_carried = true }
   }
 
+  taken = if batch is some(at) { @draw_batch(at, taking.part, target) } else { taking.part }
   match source.origin {
     :whole(id) => {
       // A later step may show that 全ての材料 didn't mean this mixture.
       if noun.means_all_ingredients() { @loosen_contents(id) }
-      @kitchen.pour(id, target, taking.part, @site)
+      @kitchen.pour(id, target, taken, @site)
 
       // The rest of a group that has been mixed is in its bowl.
       for edit part in @divided {
-        if not taking.part.is_one() and part.item() is some(item) and items.has(item) {
+        if not taken.is_one() and part.item() is some(item) and items.has(item) {
           part.stuff = :bowl(id)
         }
       }
     }
     :pick(item, id) => {
-      @kitchen.move(item, :bowl(id), target, taking.part, @site)
+      @kitchen.move(item, :bowl(id), target, taken, @site)
       if @kitchen.kind(item) == :solid and not @kitchen.has_solids(id) {
         @kitchen.bowls[id].is_spent = true
         @kitchen.bowls[id].has_juices = true
       }
     }
-    else => @kitchen.move(items[0], :unused, target, taking.part, @site)
+    else => @kitchen.move(items[0], :unused, target, taken, @site)
   }
 }
 
