@@ -203,3 +203,10 @@ test "each preparation takes its own portion, and what's left is reported exactl
     expect found[0].contains(" {fraction.of(u64(left), 24)} of バナナ is left after")
   }
 }
+
+test "水溶き片栗粉 is the starch that's waiting in water, and not the coating" {
+  expect printed(
+    "豚肉 200g / 片栗粉 大さじ1 / ★片栗粉 小さじ1 / ★水 小さじ2",
+    "1. 豚肉に片栗粉をまぶす。★は混ぜておく。 / 2. フライパンで豚肉を焼く。 / 3. {each("★の", "")}水溶き片栗粉を加える。 / 4. 皿に盛る。",
+  ) == []
+}
