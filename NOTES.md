@@ -39,7 +39,8 @@
 - Cutting or washing an ingredient doesn't count as adding it.
 - A mixture goes by the name of its foods, or of its first food once it's stirred. If it has only
   seasonings, it goes by all of them. So naming a seasoning that's in with a food is a second use.
-- If a name is listed twice, steps use the unmarked entry first, and then the others in order.
+- If a name is listed twice, steps use the unmarked entry first, and then the others in order. But
+  水溶き片栗粉 or 溶いた片栗粉 means whichever entry is dissolved and waiting, with all that's in its bowl.
 - A pan that's named again is the same pan, unless it was set aside or the step says 別の. A bowl
   that's named again in a later step is a clean one, unless the step says 同じ or ①の, or adds to it.
 - A seasoning that's melted by itself (溶かす) with no vessel named is what the sentence goes on to

@@ -245,3 +245,10 @@ test "starch that's listed twice can still be used once too often" {
   [note] = printed(listed, "豚肉に片栗粉をまぶす。★は混ぜておく。 / {steps}") else panic("one note")
   expect note.contains("problem: 片栗粉 is used again")
 }
+
+test "the mark before 水溶き片栗粉 has to be in the list" {
+  expect printed(
+    "豚肉 / ★片栗粉 小さじ1 / ★水",
+    "★は混ぜておく。 / 豚肉を焼き、☆の水溶き片栗粉を加える。",
+  ) == ["7:9: problem: no ingredient is marked ☆ (the list has ★) [undefined-group]"]
+}

@@ -141,12 +141,6 @@ fn Cook.batches_besides(self, excepted: Mention, noun: Mention) -> List<Referent
     .map(at => Referent { stuff: :item(@batches[at].item), mention: noun, batch: at })
 }
 
-// 1でつぶしたバナナ says when a batch was prepared, and doesn't add the rest of step 1 to it.
-fn Cook.added_by(self, relative: Clause) -> List<Mention> {
-  names_batch = relative.targets.any(noun => not @batches_named(noun).is_empty())
-  relative.objects.filter(noun => not (names_batch and noun.thing is :step(_)))
-}
-
 // A batch may go by its preparation alone, so this turns 輪切りを and バナナの輪切りを into
 // 輪切りのバナナを, and つぶしたもの into つぶしたバナナ.
 fn Cook.with_batches_named(self, tokens: [Token]) -> List<Token> {

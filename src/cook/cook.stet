@@ -110,6 +110,14 @@ fn Cook.follow_clause(edit self, clause: Clause) {
   @is_step_start = false
 }
 
+// Returns what a verb that describes a noun still has to add to it. 1でつぶしたバナナ only says
+// when a batch was prepared, and 水で溶いた片栗粉 may have its water already.
+fn Cook.added_by(self, relative: Clause) -> List<Mention> {
+  relative.objects.filter(noun => not relative.targets.any(target => {
+    (noun.thing is :step(_) and not @batches_named(target).is_empty()) or @is_water_of(noun, target)
+  }))
+}
+
 // Returns the wording after the verb that's being followed.
 fn Cook.later_tokens(self) -> [Token] {
   here = (@site.quote.line, @site.quote.column)

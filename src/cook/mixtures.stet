@@ -140,3 +140,67 @@ fn Cook.name_after_group(edit self, id: Int, objects: [Mention]) {
     }
   }
 }
+
+// Finds the mixture that 水溶き片栗粉 or 溶いた卵 means, if one of these entries is waiting in it.
+fn Cook.resolve_dissolved(self, noun: Mention, items: [Int]) -> Referent? {
+  if noun.treatment?.action != :beat { return none }
+  for item in items {
+    id = @kitchen.holders(item).last_where(id => @is_dissolved_in(item, id)) else continue
+
+    // An amount such as 大さじ1 can only be measured against an entry.
+    is_its_name = @goes_by(id, noun, Set.of([item])) and not @kitchen.is_unused(item)
+    return Referent { stuff: if is_its_name { :item(item) } else { :bowl(id) }, mention: noun }
+  }
+
+  none
+}
+
+fn Cook.is_dissolved_in(self, item: Int, id: Int) -> Bool {
+  bowl = @kitchen.bowls[id]
+  if bowl.is_pan or bowl.is_served or bowl.is_spent { return false }
+  if @has_water(id) {
+    not @kitchen.has_solids(id)
+  } else {
+    bowl.is_stirred and @kitchen.contents(id) == [item]
+  }
+}
+
+fn Cook.has_water(self, id: Int) -> Bool {
+  @kitchen.contents(id).any(item => @kitchen.kind(item) == :staple)
+}
+
+// Whether the first noun is only the water that the second has been dissolved in already.
+fn Cook.is_water_of(self, water: Mention, noun: Mention) -> Bool {
+  if not @is_staple(water) or @has_undefined_owner(water) { return false }
+  dissolved = @resolve_dissolved(noun, @owned_by(noun, @items_named(noun.thing))) else return false
+  @locate([dissolved], none)[0].bowl() is some(id)
+    and (@has_water(id) or not @items_named(water.thing).any(item => @kitchen.is_unused(item)))
+}
+
+// ★の水溶き片栗粉 is parsed as two nouns. The ★ goes with both, and once mixed they're one thing.
+fn Cook.joined_with_water(self, mentions: [Mention]) -> List<Mention> {
+  var joined = List<Mention>()
+  for written in mentions {
+    var noun = copy written
+    if noun.treatment?.action == :beat
+        and joined.last() is some(water)
+        and @is_staple(water)
+        and not @has_undefined_owner(water) {
+      if water.owner is some(:group(_)) { noun.owner = water.owner }
+      if @is_water_of(water, noun) {
+        noun.extent = water.extent.then(noun.extent)
+        noun.is_loose = noun.is_loose and water.is_loose
+        _ = joined.pop()
+      }
+    }
+
+    joined.push(noun)
+  }
+
+  joined
+}
+
+// Such a noun has to be resolved, or its mark wouldn't be reported.
+fn Cook.has_undefined_owner(self, noun: Mention) -> Bool {
+  noun.owner is some(:group(label)) and lookup.members(@listed, label).is_empty()
+}

@@ -10,7 +10,7 @@ data Referent { stuff: Stuff, mention: Mention, batch: Int? = none }
 // `action` is what's done to the nouns, or none if they're its targets.
 fn Cook.resolve_all(edit self, mentions: [Mention], action: Action?) -> List<Referent> {
   var referents = List<Referent>()
-  for noun in mentions { referents.append(@resolve(noun, action)) }
+  for noun in @joined_with_water(mentions) { referents.append(@resolve(noun, action)) }
   referents
 }
 
@@ -75,12 +75,10 @@ fn Cook.items_named(self, thing: Thing) -> List<Int> {
 
 fn Cook.resolve_food(edit self, noun: Mention, name: Str, action: Action?) -> List<Referent> {
   found = lookup.candidates(@dictionary, @listed, name, line.normalize(noun.quote.text))
-  var items = found.items
-  if noun.owner is some(:group(label)) {
-    members = @members(label, noun.quote)
-    if items.any(item => members.has(item)) { items.retain(item => members.has(item)) }
-  }
 
+  // This reports the mark of ☆の砂糖, if the list doesn't have it.
+  if noun.owner is some(:group(label)) { _ = @members(label, noun.quote) }
+  var items = @owned_by(noun, found.items)
   if @is_staple(noun) {
     // Water for boiling isn't the water that a group needs.
     if noun.owner is none {
@@ -105,10 +103,19 @@ fn Cook.resolve_food(edit self, noun: Mention, name: Str, action: Action?) -> Li
     )
   }
 
+  if @resolve_dissolved(noun, items) is some(dissolved) { return [dissolved] }
+
   // An entry that's taken out of a group by its bare name may be meant for that group instead.
   item = unused.first() else items[0]
   is_borrowed = noun.owner is none and @listed[item].groups != @listed[items[0]].groups
   refer_to_items(loosened(noun, is_borrowed or (found.is_loose and item != items[0])), [item])
+}
+
+// Narrows the entries for ★の砂糖 to those that are marked ★, if any is.
+fn Cook.owned_by(self, noun: Mention, items: [Int]) -> List<Int> {
+  some(:group(label)) = noun.owner else return items
+  owned = items.filter(item => @listed[item].groups.has(label))
+  if owned.is_empty() { items } else { owned }
 }
 
 // Water that isn't listed isn't tracked, but 湯に入れる means the pan that it's boiling in.
