@@ -252,3 +252,13 @@ test "the mark before 水溶き片栗粉 has to be in the list" {
     "★は混ぜておく。 / 豚肉を焼き、☆の水溶き片栗粉を加える。",
   ) == ["7:9: problem: no ingredient is marked ☆ (the list has ★) [undefined-group]"]
 }
+
+test "a listed pinch that's used twice gets a question" {
+  expect printed(
+    "豚肉 200g / 塩 少々",
+    "1. 豚肉に塩をふる。 / 2. フライパンで豚肉を焼く。 / 3. 塩で味を調える。 / 4. 皿に盛る。",
+  )
+    == [
+      "7:4: question: 塩 is used again, but none is left after step 1, or do the steps mean something else? [used-twice]",
+    ]
+}
