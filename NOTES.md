@@ -34,7 +34,9 @@
 - ★以外の材料 does the same apart from ★. It leaves a sauce that ★ has gone into, and takes a food
   that ★ is on. 残りの材料 and a bare 材料 take only what's unused, if anything is.
 - 残り by itself is the rest of what was last divided.
-- After an amount that isn't exact, such as 少々, a leftover or a shortage is only a question.
+- After a step's amount that isn't exact, such as 少々, a leftover or a shortage is only a question.
+- Running out of a listed 少々 is only a question too, unless something else in its group runs out with
+  it. Never adding it, or adding only a stated fraction, is a problem.
 - Water, and anything listed as 適量, can be used any number of times. 分量外 isn't tracked.
 - Cutting or washing an ingredient doesn't count as adding it.
 - A mixture goes by the name of its foods, or of its first food once it's stirred. If it has only

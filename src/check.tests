@@ -36,7 +36,9 @@ test "using a group uses each of its members" {
   expect messages(salad, "トマトに砂糖と★をかける / 酢を加える")
     == ["酢 is used again, but none is left after step 1"]
   expect messages(salad, "トマトに砂糖と塩をふる / ★を加える")
-    == ["★ (塩) is used again, but none is left after step 1"]
+    == ["★ (塩) is used again, but none is left after step 1, or do the steps mean something else?"]
+  expect messages(salad, "トマトに砂糖と酢をふる / ★を加える")
+    == ["★ (酢) is used again, but none is left after step 1"]
   expect messages(salad, "トマトに砂糖と塩をふる / 残りの★を加える") == []
   expect messages(salad, "トマトに砂糖と塩以外の★をかける") == ["塩 is never added"]
 }

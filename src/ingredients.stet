@@ -17,6 +17,7 @@ pub data Ingredient {
 pub data Amount {
   measures: List<Measure> = [],  // there may be several, as in 1個(200g)
   is_to_taste: Bool = false,
+  is_a_little: Bool = false,
 }
 
 // One line of the list, taken apart.
@@ -247,10 +248,9 @@ fn read_amount(dictionary: Dictionary, chars: [Char]) -> Amount {
       if found.value is :measure(measure) { amount.measures.push_unique(measure) }
       at = found.end
     } else if read_portion_word(dictionary, chars, at) is some(end) {
-      if dictionary.words[text_of(chars[at..end])] == :portion(:to_taste) {
-        amount.is_to_taste = true
-      }
-
+      word = dictionary.words[text_of(chars[at..end])]
+      if word == :portion(:to_taste) { amount.is_to_taste = true }
+      if word == :portion(:a_little) { amount.is_a_little = true }
       at = end
     } else {
       at += 1

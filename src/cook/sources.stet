@@ -250,8 +250,10 @@ fn Cook.read_extent(self, referent: Referent, left: Fraction) -> Reading {
   }
 }
 
+// A listed 少々 may stretch to a second use, but that doesn't excuse the others in its group.
 fn Cook.is_unsure_of(self, items: [Int]) -> Bool {
   items.any(item => @kitchen.items[item].is_loose or @kitchen.items[item].is_inexact)
+    or items.all(item => @kitchen.items[item].ingredient.amount.is_a_little)
 }
 
 fn Cook.report_shortage(edit self, source: Source, items: [Int], portion: Portion, left: Fraction) {
