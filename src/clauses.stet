@@ -45,6 +45,7 @@ type Parser {
   is_joined: Bool = false,  // or by と
   is_shared: Bool = false,  // the first of them has a fraction before it, which may be of them all
   topic: List<Mention> = [],
+  has_second_topic: Bool = false,
   objects: List<Mention> = [],
   targets: List<Mention> = [],
   means: List<Mention> = [],
@@ -267,7 +268,10 @@ fn Parser.read_particle(edit self, particle: Particle) {
     :of => @is_possessive = true
     :along_with => @is_joined = true
     :object | :also => @objects.append(@finish_phrase())
-    :topic => @topic.append(@finish_phrase())
+    :topic => {
+      @has_second_topic = not @topic.is_empty()
+      @topic.append(@finish_phrase())
+    }
     :target => @targets.append(@finish_phrase())
     :means => @means.append(@finish_phrase())
     // A food is taken from wherever it is.
@@ -403,6 +407,7 @@ fn Parser.finish_clause(edit self, verb: Verb, quote: Quote) {
   // バナナは半分はつぶす means バナナは半分をつぶす.
   if action == :prepare
       and @objects.is_empty()
+      and @has_second_topic
       and @topic is [_, portion]
       and portion.thing == :it {
     @objects = @topic.split_off(1)

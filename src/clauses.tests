@@ -67,6 +67,13 @@ test "a portion word isn't always a portion" {
   expect parsed("ねぎは少し取っておく") == "set_aside ねぎ[a little]"
 }
 
+test "each portion of a food can be prepared in a clause of its own" {
+  step =
+    each("バナナは半分はつぶし、残りは輪切りにする", "バナナは半分を薄切りに、残りを輪切りにする")
+  expect parsed(step) == "prepare バナナ[1/2]; prepare it[rest]"
+  expect parsed("バナナと残りは切る") == "prepare バナナ it[rest]"
+}
+
 test "a verb can describe a noun" {
   expect parsed("油を熱したフライパンで切った肉を焼く")
     == "cook 油 >フライパン; cook 肉 +フライパン"
