@@ -1,13 +1,11 @@
 # Notes
 
 ## Open questions about the spec
-- **What does draining throw away?** The checker takes it to be the liquid and the seasonings in it,
-  so pasta that's drained and then never used is still reported.
-- **How far does wording that can't be followed reach?** An unknown word might stand for any
-  ingredient or bowl. So its sentence gets a question and is skipped, and any note that it might
-  explain becomes a question too, or is left out if the sentence names all that the note is about.
-- **What do the files look like?** The spec gives no formats. A submission is plain Japanese text,
-  the dictionary is a text file with sections, and the notes are in English. README.md has all three.
+- **Is a marked ingredient with no amount a heading?** By the rule in README.md it is, if the
+  dictionary lacks it and no line with an amount has its mark. So a list with ★ナンプラー above ★酒, and
+  no amounts, gets no note if ナンプラー is forgotten. Adding the food to the dictionary settles it.
+- **Does a bare 材料 mean 全ての材料?** The checker takes it to mean only what's unused, so
+  ボウルに材料を入れる leaves soaked crumbs behind, and they're reported.
 
 ## Rules that must always hold
 1. No food appears or vanishes: an ingredient's shares always add up to exactly the listed amount.
@@ -19,6 +17,11 @@
 7. Each note points to the line and column that it's about.
 
 ## Other rules
+- Draining throws away the liquid and the seasonings in it, and keeps the food. So pasta that's
+  drained and then never used is reported.
+- An unknown word might stand for any ingredient or bowl. So its sentence gets a question and is
+  skipped, and any note that it might explain becomes a question too, or is left out if the sentence
+  names all that the note is about.
 - For a marked heading, a mark is a symbol or a letter, and a remark in brackets isn't an amount. A
   general name such as 油 counts as a food, and a family such as 粉類 doesn't.
 - A fraction is of the listed amount, or of a mixture as it was when something was last added to it.

@@ -64,7 +64,7 @@ name.
 | `mixtures` | names such as タレ and 生地 |
 | `liquids`, `scraps` | byproducts such as ゆで汁 and 皮, which are tracked if a step keeps them |
 | `pans`, `bowls`, `dishes` | vessels. What's put on a dish is served |
-| `actions` | `add: 加える 足す`. Give a verb's dictionary form, or a noun that takes する. The actions are `prepare`, `divide`, `put`, `add`, `top`, `mix`, `beat`, `cook`, `make`, `set_aside`, `drain`, `discard` and `serve` |
+| `actions` | `add: 加える 足す`. Give a verb's dictionary form, or a noun that takes する. The actions are `prepare`, `divide`, `put`, `add`, `top`, `mix`, `beat`, `cook`, `make`, `set_aside`, `drain`, `discard` and `serve`. Under `beat`, 溶かす (or とかす, 融かす) also means melting, so a food can be cooked in the butter |
 | `portions` | `1/2: 半量`, or `rest`, `a_little` or `to_taste` in place of the fraction |
 | `units`, `other_units` | `ml cc` or `大さじ: 15 ml`, and units that don't measure food, such as 分 |
 | `fillers` | words that move nothing, such as 弱火 |
@@ -84,7 +84,8 @@ Proved, for every input:
 
 Reducing a fraction to its lowest terms is checked on every call.
 
-Reading the Japanese is only tested: which words are unclear, what each step moves and where to, and
-what it discards or serves. So is turning leftovers into notes, and their wording and places. The
-tests have examples, a plain model of groups and portions, random steps, and sound recipes with each
-character of their wording garbled in turn.
+Reading the Japanese is only tested: which lines are headings, which words are unclear, which portion
+a preparation names, what each step moves and where to, and what it discards or serves. So is turning
+leftovers into notes, and their wording and places. The tests have examples, plain models of headings,
+groups and portions, random steps, and sound recipes with each character of their wording garbled in
+turn.
