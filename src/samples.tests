@@ -1,4 +1,5 @@
 // What the other tests share.
+import ./check
 import ./dictionary as dictionaries { Dictionary }
 import ./recipe
 import ./words { Token, Vocabulary }
@@ -14,6 +15,15 @@ pub fn dictionary() -> Dictionary {
 // spaces. The first ingredient is on line 2.
 pub fn submission(listed: Str, steps: Str) -> Text {
   "材料\n{listed.replace(" / ", "\n")}\n作り方\n{steps.replace(" / ", "\n")}\n"
+}
+
+// Returns each note as the command prints it, without the file's name.
+pub fn printed(supplied: Dictionary, listed: Str, steps: Str) -> List<Text> {
+  report = check.check(supplied, submission(listed, steps)) catch e { panic("{e.message}") }
+  report.notes.map(note => {
+    place = "{note.quote.line}:{note.quote.column}"
+    "{place}: {note.severity.name}: {note.message} [{note.kind.code}]"
+  })
 }
 
 // Returns the sentences of a submission's first step.

@@ -1,5 +1,4 @@
 // Everyday wordings of home recipes. A sound recipe gets no problem, and a forgotten food does.
-import ./check
 import ./dictionary
 import ./fraction
 import ./samples
@@ -52,14 +51,9 @@ const few_words = """
   本
   """
 
-// Returns each note as the command prints it, without the file's name.
 fn printed(listed: Str, steps: Str) -> List<Text> {
   supplied = dictionary.parse(few_words) catch e { panic("{e.message}") }
-  report = check.check(supplied, samples.submission(listed, steps)) catch e { panic("{e.message}") }
-  report.notes.map(note => {
-    place = "{note.quote.line}:{note.quote.column}"
-    "{place}: {note.severity.name}: {note.message} [{note.kind.code}]"
-  })
+  samples.printed(supplied, listed, steps)
 }
 
 test "a marked heading names a group, and isn't an ingredient" {
