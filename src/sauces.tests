@@ -86,3 +86,61 @@ test "トッピングする adds its object, with a heading or without" {
   listed = "豚肉 200g / {each("【トッピング】 / ", "")}ごま 小さじ1"
   expect printed(listed, "フライパンで豚肉を焼く。 / 皿に盛り、ごまをトッピングする。") == []
 }
+
+// Whether each note is a problem, with its code and its line, which reworded steps don't change.
+fn outline(notes: [Text]) -> List<Text> {
+  notes.map(note => {
+    severity = if note.contains(": problem: ") { "problem" } else { "question" }
+    "{note.cut(':').0} {severity} {note.cut('[').1 else ""}".trim_suffix("]")
+  })
+}
+
+test "a step that says what members are for adds those that it names, and no others" {
+  name = each("仕上げ", "トッピング", "薬味")
+  listed = "豚肉 200g / {each("【{name}】", "■{name}")} / ごま 5g / 小ねぎ 1本 / バター 5g"
+  (named, left_out) = each(
+    ("ごま", ["5 problem never-added", "6 problem never-added"]),
+    ("バターと小ねぎ", ["4 problem never-added"]),
+    ("ごま、小ねぎ、バター", List<Text>()),
+  )
+  step = each(
+    "{name}に{named}をのせる。",
+    "皿に盛り、{name}に、{named}を加える。",
+    "豚肉に{name}に{named}をかける。",
+    "{named}を{name}に加えて混ぜる。",
+    "{named}はトッピングする。",
+  )
+  steps = "フライパンで豚肉を焼く。 / {step}"
+  expect outline(printed(listed, steps)) == left_out
+  expect outline(printed(listed, "{steps} / {step}")).has("10 problem used-twice")
+}
+
+test "a heading's name picks its own entry of a food that's listed twice" {
+  (heading, step) = each(
+    ("【仕上げ】", "仕上げにごま油をかける。"),
+    ("【薬味】", "薬味にごま油をかける。"),
+    ("【トッピング】", "ごま油をトッピングする。"),
+  )
+  listed = "豚肉 200g / ごま油 大さじ1 / {heading} / ごま油 小さじ1"
+  expect printed(listed, "ごま油で豚肉を焼く。 / {step}") == []
+  expect outline(printed(listed, "豚肉を焼く。 / {step}")) == ["3 problem never-added"]
+}
+
+test "仕上げに still means to finish if no member follows it" {
+  listed = "豚肉 200g / 塩 1g / 【仕上げ】 / ごま油 小さじ1"
+  step = each("仕上げに塩をかけ、ごま油をかける。", "仕上げに皿に盛り、塩とごま油をかける。")
+  expect printed(listed, "豚肉を焼く。 / {step}") == []
+}
+
+test "a group before に is still a mixture that things can go into" {
+  listed = "豚肉 200g / 【タレ】 / 醤油 大さじ1 / みりん 大さじ1 / ごま 5g"
+  steps = each(
+    "タレに豚肉を浸す。 / 豚肉を焼く。",
+    "醤油とみりんを混ぜておく。 / 豚肉を焼く。 / タレにごまを加える。 / 豚肉にタレをかける。",
+    "醤油とみりんでタレを作る。 / 豚肉を焼く。 / タレにごまをかける。 / 豚肉にタレをかける。",
+  )
+  expect printed(listed, steps) == []
+  expect outline(printed(listed, "タレを混ぜる。 / タレにごまを加える。 / 豚肉にタレをかける。"))
+    == ["9 problem used-twice"]
+  expect printed("醤油 5g / {listed}", "タレに醤油を加える。 / 豚肉に1をかける。") == []
+}
