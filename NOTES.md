@@ -1,9 +1,6 @@
 # Notes
 
 ## Open questions about the spec
-- **Is a marked ingredient with no amount a heading?** By the rule in README.md it is, if the
-  dictionary lacks it and no line with an amount has its mark. So a list with ★ナンプラー above ★酒, and
-  no amounts, gets no note if ナンプラー is forgotten. Adding the food to the dictionary settles it.
 - **Does a bare 材料 mean 全ての材料?** The checker takes it to mean only what's unused, so
   ボウルに材料を入れる leaves soaked crumbs behind, and they're reported.
 
@@ -24,6 +21,10 @@
   names all that the note is about.
 - For a marked heading, a mark is a symbol or a letter, and a remark in brackets isn't an amount. A
   general name such as 油 counts as a food, and a family such as 粉類 doesn't.
+- If a step adds members of a group by name, the group's name with に only says what they're for
+  (薬味に小ねぎをのせる), and so does the トッピング of ごまをトッピングする. Just those members are added.
+  The name is still a mixture if a step has made one by that name, or if the members are put into
+  others that are mixed and waiting (タレにごまを加える). 仕上げに is never a mixture.
 - A fraction is of the listed amount, or of a mixture as it was when something was last added to it.
 - A name with no portion takes whatever remains of it.
 - If a portion of a food is prepared in its own way, naming the food by that verb (つぶしたバナナ,

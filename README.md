@@ -44,7 +44,9 @@ examples/ has seven sound ones.
   until a blank line or the next heading.
 - **A marked heading** (`■甘酢`) is a line with a mark, no amount and a name that the dictionary
   doesn't have as a food, with an ingredient straight below it, unless a line with an amount has the
-  same mark. Steps may call the group by its name or its mark.
+  same mark. Steps may call the group by its name or its mark. This has a limit: a food that the
+  dictionary lacks can be taken for a heading, as ★ナンプラー is above ★酒 if neither has an amount, and
+  then it isn't reported if it's forgotten. Adding the food to the dictionary settles it.
 - **Steps** are numbered (`1.`, `①`, `【1】`), or else each line is one. `①を加える` adds what step 1 made.
 - **Portions** are fractions (`半量`, `1/3`, `3分の2`), amounts (`大さじ1` of a listed `大さじ3`) or `残り`.
   After `半分をつぶし、残りは輪切りにする`, `つぶしたバナナ` takes just the half that was mashed.

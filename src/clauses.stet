@@ -1,7 +1,7 @@
 // Parses a sentence into clauses, each of which is one action and the things that it's done to.
 import ./line { Quote }
 import ./mention { Extent, Mention, Thing, Treatment, extent_of, thing_of }
-import ./verbs { Action, Verb }
+import ./verbs { Action, Form, Verb }
 import ./words { Particle, Token, Word }
 
 pub data Clause {
@@ -12,6 +12,7 @@ pub data Clause {
   objects: List<Mention> = [],  // with を or も
   targets: List<Mention> = [],  // with に
   means: List<Mention> = [],    // with で
+  purposes: List<Text> = [],    // words that may say what the objects are for, as in 仕上げに
   is_in_advance: Bool = false,  // 混ぜておく
   is_topical: Bool = false,     // it turns to something new, with は
   is_each: Bool = false,        // それぞれ, with no object
@@ -49,6 +50,7 @@ type Parser {
   objects: List<Mention> = [],
   targets: List<Mention> = [],
   means: List<Mention> = [],
+  purposes: List<Text> = [],
   has_other_object: Bool = false,  // it's done to something that isn't food, as in ラップを敷く
   is_separate: Bool = false,  // it's done to each object by itself
   adverb: Mention? = none,  // a portion that comes after its particle, as in 砂糖を半量加える
@@ -78,7 +80,7 @@ fn Parser.read(edit self, token: Token) {
   match token.word {
     :particle(particle) => @read_particle(particle)
     :known(:verb(verb)) => @read_verb(verb, token.quote)
-    :does(form) => @read_verb(Verb { word: "する", action: @action_of_suru(), form }, token.quote)
+    :does(form) => @read_suru(form, token.quote)
     :known(:filler) | :quantity(:other) => @read_filler()
     :another => @prefix.is_another = true
     :same => @prefix.is_earlier = true
@@ -256,6 +258,7 @@ fn Parser.read_particle(edit self, particle: Particle) {
     :noun => {}
     :filler => {
       if particle == :object { @has_other_object = true }
+      if particle == :target { @purposes.push(@tokens[@at - 1].quote.text) }
       return
     }
     // The second particle of には or にも adds nothing, and nor does that of 切っても.
@@ -294,9 +297,20 @@ fn Parser.finish_phrase(edit self) -> List<Mention> {
   nouns
 }
 
-// 塩こしょうをする seasons something, but 弱火にする moves nothing.
-fn Parser.action_of_suru(self) -> Action {
-  if @previous is :noun | :particle(:object) { :top } else { :prepare }
+fn Parser.read_suru(edit self, form: Form, quote: Quote) {
+  // In ごまをトッピングする or トッピングにする, the second noun is part of the verb.
+  has_food = not (@objects.is_empty() and @topic.is_empty())
+    or @means.any(noun => not noun.thing.is_container())
+  edit nouns = if @previous == :particle(:target) { @targets } else { @phrase }
+  if has_food and nouns.last() is some(noun) and verbs.is_topping(noun.quote.text) {
+    @purposes.push(noun.quote.text)
+    _ = nouns.pop()
+    @previous = :particle(:object)
+  }
+
+  // 塩こしょうをする seasons something, but 弱火にする moves nothing.
+  action: Action = if @previous is :noun | :particle(:object) { :top } else { :prepare }
+  @read_verb(Verb { word: "する", action, form }, quote)
 }
 
 fn Parser.read_verb(edit self, verb: Verb, quote: Quote) {
@@ -450,6 +464,7 @@ fn Parser.finish_clause(edit self, verb: Verb, quote: Quote) {
     objects,
     targets,
     means: replace(edit @means, []),
+    purposes: replace(edit @purposes, []),
     is_each,
     is_in_advance: verb.form == :in_advance,
     is_topical: not topic.is_empty(),

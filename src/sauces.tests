@@ -108,7 +108,7 @@ test "a step that says what members are for adds those that it names, and no oth
     "皿に盛り、{name}に、{named}を加える。",
     "豚肉に{name}に{named}をかける。",
     "{named}を{name}に加えて混ぜる。",
-    "{named}はトッピングする。",
+    "{named}{each("はトッピング", "でトッピング", "をトッピングに")}する。",
   )
   steps = "フライパンで豚肉を焼く。 / {step}"
   expect outline(printed(listed, steps)) == left_out

@@ -31,6 +31,9 @@ pub data Verb { word: Text, action: Action, form: Form }
 // A dictionary has 溶かす among 溶く and 泡立てる, so only the word itself says that there's heat.
 pub fn is_melting(word: Str) -> Bool { word is "溶かす" | "とかす" | "融かす" }
 
+// A dictionary has トッピング among its mixtures, but with する it's also a verb.
+pub fn is_topping(word: Str) -> Bool { word == "トッピング" }
+
 // The parts of a verb that endings are joined to. For 焼く they're 焼き, 焼いて, 焼いた and 焼か.
 data Bases { stem: Text, te: Text, ta: Text, negative: Text }
 

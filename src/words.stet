@@ -233,11 +233,9 @@ fn Vocabulary.settle(self, dictionary: Dictionary, tokens: [Token]) -> List<Toke
       :quantity(:number(_)) if next is :known(:verb(verb)) and verb.action == :divide =>
         :quantity(:other)
       :quantity(:number(_)) => :unknown
-      // 仕上げに still means "to finish" if the list has ■仕上げ.
-      :group(label)
-        if next == :particle(:target)
-          and dictionary.words.get(label) == :filler
-          and @headings.any(heading => heading.1 == label) => :known(:filler)
+      // 仕上げに still means "to finish" if the list has 【仕上げ】.
+      :group(label) if next == :particle(:target) and dictionary.words.get(label) == :filler =>
+        :known(:filler)
       :group(label) if not is_noun and (next == :stop or not @groups.has(label)) => {
         if next is :everything(_)
             | :seasonings

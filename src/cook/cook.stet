@@ -1,5 +1,15 @@
 // Follows a recipe's steps as a cook would, moving the ingredients through the kitchen.
-part actions, batches, bowls, combining, melting, mixtures, nouns, questions, removing, sources
+part actions
+part batches
+part bowls
+part combining
+part melting
+part mixtures
+part nouns
+part purposes
+part questions
+part removing
+part sources
 
 import /src/clauses { Clause }
 import /src/descriptions
@@ -9,6 +19,7 @@ import /src/ingredients { Amount, Ingredient }
 import /src/kitchen { Kitchen, Site }
 import /src/line { Quote }
 import /src/lookup
+import /src/marks
 import /src/mention { Extent, Mention, Thing, Treatment }
 import /src/notes { Finding, Gap }
 import /src/portion { Portion }
@@ -85,7 +96,7 @@ fn Cook.follow_sentence(edit self, sentence: [Token]) {
   @previous = none
   @has_topic = false
   @sentence_bowls = @kitchen.bowls.size
-  for clause in parsed { @follow_clause(clause) }
+  for clause in parsed { @follow_clause(@with_purposes(clause)) }
 }
 
 fn Cook.follow_clause(edit self, clause: Clause) {
