@@ -144,3 +144,11 @@ test "a group before に is still a mixture that things can go into" {
     == ["9 problem used-twice"]
   expect printed("醤油 5g / {listed}", "タレに醤油を加える。 / 豚肉に1をかける。") == []
 }
+
+test "下味をつける adds the group of that name" {
+  (name, step) = each(("下味", "下味をつける"), ("衣", "衣をつける"), ("味付け", "味付けをする"))
+  expect printed(
+    "豚肉 200g / 【{name}】 / 酒 大さじ1 / 塩 小さじ1",
+    "1. 豚肉に{step}。 / 2. フライパンで豚肉を焼く。 / 3. 皿に盛る。",
+  ) == []
+}
