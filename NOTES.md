@@ -25,6 +25,10 @@
   (薬味に小ねぎをのせる), and so does the トッピング of ごまをトッピングする. Just those members are added.
   The name is still a mixture if a step has made one by that name, or if the members are put into
   others that are mixed and waiting (タレにごまを加える). 仕上げに is never a mixture.
+- 下味をつける, 衣をつける, 味付けをする and other verbs that are made from a group's name add what's unused
+  of that group, and any members that are mixed and waiting. If nothing is, they add nothing. If the
+  sentence adds members by name, only those are added, but just cutting or beating one doesn't count.
+  塩で味付けする, with salt from outside the group, leaves a group that a later step names.
 - A fraction is of the listed amount, or of a mixture as it was when something was last added to it.
 - A name with no portion takes whatever remains of it.
 - If a portion of a food is prepared in its own way, naming the food by that verb (つぶしたバナナ,

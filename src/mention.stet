@@ -10,6 +10,7 @@ pub type Thing =
   | food(Text)
   | family(Text)
   | group(Text)
+  | unused_of(Text)  // what's unused of a group, which 下味をつける adds
   | step(Int)
   | mixture(Text)
   | byproduct(Text)

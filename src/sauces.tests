@@ -187,7 +187,14 @@ test "a sentence that seasons with members adds only those" {
 }
 
 test "a food that's described as seasoned has its group on it" {
-  expect printed("豚肉 200g / 【下味】 / 酒 大さじ1 / 塩 小さじ1", "下味をつけた豚肉を焼く。") == []
+  listed = "豚肉 200g / 【下味】 / 酒 大さじ1 / 塩 小さじ1"
+  expect printed(listed, "下味をつけた豚肉を焼く。") == []
+  expect outline(printed(listed, "酒で下味をつけた豚肉を焼く。")) == ["5 problem never-added"]
+}
+
+test "調味料 names the members that a sentence seasons with" {
+  listed = "豚肉 200g / 【下味】 / 酒 大さじ1 / 塩 小さじ1"
+  expect printed(listed, "豚肉に調味料で下味をつける。") == []
 }
 
 test "seasoning with something else leaves a group that a later step adds" {

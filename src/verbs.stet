@@ -34,6 +34,11 @@ pub fn is_melting(word: Str) -> Bool { word is "溶かす" | "とかす" | "融�
 // A dictionary has トッピング among its mixtures, but with する it's also a verb.
 pub fn is_topping(word: Str) -> Bool { word == "トッピング" }
 
+// Whether a noun and its verb say to season or coat a food, as 衣 and つける do.
+pub fn is_seasoning(noun: Str, verb: Str) -> Bool {
+  noun is "下味" | "衣" | "味付け" | "味つけ" and verb is "つける" | "付ける" | "する"
+}
+
 // The parts of a verb that endings are joined to. For 焼く they're 焼き, 焼いて, 焼いた and 焼か.
 data Bases { stem: Text, te: Text, ta: Text, negative: Text }
 

@@ -21,6 +21,14 @@ fn Cook.find_vessel(self, name: Text) -> Int? {
   @kitchen.latest(id => @kitchen.bowls[id].vessel == name and @kitchen.is_in_use(id))
 }
 
+// Whether some of these items are waiting in a bowl, with nothing else but water.
+fn Cook.holds_only(self, id: Int, items: [Int]) -> Bool {
+  contents = @kitchen.contents(id)
+  not (@kitchen.bowls[id].is_served or @kitchen.bowls[id].is_spent)
+    and contents.any(item => items.has(item))
+    and contents.all(item => items.has(item) or @kitchen.kind(item) == :staple)
+}
+
 fn Cook.new_bowl(edit self) -> Int { @blank_bowl() else @kitchen.add_bowl(@site) }
 
 // Returns the bowl that a word such as ボウル means, which may be a clean one.

@@ -9,6 +9,7 @@ part nouns
 part purposes
 part questions
 part removing
+part seasoning
 part sources
 
 import /src/clauses { Clause }
@@ -96,11 +97,14 @@ fn Cook.follow_sentence(edit self, sentence: [Token]) {
   @previous = none
   @has_topic = false
   @sentence_bowls = @kitchen.bowls.size
-  for clause in parsed { @follow_clause(@with_purposes(clause)) }
+  for clause in parsed {
+    @site.quote = clause.quote
+    @season_described(clause, parsed)
+    @follow_clause(@with_seasoning(@with_purposes(clause), parsed))
+  }
 }
 
 fn Cook.follow_clause(edit self, clause: Clause) {
-  @site.quote = clause.quote
   if clause.is_topical { @has_topic = true }
   if clause.is_relative {
     objects = @added_by(clause)
@@ -133,6 +137,18 @@ fn Cook.added_by(self, relative: Clause) -> List<Mention> {
 fn Cook.later_tokens(self) -> [Token] {
   here = (@site.quote.line, @site.quote.column)
   @tokens[@tokens.partition_point(token => (token.quote.line, token.quote.column) <= here)..]
+}
+
+// Whether the wording after this verb has the name or the mark of any of these.
+fn Cook.is_named_later(self, items: [Int]) -> Bool {
+  names = Set.of(items.map(item => @kitchen.items[item].ingredient.name))
+  labels = Set.of(items.flat_map(item => @kitchen.items[item].ingredient.groups))
+  @later_tokens().any(token => match token.word {
+    :known(:food(name)) => names.has(name)
+    :known(:family(name)) => @dictionary.families[name].members.any(food => names.has(food))
+    :group(label) => labels.has(label)
+    else => false
+  })
 }
 
 // Many recipes stop without serving anything. Their dish is the main mixture that they end with.

@@ -19,6 +19,7 @@ fn Cook.resolve(edit self, noun: Mention, action: Action?) -> List<Referent> {
   var referents = match noun.thing {
     :food(name) | :family(name) => @resolve_food(noun, name, action)
     :group(label) => @resolve_group(noun, label)
+    :unused_of(label) => @resolve_unused(noun, label)
     :everything if noun.means_all_ingredients() => @resolve_all_ingredients(noun, action)
     :everything | :seasonings => @resolve_everything(noun, action)
     :it => @resolve_it(noun, action)

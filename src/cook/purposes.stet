@@ -69,10 +69,7 @@ fn Cook.started_mixture(self, label: Text, clause: Clause) -> Int? {
   if clause.action is not :put | :add | :mix { return none }
   named = clause.objects.flat_map(noun => @entries(noun))
   others = lookup.members(@listed, label).filter(item => not named.has(item))
-  @kitchen.latest(id => {
-    bowl = @kitchen.bowls[id]
-    not (bowl.is_served or bowl.is_spent or @kitchen.is_empty(id))
-      and (bowl.is_stirred or not @kitchen.has_solids(id))
-      and @kitchen.contents(id).all(item => others.has(item))
-  })
+  @kitchen.latest(
+    id => @holds_only(id, others) and (@kitchen.bowls[id].is_stirred or not @kitchen.has_solids(id))
+  )
 }
