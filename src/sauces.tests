@@ -202,3 +202,10 @@ test "seasoning with something else leaves a group that a later step adds" {
   steps = "豚肉に塩で味付けする。 / 味付けした豚肉を焼く。 / 酒と醤油を加える。"
   expect samples.printed(samples.dictionary(), listed, steps) == []
 }
+
+test "bread that's dipped in egg goes on by its own name" {
+  expect printed(
+    "食パン 2枚 / 卵 1個 / 牛乳 100ml / バター 10g",
+    "1. バットに卵と牛乳を入れて混ぜる。 / 2. 食パンを卵液に浸す。 / 3. フライパンにバターを熱し、食パンを焼く。 / 4. 皿に盛る。",
+  ) == []
+}
