@@ -209,3 +209,60 @@ test "bread that's dipped in egg goes on by its own name" {
     "1. バットに卵と牛乳を入れて混ぜる。 / 2. 食パンを卵液に浸す。 / 3. フライパンにバターを熱し、食パンを焼く。 / 4. 皿に盛る。",
   ) == []
 }
+
+fn outline_in_full(listed: Str, steps: Str) -> List<Text> {
+  outline(samples.printed(samples.dictionary(), listed, steps))
+}
+
+test "a dipped food goes on as it does in seasonings, whatever is in the mixture" {
+  dipping = each(
+    "ボウルで★を混ぜる。 / 豚肉を★に浸す。",
+    "★を混ぜておく。 / 豚肉を切り、1に漬ける。",
+    "★でタレを作る。 / タレに豚肉を入れて漬け込む。",
+    "豚肉を切る。 / バットで豚肉を★に漬けておく。",
+    "豚肉を切る。 / 豚肉を★で漬ける。",
+    "★を混ぜる。 / 豚肉に★を絡める。",
+    "★を混ぜる。 / 豚肉を★にからめる。",
+    "豚肉を切る。 / ★を加えて絡める。",
+  )
+  (cooking, found) = each(
+    ("フライパンにバターを熱し、豚肉を焼く。 / 豚肉を皿に盛る。", List<Text>()),
+    ("フライパンにバターを熱し、豚肉を入れる。 / 皿に盛る。", []),
+    ("豚肉を取り出し、バターで焼く。 / 皿に盛る。", []),
+    ("フライパンで豚肉を焼く。 / 皿に盛る。", ["3 problem never-added"]),
+    ("フライパンにバターを熱し、豚肉を焼く。 / 豚肉を加える。", ["10 problem used-twice"]),
+    ("フライパンにバターを熱し、豚肉を焼く。 / 醤油を加える。", ["10 problem used-twice"]),
+  )
+  listed = "豚肉 200g / バター 10g / ★{each("酒", "卵", "玉ねぎ")} 50g / ★醤油 大さじ1"
+  expect outline_in_full(listed, "{dipping} / {cooking}") == found
+}
+
+test "the egg that a food was dipped in can't be added again" {
+  listed = "豚肉 200g / 卵 1個 / 薄力粉 10g"
+  start = "{each("卵を溶く。", "")}豚肉に薄力粉をまぶす。"
+  dipping = each("豚肉を溶き卵に浸す。", "豚肉に溶き卵を絡める。", "溶き卵を豚肉につける。")
+  steps = "{start} / {dipping} / フライパンで豚肉を焼く。"
+  expect outline_in_full(listed, "{steps} / 皿に盛る。") == []
+  expect outline_in_full(listed, "{steps} / 卵を加える。") == ["9 problem used-twice"]
+}
+
+test "foods that are dipped together each go on by their own names" {
+  listed = "豚肉 200g / ぶり 2切れ / 卵 1個"
+  dipping = each("豚肉とぶりを卵液に浸す。", "豚肉を卵液に浸す。ぶりも卵液に浸す。")
+  steps = "卵を溶く。 / {dipping} / フライパンで{each("豚肉", "ぶり")}を焼く。"
+  other = if steps.ends_with("豚肉を焼く。") { "ぶり" } else { "豚肉" }
+  expect printed(listed, "{steps} / {other}を加える。 / 皿に盛る。") == []
+  expect outline(printed(listed, "{steps} / 皿に盛る。")) == ["7 question not-in-dish"]
+}
+
+test "a food that's stirred into a batter is still used up" {
+  listed = "食パン 2枚 / 卵 1個 / バナナ 1本"
+  cooking = each("食パンを加える。 / 焼く。", "食パンを卵液に浸す。 / フライパンで食パンを焼く。")
+  steps = "ボウルで卵とバナナを混ぜる。 / {cooking} / バナナをのせる。"
+  expect outline(printed(listed, steps)) == ["9 problem used-twice"]
+}
+
+test "an onion that's only lying in a marinade can be cooked later" {
+  steps = "鶏肉を玉ねぎと醤油に漬ける。 / フライパンで鶏肉を焼く。 / 玉ねぎを加える。 / 皿に盛る。"
+  expect outline_in_full("鶏肉 / 玉ねぎ / 醤油", steps) == []
+}
