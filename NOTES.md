@@ -49,6 +49,11 @@
 - Cutting or washing an ingredient doesn't count as adding it.
 - A mixture goes by the name of its foods, or of its first food once it's stirred. If it has only
   seasonings, it goes by all of them. So naming a seasoning that's in with a food is a second use.
+- A food that's dipped, soaked or coated (浸す, 漬ける, つける, 絡める, 衣をつける) goes on by its own name,
+  and takes the egg or onion of the mixture with it, as it does seasonings. An onion that wasn't
+  stirred in stays behind if a later step names it. Foods that are dipped together come out one by one,
+  and one that's left in the bowl is a question. Where the wording doesn't say which is the coating,
+  it's the egg, or else the side with more seasonings. Throwing away the 卵液 keeps the food.
 - If a name is listed twice, steps use the unmarked entry first, and then the others in order. But
   水溶き片栗粉 or 溶いた片栗粉 means whichever entry is dissolved and waiting, with all that's in its bowl.
 - A pan that's named again is the same pan, unless it was set aside or the step says 別の. A bowl

@@ -379,7 +379,7 @@ fn Parser.read_relative(edit self, verb: Verb, quote: Quote) {
 
   if not added.is_empty() {
     action: Action = if is_container and verb.action == :cook { :cook } else { :top }
-    @prefix.relative = Clause { action, quote, objects: added, is_relative: true }
+    @prefix.relative = Clause { action, quote, verb: verb.word, objects: added, is_relative: true }
   }
 
   if verb.form == :kept or verb.action == :set_aside or is_container { @prefix.is_earlier = true }

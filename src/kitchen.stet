@@ -8,12 +8,18 @@ import ./stock { Place, Stock }
 // Where in the steps something happened.
 pub data Site { step: Int, quote: Quote }
 
+pub type Dip =
+  | undipped
+  | dipped(bowl: Int)  // it was dipped, soaked or coated there
+  | coating            // another food was dipped in it
+
 pub data Item {
   ingredient: Ingredient,
   stock: Stock,
   last_draw: Site? = none,  // when some was last taken from what's unused
   last_use: Site? = none,   // that, or when it was last added as part of a mixture
   preparation: Site? = none,
+  dip: Dip = :undipped,
   is_loose: Bool = false,    // a step may have used less of it than we took it to
   is_carried: Bool = false,  // it went along with a food, as a marinade may or may not
   is_inexact: Bool = false,  // a step didn't say how much it used, so the shares are only a guess

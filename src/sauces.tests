@@ -224,6 +224,7 @@ test "a dipped food goes on as it does in seasonings, whatever is in the mixture
     "★を混ぜる。 / 豚肉に★を絡める。",
     "★を混ぜる。 / 豚肉を★にからめる。",
     "豚肉を切る。 / ★を加えて絡める。",
+    "豚肉を切る。 / ボウルに★と豚肉を入れて漬ける。",
   )
   (cooking, found) = each(
     ("フライパンにバターを熱し、豚肉を焼く。 / 豚肉を皿に盛る。", List<Text>()),
@@ -240,7 +241,12 @@ test "a dipped food goes on as it does in seasonings, whatever is in the mixture
 test "the egg that a food was dipped in can't be added again" {
   listed = "豚肉 200g / 卵 1個 / 薄力粉 10g"
   start = "{each("卵を溶く。", "")}豚肉に薄力粉をまぶす。"
-  dipping = each("豚肉を溶き卵に浸す。", "豚肉に溶き卵を絡める。", "溶き卵を豚肉につける。")
+  dipping = each(
+    "豚肉を溶き卵に浸す。",
+    "豚肉に溶き卵を絡める。",
+    "溶き卵を豚肉につける。",
+    "ボウルに豚肉と卵を入れて絡める。",
+  )
   steps = "{start} / {dipping} / フライパンで豚肉を焼く。"
   expect outline_in_full(listed, "{steps} / 皿に盛る。") == []
   expect outline_in_full(listed, "{steps} / 卵を加える。") == ["9 problem used-twice"]
@@ -265,4 +271,28 @@ test "a food that's stirred into a batter is still used up" {
 test "an onion that's only lying in a marinade can be cooked later" {
   steps = "鶏肉を玉ねぎと醤油に漬ける。 / フライパンで鶏肉を焼く。 / 玉ねぎを加える。 / 皿に盛る。"
   expect outline_in_full("鶏肉 / 玉ねぎ / 醤油", steps) == []
+}
+
+test "a dip can be left behind, used up or thrown away" {
+  steps = each(
+    "豚肉を卵液に浸す。 / 残った卵液は捨てる。 / フライパンで豚肉を焼く。",
+    "豚肉を卵液に浸す。 / 豚肉を取り出して焼く。 / {each("卵", "卵液", "残った卵液")}を加える。",
+    "フライパンで、卵液に浸した豚肉を焼く。",
+  )
+  expect outline_in_full("豚肉 / 卵", "卵で卵液を作る。 / {steps} / 皿に盛る。") == []
+}
+
+test "a batter goes with the food that it's put on" {
+  steps =
+    "{each("", "衣の材料を混ぜ、", "卵を溶く。")}豚肉に衣をつける。 / フライパンで豚肉を焼く。"
+  expect printed("豚肉 / 【衣】 / 卵 / パン粉", "{steps} / 皿に盛る。") == []
+}
+
+test "coating a patty doesn't undo the stirring" {
+  // Once it has been moved into another mixture, any food may be one that's picked out again.
+  (coating, severity) = each(("溶き卵をつける。", "problem"), ("溶き卵に浸す。", "question"))
+  steps = "ひき肉と玉ねぎをこねる。 / {coating} / フライパンでひき肉を焼く。"
+  expect outline_in_full("ひき肉 / 玉ねぎ / 卵", "{steps} / 皿に盛る。") == []
+  expect outline_in_full("ひき肉 / 玉ねぎ / 卵", "{steps} / 玉ねぎを加える。")
+    == ["9 {severity} used-twice"]
 }

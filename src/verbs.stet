@@ -31,6 +31,15 @@ pub data Verb { word: Text, action: Action, form: Form }
 // A dictionary has 溶かす among 溶く and 泡立てる, so only the word itself says that there's heat.
 pub fn is_melting(word: Str) -> Bool { word is "溶かす" | "とかす" | "融かす" }
 
+// A dictionary has these among 入れる and かける, which leave nothing on the food.
+pub fn is_dipping(word: Str) -> Bool {
+  is_coating(word)
+    or word is "浸す" | "ひたす" | "漬ける" | "つける" | "漬け込む" | "つけ込む" | "くぐらせる"
+      | "衣をつける" | "下味をつける"
+}
+
+pub fn is_coating(word: Str) -> Bool { word is "絡める" | "からめる" }
+
 // A dictionary has トッピング among its mixtures, but with する it's also a verb.
 pub fn is_topping(word: Str) -> Bool { word == "トッピング" }
 

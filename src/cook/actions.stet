@@ -185,18 +185,22 @@ fn Cook.add(edit self, clause: Clause) {
   }
 
   target = named_target else @unnamed_target(sources, clause)
-  if clause.is_relative { sources.retain(source => source.origin is :unused(_)) }
+  if clause.is_relative {
+    sources.retain(source => source.origin is :unused(_) or @is_awaited_dip(source, clause, target))
+  }
 
   // 生地を並べる moves nothing if the batter is all that there is.
   is_in_place = named_target is none
     and clause.action != :add
     and sources.all(source => source.origin == :whole(target))
+  before = @kitchen.contents(target)
   if is_implicit or is_in_place {
     @gather_in(sources, target)
   } else {
     @transfer(sources, :bowl(target), :addition)
   }
 
+  @record_dip(clause, sources, target, before)
   is_food = sources.any(source => source.origin is not :unused(item) or @kitchen.is_solid(item))
   if is_food and clause.targets.any(noun => noun.thing is :dish(_)) {
     @kitchen.bowls[target].is_served = true

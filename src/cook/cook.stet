@@ -3,6 +3,7 @@ part actions
 part batches
 part bowls
 part combining
+part dipping
 part melting
 part mixtures
 part nouns
@@ -48,6 +49,7 @@ type Cook {
   reserved: Map<Text, Int> = Map(),  // the item that stands for each byproduct that was kept
   batches: List<Batch> = [],
   batches_in_hand: List<Int> = [],  // those that the sentence is preparing
+  last_added: Set<Int> = Set(),     // what was last put into a bowl that didn't have it
   melted: Int? = none,              // the bowl that butter has just been melted in
   previous: Action? = none,         // the action before this one, in the same sentence
   has_topic: Bool = false,          // the sentence has turned to something new, with は

@@ -56,6 +56,7 @@ fn Cook.singled_out(self, source: Source) -> Source {
   id = source.bowl() else return source
   is_apart = @kitchen.kind(item) == :steeped
     or (@kitchen.is_solid(item) and source.origin is :mixed_in(_, _))
+    or @leaves_coating(item, id)
   if is_apart { Source { ..source, origin: :pick(item, id) } } else { source }
 }
 
@@ -206,6 +207,11 @@ fn Cook.dispose_of(edit self, referents: [Referent], clause: Clause) {
       :discarded(_) => {}
       :unused(_) if clause.action == :drain => drained.push(source.referent)
       :unused(_) => @take(source, :discarded)
+      :whole(id) if @names_dip(source) => for other in @kitchen.contents(id) {
+        if not @is_dipped(other) {
+          @kitchen.move(other, :bowl(id), :discarded, fraction.of(1), @site)
+        }
+      }
       :whole(id) | :pick(_, id) | :mixed_in(_, id) => if clause.action == :drain and is_food {
         @drain(id)
         drained.push(source.referent)

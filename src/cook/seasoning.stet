@@ -47,7 +47,7 @@ fn joined_with_verb(clause: Clause) -> Clause {
   :group(label) = noun.thing else return clause
   is_plain = noun == Mention { thing: noun.thing, quote: noun.quote }
   if not is_plain or not verbs.is_seasoning(label, clause.verb) { return clause }
-  Clause { ..clause, verb: label, objects: [] }
+  Clause { ..clause, verb: "{label}をつける", objects: [] }
 }
 
 fn Cook.group_in(self, verb: Str) -> Text? {

@@ -77,7 +77,9 @@ fn Cook.origin_of(
   if is_unused and (holder is none or holder == avoided) { return :unused(item) }
   id = holder else return :discarded(item)
   bowl = @kitchen.bowls[id]
-  if @goes_by(id, noun, named) {
+  if @is_lifted_out(item, id, named) {
+    :pick(item, id)
+  } else if @goes_by(id, noun, named) {
     :whole(id)
   } else if @kitchen.is_solid(item) and not bowl.is_stirred and not bowl.is_served {
     :pick(item, id)
@@ -90,9 +92,14 @@ fn Cook.origin_of(
 fn Cook.goes_by(self, id: Int, noun: Mention, named: Set<Int>) -> Bool {
   bowl = @kitchen.bowls[id]
   contents = @kitchen.contents(id)
-  solids = contents.filter(item => @kitchen.kind(item) == :solid)
+  var solids = contents.filter(item => @kitchen.kind(item) == :solid)
+  if solids.any(item => named.has(item) and @is_dipped(item)) {
+    solids.retain(item => @kitchen.items[item].dip != :coating)
+  }
+
   if solids.first() is some(first) {
-    return solids.all(item => named.has(item)) or (bowl.is_stirred and named.has(first))
+    is_namesake = bowl.is_stirred and named.has(first) and not @kitchen.items[first].is_carried
+    return is_namesake or solids.all(item => named.has(item))
   }
 
   // Oil that's left in a pan isn't what a later 油 means, but it's what 残った油 means.
@@ -113,9 +120,10 @@ fn Cook.transfer(edit self, sources: [Source], target: Place, intent: Intent) {
     } else {
       // A food that's named from among others may be picked out, or may stand for them all, or may
       // be a second helping.
-      if source.origin is :pick(_, id) {
+      if source.origin is :pick(item, id) {
         @kitchen.bowls[id].is_doubtful = true
-        if intent == :addition and not @kitchen.bowls[id].is_set_aside and not @is_free(source) {
+        is_waiting = @kitchen.bowls[id].is_set_aside or @is_in_dip(item, id)
+        if intent == :addition and not is_waiting and not @is_free(source) {
           @report_repeat([source], target)
         }
       }
@@ -183,8 +191,10 @@ fn Cook.take(edit self, source: Source, target: Place) {
 
   is_named_for_food =
     source.origin is :whole(_) and source.referent.item() is some(name) and @kitchen.is_solid(name)
+  is_named_for_dipped = source.referent.item() is some(name) and @is_dipped(name)
   for item in items {
-    is_carried = is_named_for_food and not @kitchen.is_solid(item)
+    is_coating = is_named_for_dipped and @kitchen.items[item].dip == :coating
+    is_carried = is_named_for_food and (is_coating or not @kitchen.is_solid(item))
     edit tracked = @kitchen.items[item]
     if noun.is_loose or reading.is_loose { tracked.is_loose = true }
     if reading.is_inexact { tracked.is_inexact = true }
@@ -207,7 +217,10 @@ fn Cook.take(edit self, source: Source, target: Place) {
     }
     :pick(item, id) => {
       @kitchen.move(item, :bowl(id), target, taken, @site)
-      if @kitchen.kind(item) == :solid and not @kitchen.has_solids(id) {
+      is_marinade = @is_in_dip(item, id)
+        and @kitchen.contents(id)
+          .all(other => not @kitchen.is_solid(other) or @kitchen.items[other].dip == :coating)
+      if is_marinade or (@kitchen.kind(item) == :solid and not @kitchen.has_solids(id)) {
         @kitchen.bowls[id].is_spent = true
         @kitchen.bowls[id].has_juices = true
       }
