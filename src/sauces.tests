@@ -296,3 +296,13 @@ test "coating a patty doesn't undo the stirring" {
   expect outline_in_full("ひき肉 / 玉ねぎ / 卵", "{steps} / 玉ねぎを加える。")
     == ["9 {severity} used-twice"]
 }
+
+const teriyaki = "ぶり 2切れ / 【タレ】 / 醤油 大さじ2 / みりん 大さじ2"
+
+test "a sauce that's in the pan can be coated on and poured over, but not added again" {
+  start = "1. フライパンでぶりを焼く。 / 2. タレを加える。 / 3. タレを絡める。"
+  expect printed(teriyaki, "{start} / 4. 皿に盛り、フライパンに残ったタレをかける。") == []
+  expect printed(teriyaki, "{start} / 4. タレを加える。 / 5. 皿に盛る。") == [
+    "10:4: problem: タレ (醤油、みりん) is used again, but none is left after step 2 [used-twice]",
+  ]
+}
