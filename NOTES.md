@@ -54,6 +54,12 @@
   stirred in stays behind if a later step names it. Foods that are dipped together come out one by one,
   and one that's left in the bowl is a question. Where the wording doesn't say which is the coating,
   it's the egg, or else the side with more seasonings. Throwing away the 卵液 keeps the food.
+- If all of a group or a named mixture is already in with the food, 絡める adds nothing. 加える, and
+  残りのタレ with any verb, are still a second use. A bare 残ったタレ that has all gone into a pan is a
+  question.
+- フライパンに残ったタレ is the sauce that went into that pan, and never a second use. But if some was kept
+  back, it's that part going into the pan, where the step names no other place and says to put or add
+  it, or to pour it while the food is still there.
 - If a name is listed twice, steps use the unmarked entry first, and then the others in order. But
   水溶き片栗粉 or 溶いた片栗粉 means whichever entry is dissolved and waiting, with all that's in its bowl.
 - A pan that's named again is the same pan, unless it was set aside or the step says 別の. A bowl

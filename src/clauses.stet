@@ -30,6 +30,8 @@ data Prefix {
   extent: Extent = :unsaid,
   except: List<Mention> = [],
   treatment: Treatment? = none,
+  left_in: Text? = none,
+  is_leftover: Bool = false,
   is_another: Bool = false,
   is_earlier: Bool = false,
   is_all: Bool = false,
@@ -133,6 +135,8 @@ fn Parser.read_noun(edit self, thing: Thing, quote: Quote) {
     extent: prefix.extent,
     except: prefix.except,
     treatment: prefix.treatment,
+    left_in: prefix.left_in,
+    is_leftover: prefix.is_leftover,
     is_another: prefix.is_another,
     is_earlier: prefix.is_earlier,
     is_all: prefix.is_all,
@@ -220,6 +224,7 @@ fn Parser.read_extent(edit self, extent: Extent, quote: Quote) {
   } else if @ahead(1) == :particle(:of) or (@is_before_noun() and not @follows_object()) {
     // The half of つぶした半分のバナナ is of the banana, and not of what was mashed.
     if extent.is_fraction() { @prefix.treatment = none }
+    if extent == :portion(:rest) and verbs.is_state(quote.text) { @read_leftover() }
     @prefix.extent = @prefix.extent.then(extent)
     @previous = :filler
   } else if @ahead(1) is :particle(_) and @ahead(1) != :particle(:means) {
@@ -234,6 +239,14 @@ fn Parser.read_extent(edit self, extent: Extent, quote: Quote) {
     }
 
     @previous = :filler
+  }
+}
+
+// 残った is a verb, so a vessel with に before it may belong to it.
+fn Parser.read_leftover(edit self) {
+  @prefix.is_leftover = true
+  if @previous == :particle(:target) and @targets.last()?.thing is some(:vessel(name)) {
+    @prefix.left_in = name
   }
 }
 

@@ -35,6 +35,7 @@ pub data Bowl {
   left: Fraction = fraction.of(1),  // how much of the mixture hasn't been taken out
   moved_to: Int? = none,            // the empty bowl that all of it was poured into
   is_pan: Bool = false,
+  was_pan: Bool = false,  // it has been taken out of its pan
   is_stirred: Bool = false,
   is_served: Bool = false,
   is_set_aside: Bool = false,

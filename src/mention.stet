@@ -13,6 +13,7 @@ pub type Thing =
   | unused_of(Text)  // what's unused of a group, which 下味をつける adds
   | step(Int)
   | mixture(Text)
+  | pan_sauce(bowl: Int, has_food: Bool)  // フライパンに残ったタレ, once its pan has been found
   | byproduct(Text)
   | vessel(Text)
   | dish(Text)
@@ -39,6 +40,8 @@ pub data Mention {
   owner: Thing? = none,          // the ★ of ★の砂糖, or the レモン of レモンの皮
   except: List<Mention> = [],    // the ねぎ of ねぎ以外の材料
   treatment: Treatment? = none,  // つぶしたバナナ, 刻みねぎ
+  left_in: Text? = none,         // the フライパン of フライパンに残ったタレ
+  is_leftover: Bool = false,     // 残ったタレ, and not 残りのタレ
   is_another: Bool = false,      // 別のボウル
   is_earlier: Bool = false,      // 同じボウル, 取っておいたねぎ
   is_all: Bool = false,          // 全ての材料, 材料を全て

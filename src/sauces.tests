@@ -356,3 +356,9 @@ test "the sauce that's left in a pan needs no name of its own" {
   steps = "フライパンでぶりを焼き、醤油を加える。 / 皿に盛り、フライパンに残ったタレをかける。"
   expect printed("ぶり / 醤油", steps) == []
 }
+
+test "a sauce that's boiled down after the food is out can be poured by its name" {
+  start =
+    "フライパンでぶりを焼き、タレを加える。 / ぶりを取り出す。 / フライパンに残ったタレを煮詰める。"
+  expect outline_in_full(teriyaki, "{start} / ぶりを皿に盛り、タレをかける。") == []
+}

@@ -40,6 +40,9 @@ pub fn is_dipping(word: Str) -> Bool {
 
 pub fn is_coating(word: Str) -> Bool { word is "絡める" | "からめる" }
 
+// Whether a word ends as a verb that describes a noun does, like 残った and unlike 残り.
+pub fn is_state(word: Str) -> Bool { word.ends_with("た") or word.ends_with("ている") }
+
 // A dictionary has トッピング among its mixtures, but with する it's also a verb.
 pub fn is_topping(word: Str) -> Bool { word == "トッピング" }
 

@@ -189,6 +189,8 @@ fn Cook.add(edit self, clause: Clause) {
     sources.retain(source => source.origin is :unused(_) or @is_awaited_dip(source, clause, target))
   }
 
+  if verbs.is_coating(clause.verb) { sources = @still_to_coat(clause, sources, target) }
+
   // 生地を並べる moves nothing if the batter is all that there is.
   is_in_place = named_target is none
     and clause.action != :add

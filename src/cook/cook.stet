@@ -10,6 +10,7 @@ part nouns
 part purposes
 part questions
 part removing
+part sauces
 part seasoning
 part sources
 
@@ -102,7 +103,7 @@ fn Cook.follow_sentence(edit self, sentence: [Token]) {
   for clause in parsed {
     @site.quote = clause.quote
     @season_described(clause, parsed)
-    @follow_clause(@with_seasoning(@with_purposes(clause), parsed))
+    @follow_clause(@with_seasoning(@with_purposes(@with_pan_sauce(clause)), parsed))
   }
 }
 

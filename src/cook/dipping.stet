@@ -117,7 +117,7 @@ fn Cook.is_awaited_dip(self, source: Source, clause: Clause, target: Int) -> Boo
 
 // Whether this is the name of a mixture that a dipped food has joined, as 残った卵液 may be.
 fn Cook.names_dip(self, source: Source) -> Bool {
-  source.referent.mention.thing is :group(_) | :mixture(_)
+  is_sauce(source.referent.mention)
     and source.takes_all()
     and source.origin is :whole(id)
     and @kitchen.contents(id).any(item => @is_dipped(item))

@@ -27,6 +27,7 @@ fn Cook.resolve(edit self, noun: Mention, action: Action?) -> List<Referent> {
     :vessel(name) | :dish(name) => refer_to_bowls(noun, [@find_vessel(name) else return []])
     :step(number) => @resolve_step(noun, number)
     :mixture(name) => @resolve_mixture(noun, name, action)
+    :pan_sauce(pan, has_food) => @resolve_pan_sauce(noun, pan, has_food, action)
     :byproduct(name) => @resolve_byproduct(noun, name, action)
   }
 

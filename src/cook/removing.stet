@@ -70,6 +70,7 @@ fn Cook.take_out(edit self, id: Int, leaves_liquid: Bool) {
   is_soaking = before.vessel is not none and not before.is_stirred and leaves_liquid
   if not @kitchen.has_solids(id) or not (before.is_pan or is_soaking) { return }
   @kitchen.bowls[id].vessel = none
+  if before.is_pan { @kitchen.bowls[id].was_pan = true }
   @kitchen.bowls[id].is_pan = false
 
   vessel = @kitchen.add_bowl(@site)

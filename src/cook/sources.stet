@@ -315,8 +315,9 @@ fn Cook.report_repeat(edit self, sources: [Source], target: Place) {
   names = @kitchen.names(items)
   subject = if noun.thing is :food(_) { noun.quote.text } else { "{noun.quote.text} ({names})" }
   is_picked = sources[0].origin is :pick(_, id) and target != :bowl(id)
-  may_be_left =
-    noun.extent == :portion(:rest) and items.any(item => @kitchen.items[item].is_carried)
+  is_in_pan = noun.is_leftover and is_sauce(noun) and items.all(item => @has_been_in_pan(item))
+  may_be_left = is_in_pan
+    or (noun.extent == :portion(:rest) and items.any(item => @kitchen.items[item].is_carried))
   @findings.push(Finding {
     kind: :used_twice,
     quote: noun.quote,
