@@ -362,3 +362,10 @@ test "a sauce that's boiled down after the food is out can be poured by its name
     "フライパンでぶりを焼き、タレを加える。 / ぶりを取り出す。 / フライパンに残ったタレを煮詰める。"
   expect outline_in_full(teriyaki, "{start} / ぶりを皿に盛り、タレをかける。") == []
 }
+
+test "a bare 材料 takes the crumbs that were soaked" {
+  expect printed(
+    "ひき肉 200g / 卵 1個 / パン粉 大さじ3 / 牛乳 大さじ3",
+    "1. パン粉は牛乳に浸しておく。 / 2. ボウルに材料を入れてこねる。 / 3. フライパンで焼く。 / 4. 皿に盛る。",
+  ) == []
+}
