@@ -375,13 +375,14 @@ test "a marked heading doesn't hide a word's everyday meaning" {
 
 const patty = "ひき肉 200g / 玉ねぎ 1個 / バター 10g / ★酒 大さじ1 / ★塩 小さじ1"
 
-test "残りの材料 and a bare 材料 don't take what's been cooked" {
+test "残りの材料 and 切った材料 don't take what's been cooked" {
   all = each(
     "残りの材料を",
     "残りの材料を全て",
     "残りの全ての材料を",
     "★以外の残りの材料と★を",
-    "材料を",
+    "切った材料を",
+    "中身を",
   )
   expect messages(patty, "玉ねぎをバターで炒めておく。 / ボウルに{all}入れる。 / 皿に盛る。")
     == ["the mixture of 玉ねぎ、バター is set aside in step 1 and never reaches the dish"]

@@ -83,6 +83,8 @@ table Everything | text: Str                     | takes_star: Bool {
   after          | "材料をすべて鍋に加える"      | true
   one_word       | "全材料を混ぜる"              | true
   pronoun        | "全部を炒める"                | true
+  bare           | "ボウルに材料を入れる"        | true
+  bare_topic     | "材料は鍋で炒める"            | true
   into_latest    | "全ての材料を加える"          | true
   but_star       | "ボウルに★以外の材料を入れる" | false
   but_star_short | "★以外を炒める"               | false
