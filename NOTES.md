@@ -1,8 +1,7 @@
 # Notes
 
 ## Open questions about the spec
-- **Does a bare 材料 mean 全ての材料?** The checker takes it to mean only what's unused, so
-  ボウルに材料を入れる leaves soaked crumbs behind, and they're reported.
+None.
 
 ## Rules that must always hold
 1. No food appears or vanishes: an ingredient's shares always add up to exactly the listed amount.
@@ -37,10 +36,10 @@
   then only a question.
 - 残りは刻んで鍋に入れる puts in all of the food, unless a later step names the other portion by its verb.
 - 残りの半分 is all that remains if that's a half, and otherwise half of what remains.
-- 全ての材料 takes what's unused, and what earlier steps have mixed, cooked or set aside, but nothing
-  that's served or discarded. Adding one of those mixtures again later is only a question.
+- 全ての材料 and a bare 材料 take what's unused, and what earlier steps have mixed, cooked or set aside,
+  but nothing that's served or discarded. Adding one of those mixtures again later is only a question.
 - ★以外の材料 does the same apart from ★. It leaves a sauce that ★ has gone into, and takes a food
-  that ★ is on. 残りの材料 and a bare 材料 take only what's unused, if anything is.
+  that ★ is on. 残りの材料, 切った材料 and 中身 take only what's unused, if anything is.
 - 残り by itself is the rest of what was last divided.
 - After a step's amount that isn't exact, such as 少々, a leftover or a shortage is only a question.
 - Running out of a listed 少々 is only a question too, unless something else in its group runs out with

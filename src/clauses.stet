@@ -76,7 +76,8 @@ pub fn parse(tokens: [Token]) -> List<Clause> {
 }
 
 fn Parser.read(edit self, token: Token) {
-  if token.word == :everything(true) { @prefix.is_all = true }
+  is_bare = token.word == :everything(:bare) and @prefix.treatment is none
+  if is_bare or token.word == :everything(:all) { @prefix.is_all = true }
   if thing_of(token.word) is some(thing) { return @read_noun(thing, token.quote) }
   if extent_of(token.word) is some(extent) { return @read_extent(extent, token.quote) }
   match token.word {

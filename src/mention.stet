@@ -44,12 +44,12 @@ pub data Mention {
   is_leftover: Bool = false,     // 残ったタレ, and not 残りのタレ
   is_another: Bool = false,      // 別のボウル
   is_earlier: Bool = false,      // 同じボウル, 取っておいたねぎ
-  is_all: Bool = false,          // 全ての材料, 材料を全て
+  is_all: Bool = false,          // 全ての材料, 材料を全て, or a bare 材料
   is_unlisted: Bool = false,     // 塩(分量外)
   is_loose: Bool = false,        // the wording may mean less of it than it's taken to
 }
 
-// Whether this is 全ての材料 or ★以外の材料, and not 残りの材料 or just 材料.
+// Whether this is 材料, 全ての材料 or ★以外の材料, and not 残りの材料 or 切った材料.
 pub fn Mention.means_all_ingredients(self) -> Bool {
   @thing == :everything
     and (@is_all or not @except.is_empty())

@@ -10,6 +10,12 @@ import ./verbs { Form }
 
 pub type Particle = object | topic | also | target | means | source | of | along_with | subject
 
+// What a word such as 材料 takes besides what's unused.
+pub type Reach =
+  | unused  // nothing
+  | bare    // the mixtures that are waiting, unless a verb describes it, as in 切った材料
+  | all     // the mixtures that are waiting
+
 pub type Word =
   | known(Meaning)
   | group(Text)
@@ -23,7 +29,7 @@ pub type Word =
   | each
   | separately
   | all
-  | everything(is_all: Bool)
+  | everything(Reach)
   | seasonings
   | it
   | here
@@ -53,8 +59,9 @@ table grammar(text: Str) -> Word? {
   "ずつ"                             => :each
   "それぞれ" or "別々に"             => :separately
   "すべて" or "全て" or "全部"       => :all
-  "材料" or "中身"                   => :everything(false)
-  "全材料"                           => :everything(true)
+  "中身"                             => :everything(:unused)
+  "材料"                             => :everything(:bare)
+  "全材料"                           => :everything(:all)
   "調味料"                           => :seasonings
   "これ" or "それ" or "もの"         => :it
   "ここ" or "そこ"                   => :here

@@ -146,7 +146,7 @@ fn Cook.members(edit self, label: Text, quote: Quote) -> List<Int> {
   members
 }
 
-// 材料 means whatever hasn't been used yet. If that's nothing, it means all that has.
+// 残りの材料 means whatever hasn't been used yet. If that's nothing, it means all that has.
 fn Cook.resolve_everything(self, noun: Mention, action: Action?) -> List<Referent> {
   items = @items_named(noun.thing).filter(item => action != :prepare or @kitchen.is_solid(item))
   unused = items.filter(item => @kitchen.is_unused(item))
