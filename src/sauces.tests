@@ -369,3 +369,7 @@ test "a bare 材料 takes the crumbs that were soaked" {
     "1. パン粉は牛乳に浸しておく。 / 2. ボウルに材料を入れてこねる。 / 3. フライパンで焼く。 / 4. 皿に盛る。",
   ) == []
 }
+
+test "残りの材料 doesn't take a food that's named beside it" {
+  expect printed("ひき肉 200g / 卵 1個", "ボウルにひき肉と残りの材料を入れる。 / 皿に盛る。") == []
+}
