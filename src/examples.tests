@@ -86,6 +86,7 @@ test "any steps can be checked, and the notes agree with where the food is" (
   for note in report.notes {
     written = submission.lines()[note.quote.line - 1].char_list()
     expect written[note.quote.column - 1] == note.quote.text.char_list()[0]
+    expect not note.message.contains("takes 0 of")
   }
 
   is_followed = not report.notes.any(note => note.kind is :unclear | :not_listed)
@@ -99,6 +100,22 @@ test "any steps can be checked, and the notes agree with where the food is" (
           and note.message.contains(item.ingredient.quote.text)
       )
       expect is_noted == item.stock.is_at(:unused)
+    }
+  }
+}
+
+test "no note says that a step takes none of something" {
+  listed = "豚肉 100g / 玉ねぎ 1個 / 砂糖 大さじ2 / ★酒 / ★塩"
+  supplied = samples.dictionary()
+  start = each("", "豚肉と玉ねぎを焼く。", "★を混ぜておく。")
+  verb = each("加える", "混ぜる", "盛る", "取っておく", "捨てる")
+  names = [
+    "豚肉", "肉", "塩", "★", "★の半量", "残りの★", "塩少々", "塩0g", "材料", "調味料", "それ",
+  ]
+  for first in names {
+    for second in names {
+      found = samples.printed(supplied, listed, "{start}{first}と{second}を{verb}。")
+      expect found.filter(note => note.contains("takes 0 of")) == []
     }
   }
 }

@@ -373,3 +373,26 @@ test "a bare 材料 takes the crumbs that were soaked" {
 test "残りの材料 doesn't take a food that's named beside it" {
   expect printed("ひき肉 200g / 卵 1個", "ボウルにひき肉と残りの材料を入れる。 / 皿に盛る。") == []
 }
+
+test "a food that two nouns of a clause name is a second use, unless one means whatever is left" {
+  listed = "ひき肉 200g / ★塩 小さじ1 / ★酒 大さじ1"
+  verb = each("を入れる", "を混ぜる")
+  sweeping = each("残りの材料", "材料", "全ての材料")
+  nouns = each(
+    "ひき肉と{sweeping}",
+    "{sweeping}とひき肉",
+    "{sweeping}とひき肉200g",
+    "★と{sweeping}",
+    "ひき肉と塩と調味料",
+    "ひき肉と塩と残りの★",
+    "ひき肉と材料★",
+  )
+  expect printed(listed, "ボウルに{nouns}{verb}。") == []
+  expect printed(listed, "ボウルにひき肉と塩と★{verb}。")
+    == ["6:11: problem: ★ (塩) is used again, but none is left after step 1 [used-twice]"]
+}
+
+test "材料A is just the group" {
+  steps = "ボウルに{each("材料", "調味料")}Aを入れる。 / ひき肉を加える。"
+  expect outline(printed("ひき肉 / 塩 1g / A 酒 大さじ1", steps)) == ["3 problem never-added"]
+}
