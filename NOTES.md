@@ -11,6 +11,7 @@ None.
 5. Wording that the checker can't follow yields only a question, and never a problem.
 6. In a recipe that's followed throughout, any food that fails to reach the dish is reported.
 7. Each note points to the line and column that it's about.
+8. No note says that a step takes 0 of something.
 
 ## Other rules
 - Draining throws away the liquid and the seasonings in it, and keeps the food. So pasta that's
@@ -40,6 +41,8 @@ None.
   but nothing that's served or discarded. Adding one of those mixtures again later is only a question.
 - ★以外の材料 does the same apart from ★. It leaves a sauce that ★ has gone into, and takes a food
   that ★ is on. 残りの材料, 切った材料 and 中身 take only what's unused, if anything is.
+- If two nouns of one clause both take a food (塩と★), that's a second use, unless one of them is
+  材料, 調味料 or 残りの★. 材料A and 調味料A mean just the group A.
 - 残り by itself is the rest of what was last divided.
 - After a step's amount that isn't exact, such as 少々, a leftover or a shortage is only a question.
 - Running out of a listed 少々 is only a question too, unless something else in its group runs out with

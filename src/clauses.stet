@@ -153,6 +153,12 @@ fn Parser.read_noun(edit self, thing: Thing, quote: Quote) {
     noun = mention.qualify(owner, noun) else fail Puzzling { at: @at }
   }
 
+  // 材料A means the same as Aの材料.
+  if @previous == :noun and thing is :group(_) and @ahead(-1) is :everything(_) | :seasonings {
+    head = @phrase.pop() else panic("a noun came before")
+    noun = mention.qualify(noun, head) else fail Puzzling { at: @at }
+  }
+
   if prefix.relative is some(relative) {
     @clauses.push(Clause { ..relative, targets: [noun] })
     noun = Mention { ..noun, is_another: false, is_earlier: true }

@@ -36,7 +36,7 @@ fn Cook.put_by(edit self, sources: [Source]) -> List<Referent> {
 
     id = aside else @kitchen.add_bowl(@site)
     aside = id
-    @take(source, :bowl(id))
+    _ = @take(source, :bowl(id))
     @kitchen.bowls[id].is_set_aside = true
 
     // ねぎを少し残して加える adds the rest.
@@ -207,7 +207,7 @@ fn Cook.dispose_of(edit self, referents: [Referent], clause: Clause) {
     match source.origin {
       :discarded(_) => {}
       :unused(_) if clause.action == :drain => drained.push(source.referent)
-      :unused(_) => @take(source, :discarded)
+      :unused(_) => _ = @take(source, :discarded)
       :whole(id) if @names_dip(source) => for other in @kitchen.contents(id) {
         if not @is_dipped(other) {
           @kitchen.move(other, :bowl(id), :discarded, fraction.of(1), @site)
@@ -217,9 +217,9 @@ fn Cook.dispose_of(edit self, referents: [Referent], clause: Clause) {
         @drain(id)
         drained.push(source.referent)
       } else if item is some(named) and (is_food or source.origin is not :whole(_)) {
-        @take(Source { ..source, origin: :pick(named, id) }, :discarded)
+        _ = @take(Source { ..source, origin: :pick(named, id) }, :discarded)
       } else {
-        @take(source, :discarded)
+        _ = @take(source, :discarded)
       }
     }
   }

@@ -112,7 +112,14 @@ type Intent = addition | arrangement
 
 fn Cook.transfer(edit self, sources: [Source], target: Place, intent: Intent) {
   var repeated = List<Source>(), moved = List<Quote>()
-  for source in sources {
+  named = range_of(sources.size).filter(at => not is_whatever_is_left(sources[at]))
+  for at, source in sources {
+    // In 残りの材料とひき肉, the meat goes by its own name.
+    if is_whatever_is_left(source)
+        and named.any(next => next > at and sources[next].is_same(source)) {
+      continue
+    }
+
     is_there = source.bowl() is some(id) and target == :bowl(id)
     if is_there and intent == :arrangement { continue }
     if is_there or source.origin is :mixed_in(_, _) | :discarded(_) {
@@ -128,8 +135,11 @@ fn Cook.transfer(edit self, sources: [Source], target: Place, intent: Intent) {
         }
       }
 
-      @take(source, target)
-      moved.push(source.referent.mention.quote)
+      if @take(source, target) {
+        moved.push(source.referent.mention.quote)
+      } else if not is_whatever_is_left(source) {
+        repeated.push(source)
+      }
     }
   }
 
@@ -148,6 +158,10 @@ fn Cook.transfer(edit self, sources: [Source], target: Place, intent: Intent) {
   if target is :bowl(id) { @kitchen.touch(id, @site) }
 }
 
+fn is_whatever_is_left(source: Source) -> Bool {
+  source.referent.mention.thing is :everything | :seasonings
+}
+
 // Whether there's no set amount of this, so that it can't run out.
 fn Cook.is_free(self, source: Source) -> Bool {
   if source.referent.mention.extent == :to_taste { return true }
@@ -162,7 +176,8 @@ fn Cook.items_of(self, source: Source) -> List<Int> {
   }
 }
 
-fn Cook.take(edit self, source: Source, target: Place) {
+// Returns false if it asks for what's left, and an earlier noun of the clause has left nothing.
+fn Cook.take(edit self, source: Source, target: Place) -> Bool {
   noun = source.referent.mention
   batch = source.referent.batch
   left = match source.origin {
@@ -176,7 +191,7 @@ fn Cook.take(edit self, source: Source, target: Place) {
   }
 
   // In 残りのバナナとつぶしたバナナ, the first noun has taken both.
-  if batch is not none and left.is_zero() { return }
+  if batch is not none and left.is_zero() { return true }
   reading = if batch is some(at) {
     @read_batch_extent(source.referent, at)
   } else {
@@ -185,8 +200,10 @@ fn Cook.take(edit self, source: Source, target: Place) {
 
   taking = reading.portion.take_from(left)
   items = @items_of(source)
+  asked = share_asked(reading.portion, left)
+  if taking.is_short and asked.is_zero() and not items.is_empty() { return false }
   if taking.is_short and not items.is_empty() and not @is_free(source) {
-    @report_shortage(source, items, reading.portion, left)
+    @report_shortage(source, items, asked, left)
   }
 
   is_named_for_food =
@@ -226,6 +243,17 @@ fn Cook.take(edit self, source: Source, target: Place) {
       }
     }
     else => @kitchen.move(items[0], :unused, target, taken, @site)
+  }
+
+  true
+}
+
+// Returns how much of the whole a portion asks for, when `left` of it remains.
+fn share_asked(portion: Portion, left: Fraction) -> Fraction {
+  match portion {
+    :of_whole(share) => share
+    :of_rest(share) => share.times(left)
+    :rest => left
   }
 }
 
@@ -269,13 +297,8 @@ fn Cook.is_unsure_of(self, items: [Int]) -> Bool {
     or items.all(item => @kitchen.items[item].ingredient.amount.is_a_little)
 }
 
-fn Cook.report_shortage(edit self, source: Source, items: [Int], portion: Portion, left: Fraction) {
+fn Cook.report_shortage(edit self, source: Source, items: [Int], asked: Fraction, left: Fraction) {
   noun = source.referent.mention
-  asked = match portion {
-    :of_whole(share) => share
-    :of_rest(share) => share.times(left)
-    :rest => left
-  }
 
   // The members of a group that are short by the same amount share a note.
   var all = copy items
