@@ -396,3 +396,10 @@ test "材料A is just the group" {
   steps = "ボウルに{each("材料", "調味料")}Aを入れる。 / ひき肉を加える。"
   expect outline(printed("ひき肉 / 塩 1g / A 酒 大さじ1", steps)) == ["3 problem never-added"]
 }
+
+test "★で水溶き片栗粉を作る mixes the ★" {
+  expect printed(
+    "豚肉 200g / ★片栗粉 小さじ1 / ★水 小さじ2",
+    "1. ★で水溶き片栗粉を作る。 / 2. フライパンで豚肉を焼く。 / 3. 水溶き片栗粉を加える。 / 4. 皿に盛る。",
+  ) == []
+}
