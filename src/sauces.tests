@@ -403,3 +403,17 @@ test "★で水溶き片栗粉を作る mixes the ★" {
     "1. ★で水溶き片栗粉を作る。 / 2. フライパンで豚肉を焼く。 / 3. 水溶き片栗粉を加える。 / 4. 皿に盛る。",
   ) == []
 }
+
+test "making starch water with something is the same as mixing that first" {
+  listed = "豚肉 200g / {each("", "片栗粉 大さじ1 / ")}★片栗粉 小さじ1 / ★水 小さじ2"
+  means = each("★", "★の半量", "片栗粉と水", "☆")
+  made = "水溶き片栗粉を{each("作る", "作っておく")}。"
+  (before, after) = each(
+    ("", "フライパンで豚肉を焼く。 / 水溶き片栗粉を加える。"),
+    ("", "フライパンで豚肉を焼く。"),
+    ("ボウルに", "フライパンで豚肉を焼く。 / ★を加える。 / 水溶き片栗粉を加える。"),
+    ("フライパンで豚肉を焼く。 / ボウルで", "豚肉に水溶き片栗粉を加える。"),
+  )
+  expect outline(printed(listed, "{before}{means}で{made} / {after} / 皿に盛る。"))
+    == outline(printed(listed, "{before}{means}を混ぜて{made} / {after} / 皿に盛る。"))
+}
