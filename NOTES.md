@@ -64,6 +64,7 @@ None.
   it, or to pour it while the food is still there.
 - If a name is listed twice, steps use the unmarked entry first, and then the others in order. But
   水溶き片栗粉 or 溶いた片栗粉 means whichever entry is dissolved and waiting, with all that's in its bowl.
+- ★で水溶き片栗粉を作る mixes the ★, as ★を混ぜて水溶き片栗粉を作る does.
 - A pan that's named again is the same pan, unless it was set aside or the step says 別の. A bowl
   that's named again in a later step is a clean one, unless the step says 同じ or ①の, or adds to it.
 - A seasoning that's melted by itself (溶かす) with no vessel named is what the sentence goes on to

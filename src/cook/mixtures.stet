@@ -104,17 +104,16 @@ fn Cook.resolve_mixture(edit self, noun: Mention, name: Text, action: Action?) -
 fn Cook.make(edit self, clause: Clause, nouns: [Mention]) {
   name = match nouns.first()?.thing {
     some(:mixture(name) | :group(name)) => name
+    // ★で水溶き片栗粉を作る mixes the ★, which then goes by the name of its starch.
+    _ if nouns.any(is_dissolved) and not foods_among(clause.means).is_empty() => {
+      @mix_means(Clause { ..clause, means: clause.means + clause.targets })
+      return @prepare(Clause { ..clause, targets: [], means: [] })
+    }
     else => return @prepare(clause)
   }
 
   if not clause.means.is_empty() {
-    @combine(Clause {
-      action: :mix,
-      quote: clause.quote,
-      objects: foods_among(clause.means),
-      targets: clause.means.filter(noun => noun.thing.is_container()),
-      is_in_advance: true,
-    })
+    @mix_means(clause)
   } else if @previous is none {
     @focus_on(@kitchen.add_bowl(@site))
   } else {
@@ -122,6 +121,21 @@ fn Cook.make(edit self, clause: Clause, nouns: [Mention]) {
   }
 
   @kitchen.bowls[@focus_bowl() else panic("the mixture is in focus")].name = name
+}
+
+// A dictionary may have 水溶き片栗粉 as one of the starch's aliases.
+fn is_dissolved(noun: Mention) -> Bool {
+  noun.treatment?.action == :beat or noun.quote.text.contains("溶き")
+}
+
+fn Cook.mix_means(edit self, clause: Clause) {
+  @combine(Clause {
+    action: :mix,
+    quote: clause.quote,
+    objects: foods_among(clause.means),
+    targets: clause.means.filter(noun => noun.thing.is_container()),
+    is_in_advance: true,
+  })
 }
 
 // Returns the bowl that タレを作る has just named, if nothing has been put in it yet.
