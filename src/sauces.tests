@@ -143,6 +143,8 @@ test "a group before に is still a mixture that things can go into" {
   expect printed(listed, steps) == []
   expect outline(printed(listed, "タレを混ぜる。 / タレにごまを加える。 / 豚肉にタレをかける。"))
     == ["9 problem used-twice"]
+  expect outline(printed(listed, "タレにタレを加える。 / 豚肉を加える。"))
+    == ["8 problem used-twice"]
   expect printed("醤油 5g / {listed}", "タレに醤油を加える。 / 豚肉に1をかける。") == []
 }
 

@@ -32,7 +32,8 @@ fn Cook.says_purpose(self, target: Mention, label: Text, clause: Clause) -> Bool
 
   // If the list has soy sauce outside the group too, タレに醤油を加える may well mean that.
   (clause.objects + clause.means).any(noun => {
-    not @is_staple(noun)
+    noun.thing != target.thing
+      and not @is_staple(noun)
       and @may_be_member(noun, label)
       and (clause.action == :top or not @has_unused_outside(noun, label))
   })
