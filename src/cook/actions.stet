@@ -195,14 +195,14 @@ fn Cook.add(edit self, clause: Clause) {
   is_in_place = named_target is none
     and clause.action != :add
     and sources.all(source => source.origin == :whole(target))
-  before = @kitchen.contents(target)
+  arrived = @kitchen.bowls[target].arrivals.size
   if is_implicit or is_in_place {
     @gather_in(sources, target)
   } else {
     @transfer(sources, :bowl(target), :addition)
   }
 
-  @record_dip(clause, sources, target, before)
+  @record_dip(clause, sources, target, arrived)
   is_food = sources.any(source => source.origin is not :unused(item) or @kitchen.is_solid(item))
   if is_food and clause.targets.any(noun => noun.thing is :dish(_)) {
     @kitchen.bowls[target].is_served = true

@@ -38,6 +38,7 @@ type Cook {
   dictionary: read Dictionary,
   listed: [Ingredient],
   tokens: [Token],         // all of the steps
+  labels: Set<Text>,       // every group that's in the list
   used_groups: Set<Text>,  // every mark that's in the steps
   kitchen: Kitchen,
   site: Site,  // the verb that's being followed
@@ -71,6 +72,7 @@ pub fn follow(dictionary: Dictionary, recipe: Recipe) -> Outcome {
     dictionary,
     listed,
     tokens,
+    labels: Set.of(listed.flat_map(ingredient => ingredient.groups)),
     used_groups: Set.of(words.filter_map(word => if word is :group(label) { label } else { none })),
     kitchen: Kitchen.new(listed),
     site: Site { step: 0, quote: Quote { line: 1, column: 1, text: "" } },

@@ -2,15 +2,15 @@
 // goes with it, as seasonings do.
 part of cook
 
-// Records which foods in a bowl a clause has dipped. `before` is what the bowl already held.
-fn Cook.record_dip(edit self, clause: Clause, sources: [Source], id: Int, before: [Int]) {
+// Records which foods in a bowl a clause has dipped. `arrived` counts the bowl's earlier arrivals.
+fn Cook.record_dip(edit self, clause: Clause, sources: [Source], id: Int, arrived: Int) {
   // In 豚肉を入れて浸す, the verb before has done the moving.
-  contents = @kitchen.contents(id)
-  is_in_place = contents.size == before.size
-  if not is_in_place { @last_added = Set.of(contents).difference(Set.of(before)) }
+  is_in_place = @kitchen.bowls[id].arrivals.size == arrived
+  if not is_in_place { @last_added = Set.of(@kitchen.bowls[id].arrivals[arrived..]) }
   is_seasoned = (clause.objects + clause.means).any(noun => noun.thing is :unused_of(_))
   if not verbs.is_dipping(clause.verb) and not is_seasoned { return }
 
+  contents = @kitchen.contents(id)
   added = contents.filter(item => @last_added.has(item))
   held = contents.filter(item => not @last_added.has(item))
   foods = if held.is_empty() {

@@ -137,7 +137,7 @@ fn Cook.resolve_group(edit self, noun: Mention, label: Text) -> List<Referent> {
 fn Cook.members(edit self, label: Text, quote: Quote) -> List<Int> {
   members = lookup.members(@listed, label)
   if members.is_empty() and not @findings.any(finding => finding.quote == quote) {
-    defined = Set.of(@listed.flat_map(ingredient => ingredient.groups)).keys()
+    defined = @labels.keys()
     hint = if defined.is_empty() { "" } else { " (the list has {defined.join("、")})" }
     message = "no ingredient is marked {label}{hint}"
     @findings.push(Finding { kind: :undefined_group, quote, message })

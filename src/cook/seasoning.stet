@@ -51,14 +51,10 @@ fn joined_with_verb(clause: Clause) -> Clause {
 }
 
 fn Cook.group_in(self, verb: Str) -> Text? {
-  name = verb.replace("付け", "つけ").trim_suffix("をつける").replace("つけ", "付け")
-  for ingredient in @listed {
-    for label in ingredient.groups {
-      if label.replace("つけ", "付け") == name { return label }
-    }
-  }
-
-  none
+  name = verb.trim_suffix("をつける")
+  ["{name}", name.replace("つけ", "付け"), name.replace("付け", "つけ")].first_where(
+    label => @labels.has(label)
+  )
 }
 
 // Cutting or beating a member only gets it ready. After the verb that's at `seasoned`, a name
@@ -76,14 +72,10 @@ fn Cook.adds_member(self, clause: Clause, label: Text, seasoned: Quote) -> Bool 
 // Returns the members that are still unused, and the bowls that others are waiting in.
 fn Cook.resolve_unused(self, noun: Mention, label: Text) -> List<Referent> {
   members = lookup.members(@listed, label)
-  var stuffs = List<Stuff>()
-  for item in members {
-    if @kitchen.is_unused(item) {
-      stuffs.push(:item(item))
-    } else if @kitchen.holders(item).last_where(id => @holds_only(id, members)) is some(id) {
-      stuffs.push_unique(:bowl(id))
-    }
-  }
-
+  holders = Set.of(
+    members.filter(item => not @kitchen.is_unused(item)).flat_map(item => @kitchen.holders(item))
+  )
+  stuffs = holders.keys().filter(id => @holds_only(id, members)).map(id => Stuff.bowl(id))
+    + members.filter(item => @kitchen.is_unused(item)).map(item => Stuff.item(item))
   stuffs.map(stuff => Referent { stuff, mention: Mention { thing: :it, quote: noun.quote } })
 }
