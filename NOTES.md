@@ -42,7 +42,7 @@ None.
 - ★以外の材料 does the same apart from ★. It leaves a sauce that ★ has gone into, and takes a food
   that ★ is on. 残りの材料, 切った材料 and 中身 take only what's unused, if anything is.
 - If two nouns of one clause both take a food (塩と★), that's a second use, unless one of them is
-  材料, 調味料 or 残りの★. 材料A and 調味料A mean just the group A.
+  材料, 調味料 or 残りの★. 材料と★の半量 takes only half of the ★. 材料A and 調味料A mean just the group A.
 - 残り by itself is the rest of what was last divided.
 - After a step's amount that isn't exact, such as 少々, a leftover or a shortage is only a question.
 - Running out of a listed 少々 is only a question too, unless something else in its group runs out with

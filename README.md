@@ -47,6 +47,8 @@ examples/ has seven sound ones.
   same mark. Steps may call the group by its name or its mark. This has a limit: a food that the
   dictionary lacks can be taken for a heading, as ★ナンプラー is above ★酒 if neither has an amount, and
   then it isn't reported if it's forgotten. Adding the food to the dictionary settles it.
+- **A heading's name** may say what a food is for, so `薬味に小ねぎをのせる` adds just the 小ねぎ. It may
+  also be part of a verb, so `下味をつける` adds what's unused of `【下味】`.
 - **Steps** are numbered (`1.`, `①`, `【1】`), or else each line is one. `①を加える` adds what step 1 made.
 - **Portions** are fractions (`半量`, `1/3`, `3分の2`), amounts (`大さじ1` of a listed `大さじ3`) or `残り`.
   After `半分をつぶし、残りは輪切りにする`, `つぶしたバナナ` takes just the half that was mashed.
@@ -66,7 +68,7 @@ name.
 | `mixtures` | names such as タレ and 生地 |
 | `liquids`, `scraps` | byproducts such as ゆで汁 and 皮, which are tracked if a step keeps them |
 | `pans`, `bowls`, `dishes` | vessels. What's put on a dish is served |
-| `actions` | `add: 加える 足す`. Give a verb's dictionary form, or a noun that takes する. The actions are `prepare`, `divide`, `put`, `add`, `top`, `mix`, `beat`, `cook`, `make`, `set_aside`, `drain`, `discard` and `serve`. Under `beat`, 溶かす (or とかす, 融かす) also means melting, so a food can be cooked in the butter |
+| `actions` | `add: 加える 足す`. Give a verb's dictionary form, or a noun that takes する. The actions are `prepare`, `divide`, `put`, `add`, `top`, `mix`, `beat`, `cook`, `make`, `set_aside`, `drain`, `discard` and `serve`. Under `beat`, 溶かす (or とかす, 融かす) also means melting, so a food can be cooked in the butter. Under `put`, `add` or `top`, 浸す, 漬ける and 絡める also mean that the food goes on by its own name. トッピングする needs no entry |
 | `portions` | `1/2: 半量`, or `rest`, `a_little` or `to_taste` in place of the fraction |
 | `units`, `other_units` | `ml cc` or `大さじ: 15 ml`, and units that don't measure food, such as 分 |
 | `fillers` | words that move nothing, such as 弱火 |
@@ -87,7 +89,7 @@ Proved, for every input:
 Reducing a fraction to its lowest terms is checked on every call.
 
 Reading the Japanese is only tested: which lines are headings, which words are unclear, which portion
-a preparation names, what each step moves and where to, and what it discards or serves. So is turning
-leftovers into notes, and their wording and places. The tests have examples, plain models of headings,
-groups and portions, random steps, and sound recipes with each character of their wording garbled in
-turn.
+a preparation names, which food is dipped in which, what each step moves and where to, and what it
+discards or serves. So is turning leftovers into notes, and their wording and places. The tests have
+examples, plain models of headings, groups and portions, wordings that have to agree with each other,
+random steps, and sound recipes with each character of their wording garbled in turn.
