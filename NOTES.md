@@ -1,7 +1,10 @@
 # Notes
 
 ## Open questions about the spec
-None.
+- Is a food that's listed along with a marinade a part of it? In 鶏肉と玉ねぎと醤油を入れて漬ける, then
+  鶏肉を焼く, the onion is taken to go along with the chicken. So is the ピーマン in なすとピーマンと醤油を
+  入れて漬ける, then なすを焼く, which gets no note if it's forgotten. Nothing in the dictionary tells the
+  two apart, and asking about one would ask about both.
 
 ## Rules that must always hold
 1. No food appears or vanishes: an ingredient's shares always add up to exactly the listed amount.
@@ -54,8 +57,12 @@ None.
 - A food that's dipped, soaked or coated (浸す, 漬ける, つける, 絡める, 衣をつける) goes on by its own name,
   and takes the egg or onion of the mixture with it, as it does seasonings. An onion that wasn't
   stirred in stays behind if a later step names it. Foods that are dipped together come out one by one,
-  and one that's left in the bowl is a question. Where the wording doesn't say which is the coating,
-  it's the egg, or else the side with more seasonings. Throwing away the 卵液 keeps the food.
+  and one that's left in the bowl is a question, unless they've been stirred together since. One comes
+  out to be cooked, or to be given something that isn't in the dip, even if no vessel is named. Where
+  the wording doesn't say which is the coating, it's the egg, or else the side with more seasonings.
+  Throwing away the 卵液 keeps the food.
+- A food that's only lying with others, and is cooked with no vessel named, is cooked along with them,
+  as in パンにチーズをのせる。パンを焼く。
 - If all of a group or a named mixture is already in with the food, 絡める adds nothing. 加える, and
   残りのタレ with any verb, are still a second use. A bare 残ったタレ that has all gone into a pan is a
   question.

@@ -32,6 +32,7 @@ pub data Bowl {
   vessel: Text? = none,
   name: Text? = none,
   arrivals: List<Int> = [],         // every item that has ever been in it, in order
+  stirred_arrivals: Int = 0,        // how many of those had come when it was last stirred
   left: Fraction = fraction.of(1),  // how much of the mixture hasn't been taken out
   moved_to: Int? = none,            // the empty bowl that all of it was poured into
   is_pan: Bool = false,

@@ -263,6 +263,57 @@ test "foods that are dipped together each go on by their own names" {
   expect outline(printed(listed, "{steps} / 皿に盛る。")) == ["7 question not-in-dish"]
 }
 
+test "a dipped food that's cooked with no pan named leaves the other behind" {
+  steps = "なすとピーマンを醤油に漬ける。 / なすを焼く。 / 器に盛る。"
+  expect samples.printed(samples.dictionary(), "なす / ピーマン / 醤油", steps) == [
+    "6:12: question: the mixture of ピーマン、醤油 from step 1 never reaches the dish, or do the steps mean something else? [not-in-dish]",
+  ]
+}
+
+test "however one dipped food goes on, the other is noted exactly if it's forgotten" {
+  listed = "なす / ピーマン / ★醤油 / ★{each("酒", "卵")} / バター"
+  dipping = each("なすとピーマンを★に漬ける。", "★を混ぜる。なすを★に浸す。ピーマンも浸す。")
+  (food, other) = each(("なす", "ピーマン"), ("ピーマン", "なす"))
+  pan = each("", "フライパンで")
+  cooking = each(
+    "{pan}{food}を焼き、バターを加える。",
+    "{food}は{pan}バターで炒める。",
+    "{food}を切り、{pan}炒め、バターを加える。",
+    "{food}にバターを塗り、{pan}焼く。",
+    "{food}とバターを混ぜ、{pan}焼く。",
+  )
+  steps = "{dipping} / {cooking}"
+  expect outline_in_full(listed, "{steps} / {other}を加える。 / 器に盛る。") == []
+  [note] =
+    samples.printed(samples.dictionary(), listed, "{steps} / 器に盛る。") else panic("one note")
+  expect note.starts_with("8:") and note.contains(": question: ") and note.contains(other)
+  expect note.ends_with("[not-in-dish]") and not note.contains(food)
+}
+
+test "foods that are dipped together stay together while a step has no need to part them" {
+  step = each(
+    "なすとピーマンを焼く。",
+    "野菜を焼く。",
+    "焼く。",
+    "なすに★を絡め、焼く。",
+    "混ぜ、なすを焼く。",
+  )
+  steps = "なすとピーマンを★に漬ける。 / {step} / 器に盛る。"
+  expect outline_in_full("なす / ピーマン / ★醤油", steps) == []
+}
+
+test "dipped foods that are floured one by one get a question at most" {
+  steps =
+    "なすとピーマンを醤油に漬ける。 / なすに片栗粉をまぶす。 / ピーマンに片栗粉をまぶして焼く。"
+  expect outline_in_full("なす / ピーマン / 醤油 / 片栗粉 適量", steps)
+    == ["8 question not-in-dish"]
+}
+
+test "what's only put on a dipped food is cooked with it" {
+  steps = "鶏肉を醤油に漬ける。 / チーズをのせる。 / 鶏肉を焼く。 / 器に盛る。"
+  expect outline_in_full("鶏肉 / 醤油 / チーズ", steps) == []
+}
+
 test "a food that's stirred into a batter is still used up" {
   listed = "食パン 2枚 / 卵 1個 / バナナ 1本"
   cooking = each("食パンを加える。 / 焼く。", "食パンを卵液に浸す。 / フライパンで食パンを焼く。")
@@ -271,7 +322,8 @@ test "a food that's stirred into a batter is still used up" {
 }
 
 test "an onion that's only lying in a marinade can be cooked later" {
-  steps = "鶏肉を玉ねぎと醤油に漬ける。 / フライパンで鶏肉を焼く。 / 玉ねぎを加える。 / 皿に盛る。"
+  pan = each("フライパンで", "")
+  steps = "鶏肉を玉ねぎと醤油に漬ける。 / {pan}鶏肉を焼く。 / 玉ねぎを加える。 / 皿に盛る。"
   expect outline_in_full("鶏肉 / 玉ねぎ / 醤油", steps) == []
 }
 

@@ -175,7 +175,7 @@ fn Cook.add(edit self, clause: Clause) {
   nouns = clause.objects + foods_among(clause.means)
   is_implicit = nouns.is_empty()
   objects = if is_implicit { @subject(clause) } else { @resolve_all(nouns, clause.action) }
-  named_target = @open_target(clause.targets, clause.action)
+  named_target = @open_target(clause.targets, clause.action, objects)
   var sources = @locate(objects, named_target else @workplace())
   if named_target is none and @workplace() is some(id) {
     // 全ての材料を加える adds the others to the mixture that's under way.
@@ -260,7 +260,7 @@ fn Cook.serve(edit self, clause: Clause) {
     @resolve_all(clause.objects, :serve)
   }
 
-  target = @open_target(clause.targets, :serve)
+  target = @open_target(clause.targets, :serve, objects)
     else @kitchen.latest(id => @kitchen.bowls[id].is_served and @kitchen.is_in_use(id))
     else @new_bowl()
 

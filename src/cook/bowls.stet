@@ -56,7 +56,7 @@ fn Cook.is_continued(self, id: Int, action: Action) -> Bool {
 }
 
 // Returns the bowl that a clause's に names, after gathering those things in it.
-fn Cook.open_target(edit self, targets: [Mention], action: Action) -> Int? {
+fn Cook.open_target(edit self, targets: [Mention], action: Action, objects: [Referent]) -> Int? {
   if targets.is_empty() { return none }
   referents = @resolve_all(foods_among(targets), none)
   if targets.first_where(noun => noun.thing.is_container()) is some(container) {
@@ -65,14 +65,26 @@ fn Cook.open_target(edit self, targets: [Mention], action: Action) -> Int? {
     return id
   }
 
-  @gather(referents)
+  @gather(referents, objects)
 }
 
-// Brings things together in the bowl that one of them is in, or else in a new one.
-fn Cook.gather(edit self, referents: [Referent]) -> Int {
+// Brings things together in the bowl that one of them is in, or else in a new one. A food stays in
+// its dip if what's to be `added` is there too, as in なすにタレを絡める.
+fn Cook.gather(edit self, referents: [Referent], added: [Referent] = []) -> Int {
   sources = @locate(referents, none)
-  home = sources.filter(source => source.takes_all()).filter_map(source => source.bowl())
-  id = home.first() else @new_bowl()
+  homes = sources.filter_map(source => {
+    id = try source.bowl()
+    stays = not @leaves_dip(source, sources) or @locate(added, id).any(other => other.bowl() == id)
+    if stays and source.takes_all() { id } else { none }
+  })
+
+  id = homes.first() else @new_bowl()
+
+  // It may only be lying beside the others, and go on with them.
+  if homes.is_empty() and sources.any(source => @leaves_dip(source, sources)) {
+    @kitchen.bowls[id].is_doubtful = true
+  }
+
   @gather_in(sources, id)
   id
 }

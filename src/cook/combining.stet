@@ -18,7 +18,7 @@ fn Cook.combine(edit self, clause: Clause) {
 
   referents = subject + @resolve_all(foods_among(clause.means), clause.action)
   vessels = (clause.means + clause.objects).filter(noun => noun.thing.is_container())
-  named_target = @open_target(clause.targets + vessels, clause.action)
+  named_target = @open_target(clause.targets + vessels, clause.action, referents)
   var sources = @locate(referents, named_target)
   if clause.is_relative { sources.retain(source => source.origin is :unused(_)) }
   target = named_target
@@ -38,7 +38,13 @@ fn Cook.combine(edit self, clause: Clause) {
   @name_after_group(target, clause.objects)
   edit bowl = @kitchen.bowls[target]
   bowl.is_set_aside = false
-  if clause.action == :cook { bowl.is_pan = true } else { bowl.is_stirred = true }
+  if clause.action == :cook {
+    bowl.is_pan = true
+  } else {
+    bowl.is_stirred = true
+    bowl.stirred_arrivals = bowl.arrivals.size
+  }
+
   @focus_on(target)
 }
 
@@ -59,7 +65,8 @@ fn Cook.homes(self, sources: [Source]) -> List<Int> {
   sources.filter_map(source => {
     id = try source.bowl()
     stays = source.origin is not :mixed_in(_, _) or id == workplace
-    if stays and source.takes_all() and @kitchen.is_in_use(id) { id } else { none }
+    if not stays or @leaves_dip(source, sources) { return none }
+    if source.takes_all() and @kitchen.is_in_use(id) { id } else { none }
   })
 }
 

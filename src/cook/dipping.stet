@@ -87,15 +87,26 @@ fn Cook.is_in_dip(self, item: Int, id: Int) -> Bool {
 // Whether naming a dipped food takes it from among others that go their own ways.
 fn Cook.is_lifted_out(self, item: Int, id: Int, named: Set<Int>) -> Bool {
   if not @is_in_dip(item, id) { return false }
-  is_stirred = @kitchen.bowls[id].is_stirred
+  bowl = @kitchen.bowls[id]
   solids = @kitchen.contents(id).filter(other => @kitchen.kind(other) == :solid)
   others = solids.filter(other => not named.has(other))
 
-  // A stirred mixture goes by its first food, unless a later step shows otherwise.
-  is_namesake = is_stirred and named.has(solids[0])
+  // A stirred mixture goes by its first food, unless a later step shows otherwise. A sauce that was
+  // stirred before the food went in doesn't.
+  is_namesake = bowl.is_stirred
+    and named.has(solids[0])
+    and bowl.arrivals[..bowl.stirred_arrivals].has(solids[0])
   if not is_namesake and others.any(other => @is_in_dip(other, id)) { return true }
-  separate = others.filter(other => @is_in_dip(other, id) or not (is_stirred or @is_egg(other)))
+  separate =
+    others.filter(other => @is_in_dip(other, id) or not (bowl.is_stirred or @is_egg(other)))
   not separate.is_empty() and @is_named_later(separate)
+}
+
+// Whether this is a dipped food that has to come out of its bowl, when it's named with `sources`.
+// If it were worked on where it is, the others would go along with it unnoticed.
+fn Cook.leaves_dip(self, source: Source, sources: [Source]) -> Bool {
+  source.origin is :pick(item, id)
+    and @is_lifted_out(item, id, Set.of(sources.filter_map(other => other.referent.item())))
 }
 
 // Whether taking a dipped food out leaves an egg or an onion behind, as part of its marinade.
