@@ -55,7 +55,8 @@ fn is_covered(finding: Finding, gaps: [Gap]) -> Bool {
 }
 
 fn note_on(finding: Finding, gaps: [Gap]) -> Note {
-  claim result.kind == finding.kind and result.quote == finding.quote
+  claim result.tells(finding)
+  claim (result.severity == :problem) == is_certain(finding, gaps)
   claim (result.severity == :problem)
     == (not finding.is_guess and every gap in gaps { not could_explain(gap, finding) })
 
@@ -77,11 +78,45 @@ fn note_on(finding: Finding, gaps: [Gap]) -> Note {
   note
 }
 
+pub spec fn Kind.is_forgetting(self) -> Bool {
+  self is :never_added | :partly_added | :set_aside | :not_in_dish
+}
+
+// Whether the note has the finding's kind and place, and begins with its words.
+pub spec fn Note.tells(self, finding: Finding) -> Bool {
+  @kind == finding.kind
+    and @quote == finding.quote
+    and finding.message.bytes.is_prefix_of(@message.bytes)
+}
+
+pub spec fn Note.asks(self, gap: Gap) -> Bool {
+  @severity == :question and @kind == gap.kind and @quote == gap.quote and @message == gap.message
+}
+
+// Whether a sentence that gets a question names this ingredient.
+pub spec fn is_asked_about(item: Int, gaps: [Gap]) -> Bool {
+  any gap in gaps { gap.items.has(item) }
+}
+
+// Whether a finding stands whatever the unclear wording means.
+spec fn is_certain(finding: Finding, gaps: [Gap]) -> Bool {
+  not finding.is_guess and every gap in gaps {
+    match finding.kind {
+      :undefined_group => true
+      :used_twice => gap.quote.line > finding.quote.line
+        or (gap.quote.line == finding.quote.line and gap.quote.column >= finding.quote.column)
+      else => gap.is_contained
+        and finding.is_untouched
+        and every item in finding.items { not gap.items.has(item) }
+    }
+  }
+}
+
 // Returns the notes in the order of their places.
 pub fn judge(findings: [Finding], gaps: [Gap]) -> List<Note> {
   // Wording that can't be followed gets a question.
   claim every gap in gaps {
-    any note in result { note.severity == :question and note.quote == gap.quote }
+    any note in result { note.asks(gap) }
   }
 
   // If it could mean anything, nothing is flatly called forgotten, and nor is anything that comes
@@ -105,6 +140,33 @@ pub fn judge(findings: [Finding], gaps: [Gap]) -> List<Note> {
       }
     }
   }
+
+  // Whatever is unclear, a finding is only left out if it's about forgotten food, and the sentences
+  // that get questions name all of that food.
+  claim every finding in findings {
+    if not finding.kind.is_forgetting()
+        or finding.items.is_empty()
+        or any item in finding.items { not is_asked_about(item, gaps) } {
+      any note in result { note.tells(finding) }
+    }
+  }
+
+  // An undefined group, a second use before any unclear wording, and a food that no step mentions
+  // when only verbs are unknown, are all still problems.
+  claim every finding in findings {
+    if is_certain(finding, gaps) {
+      any note in result { note.tells(finding) and note.severity == :problem }
+    }
+  }
+
+  // No note is made up, and nothing else is a problem.
+  claim every note in result {
+    (any gap in gaps { note.asks(gap) }) or any finding in findings {
+      note.tells(finding) and (note.severity == :problem) == is_certain(finding, gaps)
+    }
+  }
+
+  claim every at in 1..result.size { not precedes(result[at].quote, result[at - 1].quote) }
 
   var notes = gaps.map(gap => Note {
     severity: :question,
