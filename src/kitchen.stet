@@ -203,17 +203,33 @@ pub fn Kitchen.leftovers(self) -> List<Leftover> {
     }
   }
 
+  // Exactly the shares that are left over are listed.
+  claim every leftover in result { @is_leftover(leftover.item, leftover.place) }
+  claim every item in 0..@items.size {
+    every place: Place {
+      if @is_leftover(item, place) { result.has(Leftover { item, place }) }
+    }
+  }
+
   var found = List<Leftover>()
   for item in 0..@items.size { found.append(@leftovers_of(item)) }
 
   found
 }
 
-spec fn Kitchen.is_leftover(self, item: Int, place: Place) -> Bool {
+// Whether some of an item is in a place where the recipe mustn't leave it.
+pub spec fn Kitchen.is_leftover(self, item: Int, place: Place) -> Bool {
   0 <= item < @items.size and @items[item].stock.units_at(place) > 0 and match place {
     :unused => true
     :discarded => false
-    :bowl(id) => 0 <= id < @bowls.size and not @is_final(item, place)
+    :bowl(id) => 0 <= id < @bowls.size
+      and not @bowls[id].is_served
+      and not @bowls[id].is_spent
+      and match @items[item].ingredient.kind {
+        :solid | :seasoning => true
+        :steeped => not @bowls[id].is_set_aside
+        :staple => false
+      }
   }
 }
 
