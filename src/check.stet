@@ -1,15 +1,78 @@
 // Checks one submission.
 import ./audit
-import ./cook/cook
+import ./cook/cook { Outcome }
 import ./dictionary { Dictionary }
 import ./kitchen { Kitchen }
-import ./notes { Note }
+import ./notes { Finding, Note }
 import ./recipe
+import ./stock { Place }
 
 pub data Report { notes: List<Note>, kitchen: Kitchen }
 
+spec fn is_about_wording(note: Note) -> Bool { note.kind is :unclear | :not_listed }
+
+spec fn Report.fits(self, note: Note, place: Place) -> Bool {
+  audit.fits(@kitchen, note.kind, note.quote, note.items, place)
+}
+
+// Each leftover has a note at its place, unless a sentence that gets a question names it.
+spec fn Report.misses_nothing(self) -> Bool {
+  every item in 0..@kitchen.items.size {
+    every place: Place {
+      if @kitchen.is_leftover(item, place) {
+        any note in @notes {
+          note.items.has(item) and (@fits(note, place) or is_about_wording(note))
+        }
+      }
+    }
+  }
+}
+
+// If all of the wording was followed, that note is a problem, unless it rests on a guess.
+spec fn Report.is_firm(self) -> Bool {
+  (any note in @notes { is_about_wording(note) }) or every item in 0..@kitchen.items.size {
+    every place: Place {
+      if @kitchen.is_leftover(item, place) {
+        any note in @notes {
+          note.items.has(item)
+            and @fits(note, place)
+            and (note.severity == :problem or audit.is_in_doubt(@kitchen, note.items, place))
+        }
+      }
+    }
+  }
+}
+
+// Only leftovers are called forgotten, so nothing that's discarded or served is. Wording that can't
+// be followed is never a problem.
+spec fn Report.is_fair(self) -> Bool {
+  every note in @notes {
+    (not note.kind.is_forgetting() or any place: Place { @fits(note, place) })
+      and not (is_about_wording(note) and note.severity == :problem)
+  }
+}
+
 pub fn check(dictionary: Dictionary, submission: Str) -> Report {
-  outcome = cook.follow(dictionary, recipe.read(dictionary, submission))
-  findings = outcome.findings + audit.forgotten(outcome.kitchen)
-  Report { notes: notes.judge(findings, outcome.gaps), kitchen: outcome.kitchen }
+  claim if succeeds {
+    result.misses_nothing() and result.is_firm() and result.is_fair()
+  }
+
+  report_on(cook.follow(dictionary, recipe.read(dictionary, submission)))
+}
+
+fn report_on(take outcome: Outcome) -> Report {
+  claim identical(result.kitchen, (old outcome).kitchen)
+  claim result.misses_nothing()
+  claim result.is_firm()
+  claim result.is_fair()
+
+  misuses: List<Finding> = outcome.findings.map(misuse => misuse)
+  findings = misuses + audit.forgotten(outcome.kitchen)
+  report = Report { notes: notes.judge(findings, outcome.gaps), kitchen: outcome.kitchen }
+  prove if not (old outcome).gaps.is_empty() {
+    any note in report.notes { note.asks((old outcome).gaps[0]) }
+  }
+
+  prove (old outcome).gaps.is_empty() or any note in report.notes { is_about_wording(note) }
+  report
 }

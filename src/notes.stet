@@ -22,9 +22,14 @@ pub data Finding {
   is_untouched: Bool = false,  // it's about ingredients that no step that we followed has handled
 }
 
+// What can be seen to be wrong before the last step is over.
+pub type Misuse = Finding where it.kind is :used_twice | :undefined_group
+
+pub type GapKind = Kind where it is :unclear | :not_listed
+
 // Wording that we couldn't follow.
 pub data Gap {
-  kind: Kind = :unclear,
+  kind: GapKind = :unclear,
   quote: Quote,
   message: Text,
   items: List<Int> = [],       // the ingredients that it names
@@ -32,7 +37,7 @@ pub data Gap {
 }
 
 pub type Severity = problem | question
-pub data Note { severity: Severity, kind: Kind, quote: Quote, message: Text }
+pub data Note { severity: Severity, kind: Kind, quote: Quote, message: Text, items: List<Int> }
 
 fn precedes(a: Quote, b: Quote) -> Bool { (a.line, a.column) < (b.line, b.column) }
 
@@ -65,6 +70,7 @@ fn note_on(finding: Finding, gaps: [Gap]) -> Note {
     kind: finding.kind,
     quote: finding.quote,
     message: finding.message,
+    items: finding.items,
   }
 
   if gaps.first_where(gap => could_explain(gap, finding)) is some(gap) {
@@ -82,15 +88,20 @@ pub spec fn Kind.is_forgetting(self) -> Bool {
   self is :never_added | :partly_added | :set_aside | :not_in_dish
 }
 
-// Whether the note has the finding's kind and place, and begins with its words.
+// Whether the note has the finding's kind, place and ingredients, and begins with its words.
 pub spec fn Note.tells(self, finding: Finding) -> Bool {
   @kind == finding.kind
     and @quote == finding.quote
+    and @items == finding.items
     and finding.message.bytes.is_prefix_of(@message.bytes)
 }
 
 pub spec fn Note.asks(self, gap: Gap) -> Bool {
-  @severity == :question and @kind == gap.kind and @quote == gap.quote and @message == gap.message
+  @severity == :question
+    and @kind == gap.kind
+    and @quote == gap.quote
+    and @message == gap.message
+    and @items == gap.items
 }
 
 // Whether a sentence that gets a question names this ingredient.
@@ -134,9 +145,7 @@ pub fn judge(findings: [Finding], gaps: [Gap]) -> List<Note> {
   claim if gaps.is_empty() {
     every finding in findings {
       any note in result {
-        note.kind == finding.kind
-          and note.quote == finding.quote
-          and (note.severity == :problem) == not finding.is_guess
+        note.tells(finding) and (note.severity == :problem) == not finding.is_guess
       }
     }
   }
@@ -173,6 +182,7 @@ pub fn judge(findings: [Finding], gaps: [Gap]) -> List<Note> {
     kind: gap.kind,
     quote: gap.quote,
     message: gap.message,
+    items: gap.items,
   })
 
   for finding in findings {

@@ -24,7 +24,7 @@ import /src/line { Quote }
 import /src/lookup
 import /src/marks
 import /src/mention { Extent, Mention, Thing, Treatment }
-import /src/notes { Finding, Gap }
+import /src/notes { Finding, Gap, Misuse }
 import /src/portion { Portion }
 import /src/recipe { Recipe }
 import /src/stock { Place }
@@ -32,7 +32,7 @@ import /src/verbs { Action }
 import /src/words { Token, Vocabulary }
 
 // How the kitchen stands after the last step, and what was noticed on the way.
-pub data Outcome { kitchen: Kitchen, findings: List<Finding>, gaps: List<Gap> }
+pub data Outcome { kitchen: Kitchen, findings: List<Misuse>, gaps: List<Gap> }
 
 type Cook {
   dictionary: read Dictionary,
@@ -42,7 +42,7 @@ type Cook {
   used_groups: Set<Text>,  // every mark that's in the steps
   kitchen: Kitchen,
   site: Site,  // the verb that's being followed
-  findings: List<Finding> = [],
+  findings: List<Misuse> = [],
   gaps: List<Gap> = [],
   focus: List<Referent> = [],  // what was last handled, which a verb with no object acts on
   in_hand: List<Referent> = [],  // the last focus that had solid food in it
