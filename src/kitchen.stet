@@ -48,11 +48,12 @@ pub data Bowl {
 // One ingredient's part in an action. `share` is a fraction of the listed amount.
 pub data Move { site: Site, item: Int, share: Fraction, target: Place, vessel: Text? }
 
-pub data Kitchen {
-  items: List<Item>,
-  bowls: List<Bowl> = [],
-  moves: List<Move> = [],
-  turns: Int = 0,
+// Only this module can change a kitchen.
+pub type Kitchen {
+  pub readonly items: List<Item>,
+  pub readonly bowls: List<Bowl> = [],
+  pub readonly moves: List<Move> = [],
+  pub readonly turns: Int = 0,
 }
 
 pub fn Kitchen.new(listed: [Ingredient]) -> Kitchen {
@@ -75,6 +76,11 @@ pub fn Kitchen.is_empty(self, bowl: Int) -> Bool {
 
 pub fn Kitchen.has_solids(self, bowl: Int) -> Bool {
   @bowls[bowl].arrivals.any(item => @is_solid(item) and @holds(bowl, item))
+}
+
+// Whether this food is still in the bowl that it was dipped in.
+pub fn Kitchen.is_in_dip(self, item: Int, bowl: Int) -> Bool {
+  @items[item].dip == :dipped(bowl) and not (@bowls[bowl].is_pan or @bowls[bowl].is_served)
 }
 
 // A bowl that has been emptied is never filled again, so that it still says what it once held.
@@ -119,6 +125,36 @@ pub fn Kitchen.add_bowl(edit self, site: Site) -> Int {
   @bowls.size - 1
 }
 
+pub fn Kitchen.prepare(edit self, item: Int, site: Site) { @items[item].preparation = site }
+pub fn Kitchen.set_dip(edit self, item: Int, dip: Dip) { @items[item].dip = dip }
+pub fn Kitchen.loosen(edit self, item: Int) { @items[item].is_loose = true }
+pub fn Kitchen.mark_carried(edit self, item: Int) { @items[item].is_carried = true }
+pub fn Kitchen.mark_inexact(edit self, item: Int) { @items[item].is_inexact = true }
+
+pub fn Kitchen.set_name(edit self, bowl: Int, name: Text) { @bowls[bowl].name = name }
+pub fn Kitchen.serve(edit self, bowl: Int) { @bowls[bowl].is_served = true }
+pub fn Kitchen.set_aside(edit self, bowl: Int) { @bowls[bowl].is_set_aside = true }
+pub fn Kitchen.take_up(edit self, bowl: Int) { @bowls[bowl].is_set_aside = false }
+pub fn Kitchen.doubt(edit self, bowl: Int) { @bowls[bowl].is_doubtful = true }
+pub fn Kitchen.heat(edit self, bowl: Int) { @bowls[bowl].is_pan = true }
+pub fn Kitchen.take_off_heat(edit self, bowl: Int) { @bowls[bowl].is_pan = false }
+
+pub fn Kitchen.set_vessel(edit self, bowl: Int, vessel: Text, is_pan: Bool) {
+  @bowls[bowl].vessel = vessel
+  @bowls[bowl].is_pan = is_pan
+}
+
+pub fn Kitchen.stir(edit self, bowl: Int) {
+  @bowls[bowl].is_stirred = true
+  @bowls[bowl].stirred_arrivals = @bowls[bowl].arrivals.size
+}
+
+// What seemed to be beaten in this bowl turns out to have been melted in a pan.
+pub fn Kitchen.melt_in_pan(edit self, bowl: Int) {
+  @bowls[bowl].is_pan = true
+  @bowls[bowl].is_stirred = false
+}
+
 // Moves this part of what there is of an item in one place to another.
 pub fn Kitchen.move(
   edit self,
@@ -160,6 +196,44 @@ pub fn Kitchen.pour(edit self, source: Int, target: Place, part: Fraction, site:
 
   for item in @contents(source) { @move(item, :bowl(source), target, part, site) }
   @bowls[source].left = @bowls[source].left.times(part.complement())
+}
+
+// Moves this part of one item from among the others in a bowl.
+pub fn Kitchen.pick(edit self, item: Int, source: Int, target: Place, part: Fraction, site: Site) {
+  @move(item, :bowl(source), target, part, site)
+  is_marinade = @is_in_dip(item, source)
+    and @contents(source).all(other => not @is_solid(other) or @items[other].dip == :coating)
+  if is_marinade or (@kind(item) == :solid and not @has_solids(source)) {
+    @bowls[source].is_spent = true
+    @bowls[source].has_juices = true
+  }
+}
+
+// Moves all that's in a bowl, apart from the foods and what they carry.
+pub fn Kitchen.move_liquid(edit self, source: Int, target: Place, site: Site) {
+  has_solids = @has_solids(source)
+  for item in @contents(source) {
+    stays = @is_solid(item) or (has_solids and @items[item].is_carried)
+    if not stays { @move(item, :bowl(source), target, fraction.of(1), site) }
+  }
+}
+
+// Takes a mixture out of its vessel. The mixture keeps its identity, so that a step's number still
+// finds it, and the vessel becomes a new bowl that cooking goes on in.
+pub fn Kitchen.leave_vessel(edit self, mixture: Int, leaves_liquid: Bool, site: Site) {
+  edit taken_out = @bowls[mixture]
+  vessel = taken_out.vessel.take()
+  is_pan = replace(edit taken_out.is_pan, false)
+  if is_pan { taken_out.was_pan = true }
+
+  id = @add_bowl(site)
+  if leaves_liquid { @move_liquid(mixture, :bowl(id), site) }
+  edit emptied = @bowls[id]
+  emptied.vessel = vessel
+  emptied.is_pan = is_pan
+  emptied.is_set_aside = not is_pan
+  emptied.is_spent = true
+  emptied.has_juices = true
 }
 
 // Some of an item that hasn't reached the dish.

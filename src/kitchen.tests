@@ -20,7 +20,7 @@ test "pouring part of a bowl takes that part of everything in it" {
 
 test "leftovers are what's unused or in a bowl, and not what's served or discarded" {
   var kitchen = kitchen_with("卵\n砂糖\n塩\n酢\n水", bowls: 2)
-  kitchen.bowls[0].is_served = true
+  kitchen.serve(0)
   kitchen.move(0, :unused, :bowl(0), fraction.of(1), site)
   kitchen.move(1, :unused, :bowl(1), fraction.of(1), site)
   kitchen.move(2, :unused, :discarded, fraction.of(1), site)

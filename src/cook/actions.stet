@@ -24,7 +24,7 @@ fn Cook.subject(edit self, clause: Clause) -> List<Referent> {
   if not @has_solids(@focus) {
     if not @turns_back(clause.action) { return @focus }
     if is_opening and @focus_bowl() is some(id) and not @kitchen.bowls[id].is_set_aside {
-      @kitchen.bowls[id].is_doubtful = true
+      @kitchen.doubt(id)
     }
 
     return @in_hand.map(held => Referent {
@@ -96,7 +96,7 @@ fn Cook.keep_for_later(edit self, clause: Clause) {
   if clause.action == :prepare and clause.objects.is_empty() and @previous is none { return }
   flavors = @kitchen.contents(id).count(item => @kitchen.kind(item) != :staple)
   is_ready = @kitchen.bowls[id].is_pan and not @kitchen.has_solids(id) and flavors <= 1
-  if flavors > 0 and not is_ready { @kitchen.bowls[id].is_set_aside = true }
+  if flavors > 0 and not is_ready { @kitchen.set_aside(id) }
 }
 
 fn Cook.prepare(edit self, clause: Clause) {
@@ -144,7 +144,7 @@ fn Cook.pick_up(edit self, referents: [Referent], clause: Clause) {
         focus.push(Referent { ..source.referent, stuff: :bowl(id) })
       }
       :unused(item) => {
-        @kitchen.items[item].preparation = @site
+        @kitchen.prepare(item, @site)
         focus.push(source.referent)
       }
       else => focus.push(source.referent)
@@ -204,11 +204,9 @@ fn Cook.add(edit self, clause: Clause) {
 
   @record_dip(clause, sources, target, arrived)
   is_food = sources.any(source => source.origin is not :unused(item) or @kitchen.is_solid(item))
-  if is_food and clause.targets.any(noun => noun.thing is :dish(_)) {
-    @kitchen.bowls[target].is_served = true
-  }
+  if is_food and clause.targets.any(noun => noun.thing is :dish(_)) { @kitchen.serve(target) }
 
-  @kitchen.bowls[target].is_set_aside = false
+  @kitchen.take_up(target)
   @focus_on(target)
 }
 
@@ -273,7 +271,7 @@ fn Cook.serve(edit self, clause: Clause) {
   }
 
   @gather_in(sources, target)
-  @kitchen.bowls[target].is_served = true
-  @kitchen.bowls[target].is_set_aside = false
+  @kitchen.serve(target)
+  @kitchen.take_up(target)
   @focus_on(target)
 }

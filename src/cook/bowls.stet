@@ -37,14 +37,11 @@ fn Cook.open_vessel(edit self, noun: Mention, action: Action) -> Int {
   if noun.owner is some(:step(number)) and @vessel_of_step(number, name) is some(id) { return id }
   if not noun.is_another and @find_vessel(name) is some(id) {
     if noun.is_earlier or @is_continued(id, action) { return id }
-    if not @kitchen.bowls[id].is_set_aside and action != :serve {
-      @kitchen.bowls[id].is_doubtful = true
-    }
+    if not @kitchen.bowls[id].is_set_aside and action != :serve { @kitchen.doubt(id) }
   }
 
   id = @new_bowl()
-  @kitchen.bowls[id].vessel = name
-  @kitchen.bowls[id].is_pan = @dictionary.pans.has(name)
+  @kitchen.set_vessel(id, name, is_pan: @dictionary.pans.has(name))
   id
 }
 
@@ -81,9 +78,7 @@ fn Cook.gather(edit self, referents: [Referent], added: [Referent] = []) -> Int 
   id = homes.first() else @new_bowl()
 
   // It may only be lying beside the others, and go on with them.
-  if homes.is_empty() and sources.any(source => @leaves_dip(source, sources)) {
-    @kitchen.bowls[id].is_doubtful = true
-  }
+  if homes.is_empty() and sources.any(source => @leaves_dip(source, sources)) { @kitchen.doubt(id) }
 
   @gather_in(sources, id)
   id

@@ -4,10 +4,7 @@ part of cook
 fn Cook.combine(edit self, clause: Clause) {
   // In バターを溶かし、肉を焼く, the butter turns out to have been melted in the pan.
   fat = @cooking_fat(clause)
-  if fat is some(id) {
-    @kitchen.bowls[id].is_pan = true
-    @kitchen.bowls[id].is_stirred = false
-  }
+  if fat is some(id) { @kitchen.melt_in_pan(id) }
 
   // フライパンを熱する names no food, and doesn't act on any.
   subject = if clause.objects.is_empty() {
@@ -36,15 +33,8 @@ fn Cook.combine(edit self, clause: Clause) {
   }
 
   @name_after_group(target, clause.objects)
-  edit bowl = @kitchen.bowls[target]
-  bowl.is_set_aside = false
-  if clause.action == :cook {
-    bowl.is_pan = true
-  } else {
-    bowl.is_stirred = true
-    bowl.stirred_arrivals = bowl.arrivals.size
-  }
-
+  @kitchen.take_up(target)
+  if clause.action == :cook { @kitchen.heat(target) } else { @kitchen.stir(target) }
   @focus_on(target)
 }
 
@@ -54,7 +44,7 @@ fn Cook.keep_coatings(edit self, sources: [Source]) {
     :whole(id) = source.origin else continue
     if @kitchen.bowls[id].is_pan or not @kitchen.has_solids(id) { continue }
     for item in @kitchen.contents(id) {
-      if @kitchen.kind(item) == :seasoning { @kitchen.items[item].is_carried = true }
+      if @kitchen.kind(item) == :seasoning { @kitchen.mark_carried(item) }
     }
   }
 }
@@ -102,7 +92,7 @@ fn Cook.pan_for(edit self, sources: [Source], clause: Clause) -> Int {
     }
 
     // It may be the same pan after all.
-    if not pan.is_set_aside or not has_solids { @kitchen.bowls[id].is_doubtful = true }
+    if not pan.is_set_aside or not has_solids { @kitchen.doubt(id) }
   }
 
   homes.first() else @new_bowl()
@@ -116,7 +106,7 @@ fn Cook.is_hot_and_waiting(self, id: Int) -> Bool {
 fn Cook.loosen_contents(edit self, id: Int) {
   has_solids = @kitchen.has_solids(id)
   for item in @kitchen.contents(id) {
-    if @kitchen.is_solid(item) or not has_solids { @kitchen.items[item].is_loose = true }
+    if @kitchen.is_solid(item) or not has_solids { @kitchen.loosen(item) }
   }
 }
 
@@ -137,7 +127,7 @@ fn Cook.bowl_for(edit self, sources: [Source], clause: Clause) -> Int {
   if sources is [only] and home != @workplace() and @workplace_besides(sources) is some(id) {
     is_seasoning = only.referent.item() is some(item) and not @kitchen.is_solid(item)
     if clause.action == :mix or (is_seasoning and @kitchen.bowls[id].is_pan) {
-      for item in @items_of(only) { @kitchen.items[item].is_loose = true }
+      for item in @items_of(only) { @kitchen.loosen(item) }
       return id
     }
   }

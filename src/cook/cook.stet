@@ -166,7 +166,7 @@ fn Cook.assume_dish(edit self) {
     (has_food, not bowl.is_spent, not bowl.is_set_aside, bowl.turn)
   }) else return
 
-  @kitchen.bowls[dish].is_served = true
+  @kitchen.serve(dish)
 }
 
 fn range_of(size: Size) -> List<Int> { List.filled_by(size, index => index) }

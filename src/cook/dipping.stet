@@ -22,8 +22,8 @@ fn Cook.record_dip(edit self, clause: Clause, sources: [Source], id: Int, arrive
   }
 
   for item in contents.filter(item => @kitchen.kind(item) == :solid) {
-    edit tracked = @kitchen.items[item]
-    tracked.dip = if foods.has(item) or tracked.dip == :dipped(id) { :dipped(id) } else { :coating }
+    is_food = foods.has(item) or @kitchen.items[item].dip == :dipped(id)
+    @kitchen.set_dip(item, if is_food { :dipped(id) } else { :coating })
   }
 }
 
@@ -78,15 +78,9 @@ fn Cook.is_egg(self, item: Int) -> Bool {
 
 fn Cook.is_dipped(self, item: Int) -> Bool { @kitchen.items[item].dip is :dipped(_) }
 
-// Whether this food is still in the bowl that it was dipped in.
-fn Cook.is_in_dip(self, item: Int, id: Int) -> Bool {
-  @kitchen.items[item].dip == :dipped(id)
-    and not (@kitchen.bowls[id].is_pan or @kitchen.bowls[id].is_served)
-}
-
 // Whether naming a dipped food takes it from among others that go their own ways.
 fn Cook.is_lifted_out(self, item: Int, id: Int, named: Set<Int>) -> Bool {
-  if not @is_in_dip(item, id) { return false }
+  if not @kitchen.is_in_dip(item, id) { return false }
   bowl = @kitchen.bowls[id]
   solids = @kitchen.contents(id).filter(other => @kitchen.kind(other) == :solid)
   others = solids.filter(other => not named.has(other))
@@ -96,9 +90,9 @@ fn Cook.is_lifted_out(self, item: Int, id: Int, named: Set<Int>) -> Bool {
   is_namesake = bowl.is_stirred
     and named.has(solids[0])
     and bowl.arrivals[..bowl.stirred_arrivals].has(solids[0])
-  if not is_namesake and others.any(other => @is_in_dip(other, id)) { return true }
+  if not is_namesake and others.any(other => @kitchen.is_in_dip(other, id)) { return true }
   separate =
-    others.filter(other => @is_in_dip(other, id) or not (bowl.is_stirred or @is_egg(other)))
+    others.filter(other => @kitchen.is_in_dip(other, id) or not (bowl.is_stirred or @is_egg(other)))
   not separate.is_empty() and @is_named_later(separate)
 }
 
@@ -112,7 +106,7 @@ fn Cook.leaves_dip(self, source: Source, sources: [Source]) -> Bool {
 // Whether taking a dipped food out leaves an egg or an onion behind, as part of its marinade.
 fn Cook.leaves_coating(self, item: Int, id: Int) -> Bool {
   solids = @kitchen.contents(id).filter(other => @kitchen.kind(other) == :solid)
-  @is_in_dip(item, id)
+  @kitchen.is_in_dip(item, id)
     and solids.any(other => @kitchen.items[other].dip == :coating)
     and not (@kitchen.bowls[id].is_stirred and solids[0] == item)
 }

@@ -7,7 +7,7 @@ fn Cook.end_step(edit self) {
     .filter(id => @kitchen.bowls[id].turn > @step_turn and @kitchen.is_in_use(id))
   @results[@site.step] =
     @prepared_in(@site.step).map(item => Stuff.item(item)) + touched.map(id => Stuff.bowl(id))
-  if @blank_bowl() is some(id) { @kitchen.bowls[id].is_set_aside = true }
+  if @blank_bowl() is some(id) { @kitchen.set_aside(id) }
 }
 
 fn Cook.resolve_step(edit self, noun: Mention, number: Int) -> List<Referent> {
@@ -93,10 +93,10 @@ fn Cook.resolve_mixture(edit self, noun: Mention, name: Text, action: Action?) -
   }
 
   for other in likely {
-    if likely.size > 1 { @kitchen.bowls[other].is_doubtful = true }
+    if likely.size > 1 { @kitchen.doubt(other) }
   }
 
-  @kitchen.bowls[id].name = name
+  @kitchen.set_name(id, name)
   refer_to_bowls(loosened(noun, likely.size > 1), [id])
 }
 
@@ -120,7 +120,7 @@ fn Cook.make(edit self, clause: Clause, nouns: [Mention]) {
     @focus_on(@gather(copy @focus))
   }
 
-  @kitchen.bowls[@focus_bowl() else panic("the mixture is in focus")].name = name
+  @kitchen.set_name(@focus_bowl() else panic("the mixture is in focus"), name)
 }
 
 // A dictionary may have 水溶き片栗粉 as one of the starch's aliases.
@@ -150,7 +150,7 @@ fn Cook.name_after_group(edit self, id: Int, objects: [Mention]) {
   some(:group(label)) = objects.first()?.thing else return
   if label.char_count() > 1 and @kitchen.contents(id) == lookup.members(@listed, label) {
     if not @kitchen.contents(id).any(item => @kitchen.is_unused(item)) {
-      @kitchen.bowls[id].name = label
+      @kitchen.set_name(id, label)
     }
   }
 }

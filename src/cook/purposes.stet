@@ -7,7 +7,7 @@ fn Cook.with_purposes(edit self, written: Clause) -> Clause {
   for target in written.targets {
     if target.thing is :group(label) and @says_purpose(target, label, written) {
       if @started_mixture(label, written) is some(id) {
-        @kitchen.bowls[id].name = label
+        @kitchen.set_name(id, label)
       } else {
         clause.purposes.push(label)
         continue

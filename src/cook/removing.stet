@@ -37,7 +37,7 @@ fn Cook.put_by(edit self, sources: [Source]) -> List<Referent> {
     id = aside else @kitchen.add_bowl(@site)
     aside = id
     _ = @take(source, :bowl(id))
-    @kitchen.bowls[id].is_set_aside = true
+    @kitchen.set_aside(id)
 
     // ねぎを少し残して加える adds the rest.
     goes_on = source.origin is :unused(item) and @kitchen.is_unused(item)
@@ -60,36 +60,15 @@ fn Cook.singled_out(self, source: Source) -> Source {
   if is_apart { Source { ..source, origin: :pick(item, id) } } else { source }
 }
 
-// Takes a mixture out of its vessel. The mixture keeps its identity, so that a step's number still
-// finds it, and the vessel becomes a new bowl that cooking goes on in.
+// Sets a mixture aside, and takes it out of its vessel if it's cooking or soaking there.
 fn Cook.take_out(edit self, id: Int, leaves_liquid: Bool) {
   if @kitchen.is_empty(id) { return }
   before = @kitchen.bowls[id]
   @kitchen.touch(id, @site)
-  @kitchen.bowls[id].is_set_aside = true
+  @kitchen.set_aside(id)
   is_soaking = before.vessel is not none and not before.is_stirred and leaves_liquid
-  if not @kitchen.has_solids(id) or not (before.is_pan or is_soaking) { return }
-  @kitchen.bowls[id].vessel = none
-  if before.is_pan { @kitchen.bowls[id].was_pan = true }
-  @kitchen.bowls[id].is_pan = false
-
-  vessel = @kitchen.add_bowl(@site)
-  if leaves_liquid { @move_liquid(id, :bowl(vessel)) }
-  edit emptied = @kitchen.bowls[vessel]
-  emptied.vessel = before.vessel
-  emptied.is_pan = before.is_pan
-  emptied.is_set_aside = not before.is_pan
-  emptied.is_spent = true
-  emptied.has_juices = true
-}
-
-fn Cook.move_liquid(edit self, id: Int, target: Place) {
-  has_solids = @kitchen.has_solids(id)
-  for item in @kitchen.contents(id) {
-    stays = @kitchen.is_solid(item) or (has_solids and @kitchen.items[item].is_carried)
-    if not stays {
-      @kitchen.move(item, :bowl(id), target, fraction.of(1), @site)
-    }
+  if @kitchen.has_solids(id) and (before.is_pan or is_soaking) {
+    @kitchen.leave_vessel(id, leaves_liquid, @site)
   }
 }
 
@@ -106,7 +85,7 @@ fn Cook.reserve(edit self, noun: Mention, name: Text) {
   @reserved[name] = item
   id = @kitchen.add_bowl(@site)
   @kitchen.move(item, :unused, :bowl(id), fraction.of(1), @site)
-  @kitchen.bowls[id].is_set_aside = true
+  @kitchen.set_aside(id)
 }
 
 fn Cook.tracked_byproduct(self, noun: Mention, name: Text) -> List<Referent> {
@@ -196,7 +175,7 @@ fn Cook.pour_off(edit self) {
   held = @focus_bowl() else fallback else return
   is_taken_out = @kitchen.bowls[held].is_set_aside or @kitchen.bowls[held].is_served
   id = if is_taken_out and @juices() is some(pan) and pan > held { pan } else { held }
-  if not @kitchen.bowls[id].is_served { @move_liquid(id, :discarded) }
+  if not @kitchen.bowls[id].is_served { @kitchen.move_liquid(id, :discarded, @site) }
 }
 
 fn Cook.dispose_of(edit self, referents: [Referent], clause: Clause) {
@@ -229,7 +208,7 @@ fn Cook.dispose_of(edit self, referents: [Referent], clause: Clause) {
 
 // The food comes off the heat, and waits for a later step.
 fn Cook.drain(edit self, id: Int) {
-  @move_liquid(id, :discarded)
-  @kitchen.bowls[id].is_pan = false
-  @kitchen.bowls[id].is_set_aside = true
+  @kitchen.move_liquid(id, :discarded, @site)
+  @kitchen.take_off_heat(id)
+  @kitchen.set_aside(id)
 }

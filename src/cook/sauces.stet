@@ -47,7 +47,7 @@ fn Cook.with_pan_sauce(edit self, take clause: Clause) -> Clause {
   is_alone = @kitchen.bowls[pan].is_pan and not has_food and not @kitchen.is_empty(pan)
   if is_worked_on and is_alone and not is_some_kept {
     (:group(name) | :mixture(name)) = sauce.thing else panic("the noun is a sauce")
-    @kitchen.bowls[pan].name = name
+    @kitchen.set_name(pan, name)
   }
 
   in_pan = Mention { ..sauce, thing: :pan_sauce(pan, has_food) }

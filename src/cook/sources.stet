@@ -128,8 +128,8 @@ fn Cook.transfer(edit self, sources: [Source], target: Place, intent: Intent) {
       // A food that's named from among others may be picked out, or may stand for them all, or may
       // be a second helping.
       if source.origin is :pick(item, id) {
-        @kitchen.bowls[id].is_doubtful = true
-        is_waiting = @kitchen.bowls[id].is_set_aside or @is_in_dip(item, id)
+        @kitchen.doubt(id)
+        is_waiting = @kitchen.bowls[id].is_set_aside or @kitchen.is_in_dip(item, id)
         if intent == :addition and not is_waiting and not @is_free(source) {
           @report_repeat([source], target)
         }
@@ -212,10 +212,9 @@ fn Cook.take(edit self, source: Source, target: Place) -> Bool {
   for item in items {
     is_coating = is_named_for_dipped and @kitchen.items[item].dip == :coating
     is_carried = is_named_for_food and (is_coating or not @kitchen.is_solid(item))
-    edit tracked = @kitchen.items[item]
-    if noun.is_loose or reading.is_loose { tracked.is_loose = true }
-    if reading.is_inexact { tracked.is_inexact = true }
-    if is_carried { tracked.is_carried = true }
+    if noun.is_loose or reading.is_loose { @kitchen.loosen(item) }
+    if reading.is_inexact { @kitchen.mark_inexact(item) }
+    if is_carried { @kitchen.mark_carried(item) }
   }
 
   taken = if batch is some(at) { @draw_batch(at, taking.part, target) } else { taking.part }
@@ -232,16 +231,7 @@ fn Cook.take(edit self, source: Source, target: Place) -> Bool {
         }
       }
     }
-    :pick(item, id) => {
-      @kitchen.move(item, :bowl(id), target, taken, @site)
-      is_marinade = @is_in_dip(item, id)
-        and @kitchen.contents(id)
-          .all(other => not @kitchen.is_solid(other) or @kitchen.items[other].dip == :coating)
-      if is_marinade or (@kitchen.kind(item) == :solid and not @kitchen.has_solids(id)) {
-        @kitchen.bowls[id].is_spent = true
-        @kitchen.bowls[id].has_juices = true
-      }
-    }
+    :pick(item, id) => @kitchen.pick(item, id, target, taken, @site)
     else => @kitchen.move(items[0], :unused, target, taken, @site)
   }
 
