@@ -20,6 +20,7 @@ pub data Item {
   last_use: Site? = none,   // that, or when it was last added as part of a mixture
   preparation: Site? = none,
   dip: Dip = :undipped,
+  has_coated: Bool = false,  // it has been a coating, whatever it is now
   is_loose: Bool = false,    // a step may have used less of it than we took it to
   is_carried: Bool = false,  // it went along with a food, as a marinade may or may not
   is_inexact: Bool = false,  // a step didn't say how much it used, so the shares are only a guess
@@ -54,6 +55,49 @@ pub type Kitchen {
   pub readonly bowls: List<Bowl> = [],
   pub readonly moves: List<Move> = [],
   pub readonly turns: Int = 0,
+}
+  // A bowl knows all that's in it, so nothing is passed over when it's poured or drained.
+  claim every item in 0..@items.size {
+    every id: Int {
+      if @items[item].stock.units_at(:bowl(id)) > 0 {
+        0 <= id < @bowls.size and @bowls[id].arrivals.has(item)
+      }
+    }
+  }
+  // A spent bowl hides no food, apart from one that another was dipped in.
+  claim every item in 0..@items.size {
+    every id in 0..@bowls.size {
+      if @bowls[id].is_spent and @items[item].stock.units_at(:bowl(id)) > 0 {
+        @items[item].ingredient.kind is :seasoning | :staple or @items[item].has_coated
+      }
+    }
+  }
+  claim every item in @items { item.dip != :coating or item.has_coated }
+  // A bowl only becomes spent when a food is taken out of it, and served when it's said to be.
+  claim every method except [pick, leave_vessel] {
+    every id: Int {
+      if @is_spent(id) { (old self).is_spent(id) }
+    }
+  }
+  claim every method except [serve] {
+    every id: Int { @is_served(id) == (old self).is_served(id) }
+  }
+
+pub spec fn Kitchen.is_spent(self, id: Int) -> Bool {
+  0 <= id < @bowls.size and @bowls[id].is_spent
+}
+
+pub spec fn Kitchen.is_served(self, id: Int) -> Bool {
+  0 <= id < @bowls.size and @bowls[id].is_served
+}
+
+// Whether the items differ in nothing but where they are, and when they were used.
+pub spec fn Kitchen.has_same_items(self, before: Kitchen) -> Bool {
+  @items.size == before.items.size and every item in 0..@items.size {
+    @items[item].ingredient.kind == before.items[item].ingredient.kind
+      and @items[item].dip == before.items[item].dip
+      and @items[item].is_carried == before.items[item].is_carried
+  }
 }
 
 pub fn Kitchen.new(listed: [Ingredient]) -> Kitchen {
@@ -126,13 +170,22 @@ pub fn Kitchen.add_bowl(edit self, site: Site) -> Int {
 }
 
 pub fn Kitchen.prepare(edit self, item: Int, site: Site) { @items[item].preparation = site }
-pub fn Kitchen.set_dip(edit self, item: Int, dip: Dip) { @items[item].dip = dip }
 pub fn Kitchen.loosen(edit self, item: Int) { @items[item].is_loose = true }
 pub fn Kitchen.mark_carried(edit self, item: Int) { @items[item].is_carried = true }
 pub fn Kitchen.mark_inexact(edit self, item: Int) { @items[item].is_inexact = true }
 
+pub fn Kitchen.set_dip(edit self, item: Int, dip: Dip) {
+  @items[item].dip = dip
+  if dip == :coating { @items[item].has_coated = true }
+}
+
+pub fn Kitchen.serve(edit self, bowl: Int) {
+  claim every id: Int { @is_served(id) == (id == bowl or (old self).is_served(id)) }
+
+  @bowls[bowl].is_served = true
+}
+
 pub fn Kitchen.set_name(edit self, bowl: Int, name: Text) { @bowls[bowl].name = name }
-pub fn Kitchen.serve(edit self, bowl: Int) { @bowls[bowl].is_served = true }
 pub fn Kitchen.set_aside(edit self, bowl: Int) { @bowls[bowl].is_set_aside = true }
 pub fn Kitchen.take_up(edit self, bowl: Int) { @bowls[bowl].is_set_aside = false }
 pub fn Kitchen.doubt(edit self, bowl: Int) { @bowls[bowl].is_doubtful = true }
@@ -164,6 +217,16 @@ pub fn Kitchen.move(
   part: Fraction,
   site: Site,
 ) {
+  claim @has_same_items(old self) and @bowls.size == old @bowls.size
+  claim every other in 0..@items.size {
+    other == item or identical(@items[other], (old @items)[other])
+  }
+
+  // Whatever is added to a spent bowl is noticed again.
+  claim every id: Int {
+    @is_spent(id) == ((old self).is_spent(id) and target != :bowl(id))
+  }
+
   share = @items[item].stock.share_at(source).times(part)
   vessel = if target is :bowl(id) { @bowls[id].vessel } else { none }
   @moves.push(Move { site, item, share, target, vessel })
@@ -200,6 +263,12 @@ pub fn Kitchen.pour(edit self, source: Int, target: Place, part: Fraction, site:
 
 // Moves this part of one item from among the others in a bowl.
 pub fn Kitchen.pick(edit self, item: Int, source: Int, target: Place, part: Fraction, site: Site) {
+  claim every id: Int {
+    if @is_spent(id) and not (old self).is_spent(id) {
+      id == source and (@kind(item) == :solid or @items[item].dip == :dipped(id))
+    }
+  }
+
   @move(item, :bowl(source), target, part, site)
   is_marinade = @is_in_dip(item, source)
     and @contents(source).all(other => not @is_solid(other) or @items[other].dip == :coating)
@@ -211,6 +280,13 @@ pub fn Kitchen.pick(edit self, item: Int, source: Int, target: Place, part: Frac
 
 // Moves all that's in a bowl, apart from the foods and what they carry.
 pub fn Kitchen.move_liquid(edit self, source: Int, target: Place, site: Site) {
+  claim @has_same_items(old self) and @bowls.size == old @bowls.size
+  claim every item in 0..@items.size {
+    if @items[item].ingredient.kind is :solid | :steeped {
+      identical(@items[item], (old @items)[item])
+    }
+  }
+
   has_solids = @has_solids(source)
   for item in @contents(source) {
     stays = @is_solid(item) or (has_solids and @items[item].is_carried)
@@ -221,6 +297,13 @@ pub fn Kitchen.move_liquid(edit self, source: Int, target: Place, site: Site) {
 // Takes a mixture out of its vessel. The mixture keeps its identity, so that a step's number still
 // finds it, and the vessel becomes a new bowl that cooking goes on in.
 pub fn Kitchen.leave_vessel(edit self, mixture: Int, leaves_liquid: Bool, site: Site) {
+  require @has_solids(mixture)
+
+  // Only the vessel that it leaves becomes spent.
+  claim every id: Int {
+    if @is_spent(id) { (old self).is_spent(id) or id == old @bowls.size }
+  }
+
   edit taken_out = @bowls[mixture]
   vessel = taken_out.vessel.take()
   is_pan = replace(edit taken_out.is_pan, false)
