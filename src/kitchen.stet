@@ -91,6 +91,16 @@ pub spec fn Kitchen.is_served(self, id: Int) -> Bool {
   0 <= id < @bowls.size and @bowls[id].is_served
 }
 
+pub spec fn Kitchen.has(self, item: Int, place: Place) -> Bool {
+  0 <= item < @items.size and @items[item].stock.units_at(place) > 0
+}
+
+pub spec fn Kitchen.has_food(self, id: Int) -> Bool {
+  any item in 0..@items.size {
+    @items[item].ingredient.kind == :solid and @has(item, :bowl(id))
+  }
+}
+
 // Whether the items differ in nothing but where they are, and when they were used.
 pub spec fn Kitchen.has_same_items(self, before: Kitchen) -> Bool {
   @items.size == before.items.size and every item in 0..@items.size {

@@ -2,6 +2,18 @@
 part of cook
 
 fn Cook.act(edit self, clause: Clause) {
+  // A clause serves one bowl at most. It has to say to serve or else name a dish, and the bowl is
+  // the one that it has just put things in.
+  claim Kitchen.serve.calls.size <= 1
+  claim before Kitchen.serve(_, _) {
+    clause.action == :serve
+      or any noun in clause.targets + clause.objects { noun.thing is :dish(_) }
+  }
+
+  claim before Kitchen.serve(_, id) {
+    last Cook.transfer(_, _, target, _) returned _ and target == :bowl(id)
+  }
+
   match clause.action {
     // ★を合わせてタレにする
     :prepare

@@ -61,6 +61,11 @@ type Cook {
 }
 
 pub fn follow(dictionary: Dictionary, recipe: Recipe) -> Outcome {
+  // Only a clause serves anything, apart from the dish that's assumed after the last of them.
+  claim never uses Kitchen.serve except [Cook.act, Cook.assume_dish]
+  claim Cook.assume_dish.calls.size <= 1
+  claim before Cook.follow_sentence(_, _) { Cook.assume_dish never called }
+
   vocabulary = Vocabulary.new(dictionary, recipe.ingredients)
   steps = recipe.steps.map(step => (step.number, vocabulary.sentences(dictionary, step)))
   tokens = steps.flat_map(((_, sentences)) => sentences.flat_map(sentence => sentence))
@@ -158,6 +163,18 @@ fn Cook.is_named_later(self, items: [Int]) -> Bool {
 
 // Many recipes stop without serving anything. Their dish is the main mixture that they end with.
 fn Cook.assume_dish(edit self) {
+  // One bowl is assumed at most, and none if anything is served. It has food in it if any bowl has.
+  claim Kitchen.serve.calls.size <= 1
+  claim before Kitchen.serve(kitchen, dish) {
+    every id in 0..kitchen.bowls.size {
+      every item in 0..kitchen.items.size {
+        if kitchen.has(item, :bowl(id)) {
+          not kitchen.is_served(id) and (kitchen.has_food(dish) or not kitchen.has_food(id))
+        }
+      }
+    }
+  }
+
   filled = range_of(@kitchen.bowls.size).filter(id => not @kitchen.is_empty(id))
   if filled.any(id => @kitchen.bowls[id].is_served) { return }
   dish = filled.max_by(id => {
