@@ -64,6 +64,7 @@ pub type Kitchen {
       }
     }
   }
+  claim every bowl in @bowls { bowl.arrivals.all_distinct(item => item) }
   // A spent bowl hides no food, apart from one that another was dipped in.
   claim every item in 0..@items.size {
     every id in 0..@bowls.size {
@@ -121,6 +122,9 @@ pub fn Kitchen.is_unused(self, item: Int) -> Bool { @items[item].stock.is_at(:un
 pub fn Kitchen.holds(self, bowl: Int, item: Int) -> Bool { @items[item].stock.is_at(:bowl(bowl)) }
 
 pub fn Kitchen.contents(self, bowl: Int) -> List<Int> {
+  claim every item: Int { result.has(item) == @has(item, :bowl(bowl)) }
+  claim result.all_distinct(item => item)
+
   @bowls[bowl].arrivals.filter(item => @holds(bowl, item))
 }
 
@@ -228,6 +232,7 @@ pub fn Kitchen.move(
   site: Site,
 ) {
   claim @has_same_items(old self) and @bowls.size == old @bowls.size
+  claim @items[item].stock.is_moved((old @items)[item].stock, source, target, part)
   claim every other in 0..@items.size {
     other == item or identical(@items[other], (old @items)[other])
   }
@@ -257,6 +262,15 @@ pub fn Kitchen.move(
 
 // Moves this part of everything in a bowl.
 pub fn Kitchen.pour(edit self, source: Int, target: Place, part: Fraction, site: Site) {
+  claim @has_same_items(old self) and @bowls.size == old @bowls.size
+  claim every item in 0..@items.size {
+    if (old self).has(item, :bowl(source)) {
+      @items[item].stock.is_moved((old @items)[item].stock, :bowl(source), target, part)
+    } else {
+      identical(@items[item].stock, (old @items)[item].stock)
+    }
+  }
+
   if part.is_one() and target is :bowl(id) and @is_empty(id) {
     // It's the same mixture in a new place.
     @bowls[source].moved_to = id
@@ -267,7 +281,20 @@ pub fn Kitchen.pour(edit self, source: Int, target: Place, part: Fraction, site:
     for item in @contents(source) { @items[item].last_use = site }
   }
 
-  for item in @contents(source) { @move(item, :bowl(source), target, part, site) }
+  contents = @contents(source)
+  for at, item in contents {
+    invariant @has_same_items(old self) and @bowls.size == old @bowls.size
+    invariant every other in 0..@items.size {
+      if contents[..at].has(other) {
+        @items[other].stock.is_moved((old @items)[other].stock, :bowl(source), target, part)
+      } else {
+        identical(@items[other].stock, (old @items)[other].stock)
+      }
+    }
+
+    @move(item, :bowl(source), target, part, site)
+  }
+
   @bowls[source].left = @bowls[source].left.times(part.complement())
 }
 
@@ -297,8 +324,27 @@ pub fn Kitchen.move_liquid(edit self, source: Int, target: Place, site: Site) {
     }
   }
 
+  // All of the liquid goes, and none is left behind to be called forgotten.
+  claim every item in 0..@items.size {
+    if (old self).has(item, :bowl(source))
+        and @items[item].ingredient.kind is :seasoning | :staple
+        and not @items[item].is_carried {
+      not @has(item, :bowl(source)) and @has(item, target)
+    }
+  }
+
   has_solids = @has_solids(source)
-  for item in @contents(source) {
+  contents = @contents(source)
+  for at, item in contents {
+    invariant @has_same_items(old self) and @bowls.size == old @bowls.size
+    invariant every other in 0..@items.size {
+      if not contents[..at].has(other) or @items[other].ingredient.kind is :solid | :steeped {
+        identical(@items[other], (old @items)[other])
+      } else {
+        @items[other].is_carried or (not @has(other, :bowl(source)) and @has(other, target))
+      }
+    }
+
     stays = @is_solid(item) or (has_solids and @items[item].is_carried)
     if not stays { @move(item, :bowl(source), target, fraction.of(1), site) }
   }

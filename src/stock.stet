@@ -43,20 +43,30 @@ pub fn Stock.share_at(self, place: Place) -> Fraction {
   fraction.ratio(count, @whole)
 }
 
+// Whether this is the stock `before`, with this part of what was in one place moved to another.
+// Every unit is cut into `part.bottom()` smaller ones, so that a whole number of them moves.
+pub spec fn Stock.is_moved(
+  self,
+  before: Stock,
+  source: Place,
+  target: Place,
+  part: Fraction,
+) -> Bool {
+  @whole.value() == before.whole.value() * part.bottom()
+    and @units_at(source) == before.units_at(source) * (part.bottom() - part.top())
+    and @units_at(target)
+      == before.units_at(target) * part.bottom() + before.units_at(source) * part.top()
+    and every other: Place {
+      other == source
+        or other == target
+        or @units_at(other) == before.units_at(other) * part.bottom()
+    }
+}
+
 // Moves this part of what's in one place to another.
 pub fn Stock.move(edit self, source: Place, target: Place, part: Fraction) {
   require source != target, part.numerator.compare(part.denominator) <= 0
-
-  // Every unit is cut into `part.bottom()` smaller ones, so that a whole number of them moves.
-  claim @whole.value() == (old self).whole.value() * part.bottom()
-  claim @units_at(source) == (old self).units_at(source) * (part.bottom() - part.top())
-  claim @units_at(target)
-    == (old self).units_at(target) * part.bottom() + (old self).units_at(source) * part.top()
-  claim every other: Place {
-    other == source
-      or other == target
-      or @units_at(other) == (old self).units_at(other) * part.bottom()
-  }
+  claim @is_moved(old self, source, target, part)
 
   moved = count_at(@units, source).mul(part.numerator)
   var units = scaled(@units, part.denominator)
