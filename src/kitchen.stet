@@ -83,6 +83,12 @@ pub type Kitchen {
   claim every method except [serve] {
     every id: Int { @is_served(id) == (old self).is_served(id) }
   }
+  // Only a move of one item draws on what's unused.
+  claim every method except [move] {
+    @items.size >= (old self).items.size and every item in 0..(old self).items.size {
+      @items[item].stock.keeps_unused((old self).items[item].stock)
+    }
+  }
 
 pub spec fn Kitchen.is_spent(self, id: Int) -> Bool {
   0 <= id < @bowls.size and @bowls[id].is_spent
@@ -231,8 +237,10 @@ pub fn Kitchen.move(
   part: Fraction,
   site: Site,
 ) {
+  require target != :unused
   claim @has_same_items(old self) and @bowls.size == old @bowls.size
   claim @items[item].stock.is_moved((old @items)[item].stock, source, target, part)
+  claim source == :unused or @items[item].stock.keeps_unused((old @items)[item].stock)
   claim every other in 0..@items.size {
     other == item or identical(@items[other], (old @items)[other])
   }

@@ -15,6 +15,17 @@ pub spec fn Stock.units_at(self, place: Place) -> Int {
   if @units.get(place) is some(count) { count.value() } else { 0 }
 }
 
+pub spec fn Stock.has_unused(self, share: Fraction) -> Bool {
+  share.is_ratio(@units_at(:unused), @whole.value())
+}
+
+// Whether the same share is unused as before, though it may be counted in smaller units.
+pub spec fn Stock.keeps_unused(self, before: Stock) -> Bool {
+  every share: Fraction {
+    if before.has_unused(share) { @has_unused(share) }
+  }
+}
+
 pub fn Stock.new() -> Stock {
   claim result.units_at(:unused) == result.whole.value()
 
@@ -67,6 +78,7 @@ pub spec fn Stock.is_moved(
 pub fn Stock.move(edit self, source: Place, target: Place, part: Fraction) {
   require source != target, part.numerator.compare(part.denominator) <= 0
   claim @is_moved(old self, source, target, part)
+  claim if source != :unused and target != :unused { @keeps_unused(old self) }
 
   moved = count_at(@units, source).mul(part.numerator)
   var units = scaled(@units, part.denominator)

@@ -7,6 +7,7 @@ part dipping
 part melting
 part mixtures
 part nouns
+part portions
 part purposes
 part questions
 part removing
@@ -27,7 +28,7 @@ import /src/mention { Extent, Mention, Thing, Treatment }
 import /src/notes { Finding, Gap, Misuse }
 import /src/portion { Portion }
 import /src/recipe { Recipe }
-import /src/stock { Place }
+import /src/stock { Place, Stock }
 import /src/verbs { Action }
 import /src/words { Token, Vocabulary }
 

@@ -110,10 +110,57 @@ fn Cook.goes_by(self, id: Int, noun: Mention, named: Set<Int>) -> Bool {
 // Whether a step says to add its objects, so that it's a mistake if they're there already.
 type Intent = addition | arrangement
 
+// Whether this source, and no other, asks for what's unused of an item, and not for a batch of it.
+spec fn is_only_source(sources: [Source], at: Int, item: Int) -> Bool {
+  0 <= at < sources.size
+    and sources[at].referent.batch is none
+    and every other in 0..sources.size { (sources[other].origin == :unused(item)) == (other == at) }
+}
+
 fn Cook.transfer(edit self, sources: [Source], target: Place, intent: Intent) {
+  // Each unused ingredient gives exactly its portion, unless the clause names it twice.
+  claim @kitchen.items.size == old @kitchen.items.size
+  claim every item in 0..@kitchen.items.size {
+    every at in 0..sources.size {
+      if is_only_source(sources, at, item) {
+        has_given(
+          @kitchen.items[item].stock,
+          (old @kitchen).items[item].stock,
+          sources[at].referent.mention.extent,
+        )
+      }
+    }
+  }
+
+  // No other is drawn on.
+  claim every item in 0..@kitchen.items.size {
+    if every source in sources { source.origin != :unused(item) } {
+      @kitchen.items[item].stock.keeps_unused((old @kitchen).items[item].stock)
+    }
+  }
+
   var repeated = List<Source>(), moved = List<Quote>()
   named = range_of(sources.size).filter(at => not is_whatever_is_left(sources[at]))
   for at, source in sources {
+    invariant @kitchen.items.size == old @kitchen.items.size
+    invariant every item in 0..@kitchen.items.size {
+      every done in 0..at {
+        if is_only_source(sources, done, item) {
+          has_given(
+            @kitchen.items[item].stock,
+            (old @kitchen).items[item].stock,
+            sources[done].referent.mention.extent,
+          )
+        }
+      }
+    }
+
+    invariant every item in 0..@kitchen.items.size {
+      if every done in 0..at { sources[done].origin != :unused(item) } {
+        @kitchen.items[item].stock.keeps_unused((old @kitchen).items[item].stock)
+      }
+    }
+
     // In 残りの材料とひき肉, the meat goes by its own name.
     if is_whatever_is_left(source)
         and named.any(next => next > at and sources[next].is_same(source)) {
@@ -178,6 +225,21 @@ fn Cook.items_of(self, source: Source) -> List<Int> {
 
 // Returns false if it asks for what's left, and an earlier noun of the clause has left nothing.
 fn Cook.take(edit self, source: Source, target: Place) -> Bool {
+  claim @kitchen.items.size == old @kitchen.items.size
+  claim every item in 0..@kitchen.items.size {
+    if source.origin != :unused(item) {
+      @kitchen.items[item].stock.keeps_unused((old @kitchen).items[item].stock)
+    }
+  }
+
+  claim if source.origin is :unused(item) and source.referent.batch is none {
+    has_given(
+      @kitchen.items[item].stock,
+      (old @kitchen).items[item].stock,
+      source.referent.mention.extent,
+    )
+  }
+
   noun = source.referent.mention
   batch = source.referent.batch
   left = match source.origin {
@@ -201,9 +263,41 @@ fn Cook.take(edit self, source: Source, target: Place) -> Bool {
   taking = reading.portion.take_from(left)
   items = @items_of(source)
   asked = share_asked(reading.portion, left)
-  if taking.is_short and asked.is_zero() and not items.is_empty() { return false }
+  if taking.is_short and asked.is_zero() and not items.is_empty() {
+    if source.origin is :unused(item) and batch is none {
+      proof nothing_gives_nothing(@kitchen.items[item].stock, noun.extent)
+    }
+
+    return false
+  }
+
+  spec was_left = left
+  prove batch is not none or is_part(taking.part, was_left, noun.extent)
   if taking.is_short and not items.is_empty() and not @is_free(source) {
     @report_shortage(source, items, asked, left)
+  }
+
+  @mark_taken(source, items, reading)
+  taken = if batch is some(at) { @draw_batch(at, taking.part, target) } else { taking.part }
+  @move_part(source, items, target, taken)
+  if source.origin is :unused(item) and batch is none {
+    proof part_gives_portion(
+      @kitchen.items[item].stock,
+      (old @kitchen).items[item].stock,
+      noun.extent,
+      was_left,
+      taken,
+    )
+  }
+
+  true
+}
+
+// Records what the wording leaves unsure about these items, and which go along with a food.
+fn Cook.mark_taken(edit self, source: Source, items: [Int], reading: Reading) {
+  claim @kitchen.items.size == old @kitchen.items.size
+  claim every item in 0..@kitchen.items.size {
+    identical(@kitchen.items[item].stock, (old @kitchen).items[item].stock)
   }
 
   is_named_for_food =
@@ -212,30 +306,40 @@ fn Cook.take(edit self, source: Source, target: Place) -> Bool {
   for item in items {
     is_coating = is_named_for_dipped and @kitchen.items[item].dip == :coating
     is_carried = is_named_for_food and (is_coating or not @kitchen.is_solid(item))
-    if noun.is_loose or reading.is_loose { @kitchen.loosen(item) }
+    if source.referent.mention.is_loose or reading.is_loose { @kitchen.loosen(item) }
     if reading.is_inexact { @kitchen.mark_inexact(item) }
     if is_carried { @kitchen.mark_carried(item) }
   }
+}
 
-  taken = if batch is some(at) { @draw_batch(at, taking.part, target) } else { taking.part }
+// Moves this part of a source, which has these items in it.
+fn Cook.move_part(edit self, source: Source, items: [Int], target: Place, part: Fraction) {
+  claim @kitchen.items.size == old @kitchen.items.size
+  claim every item in 0..@kitchen.items.size {
+    if source.origin == :unused(item) {
+      @kitchen.items[item].stock.is_moved((old @kitchen).items[item].stock, :unused, target, part)
+    } else {
+      @kitchen.items[item].stock.keeps_unused((old @kitchen).items[item].stock)
+    }
+  }
+
   match source.origin {
     :whole(id) => {
       // A later step may show that 全ての材料 didn't mean this mixture.
-      if noun.means_all_ingredients() { @loosen_contents(id) }
-      @kitchen.pour(id, target, taken, @site)
+      if source.referent.mention.means_all_ingredients() { @loosen_contents(id) }
+      @kitchen.pour(id, target, part, @site)
 
       // The rest of a group that has been mixed is in its bowl.
-      for edit part in @divided {
-        if not taken.is_one() and part.item() is some(item) and items.has(item) {
-          part.stuff = :bowl(id)
+      for edit rest in @divided {
+        if not part.is_one() and rest.item() is some(item) and items.has(item) {
+          rest.stuff = :bowl(id)
         }
       }
     }
-    :pick(item, id) => @kitchen.pick(item, id, target, taken, @site)
-    else => @kitchen.move(items[0], :unused, target, taken, @site)
+    :pick(item, id) => @kitchen.pick(item, id, target, part, @site)
+    :unused(item) => @kitchen.move(item, :unused, target, part, @site)
+    :mixed_in(_, _) | :discarded(_) => panic("there's nothing to move")
   }
-
-  true
 }
 
 // Returns how much of the whole a portion asks for, when `left` of it remains.
