@@ -12,6 +12,7 @@ pub fn members(listed: [Ingredient], label: Text) -> List<Int> {
   // A group stands for each ingredient that has its mark, and for no other.
   claim every item in 0..listed.size { result.has(item) == listed[item].groups.has(label) }
   claim every item in result { 0 <= item < listed.size }
+  claim result.all_distinct(item => item)
 
   positions(listed, ingredient => ingredient.groups.has(label))
 }

@@ -104,6 +104,8 @@ fn Cook.is_other_batch_asked_for(self, at: Int) -> Bool {
 
 // Narrows つぶしたバナナ to the batch that was mashed, if exactly one was.
 fn Cook.narrowed(self, take referent: Referent) -> Referent {
+  claim if (old referent).mention.treatment is none { identical(result, old referent) }
+
   treatment = referent.mention.treatment else return referent
   all = @batches_where(batch => match referent.stuff {
     :item(item) => batch.item == item

@@ -193,8 +193,12 @@ fn Cook.is_water_of(self, water: Mention, noun: Mention) -> Bool {
 
 // ★の水溶き片栗粉 is parsed as two nouns. The ★ goes with both, and once mixed they're one thing.
 fn Cook.joined_with_water(self, mentions: [Mention]) -> List<Mention> {
+  claim if mentions.size <= 1 { identical(result, mentions) }
+
   var joined = List<Mention>()
-  for written in mentions {
+  for at, written in mentions {
+    invariant if at <= 1 { identical(joined, mentions[..at]) }
+
     var noun = copy written
     if noun.treatment?.action == :beat
         and joined.last() is some(water)

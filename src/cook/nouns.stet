@@ -7,14 +7,67 @@ type Stuff =
 
 data Referent { stuff: Stuff, mention: Mention, batch: Int? = none }
 
+// Whether the noun is just a group, with any portion, and no step has given its name to a mixture.
+spec fn Cook.is_plain_group(self, noun: Mention) -> Bool {
+  noun.thing is :group(label)
+    and noun.except.is_empty()
+    and noun.treatment is none
+    and not noun.is_unlisted
+    and not noun.is_earlier
+    and every bowl in @kitchen.bowls { bowl.name != label }
+}
+
+spec fn Cook.is_member(self, item: Int, noun: Mention) -> Bool {
+  0 <= item < @listed.size and noun.thing is :group(label) and @listed[item].groups.has(label)
+}
+
+// Whether these are the group's members, each once, and all with the noun's portion.
+spec fn Cook.are_members(self, referents: [Referent], noun: Mention) -> Bool {
+  (every referent in referents {
+    identical(referent.mention, noun)
+      and referent.batch is none
+      and referent.stuff is :item(item)
+      and @is_member(item, noun)
+  })
+    and every item in 0..@listed.size {
+      if @is_member(item, noun) {
+        any at in 0..referents.size { is_only_referent(referents, at, item) }
+      }
+    }
+}
+
 // `action` is what's done to the nouns, or none if they're its targets.
 fn Cook.resolve_all(edit self, mentions: [Mention], action: Action?) -> List<Referent> {
+  claim if mentions.is_empty() { result.is_empty() and identical(self, old self) }
+  claim if mentions is [noun] and (old self).is_plain_group(noun) {
+    (old self).are_members(result, noun)
+      and identical(@kitchen, old @kitchen)
+      and identical(@focus, old @focus)
+  }
+
   var referents = List<Referent>()
-  for noun in @joined_with_water(mentions) { referents.append(@resolve(noun, action)) }
+  nouns = @joined_with_water(mentions)
+  for at, noun in nouns {
+    invariant if at == 0 { referents.is_empty() and identical(self, old self) }
+    invariant if at == 1 and mentions is [only] and (old self).is_plain_group(only) {
+      (old self).are_members(referents, only)
+        and identical(@kitchen, old @kitchen)
+        and identical(@focus, old @focus)
+    }
+
+    referents.append(@resolve(noun, action))
+  }
+
   referents
 }
 
 fn Cook.resolve(edit self, noun: Mention, action: Action?) -> List<Referent> {
+  claim if (old self).is_plain_group(noun) {
+    (old self).are_members(result, noun)
+      and identical(@kitchen, old @kitchen)
+      and identical(@focus, old @focus)
+  }
+
   if noun.is_unlisted { return [] }
   var referents = match noun.thing {
     :food(name) | :family(name) => @resolve_food(noun, name, action)
@@ -31,7 +84,15 @@ fn Cook.resolve(edit self, noun: Mention, action: Action?) -> List<Referent> {
     :byproduct(name) => @resolve_byproduct(noun, name, action)
   }
 
+  spec named = referents
+  prove if (old self).is_plain_group(noun) { (old self).are_members(named, noun) }
   for other in noun.except {
+    invariant if (old self).is_plain_group(noun) {
+      identical(referents, named)
+        and identical(@kitchen, old @kitchen)
+        and identical(@focus, old @focus)
+    }
+
     excepted = @items_named(other.thing)
 
     // In 砂糖と塩以外の★, sugar that isn't a ★ is meant as well, and not left out.
@@ -45,6 +106,7 @@ fn Cook.resolve(edit self, noun: Mention, action: Action?) -> List<Referent> {
   }
 
   for edit referent in referents { referent = @narrowed(referent) }
+  prove if (old self).is_plain_group(noun) { identical(referents, named) }
   if noun.extent is :portion(_) | :measure(_) | :a_little and not referents.is_empty() {
     @divided = referents
   }
@@ -129,8 +191,24 @@ fn Cook.resolve_water(self, noun: Mention, action: Action?) -> List<Referent> {
 }
 
 fn Cook.resolve_group(edit self, noun: Mention, label: Text) -> List<Referent> {
+  claim identical(@kitchen, old @kitchen) and identical(@focus, old @focus)
+  claim if noun.thing == :group(label) and (old self).is_plain_group(noun) {
+    (old self).are_members(result, noun)
+  }
+
   if @bowl_named(label) is some(id) { return @refer_to_mixture(noun, id) }
-  refer_to_items(noun, @members(label, noun.quote))
+  members = @members(label, noun.quote)
+  referents = refer_to_items(noun, members)
+  prove referents.size == members.size
+  prove every at in 0..members.size {
+    referents[at].stuff == :item(members[at])
+      and referents[at].batch is none
+      and identical(referents[at].mention, noun)
+  }
+
+  prove noun.is_earlier
+    or every at in 0..members.size { is_only_referent(referents, at, members[at]) }
+  referents
 }
 
 // Returns a group's members, and reports a group that has none.

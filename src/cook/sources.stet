@@ -25,11 +25,60 @@ fn Referent.item(self) -> Int? {
   if @stuff is :item(item) { item } else { none }
 }
 
+spec fn are_bowls(referents: [Referent]) -> Bool {
+  every referent in referents { referent.stuff is :bowl(_) and referent.batch is none }
+}
+
+// Whether this referent, and no other, names an item. None of them may name a batch.
+spec fn is_only_referent(referents: [Referent], at: Int, item: Int) -> Bool {
+  0 <= at < referents.size
+    and not referents[at].mention.is_earlier
+    and every other in 0..referents.size {
+      referents[other].batch is none and (referents[other].stuff == :item(item)) == (other == at)
+    }
+}
+
+spec fn asks_once(sources: [Source], item: Int, extent: Extent) -> Bool {
+  any at in 0..sources.size {
+    is_only_source(sources, at, item) and identical(sources[at].referent.mention.extent, extent)
+  }
+}
+
 // If something is in several bowls, this takes any other in preference to `avoided`.
 fn Cook.locate(self, referents: [Referent], avoided: Int?) -> List<Source> {
+  // An unused ingredient that's named once is asked for once, with the portion that it's named
+  // with.
+  claim every item in 0..@kitchen.items.size {
+    every at in 0..referents.size {
+      if is_only_referent(referents, at, item) and @kitchen.has(item, :unused) {
+        asks_once(result, item, referents[at].mention.extent)
+      }
+    }
+  }
+
+  claim if are_bowls(referents) {
+    every source in result { source.origin is :whole(_) }
+  }
+
   named = Set.of(referents.filter_map(referent => referent.item()))
   var sources = List<Source>()
-  for referent in referents {
+  for next, referent in referents {
+    invariant if are_bowls(referents) {
+      every source in sources { source.origin is :whole(_) }
+    }
+
+    invariant every item in 0..@kitchen.items.size {
+      every at in 0..referents.size {
+        if is_only_referent(referents, at, item) and @kitchen.has(item, :unused) {
+          if at < next {
+            asks_once(sources, item, referents[at].mention.extent)
+          } else {
+            every source in sources { source.origin != :unused(item) }
+          }
+        }
+      }
+    }
+
     batch = referent.batch.map(at => @batches[at])
     if batch is some(waiting) and @is_waiting(waiting) {
       origin: Origin = if waiting.place is :bowl(id) { :whole(id) } else { :unused(waiting.item) }
