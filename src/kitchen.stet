@@ -84,11 +84,13 @@ pub type Kitchen {
     every id: Int { @is_served(id) == (old self).is_served(id) }
   }
   // Only a move of one item draws on what's unused.
-  claim every method except [move] {
-    @items.size >= (old self).items.size and every item in 0..(old self).items.size {
-      @items[item].stock.keeps_unused((old self).items[item].stock)
-    }
+  claim every method except [move] { @keeps_unused(old self) }
+
+pub spec fn Kitchen.keeps_unused(self, before: Kitchen) -> Bool {
+  @items.size >= before.items.size and every item in 0..before.items.size {
+    @items[item].stock.keeps_unused(before.items[item].stock)
   }
+}
 
 pub spec fn Kitchen.is_spent(self, id: Int) -> Bool {
   0 <= id < @bowls.size and @bowls[id].is_spent

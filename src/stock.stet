@@ -21,7 +21,7 @@ pub spec fn Stock.has_unused(self, share: Fraction) -> Bool {
 
 // Whether the same share is unused as before, though it may be counted in smaller units.
 pub spec fn Stock.keeps_unused(self, before: Stock) -> Bool {
-  every share: Fraction {
+  (@units_at(:unused) > 0) == (before.units_at(:unused) > 0) and every share: Fraction {
     if before.has_unused(share) { @has_unused(share) }
   }
 }

@@ -54,6 +54,11 @@ fn Cook.is_continued(self, id: Int, action: Action) -> Bool {
 
 // Returns the bowl that a clause's に names, after gathering those things in it.
 fn Cook.open_target(edit self, targets: [Mention], action: Action, objects: [Referent]) -> Int? {
+  claim if targets.is_empty() { identical(self, old self) } else { result is not none }
+  claim if every noun in targets { noun.thing is :vessel(_) | :dish(_) } {
+    @kitchen.keeps_unused(old @kitchen)
+  }
+
   if targets.is_empty() { return none }
   referents = @resolve_all(foods_among(targets), none)
   if targets.first_where(noun => noun.thing.is_container()) is some(container) {
@@ -68,6 +73,8 @@ fn Cook.open_target(edit self, targets: [Mention], action: Action, objects: [Ref
 // Brings things together in the bowl that one of them is in, or else in a new one. A food stays in
 // its dip if what's to be `added` is there too, as in なすにタレを絡める.
 fn Cook.gather(edit self, referents: [Referent], added: [Referent] = []) -> Int {
+  claim if are_bowls(referents) { @kitchen.keeps_unused(old @kitchen) }
+
   sources = @locate(referents, none)
   homes = sources.filter_map(source => {
     id = try source.bowl()
@@ -86,6 +93,10 @@ fn Cook.gather(edit self, referents: [Referent], added: [Referent] = []) -> Int 
 
 // Naming something as a target never uses it a second time.
 fn Cook.gather_in(edit self, sources: [Source], id: Int) {
+  claim if every source in sources { source.origin is :whole(_) } {
+    @kitchen.keeps_unused(old @kitchen)
+  }
+
   movable = sources.filter(source => source.origin is not :mixed_in(_, _) | :discarded(_))
   @transfer(movable, :bowl(id), :arrangement)
 }

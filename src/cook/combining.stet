@@ -2,9 +2,24 @@
 part of cook
 
 fn Cook.combine(edit self, clause: Clause) {
+  // Mixing or cooking a group takes its portion from each member.
+  claim if (old self).uses_only_group(clause) { @has_used_group(old self, clause.objects[0]) }
+
+  spec is_group = @uses_only_group(clause)
+
   // In バターを溶かし、肉を焼く, the butter turns out to have been melted in the pan.
   fat = @cooking_fat(clause)
   if fat is some(id) { @kitchen.melt_in_pan(id) }
+
+  prove if is_group {
+    @uses_only_group(clause)
+      and @kitchen.keeps_unused(old @kitchen)
+      and identical(@listed, old @listed)
+  }
+
+  prove if is_group {
+    identical(foods_among(clause.objects), clause.objects) and foods_among(clause.means).is_empty()
+  }
 
   // フライパンを熱する names no food, and doesn't act on any.
   subject = if clause.objects.is_empty() {
@@ -14,9 +29,19 @@ fn Cook.combine(edit self, clause: Clause) {
   }
 
   referents = subject + @resolve_all(foods_among(clause.means), clause.action)
+  prove if is_group { (old self).are_members(referents, clause.objects[0]) }
+  prove if is_group {
+    @kitchen.keeps_unused(old @kitchen) and identical(@focus, old @focus)
+  }
+
   vessels = (clause.means + clause.objects).filter(noun => noun.thing.is_container())
   named_target = @open_target(clause.targets + vessels, clause.action, referents)
+  prove if is_group {
+    @kitchen.keeps_unused(old @kitchen) and (named_target is not none or are_bowls(@focus))
+  }
+
   var sources = @locate(referents, named_target)
+  prove if is_group { asks_for_group(old self, sources, clause.objects[0]) }
   if clause.is_relative { sources.retain(source => source.origin is :unused(_)) }
   target = named_target
     else if clause.action == :cook { @pan_for(sources, clause) } else { @bowl_for(sources, clause) }
@@ -27,7 +52,9 @@ fn Cook.combine(edit self, clause: Clause) {
 
   if clause.action == :cook { @keep_coatings(sources) }
   is_addition = not clause.objects.is_empty() and not clause.targets.is_empty()
+  prove if is_group { @kitchen.keeps_unused(old @kitchen) }
   @transfer(sources, :bowl(target), if is_addition { :addition } else { :arrangement })
+  prove if is_group { @has_used_group(old self, clause.objects[0]) }
   if clause.action != :cook {
     @melted = if @melts_fat(clause, sources, target) { target } else { none }
   }
@@ -40,6 +67,8 @@ fn Cook.combine(edit self, clause: Clause) {
 
 // Flour or a marinade that's on a food before it's cooked stays on it when it's drained.
 fn Cook.keep_coatings(edit self, sources: [Source]) {
+  claim @kitchen.keeps_unused(old @kitchen)
+
   for source in sources {
     :whole(id) = source.origin else continue
     if @kitchen.bowls[id].is_pan or not @kitchen.has_solids(id) { continue }
@@ -70,6 +99,8 @@ fn Cook.continued_bowl(self, clause: Clause) -> Int? {
 }
 
 fn Cook.pan_for(edit self, sources: [Source], clause: Clause) -> Int {
+  claim @kitchen.keeps_unused(old @kitchen)
+
   homes = @homes(sources)
   if @continued_bowl(clause) is some(id) and @kitchen.bowls[id].is_pan { return id }
   if @workplace() is some(id) and not clause.objects.is_empty() and @is_hot_and_waiting(id) {
@@ -111,6 +142,8 @@ fn Cook.loosen_contents(edit self, id: Int) {
 }
 
 fn Cook.bowl_for(edit self, sources: [Source], clause: Clause) -> Int {
+  claim if are_bowls(old @focus) { @kitchen.keeps_unused(old @kitchen) }
+
   home = @homes(sources).first()
   if clause.objects.is_empty() or clause.is_in_advance or clause.is_topical {
     return home else @new_bowl()

@@ -4,6 +4,8 @@ part of cook
 
 // Records which foods in a bowl a clause has dipped. `arrived` counts the bowl's earlier arrivals.
 fn Cook.record_dip(edit self, clause: Clause, sources: [Source], id: Int, arrived: Int) {
+  claim @kitchen.keeps_unused(old @kitchen)
+
   // In 豚肉を入れて浸す, the verb before has done the moving.
   is_in_place = @kitchen.bowls[id].arrivals.size == arrived
   if not is_in_place { @last_added = Set.of(@kitchen.bowls[id].arrivals[arrived..]) }

@@ -28,6 +28,34 @@ spec fn has_given(now: Stock, before: Stock, extent: Extent) -> Bool {
   }
 }
 
+// Whether a group is all that a clause uses, and goes into a vessel or a mixture that's under way.
+spec fn Cook.uses_only_group(self, clause: Clause) -> Bool {
+  clause.objects is [noun]
+    and @is_plain_group(noun)
+    and not clause.is_relative
+    and not verbs.is_coating(clause.verb)
+    and (every other in clause.targets { other.thing is :vessel(_) | :dish(_) })
+    and (every other in clause.means { other.thing is :vessel(_) | :dish(_) })
+    and (not clause.targets.is_empty() or are_bowls(@focus))
+}
+
+spec fn asks_for_group(cook: Cook, sources: [Source], noun: Mention) -> Bool {
+  every item in 0..cook.kitchen.items.size {
+    if cook.is_member(item, noun) and cook.kitchen.has(item, :unused) {
+      asks_once(sources, item, noun.extent)
+    }
+  }
+}
+
+// Whether each member that was unused has given exactly the noun's portion.
+spec fn Cook.has_used_group(self, before: Cook, noun: Mention) -> Bool {
+  @kitchen.items.size >= before.kitchen.items.size and every item in 0..before.kitchen.items.size {
+    if before.is_member(item, noun) and before.kitchen.has(item, :unused) {
+      has_given(@kitchen.items[item].stock, before.kitchen.items[item].stock, noun.extent)
+    }
+  }
+}
+
 // Whether this is the part of what's left that an extent asks for, or all of it if that's too much.
 spec fn is_part(part: Fraction, left: Fraction, extent: Extent) -> Bool {
   match extent {

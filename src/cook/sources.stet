@@ -60,6 +60,10 @@ fn Cook.locate(self, referents: [Referent], avoided: Int?) -> List<Source> {
     every source in result { source.origin is :whole(_) }
   }
 
+  claim every source in result {
+    any referent in referents { identical(source.referent.mention, referent.mention) }
+  }
+
   named = Set.of(referents.filter_map(referent => referent.item()))
   var sources = List<Source>()
   for next, referent in referents {
