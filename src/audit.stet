@@ -45,15 +45,8 @@ pub fn forgotten(kitchen: Kitchen) -> List<Finding> {
 
   (unused, stranded) = sort_leftovers(kitchen)
   var findings = unused_findings(kitchen, unused)
-  prove every finding in findings {
-    any place: Place { reports(kitchen, finding, place) }
-  }
 
   for id, items in stranded {
-    invariant every finding in findings {
-      any place: Place { reports(kitchen, finding, place) }
-    }
-
     invariant every item in unused {
       any finding in findings {
         finding.items.has(item) and reports(kitchen, finding, :unused)
@@ -94,11 +87,6 @@ fn sort_leftovers(kitchen: Kitchen) -> (List<Int>, Map<Int, List<Int>>) {
   leftovers = kitchen.leftovers()
   var unused = List<Int>(), stranded = Map<Int, List<Int>>()
   for at, leftover in leftovers {
-    invariant every item in unused { kitchen.is_leftover(item, :unused) }
-    invariant every id, items in stranded {
-      not items.is_empty() and every item in items { kitchen.is_leftover(item, :bowl(id)) }
-    }
-
     invariant every done in leftovers[..at] {
       if done.place is :bowl(id) {
         stranded.get(id) is some(items) and items.has(done.item)

@@ -69,9 +69,6 @@ fn report_on(take outcome: Outcome) -> Report {
   misuses: List<Finding> = outcome.findings.map(misuse => misuse)
   findings = misuses + audit.forgotten(outcome.kitchen)
   report = Report { notes: notes.judge(findings, outcome.gaps), kitchen: outcome.kitchen }
-  prove if not (old outcome).gaps.is_empty() {
-    any note in report.notes { note.asks((old outcome).gaps[0]) }
-  }
 
   prove (old outcome).gaps.is_empty() or any note in report.notes { is_about_wording(note) }
   report

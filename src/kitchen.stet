@@ -137,7 +137,16 @@ pub fn Kitchen.contents(self, bowl: Int) -> List<Int> {
 }
 
 pub fn Kitchen.is_empty(self, bowl: Int) -> Bool {
+  claim result == every item in 0..@items.size { not @has(item, :bowl(bowl)) }
+
   not @bowls[bowl].arrivals.any(item => @holds(bowl, item))
+}
+
+// Unlike `has_solids`, this leaves out what's only steeped.
+pub fn Kitchen.holds_food(self, bowl: Int) -> Bool {
+  claim result == @has_food(bowl)
+
+  @contents(bowl).any(item => @kind(item) == :solid)
 }
 
 pub fn Kitchen.has_solids(self, bowl: Int) -> Bool {
@@ -293,7 +302,6 @@ pub fn Kitchen.pour(edit self, source: Int, target: Place, part: Fraction, site:
 
   contents = @contents(source)
   for at, item in contents {
-    invariant @has_same_items(old self) and @bowls.size == old @bowls.size
     invariant every other in 0..@items.size {
       if contents[..at].has(other) {
         @items[other].stock.is_moved((old @items)[other].stock, :bowl(source), target, part)

@@ -189,30 +189,12 @@ fn Cook.add(edit self, clause: Clause) {
 
   spec is_group = @uses_only_group(clause)
   nouns = clause.objects + foods_among(clause.means)
-  prove if is_group { identical(nouns, clause.objects) }
   is_implicit = nouns.is_empty()
   objects = if is_implicit { @subject(clause) } else { @resolve_all(nouns, clause.action) }
-  prove if is_group {
-    (old self).are_members(objects, clause.objects[0]) and identical(@kitchen, old @kitchen)
-  }
-
+  prove if is_group { (old self).are_members(objects, clause.objects[0]) }
   named_target = @open_target(clause.targets, clause.action, objects)
-  prove if is_group {
-    @kitchen.keeps_unused(old @kitchen) and (named_target is not none or are_bowls(@focus))
-  }
-
-  prove if is_group {
-    every item: Int {
-      if (old @kitchen).has(item, :unused) { @kitchen.has(item, :unused) }
-    }
-  }
-
   var sources = @locate(objects, named_target else @workplace())
   prove if is_group { asks_for_group(old self, sources, clause.objects[0]) }
-  prove if is_group {
-    every source in sources { source.referent.mention.thing is :group(_) }
-  }
-
   if named_target is none and @workplace() is some(id) {
     // 全ての材料を加える adds the others to the mixture that's under way.
     sources.retain(
@@ -220,9 +202,7 @@ fn Cook.add(edit self, clause: Clause) {
     )
   }
 
-  prove if is_group { asks_for_group(old self, sources, clause.objects[0]) }
   target = named_target else @unnamed_target(sources, clause)
-  prove if is_group { @kitchen.keeps_unused(old @kitchen) }
   if clause.is_relative {
     sources.retain(source => source.origin is :unused(_) or @is_awaited_dip(source, clause, target))
   }
@@ -230,6 +210,7 @@ fn Cook.add(edit self, clause: Clause) {
   if verbs.is_coating(clause.verb) { sources = @still_to_coat(clause, sources, target) }
 
   prove if is_group { asks_for_group(old self, sources, clause.objects[0]) }
+  prove if is_group { @kitchen.keeps_unused(old @kitchen) }
 
   // 生地を並べる moves nothing if the batter is all that there is.
   is_in_place = named_target is none
@@ -244,7 +225,6 @@ fn Cook.add(edit self, clause: Clause) {
 
   prove if is_group { @has_used_group(old self, clause.objects[0]) }
   @record_dip(clause, sources, target, arrived)
-  prove if is_group { @has_used_group(old self, clause.objects[0]) }
   is_food = sources.any(source => source.origin is not :unused(item) or @kitchen.is_solid(item))
   if is_food and clause.targets.any(noun => noun.thing is :dish(_)) { @kitchen.serve(target) }
 

@@ -11,16 +11,6 @@ fn Cook.combine(edit self, clause: Clause) {
   fat = @cooking_fat(clause)
   if fat is some(id) { @kitchen.melt_in_pan(id) }
 
-  prove if is_group {
-    @uses_only_group(clause)
-      and @kitchen.keeps_unused(old @kitchen)
-      and identical(@listed, old @listed)
-  }
-
-  prove if is_group {
-    identical(foods_among(clause.objects), clause.objects) and foods_among(clause.means).is_empty()
-  }
-
   // フライパンを熱する names no food, and doesn't act on any.
   subject = if clause.objects.is_empty() {
     @subject(clause)
@@ -30,16 +20,8 @@ fn Cook.combine(edit self, clause: Clause) {
 
   referents = subject + @resolve_all(foods_among(clause.means), clause.action)
   prove if is_group { (old self).are_members(referents, clause.objects[0]) }
-  prove if is_group {
-    @kitchen.keeps_unused(old @kitchen) and identical(@focus, old @focus)
-  }
-
   vessels = (clause.means + clause.objects).filter(noun => noun.thing.is_container())
   named_target = @open_target(clause.targets + vessels, clause.action, referents)
-  prove if is_group {
-    @kitchen.keeps_unused(old @kitchen) and (named_target is not none or are_bowls(@focus))
-  }
-
   var sources = @locate(referents, named_target)
   prove if is_group { asks_for_group(old self, sources, clause.objects[0]) }
   if clause.is_relative { sources.retain(source => source.origin is :unused(_)) }

@@ -180,8 +180,7 @@ fn Cook.assume_dish(edit self) {
   if filled.any(id => @kitchen.bowls[id].is_served) { return }
   dish = filled.max_by(id => {
     bowl = @kitchen.bowls[id]
-    has_food = @kitchen.contents(id).any(item => @kitchen.kind(item) == :solid)
-    (has_food, not bowl.is_spent, not bowl.is_set_aside, bowl.turn)
+    (@kitchen.holds_food(id), not bowl.is_spent, not bowl.is_set_aside, bowl.turn)
   }) else return
 
   @kitchen.serve(dish)

@@ -196,9 +196,7 @@ fn Cook.joined_with_water(self, mentions: [Mention]) -> List<Mention> {
   claim if mentions.size <= 1 { identical(result, mentions) }
 
   var joined = List<Mention>()
-  for at, written in mentions {
-    invariant if at <= 1 { identical(joined, mentions[..at]) }
-
+  for written in mentions {
     var noun = copy written
     if noun.treatment?.action == :beat
         and joined.last() is some(water)

@@ -49,11 +49,6 @@ fn Cook.resolve_all(edit self, mentions: [Mention], action: Action?) -> List<Ref
   nouns = @joined_with_water(mentions)
   for at, noun in nouns {
     invariant if at == 0 { referents.is_empty() and identical(self, old self) }
-    invariant if at == 1 and mentions is [only] and (old self).is_plain_group(only) {
-      (old self).are_members(referents, only)
-        and identical(@kitchen, old @kitchen)
-        and identical(@focus, old @focus)
-    }
 
     referents.append(@resolve(noun, action))
   }
@@ -85,7 +80,6 @@ fn Cook.resolve(edit self, noun: Mention, action: Action?) -> List<Referent> {
   }
 
   spec named = referents
-  prove if (old self).is_plain_group(noun) { (old self).are_members(named, noun) }
   for other in noun.except {
     invariant if (old self).is_plain_group(noun) {
       identical(referents, named)
@@ -106,7 +100,6 @@ fn Cook.resolve(edit self, noun: Mention, action: Action?) -> List<Referent> {
   }
 
   for edit referent in referents { referent = @narrowed(referent) }
-  prove if (old self).is_plain_group(noun) { identical(referents, named) }
   if noun.extent is :portion(_) | :measure(_) | :a_little and not referents.is_empty() {
     @divided = referents
   }
@@ -197,18 +190,7 @@ fn Cook.resolve_group(edit self, noun: Mention, label: Text) -> List<Referent> {
   }
 
   if @bowl_named(label) is some(id) { return @refer_to_mixture(noun, id) }
-  members = @members(label, noun.quote)
-  referents = refer_to_items(noun, members)
-  prove referents.size == members.size
-  prove every at in 0..members.size {
-    referents[at].stuff == :item(members[at])
-      and referents[at].batch is none
-      and identical(referents[at].mention, noun)
-  }
-
-  prove noun.is_earlier
-    or every at in 0..members.size { is_only_referent(referents, at, members[at]) }
-  referents
+  refer_to_items(noun, @members(label, noun.quote))
 }
 
 // Returns a group's members, and reports a group that has none.

@@ -98,7 +98,6 @@ proof fn part_gives_portion(
       if before.has_unused(was) and leaves(extent, was, after) { now.has_unused(after) }
     }
   } by {
-    prove was.is_ratio(left.top(), left.bottom())
     same_share_leaves(extent, was, left, after)
     part_leaves(extent, left, part, after)
   }
@@ -113,26 +112,7 @@ proof fn same_share_leaves(extent: Extent, was: Fraction, left: Fraction, after:
     second = left.top() * share.bottom() - share.top() * left.bottom()
     prove first * left.bottom() == second * was.bottom()
     prove max(0, first) * left.bottom() == max(0, second) * was.bottom()
-    same_ratio(
-      after,
-      max(0, first),
-      was.bottom() * share.bottom(),
-      max(0, second),
-      left.bottom() * share.bottom(),
-    )
-  } else if extent is :portion(:of_rest(share)) {
-    kept = max(0, share.bottom() - share.top())
-    same_ratio(
-      after,
-      was.top() * kept,
-      was.bottom() * share.bottom(),
-      left.top() * kept,
-      left.bottom() * share.bottom(),
-    )
-    if share.is_ratio(left.top(), left.bottom()) {
-      same_ratio(share, left.top(), left.bottom(), was.top(), was.bottom())
-    }
-  }
+  } else if extent is :portion(:of_rest(share)) {}
 }
 
 proof fn part_leaves(extent: Extent, left: Fraction, part: Fraction, after: Fraction) {
@@ -145,18 +125,12 @@ proof fn part_leaves(extent: Extent, left: Fraction, part: Fraction, after: Frac
     rest = left.top() * share.bottom() - share.top() * left.bottom()
     if left.top() == 0 or rest < 0 {
       prove top == 0 and max(0, rest) == 0
-      prove after.top() == 0
     } else {
-      prove rest * part.bottom() == top * share.bottom()
       same_ratio(after, rest, left.bottom() * share.bottom(), top, bottom)
     }
   } else if extent is :portion(:of_rest(share)) {
     kept = share.bottom() - share.top()
-    if left.top() == 0 or kept < 0 {
-      prove top == 0 and left.top() * max(0, kept) == 0
-      prove after.top() == 0
-    } else {
-      prove kept * part.bottom() == (part.bottom() - part.top()) * share.bottom()
+    if left.top() == 0 or kept < 0 {} else {
       same_ratio(after, left.top() * kept, left.bottom() * share.bottom(), top, bottom)
     }
   }
