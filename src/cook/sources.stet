@@ -445,6 +445,8 @@ fn Cook.is_unsure_of(self, items: [Int]) -> Bool {
 }
 
 fn Cook.report_shortage(edit self, source: Source, items: [Int], asked: Fraction, left: Fraction) {
+  proved require is_more(asked, left)
+
   noun = source.referent.mention
 
   // The members of a group that are short by the same amount share a note.
@@ -465,7 +467,15 @@ fn Cook.report_shortage(edit self, source: Source, items: [Int], asked: Fraction
   })
 }
 
+spec fn is_more(asked: Fraction, left: Fraction) -> Bool {
+  asked.top() * left.bottom() > left.top() * asked.bottom()
+}
+
+// This is the only note that says what a step takes.
 fn Cook.shortage(self, items: [Int], asked: Fraction, left: Fraction) -> Text {
+  // It never says that a step takes 0, or that a step is short of something that's there.
+  proved require asked.top() > 0 and is_more(asked, left)
+
   limit = if left.is_one() { "which is more than there is" } else { "but only {left} is left" }
   "this takes {asked} of {@kitchen.names(items)}, {limit}"
 }
