@@ -341,7 +341,7 @@ pub fn separate_parts(
     if parts is some(names) and names.any(name => used.has(name) and not present.has(name)) {
       present.extend(names)
       for name in names {
-        quote = Quote { ..ingredient.quote, text: "{ingredient.quote.text}の{name}" }
+        quote = ingredient.quote.reworded("{ingredient.quote.text}の{name}")
         separated.push(Ingredient {
           ..ingredient,
           quote,

@@ -38,7 +38,8 @@ test "an ingredient isn't a heading just because it has no known amount" {
 test "a line can list several ingredients" {
   expect summary("★酒・みりん 各大さじ1\n塩コショウ少々\nごま油 少々")
     == "★:酒 ★:みりん 塩 こしょう ごま油"
-  expect list_of("塩、こしょう 少々")[1].quote == Quote { line: 1, column: 3, text: "こしょう" }
+  quote = list_of("塩、こしょう 少々")[1].quote
+  expect quote.line == 1 and quote.column == 3 and quote.text == "こしょう"
 }
 
 test "a name ends where its amount starts" {

@@ -1,6 +1,6 @@
 import ./samples
 
-const site = Site { step: 1, quote: Quote { line: 1, column: 1, text: "" } }
+const site = Site { step: 1, quote: line.Line.new(1, "混ぜる").quote(0, 3) }
 
 fn kitchen_with(listed: Str, bowls: Int) -> Kitchen {
   var kitchen = Kitchen.new(ingredients.read_list(samples.dictionary(), line.split(listed)))

@@ -2,7 +2,14 @@
 import unicode
 
 // A piece of a submission, as its author wrote it. Lines and columns count characters from 1.
-pub data Quote { line: Int, column: Int, text: Text }
+// Only `Line.quote` gives one a place, so no other module can make one up or shift it.
+pub type Quote { pub readonly line: Int, pub readonly column: Int, pub readonly text: Text }
+
+pub fn Quote.reworded(self, take text: Text) -> Quote {
+  claim result.line == @line and result.column == @column
+
+  Quote { line: @line, column: @column, text }
+}
 
 pub type Line {
   pub readonly number: Int,
@@ -12,6 +19,8 @@ pub type Line {
 }
 
 pub fn Line.new(number: Int, text: Str) -> Line {
+  claim result.number == number and result.original == text.char_list()
+
   var chars = List<Char>(), origins = List<Int>(), origin = 0
   for grapheme in unicode.graphemes(text) {
     follows_digit = chars.last() is some('0'..='9')
@@ -80,6 +89,12 @@ pub fn Line.text(self, start: Int, end: Int) -> Text { text_of(@chars[start..end
 // Returns what the author wrote for `chars[start..end]`.
 pub fn Line.quote(self, start: Int, end: Int) -> Quote {
   require 0 <= start < end <= @chars.size
+  claim result.line == @number and result.column == @origins[start] + 1
+
+  // The author's line has the quote's text at the quote's column.
+  claim any after in result.column - 1..=@original.size {
+    result.text == text_of(@original[result.column - 1..after])
+  }
 
   last = @origins[end - 1]
   after = @origins[end..].first_where(origin => origin > last) else @original.size
@@ -89,6 +104,8 @@ pub fn Line.quote(self, start: Int, end: Int) -> Quote {
 
 // Splits a text into lines, which may end with LF, CR LF or CR.
 pub fn split(text: Str) -> List<Line> {
+  claim every index, line in result { line.number == index + 1 }
+
   var lines = List<Line>()
   for index, row in text.trim_prefix("\u{feff}").replace("\r\n", "\n").replace("\r", "\n").lines() {
     lines.push(Line.new(index + 1, row))
@@ -120,5 +137,33 @@ test "any quote is found at its column" (text: Text) {
   for at in 0..line.chars.size {
     quote = line.quote(at, at + 1)
     expect text_of(text.char_list()[quote.column - 1..]).starts_with(quote.text)
+  }
+}
+
+// Spellings whose standard form is shorter, longer or just different.
+table Piece | written: Str | standard: Str {
+  plain     | "塩"         | "塩"
+  voiced    | "ｺﾞ"         | "ゴ"
+  circled   | "⑫"          | "(12)"
+  unit      | "㎖"         | "ML"
+  emoji     | "⭐\u{fe0f}" | "★"
+  invisible | "\u{200b}"   | ""
+  astral    | "𩸽"         | "𩸽"
+}
+
+test "a piece's column counts the characters that the author wrote before it" (
+  pieces: List<Piece>,
+) {
+  line = Line.new(1, pieces.map(piece => piece.written).join(""))
+  var start = 0, column = 1
+  for piece in pieces {
+    end = start + piece.standard.char_count()
+    if end > start {
+      expect line.quote(start, end).column == column
+      expect line.quote(start, end).text.replace("\u{200b}", "") == piece.written
+    }
+
+    start = end
+    column += piece.written.char_count()
   }
 }

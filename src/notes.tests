@@ -1,4 +1,4 @@
-fn on_line(line: Int) -> Quote { Quote { line, column: 1, text: "" } }
+fn on_line(number: Int) -> Quote { line.Line.new(number, "塩").quote(0, 1) }
 
 fn finding(kind: Kind, line: Int) -> Finding {
   Finding { kind, quote: on_line(line), message: "found", items: [0, 1] }
@@ -8,7 +8,7 @@ fn verdicts(found: Finding, gap: Gap) -> List<Text> {
   judge([found], [gap]).map(note => "{note.severity.name} {note.kind.code}")
 }
 
-const vague = Gap { quote: Quote { line: 5, column: 1, text: "" }, message: "what?" }
+const vague = Gap { quote: on_line(5), message: "what?" }
 
 test "unclear wording turns what it might explain into a question" {
   expect verdicts(finding(:not_in_dish, 4), vague) == ["question not-in-dish", "question unclear"]

@@ -81,7 +81,7 @@ pub fn follow(dictionary: Dictionary, recipe: Recipe) -> Outcome {
     labels: Set.of(listed.flat_map(ingredient => ingredient.groups)),
     used_groups: Set.of(words.filter_map(word => if word is :group(label) { label } else { none })),
     kitchen: Kitchen.new(listed),
-    site: Site { step: 0, quote: Quote { line: 1, column: 1, text: "" } },
+    site: Site { step: 0, quote: listed[0].quote },
   }
 
   for (number, sentences) in steps {

@@ -195,6 +195,12 @@ fn Cook.resolve_group(edit self, noun: Mention, label: Text) -> List<Referent> {
 
 // Returns a group's members, and reports a group that has none.
 fn Cook.members(edit self, label: Text, quote: Quote) -> List<Int> {
+  claim if result.is_empty() {
+    any finding in @findings { finding.quote == quote }
+  } else {
+    identical(@findings, old @findings)
+  }
+
   members = lookup.members(@listed, label)
   if members.is_empty() and not @findings.any(finding => finding.quote == quote) {
     defined = @labels.keys()

@@ -2,6 +2,10 @@
 part of cook
 
 fn Cook.ask_about(edit self, tokens: [Token], at: Int) {
+  // It asks one question, at a word of the sentence, and neither moves nor finds anything.
+  claim @gaps.size == old @gaps.size + 1 and is_at_token(@gaps[@gaps.size - 1].quote, tokens)
+  claim identical(@kitchen, old @kitchen) and identical(@findings, old @findings)
+
   unknowns = unknown_words(tokens)
   quote = unknowns.first() else tokens[at].quote
   message = if unknowns.is_empty() {
@@ -23,15 +27,23 @@ fn Cook.ask_about(edit self, tokens: [Token], at: Int) {
   })
 }
 
+spec fn is_at_token(quote: Quote, tokens: [Token]) -> Bool {
+  any token in tokens {
+    token.quote.line == quote.line and token.quote.column == quote.column
+  }
+}
+
 // Part of an unknown word may look like a known one, as 油 does in 正油, so this quotes all of the
 // phrase that it's in.
 fn unknown_words(tokens: [Token]) -> List<Quote> {
+  claim every quote in result { is_at_token(quote, tokens) }
+
   var found = List<Quote>(), start = 0
   for end in 0..=tokens.size {
     if end < tokens.size and not ends_phrase(tokens, end) { continue }
     phrase = tokens[start..end]
     if phrase.any(token => token.word == :unknown) {
-      found.push(Quote { ..phrase[0].quote, text: phrase.map(token => token.quote.text).join("") })
+      found.push(phrase[0].quote.reworded(phrase.map(token => token.quote.text).join("")))
     }
 
     start = end + 1

@@ -446,6 +446,7 @@ fn Cook.is_unsure_of(self, items: [Int]) -> Bool {
 
 fn Cook.report_shortage(edit self, source: Source, items: [Int], asked: Fraction, left: Fraction) {
   proved require is_more(asked, left)
+  claim @findings.last()?.quote == source.referent.mention.quote
 
   noun = source.referent.mention
 
@@ -482,6 +483,10 @@ fn Cook.shortage(self, items: [Int], asked: Fraction, left: Fraction) -> Text {
 
 // The sources all come from one noun.
 fn Cook.report_repeat(edit self, sources: [Source], target: Place) {
+  claim every finding in @findings[old @findings.size..] {
+    finding.quote == sources[0].referent.mention.quote
+  }
+
   noun = sources[0].referent.mention
   items = sources.flat_map(source => {
     if noun.thing is :food(_) and source.referent.item() is some(item) {
