@@ -9,6 +9,7 @@ import system
 import ./check
 import ./dictionary { Dictionary }
 import ./line { Quote }
+import ./notes { Note }
 import ./trace
 
 // Checks that every ingredient of a recipe reaches the dish, once.
@@ -47,6 +48,14 @@ fn print_at(name: Str, quote: Quote, text: Str) {
 }
 
 fn check_file(supplied: Dictionary, path: Path?, name: Str, shows_trace: Bool) -> Status {
+  // The report's notes are printed, and only a problem among them fails the check.
+  claim if succeeds {
+    any check.check(_, _) returned report {
+      print_notes(found: report.notes) called
+        and (result == :has_problems) == any note in report.notes { note.severity == :problem }
+    }
+  }
+
   submission = read_text(path, name)
   found = check.check(supplied, submission) catch e {
     fail Failure { message: "{name}: {e.message}" }
@@ -56,11 +65,20 @@ fn check_file(supplied: Dictionary, path: Path?, name: Str, shows_trace: Bool) -
     for (quote, text) in trace.describe(found.kitchen) { print_at(name, quote, text) }
   }
 
-  for note in found.notes {
+  print_notes(name, found.notes)
+  if found.notes.any(note => note.severity == :problem) { :has_problems } else { :passed }
+}
+
+fn print_notes(name: Str, found: [Note]) {
+  // Each note is printed, at its own place.
+  claim every note in found { print_at(quote: note.quote) called }
+  claim print_at.calls.size == found.size
+
+  for at, note in found {
+    invariant every done in found[..at] { print_at(quote: done.quote) called }
+
     print_at(name, note.quote, "{note.severity.name}: {note.message} [{note.kind.code}]")
   }
-
-  if found.notes.any(note => note.severity == :problem) { :has_problems } else { :passed }
 }
 
 fn report(failure: Failure) -> u8 {
