@@ -55,6 +55,17 @@ test "groups, portions and discards agree with a plain count" (generated: List<U
   found.dedup()
   expect found == repeats
 
+  // A second use is noted at the name, and what's left where it's listed.
+  for note in report.notes {
+    if note.kind == :used_twice {
+      use = generated.filter(is_exact)[note.quote.line - first_use_line]
+      expect note.quote.column == use.amount.before.char_count() + 1
+      expect note.quote.text == use.named.text
+    } else {
+      expect (note.quote.line, note.quote.column) == [(2, 1), (3, 1), (4, 2), (5, 2)][note.items[0]]
+    }
+  }
+
   forgotten = report.notes.filter(note => note.kind != :used_twice).map(note => note.message)
   for member, name in ["砂糖", "酒", "塩"] {
     about = forgotten.filter(message => message.contains(name))
@@ -112,5 +123,55 @@ test "全ての材料 brings together all that's waiting, and nothing else" (
     expect (places[4] == [dish]) == everything.takes_star
     expect report.notes.map(note => note.severity == :problem and note.message.contains("酒、塩"))
       == if everything.takes_star { List<Bool>() } else { [true] }
+  }
+}
+
+// Ways to leave a food waiting. `@` is the food, and `%` is a seasoning of its own.
+table Waiting | text: Str {
+  seasoned    | "@に%をふっておく。"
+  mixed       | "別のボウルで@と%を混ぜておく。"
+  marinated   | "@を%に漬ける。"
+  lifted_out  | "別のボウルに%を入れ、@を浸す。@を取り出す。"
+  fried       | "別のフライパンで@を%で焼いて取り出す。"
+  deep_fried  | "別の鍋に%を熱し、@を揚げる。@を取り出す。"
+  drained     | "別の鍋に%を入れて@をゆで、ザルにあげる。"
+  poured_off  | "別の鍋に%を入れて@をゆで、ゆで汁は捨てる。"
+  kept_back   | "%と@の半量を捨て、残りの@を取っておく。"
+}
+
+table Fate  | text: Str {
+  forgotten | ""
+  cooked    | "豚肉に@を加えて混ぜる。"
+  plated    | "別の皿に@を盛る。"
+  discarded | "@を捨てる。"
+}
+
+fn worded(text: Str, food: Str, seasoning: Str) -> Text {
+  text.replace("@", food).replace("%", seasoning)
+}
+
+// This doesn't look at the kitchen, so it sees a bowl that's wrongly taken to be spent or served.
+test "a food that's left waiting is noted at its step exactly if no later step deals with it" {
+  set_time_limit(120s)
+  supplied = samples.dictionary()
+  foods = [("なす", "酒"), ("にんじん", "塩")]
+  ways = [each(Waiting.all), each(Waiting.all)]
+  for fates in Fate.all.flat_map(first => Fate.all.map(second => [first, second])) {
+    var start = "", end = ""
+    for at, (food, seasoning) in foods {
+      start.add("{worded(ways[at].text, food, seasoning)} / ")
+      end.add(worded(fates[at].text, food, seasoning))
+    }
+
+    steps = "{start}別のフライパンで豚肉を焼く。 / {end}豚肉を別の器に盛る。"
+    submission = samples.submission("豚肉 / なす / にんじん / 酒 / 塩", steps)
+    found = check.check(supplied, submission).notes
+    for at, (food, _) in foods {
+      lines = found.filter(note => note.message.contains(food)).map(note => note.quote.line)
+      expect (steps, lines) == (steps, if fates[at] == :forgotten { [8 + at] } else { List<Int>() })
+    }
+
+    // Nothing else is noted, such as the oil or the marinade that a food has left.
+    expect (steps, found.size) == (steps, fates.count(fate => fate == :forgotten))
   }
 }
