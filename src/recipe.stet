@@ -125,7 +125,7 @@ fn read_label(dictionary: Dictionary, chars: [Char], expected: Int) -> Found<Int
 
 // Whether a particle is here, and not just the first letter of a word such as にんじん.
 fn is_particle_at(dictionary: Dictionary, chars: [Char], at: Int) -> Bool {
-  if chars.get(at) is not some('を' | 'に' | 'と' | 'の') { return false }
+  if chars.get(at) is not some('を' | 'に' | 'と' | 'の' | 'で') { return false }
   for end in at + 2..=min(chars.size, at + dictionary.longest_word) {
     if dictionary.words.has(text_of(chars[at..end])) { return false }
   }

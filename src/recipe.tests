@@ -31,6 +31,7 @@ test "a line may start with an earlier step or an amount" {
 
 test "steps with no numbers can still refer to the first" {
   expect steps_of("切る\n1に塩をふる") == "1=切る 2=1に塩をふる"
+  expect steps_of("切る\n1で切った卵を焼く") == "1=切る 2=1で切った卵を焼く"
   expect steps_of("洗う\n①にんじんを切る") == "0=洗う 1=にんじんを切る"
 }
 
