@@ -3,6 +3,7 @@ import ./check
 import ./fraction
 import ./line
 import ./notes { Note }
+import ./recipe
 import ./samples
 
 const examples = embed "../examples/"
@@ -46,7 +47,8 @@ const nouns = [
   "豚肉", "玉ねぎ", "卵黄", "卵", "砂糖", "油", "★", "☆", "1", "2", "タレ", "生地", "ゆで汁",
   "豚肉の皮", "昆布", "湯", "材料", "それ", "そこ", "野菜", "ボウル", "別のボウル", "1のフライパン",
   "フライパン", "皿", "残り", "半量", "謎", "全ての材料", "全て", "切った豚肉", "輪切りの豚肉",
-  "輪切り",
+  "輪切り", "豚肉と玉ねぎ", "下味", "卵液", "フライパンに残ったタレ", "水溶き片栗粉",
+  "下味をつけた豚肉",
 ]
 
 const extents = [
@@ -58,7 +60,8 @@ const particles = ["を", "を", "に", "で", "は", "と", "の"]
 const actions = [
   "切り、", "分ける。", "入れて", "加える。", "ふる。", "混ぜておく。", "溶き、", "焼き、",
   "作る。", "取り出す。", "水気を切る。", "捨てる。", "盛る。", "ふった", "熱した", "にする。",
-  "それぞれ混ぜる。", "残して", "煮る。\n", "輪切りにし、", "溶かし、",
+  "それぞれ混ぜる。", "残して", "煮る。\n", "輪切りにし、", "溶かし、", "漬ける。\n", "浸し、",
+  "絡める。", "下味をつける。", "焼く。\n",
 ]
 
 fn pick(words: [Str], number: u8) -> Text { words[Int(number) % words.size] }
@@ -80,12 +83,31 @@ fn steps_from(clauses: [(List<(u8, u8, u8)>, u8)]) -> Text {
 test "any steps can be checked, and the notes agree with where the food is" (
   clauses: List<(List<(u8, u8, u8)>, u8)>,
 ) {
-  listed = "豚肉 100g / 玉ねぎ 1個 / 卵 2個 / 砂糖 大さじ2 / サラダ油 適量 / 昆布 / ★酒 / ★塩 / 水"
+  listed = "豚肉 100g / 玉ねぎ 1個 / 卵 2個 / 砂糖 大さじ2 / サラダ油 適量 / 昆布 / ★酒 / ★塩 / 水 / 【下味】 / 片栗粉 / みりん"
   submission = samples.submission(listed, steps_from(clauses))
-  report = check.check(samples.dictionary(), submission)
+  supplied = samples.dictionary()
+  report = check.check(supplied, submission)
+  steps = recipe.read(supplied, submission).steps
+  first_step_line = listed.count(" / ") + 4
   for note in report.notes {
     written = submission.lines()[note.quote.line - 1].char_list()
-    expect written[note.quote.column - 1] == note.quote.text.char_list()[0]
+
+    // The yolk and the white are both noted at the egg.
+    quoted = note.quote.text.trim_suffix("の卵黄").trim_suffix("の卵白")
+    expect line.text_of(written[note.quote.column - 1..]).starts_with(quoted)
+    expect (note.quote.line < first_step_line) == (note.kind is :never_added | :partly_added)
+    if note.kind is :set_aside | :not_in_dish {
+      // A line that starts with a number may be that step, so the lines can't just be counted.
+      step = steps.first_where(
+        step => step.passages.any(passage => passage.source.number == note.quote.line)
+      ) else panic("the note is in a step")
+      expect note.message.contains("step {step.number} ")
+    }
+
+    if note.kind is :never_added | :partly_added | :set_aside | :not_in_dish {
+      expect note.items.all(item => note.message.contains(report.kitchen.names([item])))
+    }
+
     expect not note.message.contains("takes 0 of")
   }
 
