@@ -74,12 +74,20 @@ pub type Kitchen {
     }
   }
   claim every item in @items { item.dip != :coating or item.has_coated }
-  // A bowl only becomes spent when a food is taken out of it, and served when it's said to be.
+  // A bowl only becomes spent when a food is taken out of it, and not if something new has gone in.
   claim every method except [pick, leave_vessel] {
     every id: Int {
       if @is_spent(id) { (old self).is_spent(id) }
     }
   }
+  claim every method {
+    every id in 0..(old self).bowls.size {
+      every item in 0..@items.size {
+        if @is_spent(id) and @has(item, :bowl(id)) { (old self).has(item, :bowl(id)) }
+      }
+    }
+  }
+  // Only `serve` changes what's served. The claims in cook/ say when it may be called.
   claim every method except [serve] {
     every id: Int { @is_served(id) == (old self).is_served(id) }
   }
@@ -110,7 +118,7 @@ pub spec fn Kitchen.has_food(self, id: Int) -> Bool {
   }
 }
 
-// Whether the items differ in nothing but where they are, and when they were used.
+// Whether each item is still the same kind of food, and is dipped and carried as it was.
 pub spec fn Kitchen.has_same_items(self, before: Kitchen) -> Bool {
   @items.size == before.items.size and every item in 0..@items.size {
     @items[item].ingredient.kind == before.items[item].ingredient.kind

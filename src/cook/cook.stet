@@ -102,6 +102,11 @@ fn Cook.begin_step(edit self, number: Int) {
 
 // A sentence is followed as a whole or not at all.
 fn Cook.follow_sentence(edit self, sentence: [Token]) {
+  claim clauses.parse never failed
+    or (Cook.ask_about called
+      and identical(@kitchen, old @kitchen)
+      and identical(@findings, old @findings))
+
   tokens = @with_batches_named(descriptions.without_descriptions(sentence))
   parsed = clauses.parse(tokens) catch puzzling { return @ask_about(tokens, puzzling.at) }
   if @previous != :beat { @melted = none }
