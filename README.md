@@ -74,22 +74,63 @@ name.
 | `fillers` | words that move nothing, such as 弱火 |
 
 ## What's proved, and what's only tested
-Proved, for every input:
+The proofs start from what the checker takes each step to mean. They can't show that it read the
+Japanese rightly, so a step that's misread can still hide a forgotten food. What follows is proved
+for every input.
+
+**Shares and portions**
 - An ingredient's shares always add up to exactly the listed amount, and a move changes only its two
   places, by exactly the part that's moved.
 - A portion takes exactly its fraction, the rest takes all that remains, and a portion counts as
   short exactly when it's more than remains or nothing does.
-- A mark stands for every listed ingredient that has it, and for no other.
-- After the last step, nothing that's recorded as discarded or served counts as left over. Any share
-  that's unused does, and so does any food or seasoning in another bowl, unless that bowl is recorded
-  as just the oil, water or marinade that a food was taken out of.
-- Each piece of wording that's recorded as unclear gets a question. Unless just a verb was unknown,
-  the only problems beside it are undefined groups and second uses that come before it.
+- Pouring a mixture moves the same part of everything in it. Draining keeps the foods, and leaves no
+  water or seasoning, unless it's recorded as having gone along with a food.
+- A note on a shortage is only worded for an amount that's more than 0, and more than is left.
 
-Reducing a fraction to its lowest terms is checked on every call.
+**Groups**
+- A mark stands for every listed ingredient that has it, and for no other.
+- If a clause adds, mixes or cooks just a group, in a vessel or a mixture that's under way, each member
+  with some unused gives exactly the fraction that's asked for, or all that it has left if that's less
+  or no portion is given. This leaves out 絡める, 以外, a group that a verb describes or that has become a
+  named mixture, amounts such as 大さじ1, and the 残りの半分 that means all of a half. Those are only
+  tested, and so are a group beside other nouns, members that are in a bowl already, and serving,
+  keeping or discarding a group.
+
+**Forgotten food**
+- What's left over after the last step is exactly what's unused, and what's in a bowl that's neither
+  served nor spent, apart from staples and anything steeped that's set aside.
+- Each leftover gets a note, unless a sentence that gets a question names it. If all of the wording was
+  followed, that note is a problem, unless an amount is recorded as inexact or the bowl as doubtful.
+- Each note on forgotten food is about leftovers alone, so nothing that's recorded as discarded or
+  served is called forgotten.
+- A bowl only becomes spent when a food is taken out of it, and stops being spent when anything is
+  added. It never holds a food, other than one that has been the coating of another.
+- A bowl is only served by a clause that says to serve or names a dish, and it's the one that the
+  clause has just put things in. Otherwise one bowl at most is taken to be the dish, after the last
+  step and only if nothing is served. That bowl has a food in it if any has.
+
+**Unclear wording**
+- A sentence that can't be parsed moves nothing, and each piece of wording that's recorded as unclear
+  gets a question.
+- A finding is only left out if it's about forgotten food, all of which the questioned sentences name.
+- Beside unclear wording, the problems are exactly the undefined groups, the second uses that come
+  before all of it, and, if only verbs were unknown, foods that are recorded as untouched and that
+  those sentences don't name. A finding that rests on a guess is always a question.
+
+**Places**
+- A place can only come from a piece of a line, and that line has the piece's text at that column.
+- What's unused is noted where the first of its ingredients is listed, and a mixture where it's
+  recorded as last handled. A second use is noted at its noun, and a sentence that can't be parsed at
+  one of its words.
+- Each note is printed with its own place, and a readable submission fails exactly if it has a problem.
+
+Checked on every call: reducing a fraction to its lowest terms, that a move has two different places
+and puts nothing back among the unused, and that a mixture that leaves its vessel has a food in it.
 
 Reading the Japanese is only tested: which lines are headings, which words are unclear, which portion
-a preparation names, which food is dipped in which, what each step moves and where to, and what it
-discards or serves. So is turning leftovers into notes, and their wording and places. The tests have
-examples, plain models of headings, groups and portions, wordings that have to agree with each other,
-random steps, and sound recipes with each character of their wording garbled in turn.
+a preparation names, which food is dipped in which, what each step moves and where to, what it discards
+or serves, and what's a guess. So are noticing a second use or an undefined group, how much of a
+mixture is left, the notes' wording, splitting the text into lines, and tracing a respelled character
+back to its column. The tests have examples, plain models of headings, groups, portions, waiting foods
+and columns, wordings that have to agree with each other, random steps, and sound recipes with each
+character of their wording garbled in turn.
