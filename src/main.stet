@@ -74,9 +74,7 @@ fn print_notes(name: Str, found: [Note]) {
   claim every note in found { print_at(quote: note.quote) called }
   claim print_at.calls.size == found.size
 
-  for at, note in found {
-    invariant every done in found[..at] { print_at(quote: done.quote) called }
-
+  for note in found {
     print_at(name, note.quote, "{note.severity.name}: {note.message} [{note.kind.code}]")
   }
 }
