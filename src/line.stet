@@ -45,6 +45,18 @@ pub fn text_of(chars: [Char]) -> Text {
   text
 }
 
+// Blanks out whatever is in brackets, and leaves the other characters where they are.
+pub fn outside_brackets(chars: [Char]) -> List<Char> {
+  var outside = List<Char>(), depth = 0
+  for c in chars {
+    if c == '(' { depth += 1 }
+    outside.push(if depth > 0 { ' ' } else { c })
+    if c == ')' and depth > 0 { depth -= 1 }
+  }
+
+  outside
+}
+
 // NFKC alone would turn ①2 into 12, and 1½ into 11/2.
 fn respell(grapheme: Str, follows_digit: Bool) -> Text {
   if grapheme.char_list().first() is some(first) {

@@ -69,8 +69,18 @@ fn read_heading(chars: [Char]) -> Section? {
   start = try chars.find_where(c => not is_decoration(c))
   size = chars[start..].find_where(c => is_decoration(c) or c.is_digit()) else chars.size - start
   section = try section_named(text_of(chars[start..start + size]))
-  if section == :steps and not chars[start + size..].all(is_decoration) { return none }
+  rest = chars[start + size..]
+  if section == :steps and not rest.all(is_decoration) { return none }
+  if section == :ingredients and goes_on_as_sentence(rest) { return none }
   section
+}
+
+// 材料(A)を加える is a step and 材料3つで簡単! is a title, but 材料 型ひとつ分 is a heading.
+fn goes_on_as_sentence(rest: [Char]) -> Bool {
+  wording = line.outside_brackets(rest)
+  wording.has('を')
+    or (wording.any(c => "でにとはもつ。!".contains("{c}"))
+      and wording.last_where(c => not is_decoration(c)) != '分')
 }
 
 fn is_decoration(c: Char) -> Bool { c is ' ' | '(' | ')' | ':' | '=' | '-' or marks.is_symbol(c) }
