@@ -21,3 +21,10 @@ test "a sentence is never the heading of the list, whatever it starts with" {
   expect found.ingredients.map(item => item.quote.text) == ["卵"]
   expect found.steps.size == 2
 }
+
+test "a food is noticed if its name starts with a number, or it shares a line" {
+  expect printed("豚肉 200g、ねぎ 1本 / 6枚切り食パン 2枚", "豚肉を焼く。") == [
+    "2:9: problem: ねぎ is never added [never-added]",
+    "3:1: problem: 6枚切り食パン is never added [never-added]",
+  ]
+}
