@@ -28,3 +28,43 @@ test "a food is noticed if its name starts with a number, or it shares a line" {
     "3:1: problem: 6枚切り食パン is never added [never-added]",
   ]
 }
+
+table Entry    | text: Str                     | names: Str {
+  plain        | "ねぎ 1本"                    | "ねぎ"
+  pinch        | "ごま少々"                    | "ごま"
+  remark       | "バター 10g(なければ ごま油)" | "バター"
+  substitute   | "牛乳 100ml ヨーグルトでも可" | "牛乳"
+  two_amounts  | "キャベツ 1/4個 正味 300g"    | "キャベツ"
+  spaced       | "塩 こしょう 少々"            | "塩 こしょう"
+  with_comma   | "酒、 みりん 各大さじ1"       | "酒 みりん"
+  said_twice   | "鶏肉 もも肉 1枚"             | "鶏肉"
+  sliced       | "6枚切り食パン 2枚"           | "6枚切り食パン"
+  unknown      | "5分づきの玄米 1合"           | "5分づきの玄米"
+  percent      | "100%果汁 50ml"               | "100%果汁"
+  amount_first | "大さじ1 砂糖"                | "砂糖"
+  servings     | "2人前"                       | ""
+  mold         | "15cm丸型 1個分"              | ""
+  about        | "200g 程度"                   | ""
+}
+
+test "the list has each food that's written in it, and nothing else" {
+  set_time_limit(120s)
+  supplied = samples.dictionary()
+  first = each(Entry.all)
+  for second in Entry.all {
+    // A line's second entry has to start with a food that the dictionary has.
+    can_share = first.names != "" and second is :plain | :pinch | :remark | :spaced | :with_comma
+    for gap in ["\n", "、", "\u{3000}", " / "] {
+      if gap != "\n" and (not can_share or first == :substitute) { continue }
+      text = "材料\n豚肉\n\n{first.text}{gap}{second.text}\n作り方\n焼く"
+      names = recipe.read(supplied, text).ingredients.map(item => item.quote.text).join(" ")
+      expect (text, names) == (text, "豚肉 {first.names} {second.names}".words().list().join(" "))
+    }
+  }
+}
+
+test "a line's mark is on each of its foods, unless one has its own" {
+  expect printed("豚肉 / A 酒 大さじ1、塩 少々", "豚肉にAをふる。") == []
+  expect printed("豚肉 / A酒 大さじ1 B塩 少々", "豚肉にAをふる。")
+    == ["3:10: problem: 塩 is never added [never-added]"]
+}
