@@ -27,11 +27,21 @@ data Row {
   end: Int,
   ends_with_name: Bool,
   has_amount: Bool,
+  is_amount_first: Bool,
   amount: Amount,
 }
 
-pub fn read_list(dictionary: Dictionary, lines: [Line]) -> List<Ingredient> {
-  rows = lines.map(source => read_row(dictionary, source.chars))
+pub fn read_list(dictionary: Dictionary, written: [Line]) -> List<Ingredient> {
+  lines = written.flat_map(source => split_entries(dictionary, source))
+  var rows = lines.map(source => read_row(dictionary, source.chars))
+
+  // The mark of A 酒 大さじ1、塩 少々 is on both.
+  for index in 1..rows.size {
+    if lines[index].number == lines[index - 1].number and rows[index].labels.is_empty() {
+      rows[index].labels = rows[index - 1].labels
+    }
+  }
+
   headings = find_headings(dictionary, lines, rows)
   var ingredients = List<Ingredient>(), heading = List<Text>()
   for index, source in lines {
@@ -77,15 +87,70 @@ pub fn read_list(dictionary: Dictionary, lines: [Line]) -> List<Ingredient> {
 
 fn is_blank(source: Line) -> Bool { source.chars.all(c => c == ' ') }
 
+fn is_separator(c: Char) -> Bool { c is ' ' | '、' | '・' | '/' }
+
+// Splits 豚肉 200g、ねぎ 1本 wherever a food's name follows an amount.
+fn split_entries(dictionary: Dictionary, source: Line) -> List<Line> {
+  chars = source.chars
+  outside = line.outside_brackets(chars)
+  first = read_row(dictionary, chars)
+  var entries = List<Line>(), from = 0, at = first.end, follows_amount = first.is_amount_first
+  while at < chars.size {
+    if amount_end(dictionary, chars, at) is some(end) {
+      at = end
+      follows_amount = true
+      continue
+    }
+
+    if follows_amount and not is_separator(outside[at]) {
+      follows_amount = false
+      start = skip_padding(chars, marks.read_mark(chars, at)?.end else at)
+      if is_separator(chars[at - 1])
+          and names_food(dictionary, chars, start, name_end(dictionary, chars, start)) {
+        entries.push(source.stretch(from, at))
+        from = at
+      }
+    }
+
+    at += 1
+  }
+
+  entries + [source.stretch(from, chars.size)]
+}
+
+// Returns where a quantity or a word such as 少々 ends, if one starts here.
+fn amount_end(dictionary: Dictionary, chars: [Char], at: Int) -> Int? {
+  quantity.read_quantity(dictionary, chars, at)?.end else read_portion_word(dictionary, chars, at)
+}
+
 // A line may hold just the number of servings, or the amount for the line above it.
 fn is_only_amount(dictionary: Dictionary, chars: [Char]) -> Bool {
   start = chars.find_where(c => c is not ' ' | '(') else return false
   if quantity.read_quantity(dictionary, chars, start) is some(found) {
+    if chars.last_where(c => c is not ' ' | ')') is some('分' | '前') { return true }
     return found.value is not :number(_)
+      and not has_name(dictionary, line.outside_brackets(chars)[found.end..])
   }
 
   read_portion_word(dictionary, chars, start) is some(end)
     and skip_padding(chars, end) == chars.size
+}
+
+// Whether what follows a line's first quantity has a name in it, as in 6枚切り食パン or 大さじ1
+// 砂糖.
+fn has_name(dictionary: Dictionary, rest: [Char]) -> Bool {
+  start = skip_padding(rest, 0)
+  if start == rest.size or amount_end(dictionary, rest, start) is not none { return false }
+  end = name_end(dictionary, rest, start)
+  if dictionary.words.has(text_of(rest[start..end])) {
+    return names_food(dictionary, rest, start, end)
+  }
+
+  for at in max(start, end - dictionary.longest_word)..end {
+    if names_food(dictionary, rest, at, end) { return true }
+  }
+
+  start > 0 or amount_end(dictionary, rest, skip_padding(rest, end)) is not none
 }
 
 // Returns the positions of the lines that give their marks and their name to the lines below them.
@@ -109,7 +174,7 @@ fn find_headings(dictionary: Dictionary, lines: [Line], rows: [Row]) -> Set<Int>
     is_marked_heading = is_above_ingredient
       and row.labels.any(marks.is_mark)
       and not row.labels.any(label => member_marks.has(label))
-      and not names_food(dictionary, source, row)
+      and not names_food(dictionary, source.chars, row.start, row.end)
     if row.start == row.end
         or (has_next and is_title(dictionary, source, row))
         or is_marked_heading {
@@ -132,9 +197,9 @@ fn is_title(dictionary: Dictionary, source: Line, row: Row) -> Bool {
 }
 
 // A general name such as 油 is a food, but a family such as 粉類 may well be a heading.
-fn names_food(dictionary: Dictionary, source: Line, row: Row) -> Bool {
-  split_names(dictionary, source.chars, row.start, row.end).any(((start, end)) => {
-    match dictionary.words.get(source.text(start, end)) {
+fn names_food(dictionary: Dictionary, chars: [Char], from: Int, to: Int) -> Bool {
+  split_names(dictionary, chars, from, to).any(((start, end)) => {
+    match dictionary.words.get(text_of(chars[start..end])) {
       some(:food(_)) => true
       some(:family(name)) => not dictionary.families[name].is_collective
       else => false
@@ -161,8 +226,18 @@ fn read_row(dictionary: Dictionary, chars: [Char]) -> Row {
     is_optional = true
   }
 
-  var end = start
-  while end < chars.size and not ends_name(dictionary, chars, start, end) { end += 1 }
+  // So may the amount, as in 大さじ1 砂糖.
+  var leading = List<Char>()
+  if quantity.read_quantity(dictionary, chars, start) is some(found)
+      and found.value is :measure(_) | :rough
+      and chars.get(found.end) == ' ' {
+    leading = chars[start..=found.end]
+    start = skip_padding(chars, found.end)
+  }
+
+  var end = name_end(dictionary, chars, start)
+  while joined_name_end(dictionary, chars, start, end) is some(later) { end = later }
+  given = leading + chars[end..]
 
   // A mark may also follow the name, as in しょうゆ★ or しょうゆ(A).
   is_bracketed = chars.get(end) == '(' and chars.get(end + 2) == ')'
@@ -175,9 +250,30 @@ fn read_row(dictionary: Dictionary, chars: [Char]) -> Row {
     start,
     end,
     ends_with_name: skip_padding(chars, end) == chars.size,
-    has_amount: is_optional or gives_amount(dictionary, chars[end..]),
-    amount: read_amount(dictionary, chars[end..]),
+    has_amount: is_optional or gives_amount(dictionary, given),
+    is_amount_first: not leading.is_empty(),
+    amount: read_amount(dictionary, given),
   }
+}
+
+// A name may start with a number, as 6枚切り食パン and 100%果汁 do.
+fn name_end(dictionary: Dictionary, chars: [Char], start: Int) -> Int {
+  var end = quantity.skip_digits(chars, start) else start
+  while end < chars.size and not ends_name(dictionary, chars, start, end) { end += 1 }
+  end
+}
+
+// Returns where the next name ends, if the names go on after a space, as in 塩 こしょう or 酒、
+// みりん. The second word of 鶏肉 もも肉 only says more about the first.
+fn joined_name_end(dictionary: Dictionary, chars: [Char], start: Int, end: Int) -> Int? {
+  (last_start, last_end) = try split_names(dictionary, chars, start, end).last()
+  next = end + try chars[end..].find_where(c => c is not ' ' | '、' | '・')
+  next_end = name_end(dictionary, chars, next)
+  if next == end or not names_food(dictionary, chars, next, next_end) { return none }
+  is_listed = chars[last_end..next].any(c => c != ' ')
+  are_seasonings = is_seasoning(dictionary, chars[last_start..last_end])
+    and is_seasoning(dictionary, chars[next..next_end])
+  if is_listed or are_seasonings { next_end } else { none }
 }
 
 // Whatever follows a name may be an amount in unknown words, unless it's a mark or a remark in
@@ -264,7 +360,7 @@ fn read_amount(dictionary: Dictionary, chars: [Char]) -> Amount {
 fn split_names(dictionary: Dictionary, chars: [Char], start: Int, end: Int) -> List<(Int, Int)> {
   var names = List<(Int, Int)>(), from = start
   for at in start..=end {
-    if at < end and chars[at] is not '・' | '、' { continue }
+    if at < end and chars[at] is not '・' | '、' | ' ' { continue }
     if seam(dictionary, chars[from..at]) is some(size) {
       names.extend([(from, from + size), (from + size, at)])
     } else if at > from {

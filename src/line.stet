@@ -98,6 +98,16 @@ fn standard_char(c: Char) -> Char {
 
 pub fn Line.text(self, start: Int, end: Int) -> Text { text_of(@chars[start..end]) }
 
+// Returns a stretch of this line, whose quotes still have their places in the whole of it.
+pub fn Line.stretch(self, start: Int, end: Int) -> Line {
+  Line {
+    number: @number,
+    chars: @chars[start..end],
+    original: @original[..@origins.get(end) else @original.size],
+    origins: @origins[start..end],
+  }
+}
+
 // Returns what the author wrote for `chars[start..end]`.
 pub fn Line.quote(self, start: Int, end: Int) -> Quote {
   require 0 <= start < end <= @chars.size
