@@ -68,3 +68,9 @@ test "a line's mark is on each of its foods, unless one has its own" {
   expect printed("豚肉 / A酒 大さじ1 B塩 少々", "豚肉にAをふる。")
     == ["3:10: problem: 塩 is never added [never-added]"]
 }
+
+test "a mark may follow a space, or share its brackets with a name" {
+  steps = "豚肉を焼く。 / Aを加える。"
+  expect printed("豚肉 200g / 酒 (A) 大さじ1 / 塩 (A) 少々", steps) == []
+  expect printed("豚肉 200g / 【調味料A】 / 酒 大さじ1 / 塩 少々", steps) == []
+}
