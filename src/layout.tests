@@ -74,3 +74,39 @@ test "a mark may follow a space, or share its brackets with a name" {
   expect printed("豚肉 200g / 酒 (A) 大さじ1 / 塩 (A) 少々", steps) == []
   expect printed("豚肉 200g / 【調味料A】 / 酒 大さじ1 / 塩 少々", steps) == []
 }
+
+// Ways to mark 酒 and 塩 as a group. `@` is the mark, and a marking with a name calls it タレ.
+table Marking           | text: Str                                 | has_name: Bool {
+  before                | "@酒 大さじ1 / @塩 少々"                  | false
+  after                 | "酒@ 大さじ1 / 塩@少々"                   | false
+  spaced                | "酒 @ 大さじ1 / 塩 (@) 少々"              | false
+  at_end                | "酒 大さじ1 @ / 塩 少々(@)"               | false
+  after_remark          | "酒(辛口)@ 大さじ1 / 塩(あら塩)(@) 少々"  | false
+  seasonings            | "【調味料@】 / 酒 大さじ1 / 塩 少々"      | false
+  bare_seasonings       | "調味料@ / 酒 大さじ1 / 塩 少々"          | false
+  ingredients           | "材料(@) / 酒 大さじ1 / 塩 少々"          | false
+  ingredients_of        | "【@の材料】 / 酒 大さじ1 / 塩 少々"      | false
+  named                 | "【@タレ】 / 酒 大さじ1 / 塩 少々"        | true
+  colon                 | "(@:タレ) / 酒 大さじ1 / 塩 少々"         | true
+  named_ingredients     | "タレの材料 / @酒 大さじ1 / @塩 少々"     | true
+  bracketed_ingredients | "【タレの材料】 / @酒 大さじ1 / @塩 少々" | true
+}
+
+test "a group has the same members however it's marked" {
+  (marking, mark) = (each(Marking.all), each("★", "A"))
+  supplied = samples.dictionary()
+  listed = "豚肉 200g / {marking.text.replace("@", mark)}"
+  for group in [mark, "材料{mark}", if marking.has_name { "タレ" } else { "調味料({mark})" }] {
+    expect samples.printed(supplied, listed, "豚肉に{group}をふる。") == []
+    [half] = samples.printed(supplied, listed, "豚肉に{group}の半量をふる。") else panic("one note")
+    expect half.contains("problem: 1/2 of ") and half.contains("(酒、塩) is left")
+  }
+
+  expect samples.printed(supplied, listed, "全ての材料を混ぜる。") == []
+}
+
+test "a size or a unit isn't a mark" {
+  listed = each("卵 2個 Lサイズ", "卵 1 L", "卵 2個(L玉)")
+  expect printed(listed, "卵にLをふる。")
+    == ["4:3: problem: no ingredient is marked L [undefined-group]"]
+}
