@@ -65,8 +65,8 @@ pub fn read_list(dictionary: Dictionary, written: [Line]) -> List<Ingredient> {
     row = rows[index]
     if headings.has(index) {
       heading = copy row.labels
-      if row.start < row.end {
-        heading.push(group_label(dictionary, source.text(row.start, row.end)))
+      for label in group_labels(dictionary, source.text(row.start, row.end)) {
+        heading.push_unique(label)
       }
 
       continue
@@ -191,9 +191,11 @@ fn find_headings(dictionary: Dictionary, lines: [Line], rows: [Row]) -> Set<Int>
 fn is_title(dictionary: Dictionary, source: Line, row: Row) -> Bool {
   name = source.text(row.start, row.end)
   is_title_name = name.ends_with("用")
+    or name.ends_with("材料")
+    or name == "調味料"
     or dictionary.words.get(name) is some(:mixture(_))
     or (source.chars.last() == ':' and dictionary.food_named(name) is none)
-  is_title_name and row.ends_with_name
+  is_title_name and (row.ends_with_name or (not row.has_amount and name is "材料" | "調味料"))
 }
 
 // A general name such as 油 is a food, but a family such as 粉類 may well be a heading.
@@ -207,15 +209,32 @@ fn names_food(dictionary: Dictionary, chars: [Char], from: Int, to: Int) -> Bool
   })
 }
 
-// A group that's named after a mixture goes by that mixture's aliases too.
-fn group_label(dictionary: Dictionary, name: Str) -> Text {
-  if dictionary.words.get(name) is some(:mixture(main_name)) { main_name } else { name }
+// Returns what steps may call a group whose heading is ★タレ, 調味料A or タレの材料.
+fn group_labels(dictionary: Dictionary, heading: Str) -> List<Text> {
+  chars = heading.trim_suffix("の材料").char_list()
+  var labels = List<Text>(), start = 0
+  if marks.read_mark(chars, 0) is some(mark) {
+    labels.push(mark.value)
+    start = skip_padding(chars, mark.end)
+  } else if marks.read_mark(chars, chars.size - 1) is some(mark) {
+    labels.push(mark.value)
+  }
+
+  // A group that's named after a mixture goes by that mixture's aliases too.
+  name = text_of(chars[start..])
+  if dictionary.words.get(name) is some(:mixture(main_name)) {
+    labels.push(main_name)
+  } else if name is not "" | "材料" {
+    labels.push(name)
+  }
+
+  labels
 }
 
 fn read_row(dictionary: Dictionary, chars: [Char]) -> Row {
   var labels = List<Text>(), start = skip_padding(chars, 0)
   while read_label(chars, start) is some(label) {
-    labels.push_unique(group_label(dictionary, label.value))
+    for name in group_labels(dictionary, label.value) { labels.push_unique(name) }
     start = skip_padding(chars, label.end)
   }
 
@@ -239,11 +258,7 @@ fn read_row(dictionary: Dictionary, chars: [Char]) -> Row {
   while joined_name_end(dictionary, chars, start, end) is some(later) { end = later }
   given = leading + chars[end..]
 
-  // A mark may also follow the name, as in しょうゆ★ or しょうゆ(A).
-  is_bracketed = chars.get(end) == '(' and chars.get(end + 2) == ')'
-  if marks.read_mark(chars, if is_bracketed { end + 1 } else { end }) is some(mark) {
-    labels.push_unique(mark.value)
-  }
+  for mark in marks_after_name(dictionary, chars, end) { labels.push_unique(mark) }
 
   Row {
     labels,
@@ -254,6 +269,22 @@ fn read_row(dictionary: Dictionary, chars: [Char]) -> Row {
     is_amount_first: not leading.is_empty(),
     amount: read_amount(dictionary, given),
   }
+}
+
+// A mark may follow the name, as in しょうゆ★, or stand by itself further on, as in 酒 大さじ1 (A).
+fn marks_after_name(dictionary: Dictionary, chars: [Char], end: Int) -> List<Text> {
+  var found = List<Text>()
+  outside = line.outside_brackets(chars)
+  for at in end..chars.size {
+    mark = marks.read_mark(chars, at) else continue
+    is_bracketed = chars.get(at - 1) == '(' and chars.get(at + 1) == ')'
+    is_alone = outside[at] != ' '
+      and chars.get(at + 1) is none | some(' ')
+      and not dictionary.units.has(mark.value)
+    if at == end or is_bracketed or is_alone { found.push(mark.value) }
+  }
+
+  found
 }
 
 // A name may start with a number, as 6枚切り食パン and 100%果汁 do.
@@ -313,10 +344,17 @@ fn ends_name(dictionary: Dictionary, chars: [Char], start: Int, at: Int) -> Bool
   if at == start { return false }
   chars[at] is ' ' | '(' | ':' | '.' | '各' | '約' | '0'..='9'
     or marks.is_symbol(chars[at])
+    or (marks.read_mark(chars, at) is not none and may_take_letter(dictionary, chars[start..at]))
     or read_portion_word(dictionary, chars, at) is not none
     // 油揚げ1枚 and 鷹の爪1本 have no unit before the number, but 酒大さじ1 has.
     or (quantity.read_quantity(dictionary, chars, at) is not none
       and not is_inside_food(dictionary, chars, start, at))
+}
+
+// The A of 酒A or 調味料A is a mark, but the C of ビタミンC isn't.
+fn may_take_letter(dictionary: Dictionary, name: [Char]) -> Bool {
+  text = text_of(name)
+  text is "材料" | "調味料" or dictionary.food_named(text) is not none
 }
 
 // Whether this position is inside a food's name, as 缶 is in トマト缶1個.

@@ -31,6 +31,11 @@ pub fn read(dictionary: Dictionary, text: Str) -> Recipe {
   var section = Section.title, listed = List<Line>(), steps = List<Step>()
   for source in line.split(text) {
     if read_heading(source.chars) is some(next) {
+      // Inside the list, 材料(A) is a group's heading.
+      if next == :ingredients and section == :ingredients and is_group_heading(source.chars) {
+        listed.push(source)
+      }
+
       section = next
       continue
     }
@@ -73,6 +78,10 @@ fn read_heading(chars: [Char]) -> Section? {
   if section == :steps and not rest.all(is_decoration) { return none }
   if section == :ingredients and goes_on_as_sentence(rest) { return none }
   section
+}
+
+fn is_group_heading(chars: [Char]) -> Bool {
+  marks.is_mark(text_of(chars).replace("材料", "").trim_chars(ascii_set("() :")))
 }
 
 // 材料(A)を加える is a step and 材料3つで簡単! is a title, but 材料 型ひとつ分 is a heading.

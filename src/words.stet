@@ -233,6 +233,13 @@ fn Vocabulary.settle(self, dictionary: Dictionary, tokens: [Token]) -> List<Toke
       continue
     }
 
+    // So does 甘酢(■).
+    if token.word is :group(name)
+        and settled.last()?.word is some(:group(mark))
+        and @headings.has((mark, name)) {
+      _ = settled.pop()
+    }
+
     next = settled.last()?.word else Word.stop
     is_noun = next is :particle(_) | :comma | :except | :group(_) | :step(_)
     word: Word = match token.word {
