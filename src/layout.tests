@@ -110,3 +110,7 @@ test "a size or a unit isn't a mark" {
   expect printed(listed, "卵にLをふる。")
     == ["4:3: problem: no ingredient is marked L [undefined-group]"]
 }
+
+test "a ※ remark in the list isn't a food" {
+  expect printed("豚肉 200g / 塩 少々 / ※豚肉は牛肉でもOK", "豚肉に塩をふる。") == []
+}
