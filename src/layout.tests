@@ -114,3 +114,19 @@ test "a size or a unit isn't a mark" {
 test "a ※ remark in the list isn't a food" {
   expect printed("豚肉 200g / 塩 少々 / ※豚肉は牛肉でもOK", "豚肉に塩をふる。") == []
 }
+
+test "a remark or a rule can go anywhere in the list, and changes no note" {
+  aside = each(
+    "※牛肉でもOK",
+    "※ 塩は 少々 でよい",
+    "*甘めが好きなら砂糖を足す",
+    "★は合わせておく。",
+    "～～～～",
+  )
+  lines = ["豚肉 200g", "【タレ】", "酒 大さじ1", "★塩 少々", "※ナンプラー 少々", "※こしょう"]
+  at = each(0..=lines.size)
+  listed = (lines[..at].map(row => "{row}") + ["{aside}"] + lines[at..].map(row => "{row}"))
+  expect printed(listed.join(" / "), "豚肉にタレをふる。") == []
+  expect printed(listed.join(" / "), "豚肉に酒と塩をふる。").map(note => note.cut(' ').1 else "")
+    == ["problem: ※ (ナンプラー、こしょう) is never added [never-added]"]
+}
