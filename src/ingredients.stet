@@ -32,7 +32,9 @@ data Row {
 }
 
 pub fn read_list(dictionary: Dictionary, written: [Line]) -> List<Ingredient> {
-  lines = written.flat_map(source => split_entries(dictionary, source))
+  lines = written
+    .filter(source => not is_aside(dictionary, source))
+    .flat_map(source => split_entries(dictionary, source))
   var rows = lines.map(source => read_row(dictionary, source.chars))
 
   // The mark of A 酒 大さじ1、塩 少々 is on both.
@@ -86,6 +88,17 @@ pub fn read_list(dictionary: Dictionary, written: [Line]) -> List<Ingredient> {
 }
 
 fn is_blank(source: Line) -> Bool { source.chars.all(c => c == ' ') }
+
+// Whether a line is just a rule, or a remark such as ※牛肉でもOK.
+fn is_aside(dictionary: Dictionary, source: Line) -> Bool {
+  if source.chars.has('~') and source.chars.all(c => c is '~' | ' ') { return true }
+  row = read_row(dictionary, source.chars)
+  if names_food(dictionary, source.chars, row.start, row.end) { return false }
+  name = source.text(row.start, row.end)
+  is_footnote = row.labels.any(label => label is "※" | "*")
+  (name.ends_with("。") and not row.has_amount)
+    or (is_footnote and (name.ends_with("は") or ["を", "でも"].any(word => name.contains(word))))
+}
 
 fn is_separator(c: Char) -> Bool { c is ' ' | '、' | '・' | '/' }
 
