@@ -130,3 +130,12 @@ test "a remark or a rule can go anywhere in the list, and changes no note" {
   expect printed(listed.join(" / "), "豚肉に酒と塩をふる。").map(note => note.cut(' ').1 else "")
     == ["problem: ※ (ナンプラー、こしょう) is never added [never-added]"]
 }
+
+test "a number at the start of a line is a label only where the author meant one" {
+  listed = "豚肉 200g / 酒 大さじ1"
+  expect printed(listed, "豚肉を切る。 / 1は酒をふって焼く。") == []
+  expect printed(
+    listed,
+    "下準備 / ①豚肉を切る。 / 作り方 / ①フライパンで豚肉を焼く。 / ②酒を加える。",
+  ) == []
+}
