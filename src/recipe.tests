@@ -49,3 +49,26 @@ test "a submission needs ingredients and steps" {
   expect read(samples.dictionary(), each("", "卵 1個\n作り方\n焼く")) fails :no_ingredients
   expect read(samples.dictionary(), "材料\n卵 1個\n作り方\n\n") fails :no_steps
 }
+
+test "any particle after 1 makes it a reference, and any listed food makes it a label" {
+  (particle, food) = each(
+    ("は", "はんぺん"),
+    ("も", "もずく"),
+    ("と", "とうもろこし"),
+    ("に", "にしん"),
+    ("の", "のりの佃煮"),
+    ("へ", "へしこ"),
+    ("から", "からし菜"),
+  )
+  is_label = each(true, false)
+  start = if is_label { "1{food}を" } else { "1{particle}卵を" }
+  recipe = read(samples.dictionary(), "材料\n{food} 少々\n作り方\n洗う\n{start}切る")
+  expect recipe.steps.map(step => step.number) == if is_label { [0, 1] } else { [1, 2] }
+}
+
+test "each heading may number its steps from 1, or go on counting" {
+  (one, two, three) = each(("①", "②", "③"), ("1 ", "2 ", "3 "), ("1.", "2.", "3."), ("1", "2", "3"))
+  start = "{one}洗う\n作り方\n"
+  expect steps_of("{start}{one}切る\n{two}煮る") == "1=洗う 1=切る 2=煮る"
+  expect steps_of("{start}{two}切る\n{three}煮る") == "1=洗う 2=切る 3=煮る"
+}
