@@ -29,6 +29,7 @@ table section_named(heading: Str) -> Section? {
 
 pub fn read(dictionary: Dictionary, text: Str) -> Recipe {
   var section = Section.title, listed = List<Line>(), steps = List<Step>()
+  var may_restart = false  // no step has been numbered since the last 作り方 heading
   for source in line.split(text) {
     if read_heading(source.chars) is some(next) {
       // Inside the list, 材料(A) is a group's heading.
@@ -37,18 +38,24 @@ pub fn read(dictionary: Dictionary, text: Str) -> Recipe {
       }
 
       section = next
+      may_restart = next == :steps
       continue
     }
 
     expected = (steps.last()?.number else 0) + 1
     var label = read_label(dictionary, source.chars, expected)
 
-    // Lines with no numbers may still call the first of them 1.
-    if steps.last()?.number == 0
+    is_restart = may_restart and label is none and expected > 1
+    if is_restart { label = read_label(dictionary, source.chars, 1) }
+
+    // A line with no number of its own may start by calling an earlier one 1.
+    if (steps.last()?.number == 0 or is_restart)
         and label is some(found)
-        and is_particle_at(dictionary, source.chars, found.end) {
+        and is_particle_at(dictionary, listed, source.chars, found.end) {
       label = none
     }
+
+    if label is not none { may_restart = false }
 
     // Remarks may come between two steps.
     if section == :remarks and steps.size > 0 and label?.value == expected { section = :steps }
@@ -143,8 +150,14 @@ fn read_label(dictionary: Dictionary, chars: [Char], expected: Int) -> Found<Int
 }
 
 // Whether a particle is here, and not just the first letter of a word such as にんじん.
-fn is_particle_at(dictionary: Dictionary, chars: [Char], at: Int) -> Bool {
-  if chars.get(at) is not some('を' | 'に' | 'と' | 'の' | 'で') { return false }
+fn is_particle_at(dictionary: Dictionary, listed: [Line], chars: [Char], at: Int) -> Bool {
+  is_particle = chars.get(at) is some('を' | 'に' | 'と' | 'の' | 'で' | 'は' | 'も' | 'へ')
+    or quantity.skip(chars, at, "から") is not none
+  if not is_particle { return false }
+
+  // The list may have a food that the dictionary lacks, such as はんぺん.
+  opening = text_of(chars[at..].first_items(3))
+  if listed.any(source => text_of(source.chars).contains(opening)) { return false }
   for end in at + 2..=min(chars.size, at + dictionary.longest_word) {
     if dictionary.words.has(text_of(chars[at..end])) { return false }
   }
