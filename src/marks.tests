@@ -7,3 +7,18 @@ fn printed(listed: Str, steps: Str) -> List<Text> {
 test "the stars of ☆完成☆ aren't a group" {
   expect printed("豚肉 200g / 塩 少々", "豚肉を焼く。塩をふって☆完成☆") == []
 }
+
+test "decoration changes no note" {
+  mark = each("♪", "※", "☆", "●", "♡")
+  decorated = each(
+    "@豚肉を焼く。 / @混ぜる。 / @残りの塩を加える。 / @完成",
+    "豚肉を焼く@ / 混ぜる@ / 残りの塩を加えて@完成@",
+    "1. @焼く。 / 2. @半量の塩を加える。@出来上がり@",
+    "豚肉を焼く。@残った塩は捨てる。 / 盛る@",
+    "豚肉を焼く♪混ぜる♪、塩を加える♪",
+  )
+  listed = each("豚肉 200g / 塩 10g", "豚肉 200g / 塩 10g / ★酒 大さじ1")
+  found = printed(listed, decorated.replace("@", mark)).map(note => note.cut(' ').1 else "")
+  plain = printed(listed, decorated.replace("@", "").replace("♪", " "))
+  expect found == plain.map(note => note.cut(' ').1 else "")
+}
