@@ -220,10 +220,22 @@ fn Vocabulary.read_bracketed(self, dictionary: Dictionary, chars: [Char], at: In
   none
 }
 
+// Whether a symbol that the list doesn't have is decoration, though a group could stand before the
+// next word. It may be a bullet, or one of the stars of ☆完成☆.
+fn is_flourish(symbol: Str, before: Word?, next: Word) -> Bool {
+  match next {
+    :particle(_) | :except | :everything(_) | :seasonings => false
+    _ if symbol is "♪" | "※" => true
+    :known(:verb(verb)) => verb.action == :serve or before is none | some(:stop)
+    :known(:portion(_)) | :quantity(_) | :all => before is none | some(:stop)
+    else => false
+  }
+}
+
 // Decides from the next word whether a number is a step, and whether a mark is just decoration.
 fn Vocabulary.settle(self, dictionary: Dictionary, tokens: [Token]) -> List<Token> {
   var settled = List<Token>()
-  for token in reverse tokens {
+  for at, token in reverse tokens {
     // ■甘酢 and ■の甘酢 name their group only once.
     name_at = settled.size - if settled.last()?.word == :particle(:of) { 2 } else { 1 }
     if token.word is :group(mark)
@@ -250,6 +262,10 @@ fn Vocabulary.settle(self, dictionary: Dictionary, tokens: [Token]) -> List<Toke
       // 仕上げに still means "to finish" if the list has 【仕上げ】.
       :group(label) if next == :particle(:target) and dictionary.words.get(label) == :filler =>
         :known(:filler)
+      :group(label)
+        if label.chars.all(marks.is_symbol)
+          and not @groups.has(label)
+          and is_flourish(label, tokens.get(at - 1)?.word, next) => continue
       :group(label) if not is_noun and (next == :stop or not @groups.has(label)) => {
         if next is :everything(_)
             | :seasonings
