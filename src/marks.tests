@@ -22,3 +22,8 @@ test "decoration changes no note" {
   plain = printed(listed, decorated.replace("@", "").replace("♪", " "))
   expect found == plain.map(note => note.cut(' ').1 else "")
 }
+
+test "a group that's only left out has to be in the list too" {
+  expect printed("豚肉 200g / ★酒 大さじ1", "鍋に☆以外の材料を入れる。")
+    == ["5:3: problem: no ingredient is marked ☆ (the list has ★) [undefined-group]"]
+}
