@@ -27,3 +27,24 @@ test "a group that's only left out has to be in the list too" {
   expect printed("豚肉 200g / ★酒 大さじ1", "鍋に☆以外の材料を入れる。")
     == ["5:3: problem: no ingredient is marked ☆ (the list has ★) [undefined-group]"]
 }
+
+test "a mark that isn't listed is noted once, at the mark, wherever a step has it" {
+  mark = each("☆", "B")
+  step = each(
+    "@を加える",
+    "@加える",
+    "@半量を加える",
+    "豚肉に@全部を加える",
+    "豚肉に@大さじ1を加える",
+    "@以外を炒める",
+    "豚肉に@の酒を加える",
+    "豚肉に@の汁を加える",
+    "豚肉を@から取り出す",
+    "@は入れずに焼く",
+    "@の材料を捨てる",
+  )
+  found = printed("豚肉 200g / ★酒 大さじ1", "豚肉を焼く。 / {step.replace("@", mark)}")
+  column = step.cut('@').0.char_count() + 1
+  expect found.filter(note => note.ends_with("[undefined-group]"))
+    == ["6:{column}: problem: no ingredient is marked {mark} (the list has ★) [undefined-group]"]
+}
