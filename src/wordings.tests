@@ -244,7 +244,7 @@ test "the mark before 水溶き片栗粉 has to be in the list" {
   expect printed(
     "豚肉 / ★片栗粉 小さじ1 / ★水",
     "★は混ぜておく。 / 豚肉を焼き、☆の水溶き片栗粉を加える。",
-  ) == ["7:9: problem: no ingredient is marked ☆ (the list has ★) [undefined-group]"]
+  ) == ["7:7: problem: no ingredient is marked ☆ (the list has ★) [undefined-group]"]
 }
 
 test "a listed pinch that's used twice gets a question" {

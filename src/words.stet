@@ -222,12 +222,15 @@ fn Vocabulary.read_bracketed(self, dictionary: Dictionary, chars: [Char], at: In
 
 // Whether a symbol that the list doesn't have is decoration, though a group could stand before the
 // next word. It may be a bullet, or one of the stars of ☆完成☆.
-fn is_flourish(symbol: Str, before: Word?, next: Word) -> Bool {
-  match next {
+fn is_flourish(symbol: Str, tokens: [Token], at: Int) -> Bool {
+  is_first = tokens.get(at - 1)?.word is none | some(:stop)
+  match tokens.get(at + 1)?.word else Word.stop {
     :particle(_) | :except | :everything(_) | :seasonings => false
     _ if symbol is "♪" | "※" => true
-    :known(:verb(verb)) => verb.action == :serve or before is none | some(:stop)
-    :known(:portion(_)) | :quantity(_) | :all => before is none | some(:stop)
+    :known(:verb(verb)) =>
+      verb.action == :serve or (is_first and verb.action is not :put | :add | :top)
+    :known(:portion(_)) | :quantity(_) | :all =>
+      is_first and tokens.get(at + 2)?.word != :particle(:object)
     else => false
   }
 }
@@ -265,11 +268,12 @@ fn Vocabulary.settle(self, dictionary: Dictionary, tokens: [Token]) -> List<Toke
       :group(label)
         if label.chars.all(marks.is_symbol)
           and not @groups.has(label)
-          and is_flourish(label, tokens.get(at - 1)?.word, next) => continue
+          and is_flourish(label, tokens, at) => continue
       :group(label) if not is_noun and (next == :stop or not @groups.has(label)) => {
         if next is :everything(_)
             | :seasonings
-            | :quantity(:share(_))
+            | :all
+            | :quantity(:share(_) | :measure(_) | :rough)
             | :known(:verb(_) | :portion(_)) {
           token.word
         } else if label.chars.all(marks.is_symbol) {

@@ -118,6 +118,11 @@ fn Cook.follow_sentence(edit self, sentence: [Token]) {
     @season_described(clause, parsed)
     @follow_clause(@with_seasoning(@with_purposes(@with_pan_sauce(clause)), parsed))
   }
+
+  // A mark has to be in the list even if nothing of it moves, as in ☆以外の材料.
+  for token in tokens {
+    if token.word is :group(label) and marks.is_mark(label) { _ = @members(label, token.quote) }
+  }
 }
 
 fn Cook.follow_clause(edit self, clause: Clause) {

@@ -185,7 +185,7 @@ fn Cook.has_water(self, id: Int) -> Bool {
 
 // Whether the first noun is only the water that the second has been dissolved in already.
 fn Cook.is_water_of(self, water: Mention, noun: Mention) -> Bool {
-  if not @is_staple(water) or @has_undefined_owner(water) { return false }
+  if not @is_staple(water) { return false }
   dissolved = @resolve_dissolved(noun, @owned_by(noun, @items_named(noun.thing))) else return false
   @locate([dissolved], none)[0].bowl() is some(id)
     and (@has_water(id) or not @items_named(water.thing).any(item => @kitchen.is_unused(item)))
@@ -198,10 +198,7 @@ fn Cook.joined_with_water(self, mentions: [Mention]) -> List<Mention> {
   var joined = List<Mention>()
   for written in mentions {
     var noun = copy written
-    if noun.treatment?.action == :beat
-        and joined.last() is some(water)
-        and @is_staple(water)
-        and not @has_undefined_owner(water) {
+    if noun.treatment?.action == :beat and joined.last() is some(water) and @is_staple(water) {
       if water.owner is some(:group(_)) { noun.owner = water.owner }
       if @is_water_of(water, noun) {
         noun.extent = water.extent.then(noun.extent)
@@ -214,9 +211,4 @@ fn Cook.joined_with_water(self, mentions: [Mention]) -> List<Mention> {
   }
 
   joined
-}
-
-// Such a noun has to be resolved, or its mark wouldn't be reported.
-fn Cook.has_undefined_owner(self, noun: Mention) -> Bool {
-  noun.owner is some(:group(label)) and lookup.members(@listed, label).is_empty()
 }

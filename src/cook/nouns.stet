@@ -133,8 +133,11 @@ fn Cook.items_named(self, thing: Thing) -> List<Int> {
 fn Cook.resolve_food(edit self, noun: Mention, name: Str, action: Action?) -> List<Referent> {
   found = lookup.candidates(@dictionary, @listed, name, line.normalize(noun.quote.text))
 
-  // This reports the mark of ☆の砂糖, if the list doesn't have it.
-  if noun.owner is some(:group(label)) { _ = @members(label, noun.quote) }
+  // This reports the name in 【ソース】の砂糖, if the list doesn't have it.
+  if noun.owner is some(:group(label)) and not marks.is_mark(label) {
+    _ = @members(label, noun.quote)
+  }
+
   var items = @owned_by(noun, found.items)
   if @is_staple(noun) {
     // Water for boiling isn't the water that a group needs.
