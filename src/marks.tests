@@ -48,3 +48,7 @@ test "a mark that isn't listed is noted once, at the mark, wherever a step has i
   expect found.filter(note => note.ends_with("[undefined-group]"))
     == ["6:{column}: problem: no ingredient is marked {mark} (the list has ★) [undefined-group]"]
 }
+
+test "A～C has B in it" {
+  expect printed("豚肉 / A酒 / B塩 / C酢", "豚肉にA～Cをふる。") == []
+}
