@@ -52,3 +52,24 @@ test "a mark that isn't listed is noted once, at the mark, wherever a step has i
 test "A～C has B in it" {
   expect printed("豚肉 / A酒 / B塩 / C酢", "豚肉にA～Cをふる。") == []
 }
+
+test "a range takes just what's in it, and a range of foods gets a question" {
+  foods = ["酒", "塩", "酢", "砂糖"]
+  listed = "豚肉 / A酒 / B塩 / C酢 / D砂糖"
+  start = foods.map(food => "別のボウルに{food}を入れる。").join(" / ")
+  (first, last) = each((0, 1), (0, 2), (0, 3), (1, 3))
+  names = each(["A", "B", "C", "D"], ["①", "②", "③", "④"], ["1", "2", "3", "4"], foods)
+  found = printed(listed, "{start} / 豚肉に{names[first]}{each("～", "〜")}{names[last]}をかける。")
+  for at, food in foods {
+    is_problem = found.any(note => note.contains(": problem: {food} "))
+    expect is_problem == (names != foods and not (first <= at <= last))
+  }
+
+  expect found.any(note => note.ends_with("[unclear]")) == (names == foods)
+}
+
+test "a ～ that joins no two things changes nothing, and a range can't run backwards" {
+  expect printed("豚肉 / 塩", "豚肉を焼いて～塩をふって完成～") == []
+  [note] = printed("豚肉 / A酒 / B塩", "豚肉にB～Aをふる。") else panic("one note")
+  expect note.ends_with("[unclear]")
+}
