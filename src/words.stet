@@ -34,6 +34,7 @@ pub type Word =
   | it
   | here
   | unlisted
+  | through  // the ~ of A~C
   | until
   | when
   | comma
@@ -70,7 +71,8 @@ table grammar(text: Str) -> Word? {
   "たら" or "だら" or "れば"         => :when
   "、"                               => :comma
   "。" or "." or "!" or "?"          => :stop
-  " " or "(" or ")" or "印" or "手順" or "~" or "です" => :space
+  "~"                                => :through
+  " " or "(" or ")" or "印" or "手順" or "です" => :space
   else                               => none
 }
 
@@ -235,10 +237,39 @@ fn is_flourish(symbol: Str, tokens: [Token], at: Int) -> Bool {
   }
 }
 
+const longest_range = 99
+
+// Returns what lies between the words on each side of a ~, which is nothing if it isn't a range.
+fn words_between(first: Word, last: Word) -> List<Word> {
+  match (first, last) {
+    (:step(low) | :quantity(:number(low)), :step(high))
+      if low < high and high - low <= longest_range =>
+        List.filled_by(high - low - 1, index => Word.step(low + 1 + index))
+    (:group(low), :group(high))
+      if low.size == 1 and high.size == 1 and 'A' <= low[0] < high[0] <= 'Z' => List.filled_by(
+        Int(high[0] - low[0]) - 1,
+        index => Word.group("{Char(low[0] + 1 + u8(index))}"),
+      )
+    _ if is_listed_thing(first) and is_listed_thing(last) => [:unknown]
+    else => []
+  }
+}
+
+fn is_listed_thing(word: Word) -> Bool {
+  word is :known(:food(_) | :family(_)) | :group(_) | :step(_) | :quantity(:number(_))
+}
+
 // Decides from the next word whether a number is a step, and whether a mark is just decoration.
 fn Vocabulary.settle(self, dictionary: Dictionary, tokens: [Token]) -> List<Token> {
   var settled = List<Token>()
   for at, token in reverse tokens {
+    if token.word == :through {
+      first = tokens.get(at - 1)?.word else Word.stop
+      between = words_between(first, settled.last()?.word else Word.stop)
+      for word in reverse between { settled.push(Token { word, quote: token.quote }) }
+      continue
+    }
+
     // ■甘酢 and ■の甘酢 name their group only once.
     name_at = settled.size - if settled.last()?.word == :particle(:of) { 2 } else { 1 }
     if token.word is :group(mark)
