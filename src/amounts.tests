@@ -1,4 +1,5 @@
 // Ways to say how much a step takes.
+import ./fraction
 import ./samples
 
 fn printed(listed: Str, steps: Str) -> List<Text> {
@@ -10,4 +11,33 @@ const sweet_pork = "豚肉 200g / 砂糖 大さじ6"
 test "a step can take just some of the rest" {
   start = "豚肉に砂糖の半量をふる。 / 残りの砂糖{each("の半量を", "を大さじ1")}加える。"
   expect printed(sweet_pork, "{start} / 残りの砂糖を加える。") == []
+}
+
+test "a part of the rest is exact, whatever remains" {
+  used = each(1..6)
+  (wording, top, bottom) = each(
+    ("残りの砂糖の半量を", 1, 2),
+    ("残りの砂糖を半量", 1, 2),
+    ("残りの砂糖は1/3を", 1, 3),
+    ("残った砂糖の2/3を", 2, 3),
+    ("残りの砂糖小さじ1を", 1, 3 * (6 - used)),
+    ("残りの砂糖を小さじ2", 2, 3 * (6 - used)),
+  )
+  steps = "豚肉に砂糖大さじ{used}をふる。 / {wording}加える。"
+  left = fraction.of(u64((6 - used) * (bottom - top)), u64(6 * bottom))
+  expect printed(sweet_pork, steps)
+    == ["3:1: problem: {left} of 砂糖 is left after step 2 and never added [partly-added]"]
+  expect printed(sweet_pork, "{steps} / 残りを加える。") == []
+}
+
+test "an amount may just restate the rest, and so may a bare 残りの半分" {
+  rest =
+    each("残りの砂糖大さじ3", "残りの砂糖(30g)", "残りの半分", "残り半量の砂糖", "砂糖の残りの半分")
+  expect printed(sweet_pork, "豚肉に砂糖の半量をふる。 / {rest}を加える。") == []
+  expect printed(sweet_pork, "豚肉に砂糖少々をふる。 / 残りの砂糖大さじ1を加える。") == []
+
+  // That reading is only a guess.
+  [note] = printed(sweet_pork, "豚肉に砂糖の半量をふる。 / 残りの半分を加える。 / 残りを加える。")
+    else panic("one note")
+  expect note.contains(": question: ")
 }

@@ -2,7 +2,7 @@
 part of cook
 
 // Whether this extent takes one share down to another. It says nothing of an amount such as 少々 or
-// 大さじ1, or of the 残りの半分 that means all of a half.
+// 大さじ1.
 spec fn leaves(extent: Extent, before: Fraction, after: Fraction) -> Bool {
   match extent {
     :unsaid | :portion(:rest) => after.top() == 0
@@ -10,11 +10,10 @@ spec fn leaves(extent: Extent, before: Fraction, after: Fraction) -> Bool {
       max(0, before.top() * share.bottom() - share.top() * before.bottom()),
       before.bottom() * share.bottom(),
     )
-    :portion(:of_rest(share)) => not share.is_ratio(before.top(), before.bottom())
-      and after.is_ratio(
-        before.top() * max(0, share.bottom() - share.top()),
-        before.bottom() * share.bottom(),
-      )
+    :portion(:of_rest(share)) => after.is_ratio(
+      before.top() * max(0, share.bottom() - share.top()),
+      before.bottom() * share.bottom(),
+    )
     else => false
   }
 }
@@ -66,12 +65,11 @@ spec fn is_part(part: Fraction, left: Fraction, extent: Extent) -> Bool {
     } else {
       part.is_ratio(share.top() * left.bottom(), share.bottom() * left.top())
     }
-    :portion(:of_rest(share)) => share.is_ratio(left.top(), left.bottom())
-      or if left.top() == 0 or share.top() > share.bottom() {
-        part.top() == part.bottom()
-      } else {
-        part.is_ratio(share.top(), share.bottom())
-      }
+    :portion(:of_rest(share)) => if left.top() == 0 or share.top() > share.bottom() {
+      part.top() == part.bottom()
+    } else {
+      part.is_ratio(share.top(), share.bottom())
+    }
     else => true
   }
 }
