@@ -224,8 +224,8 @@ fn Parser.read_extent(edit self, extent: Extent, quote: Quote) {
       if extent.is_fraction() and noun.extent == :unsaid { noun.is_loose = true }
     }
 
-    edit last = @phrase[@phrase.size - 1]
-    last.extent = last.extent.then(extent)
+    is_part = @is_possessive and thing_of(@ahead(-2)) is not none
+    @phrase[@phrase.size - 1].add_extent(extent, is_part)
     @is_possessive = false
     @previous = :noun
   } else if @ahead(1) == :particle(:of) or (@is_before_noun() and not @follows_object()) {
@@ -455,7 +455,9 @@ fn Parser.finish_clause(edit self, verb: Verb, quote: Quote) {
   } else if not topic.is_empty() {
     // In 砂糖は半量を加える the topic is what's divided, and in 肉は塩をふる it's what's seasoned.
     if objects is [portion] and portion.thing == :it {
-      objects = topic.map(noun => Mention { ..noun, extent: noun.extent.then(portion.extent) })
+      extent = portion.extent
+      objects = topic
+      for edit noun in objects { noun.add_extent(extent, is_part: true) }
     } else {
       @clauses.push(Clause { action: :prepare, quote, objects: topic, is_topical: true })
       if targets.is_empty() and action is :add | :mix { targets = [Mention { thing: :it, quote }] }
@@ -463,12 +465,11 @@ fn Parser.finish_clause(edit self, verb: Verb, quote: Quote) {
   }
 
   // 少し煮る is about time, and not a portion.
-  if @adverb.take() is some(adverb)
-      and (adverb.extent is :portion(_) | :measure(_) or moves(action)) {
+  if @adverb.take() is some(adverb) and (adverb.extent.is_exact() or moves(action)) {
     if objects.is_empty() {
       if adverb.extent != :to_taste { objects = [adverb] }
     } else {
-      for edit noun in objects { noun.extent = noun.extent.then(adverb.extent) }
+      for edit noun in objects { noun.add_extent(adverb.extent, is_part: true) }
     }
   }
 

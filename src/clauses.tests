@@ -11,6 +11,7 @@ fn show_extent(extent: Extent) -> Text {
     :portion(:rest) => "[rest]"
     :portion(:of_whole(share)) => "[{share}]"
     :portion(:of_rest(share)) => "[{share} of rest]"
+    :remaining(share) => "[remaining {share}]"
     :measure(measure) => "[{measure.size}{measure.base}]"
     :a_little => "[a little]"
     :to_taste => "[to taste]"
@@ -54,8 +55,8 @@ test "a portion can come before or after its noun" {
     "砂糖(半量)を加える",
   )
   expect parsed(step) == "add 砂糖[1/2]"
-  expect parsed(each("残りの砂糖の1/3を加える", "砂糖の残りの1/3を加える"))
-    == "add 砂糖[1/3 of rest]"
+  expect parsed("残りの砂糖の1/3を加える") == "add 砂糖[1/3 of rest]"
+  expect parsed("砂糖の残りの1/3を加える") == "add 砂糖[remaining 1/3]"
   expect parsed("砂糖大さじ1と残りの★を加える") == "add 砂糖[15ML] ★[rest]"
   expect parsed("残りを加える") == "add it[rest]"
 }

@@ -1,5 +1,5 @@
 // What a noun phrase in a step refers to, and how much of it.
-import ./fraction
+import ./fraction { Fraction }
 import ./line { Quote }
 import ./portion { Portion }
 import ./quantity { Measure }
@@ -25,6 +25,8 @@ pub type Thing =
 pub type Extent =
   | unsaid
   | portion(Portion)
+  // 残りの半分, which is all of the rest if that's a half, or else half of it
+  | remaining(Fraction)
   | measure(Measure)
   | a_little  // some of it, but not how much
   | to_taste
@@ -37,23 +39,34 @@ pub data Mention {
   thing: Thing,
   quote: Quote,
   extent: Extent = :unsaid,
-  owner: Thing? = none,          // the ★ of ★の砂糖, or the レモン of レモンの皮
-  except: List<Mention> = [],    // the ねぎ of ねぎ以外の材料
+  stated: Measure? = none,  // the 大さじ1 of 残りの砂糖大さじ1, which may be less than the rest
+  owner: Thing? = none,  // the ★ of ★の砂糖, or the レモン of レモンの皮
+  except: List<Mention> = [],  // the ねぎ of ねぎ以外の材料
   treatment: Treatment? = none,  // つぶしたバナナ, 刻みねぎ
-  left_in: Text? = none,         // the フライパン of フライパンに残ったタレ
-  is_leftover: Bool = false,     // 残ったタレ, and not 残りのタレ
-  is_another: Bool = false,      // 別のボウル
-  is_earlier: Bool = false,      // 同じボウル, 取っておいたねぎ
-  is_all: Bool = false,          // 全ての材料, 材料を全て, or a bare 材料
-  is_unlisted: Bool = false,     // 塩(分量外)
-  is_loose: Bool = false,        // the wording may mean less of it than it's taken to
+  left_in: Text? = none,  // the フライパン of フライパンに残ったタレ
+  is_leftover: Bool = false,  // 残ったタレ, and not 残りのタレ
+  is_another: Bool = false,  // 別のボウル
+  is_earlier: Bool = false,  // 同じボウル, 取っておいたねぎ
+  is_all: Bool = false,  // 全ての材料, 材料を全て, or a bare 材料
+  is_unlisted: Bool = false,  // 塩(分量外)
+  is_loose: Bool = false,  // the wording may mean less of it than it's taken to
 }
 
 // Whether this is 材料, 全ての材料 or ★以外の材料, and not 残りの材料 or 切った材料.
 pub fn Mention.means_all_ingredients(self) -> Bool {
-  @thing == :everything
-    and (@is_all or not @except.is_empty())
-    and @extent is not :portion(:rest | :of_rest(_))
+  @thing == :everything and (@is_all or not @except.is_empty()) and not @extent.is_of_rest()
+}
+
+// Adds a portion word that follows the noun. If it asks for a part of the noun, as in
+// 残りの砂糖の半量, it can't just be saying how much remains.
+pub fn Mention.add_extent(edit self, next: Extent, is_part: Bool) {
+  if @extent == :portion(:rest) and next is :measure(measure) { @stated = measure }
+  joined = @extent.then(next)
+  @extent = if is_part and next is :portion(:of_whole(_)) and joined is :remaining(share) {
+    :portion(:of_rest(share))
+  } else {
+    joined
+  }
 }
 
 pub fn thing_of(word: Word) -> Thing? {
@@ -88,17 +101,23 @@ pub fn extent_of(word: Word) -> Extent? {
 // Joins two portion words, as in 残りの半分 or 残りの大さじ1.
 pub fn Extent.then(take self, take next: Extent) -> Extent {
   match (self, next) {
-    (:portion(:rest), :portion(:of_whole(share))) => :portion(:of_rest(share))
+    (:portion(:rest), :portion(:of_whole(share))) => :remaining(share)
     (:portion(:of_whole(outer)), :portion(:of_whole(inner))) =>
       :portion(:of_whole(outer.times(inner)))
     (_, :unsaid) => self
     // The second word only restates the first, as in 半量(大さじ1).
-    (:portion(_), :measure(_)) | (:measure(_), :measure(_)) => self
+    (:portion(_) | :remaining(_) | :measure(_), :measure(_)) => self
     else => next
   }
 }
 
-pub fn Extent.is_fraction(self) -> Bool { self is :portion(:of_whole(_) | :of_rest(_)) }
+pub fn Extent.is_fraction(self) -> Bool {
+  self is :portion(:of_whole(_) | :of_rest(_)) | :remaining(_)
+}
+
+pub fn Extent.is_of_rest(self) -> Bool { self is :portion(:rest | :of_rest(_)) | :remaining(_) }
+
+pub fn Extent.is_exact(self) -> Bool { self is :portion(_) | :remaining(_) | :measure(_) }
 
 pub fn Thing.is_container(self) -> Bool { self is :vessel(_) | :dish(_) }
 
@@ -129,5 +148,5 @@ pub fn qualify(take owner: Mention, take head: Mention) -> Mention? {
 
 test "a portion of the rest isn't a portion of the whole" {
   half = fraction.of(1, 2)
-  expect Extent.portion(:rest).then(:portion(:of_whole(half))) == :portion(:of_rest(half))
+  expect Extent.portion(:rest).then(:portion(:of_whole(half))) == :remaining(half)
 }

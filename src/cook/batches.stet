@@ -192,7 +192,7 @@ fn Cook.read_batch_extent(self, referent: Referent, at: Int) -> Reading {
   var reading = @read_extent(referent, left.over(batch.share))
   if referent.mention.extent is :portion(:of_whole(share)) {
     reading.portion = :of_whole(share.times(batch.share))
-  } else if referent.mention.extent == :portion(:of_rest(left)) {
+  } else if referent.mention.extent == :remaining(left) {
     reading.portion = :rest
   }
 

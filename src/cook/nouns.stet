@@ -100,9 +100,7 @@ fn Cook.resolve(edit self, noun: Mention, action: Action?) -> List<Referent> {
   }
 
   for edit referent in referents { referent = @narrowed(referent) }
-  if noun.extent is :portion(_) | :measure(_) | :a_little and not referents.is_empty() {
-    @divided = referents
-  }
+  if noun.extent is not :unsaid | :to_taste and not referents.is_empty() { @divided = referents }
 
   referents
 }
@@ -168,7 +166,18 @@ fn Cook.resolve_food(edit self, noun: Mention, name: Str, action: Action?) -> Li
   // An entry that's taken out of a group by its bare name may be meant for that group instead.
   item = unused.first() else items[0]
   is_borrowed = noun.owner is none and @listed[item].groups != @listed[items[0]].groups
-  refer_to_items(loosened(noun, is_borrowed or (found.is_loose and item != items[0])), [item])
+  is_loose = is_borrowed or (found.is_loose and item != items[0])
+  refer_to_items(loosened(@with_stated_amount(noun, item), is_loose), [item])
+}
+
+// 残りの砂糖大さじ1 takes a spoonful, if it's known that the rest is some other amount.
+fn Cook.with_stated_amount(self, take noun: Mention, item: Int) -> Mention {
+  stated = noun.stated else return noun
+  tracked = @kitchen.items[item]
+  whole = tracked.ingredient.amount.measure_in(stated.base) else return noun
+  is_known = @kitchen.is_unused(item) and not tracked.is_inexact
+  if not is_known or stated.size.over(whole.size) == tracked.stock.share_at(:unused) { return noun }
+  Mention { ..noun, extent: :measure(stated) }
 }
 
 // Narrows the entries for ★の砂糖 to those that are marked ★, if any is.
@@ -273,7 +282,7 @@ fn Cook.resolve_it(edit self, noun: Mention, action: Action?) -> List<Referent> 
   goes_on = noun.extent != :unsaid
     and action is some(:add | :top)
     and @divided.any(referent => @remains(referent.stuff))
-  is_rest = noun.extent is :portion(:rest | :of_rest(_))
+  is_rest = noun.extent.is_of_rest()
   referents = if is_rest or goes_on { @divided } else { @focus }
   if referents.is_empty() {
     @gaps.push(Gap { quote: noun.quote, message: "what does {noun.quote.text} refer to?" })

@@ -2,7 +2,7 @@
 part of cook
 
 // Whether this extent takes one share down to another. It says nothing of an amount such as 少々 or
-// 大さじ1.
+// 大さじ1, or of the 残りの半分 that means all of a half.
 spec fn leaves(extent: Extent, before: Fraction, after: Fraction) -> Bool {
   match extent {
     :unsaid | :portion(:rest) => after.top() == 0
@@ -14,6 +14,11 @@ spec fn leaves(extent: Extent, before: Fraction, after: Fraction) -> Bool {
       before.top() * max(0, share.bottom() - share.top()),
       before.bottom() * share.bottom(),
     )
+    :remaining(share) => not share.is_ratio(before.top(), before.bottom())
+      and after.is_ratio(
+        before.top() * max(0, share.bottom() - share.top()),
+        before.bottom() * share.bottom(),
+      )
     else => false
   }
 }
@@ -70,6 +75,12 @@ spec fn is_part(part: Fraction, left: Fraction, extent: Extent) -> Bool {
     } else {
       part.is_ratio(share.top(), share.bottom())
     }
+    :remaining(share) => share.is_ratio(left.top(), left.bottom())
+      or if left.top() == 0 or share.top() > share.bottom() {
+        part.top() == part.bottom()
+      } else {
+        part.is_ratio(share.top(), share.bottom())
+      }
     else => true
   }
 }
@@ -110,7 +121,7 @@ proof fn same_share_leaves(extent: Extent, was: Fraction, left: Fraction, after:
     second = left.top() * share.bottom() - share.top() * left.bottom()
     prove first * left.bottom() == second * was.bottom()
     prove max(0, first) * left.bottom() == max(0, second) * was.bottom()
-  } else if extent is :portion(:of_rest(share)) {}
+  } else if extent is :portion(:of_rest(share)) | :remaining(share) {}
 }
 
 proof fn part_leaves(extent: Extent, left: Fraction, part: Fraction, after: Fraction) {
@@ -126,7 +137,7 @@ proof fn part_leaves(extent: Extent, left: Fraction, part: Fraction, after: Frac
     } else {
       same_ratio(after, rest, left.bottom() * share.bottom(), top, bottom)
     }
-  } else if extent is :portion(:of_rest(share)) {
+  } else if extent is :portion(:of_rest(share)) | :remaining(share) {
     kept = share.bottom() - share.top()
     if left.top() == 0 or kept < 0 {} else {
       same_ratio(after, left.top() * kept, left.bottom() * share.bottom(), top, bottom)

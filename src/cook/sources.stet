@@ -397,6 +397,15 @@ fn Cook.move_part(edit self, source: Source, items: [Int], target: Place, part: 
 
 // Returns how much of the whole a portion asks for, when `left` of it remains.
 fn share_asked(portion: Portion, left: Fraction) -> Fraction {
+  // A fraction of the rest is nothing only if either is, and is too much if it's more than 1.
+  claim if portion is :of_rest(share) {
+    (result.top() == 0) == (share.top() == 0 or left.top() == 0)
+      and (result.top() == 0 or share.top() <= share.bottom() or is_more(result, left))
+  }
+
+  claim if portion is :of_whole(share) { identical(result, share) }
+  claim if portion == :rest { identical(result, left) }
+
   match portion {
     :of_whole(share) => share
     :of_rest(share) => share.times(left)
@@ -414,9 +423,8 @@ fn Cook.read_extent(self, referent: Referent, left: Fraction) -> Reading {
   match referent.mention.extent {
     :unsaid => Reading { portion: :rest }
     :to_taste => Reading { portion: :rest, is_loose: true }
-    // 残りの半分 is "the remaining half" if that's what remains, and otherwise half of the rest.
-    :portion(:of_rest(share)) if share == left => Reading { portion: :rest }
-    :portion(:of_rest(share)) => Reading { portion: :of_rest(share), is_inexact: share != half }
+    :remaining(share) if share == left => Reading { portion: :rest, is_loose: true }
+    :remaining(share) => Reading { portion: :of_rest(share), is_inexact: share != half }
     :portion(portion) => {
       // If the list has 玉ねぎ 1/2個, a step's 玉ねぎ1/2 may be all of it.
       is_restated = portion is :of_whole(share)
