@@ -41,3 +41,10 @@ test "an amount may just restate the rest, and so may a bare 残りの半分" {
     else panic("one note")
   expect note.contains(": question: ")
 }
+
+test "what's kept back can be asked for by its amount" {
+  expect printed(
+    "豚肉 / ねぎ 2本",
+    "ねぎ1本を取っておく。 / 豚肉とねぎ1本を焼く。 / ねぎ1本をのせる。",
+  ) == []
+}
