@@ -48,3 +48,24 @@ test "what's kept back can be asked for by its amount" {
     "ねぎ1本を取っておく。 / 豚肉とねぎ1本を焼く。 / ねぎ1本をのせる。",
   ) == []
 }
+
+test "an amount is of what's listed, wherever the food is waiting" {
+  kept = each(1..6)
+  taken = each(1..=kept)
+  (name, before, after) = each(("砂糖", "大さじ", ""), ("砂糖", "の", "/6"), ("★", "の", "/6"))
+  listed = "豚肉 200g / ★砂糖 大さじ6{if name == "★" { " / ★酒 大さじ2" } else { "" }}"
+  keeping = each("取っておく", "別のボウルに入れておく")
+  found = printed(
+    listed,
+    "{name}{before}{kept}{after}を{keeping}。 / 豚肉に残りの{name}をふる。 / {name}{before}{taken}{after}を加える。",
+  )
+  expect found.size == min(kept - taken, 1)
+  expect found.all(note => note.contains("problem: {fraction.of(u64(kept - taken), 6)} of "))
+}
+
+test "a fraction of what was kept is of that, unless it says just how much was kept" {
+  start = "砂糖の1/3を取っておく。 / 豚肉に残りの砂糖をふる。"
+  expect printed(sweet_pork, "{start} / 取っておいた1/3の砂糖を加える。") == []
+  [note] = printed(sweet_pork, "{start} / 取っておいた砂糖の半量を加える。") else panic("one note")
+  expect note.contains("problem: 1/6 of 砂糖 is set aside")
+}
