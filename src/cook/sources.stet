@@ -297,7 +297,7 @@ fn Cook.take(edit self, source: Source, target: Place) -> Bool {
   batch = source.referent.batch
   left = match source.origin {
     _ if batch is some(at) => @left_of_batch(at)
-    :whole(id) => @kitchen.bowls[id].left
+    :whole(id) => @listed_share(source.referent, id) else @kitchen.bowls[id].left
     // 油の半分を捨てる throws away half of what's in the pan, however much that is.
     :pick(_, _) if target == :discarded => fraction.of(1)
     :pick(item, id) => @kitchen.items[item].stock.share_at(:bowl(id))
@@ -344,6 +344,21 @@ fn Cook.take(edit self, source: Source, target: Place) -> Bool {
   }
 
   true
+}
+
+// Returns how much of its listed amount a bowl has of what's named, if that's what the noun's
+// portion is of. 取っておいた砂糖の半量 is of what was kept, unless that's a half.
+fn Cook.listed_share(self, referent: Referent, id: Int) -> Fraction? {
+  noun = referent.mention
+  there = @kitchen.items[try referent.item()].stock.share_at(:bowl(id))
+  is_of_listed = match noun.extent {
+    :measure(_) => true
+    :portion(:of_whole(share)) => @holds_only(id, @items_named(noun.thing))
+      and (share == there or (not noun.is_earlier and noun.treatment is none))
+    else => false
+  }
+
+  if is_of_listed { there } else { none }
 }
 
 // Records what the wording leaves unsure about these items, and which go along with a food.
