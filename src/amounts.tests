@@ -69,3 +69,11 @@ test "a fraction of what was kept is of that, unless it says just how much was k
   [note] = printed(sweet_pork, "{start} / 取っておいた砂糖の半量を加える。") else panic("one note")
   expect note.contains("problem: 1/6 of 砂糖 is set aside")
 }
+
+const two_seasonings = "豚肉 200g / 砂糖 大さじ2 / 酒 大さじ2"
+
+test "a portion may be of each of two seasonings" {
+  expect printed(two_seasonings, "豚肉に砂糖と酒を半量加える。 / 残りを加える。") == []
+  found = printed(two_seasonings, "豚肉に砂糖と酒を半量ずつ加える。 / 残りの砂糖と酒を加える。")
+  expect found.filter(note => note.contains(": problem: ")) == []
+}
