@@ -77,3 +77,23 @@ test "a portion may be of each of two seasonings" {
   found = printed(two_seasonings, "豚肉に砂糖と酒を半量ずつ加える。 / 残りの砂糖と酒を加える。")
   expect found.filter(note => note.contains(": problem: ")) == []
 }
+
+test "no way to take half of two seasonings makes a problem of their rest" {
+  (half, is_plain) = each(
+    ("砂糖と酒を半量", true),
+    ("砂糖の半量と酒の半量を", true),
+    ("砂糖と酒をそれぞれ半量", true),
+    ("砂糖と酒各大さじ1を", true),
+    ("砂糖と酒を各大さじ1", true),
+    ("砂糖と酒を半量ずつ", false),
+    ("砂糖と酒大さじ1ずつを", false),
+    ("砂糖と酒は大さじ1ずつ", false),
+    ("砂糖と酒の半量ずつを", false),
+  )
+  start = "豚肉を焼く。 / {half}加える。"
+  found = printed(two_seasonings, "{start} / {each("残り", "残りの砂糖と酒")}を加える。")
+  expect found.filter(note => is_plain or note.contains(": problem: ")) == []
+  if is_plain {
+    expect printed(two_seasonings, start).count(note => note.contains("problem: 1/2 of ")) == 2
+  }
+}
