@@ -207,9 +207,11 @@ fn Parser.read_except(edit self, quote: Quote) {
 
 fn Parser.read_extent(edit self, extent: Extent, quote: Quote) {
   if @ahead(1) == :each {
-    // 半量ずつ uses both halves, but 塩と砂糖を大さじ1ずつ may leave some.
-    if extent is :measure(_) {
+    // 半量ずつ may use both halves in turn, or may be half of each thing and leave some.
+    if extent.is_exact() {
       for edit noun in @objects { noun.is_loose = true }
+      for edit noun in @topic { noun.is_loose = true }
+      for edit noun in @phrase { noun.is_loose = true }
     }
 
     return @read_filler()
@@ -219,9 +221,11 @@ fn Parser.read_extent(edit self, extent: Extent, quote: Quote) {
     @is_possessive = false
     @previous = :filler
   } else if @is_possessive or @previous == :noun {
-    // In 塩と砂糖の半量, the half may be of both.
+    // In 塩と砂糖の半量, the half may be of both, and in 塩と砂糖各大さじ1 the spoonful is.
+    is_of_each = @tokens[@at - 1].quote.text == "各"
     for edit noun in @phrase[..@phrase.size - 1] {
-      if extent.is_fraction() and noun.extent == :unsaid { noun.is_loose = true }
+      if noun.extent != :unsaid { continue }
+      if is_of_each { noun.extent = extent } else if extent.is_fraction() { noun.is_loose = true }
     }
 
     is_part = @is_possessive and thing_of(@ahead(-2)) is not none

@@ -119,6 +119,8 @@ pub fn Extent.is_of_rest(self) -> Bool { self is :portion(:rest | :of_rest(_)) |
 
 pub fn Extent.is_exact(self) -> Bool { self is :portion(_) | :remaining(_) | :measure(_) }
 
+pub fn Extent.divides(self) -> Bool { self is not :unsaid | :to_taste }
+
 pub fn Thing.is_container(self) -> Bool { self is :vessel(_) | :dish(_) }
 
 // Returns what "owner の head" refers to, or none if that can't be followed.

@@ -45,12 +45,20 @@ fn Cook.resolve_all(edit self, mentions: [Mention], action: Action?) -> List<Ref
       and identical(@focus, old @focus)
   }
 
-  var referents = List<Referent>()
+  var referents = List<Referent>(), divided = List<Referent>()
   nouns = @joined_with_water(mentions)
   for at, noun in nouns {
     invariant if at == 0 { referents.is_empty() and identical(self, old self) }
 
-    referents.append(@resolve(noun, action))
+    named = @resolve(noun, action)
+
+    // After 砂糖と酒を半量加える, 残り is the rest of both.
+    if noun.extent.divides() and not named.is_empty() {
+      divided.extend(named)
+      @divided = divided
+    }
+
+    referents.append(named)
   }
 
   referents
@@ -100,7 +108,7 @@ fn Cook.resolve(edit self, noun: Mention, action: Action?) -> List<Referent> {
   }
 
   for edit referent in referents { referent = @narrowed(referent) }
-  if noun.extent is not :unsaid | :to_taste and not referents.is_empty() { @divided = referents }
+  if noun.extent.divides() and not referents.is_empty() { @divided = referents }
 
   referents
 }
