@@ -97,3 +97,10 @@ test "no way to take half of two seasonings makes a problem of their rest" {
     expect printed(two_seasonings, start).count(note => note.contains("problem: 1/2 of ")) == 2
   }
 }
+
+test "a step may repeat the list's own words for an amount" {
+  expect printed("豚肉 / 玉ねぎ 半分", "豚肉と玉ねぎ半分を焼く。")
+      .filter(note => note.contains("problem"))
+    == []
+  expect printed("豚肉 / 卵 3つ", "豚肉と卵1つを焼く。 / 残りの卵を加える。") == []
+}
