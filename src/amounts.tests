@@ -104,3 +104,11 @@ test "a step may repeat the list's own words for an amount" {
     == []
   expect printed("豚肉 / 卵 3つ", "豚肉と卵1つを焼く。 / 残りの卵を加える。") == []
 }
+
+test "an amount that's worded just as it's listed is never a problem" {
+  amount =
+    each("半分", "1/2", "1/4", "1/2個", "2つ", "2個", "100g", "大さじ1と1/2", "1/4カップ", "少々")
+  step = each("玉ねぎ{amount}を", "玉ねぎを{amount}", "{amount}の玉ねぎを", "玉ねぎ({amount})を")
+  found = printed("豚肉 / 玉ねぎ {amount}", "豚肉を焼く。 / {step}加える。")
+  expect found.filter(note => note.contains(": problem: ")) == []
+}
