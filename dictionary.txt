@@ -265,7 +265,7 @@ ml cc
 l リットル: 1000 ml
 g グラム
 kg: 1000 g
-個 コ
+個 コ つ
 本
 枚
 片 かけ
@@ -282,7 +282,7 @@ kg: 1000 g
 袋
 
 [other_units]
-分 分間 秒 秒間 時間 日 回 cm センチ mm ミリ ℃ 度 w ワット 人分 つ
+分 分間 秒 秒間 時間 日 回 cm センチ mm ミリ ℃ 度 w ワット 人分
 
 [fillers]
 弱火 中火 強火 弱めの中火 強めの中火 とろ火 余熱 火 レンジ 電子レンジ オーブン トースター グリル 冷蔵庫

@@ -1,5 +1,6 @@
 // Reads a submission's list of ingredients, and works out which groups each one is in.
 import ./dictionary { Dictionary, FoodKind }
+import ./fraction { Fraction }
 import ./line { Line, Quote, text_of }
 import ./marks
 import ./quantity { Found, Measure }
@@ -16,6 +17,7 @@ pub data Ingredient {
 
 pub data Amount {
   measures: List<Measure> = [],  // there may be several, as in 1個(200g)
+  shares: List<Fraction> = [],   // fractions with no unit, as in 玉ねぎ 半分
   is_to_taste: Bool = false,
   is_a_little: Bool = false,
 }
@@ -393,9 +395,11 @@ fn read_amount(dictionary: Dictionary, chars: [Char]) -> Amount {
   while at < chars.size {
     if quantity.read_quantity(dictionary, chars, at) is some(found) {
       if found.value is :measure(measure) { amount.measures.push_unique(measure) }
+      if found.value is :share(share) { amount.shares.push(share) }
       at = found.end
     } else if read_portion_word(dictionary, chars, at) is some(end) {
       word = dictionary.words[text_of(chars[at..end])]
+      if word is :portion(:share(share)) { amount.shares.push(share) }
       if word == :portion(:to_taste) { amount.is_to_taste = true }
       if word == :portion(:a_little) { amount.is_a_little = true }
       at = end
@@ -467,6 +471,11 @@ fn identify(
     kind: if is_poured { :seasoning } else { :solid },
     amount,
   }
+}
+
+// Whether the list gives this number, in any unit or none.
+pub fn Amount.has_size(self, size: Fraction) -> Bool {
+  @shares.has(size) or @measures.any(measure => measure.size == size)
 }
 
 // Returns the listed amount in this base unit, unless the list gives none or several.

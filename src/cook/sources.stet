@@ -445,7 +445,7 @@ fn Cook.read_extent(self, referent: Referent, left: Fraction) -> Reading {
       is_restated = portion is :of_whole(share)
         and not share.is_one()
         and ingredient is some(listed)
-        and listed.amount.measures.any(measure => measure.size == share)
+        and listed.amount.has_size(share)
       Reading { portion, is_inexact: is_restated }
     }
     :measure(measure) => {
