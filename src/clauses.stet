@@ -468,6 +468,14 @@ fn Parser.finish_clause(edit self, verb: Verb, quote: Quote) {
     }
   }
 
+  // 皮をむいて捨てる throws away the peel, and not the food that's in hand.
+  if action == :discard
+      and objects.is_empty()
+      and @clauses.last_where(other => not other.objects.is_empty()) is some(earlier)
+      and earlier.objects.all(noun => noun.thing is :byproduct(_)) {
+    objects = earlier.objects
+  }
+
   // 少し煮る is about time, and not a portion.
   if @adverb.take() is some(adverb) and (adverb.extent.is_exact() or moves(action)) {
     if objects.is_empty() {

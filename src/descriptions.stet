@@ -24,7 +24,14 @@ pub fn without_descriptions(sentence: [Token]) -> List<Token> {
 }
 
 fn throws_away(rest: [Token], subject: Word) -> Bool {
-  next = rest.first_where(token => token.word is not :comma | :known(:filler)) else return false
+  // A scrap may be taken out first, as in アクが出たら取って捨てる.
+  is_scrap = subject is :known(:byproduct(_))
+  next = rest.first_where(token => match token.word {
+    :comma | :known(:filler) => false
+    :known(:verb(verb)) => not (is_scrap and verb.action is :prepare | :set_aside)
+    else => true
+  }) else return false
+
   :known(:verb(verb)) = next.word else return false
   verb.action == :discard or (verb.action == :drain and subject is :known(_))
 }

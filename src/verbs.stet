@@ -40,6 +40,9 @@ pub fn is_dipping(word: Str) -> Bool {
 
 pub fn is_coating(word: Str) -> Bool { word is "絡める" | "からめる" }
 
+// A dictionary has 取っておく among 取り出す and 残す, which don't say that a thing is for later.
+pub fn is_keeping(word: Str) -> Bool { word.ends_with("おく") or word.ends_with("置く") }
+
 // Whether a word ends as a verb that describes a noun does, like 残った and unlike 残り.
 pub fn is_state(word: Str) -> Bool { word.ends_with("た") or word.ends_with("ている") }
 

@@ -5,7 +5,11 @@ fn Cook.set_aside(edit self, clause: Clause) {
   var referents = if clause.objects.is_empty() { copy @focus } else { List<Referent>() }
   for noun in foods_among(clause.objects) {
     if noun.thing is :byproduct(name) and @tracked_byproduct(noun, name).is_empty() {
-      @reserve(noun, name)
+      id = @reserve(noun, name)
+
+      // 種を取り出す and 皮を残して切る needn't mean that the scrap is wanted later.
+      is_kept = clause.is_in_advance or verbs.is_keeping(clause.verb)
+      if not is_kept and not @dictionary.liquids.has(name) { @kitchen.doubt(id) }
     } else {
       referents.append(@resolve(noun, :set_aside))
     }
@@ -73,7 +77,8 @@ fn Cook.take_out(edit self, id: Int, leaves_liquid: Bool) {
 }
 
 // Starts to track something that isn't in the list, such as ゆで汁, because a step says to keep it.
-fn Cook.reserve(edit self, noun: Mention, name: Text) {
+// Returns the bowl that it's in.
+fn Cook.reserve(edit self, noun: Mention, name: Text) -> Int {
   item = @kitchen.add_item(Ingredient {
     quote: noun.quote,
     name,
@@ -86,6 +91,7 @@ fn Cook.reserve(edit self, noun: Mention, name: Text) {
   id = @kitchen.add_bowl(@site)
   @kitchen.move(item, :unused, :bowl(id), fraction.of(1), @site)
   @kitchen.set_aside(id)
+  id
 }
 
 fn Cook.tracked_byproduct(self, noun: Mention, name: Text) -> List<Referent> {
