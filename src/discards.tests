@@ -38,3 +38,13 @@ test "a scrap that's kept for later still has to be used" {
     printed("レモン / 卵", "レモンの皮は取っておく。 / 卵とレモンを焼く。") else panic("one note")
   expect note.contains("problem: 皮 is set aside")
 }
+
+test "what's left over can be thrown away" {
+  expect printed("豚肉 / ★酒 / ★塩", "豚肉に★の半量をふる。 / ★が余ったら捨てる。 / 豚肉を焼く。")
+    == []
+  expect printed("豚肉 / 水 200ml", "豚肉に水の半量を加える。 / 残りの水は捨てる。") == []
+  expect printed(
+    "豚肉 / ねぎ",
+    "鍋で豚肉とねぎをゆでる。 / 豚肉を取り出して皿に盛る。 / 鍋の中身は捨てる。",
+  ) == []
+}
