@@ -48,3 +48,32 @@ test "what's left over can be thrown away" {
     "鍋で豚肉とねぎをゆでる。 / 豚肉を取り出して皿に盛る。 / 鍋の中身は捨てる。",
   ) == []
 }
+
+test "no way to throw away the rest leaves it forgotten, or takes the food too" {
+  (listed, name) = each(("酒 大さじ2", "酒"), ("★酒 / ★塩", "★"), ("水 200ml", "水"))
+  (ending, is_plain) = each(
+    ("。 / 残りの@は捨てる。", true),
+    ("、残りは捨てる。", true),
+    ("。 / @が余ったら捨てる。", true),
+    ("、余ったら捨てる。", true),
+    ("。 / @は余ったら捨てる。", true),
+    ("。 / @は捨てる。", false),
+  )
+  steps = "豚肉に@の半量をかけ{if ending.starts_with("。") { "る" } else { "" }}{ending}"
+  found = printed("豚肉 / 卵 / {listed}", "{steps.replace("@", name)} / 卵を焼き、豚肉を加える。")
+  expect found.filter(note => is_plain or note.contains(": problem: ")) == []
+}
+
+test "emptying a vessel throws away just what's in it" {
+  vessel = each("ボウル", "鍋")
+  emptying = each("{vessel}の中身は捨てる", "{vessel}の中身を捨てる", "1の{vessel}の中身は捨てる")
+  start = "{vessel}にねぎと酒を入れておく。 / {emptying}。"
+  expect printed("豚肉 / ねぎ / 酒", "{start} / 豚肉を焼く。") == []
+  expect printed("豚肉 / ねぎ / 酒", start) == ["2:1: problem: 豚肉 is never added [never-added]"]
+}
+
+test "the fat that's poured off isn't the oil that a later step adds" {
+  pouring = each("油は捨てる。", "油が出たら捨てる。")
+  expect printed("豚肉 / ごま油", "豚肉を焼く。{pouring} / ごま油を加える。") == []
+  expect printed("豚肉 / 揚げ油", "豚肉を揚げる。{pouring}") == []
+}
