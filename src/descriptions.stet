@@ -9,6 +9,8 @@ pub fn without_descriptions(sentence: [Token]) -> List<Token> {
     start = description_start(kept) else continue
     subject = kept[start..].find_last_where(word => word.word == :particle(:subject))
 
+    surplus = kept[start..].first_where(word => is_surplus(word)).map(word => copy word)
+
     // In アクが出たら取り除く, the description says what's thrown away.
     if subject is some(size)
         and size > 0
@@ -18,9 +20,19 @@ pub fn without_descriptions(sentence: [Token]) -> List<Token> {
     } else {
       kept.truncate(start)
     }
+
+    // 余ったら捨てる says that it's only the rest.
+    if surplus is some(word) and throws_away(sentence[at + 1..], word.word) {
+      kept.push(Token { ..word, word: :known(:portion(:rest)) })
+    }
   }
 
   kept
+}
+
+fn is_surplus(token: Token) -> Bool {
+  token.word == :unknown
+    and ["余っ", "余れ", "あまっ"].any(stem => token.quote.text.starts_with(stem))
 }
 
 fn throws_away(rest: [Token], subject: Word) -> Bool {
@@ -54,7 +66,8 @@ fn description_start(tokens: [Token]) -> Size? {
 
   // With no が, this may be an instruction in words that we don't know, as in 砂糖をぶち込んだら.
   if is_action or stretch.any(token => names_food(token.word)) { return none }
-  if is_condition and start > 0 and tokens[start - 1].word is :particle(_) { none } else { start }
+  follows_particle = start > 0 and tokens[start - 1].word is :particle(_)
+  if is_condition and follows_particle and not is_surplus(stretch[0]) { none } else { start }
 }
 
 // Whether the foods before a が are only being described, as in 肉の色 or 肉に火.

@@ -50,6 +50,7 @@ pub data Mention {
   is_all: Bool = false,  // 全ての材料, 材料を全て, or a bare 材料
   is_unlisted: Bool = false,  // 塩(分量外)
   is_loose: Bool = false,  // the wording may mean less of it than it's taken to
+  is_contents: Bool = false,  // 鍋の中身, and not the 鍋 itself
 }
 
 // Whether this is 材料, 全ての材料 or ★以外の材料, and not 残りの材料 or 切った材料.
@@ -138,6 +139,7 @@ pub fn qualify(take owner: Mention, take head: Mention) -> Mention? {
   }
 
   match (owner.thing, head.thing) {
+    (:vessel(_) | :dish(_), :everything) => Mention { ..as_owner, is_contents: true }
     (_, :everything | :seasonings | :it) => as_owner
     (:group(_), :food(_) | :family(_)) => as_head
     (:group(_), :mixture(_)) => as_owner

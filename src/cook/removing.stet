@@ -140,16 +140,38 @@ fn Cook.juices(self) -> Int? {
 // Follows both draining and discarding, since 湯を捨てる drains and 油を拭き取る discards.
 fn Cook.dispose(edit self, clause: Clause) {
   if clause.objects.is_empty() { @dispose_of(copy @focus, clause) }
-  for noun in foods_among(clause.objects) {
+  for noun in clause.objects.filter(noun => noun.is_contents or not noun.thing.is_container()) {
+    items = @items_named(noun.thing)
+    unused = items.filter(item => @kitchen.is_unused(item))
+
+    // It may have meant what's unused after all.
+    if clause.action == :discard and noun.extent == :unsaid {
+      for item in unused.filter(item => not @kitchen.holders(item).is_empty()) {
+        @kitchen.mark_inexact(item)
+      }
+    }
+
+    // 残りの水 is the rest of the listed water, if a step has taken some.
+    is_rest = noun.extent.is_of_rest() and unused.any(item => not @kitchen.holders(item).is_empty())
     if noun.thing is :byproduct(name) {
       @dispose_of_byproduct(noun, name, clause)
-    } else if @is_staple(noun) {
+    } else if @is_staple(noun) and not is_rest {
       @pour_off()
-    } else if noun.thing is not :family(_) or not @items_named(noun.thing).is_empty() {
+    } else if not @is_own_fat(noun, items) {
       // 油を捨てる means the oil that's in the pan, and not any that's still to be used.
       @dispose_of(@resolve(Mention { ..noun, is_earlier: true }, clause.action), clause)
     }
   }
+}
+
+// Whether a word such as 油 means what has come out of the food, since any that's listed is for
+// later.
+fn Cook.is_own_fat(self, noun: Mention, listed: [Int]) -> Bool {
+  noun.thing is :family(_)
+    and (listed.is_empty()
+      or (takes_all(noun)
+        and listed.all(item => @kitchen.items[item].last_draw is none)
+        and @is_named_later(listed)))
 }
 
 fn Cook.dispose_of_byproduct(edit self, noun: Mention, name: Text, clause: Clause) {
