@@ -8,3 +8,24 @@ fn printed(listed: Str, steps: Str) -> List<Text> {
 test "what a step says not to take out isn't added again" {
   expect printed("豚肉 / ねぎ", "豚肉を焼く。 / 豚肉を取り出さずにねぎを加える。") == []
 }
+
+test "saying what not to do to another thing changes no note" {
+  set_time_limit(120s)
+  supplied = samples.dictionary()
+  verb = each("取り出さず", "混ぜず", "ひかず", "焼かず", "切らず", "入れず", "溶かず")
+  for noun in ["豚肉", "油", "★"] {
+    for action in ["ねぎを加える", "ねぎを炒める", "皿にねぎを盛る"] {
+      notes = ["", "{noun}を{verb}に"].map(aside => {
+        found =
+          samples.printed(supplied, "豚肉 / ねぎ / 油 / ★酒", "豚肉を焼く。 / {aside}{action}。")
+        found.map(note => "{note.cut(' ').1 else ""}")
+      })
+
+      expect (noun, action, notes[1]) == (noun, action, notes[0])
+    }
+  }
+}
+
+test "a verb with no noun of its own goes on about the same food" {
+  expect printed("豚肉", "豚肉{each("を", "は")}{each("切らずに", "洗わないで")}鍋に入れる。") == []
+}
