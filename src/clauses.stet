@@ -53,6 +53,7 @@ type Parser {
   targets: List<Mention> = [],
   means: List<Mention> = [],
   purposes: List<Text> = [],
+  spared: List<Mention> = [],  // the objects of a negative verb, for a next verb that has none
   has_other_object: Bool = false,  // it's done to something that isn't food, as in ラップを敷く
   is_separate: Bool = false,  // it's done to each object by itself
   adverb: Mention? = none,  // a portion that comes after its particle, as in 砂糖を半量加える
@@ -67,7 +68,14 @@ pub fn parse(tokens: [Token]) -> List<Clause> {
     parser.at += 1
   }
 
-  unused = [parser.phrase, parser.topic, parser.objects, parser.targets, parser.means]
+  unused = [
+    parser.phrase,
+    parser.topic,
+    parser.objects,
+    parser.spared,
+    parser.targets,
+    parser.means,
+  ]
   if unused.any(mentions => not mentions.is_empty()) or parser.adverb is not none {
     fail Puzzling { at: tokens.size - 1 }
   }
@@ -427,7 +435,7 @@ fn Parser.read_negative(edit self, verb: Verb, quote: Quote) {
       @objects = []
       @targets = []
     }
-    else => {}
+    else => @spared = replace(edit @objects, [])
   }
 
   @is_possessive = false
@@ -454,6 +462,8 @@ fn Parser.finish_clause(edit self, verb: Verb, quote: Quote) {
   var objects = replace(edit @objects, []) + @finish_phrase()
   var targets = replace(edit @targets, [])
   topic = replace(edit @topic, [])
+  spared = replace(edit @spared, [])
+  if objects.is_empty() and topic.is_empty() { objects = spared }
   if objects.is_empty() {
     objects = topic
   } else if not topic.is_empty() {
