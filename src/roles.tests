@@ -29,3 +29,8 @@ test "saying what not to do to another thing changes no note" {
 test "a verb with no noun of its own goes on about the same food" {
   expect printed("豚肉", "豚肉{each("を", "は")}{each("切らずに", "洗わないで")}鍋に入れる。") == []
 }
+
+test "a seasoning that a food is thinned or eaten with is used" {
+  expect printed("味噌 / だし", "味噌をだしでのばす。 / 器に盛る。") == []
+  expect printed("豚肉 / ポン酢", "豚肉を焼く。 / ポン酢でいただく。") == []
+}
