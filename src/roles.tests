@@ -34,3 +34,17 @@ test "a seasoning that a food is thinned or eaten with is used" {
   expect printed("味噌 / だし", "味噌をだしでのばす。 / 器に盛る。") == []
   expect printed("豚肉 / ポン酢", "豚肉を焼く。 / ポン酢でいただく。") == []
 }
+
+test "whatever is done with a seasoning uses it, once" {
+  verb = each("のばす", "洗う", "ほぐす", "味付けする", "和える", "焼く", "いただく")
+  (listed, name) = each(("酒", "酒"), ("★酒 / ★塩", "★"))
+  step = each("豚肉を{name}で{verb}。", "豚肉は{name}で{verb}。", "豚肉を切り、{name}で{verb}。")
+  expect printed("豚肉 / {listed}", step) == []
+  [note] = printed("豚肉 / {listed}", "{step} / {name}を加える。") else panic("one note")
+  expect note.ends_with("[used-twice]")
+}
+
+test "washing a food in water doesn't add it" {
+  expect printed("豚肉 / ねぎ", "ねぎを水で洗う。 / 豚肉を焼く。")
+    == ["3:1: problem: ねぎ is prepared in step 1 but never added [never-added]"]
+}
