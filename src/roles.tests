@@ -44,6 +44,13 @@ test "whatever is done with a seasoning uses it, once" {
   expect note.ends_with("[used-twice]")
 }
 
+test "a preparation that says where a food goes uses its seasoning only once" {
+  expect printed(
+    "豚肉 / 酒",
+    each("豚肉を酒でバットにのばす。", "豚肉を切り、酒でタレにする。豚肉にかける。"),
+  ).filter(note => note.ends_with("[used-twice]")) == []
+}
+
 test "washing a food in water doesn't add it" {
   expect printed("豚肉 / ねぎ", "ねぎを水で洗う。 / 豚肉を焼く。")
     == ["3:1: problem: ねぎ is prepared in step 1 but never added [never-added]"]

@@ -140,10 +140,26 @@ fn Cook.follow_clause(edit self, clause: Clause) {
 
   if clause.is_each { @take_up_other_parts() }
   @act(clause)
+
+  // A preparation that has a target is an addition, and has used its means already.
+  if clause.action == :serve or (clause.action == :prepare and clause.targets.is_empty()) {
+    @add_means(clause)
+  }
+
   if clause.is_in_advance { @keep_for_later(clause) }
   if @has_solids(@focus) { @in_hand = @focus }
   @previous = clause.action
   @is_step_start = false
+}
+
+// In 味噌をだしでのばす and ポン酢でいただく, what's named with で goes on the food.
+fn Cook.add_means(edit self, clause: Clause) {
+  means = clause.means.filter(
+    noun => noun.thing is :food(_) | :family(_) | :group(_) | :mixture(_) and not @is_staple(noun)
+  )
+  if means.is_empty() or @focus.is_empty() { return }
+  food = Mention { thing: :it, quote: clause.quote }
+  @act(Clause { action: :top, quote: clause.quote, objects: means, targets: [food] })
 }
 
 // Returns what a verb that describes a noun still has to add to it. 1でつぶしたバナナ only says
