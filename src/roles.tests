@@ -55,3 +55,7 @@ test "washing a food in water doesn't add it" {
   expect printed("豚肉 / ねぎ", "ねぎを水で洗う。 / 豚肉を焼く。")
     == ["3:1: problem: ねぎ is prepared in step 1 but never added [never-added]"]
 }
+
+test "a sauce that describes a food may have been mixed first" {
+  expect printed("豚肉 / ★酒 / ★塩", "★を混ぜておく。 / ★をふった豚肉を焼く。") == []
+}
