@@ -59,3 +59,25 @@ test "washing a food in water doesn't add it" {
 test "a sauce that describes a food may have been mixed first" {
   expect printed("豚肉 / ★酒 / ★塩", "★を混ぜておく。 / ★をふった豚肉を焼く。") == []
 }
+
+test "describing a food by its sauce notes just what adding the sauce does" {
+  (described, told) = each(("ふった", "ふる"), ("かけた", "かける"), ("もみ込んだ", "もみ込む"))
+  (start, sauce) = each(
+    ("", "★"),
+    ("★を混ぜておく。", "★"),
+    ("★でタレを作る。", "タレ"),
+    ("1. ★を混ぜておく。 / 2. ", "1"),
+  )
+  used = "{sauce}{each("", "の半量")}"
+  notes = ["{used}を{described}豚肉を焼く。", "豚肉に{used}を{told}。豚肉を焼く。"].map(step => {
+    found = printed("豚肉 / ★酒 / ★塩", "{start}{step}")
+    found.map(note => "{note.cut(' ').1 else ""}")
+  })
+
+  expect notes[0] == notes[1]
+
+  // If a step has added some, the description only says so again.
+  again =
+    printed("豚肉 / ★酒 / ★塩", "{start}豚肉に{used}を{told}。{sauce}を{described}豚肉を焼く。")
+  expect again.filter(note => note.ends_with("[used-twice]")) == []
+}
