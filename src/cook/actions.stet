@@ -204,7 +204,7 @@ fn Cook.add(edit self, clause: Clause) {
 
   target = named_target else @unnamed_target(sources, clause)
   if clause.is_relative {
-    sources.retain(source => source.origin is :unused(_) or @is_awaited_dip(source, clause, target))
+    sources.retain(source => source.origin is :unused(_) or @is_awaited(source, clause, target))
   }
 
   if verbs.is_coating(clause.verb) { sources = @still_to_coat(clause, sources, target) }

@@ -113,10 +113,11 @@ fn Cook.leaves_coating(self, item: Int, id: Int) -> Bool {
     and not (@kitchen.bowls[id].is_stirred and solids[0] == item)
 }
 
-// Whether 卵液に浸したパン names a mixture that no step has put with the food in `target` yet.
-fn Cook.is_awaited_dip(self, source: Source, clause: Clause, target: Int) -> Bool {
-  verbs.is_dipping(clause.verb)
-    and source.origin is :whole(id)
+// Whether 卵液に浸したパン or タレをかけた肉 names a mixture that no step has put with the food in
+// `target` yet.
+fn Cook.is_awaited(self, source: Source, clause: Clause, target: Int) -> Bool {
+  source.origin is :whole(id)
+    and (verbs.is_dipping(clause.verb) or not (@kitchen.has_solids(id) or @has_been_pan(id)))
     and not @kitchen.bowls[id].is_served
     and not @kitchen.bowls[id].is_spent
     and not @kitchen.contents(id).any(item => @kitchen.holds(target, item))
