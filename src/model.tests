@@ -136,6 +136,9 @@ table Waiting | text: Str {
   deep_fried  | "別の鍋に%を熱し、@を揚げる。@を取り出す。"
   drained     | "別の鍋に%を入れて@をゆで、ザルにあげる。"
   poured_off  | "別の鍋に%を入れて@をゆで、ゆで汁は捨てる。"
+  on_plate    | "別のフライパンで@を%で焼いて、いったん皿に取る。"
+  moved       | "別のフライパンで@を%で焼いて皿に移しておく。"
+  in_dish     | "別の器に@と%を入れて混ぜておく。"
   kept_back   | "%と@の半量を捨て、残りの@を取っておく。"
 }
 

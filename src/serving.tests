@@ -10,3 +10,32 @@ test "meat that's taken out onto a plate, and a finished sauce, can still be for
     == 1
   expect printed("豚肉 / ★酒 / ★塩", "★を混ぜたらタレの完成。 / 豚肉を焼いて皿に盛る。").size == 1
 }
+
+test "a mixture that's called finished on the way is noted unless it's used" {
+  finish = each("タレの完成", "タレの出来上がり", "タレは完成です")
+  start = "{each("★を混ぜたら", "小鍋で★を煮詰めて")}{finish}。 / 豚肉を焼く。"
+  expect printed("豚肉 / ★酒 / ★塩", "{start} / タレをかける。") == []
+  [note] = printed("豚肉 / ★酒 / ★塩", "{start}{each("", "皿に盛る。")}") else panic("one note")
+  expect note.contains("the mixture of 酒、塩") and note.contains("never reaches the dish")
+}
+
+test "what's finished last, or is laid on the plate for the dish, gets no note" {
+  steps = each(
+    "豚肉を焼いて皿に盛る。 / 鍋でキャベツを煮たらスープの完成。",
+    "皿にキャベツを敷いておく。 / 豚肉を焼いて皿に盛る。",
+    "豚肉を焼いて皿に取る。 / キャベツを添える。",
+    "豚肉を焼いて皿に取る。 / キャベツを炒め、1にのせる。",
+    "豚肉とキャベツを焼いて皿に取る。",
+  )
+  expect printed("豚肉 / キャベツ", steps) == []
+}
+
+test "a second dish that may be served as it is gets a question at most" {
+  start = each(
+    "鍋でキャベツを煮たらスープの完成。",
+    "キャベツを炒めて皿に取る。",
+    "器にキャベツを入れて混ぜておく。",
+  )
+  found = printed("豚肉 / キャベツ", "{start} / 別のフライパンで豚肉を焼き、別の皿に盛る。")
+  expect found.filter(note => note.contains(": problem: ")) == []
+}
