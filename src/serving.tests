@@ -38,4 +38,6 @@ test "a second dish that may be served as it is gets a question at most" {
   )
   found = printed("豚肉 / キャベツ", "{start} / 別のフライパンで豚肉を焼き、別の皿に盛る。")
   expect found.filter(note => note.contains(": problem: ")) == []
+  dip = printed("豚肉 / ★酒 / ★塩", "豚肉を焼いて皿に盛る。 / 小鍋で★を煮詰めて器に取る。")
+  expect dip.filter(note => note.contains(": problem: ")) == []
 }

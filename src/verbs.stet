@@ -43,6 +43,16 @@ pub fn is_coating(word: Str) -> Bool { word is "絡める" | "からめる" }
 // A dictionary has 取っておく among 取り出す and 残す, which don't say that a thing is for later.
 pub fn is_keeping(word: Str) -> Bool { word.ends_with("おく") or word.ends_with("置く") }
 
+// A dictionary has these among 盛る, but they can be said of a sauce too.
+pub fn is_finishing(word: Str) -> Bool {
+  word is "完成" | "出来上がり" | "できあがり" | "出来上がる"
+}
+
+// Whether a verb only takes a food out of its pan, as in 皿に取る or 皿に移しておく.
+pub fn is_taking_out(word: Str, is_in_advance: Bool) -> Bool {
+  word is "取る" | "とる" or (word == "移す" and is_in_advance)
+}
+
 // Whether a word ends as a verb that describes a noun does, like 残った and unlike 残り.
 pub fn is_state(word: Str) -> Bool { word.ends_with("た") or word.ends_with("ている") }
 

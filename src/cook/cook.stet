@@ -11,6 +11,7 @@ part portions
 part purposes
 part questions
 part removing
+part resting
 part sauces
 part seasoning
 part sources
@@ -116,7 +117,12 @@ fn Cook.follow_sentence(edit self, sentence: [Token]) {
   for clause in parsed {
     @site.quote = clause.quote
     @season_described(clause, parsed)
-    @follow_clause(@with_seasoning(@with_purposes(@with_pan_sauce(clause)), parsed))
+    meant = @with_seasoning(@with_purposes(@with_pan_sauce(clause)), parsed)
+    if @as_resting(meant, parsed) is some(resting) {
+      @follow_resting(resting)
+    } else {
+      @follow_clause(meant)
+    }
   }
 
   // A mark has to be in the list even if nothing of it moves, as in ☆以外の材料.
