@@ -81,3 +81,8 @@ test "describing a food by its sauce notes just what adding the sauce does" {
     printed("豚肉 / ★酒 / ★塩", "{start}豚肉に{used}を{told}。{sauce}を{described}豚肉を焼く。")
   expect again.filter(note => note.ends_with("[used-twice]")) == []
 }
+
+test "an unknown food isn't lost in the description after it" {
+  found = printed("豚肉 / みりん", "豚肉を焼く。 / ミリン加えてとろみがついたら完成。")
+  expect found.size == 2 and found.all(note => note.contains(": question: "))
+}
