@@ -86,3 +86,22 @@ test "an unknown food isn't lost in the description after it" {
   found = printed("豚肉 / みりん", "豚肉を焼く。 / ミリン加えてとろみがついたら完成。")
   expect found.size == 2 and found.all(note => note.contains(": question: "))
 }
+
+test "a description never hides that something unknown is moved" {
+  verb = each("加えて", "入れて", "加えます", "かけて", "戻して", "混ぜて", "取り出して")
+  description = each("色が変わったら盛る", "しんなりするまで炒める", "火が通れば完成")
+  found = printed("豚肉 / みりん", "豚肉を焼く。 / ミリン{verb}{description}。")
+  expect found.all(note => note.contains(": question: "))
+  expect found.any(note => note.ends_with("[unclear]"))
+}
+
+test "a known verb inside a description is still passed over" {
+  description = each(
+    "煮えたら",
+    "アクが浮いてきたら",
+    "色が変わりかけたら",
+    "沸騰しかけてきたら",
+    "とろみが出るまで",
+  )
+  expect printed("豚肉", "豚肉を焼き、{description}混ぜる。") == []
+}
