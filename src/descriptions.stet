@@ -1,5 +1,6 @@
 // Leaves out wording that only says when or how far to do something, such as 肉の色が変わったら or
 // しんなりするまで. It moves no food, so it doesn't matter whether the dictionary has its words.
+import ./verbs { Verb }
 import ./words { Token, Word }
 
 pub fn without_descriptions(sentence: [Token]) -> List<Token> {
@@ -92,12 +93,24 @@ fn is_boundary(tokens: [Token], at: Int) -> Bool {
     :particle(:means) => before is :known(_) | :group(_) | :step(_)
     :particle(:target) => before is :known(:vessel(_) | :dish(_))
     :does(_) => names_food(before)
+    // ミリン加えて moves something, though we don't know what.
+    :known(:verb(verb)) if is_unknown_moved(tokens, at, verb) => true
     // A verb may be a piece of an unknown word, as 煮 is of 煮えたら.
     :known(:verb(verb)) => after != :until
       and before is not :unknown | :particle(:subject)
       and (verb.form != :stem or before is not :stop | :comma)
     else => false
   }
+}
+
+// An unknown word that ends in hiragana may be the start of the verb, as in 変わりかけて.
+fn is_unknown_moved(tokens: [Token], at: Int, verb: Verb) -> Bool {
+  tokens.get(at - 1) is some(before)
+    and before.word == :unknown
+    and before.quote.text.char_list().last() is not some('ぁ'..='ん')
+    and verb.form == :plain
+    and verb.action is :put | :add | :top | :mix | :set_aside
+    and tokens[at + 1].word != :until
 }
 
 fn names_food(word: Word) -> Bool {

@@ -100,7 +100,7 @@ test "a known verb inside a description is still passed over" {
     "煮えたら",
     "アクが浮いてきたら",
     "色が変わりかけたら",
-    "沸騰しかけてきたら",
+    "色づきかけてきたら",
     "とろみが出るまで",
   )
   expect printed("豚肉", "豚肉を焼き、{description}混ぜる。") == []
