@@ -31,3 +31,7 @@ test "a step may be more or less exact than the list" {
   expect find("冷凍ブロッコリーの房", "ブロッコリー", "ブロッコリー").items == [0]
   expect find("玉ねぎ\nごま油", each("ねぎ", "ごま"), "ごま").items.is_empty()
 }
+
+test "野菜 takes a listed ねぎ" {
+  expect find("にんじん\nねぎ", "野菜", "野菜").items == [0, 1]
+}
