@@ -35,3 +35,17 @@ test "a step may be more or less exact than the list" {
 test "野菜 takes a listed ねぎ" {
   expect find("にんじん\nねぎ", "野菜", "野菜").items == [0, 1]
 }
+
+test "a family takes whichever listed name a step could call one of its members" {
+  supplied = samples.dictionary()
+  for listed_name, _ in supplied.families {
+    listed = ingredients.read_list(supplied, line.split(listed_name))
+    for name, family in supplied.families {
+      if not family.is_collective { continue }
+      has_member = family.members.any(food => candidates(supplied, listed, food, food).items == [0])
+      if has_member {
+        expect (listed_name, candidates(supplied, listed, name, name).items) == (listed_name, [0])
+      }
+    }
+  }
+}
