@@ -54,9 +54,18 @@ pub fn candidates(
   }
 
   if dictionary.families.get(name) is some(family) {
+    // 野菜 takes a listed ねぎ, since that may be 長ねぎ.
+    general = positions(
+      listed,
+      ingredient => family.is_collective
+        and dictionary.families.get(ingredient.name) is some(other)
+        and other.members.any(food => family.members.has(food)),
+    )
     related = family.members.flat_map(
       member => positions(listed, ingredient => ingredient.name == member)
-    ) + unknown_names_with(dictionary, listed, spelling)
+    )
+      + general
+      + unknown_names_with(dictionary, listed, spelling)
     unmarked = related.filter(item => listed[item].groups.is_empty())
     items = if family.is_collective and not unmarked.is_empty() { unmarked } else { related }
     return Candidates {
