@@ -112,3 +112,8 @@ test "an amount that's worded just as it's listed is never a problem" {
   found = printed("豚肉 / 玉ねぎ {amount}", "豚肉を焼く。 / {step}加える。")
   expect found.filter(note => note.contains(": problem: ")) == []
 }
+
+test "a shortage says that none is left, and not 0" {
+  [note] = printed("豚肉 / 塩", "豚肉に塩と塩の半量をふる。") else panic("one note")
+  expect note.contains("this takes 1/2 of 塩, but none is left")
+}
