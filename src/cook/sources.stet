@@ -500,7 +500,14 @@ fn Cook.shortage(self, items: [Int], asked: Fraction, left: Fraction) -> Text {
   // It never says that a step takes 0, or that a step is short of something that's there.
   proved require asked.top() > 0 and is_more(asked, left)
 
-  limit = if left.is_one() { "which is more than there is" } else { "but only {left} is left" }
+  limit = if left.is_one() {
+    "which is more than there is"
+  } else if left.is_zero() {
+    "but none is left"
+  } else {
+    "but only {left} is left"
+  }
+
   "this takes {asked} of {@kitchen.names(items)}, {limit}"
 }
 
