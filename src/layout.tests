@@ -29,22 +29,28 @@ test "a food is noticed if its name starts with a number, or it shares a line" {
   ]
 }
 
-table Entry    | text: Str                     | names: Str {
-  plain        | "ねぎ 1本"                    | "ねぎ"
-  pinch        | "ごま少々"                    | "ごま"
-  remark       | "バター 10g(なければ ごま油)" | "バター"
-  substitute   | "牛乳 100ml ヨーグルトでも可" | "牛乳"
-  two_amounts  | "キャベツ 1/4個 正味 300g"    | "キャベツ"
-  spaced       | "塩 こしょう 少々"            | "塩 こしょう"
-  with_comma   | "酒、 みりん 各大さじ1"       | "酒 みりん"
-  said_twice   | "鶏肉 もも肉 1枚"             | "鶏肉"
-  sliced       | "6枚切り食パン 2枚"           | "6枚切り食パン"
-  unknown      | "5分づきの玄米 1合"           | "5分づきの玄米"
-  percent      | "100%果汁 50ml"               | "100%果汁"
-  amount_first | "大さじ1 砂糖"                | "砂糖"
-  servings     | "2人前"                       | ""
-  mold         | "15cm丸型 1個分"              | ""
-  about        | "200g 程度"                   | ""
+table Entry    | text: Str                        | names: Str {
+  plain        | "ねぎ 1本"                       | "ねぎ"
+  pinch        | "ごま少々"                       | "ごま"
+  remark       | "バター 10g(なければ ごま油)"    | "バター"
+  substitute   | "牛乳 100ml ヨーグルトでも可"    | "牛乳"
+  two_amounts  | "キャベツ 1/4個 正味 300g"       | "キャベツ"
+  spaced       | "塩 こしょう 少々"               | "塩 こしょう"
+  with_comma   | "酒、 みりん 各大さじ1"          | "酒 みりん"
+  said_twice   | "鶏肉 もも肉 1枚"                | "鶏肉"
+  sliced       | "6枚切り食パン 2枚"              | "6枚切り食パン"
+  unknown      | "5分づきの玄米 1合"              | "5分づきの玄米"
+  percent      | "100%果汁 50ml"                  | "100%果汁"
+  amount_first | "大さじ1 砂糖"                   | "砂糖"
+  footnote     | "牛肉 200g ※鶏肉 でも可"         | "牛肉"
+  examples     | "きのこ 100g しめじ、えのきなど" | "きのこ"
+  kind_of      | "しょうゆ 薄口醤油 大さじ1"      | "しょうゆ"
+  spaced_mold  | "18cm 丸型"                      | ""
+  counted_mold | "18cm丸型 1台"                   | ""
+  scant        | "小さじ1 弱"                     | ""
+  servings     | "2人前"                          | ""
+  mold         | "15cm丸型 1個分"                 | ""
+  about        | "200g 程度"                      | ""
 }
 
 test "the list has each food that's written in it, and nothing else" {
@@ -55,7 +61,10 @@ test "the list has each food that's written in it, and nothing else" {
     // A line's second entry has to start with a food that the dictionary has.
     can_share = first.names != "" and second is :plain | :pinch | :remark | :spaced | :with_comma
     for gap in ["\n", "、", "\u{3000}", " / "] {
-      if gap != "\n" and (not can_share or first == :substitute) { continue }
+      if gap != "\n" and (not can_share or first is :substitute | :footnote | :examples) {
+        continue
+      }
+
       text = "材料\n豚肉\n\n{first.text}{gap}{second.text}\n作り方\n焼く"
       names = recipe.read(supplied, text).ingredients.map(item => item.quote.text).join(" ")
       expect (text, names) == (text, "豚肉 {first.names} {second.names}".words().list().join(" "))
