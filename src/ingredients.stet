@@ -104,7 +104,7 @@ fn is_aside(dictionary: Dictionary, source: Line) -> Bool {
 
 fn is_separator(c: Char) -> Bool { c is ' ' | '、' | '・' | '/' }
 
-// Splits 豚肉 200g、ねぎ 1本 wherever a food's name follows an amount.
+// Splits 豚肉 200g、ねぎ 1本 wherever an amount is followed by a food with another.
 fn split_entries(dictionary: Dictionary, source: Line) -> List<Line> {
   chars = source.chars
   outside = line.outside_brackets(chars)
@@ -120,8 +120,10 @@ fn split_entries(dictionary: Dictionary, source: Line) -> List<Line> {
     if follows_amount and not is_separator(outside[at]) {
       follows_amount = false
       start = skip_padding(chars, marks.read_mark(chars, at)?.end else at)
+      end = names_end(dictionary, chars, start)
       if is_separator(chars[at - 1])
-          and names_food(dictionary, chars, start, name_end(dictionary, chars, start)) {
+          and names_food(dictionary, chars, start, end)
+          and is_amount_next(dictionary, chars, end) {
         entries.push(source.stretch(from, at))
         from = at
       }
@@ -165,7 +167,17 @@ fn has_name(dictionary: Dictionary, rest: [Char]) -> Bool {
     if names_food(dictionary, rest, at, end) { return true }
   }
 
-  start > 0 or amount_end(dictionary, rest, skip_padding(rest, end)) is not none
+  is_amount_next(dictionary, rest, end)
+}
+
+// Whether an amount of food is the next thing after a name that ends here.
+fn is_amount_next(dictionary: Dictionary, chars: [Char], end: Int) -> Bool {
+  var at = skip_padding(chars, end)
+  while read_label(chars, at) is some(label) { at = skip_padding(chars, label.end) }
+  if chars.get(at) is some('各' | '約') { at = skip_padding(chars, at + 1) }
+  read_portion_word(dictionary, chars, at) is not none
+    or quantity.read_quantity(dictionary, chars, at)?.value
+      is some(:measure(_) | :rough | :share(_))
 }
 
 // Returns the positions of the lines that give their marks and their name to the lines below them.
@@ -269,8 +281,7 @@ fn read_row(dictionary: Dictionary, chars: [Char]) -> Row {
     start = skip_padding(chars, found.end)
   }
 
-  var end = name_end(dictionary, chars, start)
-  while joined_name_end(dictionary, chars, start, end) is some(later) { end = later }
+  end = names_end(dictionary, chars, start)
   given = leading + chars[end..]
 
   for mark in marks_after_name(dictionary, chars, end) { labels.push_unique(mark) }
@@ -302,6 +313,12 @@ fn marks_after_name(dictionary: Dictionary, chars: [Char], end: Int) -> List<Tex
   found
 }
 
+fn names_end(dictionary: Dictionary, chars: [Char], start: Int) -> Int {
+  var end = name_end(dictionary, chars, start)
+  while joined_name_end(dictionary, chars, start, end) is some(later) { end = later }
+  end
+}
+
 // A name may start with a number, as 6枚切り食パン and 100%果汁 do.
 fn name_end(dictionary: Dictionary, chars: [Char], start: Int) -> Int {
   var end = quantity.skip_digits(chars, start) else start
@@ -310,16 +327,19 @@ fn name_end(dictionary: Dictionary, chars: [Char], start: Int) -> Int {
 }
 
 // Returns where the next name ends, if the names go on after a space, as in 塩 こしょう or 酒、
-// みりん. The second word of 鶏肉 もも肉 only says more about the first.
+// みりん. The second word of 鶏肉 もも肉 or しょうゆ 薄口醤油 only says more about the first.
 fn joined_name_end(dictionary: Dictionary, chars: [Char], start: Int, end: Int) -> Int? {
   (last_start, last_end) = try split_names(dictionary, chars, start, end).last()
   next = end + try chars[end..].find_where(c => c is not ' ' | '、' | '・')
   next_end = name_end(dictionary, chars, next)
   if next == end or not names_food(dictionary, chars, next, next_end) { return none }
   is_listed = chars[last_end..next].any(c => c != ' ')
-  are_seasonings = is_seasoning(dictionary, chars[last_start..last_end])
-    and is_seasoning(dictionary, chars[next..next_end])
-  if is_listed or are_seasonings { next_end } else { none }
+  (first, second) = (chars[last_start..last_end], chars[next..next_end])
+  are_seasonings = is_seasoning(dictionary, first) and is_seasoning(dictionary, second)
+  is_kind_of = dictionary.food_named(text_of(first)) is some(general)
+    and dictionary.food_named(text_of(second)) is some(exact)
+    and exact.ends_with(general)
+  if is_listed or (are_seasonings and not is_kind_of) { next_end } else { none }
 }
 
 // Whatever follows a name may be an amount in unknown words, unless it's a mark or a remark in
