@@ -105,3 +105,9 @@ test "a known verb inside a description is still passed over" {
   )
   expect printed("豚肉", "豚肉を焼き、{description}混ぜる。") == []
 }
+
+test "a food that isn't cut or cooked first is still what the sentence is about" {
+  negative = each("切らずに", "解凍せずに", "焼かずに", "洗わず、切らずに")
+  rest = each("塩をふって煮る", "塩を加えて煮る", "塩と煮る", "塩と一緒に鍋に入れる")
+  expect printed("豚肉 / 塩", "豚肉を{negative}{rest}。") == []
+}
