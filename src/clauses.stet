@@ -13,6 +13,7 @@ pub data Clause {
   targets: List<Mention> = [],  // with に
   means: List<Mention> = [],    // with で
   purposes: List<Text> = [],    // words that may say what the objects are for, as in 仕上げに
+  spared: List<Mention> = [],   // the 肉 of 肉を切らずに塩をふる
   is_in_advance: Bool = false,  // 混ぜておく
   is_topical: Bool = false,     // it turns to something new, with は
   is_each: Bool = false,        // それぞれ, with no object
@@ -53,7 +54,7 @@ type Parser {
   targets: List<Mention> = [],
   means: List<Mention> = [],
   purposes: List<Text> = [],
-  spared: List<Mention> = [],  // the objects of a negative verb, for a next verb that has none
+  spared: List<Mention> = [],  // the objects of a negative verb, which the next may go on about
   has_other_object: Bool = false,  // it's done to something that isn't food, as in ラップを敷く
   is_separate: Bool = false,  // it's done to each object by itself
   adverb: Mention? = none,  // a portion that comes after its particle, as in 砂糖を半量加える
@@ -435,7 +436,7 @@ fn Parser.read_negative(edit self, verb: Verb, quote: Quote) {
       @objects = []
       @targets = []
     }
-    else => @spared = replace(edit @objects, [])
+    else => @spared.append(replace(edit @objects, []))
   }
 
   @is_possessive = false
@@ -447,7 +448,11 @@ fn Parser.finish_clause(edit self, verb: Verb, quote: Quote) {
 
   // ツナと和える mixes the tuna with something that's understood.
   if replace(edit @is_joined, false) and @objects.is_empty() and @topic.is_empty() {
-    @objects.push(Mention { thing: :it, quote })
+    @objects = if @spared.is_empty() {
+      [Mention { thing: :it, quote }]
+    } else {
+      replace(edit @spared, [])
+    }
   }
 
   // バナナは半分はつぶす means バナナは半分をつぶす.
@@ -462,8 +467,7 @@ fn Parser.finish_clause(edit self, verb: Verb, quote: Quote) {
   var objects = replace(edit @objects, []) + @finish_phrase()
   var targets = replace(edit @targets, [])
   topic = replace(edit @topic, [])
-  spared = replace(edit @spared, [])
-  if objects.is_empty() and topic.is_empty() { objects = spared }
+  if objects.is_empty() and topic.is_empty() { objects = replace(edit @spared, []) }
   if objects.is_empty() {
     objects = topic
   } else if not topic.is_empty() {
@@ -508,6 +512,7 @@ fn Parser.finish_clause(edit self, verb: Verb, quote: Quote) {
     targets,
     means: replace(edit @means, []),
     purposes: replace(edit @purposes, []),
+    spared: replace(edit @spared, []),
     is_each,
     is_in_advance: verb.form == :in_advance,
     is_topical: not topic.is_empty(),

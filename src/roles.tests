@@ -107,7 +107,7 @@ test "a known verb inside a description is still passed over" {
 }
 
 test "a food that isn't cut or cooked first is still what the sentence is about" {
-  negative = each("切らずに", "解凍せずに", "焼かずに", "洗わず、切らずに")
-  rest = each("塩をふって煮る", "塩を加えて煮る", "塩と煮る", "塩と一緒に鍋に入れる")
+  negative = each("切らずに", "解凍しないで", "焼かずに", "洗わず、切らずに")
+  rest = each("塩をふって煮る", "塩を加えて煮る", "塩と煮る", "塩と一緒に煮る")
   expect printed("豚肉 / 塩", "豚肉を{negative}{rest}。") == []
 }

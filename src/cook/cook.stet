@@ -117,7 +117,7 @@ fn Cook.follow_sentence(edit self, sentence: [Token]) {
   for clause in parsed {
     @site.quote = clause.quote
     @season_described(clause, parsed)
-    meant = @with_seasoning(@with_purposes(@with_pan_sauce(clause)), parsed)
+    meant = @with_seasoning(@with_purposes(@with_pan_sauce(@with_spared(clause))), parsed)
     if @as_resting(meant, parsed) is some(resting) {
       @follow_resting(resting)
     } else {
@@ -156,6 +156,16 @@ fn Cook.follow_clause(edit self, clause: Clause) {
   if @has_solids(@focus) { @in_hand = @focus }
   @previous = clause.action
   @is_step_start = false
+}
+
+// In 肉を切らずに塩をふる, the salt goes on the meat, if that isn't in a bowl yet.
+fn Cook.with_spared(self, take clause: Clause) -> Clause {
+  if clause.action is not :add | :top | :mix or not clause.targets.is_empty() { return clause }
+  targets = clause.spared.filter(noun => {
+    @items_named(noun.thing).any(item => @kitchen.is_solid(item) and @kitchen.is_unused(item))
+  })
+
+  Clause { ..clause, targets }
 }
 
 // In 味噌をだしでのばす and ポン酢でいただく, what's named with で goes on the food.
