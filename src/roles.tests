@@ -111,3 +111,8 @@ test "a food that isn't cut or cooked first is still what the sentence is about"
   rest = each("塩をふって煮る", "塩を加えて煮る", "塩と煮る", "塩と一緒に煮る")
   expect printed("豚肉 / 塩", "豚肉を{negative}{rest}。") == []
 }
+
+test "a seasoning can be mixed into a food ahead of time" {
+  expect printed("卵 / 砂糖", "ボウルに卵を割り入れ、砂糖を混ぜておく。 / フライパンで卵を焼く。")
+    == []
+}
