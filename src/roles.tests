@@ -116,3 +116,16 @@ test "a seasoning can be mixed into a food ahead of time" {
   expect printed("卵 / 砂糖", "ボウルに卵を割り入れ、砂糖を混ぜておく。 / フライパンで卵を焼く。")
     == []
 }
+
+test "ておく doesn't change what one seasoning is mixed into" {
+  start = each("ボウルに卵を入れ、", "卵を溶き、", "卵を切り、", "鍋で卵をゆでて湯を切り、")
+  verb = each("混ぜ", "和え", "合わせ")
+  ending = each("て", "ておき、")
+  expect printed("卵 / 砂糖", "{start}砂糖を{verb}{ending}皿に卵を盛る。") == []
+}
+
+test "a group that's mixed ahead of time is still a sauce of its own" {
+  [note] = printed("卵 / ★酒 / ★塩", "ボウルに卵を入れ、★を混ぜておく。 / 卵を焼く。")
+    else panic("one note")
+  expect note.contains("problem: the mixture of 酒、塩 is set aside")
+}
