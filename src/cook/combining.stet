@@ -127,7 +127,16 @@ fn Cook.bowl_for(edit self, sources: [Source], clause: Clause) -> Int {
   claim if are_bowls(old @focus) { @kitchen.keeps_unused(old @kitchen) }
 
   home = @homes(sources).first()
-  if clause.objects.is_empty() or clause.is_in_advance or clause.is_topical {
+
+  // ★を混ぜておく starts a mixture, but 砂糖を混ぜておく can only add to the sentence's own.
+  is_mixed_in = clause.action == :mix
+    and @previous is not none
+    and clause.means.is_empty()
+    and clause.objects is [noun]
+    and noun.thing is :food(_)
+    and sources is [single]
+    and single.origin is :unused(_)
+  if clause.objects.is_empty() or (clause.is_in_advance and not is_mixed_in) or clause.is_topical {
     return home else @new_bowl()
   }
 
@@ -136,7 +145,9 @@ fn Cook.bowl_for(edit self, sources: [Source], clause: Clause) -> Int {
 
   // きゅうりを切り、★を和える
   is_other = not sources.any(source => @focus.any(held => held.stuff == source.referent.stuff))
-  if @previous == :prepare and is_other and not @focus.is_empty() { return @gather(copy @focus) }
+  if @previous is some(:prepare | :drain) and is_other and not @focus.is_empty() {
+    return @gather(copy @focus)
+  }
 
   // One thing can only be mixed into another, though an egg can be beaten alone.
   if sources is [only] and home != @workplace() and @workplace_besides(sources) is some(id) {
