@@ -117,3 +117,10 @@ test "a shortage says that none is left, and not 0" {
   [note] = printed("豚肉 / 塩", "豚肉に塩と塩の半量をふる。") else panic("one note")
   expect note.contains("this takes 1/2 of 塩, but none is left")
 }
+
+const star_pork = "豚肉 200g / ★砂糖 大さじ2 / ★酒 大さじ2"
+
+test "half of the rest of a group passes over a member that's gone" {
+  expect printed(star_pork, "豚肉に砂糖をふる。 / 残りの★の半量を加える。 / 残りの★を加える。")
+    == []
+}
