@@ -124,3 +124,10 @@ test "half of the rest of a group passes over a member that's gone" {
   expect printed(star_pork, "豚肉に砂糖をふる。 / 残りの★の半量を加える。 / 残りの★を加える。")
     == []
 }
+
+test "any part of a group's rest is a second use exactly if no member remains" {
+  (used, is_all) = each(("砂糖", false), ("酒", false), ("酒と砂糖", true), ("★", true))
+  rest = each("残りの★を", "残りの★の半量を", "残りの★を1/3", "★の残りの1/3を", "残った★の2/3を")
+  found = printed(star_pork, "豚肉に{used}をふる。 / {rest}加える。")
+  expect found.any(note => note.ends_with("[used-twice]")) == is_all
+}
