@@ -100,6 +100,9 @@ pub fn Line.text(self, start: Int, end: Int) -> Text { text_of(@chars[start..end
 
 // Returns a stretch of this line, whose quotes still have their places in the whole of it.
 pub fn Line.stretch(self, start: Int, end: Int) -> Line {
+  claim result.number == @number and result.origins == @origins[start..end]
+  claim result.original.is_prefix_of(@original)
+
   Line {
     number: @number,
     chars: @chars[start..end],
