@@ -6,6 +6,26 @@
   入れて漬ける, then なすを焼く, which gets no note if it's forgotten. Nothing in the dictionary tells the
   two apart, and asking about one would ask about both.
 
+These also let a forgotten food pass with no note. Asking would put questions on sound recipes.
+- Should foods that only lie together be cooked together? They are if no vessel is named, which suits
+  パンにチーズをのせる。パンを焼く, but hides the ピーマン in バットになすとピーマンを並べる。なすを焼く.
+- Is a food served by 皿に移す or 皿にのせる? It is, so meat that's parked in those words isn't missed.
+- Should a word in the list be asked about if the dictionary lacks it? ★ナンプラー above ★酒 is taken for
+  a heading if neither has an amount, and it's taken for a remark in 豚肉 200g、ナンプラー 少々 and in
+  大さじ1 ナンプラー. Adding it to the dictionary settles these.
+- Does 油は捨てる throw away a listed oil that no step uses or names again? It does.
+
+These give a sound recipe a problem. Softening them would soften real mistakes too.
+- Does 豚肉とねぎがしんなりするまで炒める add those foods? It doesn't, since 玉ねぎがしんなりしたら with no step
+  that adds the onion is a real slip. Nor does ミリンいれたら add anything, since two unknown words read
+  just like 煮えたら.
+- Is something that's listed used if a step only implies it? The 水 of ゆでる, 水にさらす or 氷水に取る
+  and the 塩 of 塩ゆで are called never added, even if the water is then poured off. So is a vegetable
+  that 野菜 means but the dictionary's family lacks.
+- How far does ポイント：… reach among unnumbered steps? It's a heading, so the steps below it aren't read.
+- Should an amount choose between two entries with one name? It doesn't, so with 砂糖 大さじ1 listed
+  above 砂糖 大さじ2, a first step's 砂糖大さじ2 is more than there is.
+
 ## Rules that must always hold
 1. No food appears or vanishes: an ingredient's shares always add up to exactly the listed amount.
 2. A portion is exact, and "the rest" is whatever remains at that step.
@@ -24,6 +44,10 @@
   names all that the note is about.
 - For a marked heading, a mark is a symbol or a letter, and a remark in brackets isn't an amount. A
   general name such as 油 counts as a food, and a family such as 粉類 doesn't.
+- A line of the list is a remark if it ends in 。 with no amount, or is a ※ or * sentence (※牛肉でもOK).
+  A mark on a line is on each of its foods, unless a later one has its own.
+- A symbol that the list lacks is only decoration if it has no particle and comes before a food, before
+  完成 or as a bullet. ♪ and ※ always are, without a particle. ☆加える and ☆半量を are undefined groups.
 - If a step adds members of a group by name, the group's name with に only says what they're for
   (薬味に小ねぎをのせる), and so does the トッピング of ごまをトッピングする. Just those members are added.
   The name is still a mixture if a step has made one by that name, or if the members are put into
@@ -32,21 +56,33 @@
   of that group, and any members that are mixed and waiting. If nothing is, they add nothing. If the
   sentence adds members by name, only those are added, but just cutting or beating one doesn't count.
   塩で味付けする, with salt from outside the group, leaves a group that a later step names.
-- A fraction is of the listed amount, or of a mixture as it was when something was last added to it.
+- A fraction is of the listed amount, even if the food has been set aside, or of a mixture as it was
+  when something was last added to it. 取っておいた砂糖の半量 is of what was kept, unless that's a half.
 - A name with no portion takes whatever remains of it.
 - If a portion of a food is prepared in its own way, naming the food by that verb (つぶしたバナナ,
   輪切りのバナナ, 輪切り) takes just that portion, and a fraction is then of the portion. A verb that
   fits several portions takes whatever remains. So does one that fits none, but a second use is
   then only a question.
 - 残りは刻んで鍋に入れる puts in all of the food, unless a later step names the other portion by its verb.
-- 残りの半分 is all that remains if that's a half, and otherwise half of what remains.
+- 残りの半分 is all that remains if that's a half, and otherwise half of what remains. 残りの砂糖の半量 is
+  always half of what remains, and 残りの砂糖大さじ1 is a spoonful if it's known how much remains.
+- 半量ずつ and 大さじ1ずつ take all there is, and a second use is then a question. So is what's left after
+  玉ねぎ半分, if the list has that same amount.
 - 全ての材料 and a bare 材料 take what's unused, and what earlier steps have mixed, cooked or set aside,
   but nothing that's served or discarded. Adding one of those mixtures again later is only a question.
 - ★以外の材料 does the same apart from ★. It leaves a sauce that ★ has gone into, and takes a food
   that ★ is on. 残りの材料, 切った材料 and 中身 take only what's unused, if anything is.
 - If two nouns of one clause both take a food (塩と★), that's a second use, unless one of them is
   材料, 調味料 or 残りの★. 材料と★の半量 takes only half of the ★. 材料A and 調味料A mean just the group A.
-- 残り by itself is the rest of what was last divided.
+- 残り by itself is the rest of all that was last divided in one clause.
+- 皮をむいて捨てる throws away just the peel, and 余ったら捨てる just the rest. A bare 酒は捨てる throws away
+  the part that's in a bowl, and an unused part is then a question. So is a scrap that's taken out or
+  left on without ておく (種を取り出す).
+- 皿に取る, 皿に移しておく and 器に入れて混ぜておく set a food aside, and it's a question if it stays there.
+  タレの完成 only names a mixture, unless no later step names a food, a group or a step.
+- A food or seasoning with で goes on what's prepared or served (だしでのばす, ポン酢でいただく). Water doesn't.
+- A negative verb's noun goes on to the next verb if that has none, or if it's a food that isn't in a
+  bowl yet and is then seasoned (肉を切らずに塩をふる).
 - After a step's amount that isn't exact, such as 少々, a leftover or a shortage is only a question.
 - Running out of a listed 少々 is only a question too, unless something else in its group runs out with
   it. Never adding it, or adding only a stated fraction, is a problem.
@@ -61,8 +97,6 @@
   out to be cooked, or to be given something that isn't in the dip, even if no vessel is named. Where
   the wording doesn't say which is the coating, it's the egg, or else the side with more seasonings.
   Throwing away the 卵液 keeps the food.
-- A food that's only lying with others, and is cooked with no vessel named, is cooked along with them,
-  as in パンにチーズをのせる。パンを焼く。
 - If all of a group or a named mixture is already in with the food, 絡める adds nothing. 加える, and
   残りのタレ with any verb, are still a second use. A bare 残ったタレ that has all gone into a pan is a
   question.
@@ -77,7 +111,8 @@
 - A seasoning that's melted by itself (溶かす) with no vessel named is what the sentence goes on to
   cook in, unless it's set aside or a later step asks for 溶かしたバター. The next sentence cooks in it
   too, if that names no pan and no later step names the butter.
-- 〜ておく sets a mixture aside, and so does draining it.
+- 〜ておく sets a mixture aside, and so does draining it. ★を混ぜておく starts a mixture of its own, but
+  one seasoning is mixed into the sentence's food.
 - If no step serves anything, the dish is the last mixture with a food in it, and one that wasn't set
   aside if there is one.
 - Water in a bowl is never called forgotten, and nor is oil or a marinade that a food was taken out

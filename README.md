@@ -40,8 +40,10 @@ word to the dictionary usually settles it. Columns count characters.
 A submission is UTF-8 text, with the ingredients under a 材料 heading and the steps under 作り方.
 examples/ has seven sound ones.
 
-- **Groups** are marked on each line (`★砂糖`, `A 砂糖`, `砂糖(A)`), or by a heading (`【タレ】`) that lasts
-  until a blank line or the next heading.
+- **A line** may have several foods (`塩 こしょう 少々`, `豚肉 200g、ねぎ 1本`), or start with its amount
+  (`大さじ1 砂糖`). A food that comes after a space or an amount has to be in the dictionary.
+- **Groups** are marked on each line (`★砂糖`, `A 砂糖`, `砂糖(A)`, `砂糖 10g ★`), or by a heading (`【タレ】`,
+  `【調味料A】`, `タレの材料`) that lasts until a blank line or the next heading. `A～C` means A, B and C.
 - **A marked heading** (`■甘酢`) is a line with a mark, no amount and a name that the dictionary
   doesn't have as a food, with an ingredient straight below it, unless a line with an amount has the
   same mark. Steps may call the group by its name or its mark. This has a limit: a food that the
@@ -49,7 +51,8 @@ examples/ has seven sound ones.
   then it isn't reported if it's forgotten. Adding the food to the dictionary settles it.
 - **A heading's name** may say what a food is for, so `薬味に小ねぎをのせる` adds just the 小ねぎ. It may
   also be part of a verb, so `下味をつける` adds what's unused of `【下味】`.
-- **Steps** are numbered (`1.`, `①`, `【1】`), or else each line is one. `①を加える` adds what step 1 made.
+- **Steps** are numbered (`1.`, `①`, `【1】`), or else each line is one. The numbers may start again
+  after 下準備. `①を加える` adds what step 1 made, and `①～③` what steps 1 to 3 did.
 - **Portions** are fractions (`半量`, `1/3`, `3分の2`), amounts (`大さじ1` of a listed `大さじ3`) or `残り`.
   After `半分をつぶし、残りは輪切りにする`, `つぶしたバナナ` takes just the half that was mashed.
 
@@ -67,7 +70,7 @@ name.
 | `parts` | `卵: 卵黄 卵白` |
 | `mixtures` | names such as タレ and 生地 |
 | `liquids`, `scraps` | byproducts such as ゆで汁 and 皮, which are tracked if a step keeps them |
-| `pans`, `bowls`, `dishes` | vessels. What's put on a dish is served |
+| `pans`, `bowls`, `dishes` | vessels. What's put on a dish is served, unless it's only resting there, as in 皿に取る |
 | `actions` | `add: 加える 足す`. Give a verb's dictionary form, or a noun that takes する. The actions are `prepare`, `divide`, `put`, `add`, `top`, `mix`, `beat`, `cook`, `make`, `set_aside`, `drain`, `discard` and `serve`. Under `beat`, 溶かす (or とかす, 融かす) also means melting, so a food can be cooked in the butter. Under `put`, `add` or `top`, 浸す, 漬ける and 絡める also mean that the food goes on by its own name. トッピングする needs no entry |
 | `portions` | `1/2: 半量`, or `rest`, `a_little` or `to_taste` in place of the fraction |
 | `units`, `other_units` | `ml cc` or `大さじ: 15 ml`, and units that don't measure food, such as 分 |
@@ -127,8 +130,9 @@ for every input.
 Checked on every call: reducing a fraction to its lowest terms, that a move has two different places
 and puts nothing back among the unused, and that a mixture that leaves its vessel has a food in it.
 
-Reading the Japanese is only tested: which lines are headings, which words are unclear, which portion
-a preparation names, which food is dipped in which, what each step moves and where to, what it discards
+Reading the Japanese is only tested: which foods and marks the list has, which lines are headings,
+which words are unclear, which amount a fraction is of once a food is in a bowl, which portion a
+preparation names, which food is dipped in which, what each step moves and where to, what it discards
 or serves, and what's a guess. So are noticing a second use or an undefined group, how much of a
 mixture is left, the notes' wording, splitting the text into lines, and tracing a respelled character
 back to its column. The tests have examples, plain models of headings, groups, portions, waiting foods
