@@ -324,6 +324,7 @@ fn Cook.take(edit self, source: Source, target: Place) -> Bool {
     return false
   }
 
+  // This ties the part that's taken to the wording, and `part_gives_portion` does the rest.
   spec was_left = left
   prove batch is not none or is_part(taking.part, was_left, noun.extent)
   if taking.is_short and not items.is_empty() and not @is_free(source) {
