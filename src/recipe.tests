@@ -72,3 +72,20 @@ test "each heading may number its steps from 1, or go on counting" {
   expect steps_of("{start}{one}切る\n{two}煮る") == "1=洗う 1=切る 2=煮る"
   expect steps_of("{start}{two}切る\n{three}煮る") == "1=洗う 2=切る 3=煮る"
 }
+
+test "a tip hides only its own line, wherever it is, and a heading hides all that's below it" {
+  name = each("コツ", "ポイント", "メモ", "コツ・ポイント")
+  label = each("@：", "@: ", "★@ ：", "【@】：", "@1：").replace("@", name)
+  steps = ["切る\n", "煮る\n", "1を盛る\n"]
+  at = each(1..=steps.size)
+  (above, below) = (steps[..at].join(""), steps[at..].join(""))
+  expect steps_of("{label}弱火で\n{above}{label}塩を足す\n{below}") == "1=切る 2=煮る 3=1を盛る"
+  expect steps_of("{above}{label}\n{below}") == steps_of(above)
+  expect steps_of("{above}{name}\n{label}塩を足す\n{below}") == steps_of(above)
+}
+
+test "a numbered step goes on after a tip, but not after another remark" {
+  expect steps_of("1. 切る\nコツ：薄く\n洗う\n2. 煮る") == "1=切る/洗う 2=煮る"
+  remark = each("このレシピの生い立ち：母の味", "【ポイント】酒と水は1:1")
+  expect steps_of("1. 切る\n{remark}\n洗う") == "1=切る"
+}
