@@ -22,7 +22,6 @@ These give a sound recipe a problem. Softening them would soften real mistakes t
 - Is something that's listed used if a step only implies it? The 水 of ゆでる, 水にさらす or 氷水に取る
   and the 塩 of 塩ゆで are called never added, even if the water is then poured off. So is a vegetable
   that 野菜 means but the dictionary's family lacks.
-- How far does ポイント：… reach among unnumbered steps? It's a heading, so the steps below it aren't read.
 - Should an amount choose between two entries with one name? It doesn't, so with 砂糖 大さじ1 listed
   above 砂糖 大さじ2, a first step's 砂糖大さじ2 is more than there is.
 
@@ -118,4 +117,5 @@ These give a sound recipe a problem. Softening them would soften real mistakes t
 - Water in a bowl is never called forgotten, and nor is oil or a marinade that a food was taken out
   of, unless more is added to it.
 - Wording that only says when or how far, such as 色が変わったら, is passed over without a question.
-- Text under a コツ, ポイント or メモ heading isn't read.
+- Text under a コツ, ポイント or メモ heading isn't read. Among the steps, one with text after its colon
+  isn't a heading, and only its own line is skipped.

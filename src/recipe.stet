@@ -18,13 +18,14 @@ pub table Unreadable | message: Str {
   no_steps           | "there are no steps under a 作り方 heading"
 }
 
-type Section = title | ingredients | steps | remarks
+type Section = title | ingredients | steps | tips | story
 
 table section_named(heading: Str) -> Section? {
-  "材料" => :ingredients
+  "材料"                 => :ingredients
   "作り方" or "作りかた" or "つくり方" or "手順" or "下準備" or "下ごしらえ" => :steps
-  "コツ" or "ポイント" or "コツ・ポイント" or "メモ" or "このレシピの生い立ち" => :remarks
-  else   => none
+  "コツ" or "ポイント" or "コツ・ポイント" or "メモ" => :tips
+  "このレシピの生い立ち" => :story
+  else                   => none
 }
 
 pub fn read(dictionary: Dictionary, text: Str) -> Recipe {
@@ -32,6 +33,8 @@ pub fn read(dictionary: Dictionary, text: Str) -> Recipe {
   var may_restart = false  // no step has been numbered since the last 作り方 heading
   for source in line.split(text) {
     if read_heading(source.chars) is some(next) {
+      if next == :tips and section == :steps and has_text_after_colon(source.chars) { continue }
+
       // Inside the list, 材料(A) is a group's heading.
       if next == :ingredients and section == :ingredients and is_group_heading(source.chars) {
         listed.push(source)
@@ -58,11 +61,14 @@ pub fn read(dictionary: Dictionary, text: Str) -> Recipe {
     if label is not none { may_restart = false }
 
     // Remarks may come between two steps.
-    if section == :remarks and steps.size > 0 and label?.value == expected { section = :steps }
+    if section is :tips | :story and steps.size > 0 and label?.value == expected {
+      section = :steps
+    }
+
     match section {
       :ingredients => listed.push(source)
       :steps => add_line(edit steps, source, label)
-      :title | :remarks => {}
+      :title | :tips | :story => {}
     }
   }
 
@@ -85,6 +91,13 @@ fn read_heading(chars: [Char]) -> Section? {
   if section == :steps and not rest.all(is_decoration) { return none }
   if section == :ingredients and goes_on_as_sentence(rest) { return none }
   section
+}
+
+// ポイント:強火で is a tip in itself. The colon of 【ポイント】酒と水は1:1 isn't the heading's.
+fn has_text_after_colon(chars: [Char]) -> Bool {
+  colon = chars.find(':') else return false
+  names = chars[..colon].split_where(c => is_decoration(c) or c.is_digit())
+  names.filter(name => not name.is_empty()).size == 1 and not chars[colon..].all(is_decoration)
 }
 
 fn is_group_heading(chars: [Char]) -> Bool {
