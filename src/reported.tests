@@ -65,3 +65,10 @@ test "the steps below a tip are read" {
   steps = "フライパンで豚肉を炒める。 / ポイント：強火で手早く / 醤油を加える。 / 器に盛る。"
   expect printed("豚肉 200g / 醤油 大さじ1", steps) == []
 }
+
+test "an amount chooses between two entries with one name" {
+  expect printed(
+    "砂糖 30g / バター 10g / 卵 2個 / 牛乳 200ml / 砂糖 50g",
+    "1. ボウルに卵と牛乳と砂糖50gを入れて混ぜる。 / 2. フライパンにバターと砂糖30gを入れて熱する。 / 3. ①を加えて焼き、器に盛る。",
+  ) == []
+}
