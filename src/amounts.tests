@@ -131,3 +131,39 @@ test "any part of a group's rest is a second use exactly if no member remains" {
   found = printed(star_pork, "豚肉に{used}をふる。 / {rest}加える。")
   expect found.any(note => note.ends_with("[used-twice]")) == is_all
 }
+
+test "entries of one name can be used in any order, and just those that are left out are noted" {
+  supplied = samples.dictionary()
+  (name, amounts) = each(
+    ("砂糖", ["30g", "50g", "大さじ1"]),
+    ("玉ねぎ", ["1個", "1/2個", "2個"]),
+    ("水", ["大さじ1", "1カップ", "1l"]),
+    ("塩", ["小さじ1", "少々", "適量"]),
+  )
+  wording = each("@%を", "@を%", "%の@を", "@(%)を")
+  listed = "豚肉 / {amounts.map(amount => "{name} {amount}").join(" / ")}"
+  for order in [[0, 1, 2], [0, 2, 1], [1, 0, 2], [1, 2, 0], [2, 0, 1], [2, 1, 0]] {
+    var steps = "豚肉を焼く。"
+    for done, entry in order {
+      steps.add(" / {wording.replace("@", name).replace("%", amounts[entry])}加える。")
+      left = order[done + 1..].sorted()
+      expect (steps, samples.printed(supplied, listed, steps))
+        == (steps, left.map(at => "{at + 3}:1: problem: {name} is never added [never-added]"))
+    }
+  }
+}
+
+test "the list's order holds among the entries that an amount fits, or if it fits none" {
+  (listed, used, forgotten) = each(
+    ("砂糖 30g / 砂糖 50g / 砂糖 50g", "砂糖50g", [3, 5]),
+    ("砂糖 30g / ★砂糖 50g / 砂糖 50g", "砂糖50g", [3, 4]),
+    ("砂糖 30g / 砂糖 50g / 塩", "砂糖10gと砂糖20g", [4, 5]),
+    ("醤油 大さじ1 / しょうゆ 30ml / 塩", "醤油大さじ2", [3, 5]),
+    ("砂糖 30g / 砂糖 50g / 塩", "残りの砂糖50g", [3, 5]),
+    // These are different foods, so the amount is a part of the first.
+    ("サラダ油 大さじ1 / ごま油 小さじ1", "油小さじ1", [3, 4]),
+    ("鶏もも肉 200g / 鶏むね肉 100g", "鶏もも肉100g", [3, 4]),
+  )
+  found = printed("卵 / {listed}", "卵を焼く。 / {used}を加える。")
+  expect found.map(note => "{note.cut(':').0}") == forgotten.map(number => "{number}")
+}
