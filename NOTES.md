@@ -22,8 +22,6 @@ These give a sound recipe a problem. Softening them would soften real mistakes t
 - Is something that's listed used if a step only implies it? The 水 of ゆでる, 水にさらす or 氷水に取る
   and the 塩 of 塩ゆで are called never added, even if the water is then poured off. So is a vegetable
   that 野菜 means but the dictionary's family lacks.
-- Should an amount choose between two entries with one name? It doesn't, so with 砂糖 大さじ1 listed
-  above 砂糖 大さじ2, a first step's 砂糖大さじ2 is more than there is.
 
 ## Rules that must always hold
 1. No food appears or vanishes: an ingredient's shares always add up to exactly the listed amount.
@@ -104,6 +102,8 @@ These give a sound recipe a problem. Softening them would soften real mistakes t
   it, or to pour it while the food is still there.
 - If a name is listed twice, steps use the unmarked entry first, and then the others in order. But
   水溶き片栗粉 or 溶いた片栗粉 means whichever entry is dissolved and waiting, with all that's in its bowl.
+  An amount that's just what an untouched entry lists, even 少々 or 適量, means the first such entry.
+  It doesn't choose between two kinds of 油, or turn 鶏もも肉 into 鶏むね肉.
 - ★で水溶き片栗粉を作る mixes the ★, as ★を混ぜて水溶き片栗粉を作る does.
 - A pan that's named again is the same pan, unless it was set aside or the step says 別の. A bowl
   that's named again in a later step is a clean one, unless the step says 同じ or ①の, or adds to it.

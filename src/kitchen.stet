@@ -135,6 +135,9 @@ pub fn Kitchen.kind(self, item: Int) -> FoodKind { @items[item].ingredient.kind 
 pub fn Kitchen.is_solid(self, item: Int) -> Bool { @kind(item) is :solid | :steeped }
 pub fn Kitchen.is_unused(self, item: Int) -> Bool { @items[item].stock.is_at(:unused) }
 
+// Whether no step has taken any of an item, though one may have cut or washed it.
+pub fn Kitchen.is_untouched(self, item: Int) -> Bool { @items[item].last_draw is none }
+
 pub fn Kitchen.holds(self, bowl: Int, item: Int) -> Bool { @items[item].stock.is_at(:bowl(bowl)) }
 
 pub fn Kitchen.contents(self, bowl: Int) -> List<Int> {

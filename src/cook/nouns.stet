@@ -172,10 +172,37 @@ fn Cook.resolve_food(edit self, noun: Mention, name: Str, action: Action?) -> Li
   if @resolve_dissolved(noun, items) is some(dissolved) { return [dissolved] }
 
   // An entry that's taken out of a group by its bare name may be meant for that group instead.
-  item = unused.first() else items[0]
+  item = @entry_with_amount(noun, unused) else unused.first() else items[0]
   is_borrowed = noun.owner is none and @listed[item].groups != @listed[items[0]].groups
   is_loose = is_borrowed or (found.is_loose and item != items[0])
   refer_to_items(loosened(@with_stated_amount(noun, item), is_loose), [item])
+}
+
+// Of the entries with one name, 砂糖50g means the first that's listed as 50g and is untouched.
+fn Cook.entry_with_amount(self, noun: Mention, unused: [Int]) -> Int? {
+  first = try unused.first()
+  extent = @with_stated_amount(noun, first).extent
+
+  // 鶏もも肉 and 鶏むね肉 are aliases, but a step that names one doesn't mean the other.
+  spelling = line.normalize(noun.quote.text)
+  is_cut = @kitchen.is_solid(first) and @listed[first].spelling == spelling
+  unused.first_where(item => {
+    entry = @listed[item]
+    entry.name == @listed[first].name
+      and (not is_cut or entry.spelling == spelling)
+      and @kitchen.is_untouched(item)
+      and is_listed_amount(extent, entry.amount)
+  })
+}
+
+fn is_listed_amount(extent: Extent, amount: Amount) -> Bool {
+  match extent {
+    :measure(measure) => amount.measure_in(measure.base) == measure
+    :portion(:of_whole(share)) => amount.shares.has(share)
+    :a_little => amount.is_a_little
+    :to_taste => amount.is_to_taste
+    else => false
+  }
 }
 
 // 残りの砂糖大さじ1 takes a spoonful, if it's known that the rest is some other amount.
