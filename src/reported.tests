@@ -72,3 +72,14 @@ test "an amount chooses between two entries with one name" {
     "1. ボウルに卵と牛乳と砂糖50gを入れて混ぜる。 / 2. フライパンにバターと砂糖30gを入れて熱する。 / 3. ①を加えて焼き、器に盛る。",
   ) == []
 }
+
+test "野菜 may mean a vegetable that the dictionary lacks" {
+  expect printed(
+    "豚肉 200g / キャベツ 2枚 / ズッキーニ 1本 / 醤油 大さじ1 / みりん 大さじ1",
+    "フライパンで豚肉を炒める。 / ポイント：強火で手早く / 野菜と醤油を加える。 / 器に盛る。",
+  )
+    == [
+      "4:1: question: ズッキーニ is never added, or do the steps mean something else? [never-added]",
+      "6:1: problem: みりん is never added [never-added]",
+    ]
+}
