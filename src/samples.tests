@@ -32,3 +32,9 @@ pub fn sentences(listed: Str, steps: Str) -> List<List<Token>> {
   read = recipe.read(supplied, submission(listed, steps)) catch e { panic("{e.message}") }
   Vocabulary.new(supplied, read.ingredients).sentences(supplied, read.steps[0])
 }
+
+// Returns each note's severity and the ingredients that it's about, as in "question 水、塩".
+pub fn verdicts(supplied: Dictionary, listed: Str, steps: Str) -> Text {
+  report = check.check(supplied, submission(listed, steps)) catch e { panic("{e.message}") }
+  report.notes.map(note => "{note.severity.name} {report.kitchen.names(note.items)}").join(", ")
+}
