@@ -20,8 +20,7 @@ These give a sound recipe a problem. Softening them would soften real mistakes t
   that adds the onion is a real slip. Nor does ミリンいれたら add anything, since two unknown words read
   just like 煮えたら.
 - Is something that's listed used if a step only implies it? The 水 of ゆでる, 水にさらす or 氷水に取る
-  and the 塩 of 塩ゆで are called never added, even if the water is then poured off. So is a vegetable
-  that 野菜 means but the dictionary's family lacks.
+  and the 塩 of 塩ゆで are called never added, even if the water is then poured off.
 
 ## Rules that must always hold
 1. No food appears or vanishes: an ingredient's shares always add up to exactly the listed amount.
@@ -84,6 +83,9 @@ These give a sound recipe a problem. Softening them would soften real mistakes t
 - Running out of a listed 少々 is only a question too, unless something else in its group runs out with
   it. Never adding it, or adding only a stated fraction, is a problem.
 - Water, and anything listed as 適量, can be used any number of times. 分量外 isn't tracked.
+- Once a step adds a family by its name, or adds the ① that cut it by that name, any listed name that
+  the dictionary lacks is only a question if it's never added. A general name such as 油 isn't a family.
+- A group that's forgotten as a whole is one problem, unless each member would only be a question.
 - Cutting or washing an ingredient doesn't count as adding it.
 - A mixture goes by the name of its foods, or of its first food once it's stirred. If it has only
   seasonings, it goes by all of them. So naming a seasoning that's in with a food is a second use.

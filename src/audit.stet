@@ -21,6 +21,11 @@ pub spec fn fits(kitchen: Kitchen, kind: Kind, quote: Quote, items: [Int], place
 pub spec fn is_in_doubt(kitchen: Kitchen, items: [Int], place: Place) -> Bool {
   (any item in items { kitchen.items.get(item)?.is_inexact == true })
     or (place is :bowl(id) and kitchen.bowls.get(id)?.is_doubtful == true)
+    or (place == :unused and are_excused(kitchen, items))
+}
+
+pub spec fn are_excused(kitchen: Kitchen, items: [Int]) -> Bool {
+  every item in items { kitchen.items.get(item)?.is_excused == true }
 }
 
 pub spec fn reports(kitchen: Kitchen, finding: Finding, place: Place) -> Bool {
@@ -171,14 +176,23 @@ fn unused_finding(kitchen: Kitchen, subject: Str, items: [Int]) -> Finding {
   claim result.items == items and result.kind is :never_added | :partly_added
   claim result.quote == kitchen.items[items[0]].ingredient.quote
   claim if result.is_guess { is_in_doubt(kitchen, items, :unused) }
+  claim if are_excused(kitchen, items) { result.is_guess }
 
   first = kitchen.items[items[0]]
   is_inexact = items.any(item => kitchen.items[item].is_inexact)
-  finding = Finding { kind: :never_added, quote: first.ingredient.quote, message: "", items }
+  is_excused = items.all(item => kitchen.items[item].is_excused)
+  finding = Finding {
+    kind: :never_added,
+    quote: first.ingredient.quote,
+    message: "",
+    items,
+    is_guess: is_excused,
+  }
+
   if first.last_draw is some(site) {
     share = if is_inexact { "some" } else { "{first.stock.share_at(:unused)}" }
     message = "{share} of {subject} is left after step {site.step} and never added"
-    return Finding { ..finding, kind: :partly_added, message, is_guess: is_inexact }
+    return Finding { ..finding, kind: :partly_added, message, is_guess: is_inexact or is_excused }
   }
 
   if items.filter_map(item => kitchen.items[item].preparation).first() is some(site) {

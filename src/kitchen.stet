@@ -24,6 +24,7 @@ pub data Item {
   is_loose: Bool = false,    // a step may have used less of it than we took it to
   is_carried: Bool = false,  // it went along with a food, as a marinade may or may not
   is_inexact: Bool = false,  // a step didn't say how much it used, so the shares are only a guess
+  is_excused: Bool = false,  // the wording may explain why some of it is still unused
 }
 
 // Anything that holds a mixture: a bowl, a pan, a plate or just a heap on the counter.
@@ -215,6 +216,7 @@ pub fn Kitchen.prepare(edit self, item: Int, site: Site) { @items[item].preparat
 pub fn Kitchen.loosen(edit self, item: Int) { @items[item].is_loose = true }
 pub fn Kitchen.mark_carried(edit self, item: Int) { @items[item].is_carried = true }
 pub fn Kitchen.mark_inexact(edit self, item: Int) { @items[item].is_inexact = true }
+pub fn Kitchen.excuse(edit self, item: Int) { @items[item].is_excused = true }
 
 pub fn Kitchen.set_dip(edit self, item: Int, dip: Dip) {
   @items[item].dip = dip

@@ -157,6 +157,7 @@ fn Cook.pick_up(edit self, referents: [Referent], clause: Clause) {
       }
       :unused(item) => {
         @kitchen.prepare(item, @site)
+        if @is_family(source.referent.mention) { @prepared_as_family.add(item) }
         focus.push(source.referent)
       }
       else => focus.push(source.referent)

@@ -4,6 +4,7 @@ part batches
 part bowls
 part combining
 part dipping
+part excuses
 part melting
 part mixtures
 part nouns
@@ -51,6 +52,8 @@ type Cook {
   divided: List<Referent> = [],  // what 残り means when it's by itself
   results: Map<Int, List<Stuff>> = Map(),  // what each finished step left behind
   reserved: Map<Text, Int> = Map(),  // the item that stands for each byproduct that was kept
+  prepared_as_family: Set<Int> = Set(),  // what 野菜を切る has cut
+  has_added_family: Bool = false,
   batches: List<Batch> = [],
   batches_in_hand: List<Int> = [],  // those that the sentence is preparing
   last_added: Set<Int> = Set(),     // what was last put into a bowl that didn't have it
@@ -91,6 +94,7 @@ pub fn follow(dictionary: Dictionary, recipe: Recipe) -> Outcome {
     cook.end_step()
   }
 
+  cook.excuse_never_added()
   cook.assume_dish()
   Outcome { kitchen: cook.kitchen, findings: cook.findings, gaps: cook.gaps }
 }

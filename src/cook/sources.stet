@@ -255,6 +255,7 @@ fn Cook.transfer(edit self, sources: [Source], target: Place, intent: Intent) {
     @report_repeat(chunk, target)
   }
 
+  if sources.any(source => @is_named_as_family(source.referent)) { @has_added_family = true }
   if target is :bowl(id) { @kitchen.touch(id, @site) }
 }
 
