@@ -83,3 +83,13 @@ test "野菜 may mean a vegetable that the dictionary lacks" {
       "6:1: problem: みりん is never added [never-added]",
     ]
 }
+
+test "a food that the dictionary lacks may come after an amount in the list" {
+  expect printed(
+    "豚肉 200g、ナンプラー 小さじ1 / 大さじ1 コチュジャン",
+    "1. フライパンで豚肉を焼き、コチュジャンを加える。 / 2. 器に盛る。",
+  )
+    == [
+      "2:9: question: ナンプラー is never added, or do the steps mean something else? [never-added]",
+    ]
+}
