@@ -28,3 +28,45 @@ test "what a family can't explain is still a problem" {
     == "problem ズッキーニ"
   expect verdicts("なす / ★ナンプラー 少々 / ★酒", "野菜を炒める。") == "problem ナンプラー、酒"
 }
+
+test "a food is in the list whether the dictionary has it or not" {
+  supplied = samples.dictionary()
+  layout = each(
+    "豚肉 200g、@ 小さじ2",
+    "豚肉 200g, @小さじ2",
+    "豚肉 200g(薄切り)、★@ 小さじ2",
+    "豚肉 200gくらい、@ 約小さじ2",
+    "豚肉 ひとつかみ、@ 小さじ2",
+    "豚肉、 @ 各小さじ2",
+    "豚肉 / 小さじ2 @",
+    "豚肉 / ・小さじ2 @(あれば)",
+    "豚肉 / 小さじ2@",
+    "10ml @ / 豚肉",
+  )
+  for (name, severity) in [
+    ("みりん", "problem"),
+    ("ナンプラー", "question"),
+    ("魚醤", "question"),
+    ("ソース", "question"),
+  ] {
+    listed = layout.replace("@", name)
+    found = ["", "{name}を加える。", "{name}小さじ1を加える。"].map(
+      step => samples.verdicts(supplied, listed, "豚肉を焼く。{step}")
+    )
+    expect (listed, found.join("; ")) == (listed, "{severity} {name}; ; problem {name}")
+  }
+}
+
+test "a word that only says more about an amount isn't a food" {
+  listed = each(
+    "砂糖 大さじ2、約20g",
+    "砂糖 大さじ2、飾り用 少々",
+    "砂糖 / 大さじ2 山盛り",
+    "砂糖 / 大さじ2杯",
+    "砂糖 / 大さじ2 煮物用",
+    "砂糖 / 大さじ2 量を加減する。",
+    "砂糖 大さじ2 なければ、みりん 大さじ3",
+    "砂糖 大さじ2(なければ、水あめ 20g)",
+  )
+  expect verdicts("{listed} / 豚肉", "豚肉に砂糖をふる。") == ""
+}
