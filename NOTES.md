@@ -11,8 +11,7 @@ These also let a forgotten food pass with no note. Asking would put questions on
   パンにチーズをのせる。パンを焼く, but hides the ピーマン in バットになすとピーマンを並べる。なすを焼く.
 - Is a food served by 皿に移す or 皿にのせる? It is, so meat that's parked in those words isn't missed.
 - Should a word in the list be asked about if the dictionary lacks it? ★ナンプラー above ★酒 is taken for
-  a heading if neither has an amount, and it's taken for a remark in 豚肉 200g、ナンプラー 少々 and in
-  大さじ1 ナンプラー. Adding it to the dictionary settles these.
+  a heading if neither has an amount. Adding it to the dictionary settles it.
 - Does 油は捨てる throw away a listed oil that no step uses or names again? It does.
 
 These give a sound recipe a problem. Softening them would soften real mistakes too.
@@ -42,6 +41,8 @@ These give a sound recipe a problem. Softening them would soften real mistakes t
   general name such as 油 counts as a food, and a family such as 粉類 doesn't.
 - A line of the list is a remark if it ends in 。 with no amount, or is a ※ or * sentence (※牛肉でもOK).
   A mark on a line is on each of its foods, unless a later one has its own.
+- A word after an amount or a 、 isn't an ingredient if it's only about the amount (約, 弱, 山盛り), ends
+  in 用 or 分, is a sentence, or is one of the dictionary's verbs, vessels, scraps or fillers.
 - A symbol that the list lacks is only decoration if it has no particle and comes before a food, before
   完成 or as a bullet. ♪ and ※ always are, without a particle. ☆加える and ☆半量を are undefined groups.
 - If a step adds members of a group by name, the group's name with に only says what they're for

@@ -41,7 +41,9 @@ A submission is UTF-8 text, with the ingredients under a 材料 heading and the 
 examples/ has seven sound ones.
 
 - **A line** may have several foods (`塩 こしょう 少々`, `豚肉 200g、ねぎ 1本`), or start with its amount
-  (`大さじ1 砂糖`). A food that comes after a space or an amount has to be in the dictionary.
+  (`大さじ1 砂糖`). A name that the dictionary lacks is an ingredient too, if it's between 、 and its
+  own amount, or after an amount that starts the line. It might be a remark, so never adding it is only
+  a question.
 - **Groups** are marked on each line (`★砂糖`, `A 砂糖`, `砂糖(A)`, `砂糖 10g ★`), or by a heading (`【タレ】`,
   `【調味料A】`, `タレの材料`) that lasts until a blank line or the next heading. `A～C` means A, B and C.
 - **A marked heading** (`■甘酢`) is a line with a mark, no amount and a name that the dictionary

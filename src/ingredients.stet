@@ -13,6 +13,7 @@ pub data Ingredient {
   groups: List<Text> = [],
   whole: Text? = none,  // the listed food that it's a part of
   amount: Amount = Amount {},
+  may_be_remark: Bool = false,  // only its place beside an amount says that it's a food
 }
 
 pub data Amount {
@@ -78,10 +79,16 @@ pub fn read_list(dictionary: Dictionary, written: [Line]) -> List<Ingredient> {
 
     var groups = copy heading
     for label in row.labels { groups.push_unique(label) }
+    is_later = lines.get(index - 1)?.number == source.number
+    is_guessed = row.is_amount_first
+      or (is_later and not names_food(dictionary, source.chars, row.start, row.end))
+    first_word_end = name_end(dictionary, source.chars, row.start)
     for (start, end) in split_names(dictionary, source.chars, row.start, row.end) {
+      is_known = dictionary.words.get(source.text(start, end)) is some(:food(_) | :family(_))
       ingredients.push(Ingredient {
         ..identify(dictionary, source, start, end, row.amount),
         groups,
+        may_be_remark: not is_known and (is_guessed or start > first_word_end),
       })
     }
   }
@@ -104,32 +111,36 @@ fn is_aside(dictionary: Dictionary, source: Line) -> Bool {
 
 fn is_separator(c: Char) -> Bool { c is ' ' | '、' | '・' | '/' }
 
-// Splits 豚肉 200g、ねぎ 1本 wherever an amount is followed by a food with another.
+// Splits 豚肉 200g、ねぎ 1本 before each later name that has its own amount. After a 、 that may be
+// any name, but after just an amount it has to be a food that the dictionary has.
 fn split_entries(dictionary: Dictionary, source: Line) -> List<Line> {
   chars = source.chars
   outside = line.outside_brackets(chars)
   first = read_row(dictionary, chars)
   var entries = List<Line>(), from = 0, at = first.end, follows_amount = first.is_amount_first
+  var read_to = at  // the names of A、B、C are looked at only once
   while at < chars.size {
-    if amount_end(dictionary, chars, at) is some(end) {
-      at = end
-      follows_amount = true
-      continue
-    }
+    amount = amount_end(dictionary, chars, at)
+    if at >= read_to and not is_separator(outside[at]) and is_separator(chars[at - 1]) {
+      follows_comma = outside[..at].last_where(c => c != ' ') == '、'
+      if follows_comma or (follows_amount and amount is none) {
+        start = skip_padding(chars, marks.read_mark(chars, at)?.end else at)
+        end = names_end(dictionary, chars, start)
+        is_entry = may_name_food(dictionary, chars, start, end)
+          and (follows_comma or names_food(dictionary, chars, start, end))
+          and is_amount_next(dictionary, chars, end)
+          and (amount is not some(after) or chars.get(after) is some(c) and not is_separator(c))
+        if is_entry {
+          entries.push(source.stretch(from, at))
+          from = at
+        }
 
-    if follows_amount and not is_separator(outside[at]) {
-      follows_amount = false
-      start = skip_padding(chars, marks.read_mark(chars, at)?.end else at)
-      end = names_end(dictionary, chars, start)
-      if is_separator(chars[at - 1])
-          and names_food(dictionary, chars, start, end)
-          and is_amount_next(dictionary, chars, end) {
-        entries.push(source.stretch(from, at))
-        from = at
+        if follows_comma { read_to = amount else end }
       }
     }
 
-    at += 1
+    follows_amount = amount is not none or (follows_amount and is_separator(outside[at]))
+    at = amount else (at + 1)
   }
 
   entries + [source.stretch(from, chars.size)]
@@ -145,7 +156,9 @@ fn is_only_amount(dictionary: Dictionary, chars: [Char]) -> Bool {
   start = chars.find_where(c => c is not ' ' | '(') else return false
   if quantity.read_quantity(dictionary, chars, start) is some(found) {
     if chars.last_where(c => c is not ' ' | ')') is some('分' | '前') { return true }
+    row = read_row(dictionary, chars)
     return found.value is not :number(_)
+      and not (row.is_amount_first and may_name_food(dictionary, chars, row.start, row.end))
       and not has_name(dictionary, line.outside_brackets(chars)[found.end..])
   }
 
@@ -222,7 +235,9 @@ fn is_title(dictionary: Dictionary, source: Line, row: Row) -> Bool {
     or name == "調味料"
     or dictionary.words.get(name) is some(:mixture(_))
     or (source.chars.last() == ':' and dictionary.food_named(name) is none)
-  is_title_name and (row.ends_with_name or (not row.has_amount and name is "材料" | "調味料"))
+  is_title_name
+    and not row.is_amount_first
+    and (row.ends_with_name or (not row.has_amount and name is "材料" | "調味料"))
 }
 
 // A general name such as 油 is a food, but a family such as 粉類 may well be a heading.
@@ -234,6 +249,30 @@ fn names_food(dictionary: Dictionary, chars: [Char], from: Int, to: Int) -> Bool
       else => false
     }
   })
+}
+
+// Like `names_food`, but a word that the dictionary lacks counts too, unless it's plainly no food.
+fn may_name_food(dictionary: Dictionary, chars: [Char], from: Int, to: Int) -> Bool {
+  split_names(dictionary, chars, from, to).any(((start, end)) => {
+    name = text_of(chars[start..end])
+    match dictionary.words.get(name) {
+      some(:food(_) | :family(_) | :mixture(_)) => true
+      some(:byproduct(main_name)) => dictionary.liquids.has(main_name)
+      some(_) => false
+      none => {
+        is_amount = amount_end(dictionary, chars, start) is some(after) and after >= end
+        not (is_amount or dictionary.units.has(name) or is_remark(name))
+          and read_label(chars, start) is none
+      }
+    }
+  })
+}
+
+fn is_remark(name: Str) -> Bool {
+  name is "約" | "各" | "弱" | "強" | "程" | "程度" | "ほど" | "位" | "くらい" | "ぐらい" | "前後"
+      | "ずつ" | "山盛り" | "すりきり" | "すり切り" | "~" | "+" | "×"
+    or ["用", "分", "。"].any(ending => name.ends_with(ending))
+    or name.contains("を")
 }
 
 // Returns what steps may call a group whose heading is ★タレ, 調味料A or タレの材料.
@@ -266,8 +305,9 @@ fn read_row(dictionary: Dictionary, chars: [Char]) -> Row {
   }
 
   // お好みで may come before the name.
-  var is_optional = false
+  var is_optional = false, is_amount_first = false
   if read_portion_word(dictionary, chars, start) is some(end) and end < chars.size {
+    is_amount_first = chars[end] == ' ' and not text_of(chars[start..end]).contains("好み")
     start = skip_padding(chars, end)
     is_optional = true
   }
@@ -276,8 +316,9 @@ fn read_row(dictionary: Dictionary, chars: [Char]) -> Row {
   var leading = List<Char>()
   if quantity.read_quantity(dictionary, chars, start) is some(found)
       and found.value is :measure(_) | :rough
-      and chars.get(found.end) == ' ' {
-    leading = chars[start..=found.end]
+      and is_apart_from_name(dictionary, chars, found.end) {
+    leading = chars[start..found.end] + [' ']
+    is_amount_first = true
     start = skip_padding(chars, found.end)
   }
 
@@ -292,9 +333,19 @@ fn read_row(dictionary: Dictionary, chars: [Char]) -> Row {
     end,
     ends_with_name: skip_padding(chars, end) == chars.size,
     has_amount: is_optional or gives_amount(dictionary, given),
-    is_amount_first: not leading.is_empty(),
+    is_amount_first,
     amount: read_amount(dictionary, given),
   }
+}
+
+// Whether an amount that ends here is no part of the name after it, as it is of 6枚切り食パン.
+fn is_apart_from_name(dictionary: Dictionary, chars: [Char], at: Int) -> Bool {
+  next = chars.get(at) else return false
+  if next == ' ' { return true }
+  end = name_end(dictionary, chars, at)
+  (chars[at - 1].is_digit() or next is 'ァ'..='ヶ' or names_food(dictionary, chars, at, end))
+    and may_name_food(dictionary, chars, at, end)
+    and not is_amount_next(dictionary, chars, end)
 }
 
 // A mark may follow the name, as in しょうゆ★, or stand by itself further on, as in 酒 大さじ1 (A).

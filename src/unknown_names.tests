@@ -65,8 +65,13 @@ test "a word that only says more about an amount isn't a food" {
     "砂糖 / 大さじ2杯",
     "砂糖 / 大さじ2 煮物用",
     "砂糖 / 大さじ2 量を加減する。",
-    "砂糖 大さじ2 なければ、みりん 大さじ3",
     "砂糖 大さじ2(なければ、水あめ 20g)",
   )
   expect verdicts("{listed} / 豚肉", "豚肉に砂糖をふる。") == ""
+}
+
+test "an unknown name is only doubted where it might be a remark" {
+  listed = each("豚肉 200g なければ、ラム 200g", "豚肉 / 少々 ラム", "豚肉 / 200gラム")
+  expect verdicts(listed, "豚肉を焼く。") == "question ラム"
+  expect verdicts("豚肉 / {each("ラム 200g", "お好みで ラム")}", "豚肉を焼く。") == "problem ラム"
 }
