@@ -93,3 +93,13 @@ test "a food that the dictionary lacks may come after an amount in the list" {
       "2:9: question: ナンプラー is never added, or do the steps mean something else? [never-added]",
     ]
 }
+
+test "what's cooked until it's done goes in, unless the pan has a food" {
+  expect printed(
+    "玉ねぎ 1個 / 豚肉 200g / じゃがいも 2個 / バター 10g",
+    "1. 鍋にバターを熱し、玉ねぎが透き通るまで炒める。 / 2. 豚肉と水を加え、じゃがいもが柔らかくなるまで煮る。 / 3. 器に盛る。",
+  )
+    == [
+      "4:1: question: じゃがいも is never added, or do the steps mean something else? [never-added]",
+    ]
+}
