@@ -15,9 +15,7 @@ These also let a forgotten food pass with no note. Asking would put questions on
 - Does 油は捨てる throw away a listed oil that no step uses or names again? It does.
 
 These give a sound recipe a problem. Softening them would soften real mistakes too.
-- Does 豚肉とねぎがしんなりするまで炒める add those foods? It doesn't, since 玉ねぎがしんなりしたら with no step
-  that adds the onion is a real slip. Nor does ミリンいれたら add anything, since two unknown words read
-  just like 煮えたら.
+- Does ミリンいれたら add anything? It doesn't, since two unknown words read just like 煮えたら.
 - Is something that's listed used if a step only implies it? The 水 of ゆでる, 水にさらす or 氷水に取る
   and the 塩 of 塩ゆで are called never added, even if the water is then poured off.
 
@@ -120,5 +118,9 @@ These give a sound recipe a problem. Softening them would soften real mistakes t
 - Water in a bowl is never called forgotten, and nor is oil or a marinade that a food was taken out
   of, unless more is added to it.
 - Wording that only says when or how far, such as 色が変わったら, is passed over without a question.
+- If まで leads to a verb that cooks, the listed foods, seasonings or groups that it describes go into a
+  pan that has no food yet. None does if the pan or the verb has a food, or if a step has added some of
+  any of them, and one that's never added is then a question. What was last handled goes in with them,
+  unless it's cooked, set aside or named later. The 油 of 油が出るまで isn't a listed oil.
 - Text under a コツ, ポイント or メモ heading isn't read. Among the steps, one with text after its colon
   isn't a heading, and only its own line is skipped.

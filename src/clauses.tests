@@ -2,7 +2,7 @@ import ./descriptions
 import ./samples
 
 fn clauses_of(step: Str) -> List<Clause> {
-  parse(descriptions.without_descriptions(samples.sentences("★塩", step)[0]))
+  parse(descriptions.without_descriptions(samples.sentences("★塩", step)[0]).tokens)
 }
 
 fn show_extent(extent: Extent) -> Text {

@@ -1,14 +1,29 @@
 // Leaves out wording that only says when or how far to do something, such as 肉の色が変わったら or
-// しんなりするまで. It moves no food, so it doesn't matter whether the dictionary has its words.
+// しんなりするまで. Only the foods that it names can matter, so the dictionary needn't have the
+// rest.
+import ./line { Quote }
+import ./mention { Extent, Mention }
 import ./verbs { Verb }
 import ./words { Token, Word }
 
-pub fn without_descriptions(sentence: [Token]) -> List<Token> {
-  var kept = List<Token>()
+// The 玉ねぎ and the 炒める of 玉ねぎが透き通るまで炒める.
+pub data Described { noun: Mention, verb: Quote }
+
+pub data Instructions { tokens: List<Token>, described: List<Described> }
+
+pub fn without_descriptions(sentence: [Token]) -> Instructions {
+  var kept = List<Token>(), described = List<Described>()
   for at, token in sentence {
     kept.push(token)
     start = description_start(kept) else continue
     subject = kept[start..].find_last_where(word => word.word == :particle(:subject))
+    if subject is some(size)
+        and line.normalize(token.quote.text) == "まで"
+        and cooking_verb(sentence[at + 1..]) is some(verb) {
+      for noun in described_foods(kept, start, start + size) {
+        described.push(Described { noun, verb })
+      }
+    }
 
     surplus = kept[start..].first_where(word => is_surplus(word)).map(word => copy word)
 
@@ -28,7 +43,50 @@ pub fn without_descriptions(sentence: [Token]) -> List<Token> {
     }
   }
 
-  kept
+  Instructions { tokens: kept, described }
+}
+
+// Returns the verb that まで leads to, if it cooks. 混ぜながら and 蓋をして only say how.
+fn cooking_verb(rest: [Token]) -> Quote? {
+  for token in rest {
+    :known(:verb(verb)) = token.word else continue
+    if verb.action == :cook and verb.form != :negative { return token.quote }
+    if not (token.quote.text.ends_with("ながら") or verb.word.ends_with("をする")) { break }
+  }
+
+  none
+}
+
+// Returns the foods of a description that starts at `start`, and has its が at `end`.
+fn described_foods(tokens: [Token], start: Int, end: Int) -> List<Mention> {
+  // The 玉ねぎ of 玉ねぎ、にんじんが is described too.
+  var first = start
+  while first >= 2 and tokens[first - 1].word == :comma and names_food(tokens[first - 2].word) {
+    first -= 2
+  }
+
+  var nouns = List<Mention>()
+  for at in first..end {
+    token = tokens[at]
+    after = if tokens[at + 1].word == :particle(:of) { at + 2 } else { at + 1 }
+    is_owner = after > at + 1 and names_food(tokens[after].word)
+
+    // The 油 of 油が出るまで comes out of another food.
+    is_given_off = at + 1 == end and tokens[end + 1].quote.text.starts_with("出")
+    if not names_food(token.word) or is_owner or is_given_off { continue }
+    has_prefix = at >= first + 2 and tokens[at - 1].word == :particle(:of)
+    prefix = if has_prefix { tokens[at - 2].word } else { Word.stop }
+    nouns.push(Mention {
+      thing: mention.thing_of(token.word) else panic("a food is a thing"),
+      quote: token.quote,
+      extent: mention.extent_of(prefix)
+        else mention.extent_of(tokens[after].word)
+        else Extent.unsaid,
+      owner: mention.thing_of(prefix),
+    })
+  }
+
+  nouns
 }
 
 fn is_surplus(token: Token) -> Bool {

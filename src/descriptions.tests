@@ -1,7 +1,9 @@
 import ./samples
 
 fn kept_of(step: Str) -> Text {
-  without_descriptions(samples.sentences("★塩", step)[0]).map(token => token.quote.text).join("")
+  without_descriptions(samples.sentences("★塩", step)[0]).tokens
+    .map(token => token.quote.text)
+    .join("")
 }
 
 test "a description is left out, and the instruction around it stays" {

@@ -14,6 +14,7 @@ pub type Thing =
   | step(Int)
   | mixture(Text)
   | pan_sauce(bowl: Int, has_food: Bool)  // フライパンに残ったタレ, once its pan has been found
+  | described(List<Mention>)              // what 玉ねぎが透き通るまで炒める cooks
   | byproduct(Text)
   | vessel(Text)
   | dish(Text)

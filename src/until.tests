@@ -28,6 +28,7 @@ test "in a pan with no food, describing foods gives the notes that cooking them 
   set_time_limit(120s)
   supplied = samples.dictionary()
   (until, subject) = (each(Until.all).text, each(Subject.all).text)
+  verb = if until.contains("混ぜながら") { "炒めて混ぜる" } else { "炒める" }
   starts = [
     "フライパンにバターを熱し、",
     "フライパンにバターを熱する。 / ",
@@ -38,7 +39,7 @@ test "in a pan with no food, describing foods gives the notes that cooking them 
   for start in starts {
     for end in ["", "豚肉と酒を加える。", "ピーマンを加える。"] {
       steps = "{start}{until.replace("@", subject)} / {end}器に盛る。"
-      direct = "{start}{subject}を炒める。 / {end}器に盛る。"
+      direct = "{start}{subject}を{verb}。 / {end}器に盛る。"
       expect (steps, samples.verdicts(supplied, stir_fry, steps))
         == (steps, samples.verdicts(supplied, stir_fry, direct))
     }

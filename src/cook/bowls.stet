@@ -34,15 +34,23 @@ fn Cook.new_bowl(edit self) -> Int { @blank_bowl() else @kitchen.add_bowl(@site)
 // Returns the bowl that a word such as ボウル means, which may be a clean one.
 fn Cook.open_vessel(edit self, noun: Mention, action: Action) -> Int {
   (:vessel(name) | :dish(name)) = noun.thing else panic("the noun is a container")
-  if noun.owner is some(:step(number)) and @vessel_of_step(number, name) is some(id) { return id }
+  if @vessel_meant(noun, action) is some(id) { return id }
   if not noun.is_another and @find_vessel(name) is some(id) {
-    if noun.is_earlier or @is_continued(id, action) { return id }
     if not @kitchen.bowls[id].is_set_aside and action != :serve { @kitchen.doubt(id) }
   }
 
   id = @new_bowl()
   @kitchen.set_vessel(id, name, is_pan: @dictionary.pans.has(name))
   id
+}
+
+// Returns the bowl that such a word means, unless it's a clean one.
+fn Cook.vessel_meant(self, noun: Mention, action: Action) -> Int? {
+  (:vessel(name) | :dish(name)) = noun.thing else panic("the noun is a container")
+  if noun.owner is some(:step(number)) and @vessel_of_step(number, name) is some(id) { return id }
+  if noun.is_another { return none }
+  id = try @find_vessel(name)
+  if noun.is_earlier or @is_continued(id, action) { id } else { none }
 }
 
 // Whether a step that names this kind of vessel again means the same one.

@@ -16,9 +16,10 @@ part resting
 part sauces
 part seasoning
 part sources
+part until
 
 import /src/clauses { Clause }
-import /src/descriptions
+import /src/descriptions { Described }
 import /src/dictionary { Dictionary }
 import /src/fraction { Fraction }
 import /src/ingredients { Amount, Ingredient }
@@ -54,6 +55,8 @@ type Cook {
   reserved: Map<Text, Int> = Map(),  // the item that stands for each byproduct that was kept
   prepared_as_family: Set<Int> = Set(),  // what 野菜を切る has cut
   has_added_family: Bool = false,
+  described: Set<Int> = Set(),  // what まで has spoken of as cooking
+  kept_back: Set<Int> = Set(),  // the bowls that unused food has been set aside in
   batches: List<Batch> = [],
   batches_in_hand: List<Int> = [],  // those that the sentence is preparing
   last_added: Set<Int> = Set(),     // what was last put into a bowl that didn't have it
@@ -112,7 +115,9 @@ fn Cook.follow_sentence(edit self, sentence: [Token]) {
       and identical(@kitchen, old @kitchen)
       and identical(@findings, old @findings))
 
-  tokens = @with_batches_named(descriptions.without_descriptions(sentence))
+  instructions = descriptions.without_descriptions(sentence)
+  for food in instructions.described { @described.extend(@items_explained(food.noun)) }
+  tokens = @with_batches_named(instructions.tokens)
   parsed = clauses.parse(tokens) catch puzzling { return @ask_about(tokens, puzzling.at) }
   if @previous != :beat { @melted = none }
   @previous = none
@@ -125,7 +130,7 @@ fn Cook.follow_sentence(edit self, sentence: [Token]) {
     if @as_resting(meant, parsed) is some(resting) {
       @follow_resting(resting)
     } else {
-      @follow_clause(meant)
+      @follow_clause(@with_described(meant, instructions.described))
     }
   }
 

@@ -15,8 +15,7 @@ fn Cook.is_named_as_family(self, referent: Referent) -> Bool {
 fn Cook.excuse_never_added(edit self) {
   for item, entry in @listed {
     may_be_member = @has_added_family and not @dictionary.words.has(entry.name)
-    if (may_be_member or entry.may_be_remark) and @kitchen.is_untouched(item) {
-      @kitchen.excuse(item)
-    }
+    is_explained = may_be_member or entry.may_be_remark or @described.has(item)
+    if is_explained and @kitchen.is_untouched(item) { @kitchen.excuse(item) }
   }
 }

@@ -84,6 +84,7 @@ fn Cook.resolve(edit self, noun: Mention, action: Action?) -> List<Referent> {
     :step(number) => @resolve_step(noun, number)
     :mixture(name) => @resolve_mixture(noun, name, action)
     :pan_sauce(pan, has_food) => @resolve_pan_sauce(noun, pan, has_food, action)
+    :described(nouns) => @resolve_described(nouns, noun.quote)
     :byproduct(name) => @resolve_byproduct(noun, name, action)
   }
 

@@ -42,6 +42,7 @@ fn Cook.put_by(edit self, sources: [Source]) -> List<Referent> {
     aside = id
     _ = @take(source, :bowl(id))
     @kitchen.set_aside(id)
+    if source.origin is :unused(_) { @kept_back.add(id) }
 
     // ねぎを少し残して加える adds the rest.
     goes_on = source.origin is :unused(item) and @kitchen.is_unused(item)

@@ -1,0 +1,104 @@
+// Foods that a step names only to say how long it cooks them, as in 玉ねぎが透き通るまで炒める.
+part of cook
+
+// Makes such foods the verb's objects, if the pan has no food and no step has added any of them.
+fn Cook.with_described(self, take clause: Clause, described: [Described]) -> Clause {
+  nouns = described
+    .filter(food => food.verb == clause.quote and not @items_described(food.noun).is_empty())
+    .map(food => food.noun)
+  if nouns.is_empty() or clause.action != :cook { return clause }
+
+  has_own_food = (clause.objects + clause.targets + clause.means).any(
+    own => @may_have_food(own.thing) and not nouns.any(noun => noun.quote == own.quote)
+  )
+  is_any_added = nouns.any(noun => @items_described(noun).any(item => @is_added(item)))
+  if has_own_food or is_any_added or @has_food_in_pan(clause) { return clause }
+
+  if clause.objects.is_empty() {
+    return Clause { ..clause, objects: [Mention { thing: :described(nouns), quote: clause.quote }] }
+  }
+
+  others = nouns.filter(noun => not clause.objects.any(own => own.quote == noun.quote))
+  Clause { ..clause, objects: clause.objects + others }
+}
+
+fn Cook.items_described(self, noun: Mention) -> List<Int> {
+  if noun.thing is :step(_) { @items_affected(noun.thing) } else { @entries(noun) }
+}
+
+// 油 or 砂糖 speaks of just one entry, and that's one that has been added if any has.
+fn Cook.items_explained(self, noun: Mention) -> List<Int> {
+  items = @items_described(noun)
+  (:food(name) | :family(name)) = noun.thing else return items
+  if not lookup.candidates(@dictionary, @listed, name, name).means_one { return items }
+  if items.any(item => @is_added(item)) { [] } else { items.first_items(1) }
+}
+
+fn Cook.may_have_food(self, thing: Thing) -> Bool {
+  thing is :everything | :mixture(_) | :it
+    or @items_affected(thing).any(item => @kitchen.kind(item) == :solid)
+}
+
+// Keeping some back doesn't add it.
+fn Cook.is_added(self, item: Int) -> Bool {
+  @kitchen.items[item].stock.places().any(place => match place {
+    :unused => false
+    :bowl(id) => not (@kept_back.has(id) and @kitchen.bowls[id].is_set_aside)
+    :discarded => true
+  })
+}
+
+// Whether the pan that this clause would cook in has a food already.
+fn Cook.has_food_in_pan(self, clause: Clause) -> Bool {
+  places = clause.targets + clause.means + clause.objects
+  if places.first_where(noun => noun.thing.is_container()) is some(vessel) {
+    return @vessel_meant(vessel, :cook) is some(id) and @kitchen.holds_food(id)
+  }
+
+  // With no vessel named, a gratin or a toast is heated where it is.
+  if @workplace() is some(id) and @kitchen.holds_food(id) {
+    if @previous is not none and @focus_bowl() == id { return true }
+    if not @kitchen.bowls[id].is_served and not @is_wanted_later(:bowl(id)) { return true }
+  }
+
+  pan = @kitchen.latest(id => {
+    @kitchen.bowls[id].is_pan and not @kitchen.bowls[id].is_set_aside and @kitchen.is_in_use(id)
+  })
+
+  pan is some(id) and @kitchen.holds_food(id)
+}
+
+// The verb still cooks what's in hand. After 玉ねぎの半量とにんじんを切る, that's just half of the
+// onion, and the carrot too unless it's for later.
+fn Cook.resolve_described(edit self, nouns: [Mention], verb: Quote) -> List<Referent> {
+  var referents = List<Referent>()
+  for noun in nouns { referents.append(@resolve(noun, :cook)) }
+
+  in_hand = @subject(Clause { action: :cook, quote: verb }).filter(held => {
+    if referents.first_where(named => named.stuff == held.stuff) is some(named) {
+      return named.mention.extent == :unsaid
+    }
+
+    is_done = held.stuff is :bowl(id)
+      and (@has_been_pan(id) or @kitchen.bowls[id].is_set_aside or @kitchen.bowls[id].is_served)
+    not is_done and not @is_wanted_later(held.stuff)
+  })
+
+  in_hand + referents.filter(named => not in_hand.any(held => held.stuff == named.stuff))
+}
+
+// Whether the wording after this verb has the name of this food, or the number of its step.
+fn Cook.is_wanted_later(self, stuff: Stuff) -> Bool {
+  items: List<Int> = match stuff {
+    :item(item) => [item]
+    :bowl(id) => @kitchen.contents(id)
+  }
+
+  solids = items.filter(item => @kitchen.is_solid(item))
+  @is_named_later(if solids.is_empty() { items } else { solids })
+    or @later_tokens().any(token => match token.word {
+      :step(number) => @results.get(number)?.has(stuff) == true
+      :known(:mixture(_)) => stuff is :bowl(id) and @kitchen.bowls[id].is_stirred
+      else => false
+    })
+}
