@@ -103,3 +103,13 @@ test "what's cooked until it's done goes in, unless the pan has a food" {
       "4:1: question: じゃがいも is never added, or do the steps mean something else? [never-added]",
     ]
 }
+
+test "pork that's moved to a plate and forgotten gets a question" {
+  expect printed(
+    "豚肉 200g / 玉ねぎ 1個 / 醤油 大さじ1",
+    "1. フライパンで豚肉を焼き、いったん皿に移す。 / 2. 玉ねぎを炒め、醤油を加える。 / 3. 器に盛る。",
+  )
+    == [
+      "6:22: question: 豚肉 is set aside in step 1 and never reaches the dish, or do the steps mean something else? [set-aside]",
+    ]
+}
