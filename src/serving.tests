@@ -41,3 +41,27 @@ test "a second dish that may be served as it is gets a question at most" {
   dip = printed("豚肉 / ★酒 / ★塩", "豚肉を焼いて皿に盛る。 / 小鍋で★を煮詰めて器に取る。")
   expect dip.filter(note => note.contains(": problem: ")) == []
 }
+
+test "a plate that's left while something else is served gets one note, whatever its verb" {
+  dish = each("皿", "丼")
+  rest = each("ねぎを炒めて器に盛る。", "ねぎを炒める。 / 別の皿に移す。", "お椀にねぎを入れる。")
+  [taken, moved] = ["取る", each("移す", "のせる", "乗せておく")].map(
+    verb => printed("豚肉 / ねぎ", "豚肉を焼いて{dish}に{verb}。 / {rest}")
+  ) else panic("two")
+  expect moved == taken
+  expect moved is [note] and note.contains(": question: 豚肉 is set aside in step 1")
+}
+
+test "a plate gets no note if it's served last, or anything goes onto it or comes off it" {
+  steps = each(
+    "ねぎを器に盛る。 / @",
+    "@ / ねぎを炒めて皿に盛る。",
+    "@ / ねぎの半量を添える。 / 残りを器に盛る。",
+    "@ / ねぎを炒め、豚肉を戻す。 / 器に盛る。",
+    "@ / ねぎを炒め、豚肉の半量を戻す。 / 器に盛る。",
+    "@完成。 / ねぎを器に盛る。",
+    "皿にねぎの半量を敷く。 / @ / 残りのねぎを器に盛る。",
+  )
+  moving = "豚肉を焼いて皿に{each("移す", "のせる")}。"
+  expect printed("豚肉 / ねぎ", steps.replace("@", moving)) == []
+}
