@@ -9,7 +9,6 @@
 These also let a forgotten food pass with no note. Asking would put questions on sound recipes.
 - Should foods that only lie together be cooked together? They are if no vessel is named, which suits
   パンにチーズをのせる。パンを焼く, but hides the ピーマン in バットになすとピーマンを並べる。なすを焼く.
-- Is a food served by 皿に移す or 皿にのせる? It is, so meat that's parked in those words isn't missed.
 - Should a word in the list be asked about if the dictionary lacks it? ★ナンプラー above ★酒 is taken for
   a heading if neither has an amount. Adding it to the dictionary settles it.
 - Does 油は捨てる throw away a listed oil that no step uses or names again? It does.
@@ -75,6 +74,8 @@ These give a sound recipe a problem. Softening them would soften real mistakes t
   left on without ておく (種を取り出す).
 - 皿に取る, 皿に移しておく and 器に入れて混ぜておく set a food aside, and it's a question if it stays there.
   タレの完成 only names a mixture, unless no later step names a food, a group or a step.
+- 皿に移す and 皿にのせる serve a food. But on an empty plate it gets the question that 皿に取る gets, if
+  something else is served afterwards and nothing more goes onto the plate or comes off it.
 - A food or seasoning with で goes on what's prepared or served (だしでのばす, ポン酢でいただく). Water doesn't.
 - A negative verb's noun goes on to the next verb if that has none, or if it's a food that isn't in a
   bowl yet and is then seasoned (肉を切らずに塩をふる).

@@ -41,6 +41,8 @@ pub data Bowl {
   was_pan: Bool = false,  // it has been taken out of its pan
   is_stirred: Bool = false,
   is_served: Bool = false,
+  // only 皿に移す has served it, and nothing has gone on or come off since
+  is_parked: Bool = false,
   is_set_aside: Bool = false,
   is_spent: Bool = false,  // it holds only the water, oil or marinade that a food was taken out of
   has_juices: Bool = false,  // a food has been taken out of it, so it's what 煮汁 means
@@ -88,8 +90,8 @@ pub type Kitchen {
       }
     }
   }
-  // Only `serve` changes what's served. The claims in cook/ say when it may be called.
-  claim every method except [serve] {
+  // Only these two change what's served. The claims in cook/ say when they may be called.
+  claim every method except [serve, unserve] {
     every id: Int { @is_served(id) == (old self).is_served(id) }
   }
   // Only a move of one item draws on what's unused.
@@ -227,10 +229,22 @@ pub fn Kitchen.serve(edit self, bowl: Int) {
   claim every id: Int { @is_served(id) == (id == bowl or (old self).is_served(id)) }
 
   @bowls[bowl].is_served = true
+  @bowls[bowl].is_parked = false
+}
+
+// What seemed to be served may only have been set aside.
+pub fn Kitchen.unserve(edit self, bowl: Int) {
+  claim every id: Int { @is_served(id) == (id != bowl and (old self).is_served(id)) }
+  claim @bowls[bowl].is_doubtful
+
+  @bowls[bowl].is_served = false
+  @bowls[bowl].is_set_aside = true
+  @bowls[bowl].is_doubtful = true
 }
 
 pub fn Kitchen.set_name(edit self, bowl: Int, name: Text) { @bowls[bowl].name = name }
 pub fn Kitchen.set_aside(edit self, bowl: Int) { @bowls[bowl].is_set_aside = true }
+pub fn Kitchen.park(edit self, bowl: Int) { @bowls[bowl].is_parked = true }
 pub fn Kitchen.take_up(edit self, bowl: Int) { @bowls[bowl].is_set_aside = false }
 pub fn Kitchen.doubt(edit self, bowl: Int) { @bowls[bowl].is_doubtful = true }
 pub fn Kitchen.heat(edit self, bowl: Int) { @bowls[bowl].is_pan = true }
@@ -284,11 +298,13 @@ pub fn Kitchen.move(
 
   // allow(slow-guard): it only compares a fraction's two numbers.
   @items[item].stock.move(source, target, part)
+  if source is :bowl(id) { @bowls[id].is_parked = false }
   if target is :bowl(id) {
     edit bowl = @bowls[id]
     bowl.arrivals.push_unique(item)
     bowl.left = fraction.of(1)
     bowl.is_spent = false
+    bowl.is_parked = false
   }
 }
 

@@ -53,6 +53,11 @@ pub fn is_taking_out(word: Str, is_in_advance: Bool) -> Bool {
   word is "取る" | "とる" or (word == "移す" and is_in_advance)
 }
 
+// Whether a verb may either serve a food on a plate, or only leave it there for now.
+pub fn may_park(word: Str) -> Bool { word is "移す" | "うつす" or is_laying(word) }
+
+fn is_laying(word: Str) -> Bool { word is "のせる" | "乗せる" | "載せる" }
+
 // Whether a word ends as a verb that describes a noun does, like 残った and unlike 残り.
 pub fn is_state(word: Str) -> Bool { word.ends_with("た") or word.ends_with("ている") }
 

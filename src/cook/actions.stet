@@ -227,7 +227,11 @@ fn Cook.add(edit self, clause: Clause) {
   prove if is_group { @has_used_group(old self, clause.objects[0]) }
   @record_dip(clause, sources, target, arrived)
   is_food = sources.any(source => source.origin is not :unused(item) or @kitchen.is_solid(item))
-  if is_food and clause.targets.any(noun => noun.thing is :dish(_)) { @kitchen.serve(target) }
+  if is_food and clause.targets.any(noun => noun.thing is :dish(_)) {
+    @kitchen.serve(target)
+    @last_served = target
+    if arrived == 0 and verbs.may_park(clause.verb) { @kitchen.park(target) }
+  }
 
   @kitchen.take_up(target)
   @focus_on(target)
@@ -297,6 +301,7 @@ fn Cook.serve(edit self, clause: Clause) {
 
   @gather_in(sources, target)
   @kitchen.serve(target)
+  @last_served = target
   @kitchen.take_up(target)
   @focus_on(target)
 }

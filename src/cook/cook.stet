@@ -60,9 +60,10 @@ type Cook {
   batches: List<Batch> = [],
   batches_in_hand: List<Int> = [],  // those that the sentence is preparing
   last_added: Set<Int> = Set(),     // what was last put into a bowl that didn't have it
-  melted: Int? = none,              // the bowl that butter has just been melted in
-  previous: Action? = none,         // the action before this one, in the same sentence
-  has_topic: Bool = false,          // the sentence has turned to something new, with は
+  last_served: Int? = none,
+  melted: Int? = none,       // the bowl that butter has just been melted in
+  previous: Action? = none,  // the action before this one, in the same sentence
+  has_topic: Bool = false,   // the sentence has turned to something new, with は
   is_step_start: Bool = true,
   sentence_bowls: Int = 0,  // how many bowls there were when this sentence began
   step_turn: Int = 0,       // the kitchen's turn when this step began
@@ -71,6 +72,7 @@ type Cook {
 pub fn follow(dictionary: Dictionary, recipe: Recipe) -> Outcome {
   // Only a clause serves anything, apart from the dish that's assumed after the last of them.
   claim never uses Kitchen.serve except [Cook.act, Cook.assume_dish]
+  claim never uses Kitchen.unserve except [Cook.doubt_parked_plates]
   claim Cook.assume_dish.calls.size <= 1
   claim before Cook.follow_sentence(_, _) { Cook.assume_dish never called }
 
@@ -98,6 +100,7 @@ pub fn follow(dictionary: Dictionary, recipe: Recipe) -> Outcome {
   }
 
   cook.excuse_never_added()
+  cook.doubt_parked_plates()
   cook.assume_dish()
   Outcome { kitchen: cook.kitchen, findings: cook.findings, gaps: cook.gaps }
 }

@@ -39,3 +39,14 @@ fn Cook.follow_resting(edit self, clause: Clause) {
   id = @focus_bowl() else return
   if clause.action == :set_aside or @kitchen.has_solids(id) { @kitchen.doubt(id) }
 }
+
+// If the recipe leaves a plate after 皿に移す and serves something else, it may have forgotten it.
+fn Cook.doubt_parked_plates(edit self) {
+  claim before Kitchen.unserve(kitchen, id) {
+    kitchen.bowls[id].is_parked and id != old @last_served
+  }
+
+  for id in 0..@kitchen.bowls.size {
+    if @kitchen.bowls[id].is_parked and id != @last_served { @kitchen.unserve(id) }
+  }
+}
