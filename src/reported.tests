@@ -113,3 +113,10 @@ test "pork that's moved to a plate and forgotten gets a question" {
       "6:22: question: 豚肉 is set aside in step 1 and never reaches the dish, or do the steps mean something else? [set-aside]",
     ]
 }
+
+test "a sauce is poured on the pork that was taken out onto a plate" {
+  expect printed(
+    "豚肉 200g / 醤油 大さじ1 / みりん 大さじ1",
+    "1. フライパンで豚肉を焼き、皿に取る。 / 2. フライパンで醤油とみりんを煮詰め、かける。",
+  ) == []
+}
