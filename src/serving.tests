@@ -65,3 +65,43 @@ test "a plate gets no note if it's served last, or anything goes onto it or come
   moving = "豚肉を焼いて皿に{each("移す", "のせる")}。"
   expect printed("豚肉 / ねぎ", steps.replace("@", moving)) == []
 }
+
+fn verdicts(listed: Str, steps: Str) -> Text {
+  samples.verdicts(samples.dictionary(), listed, steps)
+}
+
+// The rice is served too, so that nothing passes by being taken for the dish.
+test "a topping with no noun is served with all that's on the plate" {
+  supplied = samples.dictionary()
+  start = each(
+    "フライパンで豚肉となすを焼き、皿に@。",
+    "フライパンで豚肉を焼き、皿に@。 / なすを焼き、皿に@。",
+    "豚肉となすを焼く。 / なすを皿に@。 / 豚肉も皿に@。",
+  ).replace("@", each("取る", "移しておく", "取り出す", "移す"))
+  for topping in ["★を煮詰め、", "鍋に★を入れて", "ボウルで★を混ぜる。 / 上に", "★は刻んで"] {
+    for (listed, verb) in [
+      ("★酒 / ★塩", "かける"),
+      ("★ねぎ", "のせる"),
+      ("★ねぎ / ★塩", "添える"),
+    ] {
+      steps = "{start} / {topping}{verb}。 / ご飯を器に盛る。"
+      expect (steps, samples.printed(supplied, "豚肉 / なす / ご飯 / {listed}", steps))
+        == (steps, List<Text>())
+    }
+  }
+}
+
+test "a plate is still asked about if the topping goes somewhere else" {
+  rest = each(
+    "ご飯を器に盛る。 / 酒を煮詰め、かける。",
+    "ご飯を炒める。 / 鍋で酒を煮詰め、かける。 / 器に盛る。",
+    "鍋にご飯と酒を入れ、とろ火にかける。 / 器に盛る。",
+    "ご飯を炒め、酒を加えて絡める。 / 器に盛る。",
+  )
+  expect verdicts("豚肉 / ご飯 / 酒", "フライパンで豚肉を焼き、皿に取る。 / {rest}")
+    == "question 豚肉"
+  expect verdicts(
+    "豚肉 / なす / 酒",
+    "豚肉を焼き、皿に取る。 / なすを焼き、別の皿に取る。 / 酒を煮詰め、かける。",
+  ) == "question 豚肉"
+}
