@@ -76,6 +76,8 @@ These give a sound recipe a problem. Softening them would soften real mistakes t
   タレの完成 only names a mixture, unless no later step names a food, a group or a step.
 - 皿に移す and 皿にのせる serve a food. But on an empty plate it gets the question that 皿に取る gets, if
   something else is served afterwards and nothing more goes onto the plate or comes off it.
+- After a food is taken out or moved onto a plate, a かける, のせる or 添える with no noun goes to that
+  plate and serves all that's on it, unless the steps have gone on to another mixture or dish since.
 - A food or seasoning with で goes on what's prepared or served (だしでのばす, ポン酢でいただく). Water doesn't.
 - A negative verb's noun goes on to the next verb if that has none, or if it's a food that isn't in a
   bowl yet and is then seasoned (肉を切らずに塩をふる).

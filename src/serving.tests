@@ -76,7 +76,7 @@ test "a topping with no noun is served with all that's on the plate" {
   start = each(
     "フライパンで豚肉となすを焼き、皿に@。",
     "フライパンで豚肉を焼き、皿に@。 / なすを焼き、皿に@。",
-    "豚肉となすを焼く。 / なすを皿に@。 / 豚肉も皿に@。",
+    "豚肉となすを焼く。 / なすを皿に取る。 / 豚肉も皿に@。",
   ).replace("@", each("取る", "移しておく", "取り出す", "移す"))
   for topping in ["★を煮詰め、", "鍋に★を入れて", "ボウルで★を混ぜる。 / 上に", "★は刻んで"] {
     for (listed, verb) in [

@@ -56,6 +56,11 @@ pub fn is_taking_out(word: Str, is_in_advance: Bool) -> Bool {
 // Whether a verb may either serve a food on a plate, or only leave it there for now.
 pub fn may_park(word: Str) -> Bool { word is "移す" | "うつす" or is_laying(word) }
 
+// A dictionary has these among まぶす and 絡める, which aren't what's done last to a plate.
+pub fn is_garnishing(word: Str) -> Bool {
+  is_laying(word) or word is "添える" | "そえる" | "かける" | "掛ける" | "回しかける" | "ふりかける"
+}
+
 fn is_laying(word: Str) -> Bool { word is "のせる" | "乗せる" | "載せる" }
 
 // Whether a word ends as a verb that describes a noun does, like 残った and unlike 残り.

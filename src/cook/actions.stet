@@ -2,12 +2,15 @@
 part of cook
 
 fn Cook.act(edit self, clause: Clause) {
-  // A clause serves one bowl at most. It has to say to serve or else name a dish, and the bowl is
-  // the one that it has just put things in.
+  // A clause serves one bowl at most. It has to say to serve, name a dish or be a かける with no
+  // noun, and the bowl is the one that it has just put things in.
   claim Kitchen.serve.calls.size <= 1
   claim before Kitchen.serve(_, _) {
     clause.action == :serve
       or any noun in clause.targets + clause.objects { noun.thing is :dish(_) }
+      or (verbs.is_garnishing(clause.verb)
+        and clause.objects.is_empty()
+        and clause.targets.is_empty())
   }
 
   claim before Kitchen.serve(_, id) {
@@ -203,7 +206,8 @@ fn Cook.add(edit self, clause: Clause) {
     )
   }
 
-  target = named_target else @unnamed_target(sources, clause)
+  plate = if is_bare_garnish(clause) { @open_plate(sources) } else { none }
+  target = named_target else plate else @unnamed_target(sources, clause)
   if clause.is_relative {
     sources.retain(source => source.origin is :unused(_) or @is_awaited(source, clause, target))
   }
@@ -227,7 +231,7 @@ fn Cook.add(edit self, clause: Clause) {
   prove if is_group { @has_used_group(old self, clause.objects[0]) }
   @record_dip(clause, sources, target, arrived)
   is_food = sources.any(source => source.origin is not :unused(item) or @kitchen.is_solid(item))
-  if is_food and clause.targets.any(noun => noun.thing is :dish(_)) {
+  if plate is not none or (is_food and clause.targets.any(noun => noun.thing is :dish(_))) {
     @kitchen.serve(target)
     @last_served = target
     if arrived == 0 and verbs.may_park(clause.verb) { @kitchen.park(target) }

@@ -60,6 +60,7 @@ type Cook {
   batches: List<Batch> = [],
   batches_in_hand: List<Int> = [],  // those that the sentence is preparing
   last_added: Set<Int> = Set(),     // what was last put into a bowl that didn't have it
+  plates: List<Plate> = [],
   last_served: Int? = none,
   melted: Int? = none,       // the bowl that butter has just been melted in
   previous: Action? = none,  // the action before this one, in the same sentence
@@ -158,6 +159,7 @@ fn Cook.follow_clause(edit self, clause: Clause) {
 
   if clause.is_each { @take_up_other_parts() }
   @act(clause)
+  @record_plate(clause)
 
   // A preparation that has a target is an addition, and has used its means already.
   if clause.action == :serve or (clause.action == :prepare and clause.targets.is_empty()) {

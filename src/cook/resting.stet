@@ -40,6 +40,55 @@ fn Cook.follow_resting(edit self, clause: Clause) {
   if clause.action == :set_aside or @kitchen.has_solids(id) { @kitchen.doubt(id) }
 }
 
+// A plate that foods have been taken out onto. Each keeps its own bowl, to come back by itself.
+data Plate { dish: Text, bowls: List<Int> }
+
+fn Cook.record_plate(edit self, clause: Clause) {
+  if clause.action != :set_aside and not verbs.may_park(clause.verb) { return }
+  for noun in clause.targets {
+    :dish(dish) = noun.thing else continue
+    bowls = @focus.filter_map(held => if held.stuff is :bowl(id) { id } else { none })
+    if not noun.is_another and @plates.find_last_where(plate => plate.dish == dish) is some(at) {
+      @plates[at].bowls.extend(bowls)
+    } else {
+      @plates.push(Plate { dish, bowls })
+    }
+  }
+}
+
+// The fillers of 弱火にかける and ラップにのせる are nouns too, unlike that of 上にかける.
+fn is_bare_garnish(clause: Clause) -> Bool {
+  tools = ["火", "レンジ", "オーブン", "トースター", "グリル", "湯せん", "ラップ", "ペーパー", "手"]
+  verbs.is_garnishing(clause.verb)
+    and clause.objects.is_empty()
+    and clause.targets.is_empty()
+    and not clause.purposes.any(word => tools.any(tool => word.ends_with(tool)))
+}
+
+// Returns the plate that these things go on, with all that's on it in one bowl. There's none if the
+// steps have gone on to another mixture or dish since, which is then what they go on.
+fn Cook.open_plate(edit self, sources: [Source]) -> Int? {
+  plated =
+    Set.of(@plates.flat_map(plate => plate.bowls).filter(id => not @kitchen.bowls[id].is_pan))
+  origins = sources.filter_map(source => source.bowl())
+  if sources.is_empty() or origins.any(id => plated.has(id) or @kitchen.bowls[id].is_served) {
+    return none
+  }
+
+  latest = try @kitchen.latest(id => {
+    is_idle = @kitchen.bowls[id].is_set_aside or @kitchen.bowls[id].is_spent
+    (plated.has(id) or not is_idle) and not origins.has(id) and @kitchen.is_in_use(id)
+  })
+
+  if not plated.has(latest) { return none }
+  plate = @plates.last_where(other => other.bowls.has(latest)) else panic("it's on a plate")
+  for id in plate.bowls.filter(id => id != latest and plated.has(id)) {
+    @kitchen.pour(id, :bowl(latest), fraction.of(1), @site)
+  }
+
+  latest
+}
+
 // If the recipe leaves a plate after 皿に移す and serves something else, it may have forgotten it.
 fn Cook.doubt_parked_plates(edit self) {
   claim before Kitchen.unserve(kitchen, id) {
