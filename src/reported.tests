@@ -120,3 +120,17 @@ test "a sauce is poured on the pork that was taken out onto a plate" {
     "1. フライパンで豚肉を焼き、皿に取る。 / 2. フライパンで醤油とみりんを煮詰め、かける。",
   ) == []
 }
+
+test "implied water and salt get no note once they're poured off" {
+  expect printed(
+    "パスタ 100g / 水 1000ml / 塩 10g / バター 10g / 醤油 小さじ1",
+    "1. パスタを塩ゆでする。 / 2. 湯を切り、バターを和える。 / 3. 器に盛る。",
+  ) == ["6:1: problem: 醤油 is never added [never-added]"]
+}
+
+test "implied water gets a question if the food is only dried" {
+  expect printed(
+    "じゃがいも 2個 / 豚肉 200g / 水 400ml / 醤油 大さじ2",
+    "1. じゃがいもを水にさらし、水気を切る。 / 2. 鍋で豚肉とじゃがいもを炒め、醤油を加えて煮る。 / 3. 器に盛る。",
+  ) == ["4:1: question: 水 is never added, or do the steps mean something else? [never-added]"]
+}
