@@ -15,8 +15,6 @@ These also let a forgotten food pass with no note. Asking would put questions on
 
 These give a sound recipe a problem. Softening them would soften real mistakes too.
 - Does ミリンいれたら add anything? It doesn't, since two unknown words read just like 煮えたら.
-- Is something that's listed used if a step only implies it? The 水 of ゆでる, 水にさらす or 氷水に取る
-  and the 塩 of 塩ゆで are called never added, even if the water is then poured off.
 
 ## Rules that must always hold
 1. No food appears or vanishes: an ingredient's shares always add up to exactly the listed amount.
@@ -85,6 +83,11 @@ These give a sound recipe a problem. Softening them would soften real mistakes t
 - Running out of a listed 少々 is only a question too, unless something else in its group runs out with
   it. Never adding it, or adding only a stated fraction, is a problem.
 - Water, and anything listed as 適量, can be used any number of times. 分量外 isn't tracked.
+- Boiling, 水にさらす and 氷水に取る imply their water or ice, and 塩ゆで its salt. Whatever no step adds of
+  those is a question, and adding them is no second use. They aren't implied if the pan has them
+  already, if the sentence says 分量外, or if they're in a group that a step names.
+- Pouring that water off (湯を切る, 水を切る, ザルにあげる, 水を捨てる, ゆで汁を捨てる) discards what's unused
+  of one entry of each, unless its whole group is forgotten. 水気を切る and draining another food don't.
 - Once a step adds a family by its name, or adds the ① that cut it by that name, any listed name that
   the dictionary lacks is only a question if it's never added. A general name such as 油 isn't a family.
 - A group that's forgotten as a whole is one problem, unless each member would only be a question.

@@ -63,6 +63,19 @@ pub fn is_garnishing(word: Str) -> Bool {
 
 fn is_laying(word: Str) -> Bool { word is "のせる" | "乗せる" | "載せる" }
 
+// A dictionary has these among verbs that need no water, such as 焼く and 切る.
+pub fn is_boiling(word: Str) -> Bool { word.contains("ゆで") or word.contains("茹") }
+
+pub fn is_soaking(word: Str) -> Bool {
+  ["水にさらす", "水に晒す", "水に取る", "水にとる"].any(ending => word.ends_with(ending))
+}
+
+// Whether a verb that drains pours the water off, and doesn't just dry the food, as 水気を切る
+// does.
+pub fn is_pouring_off(word: Str) -> Bool {
+  ["湯", "ザル", "ざる", "ゆで", "茹で", "水を", "水切り"].any(piece => word.contains(piece))
+}
+
 // Whether a word ends as a verb that describes a noun does, like 残った and unlike 残り.
 pub fn is_state(word: Str) -> Bool { word.ends_with("た") or word.ends_with("ている") }
 

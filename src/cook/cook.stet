@@ -1,6 +1,7 @@
 // Follows a recipe's steps as a cook would, moving the ingredients through the kitchen.
 part actions
 part batches
+part baths
 part bowls
 part combining
 part dipping
@@ -60,6 +61,7 @@ type Cook {
   batches: List<Batch> = [],
   batches_in_hand: List<Int> = [],  // those that the sentence is preparing
   last_added: Set<Int> = Set(),     // what was last put into a bowl that didn't have it
+  baths: List<Bath> = [],
   plates: List<Plate> = [],
   last_served: Int? = none,
   melted: Int? = none,       // the bowl that butter has just been melted in
@@ -100,6 +102,7 @@ pub fn follow(dictionary: Dictionary, recipe: Recipe) -> Outcome {
     cook.end_step()
   }
 
+  cook.settle_baths()
   cook.excuse_never_added()
   cook.doubt_parked_plates()
   cook.assume_dish()
@@ -130,12 +133,17 @@ fn Cook.follow_sentence(edit self, sentence: [Token]) {
   for clause in parsed {
     @site.quote = clause.quote
     @season_described(clause, parsed)
-    meant = @with_seasoning(@with_purposes(@with_pan_sauce(@with_spared(clause))), parsed)
+    @record_described_baths(clause)
+    meant = @with_baths_poured(
+      @with_seasoning(@with_purposes(@with_pan_sauce(@with_spared(clause))), parsed)
+    )
     if @as_resting(meant, parsed) is some(resting) {
       @follow_resting(resting)
     } else {
       @follow_clause(@with_described(meant, instructions.described))
     }
+
+    @record_bath(meant, parsed)
   }
 
   // A mark has to be in the list even if nothing of it moves, as in ☆以外の材料.

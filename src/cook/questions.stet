@@ -14,6 +14,15 @@ fn Cook.ask_about(edit self, tokens: [Token], at: Int) {
     "what does {unknowns.map(word => word.text).join(" or ")} mean?"
   }
 
+  // It may well have boiled something, though we don't know what.
+  implied = tokens.flat_map(token => if token.word is :known(:verb(verb)) {
+    implied_by(verb.word)
+  } else {
+    List<Implied>()
+  })
+
+  if not implied.is_empty() { @baths.push(Bath { implied, places: [] }) }
+
   things = tokens.filter_map(token => mention.thing_of(token.word))
   is_contained = not unknowns.is_empty()
     and not things.any(thing => thing is :everything | :seasonings)
