@@ -35,6 +35,8 @@ test "in a pan with no food, describing foods gives the notes that cooking them 
     "なすを切る。 / フライパンにバターを熱し、",
     "フライパンで豚肉を焼いて取り出す。 / バターを熱し、",
     "鍋で豚肉を煮る。 / フライパンにバターを熱し、",
+    "豚肉を切る。 / フライパンにバターを熱し、",
+    "豚肉に酒をふる。 / フライパンにバターを熱し、",
   ]
   for start in starts {
     for end in ["", "豚肉と酒を加える。", "ピーマンを加える。"] {
@@ -76,14 +78,15 @@ test "other descriptions neither add nor excuse anything" {
     == "problem ごま油"
 }
 
-test "a food that's in hand is cooked too, unless it's for later" {
+test "what was cut along with a described food is cooked too, unless it's for later" {
   until = "なすがしんなりするまで炒める。"
   steps = each(
     "なすと豚肉を切る。 / バターを熱し、{until}",
     "なすと豚肉を切る。 / バターを熱し、{until} / 豚肉を加える。",
     "豚肉にバターを塗る。 / {until} / 豚肉を加える。",
     "豚肉にバターを塗る。 / {until} / 1を加える。",
-    "豚肉にバターを塗る。 / フライパンで{until}",
+    "バターで豚肉を焼いて皿に移し、{until} / 豚肉を戻す。",
+    "豚肉となすを切る。 / 鍋でバターが溶けるまで炒める。",
     "バターで豚肉を焼いて取り出し、{until} / 豚肉を戻す。",
     "バターを溶かし、豚肉、{until}",
     "なすの半量を取っておく。 / 豚肉を切る。 / バターで{until} / 豚肉と1を加える。",
@@ -102,4 +105,9 @@ test "the fat that comes out of a food isn't the oil that's listed" {
 test "what's described in a sentence that can't be followed is no problem" {
   expect verdicts("豚肉 / なす", "豚肉をソテーし、なすがしんなりするまで炒める。")
     == "question なす, question 豚肉"
+}
+
+test "a sauce that's mixed just before can still be forgotten" {
+  steps = "ボウルで★を混ぜる。 / フライパンでなすがしんなりするまで炒める。 / 器に盛る。"
+  expect verdicts("なす / ★酒 / ★塩", steps) == "problem 酒、塩"
 }
