@@ -126,7 +126,8 @@ These give a sound recipe a problem. Softening them would soften real mistakes t
 - Wording that only says when or how far, such as 色が変わったら, is passed over without a question.
 - If まで leads to a verb that cooks, the listed foods, seasonings or groups that it describes go into a
   pan that has no food yet. None does if the pan or the verb has a food, or if a step has added some of
-  any of them, and one that's never added is then a question. What was last handled goes in with them,
-  unless it's cooked, set aside or named later. The 油 of 油が出るまで isn't a listed oil.
+  any of them, and one that's never added is then a question. What has just been cut along with one goes
+  in too, unless it's named later, and so does what's in hand if only seasonings are described.
+  The 油 of 油が出るまで isn't a listed oil.
 - Text under a コツ, ポイント or メモ heading isn't read. Among the steps, one with text after its colon
   isn't a heading, and only its own line is skipped.

@@ -57,8 +57,10 @@ fn Cook.has_food_in_pan(self, clause: Clause) -> Bool {
 
   // With no vessel named, a gratin or a toast is heated where it is.
   if @workplace() is some(id) and @kitchen.holds_food(id) {
-    if @previous is not none and @focus_bowl() == id { return true }
-    if not @kitchen.bowls[id].is_served and not @is_wanted_later(:bowl(id)) { return true }
+    is_in_hand = @previous is not none and @focus_bowl() == id
+    is_served = @kitchen.bowls[id].is_served
+    if is_in_hand and not is_served { return true }
+    if (is_in_hand or not is_served) and not @is_wanted_later(:bowl(id)) { return true }
   }
 
   pan = @kitchen.latest(id => {
@@ -68,13 +70,17 @@ fn Cook.has_food_in_pan(self, clause: Clause) -> Bool {
   pan is some(id) and @kitchen.holds_food(id)
 }
 
-// The verb still cooks what's in hand. After 玉ねぎの半量とにんじんを切る, that's just half of the
-// onion, and the carrot too unless it's for later.
+// The verb cooks what's in hand too, unless the description is of some other food. After
+// 玉ねぎの半量とにんじんを切る, that's half of the onion, and the carrot unless it's for later.
 fn Cook.resolve_described(edit self, nouns: [Mention], verb: Quote) -> List<Referent> {
   var referents = List<Referent>()
   for noun in nouns { referents.append(@resolve(noun, :cook)) }
 
-  in_hand = @subject(Clause { action: :cook, quote: verb }).filter(held => {
+  subject = @subject(Clause { action: :cook, quote: verb })
+  is_other = not subject.any(held => referents.any(named => named.stuff == held.stuff))
+  if is_other and @has_solids(referents) { return referents }
+
+  in_hand = subject.filter(held => {
     if referents.first_where(named => named.stuff == held.stuff) is some(named) {
       return named.mention.extent == :unsaid
     }
