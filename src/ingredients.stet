@@ -315,7 +315,7 @@ fn read_row(dictionary: Dictionary, chars: [Char]) -> Row {
   // So may the amount, as in 大さじ1 砂糖.
   var leading = List<Char>()
   if quantity.read_quantity(dictionary, chars, start) is some(found)
-      and found.value is :measure(_) | :rough
+      and found.value is :measure(_) | :rough | :share(_)
       and is_apart_from_name(dictionary, chars, found.end) {
     leading = chars[start..found.end] + [' ']
     is_amount_first = true

@@ -71,7 +71,8 @@ test "a word that only says more about an amount isn't a food" {
 }
 
 test "an unknown name is only doubted where it might be a remark" {
-  listed = each("豚肉 200g なければ、ラム 200g", "豚肉 / 少々 ラム", "豚肉 / 200gラム")
+  listed =
+    each("豚肉 200g なければ、ラム 200g", "豚肉 / 少々 ラム", "豚肉 / 200gラム", "豚肉 / 1/2 ラム")
   expect verdicts(listed, "豚肉を焼く。") == "question ラム"
   expect verdicts("豚肉 / {each("ラム 200g", "お好みで ラム")}", "豚肉を焼く。") == "problem ラム"
 }
