@@ -68,6 +68,7 @@ fn is_bare_garnish(clause: Clause) -> Bool {
 // Returns the plate that these things go on, with all that's on it in one bowl. There's none if the
 // steps have gone on to another mixture or dish since, which is then what they go on.
 fn Cook.open_plate(edit self, sources: [Source]) -> Int? {
+  for edit plate in @plates { plate.bowls.retain(id => not @kitchen.is_empty(id)) }
   plated =
     Set.of(@plates.flat_map(plate => plate.bowls).filter(id => not @kitchen.bowls[id].is_pan))
   origins = sources.filter_map(source => source.bowl())
