@@ -1,20 +1,7 @@
 # Notes
 
 ## Open questions about the spec
-- Is a food that's listed along with a marinade a part of it? In 鶏肉と玉ねぎと醤油を入れて漬ける, then
-  鶏肉を焼く, the onion is taken to go along with the chicken. So is the ピーマン in なすとピーマンと醤油を
-  入れて漬ける, then なすを焼く, which gets no note if it's forgotten. Nothing in the dictionary tells the
-  two apart, and asking about one would ask about both.
-
-These also let a forgotten food pass with no note. Asking would put questions on sound recipes.
-- Should foods that only lie together be cooked together? They are if no vessel is named, which suits
-  パンにチーズをのせる。パンを焼く, but hides the ピーマン in バットになすとピーマンを並べる。なすを焼く.
-- Should a word in the list be asked about if the dictionary lacks it? ★ナンプラー above ★酒 is taken for
-  a heading if neither has an amount. Adding it to the dictionary settles it.
-- Does 油は捨てる throw away a listed oil that no step uses or names again? It does.
-
-These give a sound recipe a problem. Softening them would soften real mistakes too.
-- Does ミリンいれたら add anything? It doesn't, since two unknown words read just like 煮えたら.
+None.
 
 ## Rules that must always hold
 1. No food appears or vanishes: an ingredient's shares always add up to exactly the listed amount.
@@ -25,6 +12,9 @@ These give a sound recipe a problem. Softening them would soften real mistakes t
 6. In a recipe that's followed throughout, any food that fails to reach the dish is reported.
 7. Each note points to the line and column that it's about.
 8. No note says that a step takes 0 of something.
+9. A sound recipe gets no problem for cooking a food まで, topping a plate, implying its water or salt,
+   listing a name twice, putting a tip among its steps, saying 野菜, or listing a food after an amount.
+10. A forgotten food that none of those wordings could explain is still a problem.
 
 ## Other rules
 - Draining throws away the liquid and the seasonings in it, and keeps the food. So pasta that's

@@ -48,15 +48,42 @@ examples/ has seven sound ones.
   `【調味料A】`, `タレの材料`) that lasts until a blank line or the next heading. `A～C` means A, B and C.
 - **A marked heading** (`■甘酢`) is a line with a mark, no amount and a name that the dictionary
   doesn't have as a food, with an ingredient straight below it, unless a line with an amount has the
-  same mark. Steps may call the group by its name or its mark. This has a limit: a food that the
-  dictionary lacks can be taken for a heading, as ★ナンプラー is above ★酒 if neither has an amount, and
-  then it isn't reported if it's forgotten. Adding the food to the dictionary settles it.
+  same mark. Steps may call the group by its name or its mark.
 - **A heading's name** may say what a food is for, so `薬味に小ねぎをのせる` adds just the 小ねぎ. It may
   also be part of a verb, so `下味をつける` adds what's unused of `【下味】`.
 - **Steps** are numbered (`1.`, `①`, `【1】`), or else each line is one. The numbers may start again
-  after 下準備. `①を加える` adds what step 1 made, and `①～③` what steps 1 to 3 did.
+  after 下準備. `①を加える` adds what step 1 made, and `①～③` what steps 1 to 3 did. A tip such as
+  `ポイント：強火で` is skipped, and so is all that's under a ポイント that stands alone.
 - **Portions** are fractions (`半量`, `1/3`, `3分の2`), amounts (`大さじ1` of a listed `大さじ3`) or `残り`.
   After `半分をつぶし、残りは輪切りにする`, `つぶしたバナナ` takes just the half that was mashed.
+- **Implied foods** count too. `玉ねぎが透き通るまで炒める` puts the onion in a pan that has no food yet, and
+  `塩ゆでする` with `湯を切る` accounts for the listed water and salt.
+- **A plate** is served by the bare `かける` of `醤油を煮詰め、かける`, even after `皿に取る`.
+
+## Limits
+The wording can't settle these. A forgotten food gets no note:
+- **In a marinade.** After `なすとピーマンと醤油を入れて漬ける`, `なすを焼く` takes the ピーマン along.
+- **Lying together.** After `バットになすとピーマンを並べる`, `なすを焼く` with no vessel cooks both. So does
+  `なすがしんなりするまで炒める` after `なすとピーマンを切る`, unless a later step names the ピーマン.
+- **Taken for a heading,** as ★ナンプラー is above ★酒 if neither has an amount. Adding the food to the
+  dictionary settles it.
+- **Thrown away.** `油は捨てる` discards a listed oil that no step uses or names again. Pouring off implied
+  water discards what's unused of the listed 水, and of the 塩 of 塩ゆで, even if it was for something else.
+- **On a plate.** What's parked by `皿に移す` counts as served if nothing else is served later, or anything
+  more goes onto the plate or comes off it. A later `皿に盛る` or a bare `盛る` means that same plate.
+- **Taken for a remark.** A later name on a line needs its own amount after it. If the dictionary lacks
+  it, it needs a 、 before it too.
+
+A sound recipe gets a problem:
+- `ミリンいれたら` adds nothing, since two unknown words read just like 煮えたら. Nor does
+  `玉ねぎがしんなりしたら`, or まで before a verb that doesn't cook.
+- After `皿に取る`, only かける, のせる and 添える find the plate by themselves, and only with no noun.
+
+There's only a question, whether the recipe is sound or not, if no step adds:
+- a food that まで describes, when the pan has a food or some of those described have been added
+- implied water or salt that isn't poured off, or a second entry of it. `水気を切る` only dries the food
+- a name that the dictionary lacks, once a step has added a family such as 野菜, even if it's no vegetable
+- such a name after 、 or a line's first amount, even if it's a remark, as in `キャベツ 1/4個、正味 300g`
 
 ## The dictionary
 dictionary.txt is one to start from. It has `[section]` headings, and `#` starts a comment. Words on
@@ -73,7 +100,7 @@ name.
 | `mixtures` | names such as タレ and 生地 |
 | `liquids`, `scraps` | byproducts such as ゆで汁 and 皮, which are tracked if a step keeps them |
 | `pans`, `bowls`, `dishes` | vessels. What's put on a dish is served, unless it's only resting there, as in 皿に取る |
-| `actions` | `add: 加える 足す`. Give a verb's dictionary form, or a noun that takes する. The actions are `prepare`, `divide`, `put`, `add`, `top`, `mix`, `beat`, `cook`, `make`, `set_aside`, `drain`, `discard` and `serve`. Under `beat`, 溶かす (or とかす, 融かす) also means melting, so a food can be cooked in the butter. Under `put`, `add` or `top`, 浸す, 漬ける and 絡める also mean that the food goes on by its own name. トッピングする needs no entry |
+| `actions` | `add: 加える 足す`. Give a verb's dictionary form, or a noun that takes する. The actions are `prepare`, `divide`, `put`, `add`, `top`, `mix`, `beat`, `cook`, `make`, `set_aside`, `drain`, `discard` and `serve`. Under `beat`, 溶かす (or とかす, 融かす) also means melting, so a food can be cooked in the butter. Under `put`, `add` or `top`, 浸す, 漬ける and 絡める also mean that the food goes on by its own name. トッピングする needs no entry. A verb with ゆで or 茹で in it, or that ends in 水にさらす or 水に取る, also implies water |
 | `portions` | `1/2: 半量`, or `rest`, `a_little` or `to_taste` in place of the fraction |
 | `units`, `other_units` | `ml cc` or `大さじ: 15 ml`, and units that don't measure food, such as 分 |
 | `fillers` | words that move nothing, such as 弱火 |
@@ -105,14 +132,18 @@ for every input.
 - What's left over after the last step is exactly what's unused, and what's in a bowl that's neither
   served nor spent, apart from staples and anything steeped that's set aside.
 - Each leftover gets a note, unless a sentence that gets a question names it. If all of the wording was
-  followed, that note is a problem, unless an amount is recorded as inexact or the bowl as doubtful.
+  followed, that note is a problem, unless an amount is recorded as inexact, the bowl as doubtful, or
+  each unused ingredient in the note as one that the wording may explain.
 - Each note on forgotten food is about leftovers alone, so nothing that's recorded as discarded or
   served is called forgotten.
 - A bowl only becomes spent when a food is taken out of it, and stops being spent when anything is
   added. It never holds a food, other than one that has been the coating of another.
-- A bowl is only served by a clause that says to serve or names a dish, and it's the one that the
-  clause has just put things in. Otherwise one bowl at most is taken to be the dish, after the last
-  step and only if nothing is served. That bowl has a food in it if any has.
+- A bowl is only served by a clause that says to serve, names a dish, or is a verb such as かける with
+  no object or target. It's the one that the clause has just put things in. Otherwise one bowl at most
+  is taken to be the dish, after the last step and only if nothing is served. That bowl has a food in
+  it if any has.
+- A bowl only stops being served if it's recorded as parked on a plate and not as the last one served.
+  It's then recorded as doubtful.
 
 **Unclear wording**
 - A sentence that can't be parsed moves nothing, and each piece of wording that's recorded as unclear
@@ -135,7 +166,8 @@ and puts nothing back among the unused, and that a mixture that leaves its vesse
 Reading the Japanese is only tested: which foods and marks the list has, which lines are headings,
 which words are unclear, which amount a fraction is of once a food is in a bowl, which portion a
 preparation names, which food is dipped in which, what each step moves and where to, what it discards
-or serves, and what's a guess. So are noticing a second use or an undefined group, how much of a
+or serves, what it implies or pours off, which entry an amount chooses, which plate is parked or topped,
+and what's a guess. So are noticing a second use or an undefined group, how much of a
 mixture is left, the notes' wording, splitting the text into lines, and tracing a respelled character
 back to its column. The tests have examples, plain models of headings, groups, portions, waiting foods
 and columns, wordings that have to agree with each other, random steps, and sound recipes with each
