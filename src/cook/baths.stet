@@ -64,10 +64,9 @@ fn Cook.record_described_baths(edit self, clause: Clause) {
 // This comes after the clause has been followed, so that its food is in focus.
 fn Cook.record_bath(edit self, clause: Clause, sentence: [Clause]) {
   // One dictionary has 氷水に取る as a verb, and another has only 氷水 and 取る.
-  water = clause.targets.first_where(noun => @is_staple(noun))
-  var implied =
-    implied_by(if water is some(noun) { "{noun.quote.text}に{clause.verb}" } else { "" })
-  if implied.is_empty() or verbs.is_boiling(clause.verb) { implied = implied_by(clause.verb) }
+  water = clause.targets.first_where(noun => clause.action != :cook and @is_staple(noun))
+  lead = if water is some(noun) { "{noun.quote.text}に" } else { "" }
+  var implied = implied_by("{lead}{clause.verb}")
   if implied.is_empty() { return }
   if implied.has(:ice) and @listed.any(entry => entry.spelling == "氷水") { implied = [:ice] }
 
