@@ -16,19 +16,20 @@ table Wetting | text: Str                | implies: Str {
   fried       | "なすを焼く"             | ""
 }
 
-table Drying  | text: Str                          | pours_off: Bool {
-  nothing     | ""                                 | false
-  drained     | "湯を切る。"                       | true
-  politely    | "お湯を切る。"                     | true
-  by_name     | "なすの湯を切る。"                 | true
-  colander    | "ザルにあげる。"                   | true
-  thrown_away | "水を捨てる。"                     | true
-  taken_out   | "なすを取り出し、ゆで汁は捨てる。" | true
-  dried       | "水気を切る。"                     | false
-  wiped       | "水気を拭く。"                     | false
-  not_drained | "湯を切らずに冷ます。"             | false
-  other_food  | "豆腐をザルにあげる。"             | false
-  other_pan   | "別の鍋で豆腐を煮て、湯を切る。"   | false
+table Drying  | text: Str                                  | pours_off: Bool {
+  nothing     | ""                                         | false
+  drained     | "湯を切る。"                               | true
+  politely    | "お湯を切る。"                             | true
+  by_name     | "なすの湯を切る。"                         | true
+  colander    | "ザルにあげる。"                           | true
+  thrown_away | "水を捨てる。"                             | true
+  taken_out   | "なすを取り出し、ゆで汁は捨てる。"         | true
+  dried       | "水気を切る。"                             | false
+  wiped       | "水気を拭く。"                             | false
+  not_drained | "湯を切らずに冷ます。"                     | false
+  other_food  | "豆腐をザルにあげる。"                     | false
+  left_pan    | "別の鍋で豆腐を煮て取り出し、湯を捨てる。" | false
+  other_pan   | "別の鍋で豆腐を煮て、湯を切る。"           | false
 }
 
 test "what's implied is a question until it's added or poured off, and all else is a problem" {

@@ -153,7 +153,7 @@ fn Cook.baths_meant(self, clause: Clause) -> List<Int> {
 
   // 湯を捨てる may come after the food has left its water, but not once another pan is in hand.
   names_water = clause.verb.contains("湯") or clause.objects.any(noun => @is_bath_water(noun))
-  is_other_pan = places.any(place => place is :bowl(id) and @kitchen.bowls[id].is_pan)
+  is_other_pan = places.any(place => place is :bowl(id) and @has_been_pan(id))
     and not clause.objects.any(noun => noun.thing is :byproduct(_))
   if names_water and not is_other_pan and not @baths.is_empty() { [@baths.size - 1] } else { [] }
 }
