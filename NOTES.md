@@ -1,7 +1,9 @@
 # Notes
 
 ## Open questions about the spec
-None.
+- A question quotes `ソテー(強め)` as `ソテー強め`, without its brackets, spaces or line break, and so does the
+  sheet. WORDING matches letter for letter, so the editor has to respell or shorten that line. Should it
+  match as it's quoted?
 
 ## Rules that must always hold
 1. No food appears or vanishes: an ingredient's shares always add up to exactly the listed amount.
@@ -10,11 +12,14 @@ None.
 4. What's deliberately drained or discarded is never called forgotten.
 5. Wording that the checker can't follow yields only a question, and never a problem.
 6. In a recipe that's followed throughout, any food that fails to reach the dish is reported.
-7. Each note points to the line and column that it's about.
+7. Each note points to the line and column that it's about, in the submission as written. What's in an
+   answer points to the start of its WORDING.
 8. No note says that a step takes 0 of something.
 9. A sound recipe gets no problem for cooking a food まで, topping a plate, implying its water or salt,
    listing a name twice, putting a tip among its steps, saying 野菜, or listing a food after an amount.
 10. A forgotten food that none of those wordings could explain is still a problem.
+11. Answers never change the notes of a submission that has no `unclear` or `not-listed` question.
+12. An unedited sheet is a valid answers file, and changes no note.
 
 ## Other rules
 - Draining throws away the liquid and the seasonings in it, and keeps the food. So pasta that's
@@ -121,3 +126,16 @@ None.
   The 油 of 油が出るまで isn't a listed oil.
 - Text under a コツ, ポイント or メモ heading isn't read. Among the steps, one with text after its colon
   isn't a heading, and only its own line is skipped.
+- Answers reword sentences, and never the layout: an answer of ② at the start of a line doesn't start step 2.
+  WORDING has to lie within one line of one sentence, without its closing 。, and to cover whole
+  characters, so 1 isn't found in ①.
+- The longer word that hides a WORDING is one that the checker reads at that place. A verb's forms, units,
+  the list's headings and the checker's own words (調味料, それぞれ) count too.
+- Two wordings or answers that the dictionary would spell alike (ﾀﾚ and タレ) are the same one, and the
+  first spelling is used. ？, － and, in a line with no =, ＝ may be full-width. Only a plain # starts a comment.
+- A heading that's repeated goes on with its section. Only a file's first mistake is reported, even if it's
+  under the heading of a submission that isn't in the run.
+- A # between a heading's brackets is part of the name. If a name's own ] would spoil its heading, as in
+  `a]#b`, the heading has U+FFFD for it. `[3] = [2]` is an answer, and not a heading.
+- The sheet gives the line that the wording itself is on. A submission that's named twice counts once.
+  The names that it suggests are ingredients, and not headings.
