@@ -98,6 +98,9 @@ fn standard_char(c: Char) -> Char {
 
 pub fn Line.text(self, start: Int, end: Int) -> Text { text_of(@chars[start..end]) }
 
+// Whether `chars` can be cut here without cutting a written character, as it can't inside ①.
+pub fn Line.is_boundary(self, at: Int) -> Bool { @origins.get(at - 1) != @origins.get(at) }
+
 // Returns a stretch of this line, whose quotes still have their places in the whole of it.
 pub fn Line.stretch(self, start: Int, end: Int) -> Line {
   claim result.number == @number and result.origins == @origins[start..end]
@@ -128,13 +131,15 @@ pub fn Line.quote(self, start: Int, end: Int) -> Quote {
 }
 
 // Splits a text into lines, which may end with LF, CR LF or CR.
+pub fn rows(text: Str) -> List<Text> {
+  text.trim_prefix("\u{feff}").replace("\r\n", "\n").replace("\r", "\n").lines().map(row => "{row}")
+}
+
 pub fn split(text: Str) -> List<Line> {
   claim every index, line in result { line.number == index + 1 }
 
   var lines = List<Line>()
-  for index, row in text.trim_prefix("\u{feff}").replace("\r\n", "\n").replace("\r", "\n").lines() {
-    lines.push(Line.new(index + 1, row))
-  }
+  for index, row in rows(text) { lines.push(Line.new(index + 1, row)) }
 
   lines
 }
