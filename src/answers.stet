@@ -1,13 +1,10 @@
 // An editor's answers to the checker's questions, which say what a wording is to be read as.
 import printf
 import unicode
-import ./line { Line, text_of }
-import ./quantity { Found }
-
-pub type Answer = wording(Text) | filler
+import ./line { Line, Reading, Replacement }
 
 // Its keys are the wordings, in their standard spelling.
-type Section = Map<Text, Answer>
+type Section = Map<Text, Reading>
 
 pub type Answers {
   for_all: Section = Map(),
@@ -62,7 +59,7 @@ fn Answers.add_entry(edit self, heading: Text?, entry: Str) {
   if line.normalize(reply).starts_with("?") { return }
 
   wording = line.normalize(written)
-  answer: Answer = if line.normalize(reply) == "-" { :filler } else { :wording(reply) }
+  answer: Reading = if line.normalize(reply) == "-" { :filler } else { :wording(reply) }
   @sizes.push_unique(wording.char_count())
   edit section = if heading is some(name) {
     @by_heading.get_or_insert(name, Map())
@@ -83,7 +80,7 @@ fn trimmed(side: Str) -> Text? {
   source.quote(first, last + 1).text
 }
 
-fn are_alike(first: Answer, second: Answer) -> Bool {
+fn are_alike(first: Reading, second: Reading) -> Bool {
   match (first, second) {
     (:wording(one), :wording(other)) => line.normalize(one) == line.normalize(other)
     else => first == second
@@ -98,17 +95,17 @@ pub fn Answers.longest_at(
   source: Line,
   start: Int,
   limit: Int,
-) -> Found<Answer>? {
+) -> Replacement? {
   if not source.is_boundary(start) { return none }
   for size in @sizes {
     end = start + size
     if end > limit or not source.is_boundary(end) { continue }
     wording = source.text(start, end)
-    if @by_heading.get(heading) is some(own) and own.get(wording) is some(value) {
-      return Found { value, end }
+    if @by_heading.get(heading) is some(own) and own.get(wording) is some(reading) {
+      return Replacement { start, end, reading }
     }
 
-    if @for_all.get(wording) is some(value) { return Found { value, end } }
+    if @for_all.get(wording) is some(reading) { return Replacement { start, end, reading } }
   }
 
   none

@@ -1,7 +1,7 @@
 // Returns the answer that a text starts with, in the submission of this name.
-fn answer_to(file: Str, text: Str, name: Str = "a.txt") -> Answer? {
+fn answer_to(file: Str, text: Str, name: Str = "a.txt") -> Reading? {
   source = Line.new(1, text)
-  parse(file).longest_at(heading_for(name), source, 0, source.chars.size)?.value
+  parse(file).longest_at(heading_for(name), source, 0, source.chars.size)?.reading
 }
 
 test "blank lines, spaces and comments are left out" {

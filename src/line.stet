@@ -1,25 +1,34 @@
 // A line of a submission in one standard spelling, which remembers where each character came from.
 import unicode
 
-// A piece of a submission, as its author wrote it. Lines and columns count characters from 1.
-// Only `Line.quote` gives one a place, so no other module can make one up or shift it.
-pub type Quote { pub readonly line: Int, pub readonly column: Int, pub readonly text: Text }
+// A piece of a submission, as its author wrote it or an editor's answers reworded it. Lines and
+// columns count characters from 1. Only `Line.quote` gives one a place, so no other module can make
+// one up or shift it.
+pub type Quote {
+  pub readonly line: Int,
+  pub readonly column: Int,  // in the line as it's read, which keeps an answer's words in order
+  pub readonly written_column: Int,  // in the line as it was written, which is where notes point
+  pub readonly text: Text,
+}
 
 pub fn Quote.reworded(self, take text: Text) -> Quote {
   claim result.line == @line and result.column == @column
+  claim result.written_column == @written_column
 
-  Quote { line: @line, column: @column, text }
+  Quote { ..self, text }
 }
 
 pub type Line {
   pub readonly number: Int,
   pub readonly chars: List<Char>,
   original: List<Char>,
-  origins: List<Int>,  // for each of `chars`, where it starts in `original`
+  origins: List<Int>,                  // for each of `chars`, where it starts in `original`
+  written_columns: List<Int>? = none,  // for each of `original`, if the line has been reworded
 }
 
 pub fn Line.new(number: Int, text: Str) -> Line {
   claim result.number == number and result.original == text.char_list()
+  claim result.written_columns is none
 
   var chars = List<Char>(), origins = List<Int>(), origin = 0
   for grapheme in unicode.graphemes(text) {
@@ -104,22 +113,78 @@ pub fn Line.is_boundary(self, at: Int) -> Bool { @origins.get(at - 1) != @origin
 // Returns a stretch of this line, whose quotes still have their places in the whole of it.
 pub fn Line.stretch(self, start: Int, end: Int) -> Line {
   claim result.number == @number and result.origins == @origins[start..end]
-  claim result.original.is_prefix_of(@original)
+  claim result.original.is_prefix_of(@original) and result.written_columns == @written_columns
 
   Line {
     number: @number,
     chars: @chars[start..end],
     original: @original[..@origins.get(end) else @original.size],
     origins: @origins[start..end],
+    written_columns: @written_columns,
   }
 }
 
-// Returns what the author wrote for `chars[start..end]`.
+pub type Reading = wording(Text) | filler
+
+// Says how to read a line's `chars[start..end]`.
+pub data Replacement { start: Int, end: Int, reading: Reading }
+
+// This one character is the standard spelling of any wording that's been made a filler. No line has
+// a line break of its own, so it can't be part of any other word.
+pub const filler = '\n'
+
+// Returns the line as it's read with these replacements, which are in order and don't overlap.
+pub fn Line.reworded(self, replacements: [Replacement]) -> Line {
+  require @written_columns is none
+
+  var original = List<Char>(), columns = List<Int>(), filler_columns = Set<Int>(), done = 0
+  for replacement in replacements {
+    first = @origins[replacement.start]
+    after = @origins.get(replacement.end) else @original.size
+    for at in done..first {
+      original.push(@original[at])
+      columns.push(at + 1)
+    }
+
+    wording = match replacement.reading {
+      :wording(text) => text.char_list()
+      :filler => {
+        filler_columns.add(first + 1)
+        copy @original[first..after]
+      }
+    }
+
+    for c in wording {
+      original.push(c)
+      columns.push(first + 1)
+    }
+
+    done = after
+  }
+
+  for at in done..@original.size {
+    original.push(@original[at])
+    columns.push(at + 1)
+  }
+
+  spelled = Line.new(@number, text_of(original))
+  var chars = List<Char>(), origins = List<Int>()
+  for at, origin in spelled.origins {
+    is_filler = filler_columns.has(columns[origin])
+    if is_filler and origins.last() is some(last) and columns[last] == columns[origin] { continue }
+    chars.push(if is_filler { filler } else { spelled.chars[at] })
+    origins.push(origin)
+  }
+
+  Line { number: @number, chars, original, origins, written_columns: columns }
+}
+
+// Returns what the author or an answer has for `chars[start..end]`.
 pub fn Line.quote(self, start: Int, end: Int) -> Quote {
   require 0 <= start < end <= @chars.size
   claim result.line == @number and result.column == @origins[start] + 1
 
-  // The author's line has the quote's text at the quote's column.
+  // The line has the quote's text at the quote's column.
   claim any after in result.column - 1..=@original.size {
     result.text == text_of(@original[result.column - 1..after])
   }
@@ -127,7 +192,12 @@ pub fn Line.quote(self, start: Int, end: Int) -> Quote {
   last = @origins[end - 1]
   after = @origins[end..].first_where(origin => origin > last) else @original.size
   first = @origins[start]
-  Quote { line: @number, column: first + 1, text: text_of(@original[first..after]) }
+  Quote {
+    line: @number,
+    column: first + 1,
+    written_column: if @written_columns is some(columns) { columns[first] } else { first + 1 },
+    text: text_of(@original[first..after]),
+  }
 }
 
 // Splits a text into lines, which may end with LF, CR LF or CR.
@@ -150,16 +220,16 @@ expect normalize("大さじ1½、½個") == "大さじ1と1/2、1/2個"
 expect normalize("⭐\u{fe0f}〇") == "★○"
 
 expect split("\u{feff}a\r\nb\rc\n").map(line => line.quote(0, 1)) == [
-  Quote { line: 1, column: 1, text: "a" },
-  Quote { line: 2, column: 1, text: "b" },
-  Quote { line: 3, column: 1, text: "c" },
+  Quote { line: 1, column: 1, written_column: 1, text: "a" },
+  Quote { line: 2, column: 1, written_column: 1, text: "b" },
+  Quote { line: 3, column: 1, written_column: 1, text: "c" },
 ]
 
 test "a quote has the author's spelling and column" {
   line = Line.new(7, "①にｺﾞﾏを")
   expect line.text(4, 6) == "ゴマ"
-  expect line.quote(4, 6) == Quote { line: 7, column: 3, text: "ｺﾞﾏ" }
-  expect line.quote(1, 2) == Quote { line: 7, column: 1, text: "①" }
+  expect line.quote(4, 6) == Quote { line: 7, column: 3, written_column: 3, text: "ｺﾞﾏ" }
+  expect line.quote(1, 2) == Quote { line: 7, column: 1, written_column: 1, text: "①" }
 }
 
 test "any quote is found at its column" (text: Text) {
@@ -196,4 +266,16 @@ test "a piece's column counts the characters that the author wrote before it" (
     start = end
     column += piece.written.char_count()
   }
+}
+
+test "a reworded line has its own order, and the columns that were written" {
+  line = Line.new(7, "ﾀﾞﾚと㌔にｺﾞﾏ").reworded([
+    Replacement { start: 0, end: 2, reading: :wording("①の半量") },
+    Replacement { start: 3, end: 6, reading: :filler },
+  ])
+  expect text_of(line.chars) == "(1)の半量と{filler}ゴマ"
+  expect line.quote(0, 3) == Quote { line: 7, column: 1, written_column: 1, text: "①" }
+  expect line.quote(4, 7) == Quote { line: 7, column: 3, written_column: 1, text: "半量と" }
+  expect line.quote(7, 8) == Quote { line: 7, column: 6, written_column: 5, text: "㌔に" }
+  expect line.quote(8, 10) == Quote { line: 7, column: 8, written_column: 7, text: "ｺﾞﾏ" }
 }

@@ -44,7 +44,7 @@ fn read_dictionary(file: cli.File) -> Dictionary {
 
 // The text quotes the submission, which mustn't be able to control the editor's terminal.
 fn print_at(name: Str, quote: Quote, text: Str) {
-  Console.print(printf.replace_control_chars("{name}:{quote.line}:{quote.column}: {text}"))
+  Console.print(printf.replace_control_chars("{name}:{quote.line}:{quote.written_column}: {text}"))
 }
 
 fn check_file(supplied: Dictionary, path: Path?, name: Str, shows_trace: Bool) -> Status {

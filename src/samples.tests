@@ -21,7 +21,7 @@ pub fn submission(listed: Str, steps: Str) -> Text {
 pub fn printed(supplied: Dictionary, listed: Str, steps: Str) -> List<Text> {
   report = check.check(supplied, submission(listed, steps)) catch e { panic("{e.message}") }
   report.notes.map(note => {
-    place = "{note.quote.line}:{note.quote.column}"
+    place = "{note.quote.line}:{note.quote.written_column}"
     "{place}: {note.severity.name}: {note.message} [{note.kind.code}]"
   })
 }
