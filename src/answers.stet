@@ -12,13 +12,17 @@ pub type Answers {
   sizes: List<Int> = [],  // of the wordings, in characters, with the largest first
 }
 
+pub fn Answers.new() -> Answers { Answers {} }
+
+pub fn Answers.is_empty(self) -> Bool { @sizes.is_empty() }
+
 pub data Error { line_number: Int, message: Text }
 
 // What's wrong with one line, before its number is added.
 data Mistake { message: Text }
 
 pub fn parse(text: Str) -> Answers {
-  var answers = Answers {}, heading: Text? = none
+  var answers = Answers.new(), heading: Text? = none
   for index, row in line.rows(text) {
     if read_heading(row) is some(name) {
       heading = name

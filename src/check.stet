@@ -1,10 +1,12 @@
 // Checks one submission.
+import ./answers { Answers }
 import ./audit
 import ./cook/cook { Outcome }
 import ./dictionary { Dictionary }
 import ./kitchen { Kitchen }
 import ./notes { Finding, Note }
 import ./recipe
+import ./rewording
 import ./stock { Place }
 
 pub data Report { notes: List<Note>, kitchen: Kitchen }
@@ -52,12 +54,25 @@ spec fn Report.is_fair(self) -> Bool {
   }
 }
 
-pub fn check(dictionary: Dictionary, submission: Str) -> Report {
+// The submission's name says which of the answers are its own.
+pub fn check(
+  dictionary: Dictionary,
+  submission: Str,
+  answers: Answers = Answers.new(),
+  name: Str = "-",
+) -> Report {
   claim if succeeds {
     result.misses_nothing() and result.is_firm() and result.is_fair()
   }
 
-  report_on(cook.follow(dictionary, recipe.read(dictionary, submission)))
+  written = recipe.read(dictionary, submission)
+  outcome = cook.follow(dictionary, written)
+  if outcome.gaps.is_empty() or answers.is_empty() { return report_on(outcome) }
+
+  questions = outcome.gaps.map(gap => gap.quote)
+  report_on(
+    cook.follow(dictionary, rewording.reword(dictionary, written, questions, answers, name))
+  )
 }
 
 fn report_on(take outcome: Outcome) -> Report {

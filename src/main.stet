@@ -1,4 +1,4 @@
-// recipe-check --dictionary FILE [--trace] [RECIPE...]
+// recipe-check --dictionary FILE [--answers FILE] [--trace] [RECIPE...]
 //
 // Prints the notes on each submission. Exits with 1 if any has a problem, and with 2 if anything
 // couldn't be read.
@@ -6,6 +6,7 @@ import cli
 import io
 import printf
 import system
+import ./answers { Answers }
 import ./check
 import ./dictionary { Dictionary }
 import ./line { Quote }
@@ -15,6 +16,7 @@ import ./trace
 // Checks that every ingredient of a recipe reaches the dish, once.
 data Options {
   dictionary: cli.File,           // the ingredient aliases, actions and portion words
+  answers: cli.File?,             // what the wordings that get questions mean, as WORDING = ANSWER
   trace: Bool,                    // also print where each step moves each ingredient
   recipes: List<cli.FileOrDash>,  // the submissions, or standard input if there are none
 }
@@ -42,22 +44,36 @@ fn read_dictionary(file: cli.File) -> Dictionary {
   }
 }
 
+fn read_answers(given: cli.File?) -> Answers {
+  file = given else return Answers.new()
+  text = read_text(file.path(), file.text())
+  answers.parse(text) catch e {
+    fail Failure { message: "{file.text()}:{e.line_number}: {e.message}" }
+  }
+}
+
 // The text quotes the submission, which mustn't be able to control the editor's terminal.
 fn print_at(name: Str, quote: Quote, text: Str) {
   Console.print(printf.replace_control_chars("{name}:{quote.line}:{quote.written_column}: {text}"))
 }
 
-fn check_file(supplied: Dictionary, path: Path?, name: Str, shows_trace: Bool) -> Status {
+fn check_file(
+  supplied: Dictionary,
+  answered: Answers,
+  path: Path?,
+  name: Str,
+  shows_trace: Bool,
+) -> Status {
   // The report's notes are printed, and only a problem among them fails the check.
   claim if succeeds {
-    any check.check(_, _) returned report {
+    any check.check(_, _, _, _) returned report {
       print_notes(found: report.notes) called
         and (result == :has_problems) == any note in report.notes { note.severity == :problem }
     }
   }
 
   submission = read_text(path, name)
-  found = check.check(supplied, submission) catch e {
+  found = check.check(supplied, submission, answered, name) catch e {
     fail Failure { message: "{name}: {e.message}" }
   }
 
@@ -86,16 +102,20 @@ fn report(failure: Failure) -> u8 {
 fn main() -> u8 {
   options = cli.read<Options>("recipe-check") catch e { return cli.report(e) }
   supplied = read_dictionary(options.dictionary) catch e { return report(e) }
+  answered = read_answers(options.answers) catch e { return report(e) }
   if options.recipes.is_empty() {
-    return (check_file(supplied, none, "-", options.trace).code) catch e { report(e) }
+    return (check_file(supplied, answered, none, "-", options.trace).code) catch e { report(e) }
   }
 
   // One submission that can't be read doesn't hold up the others.
   var code: u8 = 0
   for file in options.recipes {
-    code = max(code, (check_file(supplied, file.path(), file.text(), options.trace).code) catch e {
-      report(e)
-    })
+    code = max(
+      code,
+      (check_file(supplied, answered, file.path(), file.text(), options.trace).code) catch e {
+        report(e)
+      },
+    )
   }
 
   code

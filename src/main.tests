@@ -90,3 +90,142 @@ test "a reader that goes away ends the tool with 141" with scenarios {
     expect process.wait_for_exit(1m) == 141
   })
 }
+
+test "answers that can't be read stop the run" with scenarios {
+  with_tool(() => {
+    write_file("mistaken", "# answers\n[other]\n鍋肌")
+    write_file("shift-jis", [0x8d, 0xde, 0x97, 0xbf])
+    (file, message) = each(
+      ("mistaken", "mistaken:3: expected WORDING = ANSWER"),
+      ("missing", "missing: no such file or folder"),
+      ("shift-jis", "shift-jis: the text isn't UTF-8"),
+    )
+    expect run_command("-d words --answers {file} bad")
+      == CommandResult { exit_code: 2, stderr: "recipe-check: {message}\n" }
+  })
+}
+
+const small_dictionary = [
+  "[foods]\n豚肉\nひき肉\n玉ねぎ\nなす\nもやし\nご飯",
+  "[seasonings]\nしょうゆ 醤油\nみりん\n砂糖\n塩\nカレールー",
+  "[staples]\n水",
+  "[pans]\nフライパン\n鍋",
+  "[bowls]\nボウル",
+  "[dishes]\n皿\n器",
+  "[actions]\nprepare: 切る 寄せる\nput: 入れる\nadd: 加える 戻す\ntop: かける のせる ふる\nmix: 混ぜる こねる\ncook: 焼く 炒める 煮る ゆでる\nset_aside: 取り出す\ndiscard: 捨てる\nserve: 盛る",
+  "[portions]\n1/2: 半量\nrest: 残り",
+  "[units]\nml\n小さじ: 5 ml\n大さじ: 15 ml\ng\n個\n本",
+  "[fillers]\n弱火",
+]
+
+fn with_small_dictionary(scene: fn()) {
+  scenarios.run(main, autostart: false, () => {
+    write_file("words.txt", small_dictionary.join("\n"))
+    scene()
+  })
+}
+
+test "answers turn questions into problems, at the places that were written" with scenarios {
+  with_small_dictionary(() => {
+    write_file(
+      "answers.txt",
+      "# for every submission\n鍋肌から = -\n\n[-]\n  豚肉=豚ロース薄切り肉  # the only pork\n[other.txt]\n豚肉 = 玉ねぎ\n",
+    )
+    input = samples.submission(
+      "豚ロース薄切り肉 200g / 玉ねぎ 1個 / 醤油 大さじ1 / みりん 大さじ1",
+      "1. フライパンで豚肉を焼き、醤油を加える。 / 2. 鍋肌からみりんと醤油を加える。 / 3. 器に盛る。",
+    )
+    expect run_command("-d words.txt --answers answers.txt", input: input) == CommandResult {
+      exit_code: 1,
+      stdout: """
+        -:3:1: problem: 玉ねぎ is never added [never-added]
+        -:8:12: problem: 醤油 is used again, but none is left after step 1 [used-twice]
+
+        """,
+    }
+  })
+}
+
+test "a submission has its own answers, and one with no question has none" with scenarios {
+  with_small_dictionary(() => {
+    write_file(
+      "answers.txt",
+      "ハンバーグ = ②\n砂糖 = 砂糖と塩\n[a.txt]\nハンバーグ = ? ひき肉\n[b.txt]\nハンバーグ = ①\n",
+    )
+    write_file(
+      "a.txt",
+      samples.submission(
+        "ひき肉 200g / 醤油 大さじ1",
+        "1. ボウルにひき肉を入れてこねる。 / 2. フライパンで①を焼いて取り出す。 / 3. 器にハンバーグを盛り、醤油をかける。",
+      ),
+    )
+    write_file(
+      "b.txt",
+      samples.submission(
+        "ひき肉 200g / なす 1本",
+        "1. フライパンでひき肉を焼いて取り出す。 / 2. なすを焼く。 / 3. 器にハンバーグとなすを盛る。",
+      ),
+    )
+    write_file(
+      "c.txt",
+      samples.submission(
+        "なす 1本 / 砂糖 大さじ1 / 塩 小さじ1",
+        "1. フライパンでなすを炒め、砂糖を加える。 / 2. 器に盛る。",
+      ),
+    )
+    expect run_command("-d words.txt --answers answers.txt a.txt b.txt c.txt") == CommandResult {
+      exit_code: 1,
+      stdout: "c.txt:4:1: problem: 塩 is never added [never-added]\n",
+    }
+  })
+}
+
+test "what an answer leaves unknown still gets its question" with scenarios {
+  with_small_dictionary(() => {
+    write_file("answers.txt", "カレー = ②\nカレーの鍋 = 鍋\nあらじお = 粗じお\n粗じお = 塩\n")
+    input = samples.submission(
+      "豚肉 200g / カレールー 50g / ご飯 300g / 塩 小さじ1",
+      "1. 鍋で豚肉を炒め、水を加えて煮る。 / 2. カレーの鍋にカレールーを入れる。 / 3. 器にご飯を盛り、カレーをかける。 / 4. あらじおをふる。",
+    )
+    expect run_command("-d words.txt --answers answers.txt", input: input) == CommandResult {
+      stdout: """
+        -:5:1: question: 塩 is never added, or does the wording on line 10 explain it? [never-added]
+        -:10:4: question: what does 粗じお mean? [unclear]
+
+        """,
+    }
+  })
+}
+
+test "a trace follows the answers" with scenarios {
+  with_small_dictionary(() => {
+    write_file("answers.txt", "合わせﾀﾞﾚ = ★の半量\n薬味だれ = ☆\n")
+    input = samples.submission(
+      "なす 2本 / ★醤油 大さじ2 / ★みりん 大さじ2",
+      "1. フライパンでなすを焼き、合わせダレを加える。 / 2. 器に盛り、薬味だれをかける。",
+    )
+    expect run_command("-d words.txt --answers answers.txt --trace", input: input)
+      == CommandResult {
+        exit_code: 1,
+        stdout: """
+          -:6:13: step 1: なす -> フライパン #1
+          -:6:22: step 1: 1/2 of 醤油, 1/2 of みりん -> フライパン #1
+          -:7:6: step 2: なす, 1/2 of 醤油, 1/2 of みりん -> 器 #2 (the dish)
+          -:3:2: problem: 1/2 of ★ (醤油、みりん) is left after step 1 and never added [partly-added]
+          -:7:9: problem: no ingredient is marked ☆ (the list has ★) [undefined-group]
+
+          """,
+      }
+  })
+}
+
+test "a second, different answer stops the run" with scenarios {
+  with_small_dictionary(() => {
+    write_file("answers.txt", "鍋肌 = -\n鍋肌 = -\n[a.txt]\n鍋肌 = フライパン\n鍋肌 = 鍋\n")
+    input = samples.submission("なす 1本 / 塩 小さじ1", "1. フライパンでなすを焼き、器に盛る。")
+    expect run_command("-d words.txt --answers answers.txt", input: input) == CommandResult {
+      exit_code: 2,
+      stderr: "recipe-check: answers.txt:5: 鍋肌 already has another answer\n",
+    }
+  })
+}

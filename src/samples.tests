@@ -1,4 +1,5 @@
 // What the other tests share.
+import ./answers
 import ./check
 import ./dictionary as dictionaries { Dictionary }
 import ./recipe
@@ -18,8 +19,17 @@ pub fn submission(listed: Str, steps: Str) -> Text {
 }
 
 // Returns each note as the command prints it, without the file's name.
-pub fn printed(supplied: Dictionary, listed: Str, steps: Str) -> List<Text> {
-  report = check.check(supplied, submission(listed, steps)) catch e { panic("{e.message}") }
+pub fn printed(
+  supplied: Dictionary,
+  listed: Str,
+  steps: Str,
+  answers_file: Str = "",
+) -> List<Text> {
+  answered = answers.parse(answers_file) catch e { panic("{e.message}") }
+  report = check.check(supplied, submission(listed, steps), answered) catch e {
+    panic("{e.message}")
+  }
+
   report.notes.map(note => {
     place = "{note.quote.line}:{note.quote.written_column}"
     "{place}: {note.severity.name}: {note.message} [{note.kind.code}]"

@@ -44,6 +44,9 @@ pub type Word =
 
 pub data Token { word: Word, quote: Quote }
 
+// Where a word is among its line's `chars`.
+pub data Span { word: Word, start: Int, end: Int }
+
 table grammar(text: Str) -> Word? {
   "を"                               => :particle(:object)
   "は"                               => :particle(:topic)
@@ -151,6 +154,13 @@ fn finish(edit sentences: List<List<Token>>, edit sentence: List<Token>) {
 data Choice { first: Found<Word>, unknowns: Int, words: Int }
 
 fn Vocabulary.split(self, dictionary: Dictionary, passage: Passage) -> List<Token> {
+  @spans(dictionary, passage)
+    .filter(span => span.word != :space)
+    .map(span => Token { word: span.word, quote: passage.source.quote(span.start, span.end) })
+}
+
+// Returns all of a passage's words, even its spaces and stops.
+pub fn Vocabulary.spans(self, dictionary: Dictionary, passage: Passage) -> List<Span> {
   chars = passage.source.chars
   var best = List.filled(chars.size + 1, Choice {
     first: Found { value: :stop, end: 0 },
@@ -169,23 +179,41 @@ fn Vocabulary.split(self, dictionary: Dictionary, passage: Passage) -> List<Toke
       else panic("any character can be unknown")
   }
 
-  var tokens = List<Token>(), at = passage.start
+  var spans = List<Span>(), at = passage.start
   while at < chars.size {
     word = best[at].first.value
     var end = best[at].first.end
     while word == :unknown and best[end].first.value == :unknown { end += 1 }
-    if word != :space {
-      tokens.push(Token { word, quote: passage.source.quote(at, end) })
-    }
-
+    spans.push(Span { word, start: at, end })
     at = end
   }
 
-  tokens
+  spans
+}
+
+// Whether `chars[start..end]` is only a part of a known word or unit.
+pub fn Vocabulary.is_inside_word(
+  self,
+  dictionary: Dictionary,
+  chars: [Char],
+  start: Int,
+  end: Int,
+) -> Bool {
+  for from in max(0, end - @longest_word)..=start {
+    for to in reverse end..min(chars.size, from + @longest_word) + 1 {
+      if from == start and to == end { continue }
+      text = text_of(chars[from..to])
+      if @look_up(dictionary, text) is not none or dictionary.units.has(text) { return true }
+    }
+  }
+
+  false
 }
 
 // Returns every word that could start here.
 fn Vocabulary.words_at(self, dictionary: Dictionary, chars: [Char], at: Int) -> List<Found<Word>> {
+  if chars[at] == line.filler { return [Found { value: :known(:filler), end: at + 1 }] }
+
   var found = List<Found<Word>>(), text = ""
   for end in at + 1..=min(chars.size, at + @longest_word) {
     text.push_char(chars[end - 1])

@@ -1,0 +1,96 @@
+import ./check
+import ./samples
+
+const listed = "豚肉 / 豆もやし / 醤油 大さじ2 / カレールー"
+
+// Returns the steps as they're read, with a dash for each filler that an answer has made.
+fn read_as(steps: Str, answers_file: Str) -> Text {
+  supplied = samples.dictionary()
+  submission = samples.submission(listed, steps)
+  questions = check.check(supplied, submission).notes
+    .filter(note => note.kind is :unclear | :not_listed)
+    .map(note => note.quote)
+  written = recipe.read(supplied, submission)
+  reword(supplied, written, questions, answers.parse(answers_file), "-").steps
+    .flat_map(step => step.passages.map(passage => line.text_of(passage.source.chars)))
+    .join(" / ")
+    .replace("{line.filler}", "-")
+}
+
+test "only a sentence that gets a question is reworded" {
+  expect read_as("豚肉を焼く。謎と豚肉を焼く!豚肉を盛る / 豚肉を切る", "豚肉 = 肉")
+    == "豚肉を焼く。謎と肉を焼く!豚肉を盛る / 豚肉を切る"
+  expect read_as("鶏肉と豚肉を焼く。豚肉を盛る", "豚肉 = 肉") == "鶏肉と肉を焼く。豚肉を盛る"
+  expect read_as("豚肉に☆をかける", "☆ = 醤油") == "豚肉に☆をかける"
+}
+
+test "all of such a sentence is reworded, on each of its lines" {
+  expect read_as("1. 豚肉を切る。豚肉と / 謎を焼き、 / 豚肉を盛る / 豚肉を切る", "豚肉 = 肉")
+    == "1. 豚肉を切る。肉と / 謎を焼き、 / 肉を盛る / 豚肉を切る"
+  expect read_as("(謎) を焼く", "(謎) を = 豚肉を") == "豚肉を焼く"
+}
+
+test "a wording doesn't reach into a step's number or another sentence" {
+  expect read_as("1 謎と1を焼く。謎を盛る", "1 = 豚肉\n焼く。謎 = 煮る")
+    == "1 謎と豚肉を焼く。謎を盛る"
+}
+
+test "wordings are taken from left to right, and never from an answer" {
+  expect read_as("甲乙丙丁を焼く", "甲 = A\n甲乙 = 丙\n乙丙丁 = B\n丙 = 丁\n丁 = -")
+    == "丙丁-を焼く"
+}
+
+test "a wording isn't found inside a longer word" {
+  (wording, word) = each(
+    ("カレー", "カレールー"),
+    ("ルー", "カレールー"),
+    ("もやし", "豆もやし"),
+    ("さじ", "大さじ1"),
+    ("加え", "加えて"),
+    ("味", "調味料"),
+    ("1", "①"),
+  )
+  expect read_as("謎{wording}、{word}", "{wording} = -") == "謎-、{line.normalize(word)}"
+}
+
+test "a wording may be a word, or a part of what only looks like one" {
+  expect read_as("謎のカレールーを煮る", "カレールー = 豚肉") == "謎の豚肉を煮る"
+  expect read_as("謎の油を切り落とす", "油 = 脂") == "謎の脂を切り落とす"
+  expect read_as("ハンバーグを焼く", "バー = -") == "ハン-グを焼く"
+}
+
+fn notes_on(steps: Str, answers_file: Str) -> List<Text> {
+  samples.printed(samples.dictionary(), "豚肉 / 醤油 大さじ2", steps, answers_file)
+}
+
+test "a filler is a word of its own, whatever it or its neighbors spell" {
+  expect notes_on(
+    "豚肉を焼き、{each("鍋肌から", "ごま油で", "玉")}醤油をかける",
+    "鍋肌 = -\nごま油 = -\n玉 = -",
+  ) == []
+  expect notes_on("豚肉を焼き、謎2分醤油をかける", "謎2分 = -") == []
+  expect notes_on("豚肉を焼き、鍋肌沿いに醤油をかける", "鍋肌 = -")
+    == ["5:7: question: what does 鍋肌沿い mean? [unclear]"]
+}
+
+test "an answer at the start of a line isn't a step's number" {
+  expect notes_on("1. 豚肉を焼く / 2. 醤油をかける / 謎を盛る", "謎 = ③").last()
+    == "7:1: question: there's no step 3 before this, so what is meant? [unclear]"
+}
+
+test "each note in an answer is at its wording, in the answer's order" {
+  expect notes_on("豚肉を焼き、例のをかける。醤油をかける", "例の = 醤油をかける。☆と◎") == [
+    "5:7: problem: no ingredient is marked ☆ [undefined-group]",
+    "5:7: problem: no ingredient is marked ◎ [undefined-group]",
+    "5:14: problem: 醤油 is used again, but none is left after step 1 [used-twice]",
+  ]
+}
+
+test "an answer's unclear wording can only explain a second use that comes after it" {
+  twice = "醤油 is used again, but none is left after step 1"
+  expect notes_on("豚肉に醤油をかける。例の", "例の = 醤油をかける。謎。醤油をかける") == [
+    "5:11: problem: {twice} [used-twice]",
+    "5:11: question: what does 謎 mean? [unclear]",
+    "5:11: question: {twice}, or does the wording on line 5 explain it? [used-twice]",
+  ]
+}
