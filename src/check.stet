@@ -3,13 +3,20 @@ import ./answers { Answers }
 import ./audit
 import ./cook/cook { Outcome }
 import ./dictionary { Dictionary }
+import ./ingredients { Ingredient }
 import ./kitchen { Kitchen }
+import ./line { Quote }
 import ./notes { Finding, Note }
 import ./recipe
 import ./rewording
 import ./stock { Place }
 
-pub data Report { notes: List<Note>, kitchen: Kitchen }
+pub data Report {
+  notes: List<Note>,
+  kitchen: Kitchen,
+  listed: List<Ingredient>,  // as they're written, before any is separated into its parts
+  wordings: List<Quote>,     // what the questions quote for an editor to answer
+}
 
 spec fn is_about_wording(note: Note) -> Bool { note.kind is :unclear | :not_listed }
 
@@ -67,15 +74,16 @@ pub fn check(
 
   written = recipe.read(dictionary, submission)
   outcome = cook.follow(dictionary, written)
-  if outcome.gaps.is_empty() or answers.is_empty() { return report_on(outcome) }
+  if outcome.gaps.is_empty() or answers.is_empty() {
+    return report_on(outcome, written.ingredients)
+  }
 
   questions = outcome.gaps.map(gap => gap.quote)
-  report_on(
-    cook.follow(dictionary, rewording.reword(dictionary, written, questions, answers, name))
-  )
+  reworded = rewording.reword(dictionary, written, questions, answers, name)
+  report_on(cook.follow(dictionary, reworded), written.ingredients)
 }
 
-fn report_on(take outcome: Outcome) -> Report {
+fn report_on(take outcome: Outcome, listed: [Ingredient]) -> Report {
   claim identical(result.kitchen, (old outcome).kitchen)
   claim result.misses_nothing()
   claim result.is_firm()
@@ -83,7 +91,12 @@ fn report_on(take outcome: Outcome) -> Report {
 
   misuses: List<Finding> = outcome.findings.map(misuse => misuse)
   findings = misuses + audit.forgotten(outcome.kitchen)
-  report = Report { notes: notes.judge(findings, outcome.gaps), kitchen: outcome.kitchen }
+  report = Report {
+    notes: notes.judge(findings, outcome.gaps),
+    kitchen: outcome.kitchen,
+    listed,
+    wordings: outcome.gaps.flat_map(gap => gap.wordings),
+  }
 
   prove (old outcome).gaps.is_empty() or any note in report.notes { is_about_wording(note) }
   report

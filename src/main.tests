@@ -229,3 +229,110 @@ test "a second, different answer stops the run" with scenarios {
     }
   })
 }
+
+fn write_batch() {
+  write_file(
+    "a.txt",
+    samples.submission(
+      "なす 2本 / 醤油 大さじ1 / 塩 小さじ1",
+      "1. フライパンでなすを焼き、奥に寄せる。 / 2. 鍋肌から醤油を加える。 / 3. 器に盛る。",
+    ),
+  )
+  write_file(
+    "b.txt",
+    samples.submission(
+      "豚ロース薄切り肉 200g / 豆もやし 100g / 醤油 大さじ1",
+      "1. フライパンで豚肉を焼く。 / 2. モヤシを加え、鍋肌から醤油を加える。 / 3. 器に豚肉を盛る。",
+    ),
+  )
+  write_file(
+    "c.txt",
+    samples.submission("なす 1本 / 塩 小さじ1", "1. フライパンでなすを焼き、器に盛る。"),
+  )
+  write_file(
+    "d.txt",
+    samples.submission(
+      "豚バラ肉 100g / 豚もも肉 100g / 醤油 大さじ1",
+      "1. フライパンで豚肉を焼く。 / 2. 奥に寄せ、手前に醤油を入れる。 / 3. 鍋肌から水を加える。 / 4. 鍋肌から水を加え、器に盛る。",
+    ),
+  )
+}
+
+test "a sheet has the shared wordings first, and then each submission's" with scenarios {
+  with_small_dictionary(() => {
+    write_batch()
+    expect run_command("-d words.txt --ask a.txt b.txt c.txt d.txt") == CommandResult {
+      stdout: """
+        鍋肌 = ? # 3 submissions, first a.txt:7
+        奥 = ? # 2 submissions, first a.txt:6
+        [b.txt]
+        豚肉 = ? 豚ロース薄切り肉 # b.txt:6
+        モヤシ = ? 豆もやし # b.txt:7
+        [d.txt]
+        豚肉 = ? # d.txt:6
+        手前 = ? # d.txt:7
+
+        """,
+    }
+  })
+}
+
+test "an unedited sheet leaves the questions as they were" with scenarios {
+  with_small_dictionary(() => {
+    write_batch()
+    write_file(
+      "answers.txt",
+      "鍋肌 = ? # 3 submissions, first a.txt:7\n奥 = ? # 2 submissions, first a.txt:6\n[b.txt]\n豚肉 = ? 豚ロース薄切り肉 # b.txt:6\nモヤシ = ? 豆もやし # b.txt:7\n[d.txt]\n豚肉 = ? # d.txt:6\n手前 = ? # d.txt:7\n",
+    )
+    expect run_command("-d words.txt --answers answers.txt b.txt c.txt") == CommandResult {
+      exit_code: 1,
+      stdout: """
+        b.txt:2:1: question: 豚ロース薄切り肉 is never added, or does the wording on line 6 explain it? [never-added]
+        b.txt:3:1: question: 豆もやし is never added, or does the wording on line 6 explain it? [never-added]
+        b.txt:6:10: question: 豚肉 isn't in the ingredient list: is it missing, or listed by another name? [not-listed]
+        b.txt:7:4: question: what does モヤシ or 鍋肌 mean? [unclear]
+        b.txt:8:6: question: 豚肉 isn't in the ingredient list: is it missing, or listed by another name? [not-listed]
+        c.txt:3:1: problem: 塩 is never added [never-added]
+
+        """,
+    }
+  })
+}
+
+test "a sheet has what's still asked about, in the submissions that can be read" with scenarios {
+  with_small_dictionary(() => {
+    write_batch()
+    write_file(
+      "answers.txt",
+      "鍋肌から = -\n[b.txt]\n豚肉 = 豚ロース薄切り肉\nモヤシ = ? 豆もやし\n[d.txt]\n奥 = -\n",
+    )
+    expect run_command(
+      "-d words.txt --answers answers.txt --ask a.txt b.txt c.txt d.txt missing.txt"
+    )
+      == CommandResult {
+        exit_code: 2,
+        stdout: """
+          [a.txt]
+          奥 = ? # a.txt:6
+          [b.txt]
+          モヤシ = ? 豆もやし # b.txt:7
+          [d.txt]
+          豚肉 = ? # d.txt:6
+          手前 = ? # d.txt:7
+
+          """,
+        stderr: "recipe-check: missing.txt: no such file or folder\n",
+      }
+  })
+}
+
+test "a sheet may be for standard input, and can't have a trace" with scenarios {
+  with_tool(() => {
+    expect run_command("-d words --ask", input: samples.submission("トマト", "トマトに酢をふる"))
+      == CommandResult { stdout: "[-]\n酢 = ? # -:4\n" }
+    expect run_command("-d words --ask bad") == CommandResult {}
+    refused = run_command("-d words --ask --trace bad")
+    expect refused.exit_code == 2 and refused.stdout == ""
+    expect refused.stderr.contains("--ask can't be used with --trace")
+  })
+}

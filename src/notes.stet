@@ -34,6 +34,7 @@ pub data Gap {
   message: Text,
   items: List<Int> = [],       // the ingredients that it names
   is_contained: Bool = false,  // only a verb is unknown, so it can't name any others
+  wordings: List<Quote> = [],  // what it quotes for an editor to answer
 }
 
 pub type Severity = problem | question

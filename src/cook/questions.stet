@@ -33,6 +33,7 @@ fn Cook.ask_about(edit self, tokens: [Token], at: Int) {
     message,
     items: things.flat_map(thing => @items_affected(thing)),
     is_contained,
+    wordings: unknowns,
   })
 }
 
