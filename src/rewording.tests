@@ -1,5 +1,6 @@
-import ./check
+import ./check { Report }
 import ./samples
+import ./trace
 
 const listed = "豚肉 / 豆もやし / 醤油 大さじ2 / カレールー"
 
@@ -93,4 +94,111 @@ test "an answer's unclear wording can only explain a second use that comes after
     "5:11: question: what does 謎 mean? [unclear]",
     "5:11: question: {twice}, or does the wording on line 5 explain it? [used-twice]",
   ]
+}
+
+// A piece of a sentence, and what the answers below make of it. 弱火 stands in for a filler.
+table Piece | written: Str | answered: Str {
+  pork      | "豚肉"       | "豚肉"
+  sprouts   | "豆もやし"   | "豆もやし"
+  sauce     | "醤油"       | "醤油の半量"
+  unlisted  | "鶏肉"       | "豚肉"
+  step      | "ﾊﾝﾊﾞｰｸﾞ"    | "①"
+  group     | "甲"         | "☆と鶏肉"
+  steps     | "例の"       | "醤油をかける。丙。豆もやしを焼き、醤油"
+  filler    | "鍋肌"       | "弱火"
+  unknown   | "謎"         | "謎"
+}
+
+const model_answers = """
+  醤油 = 醤油の半量
+  鶏肉 = 豚肉
+  ハンバーグ = ①
+  甲 = ☆と鶏肉
+  例の = 醤油をかける。丙。豆もやしを焼き、醤油
+  鍋肌 = -
+  もやし = 謎
+  謎 = ? 豚肉
+  """
+
+table Ending | text: Str {
+  joined     | "と"
+  cooked     | "を焼き、"
+  wrapped    | "を加え、\n"
+  added      | "を加える。"
+  set_aside  | "を取り出す。"
+  served     | "を盛る。\n"
+}
+
+type Place = (Int, Int)
+
+// A submission that's being written, with the place that each of its characters stands for.
+type Draft { text: Text = "", places: Map<Place, Place> = Map(), next: Place = (1, 1) }
+
+// Unless it's an answer, each character stands for the next one that was written.
+fn Draft.add(edit self, text: Str, start: Place, is_answer: Bool = false) {
+  for at, c in text.char_list() {
+    @places[@next] = if is_answer { start } else { (start.0, start.1 + at) }
+    @next = if c == '\n' { (@next.0 + 1, 1) } else { (@next.0, @next.1 + 1) }
+    @text.push_char(c)
+  }
+}
+
+fn lines_of(report: Report, place: fn(Quote) -> Place) -> List<Text> {
+  notes = report.notes.map(note => (note.quote, "{note.severity} {note.message} {note.kind}"))
+  (trace.describe(report.kitchen) + notes).map(
+    ((quote, text)) => "{place(quote)}: {text.replace("鍋肌", "弱火")}"
+  )
+}
+
+test "the notes and the trace are those of a submission that's reworded by hand" (
+  clauses: List<(Piece, Ending)>,
+) {
+  supplied = samples.dictionary()
+  top = samples.submission(listed, "豚肉を切る。")
+  var written = Draft {}, by_hand = Draft {}
+  for row in top.lines() {
+    by_hand.add("{row}\n", written.next)
+    written.add("{row}\n", written.next)
+  }
+
+  // Each clause has the place of its piece, and that of its ending.
+  var sentences = List<List<(Piece, Place, Ending, Place)>>(), is_open = false
+  for (piece, ending) in clauses {
+    if not is_open { sentences.push([]) }
+    start = written.next
+    written.add(piece.written, start)
+    sentences[sentences.size - 1].push((piece, start, ending, written.next))
+    written.add(ending.text, written.next)
+    is_open = not ending.text.contains("。")
+  }
+
+  questions =
+    check.check(supplied, written.text).notes.filter(note => note.kind is :unclear | :not_listed)
+  for at, sentence in sentences {
+    end = sentences.get(at + 1).map(next => next[0].1) else written.next
+    is_asked = questions.any(note => sentence[0].1 <= place_of(note.quote) < end)
+    for (piece, start, ending, ending_start) in sentence {
+      is_answer = is_asked and piece.answered != piece.written
+      by_hand.add(if is_answer { piece.answered } else { piece.written }, start, is_answer)
+      by_hand.add(ending.text, ending_start)
+    }
+  }
+
+  answered = check.check(supplied, written.text, answers.parse(model_answers))
+  expect lines_of(answered, quote => (quote.line, quote.written_column))
+    == lines_of(check.check(supplied, by_hand.text), quote => by_hand.places[place_of(quote)])
+}
+
+test "any answer can be read in place of any part of a questioned sentence" (
+  before: Text,
+  wording: Text,
+  answer: Text,
+  after: Text,
+) {
+  answered = answers.parse("{wording} = {each(answer, "-")}") catch _ { return }
+  submission = samples.submission(listed, "1. 謎{before}{wording}{after}")
+  rows = line.rows(submission)
+  for note in check.check(samples.dictionary(), submission, answered).notes {
+    expect 1 <= note.quote.written_column <= rows[note.quote.line - 1].char_count()
+  }
 }

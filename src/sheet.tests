@@ -74,3 +74,47 @@ test "a sheet can't send escapes to the terminal" {
   expect sheet_for([("a\nb", "塩", "謎\u{1b}を焼く")])
     == ["[a\u{fffd}b]", "謎\u{fffd} = ? # a\u{fffd}b:4"]
 }
+
+const odd_pieces = [
+  "謎",
+  "奥",
+  "鶏肉",
+  "を焼く。",
+  "、",
+  "\n",
+  " ",
+  "=",
+  "＝",
+  "#",
+  "＃",
+  "[",
+  "]",
+  "[1]",
+  "-",
+  "?",
+  "\u{1b}",
+  "\u{85}",
+  "\u{1680}",
+  "\u{2028}",
+  "\u{200b}",
+  "\u{feff}",
+  "゛",
+  "ﾞ",
+  "…",
+  "㌔",
+]
+
+fn odd_text(numbers: [u8]) -> Text {
+  numbers.map(number => odd_pieces[Int(number) % odd_pieces.size]).join("")
+}
+
+test "an unedited sheet is a file of no answers" (run: List<(List<u8>, List<u8>, List<u8>)>) {
+  supplied = samples.dictionary()
+  var sheet = Sheet.new()
+  for (name, food, steps) in run {
+    submission = samples.submission("塩 / 謎{odd_text(food)}", "1. {odd_text(steps)}")
+    sheet.add(odd_text(name), check.check(supplied, submission))
+  }
+
+  expect answers.parse(sheet.rows().join("\n")).is_empty()
+}
