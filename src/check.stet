@@ -7,7 +7,7 @@ import ./ingredients { Ingredient }
 import ./kitchen { Kitchen }
 import ./line { Quote }
 import ./notes { Finding, Note }
-import ./recipe
+import ./recipe { Recipe }
 import ./rewording
 import ./stock { Place }
 
@@ -73,14 +73,24 @@ pub fn check(
   }
 
   written = recipe.read(dictionary, submission)
-  outcome = cook.follow(dictionary, written)
-  if outcome.gaps.is_empty() or answers.is_empty() {
-    return report_on(outcome, written.ingredients)
+  report_on(follow_with_answers(dictionary, written, answers, name), written.ingredients)
+}
+
+fn follow_with_answers(
+  dictionary: Dictionary,
+  written: Recipe,
+  answers: Answers,
+  name: Str,
+) -> Outcome {
+  // Answers change nothing if all of the wording can be followed without them.
+  claim if cook.follow(dictionary, written).gaps.is_empty() or answers.is_empty() {
+    identical(result, cook.follow(dictionary, written))
   }
 
+  outcome = cook.follow(dictionary, written)
+  if outcome.gaps.is_empty() or answers.is_empty() { return outcome }
   questions = outcome.gaps.map(gap => gap.quote)
-  reworded = rewording.reword(dictionary, written, questions, answers, name)
-  report_on(cook.follow(dictionary, reworded), written.ingredients)
+  cook.follow(dictionary, rewording.reword(dictionary, written, questions, answers, name))
 }
 
 fn report_on(take outcome: Outcome, listed: [Ingredient]) -> Report {

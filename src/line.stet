@@ -133,12 +133,31 @@ pub data Replacement { start: Int, end: Int, reading: Reading }
 // a line break of its own, so it can't be part of any other word.
 pub const filler = '\n'
 
+spec fn Line.is_source_of(
+  self,
+  chars: [Char],
+  columns: [Int],
+  replacements: [Replacement],
+) -> Bool {
+  columns.size == chars.size and every at in 0..chars.size {
+    @original.get(columns[at] - 1) == chars[at]
+      or any replacement in replacements { @origins.get(replacement.start) == columns[at] - 1 }
+  }
+}
+
 // Returns the line as it's read with these replacements, which are in order and don't overlap.
 pub fn Line.reworded(self, replacements: [Replacement]) -> Line {
   require @written_columns is none
+  claim result.number == @number
+
+  // Each character is either the author's and has its own column, or has that of a replacement.
+  claim result.written_columns is some(written)
+    and @is_source_of(result.original, written, replacements)
 
   var original = List<Char>(), columns = List<Int>(), filler_columns = Set<Int>(), done = 0
   for replacement in replacements {
+    invariant @is_source_of(original, columns, replacements)
+
     first = @origins[replacement.start]
     after = @origins.get(replacement.end) else @original.size
     for at in done..first {
@@ -183,6 +202,8 @@ pub fn Line.reworded(self, replacements: [Replacement]) -> Line {
 pub fn Line.quote(self, start: Int, end: Int) -> Quote {
   require 0 <= start < end <= @chars.size
   claim result.line == @number and result.column == @origins[start] + 1
+  claim result.written_column
+    == if @written_columns is some(columns) { columns[result.column - 1] } else { result.column }
 
   // The line has the quote's text at the quote's column.
   claim any after in result.column - 1..=@original.size {
