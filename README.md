@@ -5,7 +5,7 @@ anything that's never added, used twice, or set aside and forgotten.
 
 Build it with `stet build`, which writes tmp/main, and run it like this:
 
-    tmp/main --dictionary FILE [--trace] [RECIPE...]
+    tmp/main --dictionary FILE [--answers FILE] [--trace | --ask] [RECIPE...]
 
 With no RECIPE it reads standard input. `--trace` also prints where each step moves each ingredient.
 It exits with 1 if there's a problem, with 2 if a file can't be read, and otherwise with 0.
@@ -34,7 +34,65 @@ END
 The other notes are `never-added`, `not-in-dish` for a mixture, `not-listed` for a food that only the
 steps have, and `unclear`. A note is a **question** and not a problem if it's about wording that
 can't be followed, if such wording might explain it, or if it rests on a guess. Adding the quoted
-word to the dictionary usually settles it. Columns count characters.
+word to the dictionary usually settles it, and so does answering it. Columns count characters.
+
+## Answering the questions
+Here b.txt gets only questions, since its 豚肉 isn't listed by that name and 鍋肌 is unknown:
+
+```text
+材料
+豚ロース薄切り肉 200g
+玉ねぎ 1個
+しょうゆ 大さじ1
+作り方
+1. フライパンで豚肉を焼く。
+2. 鍋肌からしょうゆを加え、器に盛る。
+```
+
+**Ask.** `--ask` prints a sheet in place of the notes. Say that a.txt has 鍋肌 too.
+
+```sh
+tmp/main -d dictionary.txt --ask a.txt b.txt > answers.txt
+```
+```text
+鍋肌 = ? # 2 submissions, first a.txt:7
+[b.txt]
+豚肉 = ? 豚ロース薄切り肉 # b.txt:6
+```
+
+**Answer.** Edit the sheet. Deleting a `?` accepts its suggestion, and you may change or add wordings.
+
+```text
+鍋肌から = -
+[b.txt]
+豚肉 = 豚ロース薄切り肉 # b.txt:6
+```
+
+**Check again.** With `--ask` as well, this would print a sheet of what's still asked about.
+
+```sh
+tmp/main -d dictionary.txt --answers answers.txt b.txt
+```
+```text
+b.txt:3:1: problem: 玉ねぎ is never added [never-added]
+```
+
+- **The file** is UTF-8, with lines of `WORDING = ANSWER`, and `#` starts a comment. Lines under `[b.txt]` are
+  for the submission that notes call b.txt (`[-]` for standard input), and those above every heading are
+  for all. A line with no `=` or an empty side, or a second, different answer in one section, is reported
+  with its line. Nothing is checked then, and the exit code is 2.
+- **ANSWER** is any wording that a step could have, such as `②` or `★の半量`. A lone `-` makes WORDING a
+  filler, like 弱火, and a line whose answer starts with `?` is ignored.
+- **Only sentences that get an `unclear` or `not-listed` question** without answers are reworded. Notes and
+  traces still point into the submission as written, and what's in an answer points to its WORDING.
+- **WORDING** matches letter for letter in any width, from left to right. The longest wins, and then the
+  submission's own answer. It isn't matched inside a longer word of the dictionary or the list (カレー in
+  カレールー), or inside an answer. A question leaves out the spaces, brackets and line breaks of what it
+  quotes, so respell such a WORDING as it's written, or answer just a part of it.
+- **The sheet** has each wording of "what does … mean?" and of `not-listed`, unless it has `#` or `=`. It
+  suggests a listed name if that's the only one with the wording's characters in order, counting katakana
+  as hiragana. Wordings that several submissions have with no suggestion come first, commonest first.
+  `--ask` exits with 0 whatever the notes would be, or with 2 if a submission can't be read.
 
 ## Submissions
 A submission is UTF-8 text, with the ingredients under a 材料 heading and the steps under 作り方.
@@ -153,8 +211,14 @@ for every input.
   before all of it, and, if only verbs were unknown, foods that are recorded as untouched and that
   those sentences don't name. A finding that rests on a guess is always a question.
 
+**Answers**
+- Answers change nothing in a submission that has no wording recorded as unclear or not listed without
+  them, and nor does a file that has no answers. The other rules here hold with answers too.
+
 **Places**
-- A place can only come from a piece of a line, and that line has the piece's text at that column.
+- A place can only come from a piece of a line. If the line isn't reworded, it has the piece's text at
+  that column. If it is, it keeps its number, and the column is one where the author wrote the piece's
+  first character, or where a replaced wording starts.
 - What's unused is noted where the first of its ingredients is listed, and a mixture where it's
   recorded as last handled. A second use is noted at its noun, and a sentence that can't be parsed at
   one of its words.
@@ -169,6 +233,8 @@ preparation names, which food is dipped in which, what each step moves and where
 or serves, what it implies or pours off, which entry an amount chooses, which plate is parked or topped,
 and what's a guess. So are noticing a second use or an undefined group, how much of a
 mixture is left, the notes' wording, splitting the text into lines, and tracing a respelled character
-back to its column. The tests have examples, plain models of headings, groups, portions, waiting foods
-and columns, wordings that have to agree with each other, random steps, and sound recipes with each
+back to its column. So are reading an answers file, which sentences and wordings are reworded and to what,
+the line and column that are printed for a place, and all of the sheet, including that an unedited one has
+no answers. The tests have examples, plain models of headings, groups, portions, waiting foods, columns
+and rewording, wordings that have to agree with each other, random steps, and sound recipes with each
 character of their wording garbled in turn.
