@@ -31,6 +31,11 @@ test "all of such a sentence is reworded, on each of its lines" {
   expect read_as("(謎) を焼く", "(謎) を = 豚肉を") == "豚肉を焼く"
 }
 
+test "a sentence ends with its line if each line is a step" {
+  expect read_as("醤油を加え、 / 謎を盛る。", "醤油 = 塩\n謎 = 豚肉")
+    == "醤油を加え、 / 豚肉を盛る。"
+}
+
 test "a wording doesn't reach into a step's number or another sentence" {
   expect read_as("1 謎と1を焼く。謎を盛る", "1 = 豚肉\n焼く。謎 = 煮る")
     == "1 謎と豚肉を焼く。謎を盛る"
@@ -154,7 +159,9 @@ test "the notes and the trace are those of a submission that's reworded by hand"
   clauses: List<(Piece, Ending)>,
 ) {
   supplied = samples.dictionary()
-  top = samples.submission(listed, "豚肉を切る。")
+
+  // The steps have numbers, since a sentence can't go on in the next line if each line is a step.
+  top = samples.submission(listed, "1. 豚肉を切る。 / 2. 鍋を熱する。")
   var written = Draft {}, by_hand = Draft {}
   for row in top.lines() {
     by_hand.add("{row}\n", written.next)
