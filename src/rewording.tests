@@ -54,6 +54,7 @@ test "a wording isn't found inside a longer word" {
     ("さじ", "大さじ1"),
     ("加え", "加えて"),
     ("味", "調味料"),
+    ("レ", "(タレ)"),
     ("1", "①"),
   )
   expect read_as("謎{wording}、{word}", "{wording} = -") == "謎-、{line.normalize(word)}"
@@ -63,6 +64,11 @@ test "a wording may be a word, or a part of what only looks like one" {
   expect read_as("謎のカレールーを煮る", "カレールー = 豚肉") == "謎の豚肉を煮る"
   expect read_as("謎の油を切り落とす", "油 = 脂") == "謎の脂を切り落とす"
   expect read_as("ハンバーグを焼く", "バー = -") == "ハン-グを焼く"
+}
+
+test "a long listed name doesn't slow the search for longer words" {
+  found = samples.printed(samples.dictionary(), "謎".repeat(300), "奥".repeat(1000), "奥 = -")
+  expect found == ["2:1: problem: {"謎".repeat(300)} is never added [never-added]"]
 }
 
 fn notes_on(steps: Str, answers_file: Str) -> List<Text> {

@@ -108,7 +108,10 @@ fn odd_text(numbers: [u8]) -> Text {
   numbers.map(number => odd_pieces[Int(number) % odd_pieces.size]).join("")
 }
 
-test "an unedited sheet is a file of no answers" (run: List<(List<u8>, List<u8>, List<u8>)>) {
+// A listed name of thousands of characters takes seconds to look for in the steps.
+type Name = List<u8> where it.size <= 50
+
+test "an unedited sheet is a file of no answers" (run: List<(List<u8>, Name, List<u8>)>) {
   supplied = samples.dictionary()
   var sheet = Sheet.new()
   for (name, food, steps) in run {

@@ -191,7 +191,9 @@ pub fn Vocabulary.spans(self, dictionary: Dictionary, passage: Passage) -> List<
   spans
 }
 
-// Whether `chars[start..end]` is only a part of a known word or unit.
+// Whether `chars[start..end]` is only a part of a known word or unit. `chars` is one of `spans`, so
+// a listed name could only be all of it, but 大さじ1 and (タレ) have more than the dictionary's
+// word.
 pub fn Vocabulary.is_inside_word(
   self,
   dictionary: Dictionary,
@@ -199,11 +201,16 @@ pub fn Vocabulary.is_inside_word(
   start: Int,
   end: Int,
 ) -> Bool {
-  for from in max(0, end - @longest_word)..=start {
-    for to in reverse end..min(chars.size, from + @longest_word) + 1 {
+  if end - start == chars.size { return false }
+  if chars.size <= @longest_word and @look_up(dictionary, text_of(chars)) is not none {
+    return true
+  }
+
+  for from in max(0, end - dictionary.longest_word)..=start {
+    for to in end..=min(chars.size, from + dictionary.longest_word) {
       if from == start and to == end { continue }
       text = text_of(chars[from..to])
-      if @look_up(dictionary, text) is not none or dictionary.units.has(text) { return true }
+      if dictionary.words.has(text) or dictionary.units.has(text) { return true }
     }
   }
 
