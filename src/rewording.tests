@@ -202,10 +202,13 @@ test "the notes and the trace are those of a submission that's reworded by hand"
     == lines_of(check.check(supplied, by_hand.text), quote => by_hand.places[place_of(quote)])
 }
 
+// A long answer to a wording that's repeated as often makes a line of millions of characters.
+type Short = Text where it.size <= 100
+
 test "any answer can be read in place of any part of a questioned sentence" (
   before: Text,
-  wording: Text,
-  answer: Text,
+  wording: Short,
+  answer: Short,
   after: Text,
 ) {
   answered = answers.parse("{wording} = {each(answer, "-")}") catch _ { return }
