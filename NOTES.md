@@ -1,9 +1,14 @@
 # Notes
 
 ## Open questions about the spec
-- A question quotes `ソテー(強め)` as `ソテー強め`, without its brackets, spaces or line break, and so does the
-  sheet. WORDING matches letter for letter, so the editor has to respell or shorten that line. Should it
-  match as it's quoted?
+- If no step uses any of the sauce, does `余ったタレは保存できます` store it? The ticket excuses a leftover, and
+  rule 6 wants a forgotten sauce reported. So the rest of something that's wholly unused isn't a leftover, and
+  is still noted, as is all of a food after 冷凍しておく. A plain `玉ねぎは冷凍する` stores it all, with no note.
+- Is what's stored gone for good? The ticket doesn't say. Dough or a sauce often waits in the fridge, so a later
+  step may use it, and that's no second use.
+- A sheet still has an unknown word that's wholly inside an answer (the 粗じお of `あらじお = 粗じお`). Answering
+  that line does nothing, since WORDING isn't matched inside an answer, so the editor has to mend the first
+  answer. Should the sheet have あらじお again instead?
 
 ## Rules that must always hold
 1. No food appears or vanishes: an ingredient's shares always add up to exactly the listed amount.
@@ -11,7 +16,8 @@
 3. Using a group uses each of its members.
 4. What's deliberately drained or discarded is never called forgotten.
 5. Wording that the checker can't follow yields only a question, and never a problem.
-6. In a recipe that's followed throughout, any food that fails to reach the dish is reported.
+6. In a recipe that's followed throughout, any food that fails to reach the dish is reported, unless it's
+   deliberately drained, discarded or stored.
 7. Each note points to the line and column that it's about, in the submission as written. What's in an
    answer points to the start of its WORDING.
 8. No note says that a step takes 0 of something.
@@ -20,6 +26,9 @@
 10. A forgotten food that none of those wordings could explain is still a problem.
 11. Answers never change the notes of a submission that has no `unclear` or `not-listed` question.
 12. An unedited sheet is a valid answers file, and changes no note.
+13. A sound recipe gets no note for storing its leftovers.
+14. With the same dictionary, storing changes no note of a submission that stores nothing.
+15. Each line of a sheet works once it's answered, if the submission has its wording.
 
 ## Other rules
 - Draining throws away the liquid and the seasonings in it, and keeps the food. So pasta that's
@@ -65,6 +74,14 @@
 - 皮をむいて捨てる throws away just the peel, and 余ったら捨てる just the rest. A bare 酒は捨てる throws away
   the part that's in a bowl, and an unused part is then a question. So is a scrap that's taken out or
   left on without ておく (種を取り出す).
+- Storing never takes what's served, or a seasoning that's mixed in with a food. Nor does 残り or 余った take
+  anything from a pan or a mixture that no step has taken from. Such a sentence is only a tip.
+- 玉ねぎは冷凍する stores what's unused of it, if any is. After 半分を切り, 残りは冷凍する leaves the half that was cut.
+- Cutting, portioning, wrapping or boxing something just before it's stored is part of storing it, and never a
+  second use or an addition to the dish. The trace still shows the container.
+- After something is stored, a verb with no object goes on with the mixture that's under way. A food's name or a
+  step's number means the part that isn't stored, if there is one, unless the step says 残り or 冷凍した.
+- 余ったら and 残ったら before a verb that stores mean the rest. 保存できる straight before a noun gets a question.
 - 皿に取る, 皿に移しておく and 器に入れて混ぜておく set a food aside, and it's a question if it stays there.
   タレの完成 only names a mixture, unless no later step names a food, a group or a step.
 - 皿に移す and 皿にのせる serve a food. But on an empty plate it gets the question that 皿に取る gets, if
@@ -115,7 +132,7 @@
 - 〜ておく sets a mixture aside, and so does draining it. ★を混ぜておく starts a mixture of its own, but
   one seasoning is mixed into the sentence's food.
 - If no step serves anything, the dish is the last mixture with a food in it, and one that wasn't set
-  aside if there is one.
+  aside if there is one. It may be one that's stored whole, but never a stored leftover or a raw food.
 - Water in a bowl is never called forgotten, and nor is oil or a marinade that a food was taken out
   of, unless more is added to it.
 - Wording that only says when or how far, such as 色が変わったら, is passed over without a question.
@@ -139,3 +156,6 @@
   `a]#b`, the heading has U+FFFD for it. `[3] = [2]` is an answer, and not a heading.
 - The sheet gives the line that the wording itself is on. A submission that's named twice counts once.
   The names that it suggests are ingredients, and not headings.
+- A sheet has a space for a tab. It has U+FFFD for any other control character, and that matches it as a WORDING.
+  A suggestion goes by the wording as a question quotes it, without its spaces and brackets.
+- A wording that's only partly in an answer is on the sheet as it's written, with all of that answer's WORDING.
