@@ -87,9 +87,10 @@ b.txt:3:1: problem: 玉ねぎ is never added [never-added]
   traces still point into the submission as written, and what's in an answer points to its WORDING.
 - **WORDING** matches letter for letter in any width, from left to right. The longest wins, and then the
   submission's own answer. It isn't matched inside a longer word of the dictionary or the list (カレー in
-  カレールー), or inside an answer. A question leaves out the spaces, brackets and line breaks of what it
-  quotes, so respell such a WORDING as it's written, or answer just a part of it.
-- **The sheet** has each wording of "what does … mean?" and of `not-listed`, unless it has `#` or `=`. It
+  カレールー), or inside an answer.
+- **The sheet** has each wording of "what does … mean?" and of `not-listed`, unless it has `#` or `=`. A
+  question leaves out spaces and brackets, but the sheet spells a wording as it's written, from its first
+  character to its last (`ソテー(強め)する`). One that runs over a line break is one wording for each line. The sheet
   suggests a listed name if that's the only one with the wording's characters in order, counting katakana
   as hiragana. Wordings that several submissions have with no suggestion come first, commonest first.
   `--ask` exits with 0 whatever the notes would be, or with 2 if a submission can't be read.

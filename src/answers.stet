@@ -3,7 +3,8 @@ import printf
 import unicode
 import ./line { Line, Reading, Replacement }
 
-// Its keys are the wordings, in their standard spelling.
+// Its keys are the wordings, in their standard spelling, with control characters as a sheet has
+// them.
 type Section = Map<Text, Reading>
 
 pub type Answers {
@@ -62,7 +63,7 @@ fn Answers.add_entry(edit self, heading: Text?, entry: Str) {
   reply = trimmed(after) else fail Mistake { message: "expected an answer after the =" }
   if line.normalize(reply).starts_with("?") { return }
 
-  wording = line.normalize(written)
+  wording = printf.replace_control_chars(line.normalize(written))
   answer: Reading = if line.normalize(reply) == "-" { :filler } else { :wording(reply) }
   @sizes.push_unique(wording.char_count())
   edit section = if heading is some(name) {
@@ -104,7 +105,7 @@ pub fn Answers.longest_at(
   for size in @sizes {
     end = start + size
     if end > limit or not source.is_boundary(end) { continue }
-    wording = source.text(start, end)
+    wording = printf.replace_control_chars(source.text(start, end))
     if @by_heading.get(heading) is some(own) and own.get(wording) is some(reading) {
       return Replacement { start, end, reading }
     }

@@ -5,8 +5,7 @@ import ./cook/cook { Outcome }
 import ./dictionary { Dictionary }
 import ./ingredients { Ingredient }
 import ./kitchen { Kitchen }
-import ./line { Quote }
-import ./notes { Finding, Note }
+import ./notes { Finding, Note, Wording }
 import ./recipe { Recipe }
 import ./rewording
 import ./stock { Place }
@@ -15,7 +14,7 @@ pub data Report {
   notes: List<Note>,
   kitchen: Kitchen,
   listed: List<Ingredient>,  // as they're written, before any is separated into its parts
-  wordings: List<Quote>,     // what the questions quote for an editor to answer
+  wordings: List<Wording>,   // what the questions quote for an editor to answer
 }
 
 spec fn is_about_wording(note: Note) -> Bool { note.kind is :unclear | :not_listed }

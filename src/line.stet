@@ -24,6 +24,7 @@ pub type Line {
   original: List<Char>,
   origins: List<Int>,                  // for each of `chars`, where it starts in `original`
   written_columns: List<Int>? = none,  // for each of `original`, if the line has been reworded
+  as_written: List<Char> = [],         // what such a line was before
 }
 
 pub fn Line.new(number: Int, text: Str) -> Line {
@@ -121,6 +122,7 @@ pub fn Line.stretch(self, start: Int, end: Int) -> Line {
     original: @original[..@origins.get(end) else @original.size],
     origins: @origins[start..end],
     written_columns: @written_columns,
+    as_written: @as_written,
   }
 }
 
@@ -195,7 +197,14 @@ pub fn Line.reworded(self, replacements: [Replacement]) -> Line {
     origins.push(origin)
   }
 
-  Line { number: @number, chars, original, origins, written_columns: columns }
+  Line {
+    number: @number,
+    chars,
+    original,
+    origins,
+    written_columns: columns,
+    as_written: copy @original,
+  }
 }
 
 // Returns what the author or an answer has for `chars[start..end]`.
@@ -219,6 +228,19 @@ pub fn Line.quote(self, start: Int, end: Int) -> Quote {
     written_column: if @written_columns is some(columns) { columns[first] } else { first + 1 },
     text: text_of(@original[first..after]),
   }
+}
+
+// Returns what the author wrote from the start of one of this line's quotes to the end of another.
+// If they're both in one answer, it's what that answer has.
+pub fn Line.spelling(self, first: Quote, last: Quote) -> Text {
+  start = first.column - 1
+  end = last.column - 1 + last.text.char_count()
+  if @written_columns is some(columns) and columns[start] != columns[end - 1] {
+    next = columns[end..].first_where(column => column > columns[end - 1]) else @as_written.size + 1
+    return text_of(@as_written[columns[start] - 1..next - 1])
+  }
+
+  text_of(@original[start..end])
 }
 
 // Splits a text into lines, which may end with LF, CR LF or CR.

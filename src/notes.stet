@@ -27,14 +27,18 @@ pub type Misuse = Finding where it.kind is :used_twice | :undefined_group
 
 pub type GapKind = Kind where it is :unclear | :not_listed
 
+// A piece of one line for an editor to answer. Its quote has just its words, and its spelling has
+// the spaces and brackets between them too.
+pub data Wording { quote: Quote, spelling: Text }
+
 // Wording that we couldn't follow.
 pub data Gap {
   kind: GapKind = :unclear,
   quote: Quote,
   message: Text,
-  items: List<Int> = [],       // the ingredients that it names
-  is_contained: Bool = false,  // only a verb is unknown, so it can't name any others
-  wordings: List<Quote> = [],  // what it quotes for an editor to answer
+  items: List<Int> = [],         // the ingredients that it names
+  is_contained: Bool = false,    // only a verb is unknown, so it can't name any others
+  wordings: List<Wording> = [],  // what it quotes for an editor to answer
 }
 
 pub type Severity = problem | question

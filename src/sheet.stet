@@ -16,11 +16,20 @@ pub fn Sheet.new() -> Sheet { Sheet {} }
 pub fn Sheet.add(edit self, name: Str, report: Report) {
   edit blanks = @by_name.get_or_insert(name, Map())
   names = report.listed.map(ingredient => in_hiragana(ingredient.spelling))
-  for quote in report.wordings.sorted_by(quote => (quote.line, quote.column)) {
+  for asked in report.wordings.sorted_by(asked => (asked.quote.line, asked.quote.column)) {
+    quote = asked.quote.reworded(printable(asked.spelling))
     wording = line.normalize(quote.text)
     if blanks.has(wording) or quote.text.has('#') or quote.text.has('=') { continue }
-    blanks[wording] = Blank { quote, suggestion: suggest(report.listed, names, wording) }
+    suggestion = suggest(report.listed, names, line.normalize(asked.quote.text))
+    blanks[wording] = Blank { quote, suggestion }
   }
+}
+
+// A tab is read as a space and a direction mark as nothing, so U+FFFD would match neither.
+fn printable(spelling: Str) -> Text {
+  standard = spelling.char_list()
+    .map(c => if c.is_unsafe_to_print() { line.normalize("{c}") } else { "{c}" })
+  printf.replace_control_chars(standard.join(""))
 }
 
 // `names` has each ingredient's name in hiragana.

@@ -1,3 +1,5 @@
+import ./recipe
+import ./rewording
 import ./samples
 
 // Returns the sheet for these submissions, each of which has a name, a list and steps.
@@ -73,6 +75,80 @@ test "what's unknown in an answer is asked about" {
 test "a sheet can't send escapes to the terminal" {
   expect sheet_for([("a\nb", "塩", "謎\u{1b}を焼く")])
     == ["[a\u{fffd}b]", "謎\u{fffd} = ? # a\u{fffd}b:4"]
+}
+
+test "a wording is spelled as it's written, one line at a time" {
+  (steps, rows) = each(
+    ("塩をソテー(強め)する", "ソテー(強め)する = ? # a:4"),
+    ("ｵﾆｵﾝ　【薄め】 スライス を焼く", "ｵﾆｵﾝ　【薄め】 スライス = ? # a:4"),
+    ("(甲)(乙)を焼く", "甲)(乙 = ? # a:4"),
+    ("甲♪塩を焼く", "甲♪塩 = ? # a:4"),
+    ("甲\t乙\u{200e}丙を焼く", "甲 乙丙 = ? # a:4"),
+    ("170℃℃で焼く", "170℃℃ = ? # a:4"),
+    ("1. 甲 乙と / 　丙 丁を焼く", "甲 乙と = ? # a:4 / 丙 丁 = ? # a:5"),
+    ("甲 乙を焼く / 甲乙を焼く / 甲　乙を焼く", "甲 乙 = ? # a:4 / 甲乙 = ? # a:5"),
+  )
+  expect sheet_for([("a", "塩", steps)])[1..].join(" / ") == rows
+}
+
+test "a question and a suggestion still go by the words alone" {
+  expect samples.printed(samples.dictionary(), "塩", "塩をソテー(強め)する")
+    == ["4:3: question: what does ソテー強めする mean? [unclear]"]
+  expect sheet_for([("a", "オニオンスライス", "オニオン スライスを焼く")])
+    == ["[a]", "オニオン スライス = ? オニオンスライス # a:4"]
+}
+
+test "a wording that's partly in an answer is spelled as the author wrote it" {
+  expect sheet_for([("a", "塩", "丁 ｺﾞ甲を焼く、ｺﾞ甲(乙")], "ゴ甲 = 丙、丙丙")
+    == ["[a]", "丁 ｺﾞ甲 = ? # a:4", "丙丙 = ? # a:4", "丙 = ? # a:4", "ｺﾞ甲(乙 = ? # a:4"]
+}
+
+const spaced_pieces = [
+  "謎",
+  "ｿﾃｰ",
+  "強め",
+  "鶏肉",
+  "と",
+  "の",
+  "する",
+  "を焼く。",
+  "を加え、",
+  "\n",
+  " ",
+  "\u{3000}",
+  "\t",
+  "(",
+  "】",
+  "[1]",
+  "♪",
+  "印",
+  "㌔",
+  "℃",
+  "\u{1b}",
+  "\u{200b}",
+  "\u{200e}",
+  "\u{2028}",
+]
+
+type Pieces = List<u8> where it.size <= 60
+
+test "each line of a sheet rewords its own line of the submission" (numbers: Pieces) {
+  steps = numbers.map(number => spaced_pieces[Int(number) % spaced_pieces.size]).join("")
+  submission = samples.submission("塩", "1. 塩を切る。 / 2. {steps}")
+  supplied = samples.dictionary()
+  written = recipe.read(supplied, submission)
+  report = check.check(supplied, submission)
+  questions =
+    report.notes.filter(note => note.kind is :unclear | :not_listed).map(note => note.quote)
+  var sheet = Sheet.new()
+  sheet.add("a", report)
+  for row in sheet.rows().filter(row => row != "[a]") {
+    answered = answers.parse(row.replace(" = ?", " = 鵺"))
+    rewritten = rewording.reword(supplied, written, questions, answered, "a").steps
+      .flat_map(step => step.passages)
+      .filter(passage => passage.source.chars.has('鵺'))
+    expect (row, rewritten.any(passage => row.ends_with(":{passage.source.number}"))) == (row, true)
+  }
 }
 
 const odd_pieces = [

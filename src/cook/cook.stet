@@ -25,11 +25,11 @@ import /src/dictionary { Dictionary }
 import /src/fraction { Fraction }
 import /src/ingredients { Amount, Ingredient }
 import /src/kitchen { Kitchen, Site }
-import /src/line { Quote }
+import /src/line { Line, Quote }
 import /src/lookup
 import /src/marks
 import /src/mention { Extent, Mention, Thing, Treatment }
-import /src/notes { Finding, Gap, Misuse }
+import /src/notes { Finding, Gap, Misuse, Wording }
 import /src/portion { Portion }
 import /src/recipe { Recipe }
 import /src/stock { Place, Stock }
@@ -43,6 +43,7 @@ type Cook {
   dictionary: read Dictionary,
   listed: [Ingredient],
   tokens: [Token],         // all of the steps
+  lines: Map<Int, Line>,   // their lines, by number
   labels: Set<Text>,       // every group that's in the list
   used_groups: Set<Text>,  // every mark that's in the steps
   kitchen: Kitchen,
@@ -90,6 +91,10 @@ pub fn follow(dictionary: Dictionary, recipe: Recipe) -> Outcome {
     dictionary,
     listed,
     tokens,
+    lines: Map.of(
+      recipe.steps.flat_map(step => step.passages),
+      passage => (passage.source.number, passage.source),
+    ),
     labels: Set.of(listed.flat_map(ingredient => ingredient.groups)),
     used_groups: Set.of(words.filter_map(word => if word is :group(label) { label } else { none })),
     kitchen: Kitchen.new(listed),

@@ -158,7 +158,8 @@ fn Cook.resolve_food(edit self, noun: Mention, name: Str, action: Action?) -> Li
   if items.is_empty() {
     message =
       "{noun.quote.text} isn't in the ingredient list: is it missing, or listed by another name?"
-    @gaps.push(Gap { kind: :not_listed, quote: noun.quote, message, wordings: [noun.quote] })
+    wordings = @wordings_of([noun.quote])
+    @gaps.push(Gap { kind: :not_listed, quote: noun.quote, message, wordings })
     return []
   }
 

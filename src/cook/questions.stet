@@ -6,7 +6,8 @@ fn Cook.ask_about(edit self, tokens: [Token], at: Int) {
   claim @gaps.size == old @gaps.size + 1 and is_at_token(@gaps[@gaps.size - 1].quote, tokens)
   claim identical(@kitchen, old @kitchen) and identical(@findings, old @findings)
 
-  unknowns = unknown_words(tokens)
+  phrases = unknown_phrases(tokens)
+  unknowns = phrases.map(phrase => joined(phrase))
   quote = unknowns.first() else tokens[at].quote
   message = if unknowns.is_empty() {
     "what does the sentence mean around {quote.text}?"
@@ -33,7 +34,7 @@ fn Cook.ask_about(edit self, tokens: [Token], at: Int) {
     message,
     items: things.flat_map(thing => @items_affected(thing)),
     is_contained,
-    wordings: unknowns,
+    wordings: phrases.flat_map(phrase => @wordings_of(phrase)),
   })
 }
 
@@ -45,21 +46,32 @@ spec fn is_at_token(quote: Quote, tokens: [Token]) -> Bool {
 
 // Part of an unknown word may look like a known one, as 油 does in 正油, so this quotes all of the
 // phrase that it's in.
-fn unknown_words(tokens: [Token]) -> List<Quote> {
-  claim every quote in result { is_at_token(quote, tokens) }
+fn unknown_phrases(tokens: [Token]) -> List<List<Quote>> {
+  claim every phrase in result { not phrase.is_empty() and is_at_token(phrase[0], tokens) }
 
-  var found = List<Quote>(), start = 0
+  var found = List<List<Quote>>(), start = 0
   for end in 0..=tokens.size {
     if end < tokens.size and not ends_phrase(tokens, end) { continue }
     phrase = tokens[start..end]
-    if phrase.any(token => token.word == :unknown) {
-      found.push(phrase[0].quote.reworded(phrase.map(token => token.quote.text).join("")))
-    }
+    if phrase.any(token => token.word == :unknown) { found.push(phrase.map(token => token.quote)) }
 
     start = end + 1
   }
 
   found
+}
+
+fn joined(phrase: [Quote]) -> Quote { phrase[0].reworded(phrase.map(word => word.text).join("")) }
+
+// An answer can't match over a line break, so each of a phrase's lines has a wording of its own.
+fn Cook.wordings_of(self, phrase: [Quote]) -> List<Wording> {
+  phrase
+    .sorted_by(word => (word.line, word.column))
+    .chunks_by(word => word.line)
+    .map(piece => Wording {
+      quote: joined(piece),
+      spelling: @lines[piece[0].line].spelling(piece[0], piece[piece.size - 1]),
+    })
 }
 
 fn ends_phrase(tokens: [Token], at: Int) -> Bool {
