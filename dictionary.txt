@@ -245,6 +245,7 @@ set_aside: 取り出す とり出す 取っておく とっておく 取り分�
 drain: 水を切る 水気を切る 水気をきる 湯を切る 油を切る 汁気を切る 水切り 湯切り 水気を絞る 水気をしぼる
 drain: ザルにあげる ザルに上げる ざるにあげる ざるに上げる 拭く 拭き取る ふき取る ゆでこぼす 洗い流す
 discard: 捨てる すてる 取り除く 除く 切り落とす
+store: 保存する 冷凍する 冷凍保存する 冷蔵保存する
 serve: 盛る 盛り付ける 盛りつける よそう 完成 出来上がり できあがり 出来上がる いただく 食べる
 
 [portions]
@@ -282,10 +283,10 @@ kg: 1000 g
 袋
 
 [other_units]
-分 分間 秒 秒間 時間 日 回 cm センチ mm ミリ ℃ 度 w ワット 人分
+分 分間 秒 秒間 時間 日 日間 週間 ヶ月 か月 カ月 回 cm センチ mm ミリ ℃ 度 w ワット 人分
 
 [fillers]
-弱火 中火 強火 弱めの中火 強めの中火 とろ火 余熱 火 レンジ 電子レンジ オーブン トースター グリル 冷蔵庫
+弱火 中火 強火 弱めの中火 強めの中火 とろ火 余熱 火 レンジ 電子レンジ オーブン トースター グリル 冷蔵庫 冷凍庫
 ラップ キッチンペーパー 泡立て器 ハンドミキサー ゴムベラ ヘラ 箸 菜箸 フォーク 包丁 手 湯せん
 よく 軽く さっと ざっと さっくり しっかり ざっくり ゆっくり じっくり 手早く こんがり ふんわり そっと
 細かく 薄く 粗く 小さく 大きめ 小さめ 均等 均一 たっぷり まんべんなく カリッと 少しずつ 一気 数回

@@ -529,7 +529,9 @@ fn Parser.finish_clause(edit self, verb: Verb, quote: Quote) {
   @previous = :verb
 }
 
-fn moves(action: Action) -> Bool { action is :put | :add | :top | :set_aside | :discard }
+fn moves(action: Action) -> Bool {
+  action is :put | :add | :top | :set_aside | :discard | :store
+}
 
 // AとBをそれぞれ混ぜる makes two mixtures, each in a bowl of its own.
 fn separated(clause: Clause) -> List<Clause> {

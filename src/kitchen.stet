@@ -44,6 +44,8 @@ pub data Bowl {
   // only 皿に移す has served it, and nothing has gone on or come off since
   is_parked: Bool = false,
   is_set_aside: Bool = false,
+  is_stored: Bool = false,  // it's kept for another day, and no step has worked on it since
+  stored_at: Site? = none,  // the verb that filled it, if that was one that stores
   is_spent: Bool = false,  // it holds only the water, oil or marinade that a food was taken out of
   has_juices: Bool = false,  // a food has been taken out of it, so it's what 煮汁 means
   is_doubtful: Bool = false,  // the wording may mean that it went on with another mixture
@@ -109,6 +111,10 @@ pub spec fn Kitchen.is_spent(self, id: Int) -> Bool {
 
 pub spec fn Kitchen.is_served(self, id: Int) -> Bool {
   0 <= id < @bowls.size and @bowls[id].is_served
+}
+
+pub spec fn Kitchen.is_stored(self, id: Int) -> Bool {
+  0 <= id < @bowls.size and @bowls[id].is_stored
 }
 
 pub spec fn Kitchen.has(self, item: Int, place: Place) -> Bool {
@@ -245,10 +251,20 @@ pub fn Kitchen.unserve(edit self, bowl: Int) {
 pub fn Kitchen.set_name(edit self, bowl: Int, name: Text) { @bowls[bowl].name = name }
 pub fn Kitchen.set_aside(edit self, bowl: Int) { @bowls[bowl].is_set_aside = true }
 pub fn Kitchen.park(edit self, bowl: Int) { @bowls[bowl].is_parked = true }
-pub fn Kitchen.take_up(edit self, bowl: Int) { @bowls[bowl].is_set_aside = false }
 pub fn Kitchen.doubt(edit self, bowl: Int) { @bowls[bowl].is_doubtful = true }
 pub fn Kitchen.heat(edit self, bowl: Int) { @bowls[bowl].is_pan = true }
 pub fn Kitchen.take_off_heat(edit self, bowl: Int) { @bowls[bowl].is_pan = false }
+
+pub fn Kitchen.store(edit self, bowl: Int, site: Site) {
+  @bowls[bowl].is_set_aside = true
+  @bowls[bowl].is_stored = true
+  @bowls[bowl].stored_at = site
+}
+
+pub fn Kitchen.take_up(edit self, bowl: Int) {
+  @bowls[bowl].is_set_aside = false
+  @bowls[bowl].is_stored = false
+}
 
 pub fn Kitchen.set_vessel(edit self, bowl: Int, vessel: Text, is_pan: Bool) {
   @bowls[bowl].vessel = vessel
@@ -304,6 +320,7 @@ pub fn Kitchen.move(
     bowl.arrivals.push_unique(item)
     bowl.left = fraction.of(1)
     bowl.is_spent = false
+    bowl.is_stored = false
     bowl.is_parked = false
   }
 }
@@ -432,16 +449,19 @@ fn Kitchen.is_final(self, item: Int, place: Place) -> Bool {
     :discarded => true
     :bowl(id) => @bowls[id].is_served
       or @bowls[id].is_spent
+      or @bowls[id].is_stored
       or @kind(item) == :staple
       or (@kind(item) == :steeped and @bowls[id].is_set_aside)
   }
 }
 
 pub fn Kitchen.leftovers(self) -> List<Leftover> {
-  // What's drained, discarded or served is never called forgotten, and nor is what isn't there.
+  // What's drained, discarded, served or stored is never called forgotten, and nor is what isn't
+  // there.
   claim every leftover in result {
     leftover.place != :discarded
       and not (leftover.place is :bowl(id) and 0 <= id < @bowls.size and @bowls[id].is_served)
+      and not (leftover.place is :bowl(id) and @is_stored(id))
       and 0 <= leftover.item < @items.size
       and @items[leftover.item].stock.units_at(leftover.place) > 0
   }
@@ -451,13 +471,14 @@ pub fn Kitchen.leftovers(self) -> List<Leftover> {
     if @items[item].stock.units_at(:unused) > 0 { result.has(Leftover { item, place: :unused }) }
   }
 
-  // So is any food or seasoning in a bowl that's neither served nor spent.
+  // So is any food or seasoning in a bowl that isn't served, spent or stored.
   claim every item in 0..@items.size {
     every id in 0..@bowls.size {
       if @items[item].stock.units_at(:bowl(id)) > 0
           and @items[item].ingredient.kind is :solid | :seasoning
           and not @bowls[id].is_served
-          and not @bowls[id].is_spent {
+          and not @bowls[id].is_spent
+          and not @bowls[id].is_stored {
         result.has(Leftover { item, place: :bowl(id) })
       }
     }
@@ -485,6 +506,7 @@ pub spec fn Kitchen.is_leftover(self, item: Int, place: Place) -> Bool {
     :bowl(id) => 0 <= id < @bowls.size
       and not @bowls[id].is_served
       and not @bowls[id].is_spent
+      and not @bowls[id].is_stored
       and match @items[item].ingredient.kind {
         :solid | :seasoning => true
         :steeped => not @bowls[id].is_set_aside

@@ -30,6 +30,7 @@ fn Cook.act(edit self, clause: Clause) {
     :serve => @serve(clause)
     :set_aside => @set_aside(clause)
     :drain | :discard => @dispose(clause)
+    :store => @store(clause)
   }
 }
 

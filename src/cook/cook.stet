@@ -17,6 +17,7 @@ part resting
 part sauces
 part seasoning
 part sources
+part storing
 part until
 
 import /src/clauses { Clause }
@@ -179,7 +180,7 @@ fn Cook.follow_clause(edit self, clause: Clause) {
     @add_means(clause)
   }
 
-  if clause.is_in_advance { @keep_for_later(clause) }
+  if clause.is_in_advance and clause.action != :store { @keep_for_later(clause) }
   if @has_solids(@focus) { @in_hand = @focus }
   @previous = clause.action
   @is_step_start = false

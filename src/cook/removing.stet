@@ -188,23 +188,30 @@ fn Cook.dispose_of_byproduct(edit self, noun: Mention, name: Text, clause: Claus
 
   if not @dictionary.liquids.has(name) { return }
 
-  // 残った漬け汁 is what's left of the seasonings that were last divided.
-  leftovers = @divided.filter(part => @remains(part.stuff) and not @has_solids([part]))
-  if noun.extent == :portion(:rest) and not leftovers.is_empty() {
-    @dispose_of(leftovers.map(part => Referent { ..part, mention: noun }), clause)
-  } else {
-    @pour_off()
-  }
+  leftovers = @divided_liquid(noun)
+  if leftovers.is_empty() { @pour_off() } else { @dispose_of(leftovers, clause) }
 }
 
-// Throws away the liquid of the mixture in hand, or of the pan that it was just taken out of.
+// 残った漬け汁 is what's left of the seasonings that were last divided.
+fn Cook.divided_liquid(self, noun: Mention) -> List<Referent> {
+  if noun.extent != :portion(:rest) { return [] }
+  @divided
+    .filter(part => @remains(part.stuff) and not @has_solids([part]))
+    .map(part => Referent { ..part, mention: noun })
+}
+
 fn Cook.pour_off(edit self) {
+  if @liquid_in_hand() is some(id) { @kitchen.move_liquid(id, :discarded, @site) }
+}
+
+// Returns the mixture in hand, or the pan that it was just taken out of, unless that's served.
+fn Cook.liquid_in_hand(self) -> Int? {
   // 肉は水気を拭く is about the meat, but a sentence that starts with 湯を捨てる is about the pan.
   fallback = if @previous is none { @workplace() } else { none }
-  held = @focus_bowl() else fallback else return
+  held = @focus_bowl() else fallback else return none
   is_taken_out = @kitchen.bowls[held].is_set_aside or @kitchen.bowls[held].is_served
   id = if is_taken_out and @juices() is some(pan) and pan > held { pan } else { held }
-  if not @kitchen.bowls[id].is_served { @kitchen.move_liquid(id, :discarded, @site) }
+  if @kitchen.bowls[id].is_served { none } else { id }
 }
 
 fn Cook.dispose_of(edit self, referents: [Referent], clause: Clause) {

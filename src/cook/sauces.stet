@@ -92,7 +92,7 @@ fn Cook.resolve_pan_sauce(
   has_food: Bool,
   action: Action?,
 ) -> List<Referent> {
-  is_moved = action is some(:put | :add | :top | :serve | :set_aside | :drain | :discard)
+  is_moved = action is some(:put | :add | :top | :serve | :set_aside | :drain | :discard | :store)
   if not @kitchen.bowls[pan].is_pan or @kitchen.is_empty(pan) or (has_food and is_moved) {
     return []
   }

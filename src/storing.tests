@@ -1,0 +1,78 @@
+// A leftover that's stored for another day isn't forgotten, and nothing else goes with it.
+import ./check
+import ./samples
+import ./trace
+
+const pork = "豚肉 200g / ★しょうゆ 大さじ2 / ★みりん 大さじ2"
+const with_onion = "豚肉 200g / 玉ねぎ 1個"
+const half_sauce = "ボウルで★を混ぜてタレを作る。 / フライパンで豚肉を焼き、タレの半量を加える。"
+const half_onion = "フライパンで豚肉と玉ねぎの半量を炒める。"
+
+fn printed(listed: Str, steps: Str) -> List<Text> {
+  samples.printed(samples.dictionary(), listed, steps)
+}
+
+fn traced(listed: Str, steps: Str) -> List<Text> {
+  report = check.check(samples.dictionary(), samples.submission(listed, steps)) catch e {
+    panic("{e.message}")
+  }
+
+  trace.describe(report.kitchen)
+    .map(((quote, text)) => "{quote.line}:{quote.written_column}: {text}")
+}
+
+test "the rest of a sauce can be stored" {
+  steps = "{half_sauce} / 器に盛る。 / 残りのタレは冷蔵庫で保存する。"
+  expect printed(pork, steps) == []
+  expect traced(pork, steps) == [
+    "6:7: step 1: しょうゆ, みりん -> ボウル #1",
+    "7:10: step 2: 豚肉 -> フライパン #2",
+    "7:19: step 2: 1/2 of しょうゆ, 1/2 of みりん -> フライパン #2",
+    "8:3: step 3: 豚肉, 1/2 of しょうゆ, 1/2 of みりん -> 器 #3 (the dish)",
+    "9:11: step 4: 1/2 of しょうゆ, 1/2 of みりん -> stored",
+  ]
+}
+
+test "what's left after a portion is stored still has to be added" {
+  expect printed(with_onion, "{half_onion}玉ねぎの1/4は冷凍する。 / 器に盛る。")
+    == ["3:1: problem: 1/4 of 玉ねぎ is left after step 1 and never added [partly-added]"]
+  expect printed(with_onion, "{half_onion}玉ねぎの3/4は冷凍する。")
+    == ["5:21: problem: this takes 3/4 of 玉ねぎ, but only 1/2 is left [used-twice]"]
+}
+
+test "storing has the notes and the trace that discarding has" {
+  verb = each("保存する", "冷凍保存します", "冷蔵保存してください", "冷凍する")
+  (listed, steps) = each(
+    (with_onion, "{half_onion} / 器に盛る。 / 残りの玉ねぎは冷凍庫で2週間@。"),
+    (with_onion, "{half_onion}残りは3日間@。 / 器に盛る。"),
+    (with_onion, "玉ねぎの1/4は@。 / フライパンで豚肉と残りの玉ねぎを炒める。 / 器に盛る。"),
+    (with_onion, "フライパンで豚肉を焼く。 / 玉ねぎは@。 / 器に盛る。"),
+    (pork, "フライパンで豚肉を焼き、★の半量を加える。 / 残りの★は@。 / 器に盛る。"),
+    (pork, "{half_sauce}残りは@。 / 器に盛る。"),
+    (pork, "{half_sauce} / ボウルの中身は@。 / 器に盛る。"),
+    (pork, "{half_sauce} / ①は@。 / 器に盛る。"),
+    (pork, "鍋で豚肉と★を煮る。 / 煮汁は@。 / 器に盛る。"),
+    (pork, "豚肉に★の半量をかける。 / 残った漬け汁は@。 / 豚肉を焼く。"),
+    (pork, "豚肉を★で焼く。 / 残りの☆は@。"),
+    (
+      "{pork} / 玉ねぎ",
+      "{half_sauce}玉ねぎの半量を加える。 / 残りの玉ねぎと残りのタレは@。 / 器に盛る。",
+    ),
+  )
+  stored = steps.replace("@", verb)
+  discarded = steps.replace("@", "捨てる")
+  expect printed(listed, stored) == printed(listed, discarded)
+  expect traced(listed, stored)
+    == traced(listed, discarded).map(row => row.replace("discarded", "stored"))
+  expect steps.contains("☆") or printed(listed, stored) == []
+}
+
+test "storing a scrap leaves its food to be added" {
+  expect printed("豚肉 / レモン", "豚肉を焼く。 / レモンの皮は冷凍する。")
+    == ["3:1: problem: レモン is never added [never-added]"]
+}
+
+test "a verb that doesn't store leaves the rest forgotten" {
+  expect printed(with_onion, "{half_onion} / 残りは冷凍しないで切る。")
+    == ["3:1: problem: 1/2 of 玉ねぎ is left after step 1 and never added [partly-added]"]
+}
