@@ -76,3 +76,58 @@ test "a verb that doesn't store leaves the rest forgotten" {
   expect printed(with_onion, "{half_onion} / 残りは冷凍しないで切る。")
     == ["3:1: problem: 1/2 of 玉ねぎ is left after step 1 and never added [partly-added]"]
 }
+
+test "storing is only a tip if nothing is left over" {
+  steps = each(
+    "ボウルで★を混ぜてタレを作る。 / フライパンで豚肉を焼き、タレを加える。",
+    "ボウルで★を混ぜる。 / フライパンで豚肉を焼き、①を加えて混ぜる。",
+    "ボウルで★を混ぜてタレを作る。 / 鍋にタレを入れ、豚肉を加えて煮る。",
+    "{half_sauce}残りを加える。",
+  ) + each("", " / 器に盛る。")
+  for noun in ["残りのタレ", "残ったタレ", "残り", "残りの★", "残りの豚肉", "残ったみりん"] {
+    expect printed(pork, "{steps} / {noun}は保存する。") == []
+    expect traced(pork, "{steps} / {noun}は保存する。") == traced(pork, steps)
+  }
+}
+
+test "a tip doesn't excuse what no step has used" {
+  (listed, steps, tip) = each(
+    (with_onion, "豚肉を焼く。", "残りの玉ねぎは冷凍する"),
+    (with_onion, "豚肉を焼く。", "残った材料は冷凍する"),
+    (with_onion, "豚肉を焼く。", "残った豚肉と玉ねぎは冷凍する"),
+    (with_onion, "豚肉を焼く。", "残りは冷凍する"),
+    (with_onion, "豚肉を焼く。", "玉ねぎは冷凍しておく"),
+    (with_onion, "玉ねぎを焼いて取り出す。 / 豚肉を焼く。", "残りの玉ねぎは冷凍する"),
+    (pork, "豚肉を焼く。", "残りの★は保存する"),
+    (pork, "ボウルで★を混ぜてタレを作る。 / 鍋で豚肉を焼く。", "残りのタレは保存する"),
+    (pork, "ボウルで★を混ぜる。 / 鍋で豚肉を焼く。", "残りのタレは保存する"),
+    (
+      "{pork} / 砂糖",
+      "ボウルで★と砂糖の半量を混ぜてタレを作る。 / 鍋で豚肉を焼き、タレを加える。",
+      "残りのタレは保存する",
+    ),
+  )
+  without = steps + each("", " / 器に盛る。")
+  expect samples.verdicts(samples.dictionary(), listed, without).starts_with("problem")
+  expect printed(listed, "{without} / {tip}。") == printed(listed, without)
+}
+
+test "a leftover is found wherever it's waiting" {
+  (listed, steps) = each(
+    (pork, "ボウルで★を混ぜる。 / 鍋で豚肉を焼き、①の半量を加えて混ぜる。 / 残りのタレは@"),
+    (pork, "鍋で豚肉を焼き、★の半量を加える。 / 残りのタレは@"),
+    (pork, "ボウルで★を混ぜてタレを作る。残ったタレは@ / 鍋で豚肉を焼き、タレの半量を加える。"),
+    (pork, "鍋で豚肉と★を煮る。 / 半量を器に盛る。 / 残りは@"),
+    (with_onion, "玉ねぎの半量を取っておく。 / 豚肉と玉ねぎを炒めて器に盛る。 / 残りの玉ねぎは@"),
+    ("ご飯 / 卵 1個", "ご飯に卵黄をのせる。 / 残った卵白は@"),
+  )
+  stored = steps.replace("@", "保存する。")
+  expect printed(listed, stored) == []
+  expect traced(listed, stored).count(row => row.ends_with("-> stored")) == 1
+}
+
+test "the white of a listed yolk may be stored, but another unlisted food is asked about" {
+  expect printed("ご飯 / 卵黄", "ご飯に卵黄をのせる。残った卵白は冷凍する。") == []
+  expect printed("ご飯 / 卵黄", "ご飯に卵黄をのせる。残った豚肉は冷凍する。")[0]
+    .ends_with("[not-listed]")
+}

@@ -65,6 +65,7 @@ type Cook {
   last_added: Set<Int> = Set(),     // what was last put into a bowl that didn't have it
   baths: List<Bath> = [],
   plates: List<Plate> = [],
+  tips: List<Tip> = [],
   last_served: Int? = none,
   melted: Int? = none,       // the bowl that butter has just been melted in
   previous: Action? = none,  // the action before this one, in the same sentence
@@ -108,6 +109,7 @@ pub fn follow(dictionary: Dictionary, recipe: Recipe) -> Outcome {
     cook.end_step()
   }
 
+  cook.settle_tips()
   cook.settle_baths()
   cook.excuse_never_added()
   cook.doubt_parked_plates()

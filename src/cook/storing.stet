@@ -1,28 +1,115 @@
 // Storing leftovers for another day. They go in a bowl of their own, which needn't reach the dish.
 part of cook
 
+// A step has said to store the rest of these before any had been used.
+data Tip { site: Site, referents: List<Referent> }
+
 fn Cook.store(edit self, clause: Clause) {
   var referents = if clause.objects.is_empty() { copy @focus } else { List<Referent>() }
   for noun in clause.objects.filter(noun => noun.is_contents or not noun.thing.is_container()) {
-    if noun.thing is :byproduct(name) {
-      referents.append(@byproduct_to_store(noun, name))
+    referents.append(@resolve_to_store(noun))
+  }
+
+  var sources = List<Source>(), early = List<Referent>()
+  for source in @storable(referents) {
+    if @wants_leftover(source.referent.mention, clause) and not @is_left_over(source) {
+      early.push(source.referent)
     } else {
-      referents.append(@resolve(noun, :store))
+      sources.push(source)
     }
   }
 
+  if not early.is_empty() { @tips.push(Tip { site: @site, referents: early }) }
+
   // Each noun gets a bowl of its own, as it does when it's set aside.
-  sources = @locate(referents, @last_served).filter(source => @can_store(source))
   for chunk in sources.chunks_by(source => source.referent.mention.quote) { @put_in_store(chunk) }
 }
 
-fn Cook.can_store(self, source: Source) -> Bool {
-  match source.origin {
-    :unused(_) => true
-    :whole(id) | :pick(_, id) =>
-      not (@kitchen.bowls[id].is_served or @kitchen.bowls[id].is_stored or @kitchen.is_empty(id))
-    :mixed_in(_, _) | :discarded(_) => false
+// After the last step, it's known whether anything is left for an early tip to store.
+fn Cook.settle_tips(edit self) {
+  for tip in copy @tips {
+    @site = tip.site
+    sources = @storable(tip.referents).filter(source => @is_left_over(source))
+    if not sources.is_empty() { @put_in_store(sources) }
   }
+}
+
+// Unlike `resolve`, this doesn't ask what a leftover is if there's none, since that's only a tip.
+fn Cook.resolve_to_store(edit self, noun: Mention) -> List<Referent> {
+  is_rest = noun.extent.is_of_rest()
+  match noun.thing {
+    :byproduct(name) => @byproduct_to_store(noun, name)
+    :it if is_rest and not @divided.any(part => @remains(part.stuff)) =>
+      (@divided + @focus).map(held => Referent { stuff: held.stuff, mention: noun })
+    :mixture(name) if is_rest and noun.owner is none and @bowl_named(name) is none =>
+      @rest_of_unnamed(noun)
+    // A list that has only 卵黄 leaves the 卵白 over.
+    :food(name)
+      if @items_named(noun.thing).is_empty()
+        and @dictionary.parts.any((_, parts) => parts.has(name)) => []
+    else => @resolve(noun, :store)
+  }
+}
+
+// If no step has said what the タレ is, 残りのタレ is of a mixture or a group that's partly used.
+fn Cook.rest_of_unnamed(self, noun: Mention) -> List<Referent> {
+  unnamed = range_of(@kitchen.bowls.size)
+    .filter(id => @kitchen.bowls[id].name is none and @can_store_from(id))
+    .sorted_by(id => @kitchen.bowls[id].turn)
+  if unnamed.last_where(id => @is_remainder(id, @kitchen.contents(id))) is some(id) {
+    return refer_to_bowls(noun, [id])
+  }
+
+  group = @divided.filter(part => part.mention.thing is :group(_) and @remains(part.stuff))
+  if not group.is_empty() { return group.map(part => Referent { ..part, mention: noun }) }
+  refer_to_bowls(noun, [unnamed.last() else return []])
+}
+
+fn Cook.storable(self, referents: [Referent]) -> List<Source> {
+  @locate(referents, @last_served)
+    .map(source => @singled_out(source))
+    .filter(source => match source.origin {
+      // A sauce that's used up goes by its ingredients, but what's unused of those was never in it.
+      :unused(_) => source.referent.mention.thing is not :mixture(_) | :step(_)
+        or not source.referent.mention.is_earlier
+      :whole(id) | :pick(_, id) => @can_store_from(id)
+      :mixed_in(_, _) | :discarded(_) => false
+    })
+}
+
+fn Cook.can_store_from(self, id: Int) -> Bool {
+  not (@kitchen.bowls[id].is_served or @kitchen.bowls[id].is_stored or @kitchen.is_empty(id))
+}
+
+// Whether the wording expects the recipe to use some, so that it can't excuse forgetting it all.
+fn Cook.wants_leftover(self, noun: Mention, clause: Clause) -> Bool {
+  // 残りの★ and 残りの野菜 may well be the members that no step has touched.
+  is_collective = noun.thing is :group(_)
+    or (not noun.is_leftover and (noun.thing is :everything | :seasonings or @is_family(noun)))
+  if is_collective and @items_named(noun.thing).any(item => not @kitchen.is_untouched(item)) {
+    return false
+  }
+
+  // The 余った of 余ったタレと玉ねぎ goes with both.
+  is_implied = clause.is_in_advance or clause.objects.first()?.is_leftover == true
+  noun.extent.is_of_rest() or (noun.extent == :unsaid and is_implied)
+}
+
+// Whether the steps have taken another part of this, as the 卵黄 is of the egg that 卵白 is from.
+fn Cook.is_left_over(self, source: Source) -> Bool {
+  if source.bowl() is some(id) { return @is_remainder(id, @items_of(source)) }
+  own = @kitchen.items[@items_of(source)[0]].ingredient.quote
+  @kitchen.items.any(other => {
+    listed_at = other.ingredient.quote
+    other.last_draw is not none and (listed_at.line, listed_at.column) == (own.line, own.column)
+  })
+}
+
+// Whether a bowl has only what remains of these items, now that some has gone into another.
+fn Cook.is_remainder(self, id: Int, items: [Int]) -> Bool {
+  @kitchen.bowls[id].is_spent or not @kitchen.bowls[id].left.is_one() or items.all(item => {
+    @kitchen.holders(item).any(other => other != id and not @kitchen.bowls[other].is_stored)
+  })
 }
 
 fn Cook.put_in_store(edit self, sources: [Source]) {
