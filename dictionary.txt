@@ -254,7 +254,7 @@ serve: 盛る 盛り付ける 盛りつける よそう 完成 出来上がり �
 1/3: 三分の一
 2/3: 三分の二
 1/4: 四分の一
-rest: 残り のこり 残った 残りの分 もう一方
+rest: 残り のこり 残った 余った 残りの分 もう一方
 a_little: 少々 少量 少し 一部 ひとつまみ
 to_taste: 適量 適宜 お好みで お好み 好みで
 

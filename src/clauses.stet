@@ -98,6 +98,7 @@ fn Parser.read(edit self, token: Token) {
     :same => @prefix.is_earlier = true
     :except => @read_except(token.quote)
     :all => @read_all(token.quote)
+    :surplus => @read_surplus(token.quote)
     :each => @read_filler()
     :separately => {
       @is_separate = true
@@ -270,6 +271,21 @@ fn Parser.read_leftover(edit self) {
   }
 }
 
+// タレは余ったら means 余ったタレは, and 余ったら by itself means 残りは.
+fn Parser.read_surplus(edit self, quote: Quote) {
+  if not @phrase.is_empty() { fail Puzzling { at: @at } }
+  @topic.append(replace(edit @objects, []))
+  for edit noun in @topic {
+    noun = Mention { ..noun, extent: :portion(:rest), is_leftover: true }
+  }
+
+  if @topic.is_empty() {
+    @adverb = Mention { thing: :it, quote, extent: :portion(:rest) }
+  }
+
+  @previous = :nothing
+}
+
 fn Parser.follows_object(self) -> Bool { @previous is :particle(:object | :topic | :also) }
 
 fn Parser.is_before_noun(self) -> Bool { thing_of(@next_substantial()) is not none }
@@ -361,6 +377,9 @@ fn Parser.read_verb(edit self, verb: Verb, quote: Quote) {
     @read_relative(verb, quote)
   } else if verb.form == :negative {
     @read_negative(verb, quote)
+  } else if verb.form == :potential and @is_before_noun() {
+    // 保存できる容器 only describes the container.
+    fail Puzzling { at: @at }
   } else {
     @finish_clause(verb, quote)
   }

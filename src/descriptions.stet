@@ -13,8 +13,14 @@ pub data Instructions { tokens: List<Token>, described: List<Described> }
 
 pub fn without_descriptions(sentence: [Token]) -> Instructions {
   var kept = List<Token>(), described = List<Described>()
+  last_store = sentence.find_last_where(token => stores(token.word)) else 0
   for at, token in sentence {
     kept.push(token)
+    if at < last_store and ends_with_surplus(kept) {
+      mark_surplus(edit kept)
+      continue
+    }
+
     start = description_start(kept) else continue
     subject = kept[start..].find_last_where(word => word.word == :particle(:subject))
     if subject is some(size)
@@ -89,6 +95,34 @@ fn described_foods(tokens: [Token], start: Int, end: Int) -> List<Mention> {
   nouns
 }
 
+fn stores(word: Word) -> Bool {
+  word is :known(:verb(verb))
+    and verb.action == :store
+    and verb.form is not :past | :kept | :negative
+}
+
+fn last_two(tokens: [Token]) -> Text {
+  tokens.last_items(2).map(token => token.quote.text).join("")
+}
+
+// Each of these is read as two words, such as 余っ and たら, or 残った and ら.
+fn ends_with_surplus(tokens: [Token]) -> Bool {
+  tokens.size >= 2
+    and last_two(tokens) is "余ったら" | "余れば" | "あまったら" | "残ったら" | "残れば"
+}
+
+// In タレが余ったら保存する, the description says what's stored, and that it's only the rest.
+fn mark_surplus(edit tokens: List<Token>) {
+  surplus = Token { ..tokens[tokens.size - 2], word: :surplus }
+  tokens.truncate(tokens.size - 2)
+
+  // This leaves out 少し and もし, which is read as も and し.
+  if tokens.last()?.word == :known(:portion(:a_little)) { _ = tokens.pop() }
+  if last_two(tokens) == "もし" { tokens.truncate(tokens.size - 2) }
+  if tokens.last()?.word == :particle(:subject) { tokens[tokens.size - 1].word = :particle(:topic) }
+  tokens.push(surplus)
+}
+
 fn is_surplus(token: Token) -> Bool {
   token.word == :unknown
     and ["余っ", "余れ", "あまっ"].any(stem => token.quote.text.starts_with(stem))
@@ -146,7 +180,7 @@ fn is_boundary(tokens: [Token], at: Int) -> Bool {
   before = tokens.get(at - 1)?.word else Word.stop
   after = tokens[at + 1].word
   match tokens[at].word {
-    :comma | :particle(:object) => true
+    :comma | :surplus | :particle(:object) => true
     :particle(:topic) => before != :unknown and before != :stop
     :particle(:means) => before is :known(_) | :group(_) | :step(_)
     :particle(:target) => before is :known(:vessel(_) | :dish(_))

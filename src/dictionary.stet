@@ -41,6 +41,7 @@ pub type Dictionary {
   pub readonly parts: Map<Text, List<Text>> = Map(),  // what a food can be separated into
   pub readonly pans: Set<Text> = Set(),  // the vessels that food is heated in
   pub readonly liquids: Set<Text> = Set(),  // the byproducts that hold a mixture's seasonings
+  pub readonly can_store: Bool = false,  // it has a verb that stores
   pub readonly longest_word: Int = 0,  // in characters
 }
 
@@ -188,7 +189,13 @@ fn Dictionary.add_verbs(edit self, entry: Str) {
       }
     }
 
-    for (written, form) in verbs.conjugate(word) {
+    var forms = verbs.conjugate(word)
+    if action == :store {
+      forms.append(verbs.potential_forms(word))
+      @can_store = true
+    }
+
+    for (written, form) in forms {
       // 取っておく is a verb of its own, and not just a form of 取る.
       is_free = match @words.get(written) {
         none => true

@@ -41,7 +41,7 @@ test "what's left after a portion is stored still has to be added" {
 }
 
 test "storing has the notes and the trace that discarding has" {
-  verb = each("保存する", "冷凍保存します", "冷蔵保存してください", "冷凍する")
+  verb = each("保存する", "冷凍保存します", "冷蔵保存してください", "冷凍できる", "保存できます")
   (listed, steps) = each(
     (with_onion, "{half_onion} / 器に盛る。 / 残りの玉ねぎは冷凍庫で2週間@。"),
     (with_onion, "{half_onion}残りは3日間@。 / 器に盛る。"),
@@ -130,4 +130,41 @@ test "the white of a listed yolk may be stored, but another unlisted food is ask
   expect printed("ご飯 / 卵黄", "ご飯に卵黄をのせる。残った卵白は冷凍する。") == []
   expect printed("ご飯 / 卵黄", "ご飯に卵黄をのせる。残った豚肉は冷凍する。")[0]
     .ends_with("[not-listed]")
+}
+
+test "each way to name a leftover stores it, if there is one, and hides no forgotten food" {
+  noun = each(
+    "余ったタレは",
+    "余ったら",
+    "余れば、",
+    "残ったら",
+    "タレが余ったら",
+    "タレが残ったら",
+    "タレは余ったら",
+    "もし余ったらタレは",
+    "★が少し余ったら",
+    "余ったものは",
+  )
+  listed = "{pork} / 玉ねぎ 1個"
+  for verb in ["保存する", "保存できます", "冷凍保存できる", "冷蔵保存できます"] {
+    steps = "{half_sauce} / 器に盛る。 / {noun}冷蔵庫で1週間{verb}。"
+    used_up = steps.replace("の半量", "")
+    expect printed(listed, steps) == ["5:1: problem: 玉ねぎ is never added [never-added]"]
+    expect printed(listed, used_up) == printed(listed, steps)
+    expect traced(listed, steps)[4].ends_with("step 4: 1/2 of しょうゆ, 1/2 of みりん -> stored")
+    expect not traced(listed, used_up).any(row => row.contains("stored"))
+  }
+}
+
+test "できる is only followed where it stores" {
+  (sentence, question) = each(
+    ("豚肉は加熱できます。", "4:7: question: what does きます mean? [unclear]"),
+    ("豚肉は冷凍できません。", "4:4: question: what does 冷凍できません mean? [unclear]"),
+    (
+      "豚肉を保存できる容器に入れる。",
+      "4:4: question: what does the sentence mean around 保存できる? [unclear]",
+    ),
+    ("余ったら瓶で保存できます。豚肉を焼く。", "4:5: question: what does 瓶 mean? [unclear]"),
+  )
+  expect printed("豚肉", sentence) == [question]
 }

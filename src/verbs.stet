@@ -25,6 +25,7 @@ pub type Form =
   | in_advance  // 加えておく
   | kept        // 加えておいた
   | negative    // 加えない, 加えずに
+  | potential   // 保存できる, which only a verb that stores has
 
 // `word` is how the dictionary gives it.
 pub data Verb { word: Text, action: Action, form: Form }
@@ -132,6 +133,12 @@ pub fn conjugate(word: Str) -> List<(Text, Form)> {
   }
 
   forms
+}
+
+// Returns 保存できる and 保存できます. A dictionary may give that verb as 保存する or as 保存.
+pub fn potential_forms(word: Str) -> List<(Text, Form)> {
+  noun = word.trim_suffix("する")
+  [("{noun}できる", :potential), ("{noun}できます", :plain)]
 }
 
 fn inflect(word: Str, bases: Bases) -> List<(Text, Form)> {

@@ -37,6 +37,7 @@ pub type Word =
   | through  // the ~ of A~C
   | until
   | when
+  | surplus  // 余ったら, once it's known to lead to a verb that stores
   | comma
   | stop
   | space
@@ -224,6 +225,12 @@ fn Vocabulary.words_at(self, dictionary: Dictionary, chars: [Char], at: Int) -> 
   var found = List<Found<Word>>(), text = ""
   for end in at + 1..=min(chars.size, at + @longest_word) {
     text.push_char(chars[end - 1])
+
+    // A dictionary that stores has 余った for the rest, but 余ったら is still a condition.
+    if dictionary.can_store and chars.get(end) == 'ら' and text is "余った" | "あまった" {
+      continue
+    }
+
     if @look_up(dictionary, text) is some(word) { found.push(Found { value: word, end }) }
   }
 

@@ -76,7 +76,7 @@ fn Cook.wordings_of(self, phrase: [Quote]) -> List<Wording> {
 
 fn ends_phrase(tokens: [Token], at: Int) -> Bool {
   match tokens[at].word {
-    :comma | :particle(:object) => true
+    :comma | :surplus | :particle(:object) => true
     :particle(_) => tokens.get(at - 1)?.word != :unknown or tokens.get(at + 1)?.word != :unknown
     :known(:verb(verb)) => verb.form != :stem and tokens.get(at - 1)?.word != :unknown
     else => false
