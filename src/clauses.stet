@@ -434,7 +434,10 @@ fn Parser.read_relative(edit self, verb: Verb, quote: Quote) {
     @prefix.relative = Clause { action, quote, verb: verb.word, objects: added, is_relative: true }
   }
 
-  if verb.form == :kept or verb.action == :set_aside or is_container { @prefix.is_earlier = true }
+  if verb.form == :kept or verb.action is :set_aside | :store or is_container {
+    @prefix.is_earlier = true
+  }
+
   @previous = :nothing
 }
 

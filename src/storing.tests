@@ -21,6 +21,18 @@ fn traced(listed: Str, steps: Str) -> List<Text> {
     .map(((quote, text)) => "{quote.line}:{quote.written_column}: {text}")
 }
 
+// Returns what each line of the trace says is stored.
+fn stored_by(listed: Str, steps: Str) -> List<Text> {
+  var stored = List<Text>()
+  for row in traced(listed, steps) {
+    move = row.strip_suffix(" -> stored") else continue
+    foods = move.cut_last(':').1 else panic("a row has its step")
+    stored.push(foods.trim())
+  }
+
+  stored
+}
+
 test "the rest of a sauce can be stored" {
   steps = "{half_sauce} / 器に盛る。 / 残りのタレは冷蔵庫で保存する。"
   expect printed(pork, steps) == []
@@ -167,4 +179,54 @@ test "できる is only followed where it stores" {
     ("余ったら瓶で保存できます。豚肉を焼く。", "4:5: question: what does 瓶 mean? [unclear]"),
   )
   expect printed("豚肉", sentence) == [question]
+}
+
+test "the steps go on with what isn't stored" {
+  (listed, steps) = each(
+    (with_onion, "{half_onion}残りの玉ねぎを刻んで@。 / 器に盛る。"),
+    (with_onion, "{half_onion}取り出す。 / 残りの玉ねぎは@。"),
+    (with_onion, "{half_onion}残りは@。 / 玉ねぎを取り出す。 / 玉ねぎを戻す。 / 器に盛る。"),
+    (with_onion, "{half_onion}残りは@。 / ①を器に盛る。"),
+    (with_onion, "{half_onion}残りは@。 / 玉ねぎを加える。"),
+    (with_onion, "ボウルで豚肉と玉ねぎを混ぜる。半量は@。 / タネを焼く。"),
+    (pork, "鍋で豚肉と★を煮る。 / 半量は@。 / 残りの豚肉を器に盛る。"),
+  )
+  stored = steps.replace("@", each("冷凍する", "冷凍して保存する"))
+  discarded = steps.replace("@", "捨てる")
+  expect printed(listed, stored) == printed(listed, discarded)
+  expect traced(listed, stored)
+    == traced(listed, discarded).map(row => row.replace("discarded", "stored"))
+}
+
+test "the other half is stored, and not the one that's in hand" {
+  steps = each(
+    "玉ねぎの半量を切り、残りは冷凍する。 / フライパンで豚肉と玉ねぎを炒める。",
+    "玉ねぎの半量を切る。残りの玉ねぎを刻んで冷凍する。 / フライパンで豚肉と玉ねぎを炒める。",
+    "フライパンで豚肉と玉ねぎの半量を炒め、半量は冷凍する。",
+    "{half_onion}残りは冷凍する。2週間保存できます。",
+  )
+  expect printed(with_onion, steps) == []
+  expect stored_by(with_onion, steps) == ["1/2 of 玉ねぎ"]
+}
+
+test "what's stored may be used later" {
+  (listed, steps) = each(
+    (pork, "ボウルで★を混ぜてタレを作り、冷蔵庫で保存する。 / 鍋で豚肉を焼き、タレを加える。"),
+    (pork, "ボウルで★を混ぜ、冷蔵庫で保存しておく。 / 鍋で豚肉を焼き、①を加える。"),
+    (pork, "ボウルで豚肉と★を混ぜ、冷凍する。 / 解凍して焼く。"),
+    (pork, "鍋で豚肉と★を煮る。3日間保存できます。"),
+    (pork, "{half_sauce}残りは保存する。 / 残りのタレをかける。"),
+    (with_onion, "{half_onion}残りは冷凍する。 / 冷凍した玉ねぎを加える。"),
+    (with_onion, "{half_onion}残りは冷凍する。 / 残りの玉ねぎを加える。"),
+  )
+  served = "{steps} / 器に盛る。"
+  expect printed(listed, served) == []
+  dish = traced(listed, served).last() else panic("something is served")
+  expect dish.ends_with("(the dish)") and not dish.contains(" of ")
+  expect dish.count(", ") == listed.count(" / ")
+}
+
+test "a dish that's stored whole is still the dish, so a food that it lacks is noted" {
+  expect printed(with_onion, "玉ねぎを焼いて取り出す。 / 鍋で豚肉を煮る。 / 冷蔵庫で保存する。")
+    == ["5:8: problem: 玉ねぎ is set aside in step 1 and never reaches the dish [set-aside]"]
 }

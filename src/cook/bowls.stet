@@ -13,7 +13,10 @@ fn Cook.workplace_besides(self, sources: [Source]) -> Int? {
     id => not origins.has(id) and not @kitchen.bowls[id].is_set_aside and @kitchen.is_in_use(id)
   )
     else @kitchen.latest(
-      id => not origins.has(id) and not @kitchen.is_empty(id) and origins.size < sources.size
+      id => not origins.has(id)
+        and not @kitchen.is_empty(id)
+        and not @is_stored_leftover(id)
+        and origins.size < sources.size
     )
 }
 

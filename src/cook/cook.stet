@@ -66,6 +66,8 @@ type Cook {
   baths: List<Bath> = [],
   plates: List<Plate> = [],
   tips: List<Tip> = [],
+  stored_whole: Set<Int> = Set(),  // the stored bowls that may be the dish, and not a leftover
+  has_just_stored: Bool = false,   // the clause before this one stores, in any sentence
   last_served: Int? = none,
   melted: Int? = none,       // the bowl that butter has just been melted in
   previous: Action? = none,  // the action before this one, in the same sentence
@@ -185,6 +187,7 @@ fn Cook.follow_clause(edit self, clause: Clause) {
   if clause.is_in_advance and clause.action != :store { @keep_for_later(clause) }
   if @has_solids(@focus) { @in_hand = @focus }
   @previous = clause.action
+  @has_just_stored = clause.action == :store
   @is_step_start = false
 }
 
@@ -236,13 +239,21 @@ fn Cook.is_named_later(self, items: [Int]) -> Bool {
 
 // Many recipes stop without serving anything. Their dish is the main mixture that they end with.
 fn Cook.assume_dish(edit self) {
-  // One bowl is assumed at most, and none if anything is served. It has food in it if any bowl has.
+  // One bowl is assumed at most, and none if anything is served. It has food in it if any bowl has,
+  // apart from a stored leftover, which is never the dish.
   claim Kitchen.serve.calls.size <= 1
+  claim before Kitchen.serve(kitchen, dish) {
+    not kitchen.is_stored(dish) or (old @stored_whole).has(dish)
+  }
+
   claim before Kitchen.serve(kitchen, dish) {
     every id in 0..kitchen.bowls.size {
       every item in 0..kitchen.items.size {
         if kitchen.has(item, :bowl(id)) {
-          not kitchen.is_served(id) and (kitchen.has_food(dish) or not kitchen.has_food(id))
+          not kitchen.is_served(id)
+            and (kitchen.has_food(dish)
+              or not kitchen.has_food(id)
+              or (kitchen.is_stored(id) and not (old @stored_whole).has(id)))
         }
       }
     }
@@ -250,9 +261,9 @@ fn Cook.assume_dish(edit self) {
 
   filled = range_of(@kitchen.bowls.size).filter(id => not @kitchen.is_empty(id))
   if filled.any(id => @kitchen.bowls[id].is_served) { return }
-  dish = filled.max_by(id => {
+  dish = filled.filter(id => not @is_stored_leftover(id)).max_by(id => {
     bowl = @kitchen.bowls[id]
-    (@kitchen.holds_food(id), not bowl.is_spent, not bowl.is_set_aside, bowl.turn)
+    (@kitchen.holds_food(id), not bowl.is_spent, bowl.is_stored or not bowl.is_set_aside, bowl.turn)
   }) else return
 
   @kitchen.serve(dish)

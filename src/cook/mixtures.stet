@@ -25,7 +25,7 @@ fn Cook.resolve_step(edit self, noun: Mention, number: Int) -> List<Referent> {
     stuff => stuff is not :bowl(id)
       or not (@kitchen.bowls[id].arrivals.is_empty() or @kitchen.bowls[id].is_spent)
   )
-  waiting = foods.filter(stuff => @remains(stuff))
+  waiting = @unstored_if_any(foods.filter(stuff => @remains(stuff)))
   meant = if not waiting.is_empty() { waiting } else if not foods.is_empty() { foods } else { all }
   each_one = loosened(noun, meant.size > 1)
   meant.flat_map(stuff => if stuff is :bowl(id) {
@@ -33,6 +33,11 @@ fn Cook.resolve_step(edit self, noun: Mention, number: Int) -> List<Referent> {
   } else {
     [Referent { stuff, mention: each_one }]
   })
+}
+
+fn Cook.unstored_if_any(self, take stuffs: List<Stuff>) -> List<Stuff> {
+  unstored = stuffs.filter(stuff => stuff is not :bowl(id) or not @kitchen.bowls[id].is_stored)
+  if unstored.is_empty() { stuffs } else { unstored }
 }
 
 // Returns the bowl that "①のボウル" means.
@@ -79,12 +84,16 @@ fn Cook.resolve_mixture(edit self, noun: Mention, name: Text, action: Action?) -
 
   sauces = unnamed.filter(id => not @kitchen.has_solids(id))
   stirred = unnamed.filter(id => @kitchen.bowls[id].is_stirred)
-  likely = if action is not some(:add | :top) {
+  var likely = if action is not some(:add | :top) {
     if stirred.is_empty() { unnamed.filter(id => not sauces.has(id)) } else { stirred }
   } else if sauces.is_empty() {
     stirred.filter(id => unnamed.size > 1 or id != @workplace())
   } else {
     sauces
+  }
+
+  if likely.any(id => not @kitchen.bowls[id].is_stored) {
+    likely.retain(id => not @kitchen.bowls[id].is_stored)
   }
 
   id = likely.max_by(id => @kitchen.bowls[id].turn) else {

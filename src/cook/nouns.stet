@@ -317,7 +317,7 @@ fn Cook.mixture_except(self, noun: Mention, id: Int, excepted: Set<Int>) -> List
 // Resolves それ, or a portion that doesn't say what it's a portion of.
 fn Cook.resolve_it(edit self, noun: Mention, action: Action?) -> List<Referent> {
   goes_on = noun.extent != :unsaid
-    and action is some(:add | :top)
+    and action is some(:add | :top | :store)
     and @divided.any(referent => @remains(referent.stuff))
   is_rest = noun.extent.is_of_rest()
   referents = if is_rest or goes_on { @divided } else { @focus }

@@ -117,7 +117,7 @@ fn Cook.origin_of(
   means_earlier = noun.is_earlier and noun.extent == :unsaid
   is_unused = @kitchen.is_unused(item) and used is none
   if is_unused and not means_earlier { return :unused(item) }
-  holder = @kitchen.holders(item)
+  holder = @holders_meant(item, noun, avoided)
     .filter(id => used?.place != :bowl(id))
     .max_by(
       id => (

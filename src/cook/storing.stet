@@ -5,6 +5,10 @@ part of cook
 data Tip { site: Site, referents: List<Referent> }
 
 fn Cook.store(edit self, clause: Clause) {
+  // In 残りは冷凍して保存する, the second verb only says it again.
+  if clause.objects.is_empty() and @has_just_stored { return }
+
+  divided = @divided
   var referents = if clause.objects.is_empty() { copy @focus } else { List<Referent>() }
   for noun in clause.objects.filter(noun => noun.is_contents or not noun.thing.is_container()) {
     referents.append(@resolve_to_store(noun))
@@ -12,10 +16,12 @@ fn Cook.store(edit self, clause: Clause) {
 
   var sources = List<Source>(), early = List<Referent>()
   for source in @storable(referents) {
-    if @wants_leftover(source.referent.mention, clause) and not @is_left_over(source) {
-      early.push(source.referent)
-    } else {
+    if not @wants_leftover(source.referent.mention, clause) or @is_left_over(source) {
       sources.push(source)
+    } else if @spare_batch(source, clause) is some(at) {
+      sources.push(Source { ..source, referent: Referent { ..source.referent, batch: at } })
+    } else {
+      early.push(source.referent)
     }
   }
 
@@ -23,6 +29,40 @@ fn Cook.store(edit self, clause: Clause) {
 
   // Each noun gets a bowl of its own, as it does when it's set aside.
   for chunk in sources.chunks_by(source => source.referent.mention.quote) { @put_in_store(chunk) }
+  if not @divided.any(part => @remains(part.stuff)) { @divided = divided }
+  is_focus_stored = clause.objects.is_empty() or not @focus.any(held => @remains(held.stuff))
+  if is_focus_stored and not sources.is_empty() { @turn_from_store() }
+}
+
+// After 半分を切り, 残りは冷凍する leaves the half that was cut.
+fn Cook.spare_batch(edit self, source: Source, clause: Clause) -> Int? {
+  if source.referent.mention.extent != :portion(:rest) { return none }
+  if not clause.objects.is_empty() { return @add_batch(source) }
+  @batches_in_hand.last_where(at => @batches[at].item == source.referent.item())
+}
+
+// The steps go back to the food that's under way, unless that's what has just been stored.
+fn Cook.turn_from_store(edit self) {
+  id = @kitchen.latest(id => @kitchen.has_solids(id) and not @is_stored_leftover(id))
+    else @kitchen.bowls.size - 1
+  @focus = refer_to_bowls(Mention { thing: :it, quote: @site.quote }, [id])
+}
+
+fn Cook.is_stored_leftover(self, id: Int) -> Bool {
+  @kitchen.bowls[id].is_stored and not @stored_whole.has(id)
+}
+
+// A food's name means the part that isn't stored, unless the wording asks for that part.
+fn Cook.holders_meant(self, item: Int, noun: Mention, avoided: Int?) -> List<Int> {
+  holders = @kitchen.holders(item)
+  stored = holders.filter(id => @kitchen.bowls[id].is_stored)
+  if stored.is_empty() { return holders }
+  others = holders.filter(id => not @kitchen.bowls[id].is_stored)
+  means_stored = others.is_empty()
+    or noun.treatment?.action == :store
+    or ((noun.extent.is_of_rest() or noun.treatment?.action == :set_aside)
+      and others.all(id => id == avoided or @kitchen.bowls[id].is_served))
+  if means_stored { stored } else { others }
 }
 
 // After the last step, it's known whether anything is left for an early tip to store.
@@ -116,6 +156,18 @@ fn Cook.put_in_store(edit self, sources: [Source]) {
   id = @kitchen.add_bowl(@site)
   for source in sources { _ = @take(source, :bowl(id)) }
   @kitchen.store(id, @site)
+
+  // A dish may be made ahead, and end in the fridge.
+  contents = @kitchen.contents(id)
+  is_made = sources.any(source => {
+    source.origin is :whole(from) and (contents.size > 1 or @has_been_pan(from))
+  })
+
+  has_all = contents.any(item => {
+    @kitchen.kind(item) == :solid and @kitchen.items[item].stock.share_at(:bowl(id)).is_one()
+  })
+
+  if is_made and has_all { @stored_whole.add(id) }
 }
 
 // A liquid that no step has kept is stored from where it would be poured off.
