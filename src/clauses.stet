@@ -9,11 +9,13 @@ pub data Clause {
   quote: Quote,
   verb: Text = "",              // as the dictionary gives it
   manner: Text = "",            // the 薄く of 薄く切る
+  place: Text = "",             // the filler of 冷蔵庫に入れる or ラップで包む
   objects: List<Mention> = [],  // with を or も
   targets: List<Mention> = [],  // with に
   means: List<Mention> = [],    // with で
   purposes: List<Text> = [],    // words that may say what the objects are for, as in 仕上げに
   spared: List<Mention> = [],   // the 肉 of 肉を切らずに塩をふる
+  boxed_at: Quote? = none,      // the 入れて of 保存容器に入れて保存する, once that's one clause
   is_in_advance: Bool = false,  // 混ぜておく
   is_topical: Bool = false,     // it turns to something new, with は
   is_each: Bool = false,        // それぞれ, with no object
@@ -280,7 +282,7 @@ fn Parser.read_surplus(edit self, quote: Quote) {
   }
 
   if @topic.is_empty() {
-    @adverb = Mention { thing: :it, quote, extent: :portion(:rest) }
+    @adverb = Mention { thing: :it, quote, extent: :portion(:rest), is_leftover: true }
   }
 
   @previous = :nothing
@@ -394,6 +396,15 @@ fn Parser.treatment(self, verb: Verb) -> Treatment {
   }
 
   Treatment { action: verb.action, verb: verb.word, manner }
+}
+
+fn Parser.place(self) -> Text {
+  var at = @at - 1
+  while at > 0 and is_modifier(@tokens[at].word) { at -= 1 }
+  is_place = at > 0
+    and @tokens[at].word is :particle(:target | :means)
+    and @tokens[at - 1].word == :known(:filler)
+  if is_place { @tokens[at - 1].quote.text } else { "" }
 }
 
 // Whether する is left out here, as in 半分は輪切りに、残りはみじん切りにする.
@@ -530,6 +541,7 @@ fn Parser.finish_clause(edit self, verb: Verb, quote: Quote) {
     quote,
     verb: verb.word,
     manner: @treatment(verb).manner,
+    place: @place(),
     objects,
     targets,
     means: replace(edit @means, []),

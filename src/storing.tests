@@ -230,3 +230,60 @@ test "a dish that's stored whole is still the dish, so a food that it lacks is n
   expect printed(with_onion, "玉ねぎを焼いて取り出す。 / 鍋で豚肉を煮る。 / 冷蔵庫で保存する。")
     == ["5:8: problem: 玉ねぎ is set aside in step 1 and never reaches the dish [set-aside]"]
 }
+
+const packings = [
+  "保存容器に入れて", "保存容器に入れる。冷蔵庫で", "器に移し、ラップをして", "皿に取って",
+  "冷凍庫に入れて", "ラップでしっかり包んで", "小分けにして", "刻んでラップに包み、保存袋に入れて",
+  "捨てずに", "保存容器で",
+]
+
+test "how a leftover is packed makes no difference" {
+  packing = packings[each(0..packings.size)]
+  (listed, start, noun, leftover) = each(
+    (pork, half_sauce, "余ったタレは", "1/2 of しょうゆ, 1/2 of みりん"),
+    (pork, half_sauce, "ボウルに残ったタレは", "1/2 of しょうゆ, 1/2 of みりん"),
+    (pork, half_sauce, "余ったら", "1/2 of しょうゆ, 1/2 of みりん"),
+    (with_onion, half_onion, "残りの玉ねぎを", "1/2 of 玉ねぎ"),
+  )
+  for end in ["@", "@ / 器に盛る。", "器に盛る。 / @"] {
+    steps = "{start} / {end.replace("@", "{noun}{packing}保存できます。")}"
+    expect (printed(listed, steps), stored_by(listed, steps)) == ([], ["{leftover}"])
+
+    used_up = steps.replace("の半量", "")
+    expect (printed(listed, used_up), stored_by(listed, used_up)) == ([], [])
+  }
+}
+
+test "the trace shows the container, as it does before discarding" {
+  steps = "{half_sauce} / 器に盛る。 / 残りは保存容器に入れて冷蔵庫で保存する。"
+  expect traced(pork, steps)[4..] == [
+    "9:9: step 4: 1/2 of しょうゆ, 1/2 of みりん -> 耐熱容器 #4",
+    "9:16: step 4: 1/2 of しょうゆ, 1/2 of みりん -> stored",
+  ]
+}
+
+test "a portion that's handled before it's stored is all that's stored" {
+  steps = each(
+    "{half_onion} / 残りの玉ねぎは皮をむいて冷凍する。",
+    "{half_onion} / 残りの玉ねぎは炒めて冷凍する。",
+    "{half_onion} / 余ったら、ゆでて水気を切り、冷凍する。",
+    "玉ねぎの半量を取り分けて冷凍する。 / フライパンで豚肉と玉ねぎを炒める。",
+  )
+  expect (printed(with_onion, steps), stored_by(with_onion, steps)) == ([], ["1/2 of 玉ねぎ"])
+}
+
+test "what goes into a dish before it's stored is still added" {
+  steps = each(
+    "鍋で豚肉を煮る。★を入れて保存する。",
+    "鍋で豚肉と★の半量を煮る。残りの★を鍋に入れて保存する。",
+    "鍋で豚肉と★の半量を煮る。残りの★をかけて保存する。",
+    "保存袋に豚肉を入れる。保存袋に残りの材料を入れて冷凍する。",
+    "保存袋に豚肉と★を入れて冷凍する。",
+  )
+  expect (printed(pork, steps), stored_by(pork, steps)) == ([], ["豚肉, しょうゆ, みりん"])
+}
+
+test "a second use is still noted in a mixture that's stored" {
+  expect printed(pork, "鍋で★を煮て捨てる。 / 保存袋に豚肉とみりんを入れて冷凍する。")
+    == ["7:8: problem: みりん is used again, but none is left after step 1 [used-twice]"]
+}

@@ -42,6 +42,9 @@ pub fn is_dipping(word: Str) -> Bool {
 
 pub fn is_coating(word: Str) -> Bool { word is "絡める" | "からめる" }
 
+// A dictionary has 包む among かける and のせる, but with ラップ it puts a food on nothing.
+pub fn is_wrapping(word: Str) -> Bool { word is "包む" | "くるむ" }
+
 // A dictionary has 取っておく among 取り出す and 残す, which don't say that a thing is for later.
 pub fn is_keeping(word: Str) -> Bool { word.ends_with("おく") or word.ends_with("置く") }
 

@@ -9,6 +9,7 @@ part excuses
 part melting
 part mixtures
 part nouns
+part packing
 part portions
 part purposes
 part questions
@@ -107,7 +108,7 @@ pub fn follow(dictionary: Dictionary, recipe: Recipe) -> Outcome {
 
   for (number, sentences) in steps {
     cook.begin_step(number)
-    for sentence in sentences { cook.follow_sentence(sentence) }
+    for sentence in with_storing_joined(sentences) { cook.follow_sentence(sentence) }
     cook.end_step()
   }
 
@@ -135,7 +136,8 @@ fn Cook.follow_sentence(edit self, sentence: [Token]) {
   instructions = descriptions.without_descriptions(sentence)
   for food in instructions.described { @described.extend(@items_explained(food.noun)) }
   tokens = @with_batches_named(instructions.tokens)
-  parsed = clauses.parse(tokens) catch puzzling { return @ask_about(tokens, puzzling.at) }
+  written = clauses.parse(tokens) catch puzzling { return @ask_about(tokens, puzzling.at) }
+  parsed = @with_packing_joined(written)
   if @previous != :beat { @melted = none }
   @previous = none
   @has_topic = false

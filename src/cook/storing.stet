@@ -26,6 +26,9 @@ fn Cook.store(edit self, clause: Clause) {
   }
 
   if not early.is_empty() { @tips.push(Tip { site: @site, referents: early }) }
+  if clause.boxed_at is some(verb) and not sources.is_empty() {
+    sources = [@box(sources, clause.targets[clause.targets.size - 1], verb)]
+  }
 
   // Each noun gets a bowl of its own, as it does when it's set aside.
   for chunk in sources.chunks_by(source => source.referent.mention.quote) { @put_in_store(chunk) }
