@@ -111,6 +111,12 @@ test "a tip doesn't excuse what no step has used" {
     (with_onion, "豚肉を焼く。", "玉ねぎは冷凍しておく"),
     (with_onion, "玉ねぎを焼いて取り出す。 / 豚肉を焼く。", "残りの玉ねぎは冷凍する"),
     (pork, "豚肉を焼く。", "残りの★は保存する"),
+    (pork, "ボウルで★を混ぜる。 / 鍋で豚肉を焼く。", "余った★は保存できます"),
+    (
+      "豚肉 / 【タレ】 / 酒 / みりん",
+      "タレを混ぜる。 / 鍋で豚肉を焼く。",
+      "余ったタレは保存できます",
+    ),
     (pork, "ボウルで★を混ぜてタレを作る。 / 鍋で豚肉を焼く。", "残りのタレは保存する"),
     (pork, "ボウルで★を混ぜる。 / 鍋で豚肉を焼く。", "残りのタレは保存する"),
     (
@@ -203,6 +209,7 @@ test "the other half is stored, and not the one that's in hand" {
     "玉ねぎの半量を切り、残りは冷凍する。 / フライパンで豚肉と玉ねぎを炒める。",
     "玉ねぎの半量を切る。残りの玉ねぎを刻んで冷凍する。 / フライパンで豚肉と玉ねぎを炒める。",
     "フライパンで豚肉と玉ねぎの半量を炒め、半量は冷凍する。",
+    "玉ねぎは半分に切り、残りの半分は冷凍する。 / フライパンで豚肉と玉ねぎを炒める。",
     "{half_onion}残りは冷凍する。2週間保存できます。",
   )
   expect printed(with_onion, steps) == []

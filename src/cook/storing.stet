@@ -16,7 +16,7 @@ fn Cook.store(edit self, clause: Clause) {
 
   var sources = List<Source>(), early = List<Referent>()
   for source in @storable(referents) {
-    if not @wants_leftover(source.referent.mention, clause) or @is_left_over(source) {
+    if not @wants_leftover(source, clause) or @is_left_over(source) {
       sources.push(source)
     } else if @spare_batch(source, clause) is some(at) {
       sources.push(Source { ..source, referent: Referent { ..source.referent, batch: at } })
@@ -125,17 +125,21 @@ fn Cook.can_store_from(self, id: Int) -> Bool {
 }
 
 // Whether the wording expects the recipe to use some, so that it can't excuse forgetting it all.
-fn Cook.wants_leftover(self, noun: Mention, clause: Clause) -> Bool {
+fn Cook.wants_leftover(self, source: Source, clause: Clause) -> Bool {
+  noun = source.referent.mention
+
   // 残りの★ and 残りの野菜 may well be the members that no step has touched.
   is_collective = noun.thing is :group(_)
     or (not noun.is_leftover and (noun.thing is :everything | :seasonings or @is_family(noun)))
-  if is_collective and @items_named(noun.thing).any(item => not @kitchen.is_untouched(item)) {
+  if is_collective
+      and source.origin is :unused(_)
+      and @items_named(noun.thing).any(item => not @kitchen.is_untouched(item)) {
     return false
   }
 
   // The 余った of 余ったタレと玉ねぎ goes with both.
   is_implied = clause.is_in_advance or clause.objects.first()?.is_leftover == true
-  noun.extent.is_of_rest() or (noun.extent == :unsaid and is_implied)
+  noun.extent == :portion(:rest) or (noun.extent == :unsaid and is_implied)
 }
 
 // Whether the steps have taken another part of this, as the 卵黄 is of the egg that 卵白 is from.
