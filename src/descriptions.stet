@@ -39,6 +39,11 @@ pub fn without_descriptions(sentence: [Token]) -> Instructions {
         and throws_away(sentence[at + 1..], kept[start + size - 1].word) {
       kept.truncate(start + size + 1)
       kept[start + size].word = :particle(:object)
+    } else if at < last_store
+        and subject is some(size)
+        and is_leftover_to_store(kept[start..start + size], sentence[at..]) {
+      kept.truncate(start + size + 1)
+      kept[start + size].word = :particle(:topic)
     } else {
       kept.truncate(start)
     }
@@ -99,6 +104,15 @@ fn stores(word: Word) -> Bool {
   word is :known(:verb(verb))
     and verb.action == :store
     and verb.form is not :past | :kept | :negative
+}
+
+// Whether a condition's subject is what's stored, as in 残りのタレが冷めたら保存する.
+fn is_leftover_to_store(subject: [Token], rest: [Token]) -> Bool {
+  rest[0].word != :until
+    and subject.any(token => token.word == :known(:portion(:rest)))
+    and subject.all(token => token.word != :unknown and token.word != :known(:filler))
+    and rest.first_where(token => stores(token.word) or names_food(token.word)) is some(next)
+    and stores(next.word)
 }
 
 fn last_two(tokens: [Token]) -> Text {

@@ -65,6 +65,7 @@ test "storing has the notes and the trace that discarding has" {
     (pork, "{half_sauce} / ①は@。 / 器に盛る。"),
     (pork, "鍋で豚肉と★を煮る。 / 煮汁は@。 / 器に盛る。"),
     (pork, "豚肉に★の半量をかける。 / 残った漬け汁は@。 / 豚肉を焼く。"),
+    ("パスタ / 水 1l", "鍋でパスタをゆでて取り出す。 / ゆで汁は@。 / パスタを皿に盛る。"),
     (pork, "豚肉を★で焼く。 / 残りの☆は@。"),
     (
       "{pork} / 玉ねぎ",
@@ -162,6 +163,7 @@ test "each way to name a leftover stores it, if there is one, and hides no forgo
     "もし余ったらタレは",
     "★が少し余ったら",
     "余ったものは",
+    "残りのタレが冷めたら",
   )
   listed = "{pork} / 玉ねぎ 1個"
   for verb in ["保存する", "保存できます", "冷凍保存できる", "冷蔵保存できます"] {

@@ -10,6 +10,7 @@ data Bath {
   places: List<Stuff>,  // where its food was
   vessel: Text? = none,
   poured_off: Site? = none,
+  is_stored: Bool = false,  // it was poured off to be kept
 }
 
 fn implied_by(verb: Str) -> List<Implied> {
@@ -109,6 +110,8 @@ fn Cook.pours_off(self, clause: Clause) -> Bool {
         or @is_staple(noun)
         or (noun.thing is :byproduct(name) and @dictionary.liquids.has(name))
     })
+    :store =>
+      clause.objects.any(noun => noun.thing is :byproduct(name) and @dictionary.liquids.has(name))
     // お湯を切る is read as three words.
     :prepare => clause.verb is "切る" | "きる" and clause.objects is [noun] and @is_bath_water(noun)
     else => false
@@ -120,7 +123,9 @@ fn Cook.with_baths_poured(edit self, take clause: Clause) -> Clause {
   if not @pours_off(clause) { return clause }
   poured = @baths_meant(clause)
   for at in poured {
-    if @baths[at].poured_off is none { @baths[at].poured_off = @site }
+    if @baths[at].poured_off is not none { continue }
+    @baths[at].poured_off = @site
+    @baths[at].is_stored = clause.action == :store
   }
 
   // お湯を切る mustn't pick up the listed water, as if to chop it.
@@ -183,8 +188,11 @@ fn Cook.settle_baths(edit self) {
     spare = entries
       .filter(item => @kitchen.is_unused(item) and not @is_in_forgotten_group(item))
       .sorted_by(item => (not @kitchen.is_untouched(item), not @listed[item].groups.is_empty()))
-    for at, site in baths.filter_map(bath => bath.poured_off).first_items(spare.size) {
-      @kitchen.move(spare[at], :unused, :discarded, fraction.of(1), site)
+    for at, bath in baths.filter(bath => bath.poured_off is not none).first_items(spare.size) {
+      site = bath.poured_off else panic("it was poured off")
+      target: Place = if bath.is_stored { :bowl(@kitchen.add_bowl(site)) } else { :discarded }
+      @kitchen.move(spare[at], :unused, target, fraction.of(1), site)
+      if target is :bowl(id) { @kitchen.store(id, site) }
     }
   }
 }
