@@ -100,7 +100,7 @@ fn described_foods(tokens: [Token], start: Int, end: Int) -> List<Mention> {
   nouns
 }
 
-fn stores(word: Word) -> Bool {
+pub fn stores(word: Word) -> Bool {
   word is :known(:verb(verb))
     and verb.action == :store
     and verb.form is not :past | :kept | :negative

@@ -296,3 +296,24 @@ test "a second use is still noted in a mixture that's stored" {
   expect printed(pork, "鍋で★を煮て捨てる。 / 保存袋に豚肉とみりんを入れて冷凍する。")
     == ["7:8: problem: みりん is used again, but none is left after step 1 [used-twice]"]
 }
+
+test "naming a leftover doesn't change how the earlier steps are read" {
+  (listed, steps, tip) = each(
+    (
+      "豚肉 / バター / ★酒 / ★塩",
+      "バターを溶かす。豚肉を焼き、★を加える。",
+      "余ったタレは保存できます。",
+    ),
+    (
+      "鶏肉 / 玉ねぎ / 醤油",
+      "ボウルに鶏肉と玉ねぎの半量と醤油を入れて漬ける。 / フライパンで鶏肉を焼く。",
+      "残りの玉ねぎはラップに包んで冷凍する。",
+    ),
+  )
+  expect printed(listed, "{steps} / 器に盛る。 / {tip}") == []
+}
+
+test "leftovers that are boxed together aren't taken for the dish" {
+  steps = "{half_onion}卵黄を加える。 / 余った玉ねぎと卵白は保存容器に入れて冷凍する。"
+  expect printed("{with_onion} / 卵", steps) == []
+}

@@ -44,7 +44,7 @@ pub data Outcome { kitchen: Kitchen, findings: List<Misuse>, gaps: List<Gap> }
 type Cook {
   dictionary: read Dictionary,
   listed: [Ingredient],
-  tokens: [Token],         // all of the steps
+  tokens: [Token],         // all of the steps, but for the leftovers that they store
   lines: Map<Int, Line>,   // their lines, by number
   labels: Set<Text>,       // every group that's in the list
   used_groups: Set<Text>,  // every mark that's in the steps
@@ -86,16 +86,22 @@ pub fn follow(dictionary: Dictionary, recipe: Recipe) -> Outcome {
   claim before Cook.follow_sentence(_, _) { Cook.assume_dish never called }
 
   vocabulary = Vocabulary.new(dictionary, recipe.ingredients)
-  steps = recipe.steps.map(step => (step.number, vocabulary.sentences(dictionary, step)))
+  steps = recipe.steps.map(
+    step => (step.number, with_storing_joined(vocabulary.sentences(dictionary, step)))
+  )
   tokens = steps.flat_map(((_, sentences)) => sentences.flat_map(sentence => sentence))
   words = tokens.map(token => token.word)
   foods: List<Text> =
     words.filter_map(word => if word is :known(:food(name)) { name } else { none })
   listed = ingredients.separate_parts(dictionary, recipe.ingredients, Set.of(foods))
+  cooking = steps.flat_map(((_, sentences)) => {
+    sentences.flat_map(sentence => without_stored_leftovers(dictionary, sentence))
+  })
+
   var cook = Cook {
     dictionary,
     listed,
-    tokens,
+    tokens: cooking,
     lines: Map.of(
       recipe.steps.flat_map(step => step.passages),
       passage => (passage.source.number, passage.source),
@@ -108,7 +114,7 @@ pub fn follow(dictionary: Dictionary, recipe: Recipe) -> Outcome {
 
   for (number, sentences) in steps {
     cook.begin_step(number)
-    for sentence in with_storing_joined(sentences) { cook.follow_sentence(sentence) }
+    for sentence in sentences { cook.follow_sentence(sentence) }
     cook.end_step()
   }
 
@@ -137,7 +143,7 @@ fn Cook.follow_sentence(edit self, sentence: [Token]) {
   for food in instructions.described { @described.extend(@items_explained(food.noun)) }
   tokens = @with_batches_named(instructions.tokens)
   written = clauses.parse(tokens) catch puzzling { return @ask_about(tokens, puzzling.at) }
-  parsed = @with_packing_joined(written)
+  parsed = with_packing_joined(@dictionary, written)
   if @previous != :beat { @melted = none }
   @previous = none
   @has_topic = false

@@ -25,13 +25,13 @@ fn only_stores(sentence: [Token]) -> Bool {
 }
 
 // Makes one clause of 残りは刻んで保存容器に入れて冷凍する, which stores the 残り.
-fn Cook.with_packing_joined(self, take sentence: List<Clause>) -> List<Clause> {
+fn with_packing_joined(dictionary: Dictionary, take sentence: List<Clause>) -> List<Clause> {
   var joined = List<Clause>()
   for clause in take sentence {
     is_bare = clause.action == :store and clause.objects.is_empty()
-    if is_bare and @packing_start(joined) is some(start) {
+    if is_bare and packing_start(dictionary, joined) is some(start) {
       packing = joined.split_off(start)
-      boxing = packing.last_where(step => @boxes(step))
+      boxing = packing.last_where(step => boxes(dictionary, step))
       joined.push(Clause {
         ..clause,
         objects: packing[0].objects,
@@ -48,7 +48,7 @@ fn Cook.with_packing_joined(self, take sentence: List<Clause>) -> List<Clause> {
 }
 
 // If the last of these clauses only get one thing ready to be stored, returns the first that does.
-fn Cook.packing_start(self, earlier: [Clause]) -> Int? {
+fn packing_start(dictionary: Dictionary, earlier: [Clause]) -> Int? {
   var start: Int? = none, is_cooked = false
   for at, clause in reverse earlier {
     if clause.is_relative or not foods_among(clause.targets + clause.means).is_empty() { break }
@@ -56,7 +56,7 @@ fn Cook.packing_start(self, earlier: [Clause]) -> Int? {
     is_handled = clause.action is :prepare | :divide | :set_aside | :cook | :drain
       or verbs.is_wrapping(clause.verb)
       or (clause.action == :put and has_no_target(clause) and not clause.place.is_empty())
-    if @packs(clause) {
+    if packs(dictionary, clause) {
       // 保存袋に豚肉と塩を入れる adds one to the other.
       if not is_cooked and (clause.objects.size <= 1 or clause.is_topical) { start = at }
     } else if not is_handled {
@@ -87,19 +87,19 @@ fn has_no_target(clause: Clause) -> Bool {
   clause.targets.size == clause.objects.count(noun => noun.left_in is not none)
 }
 
-fn Cook.boxes(self, clause: Clause) -> Bool {
+fn boxes(dictionary: Dictionary, clause: Clause) -> Bool {
   clause.action is :put | :prepare | :divide | :set_aside
     and clause.targets.last()?.thing is some(:vessel(name) | :dish(name))
-    and not @dictionary.pans.has(name)
+    and not dictionary.pans.has(name)
 }
 
 // A dictionary has 冷蔵庫 and ラップ among its fillers, so only their names say that they hold
 // food.
-fn Cook.packs(self, clause: Clause) -> Bool {
+fn packs(dictionary: Dictionary, clause: Clause) -> Bool {
   is_put_away = (clause.action == :put or verbs.is_wrapping(clause.verb))
     and clause.targets.is_empty()
     and ["庫", "室", "ラップ", "ホイル"].any(ending => clause.place.ends_with(ending))
-  is_put_away or @boxes(clause)
+  is_put_away or boxes(dictionary, clause)
 }
 
 // Puts these in the container of 保存容器に入れて保存する, and returns all that's then in it.

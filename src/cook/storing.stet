@@ -4,6 +4,20 @@ part of cook
 // A step has said to store the rest of these before any had been used.
 data Tip { site: Site, referents: List<Referent> }
 
+// A later 残りの玉ねぎは冷凍する doesn't mean that the onion in hand is wanted later.
+fn without_stored_leftovers(dictionary: Dictionary, sentence: [Token]) -> List<Token> {
+  if not sentence.any(token => descriptions.stores(token.word)) { return sentence }
+  parsed = clauses.parse(descriptions.without_descriptions(sentence).tokens) catch _ {
+    return sentence
+  }
+
+  stored = with_packing_joined(dictionary, parsed)
+    .filter(clause => clause.action == :store)
+    .flat_map(clause => clause.objects.filter(noun => noun.extent.is_of_rest()))
+  places = Set.of(stored.map(noun => (noun.quote.line, noun.quote.column)))
+  sentence.filter(token => not places.has((token.quote.line, token.quote.column)))
+}
+
 fn Cook.store(edit self, clause: Clause) {
   // In 残りは冷凍して保存する, the second verb only says it again.
   if clause.objects.is_empty() and @has_just_stored { return }
@@ -26,12 +40,21 @@ fn Cook.store(edit self, clause: Clause) {
   }
 
   if not early.is_empty() { @tips.push(Tip { site: @site, referents: early }) }
+  is_rest = sources.any(source => {
+    noun = source.referent.mention
+    noun.is_leftover or (noun.extent.is_of_rest() and clause.is_topical)
+  })
+
   if clause.boxed_at is some(verb) and not sources.is_empty() {
     sources = [@box(sources, clause.targets[clause.targets.size - 1], verb)]
   }
 
   // Each noun gets a bowl of its own, as it does when it's set aside.
-  for chunk in sources.chunks_by(source => source.referent.mention.quote) { @put_in_store(chunk) }
+  for chunk in sources.chunks_by(source => source.referent.mention.quote) {
+    id = @put_in_store(chunk)
+    if not is_rest and @is_whole_dish(id, chunk) { @stored_whole.add(id) }
+  }
+
   if not @divided.any(part => @remains(part.stuff)) { @divided = divided }
   is_focus_stored = clause.objects.is_empty() or not @focus.any(held => @remains(held.stuff))
   if is_focus_stored and not sources.is_empty() { @turn_from_store() }
@@ -73,7 +96,7 @@ fn Cook.settle_tips(edit self) {
   for tip in copy @tips {
     @site = tip.site
     sources = @storable(tip.referents).filter(source => @is_left_over(source))
-    if not sources.is_empty() { @put_in_store(sources) }
+    if not sources.is_empty() { _ = @put_in_store(sources) }
   }
 }
 
@@ -159,22 +182,23 @@ fn Cook.is_remainder(self, id: Int, items: [Int]) -> Bool {
   })
 }
 
-fn Cook.put_in_store(edit self, sources: [Source]) {
+fn Cook.put_in_store(edit self, sources: [Source]) -> Int {
   id = @kitchen.add_bowl(@site)
   for source in sources { _ = @take(source, :bowl(id)) }
   @kitchen.store(id, @site)
+  id
+}
 
-  // A dish may be made ahead, and end in the fridge.
+// A dish may be made ahead, and end in the fridge. These sources have just been stored in `id`.
+fn Cook.is_whole_dish(self, id: Int, sources: [Source]) -> Bool {
   contents = @kitchen.contents(id)
   is_made = sources.any(source => {
     source.origin is :whole(from) and (contents.size > 1 or @has_been_pan(from))
   })
 
-  has_all = contents.any(item => {
+  is_made and contents.any(item => {
     @kitchen.kind(item) == :solid and @kitchen.items[item].stock.share_at(:bowl(id)).is_one()
   })
-
-  if is_made and has_all { @stored_whole.add(id) }
 }
 
 // A liquid that no step has kept is stored from where it would be poured off.
