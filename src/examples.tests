@@ -61,7 +61,7 @@ const actions = [
   "切り、", "分ける。", "入れて", "加える。", "ふる。", "混ぜておく。", "溶き、", "焼き、",
   "作る。", "取り出す。", "水気を切る。", "捨てる。", "盛る。", "ふった", "熱した", "にする。",
   "それぞれ混ぜる。", "残して", "煮る。\n", "輪切りにし、", "溶かし、", "漬ける。\n", "浸し、",
-  "絡める。", "下味をつける。", "焼く。\n",
+  "絡める。", "下味をつける。", "焼く。\n", "保存する。", "冷凍した", "余ったら", "ラップに包んで",
 ]
 
 fn pick(words: [Str], number: u8) -> Text { words[Int(number) % words.size] }
@@ -126,11 +126,35 @@ test "any steps can be checked, and the notes agree with where the food is" (
   }
 }
 
+test "a closing tip on leftovers adds no note, and hides no food that no step has handled" (
+  clauses: List<(List<(u8, u8, u8)>, u8)>,
+  tip: (u8, u8),
+) {
+  listed = "豚肉 100g / 玉ねぎ 1個 / 卵黄 2個 / 砂糖 大さじ2 / 昆布 / ★酒 / ★塩"
+  noun = pick(["余ったタレは", "余った玉ねぎは", "余った材料は", "余ったら", "残りは"], tip.0)
+  packing = pick(["", "保存容器に入れて", "刻んでラップに包んで"], tip.1)
+  supplied = samples.dictionary()
+  steps = "{steps_from(clauses)}。"
+  before = check.check(supplied, samples.submission(listed, steps))
+  after = check.check(supplied, samples.submission(listed, "{steps}{noun}{packing}保存できます。"))
+  for note in after.notes {
+    expect before.notes.any(earlier => {
+      earlier.quote == note.quote
+        or (earlier.kind is :never_added | :partly_added
+          and note.items.any(item => earlier.items.has(item)))
+    })
+  }
+
+  for at, item in before.kitchen.items {
+    if item.last_draw is none and item.preparation is none { expect after.kitchen.is_untouched(at) }
+  }
+}
+
 test "no note says that a step takes none of something" {
   listed = "豚肉 100g / 玉ねぎ 1個 / 砂糖 大さじ2 / ★酒 / ★塩"
   supplied = samples.dictionary()
   start = each("", "豚肉と玉ねぎを焼く。", "★を混ぜておく。")
-  verb = each("加える", "混ぜる", "盛る", "取っておく", "捨てる")
+  verb = each("加える", "混ぜる", "盛る", "取っておく", "捨てる", "保存する")
   names = [
     "豚肉", "肉", "塩", "★", "★の半量", "残りの★", "塩少々", "塩0g", "材料", "調味料", "それ",
   ]

@@ -336,3 +336,54 @@ test "a sheet may be for standard input, and can't have a trace" with scenarios 
     expect refused.stderr.contains("--ask can't be used with --trace")
   })
 }
+
+test "a stored leftover is traced, and a forgotten food is still a problem" with scenarios {
+  with_tool(() => {
+    input = samples.submission(
+      "豚肉 200g / 玉ねぎ 1個",
+      "1. フライパンで豚肉と玉ねぎの半量を炒める。 / 2. 器に盛る。 / 3. 残りの玉ねぎは冷凍する。",
+    )
+    expect run_command("-d words --trace", input: input) == CommandResult {
+      stdout: """
+        -:5:20: step 1: 豚肉, 1/2 of 玉ねぎ -> フライパン #1
+        -:6:6: step 2: 豚肉, 1/2 of 玉ねぎ -> 器 #2 (the dish)
+        -:7:11: step 3: 1/2 of 玉ねぎ -> stored
+
+        """,
+    }
+
+    expect run_command("-d words", input: input.replace("残りの玉ねぎ", "玉ねぎの1/4"))
+      == CommandResult {
+        exit_code: 1,
+        stdout: "-:3:1: problem: 1/4 of 玉ねぎ is left after step 3 and never added [partly-added]\n",
+      }
+  })
+}
+
+test "a sheet's wordings with brackets, spaces and line breaks can be answered" with scenarios {
+  with_small_dictionary(() => {
+    input = samples.submission(
+      "豚肉 200g / 玉ねぎ 1個",
+      "1. フライパンで豚肉をソテー(強め)する。 / 2. オニオン スライスを加える。 / 3. 器に盛り、パラパラ / シャキシャキをのせる。",
+    )
+    expect run_command("-d words.txt --ask", input: input) == CommandResult {
+      stdout: """
+        [-]
+        ソテー(強め)する = ? # -:5
+        オニオン スライス = ? # -:6
+        パラパラ = ? # -:7
+        シャキシャキ = ? # -:8
+
+        """,
+    }
+
+    write_file(
+      "answers.txt",
+      "[-]\nソテー(強め)する = 焼く\nオニオン スライス = 玉ねぎの半量\nパラパラ = -\nシャキシャキ = 玉ねぎの1/4\n",
+    )
+    expect run_command("-d words.txt --answers answers.txt", input: input) == CommandResult {
+      exit_code: 1,
+      stdout: "-:3:1: problem: 1/4 of 玉ねぎ is left after step 3 and never added [partly-added]\n",
+    }
+  })
+}

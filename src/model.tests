@@ -1,5 +1,6 @@
 // Compares the checker with a plain model of the spec's rules, on generated recipes.
 import ./check
+import ./fraction
 import ./samples
 
 // The model counts in sixths, and the members are positions among 砂糖, ★酒 and ★塩.
@@ -176,5 +177,47 @@ test "a food that's left waiting is noted at its step exactly if no later step d
 
     // Nothing else is noted, such as the oil or the marinade that a food has left.
     expect (steps, found.size) == (steps, fates.count(fate => fate == :forgotten))
+  }
+}
+
+// A step adds or stores this many sixths of something, or else the rest of it.
+data Share { named: Named, sixths: u8?, is_stored: Bool }
+
+test "what's stored and what's still forgotten agree with a plain count" (shares: List<Share>) {
+  var steps = "フライパンで豚肉を焼く。", left = [6, 6, 6], stored = [0, 0, 0]
+  for share in shares {
+    // Second uses, and the rest of what's untouched, have tests of their own.
+    members = left[share.named.first..=share.named.last]
+    wanted = share.sixths.map(count => Int(count) % 3 + 1)
+    if members.any(there => there < (wanted else 1) or (wanted is none and there == 6)) { continue }
+
+    noun = if wanted is some(count) {
+      "{share.named.text}の{count}/6"
+    } else {
+      "残りの{share.named.text}"
+    }
+
+    steps.add(if share.is_stored { " / {noun}は保存できます。" } else { " / {noun}を加える。" })
+    for member in share.named.first..=share.named.last {
+      taken = wanted else left[member]
+      left[member] -= taken
+      if share.is_stored { stored[member] += taken }
+    }
+  }
+
+  report = check.check(samples.dictionary(), samples.submission(listed, steps))
+  expect report.notes.all(
+    note => note.severity == :problem and note.kind is :never_added | :partly_added
+  )
+  for member in 0..3 {
+    item = member + 1
+    expect report.notes.count(note => note.items.has(item)) == min(left[member], 1)
+
+    var in_store = fraction.of(0)
+    for id in report.kitchen.holders(item).filter(id => report.kitchen.bowls[id].is_stored) {
+      in_store = in_store.plus(report.kitchen.items[item].stock.share_at(:bowl(id)))
+    }
+
+    expect "{in_store}" == ["0", "1/6", "1/3", "1/2", "2/3", "5/6", "1"][stored[member]]
   }
 }
