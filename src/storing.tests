@@ -317,3 +317,15 @@ test "leftovers that are boxed together aren't taken for the dish" {
   steps = "{half_onion}卵黄を加える。 / 余った玉ねぎと卵白は保存容器に入れて冷凍する。"
   expect printed("{with_onion} / 卵", steps) == []
 }
+
+test "an early tip doesn't store what a later step mixes and forgets" {
+  steps = "豚肉を切る。残りを保存する。玉ねぎを切り、ラップに包んで豚肉少々を盛る。豚肉を玉ねぎの半量を溶かし、。"
+  expect stored_by(with_onion, steps) == []
+  expect printed(
+    with_onion,
+    "余った玉ねぎは冷凍できます。 / 玉ねぎの半量を焼いて取り出す。 / 鍋で豚肉と玉ねぎを煮て器に盛る。",
+  )
+    == [
+      "6:11: problem: 1/2 of 玉ねぎ is set aside in step 2 and never reaches the dish [set-aside]",
+    ]
+}

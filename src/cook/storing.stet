@@ -2,7 +2,7 @@
 part of cook
 
 // A step has said to store the rest of these before any had been used.
-data Tip { site: Site, referents: List<Referent> }
+data Tip { site: Site, sources: List<Source> }
 
 // A later 残りの玉ねぎは冷凍する doesn't mean that the onion in hand is wanted later.
 fn without_stored_leftovers(dictionary: Dictionary, sentence: [Token]) -> List<Token> {
@@ -28,18 +28,18 @@ fn Cook.store(edit self, clause: Clause) {
     referents.append(@resolve_to_store(noun))
   }
 
-  var sources = List<Source>(), early = List<Referent>()
+  var sources = List<Source>(), early = List<Source>()
   for source in @storable(referents) {
     if not @wants_leftover(source, clause) or @is_left_over(source) {
       sources.push(source)
     } else if @spare_batch(source, clause) is some(at) {
       sources.push(Source { ..source, referent: Referent { ..source.referent, batch: at } })
     } else {
-      early.push(source.referent)
+      early.push(source)
     }
   }
 
-  if not early.is_empty() { @tips.push(Tip { site: @site, referents: early }) }
+  if not early.is_empty() { @tips.push(Tip { site: @site, sources: early }) }
   is_rest = sources.any(source => {
     noun = source.referent.mention
     noun.is_leftover or (noun.extent.is_of_rest() and clause.is_topical)
@@ -91,11 +91,11 @@ fn Cook.holders_meant(self, item: Int, noun: Mention, avoided: Int?) -> List<Int
   if means_stored { stored } else { others }
 }
 
-// After the last step, it's known whether anything is left for an early tip to store.
+// After the last step, it's known whether anything is left where an early tip found it.
 fn Cook.settle_tips(edit self) {
   for tip in copy @tips {
     @site = tip.site
-    sources = @storable(tip.referents).filter(source => @is_left_over(source))
+    sources = tip.sources.filter(source => @can_store(source) and @is_left_over(source))
     if not sources.is_empty() { _ = @put_in_store(sources) }
   }
 }
@@ -134,13 +134,19 @@ fn Cook.rest_of_unnamed(self, noun: Mention) -> List<Referent> {
 fn Cook.storable(self, referents: [Referent]) -> List<Source> {
   @locate(referents, @last_served)
     .map(source => @singled_out(source))
-    .filter(source => match source.origin {
-      // A sauce that's used up goes by its ingredients, but what's unused of those was never in it.
-      :unused(_) => source.referent.mention.thing is not :mixture(_) | :step(_)
-        or not source.referent.mention.is_earlier
-      :whole(id) | :pick(_, id) => @can_store_from(id)
-      :mixed_in(_, _) | :discarded(_) => false
-    })
+    .filter(source => @can_store(source))
+}
+
+fn Cook.can_store(self, source: Source) -> Bool {
+  noun = source.referent.mention
+  match source.origin {
+    // A sauce that's used up goes by its ingredients, but what's unused of those was never in it.
+    :unused(_) if noun.thing is :mixture(_) | :step(_) and noun.is_earlier => false
+    :unused(item) => @kitchen.is_unused(item)
+    :whole(id) => @can_store_from(id)
+    :pick(item, id) => @can_store_from(id) and @kitchen.holds(id, item)
+    :mixed_in(_, _) | :discarded(_) => false
+  }
 }
 
 fn Cook.can_store_from(self, id: Int) -> Bool {
