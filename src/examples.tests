@@ -169,3 +169,9 @@ test "no note says that a step takes none of something" {
 test "any text can be checked or is refused" (listed: Text, steps: Text) {
   _ = check.check(samples.dictionary(), samples.submission(listed, steps)) catch _ { return }
 }
+
+test "what a bare portion means doesn't double with each clause" {
+  steps = "豚肉を切る。" + "半量大さじ1と☆と下味をつける。".repeat(47)
+  found = notes_on(samples.submission("豚肉", steps))
+  expect found.size == 47 and found.all(note => note.kind == :undefined_group)
+}

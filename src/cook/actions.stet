@@ -168,13 +168,7 @@ fn Cook.pick_up(edit self, referents: [Referent], clause: Clause) {
     }
   }
 
-  // A thing may be named twice, as in それとそれ, and the focus mustn't double each time.
-  var seen = Set<(Stuff, Int?)>()
-  @focus = []
-  for held in focus {
-    if not seen.has((held.stuff, held.batch)) { @focus.push(held) }
-    seen.add((held.stuff, held.batch))
-  }
+  @focus = without_repeats(focus)
 }
 
 // In 肉を★で味付けする, it's the ★ that's added, and it goes on the meat.

@@ -54,7 +54,7 @@ fn Cook.resolve_all(edit self, mentions: [Mention], action: Action?) -> List<Ref
 
     // After 砂糖と酒を半量加える, 残り is the rest of both.
     if noun.extent.divides() and not named.is_empty() {
-      divided.extend(named)
+      divided.append(if @is_runaway(named) { without_repeats(named) } else { named })
       @divided = divided
     }
 
@@ -112,6 +112,22 @@ fn Cook.resolve(edit self, noun: Mention, action: Action?) -> List<Referent> {
   if noun.extent.divides() and not referents.is_empty() { @divided = referents }
 
   referents
+}
+
+// Whether there are more of these than if each word of the steps had named everything there is.
+fn Cook.is_runaway(self, referents: [Referent]) -> Bool {
+  referents.size > @tokens.size * (@kitchen.items.size + @kitchen.bowls.size + @batches.size)
+}
+
+// A thing may be named twice, as in それとそれ, and what それ means mustn't double each time.
+fn without_repeats(referents: [Referent]) -> List<Referent> {
+  var kept = List<Referent>(), seen = Set<(Stuff, Int?)>()
+  for referent in referents {
+    if not seen.has((referent.stuff, referent.batch)) { kept.push(referent) }
+    seen.add((referent.stuff, referent.batch))
+  }
+
+  kept
 }
 
 fn refer_to_items(noun: Mention, items: [Int]) -> List<Referent> {
