@@ -75,10 +75,14 @@
   the part that's in a bowl, and an unused part is then a question. So is a scrap that's taken out or
   left on without ておく (種を取り出す).
 - Storing never takes what's served, or a seasoning that's mixed in with a food. Nor does 残り or 余った take
-  anything from a pan or a mixture that no step has taken from. Such a sentence is only a tip.
+  anything from a food, a pan or a mixture that no step has taken from. Such a sentence is only a tip, but if a
+  later step takes some, what stays there is stored.
+- The 卵白 of an egg whose 卵黄 is used is a leftover. So are the untouched members of 残りの★, 残りの野菜 or
+  残りの材料 once another member is used, but not those of 余った野菜 or 余った材料.
 - 玉ねぎは冷凍する stores what's unused of it, if any is. After 半分を切り, 残りは冷凍する leaves the half that was cut.
-- Cutting, portioning, wrapping or boxing something just before it's stored is part of storing it, and never a
-  second use or an addition to the dish. The trace still shows the container.
+- Cutting, portioning, wrapping or boxing a leftover just before it's stored, in the same step, is part of storing
+  it, and never a second use or an addition to the dish. So is the cooking of 残りは炒めて冷凍する. The trace still
+  shows the container.
 - After something is stored, a verb with no object goes on with the mixture that's under way. A food's name or a
   step's number means the part that isn't stored, if there is one, unless the step says 残り or 冷凍した.
 - 余ったら and 残ったら before a verb that stores mean the rest. 保存できる straight before a noun gets a question.
@@ -100,6 +104,7 @@
   already, if the sentence says 分量外, or if they're in a group that a step names.
 - Pouring that water off (湯を切る, 水を切る, ザルにあげる, 水を捨てる, ゆで汁を捨てる) discards what's unused
   of one entry of each, unless its whole group is forgotten. 水気を切る and draining another food don't.
+  ゆで汁は保存する stores the same.
 - Once a step adds a family by its name, or adds the ① that cut it by that name, any listed name that
   the dictionary lacks is only a question if it's never added. A general name such as 油 isn't a family.
 - A group that's forgotten as a whole is one problem, unless each member would only be a question.

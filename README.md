@@ -118,6 +118,9 @@ examples/ has seven sound ones.
 - **Implied foods** count too. `玉ねぎが透き通るまで炒める` puts the onion in a pan that has no food yet, and
   `塩ゆでする` with `湯を切る` accounts for the listed water and salt.
 - **A plate** is served by the bare `かける` of `醤油を煮詰め、かける`, even after `皿に取る`.
+- **Leftovers** may be stored, by `残りのタレは冷蔵庫で保存する`, `玉ねぎの1/4は冷凍できます` or
+  `余ったら保存容器に入れて保存する`. They get no note, and `--trace` shows them going to `stored`. If nothing
+  is left over, such a sentence is only a tip. A sauce that no step has used any of is still forgotten.
 
 ## Limits
 The wording can't settle these. A forgotten food gets no note:
@@ -128,6 +131,7 @@ The wording can't settle these. A forgotten food gets no note:
   dictionary settles it.
 - **Thrown away.** `油は捨てる` discards a listed oil that no step uses or names again. Pouring off implied
   water discards what's unused of the listed 水, and of the 塩 of 塩ゆで, even if it was for something else.
+- **Stored whole.** `タレは保存できます`, with no 残り or 余った, stores all of the sauce, even if no step uses any.
 - **On a plate.** What's parked by `皿に移す` counts as served if nothing else is served later, or anything
   more goes onto the plate or comes off it. A later `皿に盛る` or a bare `盛る` means that same plate.
 - **Taken for a remark.** A later name on a line needs its own amount after it. If the dictionary lacks
@@ -137,6 +141,9 @@ A sound recipe gets a problem:
 - `ミリンいれたら` adds nothing, since two unknown words read just like 煮えたら. Nor does
   `玉ねぎがしんなりしたら`, or まで before a verb that doesn't cook.
 - After `皿に取る`, only かける, のせる and 添える find the plate by themselves, and only with no noun.
+
+Packing has to be in the same step as the storing. Otherwise `残りはラップに包む` is read as an addition to the
+dish, and `余ったタレは保存容器に入れる` as a second use if none is left.
 
 There's only a question, whether the recipe is sound or not, if no step adds:
 - a food that まで describes, when the pan has a food or some of those described have been added
@@ -159,7 +166,7 @@ name.
 | `mixtures` | names such as タレ and 生地 |
 | `liquids`, `scraps` | byproducts such as ゆで汁 and 皮, which are tracked if a step keeps them |
 | `pans`, `bowls`, `dishes` | vessels. What's put on a dish is served, unless it's only resting there, as in 皿に取る |
-| `actions` | `add: 加える 足す`. Give a verb's dictionary form, or a noun that takes する. The actions are `prepare`, `divide`, `put`, `add`, `top`, `mix`, `beat`, `cook`, `make`, `set_aside`, `drain`, `discard` and `serve`. Under `beat`, 溶かす (or とかす, 融かす) also means melting, so a food can be cooked in the butter. Under `put`, `add` or `top`, 浸す, 漬ける and 絡める also mean that the food goes on by its own name. トッピングする needs no entry. A verb with ゆで or 茹で in it, or that ends in 水にさらす or 水に取る, also implies water |
+| `actions` | `add: 加える 足す`. Give a verb's dictionary form, or a noun that takes する. The actions are `prepare`, `divide`, `put`, `add`, `top`, `mix`, `beat`, `cook`, `make`, `set_aside`, `drain`, `discard`, `store` and `serve`. Under `store`, 保存する also gives 保存できる and 保存できます. Under `beat`, 溶かす (or とかす, 融かす) also means melting, so a food can be cooked in the butter. Under `put`, `add` or `top`, 浸す, 漬ける and 絡める also mean that the food goes on by its own name. トッピングする needs no entry. A verb with ゆで or 茹で in it, or that ends in 水にさらす or 水に取る, also implies water |
 | `portions` | `1/2: 半量`, or `rest`, `a_little` or `to_taste` in place of the fraction |
 | `units`, `other_units` | `ml cc` or `大さじ: 15 ml`, and units that don't measure food, such as 分 |
 | `fillers` | words that move nothing, such as 弱火 |
@@ -185,22 +192,22 @@ for every input.
   or no portion is given. This leaves out 絡める, 以外, a group that a verb describes or that has become a
   named mixture, amounts such as 大さじ1, and the 残りの半分 that means all of a half. Those are only
   tested, and so are a group beside other nouns, members that are in a bowl already, and serving,
-  keeping or discarding a group.
+  keeping, storing or discarding a group.
 
 **Forgotten food**
-- What's left over after the last step is exactly what's unused, and what's in a bowl that's neither
-  served nor spent, apart from staples and anything steeped that's set aside.
+- What's left over after the last step is exactly what's unused, and what's in a bowl that isn't
+  served, spent or stored, apart from staples and anything steeped that's set aside.
 - Each leftover gets a note, unless a sentence that gets a question names it. If all of the wording was
   followed, that note is a problem, unless an amount is recorded as inexact, the bowl as doubtful, or
   each unused ingredient in the note as one that the wording may explain.
-- Each note on forgotten food is about leftovers alone, so nothing that's recorded as discarded or
-  served is called forgotten.
+- Each note on forgotten food is about leftovers alone, so nothing that's recorded as discarded, stored
+  or served is called forgotten.
 - A bowl only becomes spent when a food is taken out of it, and stops being spent when anything is
   added. It never holds a food, other than one that has been the coating of another.
 - A bowl is only served by a clause that says to serve, names a dish, or is a verb such as かける with
   no object or target. It's the one that the clause has just put things in. Otherwise one bowl at most
-  is taken to be the dish, after the last step and only if nothing is served. That bowl has a food in
-  it if any has.
+  is taken to be the dish, after the last step and only if nothing is served. That bowl isn't recorded
+  as a stored leftover, and has a food in it if any has, apart from those leftovers.
 - A bowl only stops being served if it's recorded as parked on a plate and not as the last one served.
   It's then recorded as doubtful.
 
@@ -230,12 +237,12 @@ and puts nothing back among the unused, and that a mixture that leaves its vesse
 
 Reading the Japanese is only tested: which foods and marks the list has, which lines are headings,
 which words are unclear, which amount a fraction is of once a food is in a bowl, which portion a
-preparation names, which food is dipped in which, what each step moves and where to, what it discards
-or serves, what it implies or pours off, which entry an amount chooses, which plate is parked or topped,
+preparation names, which food is dipped in which, what each step moves and where to, what it discards,
+stores or serves, what's only a tip, what it implies or pours off, which entry an amount chooses, which plate is parked or topped,
 and what's a guess. So are noticing a second use or an undefined group, how much of a
 mixture is left, the notes' wording, splitting the text into lines, and tracing a respelled character
 back to its column. So are reading an answers file, which sentences and wordings are reworded and to what,
 the line and column that are printed for a place, and all of the sheet, including that an unedited one has
-no answers. The tests have examples, plain models of headings, groups, portions, waiting foods, columns
+no answers. The tests have examples, plain models of headings, groups, portions, storing, waiting foods, columns
 and rewording, wordings that have to agree with each other, random steps, and sound recipes with each
 character of their wording garbled in turn.
