@@ -269,11 +269,14 @@ fn Cook.assume_dish(edit self) {
 
   filled = range_of(@kitchen.bowls.size).filter(id => not @kitchen.is_empty(id))
   if filled.any(id => @kitchen.bowls[id].is_served) { return }
-  dish = filled.filter(id => not @is_stored_leftover(id)).max_by(id => {
+  candidates = filled.filter(id => not @is_stored_leftover(id))
+  dish = candidates.max_by(id => {
     bowl = @kitchen.bowls[id]
     (@kitchen.holds_food(id), not bowl.is_spent, bowl.is_stored or not bowl.is_set_aside, bowl.turn)
   }) else return
 
+  // Having a food counts for most in the ranking.
+  prove every id in candidates { @kitchen.has_food(dish) or not @kitchen.has_food(id) }
   @kitchen.serve(dish)
 }
 
