@@ -172,77 +172,86 @@ name.
 | `fillers` | words that move nothing, such as 弱火 |
 
 ## What's proved, and what's only tested
-The proofs start from what the checker takes each step to mean. They can't show that it read the
-Japanese rightly, so a step that's misread can still hide a forgotten food. What follows is proved
-for every input.
+The checker first reads the Japanese, and then keeps track of the food. The proofs cover only the second
+job, and start from what the checker takes the list and each step to mean. So a step that's misread can
+still hide a forgotten food, or get a sound recipe a problem. REVIEWS.md has examples.
+
+Below, a *bowl* is anything that holds a mixture, even a pan or a plate. A *solid* is an entry under the
+dictionary's `foods`. A name that the dictionary lacks is taken for a solid too, unless it's measured in ml,
+spoons or cups, which makes it a seasoning. These rules are proved for every input.
 
 **Shares and portions**
-- An ingredient's shares always add up to exactly the listed amount, and a move changes only its two
-  places, by exactly the part that's moved.
-- A portion takes exactly its fraction, the rest takes all that remains, and a portion counts as
-  short exactly when it's more than remains or nothing does.
-- Pouring a mixture moves the same part of everything in it. Draining keeps the foods, and leaves no
-  water or seasoning, unless it's recorded as having gone along with a food.
-- A note on a shortage is only worded for an amount that's more than 0, and more than is left.
+- An ingredient's shares always add up to exactly the listed amount. Moving some changes only where it
+  comes from and where it goes, by exactly that much.
+- A portion takes exactly its fraction, and the rest takes all that remains. A portion is short exactly
+  when it's more than remains, or nothing does.
+- Pouring a mixture moves the same part of everything in it.
+- Pouring off a bowl's liquid keeps the solids. It removes all of the water and seasonings, apart from any
+  that the checker takes to be on a solid, as a marinade is.
+- A note never says that a step takes 0 of something, or is short of an amount that's there.
 
 **Groups**
 - A mark stands for every listed ingredient that has it, and for no other.
-- If a clause adds, mixes or cooks just a group, in a vessel or a mixture that's under way, each member
-  with some unused gives exactly the fraction that's asked for, or all that it has left if that's less
-  or no portion is given. This leaves out 絡める, 以外, a group that a verb describes or that has become a
-  named mixture, amounts such as 大さじ1, and the 残りの半分 that means all of a half. Those are only
-  tested, and so are a group beside other nouns, members that are in a bowl already, and serving,
-  keeping, storing or discarding a group.
+- Adding, mixing or cooking a group by itself, in a vessel or a mixture that's under way, takes exactly the
+  stated fraction of each member that has some unused. It takes all that's unused if that's less, or if no
+  portion is stated.
+- Any other use of a group is only tested. That includes 絡める, 以外, amounts such as 大さじ1, the 残りの半分 that
+  means all of a half, a group that a verb describes or that has become a named mixture, and members that
+  are in a bowl already.
 
 **Forgotten food**
-- What's left over after the last step is exactly what's unused, and what's in a bowl that isn't
-  served, spent or stored, apart from staples and anything steeped that's set aside.
-- Each leftover gets a note, unless a sentence that gets a question names it. If all of the wording was
-  followed, that note is a problem, unless an amount is recorded as inexact, the bowl as doubtful, or
-  each unused ingredient in the note as one that the wording may explain.
-- Each note on forgotten food is about leftovers alone, so nothing that's recorded as discarded, stored
-  or served is called forgotten.
-- A bowl only becomes spent when a food is taken out of it, and stops being spent when anything is
-  added. It never holds a food, other than one that has been the coating of another.
-- A bowl is only served by a clause that says to serve, names a dish, or is a verb such as かける with
-  no object or target. It's the one that the clause has just put things in. Otherwise one bowl at most
-  is taken to be the dish, after the last step and only if nothing is served. That bowl isn't recorded
-  as a stored leftover, and has a food in it if any has, apart from those leftovers.
-- A bowl only stops being served if it's recorded as parked on a plate and not as the last one served.
-  It's then recorded as doubtful.
+- Whatever is unused after the last step counts as forgotten. So does whatever is in a bowl that isn't served,
+  stored or finished with, apart from staples and anything steeped that's set aside.
+- Nothing else is ever called forgotten, so nothing that the checker takes to be discarded, stored or served is.
+- All that's forgotten gets a note, unless a question covers it. A question covers what its sentence names,
+  and may cover what's mixed with that. Working out what it covers is only tested.
+- If all of the wording was followed, that note is a problem, unless the checker has marked the amount,
+  the bowl or the unused ingredients as uncertain.
+- A bowl is only finished with once a food is taken out of it, as frying oil is, and only until something
+  is added. It hides no solid, except one that has coated another, as an egg may.
+- A step only serves a bowl if it says to serve, names a dish, or has a bare verb such as かける. It serves
+  the bowl that it has just put things in.
+- If nothing is served by the end, at most one bowl is taken to be the dish. It's never a stored leftover.
+  Those aside, it has a solid in it if any bowl has.
+- What's served stays served, except on a plate where it was only parked (`皿に移す`) and that isn't the last
+  one served. That plate is then marked as uncertain.
 
 **Unclear wording**
-- A sentence that can't be parsed moves nothing, and each piece of wording that's recorded as unclear
-  gets a question.
-- A finding is only left out if it's about forgotten food, all of which the questioned sentences name.
-- Beside unclear wording, the problems are exactly the undefined groups, the second uses that come
-  before all of it, and, if only verbs were unknown, foods that are recorded as untouched and that
-  those sentences don't name. A finding that rests on a guess is always a question.
+- A sentence that can't be parsed moves nothing, and all wording that the checker finds unclear gets a question.
+- Unclear wording never hides an undefined group or a second use that the checker has noticed.
+- Beside unclear wording, just these are still problems: an undefined group, a second use that comes before
+  all of that wording, and, if only verbs were unknown, an ingredient that no step handles and no question covers.
+- A note that the checker has marked as a guess is always a question.
 
 **Answers**
-- Answers change nothing in a submission that has no wording recorded as unclear or not listed without
-  them, and nor does a file that has no answers. The other rules here hold with answers too.
+- Answers change nothing in a submission that has no `unclear` or `not-listed` question without them. Nor does a
+  file that has no answers. The other rules here hold with answers too.
 
 **Places**
-- A place can only come from a piece of a line. If the line isn't reworded, it has the piece's text at
-  that column. If it is, it keeps its number, and the column is one where the author wrote the piece's
-  first character, or where a replaced wording starts.
-- What's unused is noted where the first of its ingredients is listed, and a mixture where it's
-  recorded as last handled. A second use is noted at its noun, and a sentence that can't be parsed at
-  one of its words.
-- Each note is printed with its own place, and a readable submission fails exactly if it has a problem.
+- Each note points to a piece of a line, at the column where the author wrote it. On a line that answers have
+  reworded, it may point to the start of a WORDING instead.
+- What's unused is noted at its entry in the list, or at the first if there are several. A mixture is noted
+  where the checker last saw it handled, a second use at its noun, and a sentence that can't be parsed at one
+  of its words.
+- Every note is printed, and a readable submission fails the check exactly if it has a problem.
 
-Checked on every call: reducing a fraction to its lowest terms, that a move has two different places
-and puts nothing back among the unused, and that a mixture that leaves its vessel has a food in it.
+**Checked on every call,** and not proved: that reducing a fraction divides exactly, that a move has two
+different places and puts nothing back among the unused, and that a mixture that's lifted out of its vessel
+has a food in it.
 
-Reading the Japanese is only tested: which foods and marks the list has, which lines are headings,
-which words are unclear, which amount a fraction is of once a food is in a bowl, which portion a
-preparation names, which food is dipped in which, what each step moves and where to, what it discards,
-stores or serves, what's only a tip, what it implies or pours off, which entry an amount chooses, which plate is parked or topped,
-and what's a guess. So are noticing a second use or an undefined group, how much of a
-mixture is left, the notes' wording, splitting the text into lines, and tracing a respelled character
-back to its column. So are reading an answers file, which sentences and wordings are reworded and to what,
-the line and column that are printed for a place, and all of the sheet, including that an unedited one has
-no answers. The tests have examples, plain models of headings, groups, portions, storing, waiting foods, columns
+**Only tested**
+- The list: which lines are headings, which ingredients and marks it has, and which are solids.
+- The steps: which words are unclear or passed over, what each step moves and where to, what it drains,
+  discards, stores or serves, what it only implies, and what's only a tip.
+- Amounts: what fraction 大さじ1 is, what a fraction is of once a food is in a bowl, how much of a mixture is
+  left, and which entry or portion a step means.
+- Noticing each second use, undefined group and piece of unclear wording, and handing them all to the code
+  that makes the notes. Deciding what's uncertain, what's a guess, and what no step handles.
+- Reading an answers file, what's reworded and to what, and all of the sheet, including that an unedited one
+  has no answers.
+- Splitting the text into lines, finding the column of a character such as ① or ｺﾞ, the text of each
+  printed note with its line and column, the trace, and the exit code.
+
+The tests have examples, plain models of headings, groups, portions, storing, waiting foods, columns
 and rewording, wordings that have to agree with each other, random steps, and sound recipes with each
 character of their wording garbled in turn.
