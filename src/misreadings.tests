@@ -1,0 +1,104 @@
+// Whole submissions that were once misread, with the small dictionary that they came with.
+import ./dictionary
+import ./samples
+
+const few_words = """
+  [foods]
+  豚肉
+  玉ねぎ
+  にんじん
+  キャベツ
+  バナナ
+  卵
+  卵黄
+  卵白
+  [seasonings]
+  しょうゆ
+  みりん
+  砂糖
+  [families]
+  野菜: 玉ねぎ にんじん キャベツ
+  [parts]
+  卵: 卵黄 卵白
+  [mixtures]
+  タレ
+  ソース
+  [pans]
+  フライパン
+  [bowls]
+  ボウル
+  保存容器
+  型
+  [dishes]
+  器
+  [actions]
+  prepare: 切る 解凍
+  put: 入れる 流す
+  add: 加える 戻す
+  top: 添える
+  mix: 混ぜる
+  beat: 泡立てる
+  cook: 焼く 炒める
+  make: 作る
+  set_aside: 取り出す
+  discard: 捨てる 切り落とす
+  store: 保存する 冷凍する
+  serve: 盛る
+  [portions]
+  1/2: 半量
+  rest: 残り 残った 余った
+  [units]
+  ml
+  大さじ: 15 ml
+  g
+  個
+  本
+  枚
+  [other_units]
+  cm
+  [fillers]
+  冷蔵庫 火 色 上 下 先
+  """
+
+fn printed(listed: Str, steps: Str) -> List<Text> {
+  supplied = dictionary.parse(few_words) catch e { panic("{e.message}") }
+  samples.printed(supplied, listed, steps)
+}
+
+test "what's stored whole and never added is reported" {
+  expect printed(
+    "豚肉 200g / ★しょうゆ 大さじ2 / ★みりん 大さじ2",
+    "1. ボウルで★を混ぜてタレを作り、冷蔵庫で保存する。 / 2. フライパンで豚肉を炒める。 / 3. 器に盛る。",
+  )
+    == [
+      "6:16: problem: the mixture of しょうゆ、みりん from step 1 never reaches the dish [not-in-dish]",
+    ]
+  expect printed(
+    "豚肉 200g / 玉ねぎ 1個",
+    "1. 豚肉は使うまで冷蔵庫で保存する。 / 2. フライパンで玉ねぎを炒める。 / 3. 器に盛る。",
+  ) == ["2:1: problem: 豚肉 is never added [never-added]"]
+  expect printed(
+    "豚肉 200g / 玉ねぎ 1個",
+    "1. 豚肉を冷凍する。 / 2. 豚肉を解凍して切る。 / 3. フライパンで玉ねぎを炒め、器に盛る。",
+  ) == ["2:1: problem: 豚肉 is prepared in step 2 but never added [never-added]"]
+}
+
+test "a leftover, a dish and what's taken out again may be stored" {
+  expect printed(
+    "豚肉 200g / ★しょうゆ 大さじ2 / ★みりん 大さじ2",
+    "1. ボウルで★を混ぜてタレを作り、冷蔵庫で保存する。 / 2. フライパンで豚肉を炒め、タレを加える。 / 3. 器に盛る。",
+  ) == []
+  expect printed(
+    "豚肉 200g / ★しょうゆ 大さじ2 / ★みりん 大さじ2",
+    "1. フライパンで豚肉を炒め、★を加える。 / 2. 保存容器に入れて冷蔵庫で保存する。",
+  ) == []
+  expect printed(
+    "★しょうゆ 大さじ2 / ★みりん 大さじ2",
+    "1. ボウルで★を混ぜてタレを作り、冷蔵庫で保存する。",
+  ) == []
+  expect printed("バナナ 2本", "1. バナナは切って冷凍する。") == []
+  expect printed(
+    "豚肉 200g / 玉ねぎ 1個",
+    "1. 玉ねぎの半量は冷凍する。 / 2. フライパンで豚肉と残りの玉ねぎを炒め、器に盛る。",
+  ) == []
+}
