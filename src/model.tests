@@ -221,3 +221,47 @@ test "what's stored and what's still forgotten agree with a plain count" (shares
     expect "{in_store}" == ["0", "1/6", "1/3", "1/2", "2/3", "5/6", "1"][stored[member]]
   }
 }
+
+// Something that a step may store, with the wording that gets it ready and what it's called.
+table Storable | ready: Str                            | noun: Str | foods: Str {
+  raw          | ""                                    | "なす"    | "なす"
+  cut          | "なすを切る。"                        | "なす"    | "なす"
+  fried        | "フライパンでなすを焼く。"            | "なす"    | "なす"
+  egg          | ""                                    | "卵"      | "卵"
+  group        | ""                                    | "★"       | "★酒 / ★塩"
+  sauce        | "ボウルで★を混ぜてタレを作る。"       | "タレ"    | "★酒 / ★塩"
+  boiled_down  | "フライパンで★を煮詰めてタレを作る。" | "タレ"    | "★酒 / ★塩"
+}
+
+table Keeping | text: Str {
+  plain       | "@は冷蔵庫で保存する。"
+  boxed       | "@は保存容器に入れて冷凍する。"
+  twice       | "@は冷凍する。@は2週間保存できます。"
+  thawed      | "@は冷凍する。@を解凍する。"
+  all_of_it   | "@の全量を冷凍する。"
+  in_halves   | "@の半量は冷蔵庫で保存し、残りは冷凍する。"
+}
+
+// This doesn't look at the kitchen, so it sees a bowl that's wrongly taken for a leftover.
+test "what's stored is noted exactly if the dish gets none of it" {
+  set_time_limit(120s)
+  supplied = samples.dictionary()
+  (thing, keeping) = (each(Storable.all), each(Keeping.all))
+  stored = "{thing.ready}{keeping.text.replace("@", thing.noun)}"
+  for cooking in ["鍋で豚肉を煮る。", "フライパンで豚肉を焼く。", "豚肉を焼く。"] {
+    for ending in ["", "器に盛る。", "冷蔵庫で保存する。"] {
+      for is_added in [false, true] {
+        adding = if is_added { "{thing.noun}を加える。" } else { "" }
+        steps = "{stored} / {cooking}{adding}{ending}"
+        found = check.check(supplied, samples.submission("豚肉 / {thing.foods}", steps)).notes
+        expect (steps, found.is_empty()) == (steps, is_added)
+        for food in thing.foods.replace("★", "").split_text(" / ") {
+          expect (steps, found.any(note => note.message.contains(food))) == (steps, not is_added)
+        }
+      }
+    }
+  }
+
+  // With nothing else in the recipe, it's the dish.
+  if keeping != :thawed { expect samples.printed(supplied, thing.foods, stored) == [] }
+}

@@ -240,6 +240,57 @@ test "a dish that's stored whole is still the dish, so a food that it lacks is n
     == ["5:8: problem: 玉ねぎ is set aside in step 1 and never reaches the dish [set-aside]"]
 }
 
+test "what's stored whole and forgotten has the note that it has after 保存しておく" {
+  (listed, steps) = each(
+    (with_onion, "玉ねぎは@。 / フライパンで豚肉を焼く。"),
+    (with_onion, "フライパンで豚肉を焼く。 / 玉ねぎは@。"),
+    (with_onion, "フライパンで豚肉を焼く。 / 玉ねぎは切って@。"),
+    (with_onion, "玉ねぎは保存袋に入れて@。 / 玉ねぎを解凍して切る。 / 豚肉を焼く。"),
+    (with_onion, "玉ねぎを炒めて@。 / 豚肉を焼く。"),
+    (with_onion, "玉ねぎを焼いて取り出し、@。 / 豚肉を焼く。"),
+    ("{with_onion} / なす", "野菜は@。 / 豚肉となすを焼く。"),
+    ("{with_onion} / なす", "豚肉の半量と玉ねぎは@。 / 残りの豚肉となすを焼く。"),
+    ("豚肉 / 卵 / 卵黄", "卵白は@。卵黄は@。 / 豚肉を焼く。"),
+    (pork, "★は@。 / 豚肉を焼く。"),
+    (pork, "しょうゆは@。★は@。 / 豚肉を焼く。"),
+    (pork, "フライパンで豚肉を焼く。 / ボウルで★を混ぜて@。"),
+    (pork, "小鍋で★を煮詰めてタレを作り、@。 / フライパンで豚肉を焼く。"),
+    (pork, "ボウルで豚肉としょうゆを混ぜて@。 / ①を解凍する。 / 鍋でみりんを煮て皿に盛る。"),
+  )
+  for ending in ["", " / 器に盛る。", " / 豚肉は保存する。"] {
+    in_advance = printed(listed, steps.replace("@", "保存しておく") + ending)
+    expect in_advance != []
+    for verb in ["保存する", "保存できます"] {
+      expect (ending, printed(listed, steps.replace("@", verb) + ending)) == (ending, in_advance)
+    }
+  }
+}
+
+test "a recipe that serves nothing may end by storing what it has made, and nothing else" {
+  (listed, steps, noted) = each(
+    ("バナナ", "バナナを冷凍する。", ""),
+    ("バナナ", "バナナは切って冷凍する。一晩置く。皮は捨てる。", ""),
+    ("バナナ / いちご", "バナナを切って冷凍する。 / いちごを切って冷凍する。", ""),
+    (pork, "鍋で豚肉を煮る。 / ボウルで★を混ぜる。 / ①は冷凍し、②は冷蔵庫で保存する。", ""),
+    ("バナナ", "バナナを冷凍する。 / 解凍する。", "problem バナナ"),
+    ("バナナ / 豚肉", "豚肉は冷凍する。 / バナナは切って冷凍する。", "problem 豚肉"),
+    (pork, "豚肉は冷凍する。 / ボウルで★を混ぜて保存する。", "problem 豚肉"),
+    (with_onion, "鍋で豚肉を煮て保存する。 / 玉ねぎは冷凍する。", "problem 玉ねぎ"),
+  )
+  expect samples.verdicts(samples.dictionary(), listed, steps) == noted
+}
+
+test "a sound recipe gets no note for storing something whole" {
+  (listed, steps) = each(
+    (with_onion, "豚肉は使うまで冷蔵庫で保存する。 / フライパンで全ての材料を炒める。"),
+    (with_onion, "フライパンで玉ねぎを炒める。冷凍できます。 / フライパンに豚肉を入れて炒める。"),
+    (pork, "ボウルで★を混ぜてタレを作り、保存する。 / 鍋で豚肉を焼き、タレの半量を加える。"),
+    (pork, "保存袋に豚肉と★を入れて冷凍する。 / 豚肉を解凍して焼く。"),
+    ("ご飯 / 卵", "卵白は冷凍する。 / ご飯に卵黄をのせる。"),
+  )
+  expect printed(listed, "{steps} / 器に盛る。") == []
+}
+
 const packings = [
   "保存容器に入れて", "保存容器に入れる。冷蔵庫で", "器に移し、ラップをして", "皿に取って",
   "冷凍庫に入れて", "ラップでしっかり包んで", "小分けにして", "刻んでラップに包み、保存袋に入れて",
