@@ -1,14 +1,7 @@
 # Notes
 
 ## Open questions about the spec
-- If no step uses any of the sauce, does `余ったタレは保存できます` store it? The ticket excuses a leftover, and
-  rule 6 wants a forgotten sauce reported. So the rest of something that's wholly unused isn't a leftover, and
-  is still noted, as is all of a food after 冷凍しておく. A plain `玉ねぎは冷凍する` stores it all, with no note.
-- Is what's stored gone for good? The ticket doesn't say. Dough or a sauce often waits in the fridge, so a later
-  step may use it, and that's no second use.
-- A sheet still has an unknown word that's wholly inside an answer (the 粗じお of `あらじお = 粗じお`). Answering
-  that line does nothing, since WORDING isn't matched inside an answer, so the editor has to mend the first
-  answer. Should the sheet have あらじお again instead?
+None.
 
 ## Rules that must always hold
 1. No food appears or vanishes: an ingredient's shares always add up to exactly the listed amount.
@@ -17,7 +10,7 @@
 4. What's deliberately drained or discarded is never called forgotten.
 5. Wording that the checker can't follow yields only a question, and never a problem.
 6. In a recipe that's followed throughout, any food that fails to reach the dish is reported, unless it's
-   deliberately drained, discarded or stored.
+   deliberately drained, discarded or stored as a leftover.
 7. Each note points to the line and column that it's about, in the submission as written. What's in an
    answer points to the start of its WORDING.
 8. No note says that a step takes 0 of something.
@@ -76,7 +69,13 @@
   left on without ておく (種を取り出す).
 - Storing never takes what's served, or a seasoning that's mixed in with a food. Nor does 残り or 余った take
   anything from a food, a pan or a mixture that no step has taken from. Such a sentence is only a tip, but if a
-  later step takes some, what stays there is stored.
+  later step uses some, what stays there is stored.
+- A later step may take stored food out, and that's no second use.
+- What's stored whole, even as 全量 or in several portions, has the note that it has after 保存しておく if no step adds
+  any of it. If that would have the next food cooked in its pan, it's a question, except after 保存できます.
+- A recipe that serves nothing, and leaves no mixture unstored, may end by storing what it has made. That's all that it
+  stores after it last mixes or cooks anything. An uncut food only counts if nothing else does. A closing 一晩置く or
+  皮は捨てる makes no difference, but 解凍する does.
 - The 卵白 of an egg whose 卵黄 is used is a leftover. So are the untouched members of 残りの★, 残りの野菜 or
   残りの材料 once another member is used, but not those of 余った野菜 or 余った材料.
 - 玉ねぎは冷凍する stores what's unused of it, if any is. After 半分を切り, 残りは冷凍する leaves the half that was cut.

@@ -94,6 +94,8 @@ b.txt:3:1: problem: 玉ねぎ is never added [never-added]
   suggests a listed name if that's the only one with the wording's characters in order, counting katakana
   as hiragana. Wordings that several submissions have with no suggestion come first, commonest first.
   `--ask` exits with 0 whatever the notes would be, or with 2 if a submission can't be read.
+- **An unknown word that's wholly inside an answer** (the 粗じお of `あらじお = 粗じお`) is on the next sheet as it is.
+  Answering that line does nothing, so mend the first answer instead.
 
 ## Submissions
 A submission is UTF-8 text, with the ingredients under a 材料 heading and the steps under 作り方.
@@ -121,6 +123,8 @@ examples/ has seven sound ones.
 - **Leftovers** may be stored, by `残りのタレは冷蔵庫で保存する`, `玉ねぎの1/4は冷凍できます` or
   `余ったら保存容器に入れて保存する`. They get no note, and `--trace` shows them going to `stored`. If nothing
   is left over, such a sentence is only a tip. A sauce that no step has used any of is still forgotten.
+- **What's stored whole** (`タレは冷蔵庫で保存する`, `豚肉は冷凍できます`) is forgotten too, unless a later step adds
+  some of it. But a recipe that serves nothing may end by storing what it has made, even a sliced banana.
 
 ## Limits
 The wording can't settle these. A forgotten food gets no note:
@@ -131,7 +135,11 @@ The wording can't settle these. A forgotten food gets no note:
   dictionary settles it.
 - **Thrown away.** `油は捨てる` discards a listed oil that no step uses or names again. Pouring off implied
   water discards what's unused of the listed 水, and of the 塩 of 塩ゆで, even if it was for something else.
-- **Stored whole.** `タレは保存できます`, with no 残り or 余った, stores all of the sauce, even if no step uses any.
+- **Taken for a leftover.** A stored sauce counts as one if some of each of its ingredients is used elsewhere.
+- **Stored at the end.** If nothing is served, all that's been cut or mixed and is stored after the last cooking
+  counts as the dish, even if it should have been put together.
+- **Stored where it is.** A mixture that's stored whole goes on with a food that a later step puts in with no vessel
+  named. After `保存しておく` or `保存できます`, so does one that's in the pan where the next food is cooked.
 - **On a plate.** What's parked by `皿に移す` counts as served if nothing else is served later, or anything
   more goes onto the plate or comes off it. A later `皿に盛る` or a bare `盛る` means that same plate.
 - **Taken for a remark.** A later name on a line needs its own amount after it. If the dictionary lacks

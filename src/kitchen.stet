@@ -45,6 +45,7 @@ pub data Bowl {
   is_parked: Bool = false,
   is_set_aside: Bool = false,
   is_stored: Bool = false,  // it's kept for another day, and no step has worked on it since
+  is_put_away: Bool = false,  // a step has stored it, but it's left here to be noted as forgotten
   stored_at: Site? = none,  // the verb that filled it, if that was one that stores
   is_spent: Bool = false,  // it holds only the water, oil or marinade that a food was taken out of
   has_juices: Bool = false,  // a food has been taken out of it, so it's what 煮汁 means
@@ -250,6 +251,7 @@ pub fn Kitchen.unserve(edit self, bowl: Int) {
 
 pub fn Kitchen.set_name(edit self, bowl: Int, name: Text) { @bowls[bowl].name = name }
 pub fn Kitchen.set_aside(edit self, bowl: Int) { @bowls[bowl].is_set_aside = true }
+pub fn Kitchen.put_away(edit self, bowl: Int) { @bowls[bowl].is_put_away = true }
 pub fn Kitchen.park(edit self, bowl: Int) { @bowls[bowl].is_parked = true }
 pub fn Kitchen.doubt(edit self, bowl: Int) { @bowls[bowl].is_doubtful = true }
 pub fn Kitchen.heat(edit self, bowl: Int) { @bowls[bowl].is_pan = true }
@@ -264,6 +266,7 @@ pub fn Kitchen.store(edit self, bowl: Int, site: Site) {
 pub fn Kitchen.take_up(edit self, bowl: Int) {
   @bowls[bowl].is_set_aside = false
   @bowls[bowl].is_stored = false
+  @bowls[bowl].is_put_away = false
 }
 
 pub fn Kitchen.set_vessel(edit self, bowl: Int, vessel: Text, is_pan: Bool) {

@@ -211,7 +211,18 @@ test "what's stored and what's still forgotten agree with a plain count" (shares
   )
   for member in 0..3 {
     item = member + 1
-    expect report.notes.count(note => note.items.has(item)) == min(left[member], 1)
+    notes = report.notes.count(note => note.items.has(item))
+
+    // What's all stored is no leftover, and is noted as if it hadn't been. A ★ whose fellow is
+    // added may be the rest of the group, which depends on the wording.
+    fellows = if member == 0 { [0, 0] } else { [1, 2] }
+    if fellows.any(fellow => stored[fellow] == 6) {
+      if fellows.all(fellow => left[fellow] + stored[fellow] == 6) { expect notes == 1 }
+      if left[member] + stored[member] < 6 { expect notes == min(left[member], 1) }
+      continue
+    }
+
+    expect notes == min(left[member], 1)
 
     var in_store = fraction.of(0)
     for id in report.kitchen.holders(item).filter(id => report.kitchen.bowls[id].is_stored) {

@@ -58,7 +58,6 @@ test "storing has the notes and the trace that discarding has" {
     (with_onion, "{half_onion} / 器に盛る。 / 残りの玉ねぎは冷凍庫で2週間@。"),
     (with_onion, "{half_onion}残りは3日間@。 / 器に盛る。"),
     (with_onion, "玉ねぎの1/4は@。 / フライパンで豚肉と残りの玉ねぎを炒める。 / 器に盛る。"),
-    (with_onion, "フライパンで豚肉を焼く。 / 玉ねぎは@。 / 器に盛る。"),
     (pork, "フライパンで豚肉を焼き、★の半量を加える。 / 残りの★は@。 / 器に盛る。"),
     (pork, "{half_sauce}残りは@。 / 器に盛る。"),
     (pork, "{half_sauce} / ボウルの中身は@。 / 器に盛る。"),
@@ -255,9 +254,9 @@ test "what's stored whole and forgotten has the note that it has after 保存し
     (pork, "しょうゆは@。★は@。 / 豚肉を焼く。"),
     (pork, "フライパンで豚肉を焼く。 / ボウルで★を混ぜて@。"),
     (pork, "小鍋で★を煮詰めてタレを作り、@。 / フライパンで豚肉を焼く。"),
-    (pork, "ボウルで豚肉としょうゆを混ぜて@。 / ①を解凍する。 / 鍋でみりんを煮て皿に盛る。"),
+    ("{pork} / なす", "ボウルでなすと★を混ぜて@。 / ①を解凍する。 / 鍋で豚肉を煮る。"),
   )
-  for ending in ["", " / 器に盛る。", " / 豚肉は保存する。"] {
+  for ending in ["", " / 器に盛る。", " / 豚肉を温めて保存する。"] {
     in_advance = printed(listed, steps.replace("@", "保存しておく") + ending)
     expect in_advance != []
     for verb in ["保存する", "保存できます"] {
@@ -278,6 +277,12 @@ test "a recipe that serves nothing may end by storing what it has made, and noth
     (with_onion, "鍋で豚肉を煮て保存する。 / 玉ねぎは冷凍する。", "problem 玉ねぎ"),
   )
   expect samples.verdicts(samples.dictionary(), listed, steps) == noted
+}
+
+test "boxing a leftover doesn't excuse what's in the container already" {
+  steps = "鍋で豚肉と★の半量を煮る。 / 保存袋になすを入れる。残りの★を保存袋に入れて冷凍する。 / 豚肉を盛る。"
+  expect samples.verdicts(samples.dictionary(), "{pork} / なす", steps)
+    == "problem しょうゆ、みりん、なす"
 }
 
 test "a sound recipe gets no note for storing something whole" {

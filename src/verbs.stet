@@ -48,6 +48,12 @@ pub fn is_wrapping(word: Str) -> Bool { word is "包む" | "くるむ" }
 // A dictionary has 取っておく among 取り出す and 残す, which don't say that a thing is for later.
 pub fn is_keeping(word: Str) -> Bool { word.ends_with("おく") or word.ends_with("置く") }
 
+// A dictionary has 解凍 among 置く and 冷やす, which leave a stored food where it is.
+pub fn is_thawing(word: Str) -> Bool { word.contains("解凍") }
+
+// Whether a verb that stores, as it's written, only says what can be done, as 保存できます does.
+pub fn is_possibility(written: Str) -> Bool { written.contains("でき") }
+
 // A dictionary has these among 盛る, but they can be said of a sauce too.
 pub fn is_finishing(word: Str) -> Bool {
   word is "完成" | "出来上がり" | "できあがり" | "出来上がる"

@@ -66,7 +66,7 @@ fn Cook.homes(self, sources: [Source]) -> List<Int> {
   sources.filter_map(source => {
     id = try source.bowl()
     stays = source.origin is not :mixed_in(_, _) or id == workplace
-    if not stays or @leaves_dip(source, sources) { return none }
+    if not stays or @leaves_dip(source, sources) or @leaves_store(source) { return none }
     if source.takes_all() and @kitchen.is_in_use(id) { id } else { none }
   })
 }
@@ -98,7 +98,8 @@ fn Cook.pan_for(edit self, sources: [Source], clause: Clause) -> Int {
     pan = @kitchen.bowls[id]
     is_recent = pan.turn > @step_turn
     has_solids = @kitchen.has_solids(id)
-    if not pan.is_set_aside and not pan.is_served and (is_recent or not has_solids) {
+    if not (pan.is_set_aside or pan.is_put_away or pan.is_served)
+        and (is_recent or not has_solids) {
       // It may be a pan of its own, which a later step will add.
       if has_solids or not is_recent { @loosen_contents(id) }
       return id

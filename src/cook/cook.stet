@@ -6,6 +6,7 @@ part bowls
 part combining
 part dipping
 part excuses
+part keeping
 part melting
 part mixtures
 part nouns
@@ -69,6 +70,10 @@ type Cook {
   tips: List<Tip> = [],
   stored_whole: Set<Int> = Set(),  // the stored bowls that may be the dish, and not a leftover
   has_just_stored: Bool = false,   // the clause before this one stores, in any sentence
+  keepings: List<Keeping> = [],
+  keepings_before_cooking: Int = 0,  // how many there were when food was last combined or cooked
+  ends_by_storing: Bool = false,
+  sound_keepings: Set<KeepingKey>? = none,  // none until the steps have been followed once
   last_served: Int? = none,
   melted: Int? = none,       // the bowl that butter has just been melted in
   previous: Action? = none,  // the action before this one, in the same sentence
@@ -82,8 +87,6 @@ pub fn follow(dictionary: Dictionary, recipe: Recipe) -> Outcome {
   // Only a clause serves anything, apart from the dish that's assumed after the last of them.
   claim never uses Kitchen.serve except [Cook.act, Cook.assume_dish]
   claim never uses Kitchen.unserve except [Cook.doubt_parked_plates]
-  claim Cook.assume_dish.calls.size <= 1
-  claim before Cook.follow_sentence(_, _) { Cook.assume_dish never called }
 
   vocabulary = Vocabulary.new(dictionary, recipe.ingredients)
   steps = recipe.steps.map(
@@ -98,7 +101,7 @@ pub fn follow(dictionary: Dictionary, recipe: Recipe) -> Outcome {
     sentences.flat_map(sentence => without_stored_leftovers(dictionary, sentence))
   })
 
-  var cook = Cook {
+  start = Cook {
     dictionary,
     listed,
     tokens: cooking,
@@ -112,18 +115,34 @@ pub fn follow(dictionary: Dictionary, recipe: Recipe) -> Outcome {
     site: Site { step: 0, quote: listed[0].quote },
   }
 
-  for (number, sentences) in steps {
-    cook.begin_step(number)
-    for sentence in sentences { cook.follow_sentence(sentence) }
-    cook.end_step()
+  // Only the end shows whether what's stored whole is forgotten. If it is, the steps are followed
+  // again without storing it, so that it's noted where it was.
+  var cook = copy start
+  cook.follow_steps(steps)
+  if cook.keepings_besides_forgotten() is some(sound) {
+    cook = Cook { ..start, sound_keepings: sound }
+    cook.follow_steps(steps)
   }
 
-  cook.settle_tips()
-  cook.settle_baths()
-  cook.excuse_never_added()
-  cook.doubt_parked_plates()
-  cook.assume_dish()
   Outcome { kitchen: cook.kitchen, findings: cook.findings, gaps: cook.gaps }
+}
+
+fn Cook.follow_steps(edit self, steps: [(Int, List<List<Token>>)]) {
+  claim Cook.assume_dish.calls.size <= 1
+  claim before Cook.follow_sentence(_, _) { Cook.assume_dish never called }
+
+  for (number, sentences) in steps {
+    @begin_step(number)
+    for sentence in sentences { @follow_sentence(sentence) }
+    @end_step()
+  }
+
+  @settle_tips()
+  @settle_baths()
+  @excuse_never_added()
+  @doubt_parked_plates()
+  @settle_keepings()
+  @assume_dish()
 }
 
 fn Cook.begin_step(edit self, number: Int) {
@@ -196,6 +215,7 @@ fn Cook.follow_clause(edit self, clause: Clause) {
   if @has_solids(@focus) { @in_hand = @focus }
   @previous = clause.action
   @has_just_stored = clause.action == :store
+  @record_ending(clause)
   @is_step_start = false
 }
 

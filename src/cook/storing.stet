@@ -30,10 +30,10 @@ fn Cook.store(edit self, clause: Clause) {
 
   var sources = List<Source>(), early = List<Source>()
   for source in @storable(referents) {
-    if not @wants_leftover(source, clause) or @is_left_over(source) {
+    if @is_left_over(source) or @is_spare(source) {
       sources.push(source)
-    } else if @spare_batch(source, clause) is some(at) {
-      sources.push(Source { ..source, referent: Referent { ..source.referent, batch: at } })
+    } else if @kept(source, clause) is some(kept) {
+      sources.push(kept)
     } else {
       early.push(source)
     }
@@ -46,7 +46,14 @@ fn Cook.store(edit self, clause: Clause) {
   })
 
   if clause.boxed_at is some(verb) and not sources.is_empty() {
-    sources = [@box(sources, clause.targets[clause.targets.size - 1], verb)]
+    packed = sources.flat_map(source => @items_of(source))
+    boxed = @box(sources, clause.targets[clause.targets.size - 1], verb)
+    sources = [boxed]
+
+    // What was in the container already isn't a leftover.
+    if not @is_left_over(boxed) and not @items_of(boxed).all(item => packed.has(item)) {
+      sources = [@kept(boxed, Clause { action: :store, quote: clause.quote }) else return]
+    }
   }
 
   // Each noun gets a bowl of its own, as it does when it's set aside.
@@ -95,7 +102,12 @@ fn Cook.holders_meant(self, item: Int, noun: Mention, avoided: Int?) -> List<Int
 fn Cook.settle_tips(edit self) {
   for tip in copy @tips {
     @site = tip.site
-    sources = tip.sources.filter(source => @can_store(source) and @is_left_over(source))
+    sources = tip.sources.filter(source => {
+      @can_store(source)
+        and @is_left_over(source)
+        and (source.origin is not :unused(item) or @is_entry_used(item))
+    })
+
     if not sources.is_empty() { _ = @put_in_store(sources) }
   }
 }
@@ -153,19 +165,21 @@ fn Cook.can_store_from(self, id: Int) -> Bool {
   not (@kitchen.bowls[id].is_served or @kitchen.bowls[id].is_stored or @kitchen.is_empty(id))
 }
 
-// Whether the wording expects the recipe to use some, so that it can't excuse forgetting it all.
-fn Cook.wants_leftover(self, source: Source, clause: Clause) -> Bool {
+// Whether this is a leftover, though no step has taken any of it.
+fn Cook.is_spare(self, source: Source) -> Bool {
   noun = source.referent.mention
+  if noun.thing is :byproduct(_) and noun.extent == :to_taste { return true }
 
   // 残りの★ and 残りの野菜 may well be the members that no step has touched.
   is_collective = noun.thing is :group(_)
     or (not noun.is_leftover and (noun.thing is :everything | :seasonings or @is_family(noun)))
-  if is_collective
-      and source.origin is :unused(_)
-      and @items_named(noun.thing).any(item => not @kitchen.is_untouched(item)) {
-    return false
-  }
+  is_collective
+    and source.origin is :unused(_)
+    and @items_named(noun.thing).any(item => @is_used_besides_storing(item))
+}
 
+// Whether the wording expects the recipe to use some, so that it can't excuse forgetting it all.
+fn wants_leftover(noun: Mention, clause: Clause) -> Bool {
   // The 余った of 余ったタレと玉ねぎ goes with both.
   is_implied = clause.is_in_advance or clause.objects.first()?.is_leftover == true
   noun.extent == :portion(:rest) or (noun.extent == :unsaid and is_implied)
@@ -174,10 +188,15 @@ fn Cook.wants_leftover(self, source: Source, clause: Clause) -> Bool {
 // Whether the steps have taken another part of this, as the 卵黄 is of the egg that 卵白 is from.
 fn Cook.is_left_over(self, source: Source) -> Bool {
   if source.bowl() is some(id) { return @is_remainder(id, @items_of(source)) }
-  own = @kitchen.items[@items_of(source)[0]].ingredient.quote
-  @kitchen.items.any(other => {
-    listed_at = other.ingredient.quote
-    other.last_draw is not none and (listed_at.line, listed_at.column) == (own.line, own.column)
+  @parts_of_entry(@items_of(source)[0]).any(item => not @kitchen.is_untouched(item))
+}
+
+// Returns this item, and any others that the same entry of the list has been separated into.
+fn Cook.parts_of_entry(self, item: Int) -> List<Int> {
+  own = @kitchen.items[item].ingredient.quote
+  range_of(@kitchen.items.size).filter(other => {
+    listed_at = @kitchen.items[other].ingredient.quote
+    (listed_at.line, listed_at.column) == (own.line, own.column)
   })
 }
 
