@@ -102,3 +102,26 @@ test "a leftover, a dish and what's taken out again may be stored" {
     "1. 玉ねぎの半量は冷凍する。 / 2. フライパンで豚肉と残りの玉ねぎを炒め、器に盛る。",
   ) == []
 }
+
+test "①の野菜 and 野菜を戻す mean just the vegetables that were handled" {
+  expect printed(
+    "豚肉 200g / 玉ねぎ 1個 / にんじん 1本 / キャベツ 2枚",
+    "1. 玉ねぎとにんじんを切る。 / 2. フライパンで豚肉を炒め、①の野菜を加える。 / 3. 器に盛る。",
+  ) == ["5:1: problem: キャベツ is never added [never-added]"]
+  expect printed(
+    "豚肉 200g / 玉ねぎ 1個 / にんじん 1本 / キャベツ 2枚",
+    "1. フライパンで玉ねぎとにんじんを炒めて取り出す。 / 2. 豚肉を炒め、①の野菜を戻す。 / 3. 器に盛り、キャベツを添える。",
+  ) == []
+  expect printed(
+    "豚肉 200g / 玉ねぎ 1個 / にんじん 1本 / キャベツ 2枚",
+    "1. フライパンで玉ねぎとにんじんを炒めて取り出す。 / 2. 豚肉を炒め、炒めた野菜を戻す。 / 3. 器に盛り、キャベツを添える。",
+  ) == []
+  expect printed(
+    "豚肉 200g / 玉ねぎ 1個 / にんじん 1本 / キャベツ 2枚",
+    "1. フライパンで玉ねぎとにんじんを炒めて取り出す。 / 2. 豚肉を炒め、野菜を戻す。 / 3. 器に盛り、キャベツを添える。",
+  ) == []
+  expect printed(
+    "豚肉 200g / 玉ねぎ 1個 / 【ソース】 / 玉ねぎ 1/4個 / しょうゆ 大さじ1",
+    "1. フライパンで玉ねぎを炒めて取り出す。 / 2. 豚肉を焼き、①の玉ねぎを戻す。 / 3. ソースを加え、器に盛る。",
+  ) == []
+}
