@@ -127,6 +127,11 @@ None.
   水溶き片栗粉 or 溶いた片栗粉 means whichever entry is dissolved and waiting, with all that's in its bowl.
   An amount that's just what an untouched entry lists, even 少々 or 適量, means the first such entry.
   It doesn't choose between two kinds of 油, or turn 鶏もも肉 into 鶏むね肉.
+- ①の before a name that has several entries means those that step 1 prepared or had in a bowl, even marked ones, but
+  not what it only stored or discarded. It leaves any that another step has added since. If step 1 handled both entries
+  of one name, it means both, unless it has an amount or the second is named later. ①で切った野菜 means ①の野菜.
+- With 戻す, a family or a name that's listed twice means what's set aside, or moved from its pan onto a plate or a tray.
+  So ①の野菜を戻す leaves what step 1 only cut. 野菜を取り出す takes out those in the pan, if it has any.
 - ★で水溶き片栗粉を作る mixes the ★, as ★を混ぜて水溶き片栗粉を作る does.
 - A pan that's named again is the same pan, unless it was set aside or the step says 別の. A bowl
   that's named again in a later step is a clean one, unless the step says 同じ or ①の, or adds to it.

@@ -115,6 +115,8 @@ examples/ has seven sound ones.
 - **Steps** are numbered (`1.`, `①`, `【1】`), or else each line is one. The numbers may start again
   after 下準備. `①を加える` adds what step 1 made, and `①～③` what steps 1 to 3 did. A tip such as
   `ポイント：強火で` is skipped, and so is all that's under a ポイント that stands alone.
+- **`①の野菜`** means just the vegetables that step 1 handled, if it handled any, and so does `①の` before a name
+  that's listed twice. `野菜を戻す` means just those that are set aside, if any are.
 - **Portions** are fractions (`半量`, `1/3`, `3分の2`), amounts (`大さじ1` of a listed `大さじ3`) or `残り`.
   After `半分をつぶし、残りは輪切りにする`, `つぶしたバナナ` takes just the half that was mashed.
 - **Implied foods** count too. `玉ねぎが透き通るまで炒める` puts the onion in a pan that has no food yet, and
@@ -148,6 +150,8 @@ The wording can't settle these. A forgotten food gets no note:
 A sound recipe gets a problem:
 - `ミリンいれたら` adds nothing, since two unknown words read just like 煮えたら. Nor does
   `玉ねぎがしんなりしたら`, or まで before a verb that doesn't cook.
+- With any verb but 戻す, `炒めた野菜` means the unused vegetables, if there are any. `野菜を戻す` brings back all that
+  are set aside, even one that's waiting for something else.
 - After `皿に取る`, only かける, のせる and 添える find the plate by themselves, and only with no noun.
 
 Packing has to be in the same step as the storing. Otherwise `残りはラップに包む` is read as an addition to the

@@ -172,6 +172,15 @@ fn Parser.read_noun(edit self, thing: Thing, quote: Quote) {
   }
 
   if prefix.relative is some(relative) {
+    // ①で切った野菜 means the same vegetables as ①の野菜.
+    if relative.objects is [step]
+        and step.thing is :step(_)
+        and noun.thing is :family(_)
+        and noun.owner is none
+        and noun.treatment?.action is some(:prepare | :cook | :drain | :set_aside) {
+      noun.owner = step.thing
+    }
+
     @clauses.push(Clause { ..relative, targets: [noun] })
     noun = Mention { ..noun, is_another: false, is_earlier: true }
   }
@@ -211,8 +220,13 @@ fn Parser.read_all(edit self, quote: Quote) {
 
 fn Parser.read_except(edit self, quote: Quote) {
   if @previous != :noun { fail Puzzling { at: @at } }
-  @prefix.except = replace(edit @phrase, [])
-    .map(noun => Mention { thing: noun.thing, quote: noun.quote, treatment: noun.treatment })
+  @prefix.except = replace(edit @phrase, []).map(noun => Mention {
+    thing: noun.thing,
+    quote: noun.quote,
+    owner: noun.owner,
+    treatment: noun.treatment,
+  })
+
   @previous = :filler
   if @ahead(1) != :particle(:of) { @read_noun(:everything, quote) }
 }
@@ -532,6 +546,7 @@ fn Parser.finish_clause(edit self, verb: Verb, quote: Quote) {
     }
   }
 
+  if verbs.is_returning(verb.word) { @mark_returned(edit objects) }
   if @prefix.extent != :unsaid or @prefix.relative is not none { fail Puzzling { at: @at } }
   is_idle = replace(edit @has_other_object, false) and objects.is_empty() and moves(action)
   if is_idle { targets = [] }
@@ -561,6 +576,17 @@ fn Parser.finish_clause(edit self, verb: Verb, quote: Quote) {
 
   @prefix = Prefix {}
   @previous = :verb
+}
+
+// In ①で炒めた野菜を戻す, the verb that describes the noun is about the same vegetables.
+fn Parser.mark_returned(edit self, edit objects: List<Mention>) {
+  for edit noun in objects { noun.is_returned = true }
+  for edit earlier in @clauses {
+    if not earlier.is_relative { continue }
+    for edit noun in earlier.targets {
+      if objects.any(object => object.quote == noun.quote) { noun.is_returned = true }
+    }
+  }
 }
 
 fn moves(action: Action) -> Bool {

@@ -6,13 +6,14 @@ fn verdicts(listed: Str, steps: Str) -> Text {
   samples.verdicts(samples.dictionary(), listed, steps)
 }
 
-table Handling | text: Str                             | is_set_aside: Bool {
-  cut          | "@を切る。"                           | false
-  salted       | "別のボウルで@を塩でもむ。"           | false
-  taken_out    | "フライパンで@を炒めて取り出す。"     | true
-  on_plate     | "フライパンで@を炒めて皿に移す。"     | true
-  in_tray      | "フライパンで@を炒めてバットに移す。" | true
-  drained      | "小鍋で@をゆでてザルにあげる。"       | true
+table Handling | text: Str                               | is_set_aside: Bool {
+  cut          | "@を切る。"                             | false
+  salted       | "別のボウルで@を塩でもむ。"             | false
+  taken_out    | "フライパンで@を炒めて取り出す。"       | true
+  by_family    | "フライパンで@を炒め、野菜を取り出す。" | true
+  on_plate     | "フライパンで@を炒めて皿に移す。"       | true
+  in_tray      | "フライパンで@を炒めてバットに移す。"   | true
+  drained      | "小鍋で@をゆでてザルにあげる。"         | true
 }
 
 test "the dish gets just the vegetables that step 1 handled, and the others are noted" {
@@ -24,8 +25,8 @@ test "the dish gets just the vegetables that step 1 handled, and the others are 
   handled = foods.filter(food => is_handled[foods.find(food) else panic("a food")])
   if handled.is_empty() { return }
 
-  var wordings = ["①の野菜を加える", "1の野菜の半量を入れ、残りを加える"]
-  returnings = ["野菜を戻す", "炒めた野菜を戻す", "野菜も鍋に戻し入れる", "①で炒めた野菜を戻す"]
+  var wordings = ["①の野菜を加える", "1の野菜の半量を入れ、残りを加える", "①で切った野菜を加える"]
+  returnings = ["野菜を戻す", "炒めた野菜を戻す", "野菜も鍋に戻し入れる", "塩で炒めた野菜を戻す"]
   for wording in wordings + if handling.is_set_aside { returnings } else { List<Str>() } {
     for mark in ["", "★"] {
       listed = "{mark}玉ねぎ / にんじん / キャベツ / 豚肉 / 塩 適量"

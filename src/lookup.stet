@@ -54,18 +54,7 @@ pub fn candidates(
   }
 
   if dictionary.families.get(name) is some(family) {
-    // 野菜 takes a listed ねぎ, since that may be 長ねぎ.
-    general = positions(
-      listed,
-      ingredient => family.is_collective
-        and dictionary.families.get(ingredient.name) is some(other)
-        and other.members.any(food => family.members.has(food)),
-    )
-    related = family.members.flat_map(
-      member => positions(listed, ingredient => ingredient.name == member)
-    )
-      + general
-      + unknown_names_with(dictionary, listed, spelling)
+    related = family_entries(dictionary, listed, name, spelling)
     unmarked = related.filter(item => listed[item].groups.is_empty())
     items = if family.is_collective and not unmarked.is_empty() { unmarked } else { related }
     return Candidates {
@@ -84,6 +73,27 @@ pub fn candidates(
   )
   for item in unknown_names_with(dictionary, listed, spelling) { similar.push_unique(item) }
   Candidates { items: similar, means_one: true, is_loose: similar.size > 1 }
+}
+
+// Returns all of a family's entries, even those that are marked.
+pub fn family_entries(
+  dictionary: Dictionary,
+  listed: [Ingredient],
+  name: Str,
+  spelling: Str,
+) -> List<Int> {
+  family = dictionary.families.get(name) else return []
+
+  // 野菜 takes a listed ねぎ, since that may be 長ねぎ.
+  general = positions(
+    listed,
+    ingredient => family.is_collective
+      and dictionary.families.get(ingredient.name) is some(other)
+      and other.members.any(food => family.members.has(food)),
+  )
+  family.members.flat_map(member => positions(listed, ingredient => ingredient.name == member))
+    + general
+    + unknown_names_with(dictionary, listed, spelling)
 }
 
 // Returns the ingredients that the dictionary lacks, and whose names have this word in them.

@@ -48,6 +48,12 @@ pub fn is_wrapping(word: Str) -> Bool { word is "包む" | "くるむ" }
 // A dictionary has 取っておく among 取り出す and 残す, which don't say that a thing is for later.
 pub fn is_keeping(word: Str) -> Bool { word.ends_with("おく") or word.ends_with("置く") }
 
+// A dictionary has these among 加える, which doesn't say that a food has been taken out.
+pub fn is_returning(word: Str) -> Bool { word is "戻す" | "もどす" | "戻し入れる" | "もどし入れる" }
+
+// A dictionary has these among 残す and 取り分ける, which can be said of an unused food.
+pub fn is_lifting(word: Str) -> Bool { word is "取り出す" | "とり出す" | "引き上げる" | "取る" }
+
 // A dictionary has 解凍 among 置く and 冷やす, which leave a stored food where it is.
 pub fn is_thawing(word: Str) -> Bool { word.contains("解凍") }
 

@@ -5,6 +5,7 @@ part baths
 part bowls
 part combining
 part dipping
+part earlier
 part excuses
 part keeping
 part melting
@@ -49,6 +50,7 @@ type Cook {
   lines: Map<Int, Line>,   // their lines, by number
   labels: Set<Text>,       // every group that's in the list
   used_groups: Set<Text>,  // every mark that's in the steps
+  used_steps: Set<Int>,    // every step that one refers to
   kitchen: Kitchen,
   site: Site,  // the verb that's being followed
   findings: List<Misuse> = [],
@@ -57,6 +59,7 @@ type Cook {
   in_hand: List<Referent> = [],  // the last focus that had solid food in it
   divided: List<Referent> = [],  // what 残り means when it's by itself
   results: Map<Int, List<Stuff>> = Map(),  // what each finished step left behind
+  handled: Map<Int, Set<Int>> = Map(),  // the items in that, for each of `used_steps`
   reserved: Map<Text, Int> = Map(),  // the item that stands for each byproduct that was kept
   prepared_as_family: Set<Int> = Set(),  // what 野菜を切る has cut
   has_added_family: Bool = false,
@@ -111,6 +114,7 @@ pub fn follow(dictionary: Dictionary, recipe: Recipe) -> Outcome {
     ),
     labels: Set.of(listed.flat_map(ingredient => ingredient.groups)),
     used_groups: Set.of(words.filter_map(word => if word is :group(label) { label } else { none })),
+    used_steps: Set.of(words.filter_map(word => if word is :step(number) { number } else { none })),
     kitchen: Kitchen.new(listed),
     site: Site { step: 0, quote: listed[0].quote },
   }
@@ -197,7 +201,9 @@ fn Cook.follow_clause(edit self, clause: Clause) {
 
     // It only describes a noun, so the sentence is still about what it was.
     focus = @focus
+    is_aside = clause.targets.any(noun => @returned_entries(noun) is not none)
     @act(Clause { ..clause, objects })
+    if is_aside and @focus_bowl() is some(id) { @kitchen.set_aside(id) }
     @focus = focus
     return
   }

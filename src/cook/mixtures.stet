@@ -7,6 +7,7 @@ fn Cook.end_step(edit self) {
     .filter(id => @kitchen.bowls[id].turn > @step_turn and @kitchen.is_in_use(id))
   @results[@site.step] =
     @prepared_in(@site.step).map(item => Stuff.item(item)) + touched.map(id => Stuff.bowl(id))
+  @record_handled()
   if @blank_bowl() is some(id) { @kitchen.set_aside(id) }
 }
 

@@ -96,7 +96,7 @@ fn Cook.resolve(edit self, noun: Mention, action: Action?) -> List<Referent> {
         and identical(@focus, old @focus)
     }
 
-    excepted = @items_named(other.thing)
+    excepted = @items_excepted(other)
 
     // In 砂糖と塩以外の★, sugar that isn't a ★ is meant as well, and not left out.
     if noun.thing is :group(_) and not @items_named(noun.thing).any(item => excepted.has(item)) {
@@ -180,6 +180,7 @@ fn Cook.resolve_food(edit self, noun: Mention, name: Str, action: Action?) -> Li
   }
 
   unused = items.filter(item => @kitchen.is_unused(item))
+  if @resolve_earlier(noun, found) is some(earlier) { return earlier }
   if not found.means_one {
     return refer_to_items(
       loosened(noun, found.is_loose),
@@ -233,8 +234,10 @@ fn Cook.with_stated_amount(self, take noun: Mention, item: Int) -> Mention {
   Mention { ..noun, extent: :measure(stated) }
 }
 
-// Narrows the entries for ★の砂糖 to those that are marked ★, if any is.
+// Narrows the entries for ★の砂糖 to those that are marked ★, and for ①の砂糖 to those that step 1
+// handled, if any is.
 fn Cook.owned_by(self, noun: Mention, items: [Int]) -> List<Int> {
+  if @handled_entries(noun) is some(handled) { return handled }
   some(:group(label)) = noun.owner else return items
   owned = items.filter(item => @listed[item].groups.has(label))
   if owned.is_empty() { items } else { owned }
@@ -289,7 +292,7 @@ fn Cook.resolve_everything(self, noun: Mention, action: Action?) -> List<Referen
 fn Cook.resolve_all_ingredients(edit self, noun: Mention, action: Action?) -> List<Referent> {
   var excepted = Set<Int>(), settled_bowls = Set<Int>()
   for other in noun.except {
-    excepted.extend(@items_named(other.thing))
+    excepted.extend(@items_excepted(other))
     if other.thing is not :step(_) | :mixture(_) { continue }
     for made in @resolve(other, :add) {
       match made.stuff {

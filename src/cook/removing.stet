@@ -11,7 +11,7 @@ fn Cook.set_aside(edit self, clause: Clause) {
       is_kept = clause.is_in_advance or verbs.is_keeping(clause.verb)
       if not is_kept and not @dictionary.liquids.has(name) { @kitchen.doubt(id) }
     } else {
-      referents.append(@resolve(noun, :set_aside))
+      referents.append(@members_in_pan(noun, clause) else @resolve(noun, :set_aside))
     }
   }
 

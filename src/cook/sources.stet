@@ -246,7 +246,9 @@ fn Cook.transfer(edit self, sources: [Source], target: Place, intent: Intent) {
   // 残りの★ asks only for the members that remain, and ① for what isn't there already.
   repeated.retain(source => {
     noun = source.referent.mention
-    is_partial = noun.extent.is_of_rest() or noun.thing is :step(_)
+    is_partial = noun.extent.is_of_rest()
+      or noun.thing is :step(_)
+      or (noun.thing is :family(_) and noun.owner is some(:step(_)))
     is_understood = (noun.thing == :it and noun.extent == :unsaid) or noun.means_all_ingredients()
     not @is_free(source) and not is_understood and not (is_partial and moved.has(noun.quote))
   })
