@@ -125,3 +125,22 @@ test "①の野菜 and 野菜を戻す mean just the vegetables that were handle
     "1. フライパンで玉ねぎを炒めて取り出す。 / 2. 豚肉を焼き、①の玉ねぎを戻す。 / 3. ソースを加え、器に盛る。",
   ) == []
 }
+
+test "brackets that only say which food is meant add nothing more" {
+  expect printed(
+    "卵黄 2個 / 砂糖(A) 20g / 卵白 2個 / 砂糖(B) 40g",
+    "1. ボウルに卵黄と砂糖(A)を入れて混ぜる。 / 2. 別のボウルで卵白と砂糖(B)を泡立てる。 / 3. ①に②を加え、型に流して焼く。",
+  ) == []
+  expect printed(
+    "卵黄 2個 / 砂糖(A) 20g / 卵白 2個 / 砂糖(B) 40g",
+    "1. ボウルに卵黄を入れて混ぜる。 / 2. 別のボウルで卵白と砂糖(B)を泡立てる。 / 3. ①に②を加え、型に流して焼く。",
+  ) == ["3:1: problem: 砂糖 is never added [never-added]"]
+  expect printed(
+    "豚肉 200g / ★しょうゆ 大さじ2 / ★みりん 大さじ2",
+    "1. フライパンで豚肉を炒める。 / 2. ★の調味料(しょうゆ、みりん)を加える。 / 3. 器に盛る。",
+  ) == []
+  expect printed(
+    "豚肉 200g / 玉ねぎ 1個",
+    "1. 玉ねぎを切る。 / 2. フライパンで豚肉を炒め、玉ねぎ(①)を加える。 / 3. 器に盛る。",
+  ) == []
+}
