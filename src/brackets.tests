@@ -1,0 +1,100 @@
+// Brackets after a name may only say which food is meant.
+import ./check
+import ./dictionary { Dictionary }
+import ./samples
+
+fn verdicts(listed: Str, steps: Str) -> Text {
+  samples.verdicts(samples.dictionary(), listed, steps)
+}
+
+const pantry = "豚肉 200g / 砂糖(A) 20g / 酢(A) / 砂糖(B) 40g / 玉ねぎ 1個 / にんじん / キャベツ / ★しょうゆ 大さじ2 / ★みりん 大さじ2 / 【ソース】 / 玉ねぎ 1/4個 / ケチャップ"
+
+// Each wording has a plain one that means the same.
+table Wording    | bracketed: Str                | plain: Str {
+  mark           | "砂糖(A)"                     | "Aの砂糖"
+  second_mark    | "砂糖（Ｂ）"                  | "Bの砂糖"
+  square         | "砂糖【B】"                   | "Bの砂糖"
+  symbol         | "しょうゆ (★)"                | "★のしょうゆ"
+  heading        | "玉ねぎ(ソース)"              | "ソースの玉ねぎ"
+  step           | "玉ねぎ(①)"                   | "①の玉ねぎ"
+  plain_step     | "玉ねぎ(1)"                   | "①の玉ねぎ"
+  family_of_step | "野菜(①)"                     | "①の野菜"
+  group          | "★の調味料(しょうゆ、みりん)" | "★"
+  bare_group     | "★(しょうゆ・みりん)"         | "★"
+  part_of_group  | "★(しょうゆ)"                 | "★"
+  family         | "野菜(玉ねぎ、にんじん)"      | "①の野菜"
+  one_member     | "野菜(キャベツ)"              | "キャベツ"
+  general        | "肉(豚肉)"                    | "豚肉"
+  seasonings     | "調味料(酢)"                  | "酢"
+  made           | "①(玉ねぎとにんじん)"         | "①"
+}
+
+const uses = [
+  "@を加える", "@の半量を加える", "@の半量を加え、残りを加える", "残りの@を加える", "@は捨てる",
+  "別のボウルで@を混ぜておく", "@に塩をふる", "@を加える。@を加える",
+  "@の1/3を加え、残りは冷凍する", "別の鍋で@が温まるまで煮る",
+]
+
+// Returns where each ingredient ends up.
+fn places(supplied: Dictionary, steps: Str) -> List<Text> {
+  report = check.check(supplied, samples.submission("{pantry} / 塩 適量", steps)) catch e {
+    panic("{e.message}")
+  }
+
+  report.kitchen.items.map(item => {
+    item.stock.places().map(place => "{item.stock.share_at(place)} at {place}").sorted().join(", ")
+  })
+}
+
+test "brackets move just what the plain wording does, and only a second use is called one" {
+  supplied = samples.dictionary()
+  wording = each(Wording.all)
+  for use in uses {
+    steps = "玉ねぎとにんじんを切る。 / フライパンを熱する。 / {use}。"
+    bracketed = steps.replace("@", wording.bracketed)
+    expect (bracketed, places(supplied, bracketed))
+      == (bracketed, places(supplied, steps.replace("@", wording.plain)))
+
+    found = samples.printed(supplied, "{pantry} / 塩 適量", bracketed)
+    expect (
+      bracketed,
+      found.any(note => note.ends_with("[used-twice]") or note.ends_with("[unclear]")),
+    ) == (bracketed, use.count("@") == 2)
+  }
+}
+
+test "brackets may give amounts, or several marks" {
+  (listed, noun, noted) = each(
+    ("★酒 大さじ2 / ★塩 小さじ1", "★の調味料(酒大さじ2、塩小さじ1)", ""),
+    ("★酒 大さじ2 / ★塩 小さじ1", "★の調味料(酒大さじ1、塩小さじ1)", "problem 酒"),
+    ("砂糖(A) 20g / 砂糖(B) 40g", "砂糖(A、B)", ""),
+    ("砂糖(A) 20g / 砂糖(B) 40g", "砂糖(A)20gと砂糖(B)40g", ""),
+    ("砂糖(A) 20g / 酢(A)", "砂糖(Aの半量)と酢", "problem 砂糖"),
+    ("なす / ズッキーニ 1本 / しめじ", "野菜(なす、ズッキーニ、しめじ)", ""),
+  )
+  expect verdicts("豚肉 / {listed}", "豚肉を焼き、{noun}を加える。") == noted
+}
+
+test "a member that the brackets leave out may be for a later step" {
+  steps = "豚肉を焼き、★の調味料(酒、塩)を加える。 / {each("ごま", "残りの★")}をふる。"
+  expect verdicts("豚肉 / ★酒 / ★塩 / ★ごま", steps) == ""
+}
+
+test "brackets may say what a mixture is" {
+  noun = each("タレ(①)", "タレ(★)", "タレ(酒、塩)", "①(タレ)", "①(酒、塩)", "①の調味料(酒、塩)")
+  steps = "ボウルで★と酢を混ぜてタレを作る。 / 鍋で豚肉を焼き、{noun}を加える。"
+  expect verdicts("豚肉 / ★酒 / ★塩 / 酢", steps) == ""
+}
+
+test "brackets that name something else still add it" {
+  listed = "豚肉 / なす / (A)酒 / (A)塩"
+  step = each(
+    "豚肉となす(A)を炒める。",
+    "豚肉(なす)と(A)を炒める。",
+    "なすを切る。 / 豚肉(①)(A)を炒める。",
+  )
+  expect verdicts(listed, step) == ""
+  expect verdicts("(A)酒 / (B)酒 / (B)塩", "(A)酒(B)塩(B)酒を混ぜる。") == ""
+  expect samples.printed(samples.dictionary(), "砂糖(A)", "砂糖(C)を混ぜる。")
+    == ["4:4: problem: no ingredient is marked C (the list has A) [undefined-group]"]
+}
