@@ -132,6 +132,10 @@ None.
   of one name, it means both, unless it has an amount or the second is named later. ①で切った野菜 means ①の野菜.
 - With 戻す, a family or a name that's listed twice means what's set aside, or moved from its pan onto a plate or a tray.
   So ①の野菜を戻す leaves what step 1 only cut. 野菜を取り出す takes out those in the pan, if it has any.
+- Brackets after a name only say which is meant if what they name is some of the same food. Otherwise they're another
+  noun, as the (A) of 豚肉(A) is if the pork isn't an A, and as a mark straight before one of its foods is.
+- 野菜(玉ねぎ) and 調味料(酒) mean just the food in the brackets, but 全ての材料(玉ねぎ) means everything. ★(酒) is still
+  all of ★, unless it gives an amount, or another member has been used or is named later.
 - ★で水溶き片栗粉を作る mixes the ★, as ★を混ぜて水溶き片栗粉を作る does.
 - A pan that's named again is the same pan, unless it was set aside or the step says 別の. A bowl
   that's named again in a later step is a clean one, unless the step says 同じ or ①の, or adds to it.

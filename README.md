@@ -117,6 +117,8 @@ examples/ has seven sound ones.
   `ポイント：強火で` is skipped, and so is all that's under a ポイント that stands alone.
 - **`①の野菜`** means just the vegetables that step 1 handled, if it handled any, and so does `①の` before a name
   that's listed twice. `野菜を戻す` means just those that are set aside, if any are.
+- **Brackets after a name** may say which is meant, and then add nothing more. `砂糖(A)` is `Aの砂糖`, `玉ねぎ(①)` is
+  `①の玉ねぎ`, and `★の調味料(しょうゆ、みりん)` and `野菜(玉ねぎ、にんじん)` add each food once.
 - **Portions** are fractions (`半量`, `1/3`, `3分の2`), amounts (`大さじ1` of a listed `大さじ3`) or `残り`.
   After `半分をつぶし、残りは輪切りにする`, `つぶしたバナナ` takes just the half that was mashed.
 - **Implied foods** count too. `玉ねぎが透き通るまで炒める` puts the onion in a pan that has no food yet, and
@@ -142,6 +144,8 @@ The wording can't settle these. A forgotten food gets no note:
   counts as the dish, even if it should have been put together.
 - **Stored where it is.** A mixture that's stored whole goes on with a food that a later step puts in with no vessel
   named. After `保存しておく` or `保存できます`, so does one that's in the pan where the next food is cooked.
+- **In brackets.** `豚肉(A)` adds the pork and all of A, if the pork isn't one of them. `★(しょうゆ)` adds all of ★, unless
+  another member is used before or named later.
 - **On a plate.** What's parked by `皿に移す` counts as served if nothing else is served later, or anything
   more goes onto the plate or comes off it. A later `皿に盛る` or a bare `盛る` means that same plate.
 - **Taken for a remark.** A later name on a line needs its own amount after it. If the dictionary lacks

@@ -18,11 +18,13 @@ table Wording    | bracketed: Str                | plain: Str {
   heading        | "玉ねぎ(ソース)"              | "ソースの玉ねぎ"
   step           | "玉ねぎ(①)"                   | "①の玉ねぎ"
   plain_step     | "玉ねぎ(1)"                   | "①の玉ねぎ"
+  result         | "玉ねぎ(①で切ったもの)"       | "①の玉ねぎ"
   family_of_step | "野菜(①)"                     | "①の野菜"
   group          | "★の調味料(しょうゆ、みりん)" | "★"
   bare_group     | "★(しょうゆ・みりん)"         | "★"
   part_of_group  | "★(しょうゆ)"                 | "★"
-  family         | "野菜(玉ねぎ、にんじん)"      | "①の野菜"
+  family         | "野菜(にんじん、キャベツ)"    | "②の野菜"
+  nested         | "野菜(玉ねぎ(①)、にんじん)"   | "①の野菜"
   one_member     | "野菜(キャベツ)"              | "キャベツ"
   general        | "肉(豚肉)"                    | "豚肉"
   seasonings     | "調味料(酢)"                  | "酢"
@@ -50,7 +52,8 @@ test "brackets move just what the plain wording does, and only a second use is c
   supplied = samples.dictionary()
   wording = each(Wording.all)
   for use in uses {
-    steps = "玉ねぎとにんじんを切る。 / フライパンを熱する。 / {use}。"
+    steps =
+      "玉ねぎとにんじんを切る。 / にんじんとキャベツを洗う。 / フライパンを熱する。 / 次に{use}。"
     bracketed = steps.replace("@", wording.bracketed)
     expect (bracketed, places(supplied, bracketed))
       == (bracketed, places(supplied, steps.replace("@", wording.plain)))
@@ -67,6 +70,7 @@ test "brackets may give amounts, or several marks" {
   (listed, noun, noted) = each(
     ("★酒 大さじ2 / ★塩 小さじ1", "★の調味料(酒大さじ2、塩小さじ1)", ""),
     ("★酒 大さじ2 / ★塩 小さじ1", "★の調味料(酒大さじ1、塩小さじ1)", "problem 酒"),
+    ("★酒 / ★塩 / 酢", "★の調味料(酒、塩、酢)", ""),
     ("砂糖(A) 20g / 砂糖(B) 40g", "砂糖(A、B)", ""),
     ("砂糖(A) 20g / 砂糖(B) 40g", "砂糖(A)20gと砂糖(B)40g", ""),
     ("砂糖(A) 20g / 酢(A)", "砂糖(Aの半量)と酢", "problem 砂糖"),
@@ -84,6 +88,14 @@ test "brackets may say what a mixture is" {
   noun = each("タレ(①)", "タレ(★)", "タレ(酒、塩)", "①(タレ)", "①(酒、塩)", "①の調味料(酒、塩)")
   steps = "ボウルで★と酢を混ぜてタレを作る。 / 鍋で豚肉を焼き、{noun}を加える。"
   expect verdicts("豚肉 / ★酒 / ★塩 / 酢", steps) == ""
+}
+
+test "what's in the brackets of a sentence that can't be followed gets only its question" {
+  expect samples.printed(
+    samples.dictionary(),
+    "豚肉 / なす / しめじ",
+    "豚肉を焼く。 / 野菜(なす、しめじ)をソテーする。",
+  ) == ["7:12: question: what does ソテーする mean? [unclear]"]
 }
 
 test "brackets that name something else still add it" {

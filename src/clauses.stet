@@ -65,12 +65,7 @@ type Parser {
 
 // The tokens must have had their descriptions left out.
 pub fn parse(tokens: [Token]) -> List<Clause> {
-  var parser = Parser { tokens }
-  while parser.at < tokens.size {
-    parser.read(tokens[parser.at])
-    parser.at += 1
-  }
-
+  parser = read_tokens(tokens)
   unused = [
     parser.phrase,
     parser.topic,
@@ -84,6 +79,32 @@ pub fn parse(tokens: [Token]) -> List<Clause> {
   }
 
   parser.clauses
+}
+
+// Returns the nouns of wording such as しょうゆ、みりん各大さじ1, or none if it has more than
+// those.
+pub fn parse_nouns(tokens: [Token]) -> List<Mention>? {
+  if tokens.any(token => token.word is :particle(particle) and particle is not :of | :along_with) {
+    return none
+  }
+
+  var parser = read_tokens(tokens) catch _ { return none }
+  if parser.phrase.is_empty() or not parser.clauses.is_empty() { return none }
+  if parser.adverb is some(adverb) {
+    for edit noun in parser.phrase { noun.add_extent(adverb.extent, is_part: true) }
+  }
+
+  parser.phrase
+}
+
+fn read_tokens(tokens: [Token]) -> Parser {
+  var parser = Parser { tokens }
+  while parser.at < tokens.size {
+    parser.read(tokens[parser.at])
+    parser.at += 1
+  }
+
+  parser
 }
 
 fn Parser.read(edit self, token: Token) {

@@ -42,6 +42,7 @@ pub data Mention {
   extent: Extent = :unsaid,
   stated: Measure? = none,  // the 大さじ1 of 残りの砂糖大さじ1, which may be less than the rest
   owner: Thing? = none,  // the ★ of ★の砂糖, or the レモン of レモンの皮
+  listed_under: Thing? = none,  // the 野菜 of 野菜(玉ねぎ、にんじん), for each of those
   except: List<Mention> = [],  // the ねぎ of ねぎ以外の材料
   treatment: Treatment? = none,  // つぶしたバナナ, 刻みねぎ
   left_in: Text? = none,  // the フライパン of フライパンに残ったタレ

@@ -43,7 +43,11 @@ pub type Word =
   | space
   | unknown
 
-pub data Token { word: Word, quote: Quote }
+pub data Token {
+  word: Word,
+  quote: Quote,
+  bracket_end: Int? = none,  // if it's the first word in brackets, the column where they close
+}
 
 // Where a word is among its line's `chars`.
 pub data Span { word: Word, start: Int, end: Int }
@@ -155,9 +159,23 @@ fn finish(edit sentences: List<List<Token>>, edit sentence: List<Token>) {
 data Choice { first: Found<Word>, unknowns: Int, words: Int }
 
 fn Vocabulary.split(self, dictionary: Dictionary, passage: Passage) -> List<Token> {
-  @spans(dictionary, passage)
-    .filter(span => span.word != :space)
-    .map(span => Token { word: span.word, quote: passage.source.quote(span.start, span.end) })
+  var tokens = List<Token>(), opened = List<Int>()
+  for span in @spans(dictionary, passage) {
+    quote = passage.source.quote(span.start, span.end)
+    first = passage.source.chars[span.start]
+    if span.word != :space {
+      // (1) and (タレ) are one word each. So is ①, but its author wrote no brackets.
+      is_bracketed = first == '(' and quote.text.char_count() > 1
+      bracket_end = if is_bracketed { quote.column } else { none }
+      tokens.push(Token { word: span.word, quote, bracket_end })
+    } else if first == '(' {
+      opened.push(tokens.size)
+    } else if first == ')' and opened.pop() is some(at) and at < tokens.size {
+      tokens[at].bracket_end = quote.column
+    }
+  }
+
+  tokens
 }
 
 // Returns all of a passage's words, even its spaces and stops.
@@ -360,7 +378,7 @@ fn Vocabulary.settle(self, dictionary: Dictionary, tokens: [Token]) -> List<Toke
       else => token.word
     }
 
-    settled.push(Token { word, quote: token.quote })
+    settled.push(Token { ..token, word })
   }
 
   settled.reverse()

@@ -3,6 +3,7 @@ part actions
 part batches
 part baths
 part bowls
+part brackets
 part combining
 part dipping
 part earlier
@@ -162,11 +163,18 @@ fn Cook.follow_sentence(edit self, sentence: [Token]) {
       and identical(@kitchen, old @kitchen)
       and identical(@findings, old @findings))
 
-  instructions = descriptions.without_descriptions(sentence)
-  for food in instructions.described { @described.extend(@items_explained(food.noun)) }
+  (outside, brackets) = @without_brackets(sentence)
+  instructions = descriptions.without_descriptions(outside)
+  described = instructions.described.flat_map(
+    food => brackets.nouns([food.noun]).map(noun => Described { ..food, noun })
+  )
+  for food in described { @described.extend(@items_explained(food.noun)) }
   tokens = @with_batches_named(instructions.tokens)
-  written = clauses.parse(tokens) catch puzzling { return @ask_about(tokens, puzzling.at) }
-  parsed = with_packing_joined(@dictionary, written)
+  written = clauses.parse(tokens) catch puzzling {
+    return @ask_about(tokens, puzzling.at, brackets)
+  }
+
+  parsed = with_packing_joined(@dictionary, written.map(clause => brackets.clause(clause)))
   if @previous != :beat { @melted = none }
   @previous = none
   @has_topic = false
@@ -181,7 +189,7 @@ fn Cook.follow_sentence(edit self, sentence: [Token]) {
     if @as_resting(meant, parsed) is some(resting) {
       @follow_resting(resting)
     } else {
-      @follow_clause(@with_described(meant, instructions.described))
+      @follow_clause(@with_described(meant, described))
     }
 
     @record_bath(meant, parsed)
@@ -254,16 +262,20 @@ fn Cook.added_by(self, relative: Clause) -> List<Mention> {
 }
 
 // Returns the wording after the verb that's being followed.
-fn Cook.later_tokens(self) -> [Token] {
-  here = (@site.quote.line, @site.quote.column)
+fn Cook.later_tokens(self) -> [Token] { @tokens_after(@site.quote) }
+
+fn Cook.tokens_after(self, quote: Quote) -> [Token] {
+  here = (quote.line, quote.column)
   @tokens[@tokens.partition_point(token => (token.quote.line, token.quote.column) <= here)..]
 }
 
 // Whether the wording after this verb has the name or the mark of any of these.
-fn Cook.is_named_later(self, items: [Int]) -> Bool {
+fn Cook.is_named_later(self, items: [Int]) -> Bool { @is_named_in(@later_tokens(), items) }
+
+fn Cook.is_named_in(self, tokens: [Token], items: [Int]) -> Bool {
   names = Set.of(items.map(item => @kitchen.items[item].ingredient.name))
   labels = Set.of(items.flat_map(item => @kitchen.items[item].ingredient.groups))
-  @later_tokens().any(token => match token.word {
+  tokens.any(token => match token.word {
     :known(:food(name)) => names.has(name)
     :known(:family(name)) => @dictionary.families[name].members.any(food => names.has(food))
     :group(label) => labels.has(label)

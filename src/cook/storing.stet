@@ -167,7 +167,8 @@ fn Cook.can_store_from(self, id: Int) -> Bool {
 
 // Whether this is a leftover, though no step has taken any of it.
 fn Cook.is_spare(self, source: Source) -> Bool {
-  noun = source.referent.mention
+  written = source.referent.mention
+  noun = Mention { ..written, thing: written.listed_under else written.thing }
   if noun.thing is :byproduct(_) and noun.extent == :to_taste { return true }
 
   // 残りの★ and 残りの野菜 may well be the members that no step has touched.
