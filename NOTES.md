@@ -148,7 +148,9 @@ None.
   aside if there is one. It may be one that's stored whole, but never a stored leftover or a raw food.
 - Water in a bowl is never called forgotten, and nor is oil or a marinade that a food was taken out
   of, unless more is added to it.
-- Wording that only says when or how far, such as 色が変わったら, is passed over without a question.
+- Wording that only says when or how far, such as 色が変わったら, is passed over without a question. But between
+  a food's を or も and such a condition, an unknown word gets one, if no known verb comes between them. It does before
+  まで only if the food has も, the word ends as a verb does, and no verb that cooks follows.
 - If まで leads to a verb that cooks, the listed foods, seasonings or groups that it describes go into a
   pan that has no food yet. None does if the pan or the verb has a food, or if a step has added some of
   any of them, and one that's never added is then a question. What has just been cut along with one goes

@@ -154,6 +154,9 @@ The wording can't settle these. A forgotten food gets no note:
 A sound recipe gets a problem:
 - `ミリンいれたら` adds nothing, since two unknown words read just like 煮えたら. Nor does
   `玉ねぎがしんなりしたら`, or まで before a verb that doesn't cook.
+- An unknown verb straight before a condition gets its question in `玉ねぎもソテーして火が通ったら`, but is passed over after
+  は or a known verb (`玉ねぎを切ってソテーして火が通ったら`). So is one with no て before an unknown subject
+  (`いため粘りが出たら`). A 、 before the condition settles it.
 - With any verb but 戻す, `炒めた野菜` means the unused vegetables, if there are any. `野菜を戻す` brings back all that
   are set aside, even one that's waiting for something else.
 - After `皿に取る`, only かける, のせる and 添える find the plate by themselves, and only with no noun.

@@ -1,19 +1,26 @@
 // A condition is passed over without a question, but an unknown word before it isn't.
 import ./check
+import ./dictionary { Dictionary }
 import ./samples
 import ./sheet { Sheet }
 
 const listed = "豚肉 200g / 玉ねぎ 1個 / 塩"
 
 const unknown_verbs = [
-  "ソテーして", "ソテーし", "いためて", "いれて", "ぶち入れて", "ぶちこんで", "ころがして",
-  "あぶりながして",
+  "ソテーして", "ソテーし", "いためて", "いれて", "ぶち入れて", "ぶち入れ", "いためておき",
+  "ぶちこんで", "ころがして", "湯がいて", "あぶりながして",
 ]
 
 const conditions = [
   "火が通ったら", "色が変わったら", "全体に火が通れば", "豚肉の色が変わったら", "焼き色がついたら",
   "とろみがついたら", "粘りが出たら", "芯まで火が通ったら", "香りがしたら", "色がこんがりしたら",
 ]
+
+fn sheet_rows(supplied: Dictionary, steps: Str) -> List<Text> {
+  var asked = Sheet.new()
+  asked.add("-", check.check(supplied, samples.submission(listed, steps)))
+  asked.rows()
+}
 
 test "an unknown verb before a condition is asked about as it is before a 、, and can be answered" {
   set_time_limit(120s)
@@ -28,10 +35,9 @@ test "an unknown verb before a condition is asked about as it is before a 、, a
         == (joined, samples.printed(supplied, listed, steps.replace("@", "、")))
       expect found.any(note => note.ends_with("[unclear]"))
 
-      var asked = Sheet.new()
-      asked.add("-", check.check(supplied, samples.submission(listed, joined)))
-      answered = asked.rows().join("\n").replace("= ?", "= 加えて")
-      expect (joined, samples.printed(supplied, listed, joined, answered))
+      rows = sheet_rows(supplied, joined)
+      expect rows.size == 2 and rows == sheet_rows(supplied, steps.replace("@", "、"))
+      expect (joined, samples.printed(supplied, listed, joined, "{verb} = 加えて"))
         == (joined, ["4:1: problem: 塩 is never added [never-added]"])
     }
   }
@@ -56,6 +62,7 @@ test "a condition's own unknown words get no question" {
     "玉ねぎをてりが出たら加え、",
     "玉ねぎを完全に火が通ったら加え、",
     "玉ねぎを表面がかたくなって色が変わったら加え、",
+    "玉ねぎを豚肉が白くなって脂が出たら加え、",
     "玉ねぎを甘みが出るまで炒め、",
     "玉ねぎをきれいな焼き色がつくまで炒め、",
     "玉ねぎを加え、玉ねぎも芯に火が通ったら",

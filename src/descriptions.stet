@@ -1,6 +1,7 @@
 // Leaves out wording that only says when or how far to do something, such as 肉の色が変わったら or
 // しんなりするまで. Only the foods that it names can matter, so the dictionary needn't have the
 // rest.
+import ./conditions
 import ./line { Quote }
 import ./mention { Extent, Mention }
 import ./verbs { Verb }
@@ -11,7 +12,8 @@ pub data Described { noun: Mention, verb: Quote }
 
 pub data Instructions { tokens: List<Token>, described: List<Described> }
 
-pub fn without_descriptions(sentence: [Token]) -> Instructions {
+pub fn without_descriptions(written: [Token]) -> Instructions {
+  sentence = conditions.with_unknown_verbs_ended(written)
   var kept = List<Token>(), described = List<Described>()
   last_store = sentence.find_last_where(token => stores(token.word)) else 0
   for at, token in sentence {
@@ -58,7 +60,7 @@ pub fn without_descriptions(sentence: [Token]) -> Instructions {
 }
 
 // Returns the verb that まで leads to, if it cooks. 混ぜながら and 蓋をして only say how.
-fn cooking_verb(rest: [Token]) -> Quote? {
+pub fn cooking_verb(rest: [Token]) -> Quote? {
   for token in rest {
     :known(:verb(verb)) = token.word else continue
     if verb.action == :cook and verb.form != :negative { return token.quote }
@@ -155,12 +157,15 @@ fn throws_away(rest: [Token], subject: Word) -> Bool {
   verb.action == :discard or (verb.action == :drain and subject is :known(_))
 }
 
+pub fn is_condition(word: Word) -> Bool {
+  word is :when | :does(:condition) or (word is :known(:verb(verb)) and verb.form == :condition)
+}
+
 // If these tokens end with a description, returns where it starts.
-fn description_start(tokens: [Token]) -> Size? {
+pub fn description_start(tokens: [Token]) -> Size? {
   last = try tokens.last()
   is_action = last.word is :known(:verb(verb)) and verb.form == :condition
-  is_condition = is_action or last.word is :when | :does(:condition)
-  if not is_condition and last.word != :until { return none }
+  if not is_condition(last.word) and last.word != :until { return none }
 
   var start: Size = tokens.size - 1
   while start > 0 and not is_boundary(tokens, start - 1) { start -= 1 }
@@ -174,7 +179,11 @@ fn description_start(tokens: [Token]) -> Size? {
   // With no が, this may be an instruction in words that we don't know, as in 砂糖をぶち込んだら.
   if is_action or stretch.any(token => names_food(token.word)) { return none }
   follows_particle = start > 0 and tokens[start - 1].word is :particle(_)
-  if is_condition and follows_particle and not is_surplus(stretch[0]) { none } else { start }
+  if is_condition(last.word) and follows_particle and not is_surplus(stretch[0]) {
+    none
+  } else {
+    start
+  }
 }
 
 // Whether the foods before a が are only being described, as in 肉の色 or 肉に火.
@@ -190,7 +199,7 @@ fn is_subject_phrase(tokens: [Token]) -> Bool {
 }
 
 // Whether this token ends a phrase that belongs to an instruction.
-fn is_boundary(tokens: [Token], at: Int) -> Bool {
+pub fn is_boundary(tokens: [Token], at: Int) -> Bool {
   before = tokens.get(at - 1)?.word else Word.stop
   after = tokens[at + 1].word
   match tokens[at].word {
@@ -219,6 +228,6 @@ fn is_unknown_moved(tokens: [Token], at: Int, verb: Verb) -> Bool {
     and tokens[at + 1].word != :until
 }
 
-fn names_food(word: Word) -> Bool {
+pub fn names_food(word: Word) -> Bool {
   word is :known(:food(_) | :family(_) | :mixture(_)) | :group(_) | :step(_) | :everything(_)
 }
