@@ -159,3 +159,22 @@ test "an unknown verb before a condition gets a question" {
     "1. 豚肉を炒める。 / 2. 豚肉の色が変わったら玉ねぎを加え、玉ねぎに火が通ったら器に盛る。",
   ) == []
 }
+
+test "trimming a food cuts it, and discards none of it" {
+  expect printed(
+    "豚肉 200g / にんじん 1本",
+    "1. にんじんは上下を切り落とす。 / 2. フライパンで豚肉とにんじんを焼き、器に盛る。",
+  ) == []
+  expect printed(
+    "豚肉 200g / にんじん 1本",
+    "1. にんじんは1cm切り落とす。 / 2. フライパンで豚肉とにんじんを焼き、器に盛る。",
+  ) == []
+  expect printed(
+    "豚肉 200g / にんじん 1本",
+    "1. にんじんの先を切り落とす。 / 2. フライパンで豚肉を焼き、器に盛る。",
+  ) == ["3:1: problem: にんじん is prepared in step 1 but never added [never-added]"]
+  expect printed(
+    "豚肉 200g / にんじん 1本",
+    "1. にんじんの半量を切り落とす。 / 2. フライパンで豚肉と残りのにんじんを焼き、器に盛る。",
+  ) == []
+}
