@@ -67,6 +67,9 @@ None.
 - 皮をむいて捨てる throws away just the peel, and 余ったら捨てる just the rest. A bare 酒は捨てる throws away
   the part that's in a bowl, and an unused part is then a question. So is a scrap that's taken out or
   left on without ておく (種を取り出す).
+- A place on a food is any filler with を, は or も, or after the food's の, apart from 全体 and words about time, heat,
+  color, smell or use. A length is in cm or mm. 先を切って捨てる only trims too, and にんじんと大根の先 is of both. With an exact
+  portion (上半分, 先を1/3), that portion is discarded. 表面が乾いたら捨てる discards the food, but 切り落とす would trim it.
 - Storing never takes what's served, or a seasoning that's mixed in with a food. Nor does 残り or 余った take
   anything from a food, a pan or a mixture that no step has taken from. Such a sentence is only a tip, but if a
   later step uses some, what stays there is stored.

@@ -121,6 +121,8 @@ examples/ has seven sound ones.
   `①の玉ねぎ`, and `★の調味料(しょうゆ、みりん)` and `野菜(玉ねぎ、にんじん)` add each food once.
 - **Portions** are fractions (`半量`, `1/3`, `3分の2`), amounts (`大さじ1` of a listed `大さじ3`) or `残り`.
   After `半分をつぶし、残りは輪切りにする`, `つぶしたバナナ` takes just the half that was mashed.
+- **Trimming** only cuts a food, if a verb that discards takes just a place on it (`上下を`, `にんじんの先を`) or a length
+  (`1cm`). The place has to be one of the dictionary's fillers. `にんじんの半量を切り落とす` discards that half.
 - **Implied foods** count too. `玉ねぎが透き通るまで炒める` puts the onion in a pan that has no food yet, and
   `塩ゆでする` with `湯を切る` accounts for the listed water and salt.
 - **A plate** is served by the bare `かける` of `醤油を煮詰め、かける`, even after `皿に取る`.
@@ -159,6 +161,7 @@ A sound recipe gets a problem:
   (`いため粘りが出たら`). A 、 before the condition settles it.
 - With any verb but 戻す, `炒めた野菜` means the unused vegetables, if there are any. `野菜を戻す` brings back all that
   are set aside, even one that's waiting for something else.
+- `昆布10cmを取り除く` only cuts the kombu, even if that's all there is. `大根とにんじんの先を捨てる` only trims both.
 - After `皿に取る`, only かける, のせる and 添える find the plate by themselves, and only with no noun.
 
 Packing has to be in the same step as the storing. Otherwise `残りはラップに包む` is read as an addition to the

@@ -1,4 +1,6 @@
 // Parses a sentence into clauses, each of which is one action and the things that it's done to.
+part trimming
+
 import ./line { Quote }
 import ./mention { Extent, Mention, Thing, Treatment, extent_of, thing_of }
 import ./verbs { Action, Form, Verb }
@@ -56,7 +58,11 @@ type Parser {
   targets: List<Mention> = [],
   means: List<Mention> = [],
   purposes: List<Text> = [],
-  spared: List<Mention> = [],  // the objects of a negative verb, which the next may go on about
+  spared: List<Mention> = [],   // the objects of a negative verb, which the next may go on about
+  sources: List<Mention> = [],  // with から
+  // it's done to a place on the food or a length of it, as in 先を or 1cm
+  takes_edge: Bool = false,
+  took_edge: Bool = false,  // the verb before has cut off only that
   has_other_object: Bool = false,  // it's done to something that isn't food, as in ラップを敷く
   is_separate: Bool = false,  // it's done to each object by itself
   adverb: Mention? = none,  // a portion that comes after its particle, as in 砂糖を半量加える
@@ -110,6 +116,7 @@ fn read_tokens(tokens: [Token]) -> Parser {
 fn Parser.read(edit self, token: Token) {
   is_bare = token.word == :everything(:bare) and @prefix.treatment is none
   if is_bare or token.word == :everything(:all) { @prefix.is_all = true }
+  if @is_length(token) { return @read_length() }
   if thing_of(token.word) is some(thing) { return @read_noun(thing, token.quote) }
   if extent_of(token.word) is some(extent) { return @read_extent(extent, token.quote) }
   match token.word {
@@ -178,6 +185,9 @@ fn Parser.read_noun(edit self, thing: Thing, quote: Quote) {
   }
 
   if prefix.extent.is_fraction() { @is_shared = true }
+
+  // 5cmの昆布 is all of the kombu.
+  if is_food(thing) { @takes_edge = false }
 
   // ★砂糖 means the same as ★の砂糖.
   follows_mark = @previous == :noun and @ahead(-1) is :group(_) and thing is :food(_) | :everything
@@ -340,6 +350,7 @@ fn Parser.is_about_cutting(self) -> Bool {
 }
 
 fn Parser.read_particle(edit self, particle: Particle) {
+  if @ends_place(particle) { @mark_edge() }
   match @previous {
     :noun => {}
     :filler => {
@@ -364,7 +375,7 @@ fn Parser.read_particle(edit self, particle: Particle) {
     :target => @targets.append(@finish_phrase())
     :means => @means.append(@finish_phrase())
     // A food is taken from wherever it is.
-    :source => _ = @finish_phrase()
+    :source => @sources = @finish_phrase()
     :subject => fail Puzzling { at: @at }
   }
 }
@@ -507,12 +518,14 @@ fn Parser.read_negative(edit self, verb: Verb, quote: Quote) {
     else => @spared.append(replace(edit @objects, []))
   }
 
+  @takes_edge = false
   @is_possessive = false
   @previous = :verb
 }
 
 fn Parser.finish_clause(edit self, verb: Verb, quote: Quote) {
-  action = verb.action
+  var action = verb.action
+  if @follows_bare_place(verb) { @mark_edge() }
 
   // ツナと和える mixes the tuna with something that's understood.
   if replace(edit @is_joined, false) and @objects.is_empty() and @topic.is_empty() {
@@ -548,6 +561,11 @@ fn Parser.finish_clause(edit self, verb: Verb, quote: Quote) {
       @clauses.push(Clause { action: :prepare, quote, objects: topic, is_topical: true })
       if targets.is_empty() and action is :add | :mix { targets = [Mention { thing: :it, quote }] }
     }
+  }
+
+  if @only_trims(verb, quote, edit objects) {
+    action = :prepare
+    targets = []
   }
 
   // 皮をむいて捨てる throws away the peel, and not the food that's in hand.

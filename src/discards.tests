@@ -117,6 +117,8 @@ test "a verb that discards more than a place or a length still discards" {
     ("にんじんは捨てる", "にんじん"),
     ("にんじんは先に捨てる", "にんじん"),
     ("にんじんは最後は捨てる", "にんじん"),
+    ("にんじんはしっかりと取り除く", "にんじん"),
+    ("にんじんは先を切らずに捨てる", "にんじん"),
     ("にんじんだけを捨てる", "にんじん"),
     ("にんじんの全体を捨てる", "にんじん"),
     ("にんじんは全てを捨てる", "にんじん"),

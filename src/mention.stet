@@ -50,6 +50,7 @@ pub data Mention {
   is_another: Bool = false,  // 別のボウル
   is_earlier: Bool = false,  // 同じボウル, 取っておいたねぎ
   is_returned: Bool = false,  // the 野菜 of 野菜を戻す
+  is_edge: Bool = false,  // にんじんの先, and not all of the carrot
   is_all: Bool = false,  // 全ての材料, 材料を全て, or a bare 材料
   is_unlisted: Bool = false,  // 塩(分量外)
   is_loose: Bool = false,  // the wording may mean less of it than it's taken to

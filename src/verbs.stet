@@ -54,6 +54,9 @@ pub fn is_returning(word: Str) -> Bool { word is "戻す" | "もどす" | "戻�
 // A dictionary has these among 残す and 取り分ける, which can be said of an unused food.
 pub fn is_lifting(word: Str) -> Bool { word is "取り出す" | "とり出す" | "引き上げる" | "取る" }
 
+// A dictionary has 切り落とす among 捨てる and 取り除く, which needn't cut anything.
+pub fn is_cutting(word: Str) -> Bool { word.contains("切") }
+
 // A dictionary has 解凍 among 置く and 冷やす, which leave a stored food where it is.
 pub fn is_thawing(word: Str) -> Bool { word.contains("解凍") }
 
