@@ -20,12 +20,12 @@ pub fn with_unknown_verbs_ended(sentence: [Token]) -> List<Token> {
 
 // These tokens may end with a description, and `rest` comes after them.
 fn end_unknown_verb(edit tokens: List<Token>, rest: [Token]) {
-  start = after_open_object(tokens) else return
+  is_until = tokens[tokens.size - 1].word == :until
+  start = after_open_object(tokens, is_until) else return
   subject = subject_particle(tokens[start..]) else return
   before = tokens[start..start + subject]
 
   // まで only loses a food that has も, and not even that if it leads to a verb that cooks.
-  is_until = tokens[tokens.size - 1].word == :until
   if is_until and (tokens[start - 1].word != :particle(:also) or cooking_verb(rest) is not none) {
     return
   }
@@ -46,14 +46,15 @@ fn end_unknown_verb(edit tokens: List<Token>, rest: [Token]) {
 
 // Returns where the wording after a food's を or も starts, if no known verb, 、 or other condition
 // has ended it.
-fn after_open_object(tokens: [Token]) -> Int? {
+fn after_open_object(tokens: [Token], is_until: Bool) -> Int? {
   for at in reverse 1..tokens.size - 1 {
     before = tokens[at - 1].word
     match tokens[at].word {
       :particle(:object | :also) if may_be_food(before) => return at + 1
       :comma if before is :particle(:object | :also) => {}
       :comma | :particle(:object) => return none
-      :when | :until if tokens[at].word == tokens[tokens.size - 1].word => return none
+      :until if is_until => return none
+      _ if not is_until and is_condition(tokens[at].word) => return none
       // A dictionary may have only the two halves of the 焼き色 in ソテーして焼き色がついたら.
       :known(:verb(verb)) if verb.form == :stem and before is :does(_) => {}
       :known(:verb(_)) | :does(_) if is_boundary(tokens, at) => return none

@@ -16,12 +16,8 @@ fn Cook.record_handled(edit self) {
 fn Cook.possible_entries(self, noun: Mention) -> List<Int> {
   (:food(name) | :family(name)) = noun.thing else return []
   spelling = line.normalize(noun.quote.text)
-  var items = lookup.candidates(@dictionary, @listed, name, spelling).items
-  for item in lookup.family_entries(@dictionary, @listed, name, spelling) {
-    items.push_unique(item)
-  }
-
-  items
+  likely = lookup.candidates(@dictionary, @listed, name, spelling).items
+  Set.of(likely + lookup.family_entries(@dictionary, @listed, name, spelling)).keys()
 }
 
 // Returns the entries of ①の野菜 that step 1 handled, if there are any.

@@ -83,12 +83,15 @@ fn Cook.settle_keepings(edit self) {
 // If any keeping has left a food in store that the recipe has made no use of, returns the others.
 fn Cook.keepings_besides_forgotten(self) -> Set<KeepingKey>? {
   in_dish = Set.of(@keepings.filter(keeping => keeping.is_dish).flat_map(keeping => keeping.items))
-  forgotten = @keepings.filter(keeping => keeping.items.any(item => {
-    // After a portion is stored, what's unused has a note of its own.
-    not in_dish.has(item)
-      and not (keeping.is_portion and @kitchen.is_unused(item))
-      and not @is_entry_used(item)
-  }))
+  var idle = Set.of(@keepings.flat_map(keeping => keeping.items))
+  idle.retain(item => not in_dish.has(item) and not @is_entry_used(item))
+
+  // After a portion is stored, what's unused has a note of its own.
+  forgotten = @keepings.filter(keeping => {
+    keeping.items.any(
+      item => idle.has(item) and not (keeping.is_portion and @kitchen.is_unused(item))
+    )
+  })
 
   if forgotten.is_empty() { return none }
   Set.of(@keepings.map(keeping => keeping.key))
