@@ -98,6 +98,11 @@ test "what's in the brackets of a sentence that can't be followed gets only its 
   ) == ["7:12: question: what does ソテーする mean? [unclear]"]
 }
 
+test "a question quotes what's in the brackets too" {
+  expect samples.printed(samples.dictionary(), "★酒 / ★塩", "謎の謎★(酒)謎を加える。")
+    == ["5:1: question: what does 謎の謎★酒謎 mean? [unclear]"]
+}
+
 test "brackets that name something else still add it" {
   listed = "豚肉 / なす / (A)酒 / (A)塩"
   step = each(

@@ -48,7 +48,7 @@ const nouns = [
   "豚肉の皮", "昆布", "湯", "材料", "それ", "そこ", "野菜", "ボウル", "別のボウル", "1のフライパン",
   "フライパン", "皿", "残り", "半量", "謎", "全ての材料", "全て", "切った豚肉", "輪切りの豚肉",
   "輪切り", "豚肉と玉ねぎ", "下味", "卵液", "フライパンに残ったタレ", "水溶き片栗粉",
-  "下味をつけた豚肉",
+  "下味をつけた豚肉", "①の野菜", "玉ねぎ(①)", "★(酒、塩)", "野菜(玉ねぎ)", "玉ねぎの先", "1cm",
 ]
 
 const extents = [
@@ -62,6 +62,7 @@ const actions = [
   "作る。", "取り出す。", "水気を切る。", "捨てる。", "盛る。", "ふった", "熱した", "にする。",
   "それぞれ混ぜる。", "残して", "煮る。\n", "輪切りにし、", "溶かし、", "漬ける。\n", "浸し、",
   "絡める。", "下味をつける。", "焼く。\n", "保存する。", "冷凍した", "余ったら", "ラップに包んで",
+  "戻す。", "切り落とし、", "いためて粘りが出たら",
 ]
 
 fn pick(words: [Str], number: u8) -> Text { words[Int(number) % words.size] }
@@ -94,7 +95,11 @@ test "any steps can be checked, and the notes agree with where the food is" (
 
     // The yolk and the white are both noted at the egg.
     quoted = note.quote.text.trim_suffix("の卵黄").trim_suffix("の卵白")
-    expect line.text_of(written[note.quote.column - 1..]).starts_with(quoted)
+
+    // A question quotes its wording without the brackets.
+    there =
+      written[note.quote.column - 1..].filter(c => note.kind != :unclear or c is not '(' | ')')
+    expect line.text_of(there).starts_with(quoted)
     expect (note.quote.line < first_step_line) == (note.kind is :never_added | :partly_added)
     if note.kind is :set_aside | :not_in_dish {
       // A line that starts with a number may be that step, so the lines can't just be counted.

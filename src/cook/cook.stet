@@ -171,7 +171,10 @@ fn Cook.follow_sentence(edit self, sentence: [Token]) {
   for food in described { @described.extend(@items_explained(food.noun)) }
   tokens = @with_batches_named(instructions.tokens)
   written = clauses.parse(tokens) catch puzzling {
-    return @ask_about(tokens, puzzling.at, brackets)
+    // The question is about the sentence as it's written, with all that's in its brackets.
+    whole = @with_batches_named(descriptions.without_descriptions(sentence).tokens)
+    at = whole.find(tokens[puzzling.at]) else return @ask_about(tokens, puzzling.at)
+    return @ask_about(whole, at)
   }
 
   parsed = with_packing_joined(@dictionary, written.map(clause => brackets.clause(clause)))

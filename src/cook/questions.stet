@@ -1,7 +1,7 @@
 // Asks about a sentence that can't be followed, and records how far the doubt reaches.
 part of cook
 
-fn Cook.ask_about(edit self, tokens: [Token], at: Int, brackets: Brackets) {
+fn Cook.ask_about(edit self, tokens: [Token], at: Int) {
   // It asks one question, at a word of the sentence, and neither moves nor finds anything.
   claim @gaps.size == old @gaps.size + 1 and is_at_token(@gaps[@gaps.size - 1].quote, tokens)
   claim identical(@kitchen, old @kitchen) and identical(@findings, old @findings)
@@ -25,7 +25,6 @@ fn Cook.ask_about(edit self, tokens: [Token], at: Int, brackets: Brackets) {
   if not implied.is_empty() { @baths.push(Bath { implied, places: [] }) }
 
   things = tokens.filter_map(token => mention.thing_of(token.word))
-    + brackets.by_name.values().flat_map(nouns => nouns.map(noun => noun.thing))
   is_contained = not unknowns.is_empty()
     and not things.any(thing => thing is :everything | :seasonings)
     and range_of(tokens.size)
