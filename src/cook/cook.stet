@@ -91,6 +91,7 @@ pub fn follow(dictionary: Dictionary, recipe: Recipe) -> Outcome {
   // Only a clause serves anything, apart from the dish that's assumed after the last of them.
   claim never uses Kitchen.serve except [Cook.act, Cook.assume_dish]
   claim never uses Kitchen.unserve except [Cook.doubt_parked_plates]
+  claim never uses Cook.assume_dish except [Cook.follow_steps]
 
   vocabulary = Vocabulary.new(dictionary, recipe.ingredients)
   steps = recipe.steps.map(
