@@ -81,6 +81,17 @@ fn steps_from(clauses: [(List<(u8, u8, u8)>, u8)]) -> Text {
   steps
 }
 
+// Whether a text starts as the quote does, and has its other characters in order.
+fn starts_with_letters_of(text: Str, quote: Str) -> Bool {
+  wanted = quote.char_list()
+  var found = 0
+  for c in text.chars {
+    if wanted.get(found) == c { found += 1 } else if found == 0 { return false }
+  }
+
+  found == wanted.size
+}
+
 test "any steps can be checked, and the notes agree with where the food is" (
   clauses: List<(List<(u8, u8, u8)>, u8)>,
 ) {
@@ -96,10 +107,10 @@ test "any steps can be checked, and the notes agree with where the food is" (
     // The yolk and the white are both noted at the egg.
     quoted = note.quote.text.trim_suffix("の卵黄").trim_suffix("の卵白")
 
-    // A question quotes its wording without the brackets.
-    there =
-      written[note.quote.column - 1..].filter(c => note.kind != :unclear or c is not '(' | ')')
-    expect line.text_of(there).starts_with(quoted)
+    // A question leaves out brackets, and any condition that's in the middle of its wording.
+    there = line.text_of(written[note.quote.column - 1..])
+    is_cut = note.kind == :unclear and (there.contains("(") or there.contains("が出たら"))
+    expect there.starts_with(quoted) or (is_cut and starts_with_letters_of(there, quoted))
     expect (note.quote.line < first_step_line) == (note.kind is :never_added | :partly_added)
     if note.kind is :set_aside | :not_in_dish {
       // A line that starts with a number may be that step, so the lines can't just be counted.
@@ -131,6 +142,10 @@ test "any steps can be checked, and the notes agree with where the food is" (
   }
 }
 
+fn is_in_store(report: check.Report, item: Int) -> Bool {
+  report.kitchen.holders(item).any(id => report.kitchen.bowls[id].stored_at is not none)
+}
+
 test "a closing tip on leftovers adds no note, and hides no food that no step has handled" (
   clauses: List<(List<(u8, u8, u8)>, u8)>,
   tip: (u8, u8),
@@ -142,7 +157,14 @@ test "a closing tip on leftovers adds no note, and hides no food that no step ha
   steps = "{steps_from(clauses)}。"
   before = check.check(supplied, samples.submission(listed, steps))
   after = check.check(supplied, samples.submission(listed, "{steps}{noun}{packing}保存できます。"))
-  for note in after.notes {
+
+  // If a step has stored a part and the tip stores the rest, it's stored whole, and is noted as
+  // such.
+  is_stored_whole = List
+    .filled_by(before.kitchen.items.size, item => item)
+    .any(item => { is_in_store(before, item) and not is_in_store(after, item) })
+
+  for note in after.notes.filter(_ => not is_stored_whole) {
     expect before.notes.any(earlier => {
       earlier.quote == note.quote
         or (earlier.kind is :never_added | :partly_added

@@ -106,6 +106,7 @@ test "a tip doesn't excuse what no step has used" {
   (listed, steps, tip) = each(
     (with_onion, "豚肉を焼く。", "残りの玉ねぎは冷凍する"),
     (with_onion, "豚肉を焼く。", "残った材料は冷凍する"),
+    (with_onion, "玉ねぎは冷凍する。豚肉を切る。", "余った材料は保存できます"),
     (with_onion, "豚肉を焼く。", "残った豚肉と玉ねぎは冷凍する"),
     (with_onion, "豚肉を焼く。", "残りは冷凍する"),
     (with_onion, "豚肉を焼く。", "玉ねぎは冷凍しておく"),
@@ -277,6 +278,32 @@ test "a recipe that serves nothing may end by storing what it has made, and noth
     (with_onion, "鍋で豚肉を煮て保存する。 / 玉ねぎは冷凍する。", "problem 玉ねぎ"),
   )
   expect samples.verdicts(samples.dictionary(), listed, steps) == noted
+}
+
+test "storing some of a group doesn't make a leftover of a member that's all stored" {
+  steps =
+    "豚肉を焼く。 / 塩の1/6は保存できます。 / ★の1/6は保存できます。 / 残りの塩は保存できます。"
+  expect samples.verdicts(samples.dictionary(), "豚肉 / ★酒 / ★塩", steps)
+    == "problem 酒, problem 塩"
+}
+
+test "a dish that ends in the fridge has leftovers too" {
+  stored_dish = "フライパンで豚肉と玉ねぎの半量を炒めて保存する。"
+  (listed, steps) = each(
+    (with_onion, "{stored_dish} / 余った玉ねぎは冷凍できます。"),
+    (with_onion, "余った玉ねぎは冷凍できます。 / {stored_dish}"),
+    ("{with_onion} / なす", "{stored_dish} / 残りの野菜は冷凍する。"),
+    (
+      pork,
+      "ボウルで★を混ぜてタレを作る。余ったら保存できます。 / 鍋で豚肉を焼き、タレの半量を加えて保存する。",
+    ),
+  )
+  expect printed(listed, steps) == []
+}
+
+test "a tip doesn't excuse the rest of what has only been stored" {
+  steps = "玉ねぎの半量は冷凍する。 / 豚肉を焼く。 / 余った玉ねぎは保存できます。"
+  expect printed(with_onion, steps) == ["3:1: problem: 玉ねぎ is never added [never-added]"]
 }
 
 test "boxing a leftover doesn't excuse what's in the container already" {

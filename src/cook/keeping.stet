@@ -2,8 +2,8 @@
 // in the end, or if it's what the recipe makes.
 part of cook
 
-// The verb that stores, and its noun.
-type KeepingKey = (Quote, Quote)
+// The verb that stores, and the first item of what it stores.
+type KeepingKey = (Quote, Int)
 
 data Keeping {
   key: KeepingKey,
@@ -15,9 +15,9 @@ data Keeping {
 
 // Returns what a clause stores of something that isn't a leftover, or none if it's only a tip.
 fn Cook.kept(edit self, source: Source, clause: Clause) -> Source? {
-  noun = source.referent.mention
-  key = (@site.quote, noun.quote)
-  wants_rest = wants_leftover(noun, clause)
+  items = @items_of(source)
+  key = (@site.quote, items[0])
+  wants_rest = wants_leftover(source.referent.mention, clause)
   if @sound_keepings is some(sound) and not sound.has(key) {
     // Its pan is free again, so what's cooked next mustn't take it to the dish.
     if source.origin is :whole(id)
@@ -31,9 +31,10 @@ fn Cook.kept(edit self, source: Source, clause: Clause) -> Source? {
 
   var kept = copy source
   if wants_rest { kept.referent.batch = try @spare_batch(source, clause) }
+  @ends_by_storing = true
   @keepings.push(Keeping {
     key,
-    items: @items_of(kept),
+    items,
     is_mixture: kept.bowl() is not none,
     is_portion: not kept.takes_all(),
   })
@@ -51,8 +52,7 @@ fn Cook.leaves_store(self, source: Source) -> Bool {
 // A recipe still ends by storing if it goes on with 一晩置く or 皮は捨てる.
 fn Cook.record_ending(edit self, clause: Clause) {
   match clause.action {
-    :store => @ends_by_storing = true
-    :discard => {}
+    :store | :discard => {}
     :prepare | :divide | :drain | :set_aside => {
       if not clause.objects.is_empty() or verbs.is_thawing(clause.verb) { @ends_by_storing = false }
     }
@@ -96,6 +96,13 @@ fn Cook.keepings_besides_forgotten(self) -> Set<KeepingKey>? {
   if forgotten.is_empty() { return none }
   Set.of(@keepings.map(keeping => keeping.key))
     .difference(Set.of(forgotten.map(keeping => keeping.key)))
+}
+
+// The mixture that an item went into may have been stored since.
+fn Cook.has_been_added(self, item: Int) -> Bool {
+  @is_used_besides_storing(item)
+    or (not @kitchen.is_untouched(item)
+      and @keepings.any(keeping => keeping.is_mixture and keeping.items.has(item)))
 }
 
 fn Cook.is_entry_used(self, item: Int) -> Bool {

@@ -102,12 +102,7 @@ fn Cook.holders_meant(self, item: Int, noun: Mention, avoided: Int?) -> List<Int
 fn Cook.settle_tips(edit self) {
   for tip in copy @tips {
     @site = tip.site
-    sources = tip.sources.filter(source => {
-      @can_store(source)
-        and @is_left_over(source)
-        and (source.origin is not :unused(item) or @is_entry_used(item))
-    })
-
+    sources = tip.sources.filter(source => @can_store(source) and @is_left_over(source))
     if not sources.is_empty() { _ = @put_in_store(sources) }
   }
 }
@@ -176,7 +171,7 @@ fn Cook.is_spare(self, source: Source) -> Bool {
     or (not noun.is_leftover and (noun.thing is :everything | :seasonings or @is_family(noun)))
   is_collective
     and source.origin is :unused(_)
-    and @items_named(noun.thing).any(item => @is_used_besides_storing(item))
+    and @items_named(noun.thing).any(item => @has_been_added(item))
 }
 
 // Whether the wording expects the recipe to use some, so that it can't excuse forgetting it all.
