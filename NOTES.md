@@ -72,7 +72,7 @@ None.
   portion (上半分, 先を1/3), that portion is discarded. 表面が乾いたら捨てる discards the food, but 切り落とす would trim it.
 - Storing never takes what's served, or a seasoning that's mixed in with a food. Nor does 残り or 余った take
   anything from a food, a pan or a mixture that no step has taken from. Such a sentence is only a tip, but if a
-  later step uses some, what stays there is stored.
+  later step takes some, what stays there is stored.
 - A later step may take stored food out, and that's no second use.
 - What's stored whole, even as 全量 or in several portions, has the note that it has after 保存しておく if no step adds
   any of it. If that would have the next food cooked in its pan, it's a question, except after 保存できます.

@@ -161,7 +161,8 @@ A sound recipe gets a problem:
   (`いため粘りが出たら`). A 、 before the condition settles it.
 - With any verb but 戻す, `炒めた野菜` means the unused vegetables, if there are any. `野菜を戻す` brings back all that
   are set aside, even one that's waiting for something else.
-- `昆布10cmを取り除く` only cuts the kombu, even if that's all there is. `大根とにんじんの先を捨てる` only trims both.
+- `昆布10cmは捨てる` only cuts the kombu, even if that's all there is, and `大根とにんじんの先を捨てる` only trims both. They
+  still have to be added.
 - After `皿に取る`, only かける, のせる and 添える find the plate by themselves, and only with no noun.
 
 Packing has to be in the same step as the storing. Otherwise `残りはラップに包む` is read as an addition to the
@@ -264,9 +265,10 @@ has a food in it.
 **Only tested**
 - The list: which lines are headings, which ingredients and marks it has, and which are solids.
 - The steps: which words are unclear or passed over, what each step moves and where to, what it drains,
-  discards, stores or serves, what it only implies, and what's only a tip.
+  discards, stores or serves, what it only implies, and what's only a tip. The proofs excuse all that ends up stored,
+  so it's only tested that food that's stored whole and never added gets its note.
 - Amounts: what fraction 大さじ1 is, what a fraction is of once a food is in a bowl, how much of a mixture is
-  left, and which entry or portion a step means.
+  left, and which entry or portion a step means, as with ①の, 戻す, brackets and trimming.
 - Noticing each second use, undefined group and piece of unclear wording, and handing them all to the code
   that makes the notes. Deciding what's uncertain, what's a guess, and what no step handles.
 - Reading an answers file, what's reworded and to what, and all of the sheet, including that an unedited one

@@ -1,4 +1,5 @@
 # Reviews
+Since fixed: bugs 2 and 5 of the first review, bugs 1, 2 and 7 of the second, and "Stored whole by a mere 'can be stored'".
 
 ## 2027-01-07, at d98ead8
 Tried on the built program, with dictionary.txt:
