@@ -3,7 +3,7 @@ import ./fraction
 import ./samples
 
 fn printed(listed: Str, steps: Str) -> List<Text> {
-  samples.printed(samples.dictionary(), listed, steps)
+  samples.printed(samples.full_dictionary, listed, steps)
 }
 
 const sweet_pork = "豚肉 200g / 砂糖 大さじ6"
@@ -133,7 +133,7 @@ test "any part of a group's rest is a second use exactly if no member remains" {
 }
 
 test "entries of one name can be used in any order, and just those that are left out are noted" {
-  supplied = samples.dictionary()
+  supplied = samples.full_dictionary
   (name, amounts) = each(
     ("砂糖", ["30g", "50g", "大さじ1"]),
     ("玉ねぎ", ["1個", "1/2個", "2個"]),

@@ -2,7 +2,7 @@
 import ./samples
 
 fn verdicts(listed: Str, steps: Str) -> Text {
-  samples.verdicts(samples.dictionary(), listed, steps)
+  samples.verdicts(samples.full_dictionary, listed, steps)
 }
 
 table Wetting | text: Str                | implies: Str {
@@ -33,7 +33,7 @@ table Drying  | text: Str                                  | pours_off: Bool {
 }
 
 test "what's implied is a question until it's added or poured off, and all else is a problem" {
-  supplied = samples.dictionary()
+  supplied = samples.full_dictionary
   (wetting, drying) = (each(Wetting.all), each(Drying.all))
   names = ["水", "塩", "氷", "酒", "水菜"]
   for added in ["", "水", "塩"] {

@@ -4,7 +4,7 @@ import ./dictionary { Dictionary }
 import ./samples
 
 fn verdicts(listed: Str, steps: Str) -> Text {
-  samples.verdicts(samples.dictionary(), listed, steps)
+  samples.verdicts(samples.full_dictionary, listed, steps)
 }
 
 const pantry = "豚肉 200g / 砂糖(A) 20g / 酢(A) / 砂糖(B) 40g / 玉ねぎ 1個 / にんじん / キャベツ / ★しょうゆ 大さじ2 / ★みりん 大さじ2 / 【ソース】 / 玉ねぎ 1/4個 / ケチャップ"
@@ -49,7 +49,7 @@ fn places(supplied: Dictionary, steps: Str) -> List<Text> {
 }
 
 test "brackets move just what the plain wording does, and only a second use is called one" {
-  supplied = samples.dictionary()
+  supplied = samples.full_dictionary
   wording = each(Wording.all)
   for use in uses {
     steps =
@@ -92,14 +92,14 @@ test "brackets may say what a mixture is" {
 
 test "what's in the brackets of a sentence that can't be followed gets only its question" {
   expect samples.printed(
-    samples.dictionary(),
+    samples.full_dictionary,
     "豚肉 / なす / しめじ",
     "豚肉を焼く。 / 野菜(なす、しめじ)をソテーする。",
   ) == ["7:12: question: what does ソテーする mean? [unclear]"]
 }
 
 test "a question quotes what's in the brackets too" {
-  expect samples.printed(samples.dictionary(), "★酒 / ★塩", "謎の謎★(酒)謎を加える。")
+  expect samples.printed(samples.full_dictionary, "★酒 / ★塩", "謎の謎★(酒)謎を加える。")
     == ["5:1: question: what does 謎の謎★酒謎 mean? [unclear]"]
 }
 
@@ -112,6 +112,6 @@ test "brackets that name something else still add it" {
   )
   expect verdicts(listed, step) == ""
   expect verdicts("(A)酒 / (B)酒 / (B)塩", "(A)酒(B)塩(B)酒を混ぜる。") == ""
-  expect samples.printed(samples.dictionary(), "砂糖(A)", "砂糖(C)を混ぜる。")
+  expect samples.printed(samples.full_dictionary, "砂糖(A)", "砂糖(C)を混ぜる。")
     == ["4:4: problem: no ingredient is marked C (the list has A) [undefined-group]"]
 }

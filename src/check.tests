@@ -1,7 +1,7 @@
 import ./samples
 
 fn notes_on(listed: Str, steps: Str) -> List<Note> {
-  report = check(samples.dictionary(), samples.submission(listed, steps)) catch e {
+  report = check(samples.full_dictionary, samples.submission(listed, steps)) catch e {
     panic("{e.message}")
   }
 

@@ -24,7 +24,7 @@ fn sheet_rows(supplied: Dictionary, steps: Str) -> List<Text> {
 
 test "an unknown verb before a condition is asked about as it is before a 、, and can be answered" {
   set_time_limit(120s)
-  supplied = samples.dictionary()
+  supplied = samples.full_dictionary
   verb = unknown_verbs[each(0..unknown_verbs.size)]
   for food in ["玉ねぎを", "玉ねぎも", "玉ねぎ1個も", "野菜もさっと", "玉ねぎをフライパンで"] {
     for condition in conditions {
@@ -44,13 +44,16 @@ test "an unknown verb before a condition is asked about as it is before a 、, a
 }
 
 test "a word that isn't a verb gets its question too, if the condition starts after it" {
-  expect samples.printed(samples.dictionary(), "玉ねぎ", "玉ねぎをいため火が通ったら盛る。")
+  expect samples.printed(samples.full_dictionary, "玉ねぎ", "玉ねぎをいため火が通ったら盛る。")
     == ["4:5: question: what does いため mean? [unclear]"]
 }
 
 test "a food isn't lost with an unknown verb before まで" {
-  expect samples.printed(samples.dictionary(), "玉ねぎ", "玉ねぎもソテーして火が通るまで混ぜる。")
-    == ["4:5: question: what does ソテーして mean? [unclear]"]
+  expect samples.printed(
+    samples.full_dictionary,
+    "玉ねぎ",
+    "玉ねぎもソテーして火が通るまで混ぜる。",
+  ) == ["4:5: question: what does ソテーして mean? [unclear]"]
 }
 
 test "a condition's own unknown words get no question" {
@@ -67,5 +70,6 @@ test "a condition's own unknown words get no question" {
     "玉ねぎをきれいな焼き色がつくまで炒め、",
     "玉ねぎを加え、玉ねぎも芯に火が通ったら",
   )
-  expect samples.printed(samples.dictionary(), listed, "豚肉を塩で炒める。{step}器に盛る。") == []
+  expect samples.printed(samples.full_dictionary, listed, "豚肉を塩で炒める。{step}器に盛る。")
+    == []
 }

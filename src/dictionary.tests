@@ -52,4 +52,4 @@ test "a word can't have two meanings" {
   expect parse(text) fails Error { line_number: 3, .. }
 }
 
-expect samples.dictionary().food_named("玉葱") == "玉ねぎ"
+expect samples.full_dictionary.food_named("玉葱") == "玉ねぎ"

@@ -5,7 +5,7 @@ import ./samples
 import ./trace
 
 fn printed(listed: Str, steps: Str) -> List<Text> {
-  samples.printed(samples.dictionary(), listed, steps)
+  samples.printed(samples.full_dictionary, listed, steps)
 }
 
 test "it's the peel or the seeds that are thrown away, and not the food" {
@@ -97,7 +97,7 @@ fn outcome(supplied: Dictionary, steps: Str) -> List<Text> {
 
 test "trimming a food has the notes and the trace that cutting it has" {
   set_time_limit(120s)
-  supplied = samples.dictionary()
+  supplied = samples.full_dictionary
   trimming = trimmings[each(0..trimmings.size)]
   for food in ["にんじん", "にんじんと大根", "野菜", "にんじんの半量"] {
     for verb in ["切り落とす", "捨てる", "取り除いておく"] {
@@ -134,6 +134,6 @@ test "a verb that discards more than a place or a length still discards" {
     ("にんじんの上半分を切り落とす", "1/2 of にんじん"),
     ("にんじんは先を1/3切り落とす", "1/3 of にんじん"),
   )
-  expect outcome(samples.dictionary(), step).filter(row => row.ends_with("discarded"))
+  expect outcome(samples.full_dictionary, step).filter(row => row.ends_with("discarded"))
     == ["step 1: {discarded} -> discarded"]
 }

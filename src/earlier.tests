@@ -3,7 +3,7 @@ import ./check
 import ./samples
 
 fn verdicts(listed: Str, steps: Str) -> Text {
-  samples.verdicts(samples.dictionary(), listed, steps)
+  samples.verdicts(samples.full_dictionary, listed, steps)
 }
 
 table Handling | text: Str                               | is_set_aside: Bool {
@@ -18,7 +18,7 @@ table Handling | text: Str                               | is_set_aside: Bool {
 
 test "the dish gets just the vegetables that step 1 handled, and the others are noted" {
   set_time_limit(120s)
-  supplied = samples.dictionary()
+  supplied = samples.full_dictionary
   foods = ["玉ねぎ", "にんじん", "キャベツ"]
   handling = each(Handling.all)
   is_handled = [each(true, false), each(true, false), each(true, false)]

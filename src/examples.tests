@@ -9,7 +9,7 @@ import ./samples
 const examples = embed "../examples/"
 
 fn notes_on(submission: Str) -> List<Note> {
-  report = check.check(samples.dictionary(), submission) catch e { panic("{e.message}") }
+  report = check.check(samples.full_dictionary, submission) catch e { panic("{e.message}") }
   report.notes
 }
 
@@ -27,7 +27,7 @@ test "an extra ingredient is always noticed" {
 
 test "garbling any one character of a sound recipe's steps never yields a problem" {
   set_time_limit(120s)
-  supplied = samples.dictionary()
+  supplied = samples.full_dictionary
   (before, some(steps)) = any_example().cut_text("作り方") else panic("steps")
   chars = steps.char_list()
   for at in 2..chars.size {
@@ -97,7 +97,7 @@ test "any steps can be checked, and the notes agree with where the food is" (
 ) {
   listed = "豚肉 100g / 玉ねぎ 1個 / 卵 2個 / 砂糖 大さじ2 / サラダ油 適量 / 昆布 / ★酒 / ★塩 / 水 / 【下味】 / 片栗粉 / みりん"
   submission = samples.submission(listed, steps_from(clauses))
-  supplied = samples.dictionary()
+  supplied = samples.full_dictionary
   report = check.check(supplied, submission)
   steps = recipe.read(supplied, submission).steps
   first_step_line = listed.count(" / ") + 4
@@ -153,7 +153,7 @@ test "a closing tip on leftovers adds no note, and hides no food that no step ha
   listed = "豚肉 100g / 玉ねぎ 1個 / 卵黄 2個 / 砂糖 大さじ2 / 昆布 / ★酒 / ★塩"
   noun = pick(["余ったタレは", "余った玉ねぎは", "余った材料は", "余ったら", "残りは"], tip.0)
   packing = pick(["", "保存容器に入れて", "刻んでラップに包んで"], tip.1)
-  supplied = samples.dictionary()
+  supplied = samples.full_dictionary
   steps = "{steps_from(clauses)}。"
   before = check.check(supplied, samples.submission(listed, steps))
   after = check.check(supplied, samples.submission(listed, "{steps}{noun}{packing}保存できます。"))
@@ -179,7 +179,7 @@ test "a closing tip on leftovers adds no note, and hides no food that no step ha
 
 test "no note says that a step takes none of something" {
   listed = "豚肉 100g / 玉ねぎ 1個 / 砂糖 大さじ2 / ★酒 / ★塩"
-  supplied = samples.dictionary()
+  supplied = samples.full_dictionary
   start = each("", "豚肉と玉ねぎを焼く。", "★を混ぜておく。")
   verb = each("加える", "混ぜる", "盛る", "取っておく", "捨てる", "保存する")
   names = [
@@ -194,7 +194,7 @@ test "no note says that a step takes none of something" {
 }
 
 test "any text can be checked or is refused" (listed: Text, steps: Text) {
-  _ = check.check(samples.dictionary(), samples.submission(listed, steps)) catch _ { return }
+  _ = check.check(samples.full_dictionary, samples.submission(listed, steps)) catch _ { return }
 }
 
 test "what a bare portion means doesn't double with each clause" {

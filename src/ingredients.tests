@@ -1,7 +1,7 @@
 import ./fraction
 import ./samples
 
-fn list_of(text: Str) -> List<Ingredient> { read_list(samples.dictionary(), line.split(text)) }
+fn list_of(text: Str) -> List<Ingredient> { read_list(samples.full_dictionary, line.split(text)) }
 
 // Returns each ingredient's groups and name.
 fn summary(text: Str) -> Text {
@@ -114,7 +114,7 @@ test "each line of any list is a heading or an ingredient, as the rule says" (
   entries: List<Entry>,
 ) {
   // Few generated lines are headings, so each kind of marked name is also tried above them.
-  supplied = samples.dictionary()
+  supplied = samples.full_dictionary
   expect_headings(supplied, entries)
   for name in Name.all {
     expect_headings(

@@ -3,7 +3,7 @@ import ./samples
 const site = Site { step: 1, quote: line.Line.new(1, "混ぜる").quote(0, 3) }
 
 fn kitchen_with(listed: Str, bowls: Int) -> Kitchen {
-  var kitchen = Kitchen.new(ingredients.read_list(samples.dictionary(), line.split(listed)))
+  var kitchen = Kitchen.new(ingredients.read_list(samples.full_dictionary, line.split(listed)))
   for _ in 0..bowls { _ = kitchen.add_bowl(site) }
   kitchen
 }

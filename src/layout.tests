@@ -3,7 +3,7 @@ import ./recipe
 import ./samples
 
 fn printed(listed: Str, steps: Str) -> List<Text> {
-  samples.printed(samples.dictionary(), listed, steps)
+  samples.printed(samples.full_dictionary, listed, steps)
 }
 
 test "a step may start with 材料 and a mark" {
@@ -17,7 +17,7 @@ test "a sentence is never the heading of the list, whatever it starts with" {
   sentence = "{start}{middle}{end}"
   heading = each("材料", "材料 2人分", "【材料】(ひとつ分)", "材料 18cmの型ひとつ分", "材料 約20個")
   text = "{sentence}\nわが家の味\n{heading}\n卵 1個\n作り方\n{sentence}\n焼く\n"
-  found = recipe.read(samples.dictionary(), text)
+  found = recipe.read(samples.full_dictionary, text)
   expect found.ingredients.map(item => item.quote.text) == ["卵"]
   expect found.steps.size == 2
 }
@@ -55,7 +55,7 @@ table Entry    | text: Str                        | names: Str {
 
 test "the list has each food that's written in it, and nothing else" {
   set_time_limit(120s)
-  supplied = samples.dictionary()
+  supplied = samples.full_dictionary
   first = each(Entry.all)
   for second in Entry.all {
     // A line's second entry has to start with a food that the dictionary has.
@@ -103,7 +103,7 @@ table Marking           | text: Str                                 | has_name: 
 
 test "a group has the same members however it's marked" {
   (marking, mark) = (each(Marking.all), each("★", "A"))
-  supplied = samples.dictionary()
+  supplied = samples.full_dictionary
   listed = "豚肉 200g / {marking.text.replace("@", mark)}"
   for group in [mark, "材料{mark}", if marking.has_name { "タレ" } else { "調味料({mark})" }] {
     expect samples.printed(supplied, listed, "豚肉に{group}をふる。") == []

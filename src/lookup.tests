@@ -2,7 +2,7 @@ import ./samples
 import ./line
 
 fn find(listed: Str, name: Str, spelling: Str) -> Candidates {
-  supplied = samples.dictionary()
+  supplied = samples.full_dictionary
   candidates(supplied, ingredients.read_list(supplied, line.split(listed)), name, spelling)
 }
 
@@ -37,7 +37,7 @@ test "野菜 takes a listed ねぎ" {
 }
 
 test "a family takes whichever listed name a step could call one of its members" {
-  supplied = samples.dictionary()
+  supplied = samples.full_dictionary
   for listed_name, _ in supplied.families {
     listed = ingredients.read_list(supplied, line.split(listed_name))
     for name, family in supplied.families {

@@ -1,7 +1,7 @@
 import ./samples
 
 fn printed(listed: Str, steps: Str) -> List<Text> {
-  samples.printed(samples.dictionary(), listed, steps)
+  samples.printed(samples.full_dictionary, listed, steps)
 }
 
 test "the stars of ☆完成☆ aren't a group" {

@@ -1,68 +1,8 @@
 // Whole submissions that were once misread, with the small dictionary that they came with.
-import ./dictionary
 import ./samples
 
-const few_words = """
-  [foods]
-  豚肉
-  玉ねぎ
-  にんじん
-  キャベツ
-  バナナ
-  卵
-  卵黄
-  卵白
-  [seasonings]
-  しょうゆ
-  みりん
-  砂糖
-  [families]
-  野菜: 玉ねぎ にんじん キャベツ
-  [parts]
-  卵: 卵黄 卵白
-  [mixtures]
-  タレ
-  ソース
-  [pans]
-  フライパン
-  [bowls]
-  ボウル
-  保存容器
-  型
-  [dishes]
-  器
-  [actions]
-  prepare: 切る 解凍
-  put: 入れる 流す
-  add: 加える 戻す
-  top: 添える
-  mix: 混ぜる
-  beat: 泡立てる
-  cook: 焼く 炒める
-  make: 作る
-  set_aside: 取り出す
-  discard: 捨てる 切り落とす
-  store: 保存する 冷凍する
-  serve: 盛る
-  [portions]
-  1/2: 半量
-  rest: 残り 残った 余った
-  [units]
-  ml
-  大さじ: 15 ml
-  g
-  個
-  本
-  枚
-  [other_units]
-  cm
-  [fillers]
-  冷蔵庫 火 色 上 下 先
-  """
-
 fn printed(listed: Str, steps: Str) -> List<Text> {
-  supplied = dictionary.parse(few_words) catch e { panic("{e.message}") }
-  samples.printed(supplied, listed, steps)
+  samples.printed(samples.small_dictionary, listed, steps)
 }
 
 test "what's stored whole and never added is reported" {

@@ -50,7 +50,7 @@ test "groups, portions and discards agree with a plain count" (generated: List<U
     if is_short or is_repeat { repeats.push(first_use_line + index) }
   }
 
-  report = check.check(samples.dictionary(), samples.submission(listed, steps))
+  report = check.check(samples.full_dictionary, samples.submission(listed, steps))
   expect report.notes.all(note => note.severity == :problem)
   var found = report.notes.filter(note => note.kind == :used_twice).map(note => note.quote.line)
   found.dedup()
@@ -106,7 +106,7 @@ test "全ての材料 brings together all that's waiting, and nothing else" (
   earlier: [Earlier; 3],
   is_star_mixed: Bool,
 ) {
-  supplied = samples.dictionary()
+  supplied = samples.full_dictionary
   foods = ["玉ねぎ", "じゃがいも", "にんじん"]
   var start = if is_star_mixed { "別のボウルで★を混ぜておく。" } else { "" }
   for at, done in earlier { start.add(" / {done.before}{foods[at]}{done.after}。") }
@@ -157,7 +157,7 @@ fn worded(text: Str, food: Str, seasoning: Str) -> Text {
 // This doesn't look at the kitchen, so it sees a bowl that's wrongly taken to be spent or served.
 test "a food that's left waiting is noted at its step exactly if no later step deals with it" {
   set_time_limit(120s)
-  supplied = samples.dictionary()
+  supplied = samples.full_dictionary
   foods = [("なす", "酒"), ("にんじん", "塩")]
   ways = [each(Waiting.all), each(Waiting.all)]
   for fates in Fate.all.flat_map(first => Fate.all.map(second => [first, second])) {
@@ -205,7 +205,7 @@ test "what's stored and what's still forgotten agree with a plain count" (shares
     }
   }
 
-  report = check.check(samples.dictionary(), samples.submission(listed, steps))
+  report = check.check(samples.full_dictionary, samples.submission(listed, steps))
   expect report.notes.all(
     note => note.severity == :problem and note.kind is :never_added | :partly_added
   )
@@ -256,7 +256,7 @@ table Keeping | text: Str {
 // This doesn't look at the kitchen, so it sees a bowl that's wrongly taken for a leftover.
 test "what's stored is noted exactly if the dish gets none of it" {
   set_time_limit(120s)
-  supplied = samples.dictionary()
+  supplied = samples.full_dictionary
   (thing, keeping) = (each(Storable.all), each(Keeping.all))
   stored = "{thing.ready}{keeping.text.replace("@", thing.noun)}"
   for cooking in ["鍋で豚肉を煮る。", "フライパンで豚肉を焼く。", "豚肉を焼く。"] {

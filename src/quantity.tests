@@ -3,7 +3,7 @@ import ./samples
 // Returns the quantity at the start of the text, and what's left.
 fn read_start(text: Str) -> (Quantity, Text)? {
   chars = line.Line.new(1, text).chars
-  found = try read_quantity(samples.dictionary(), chars, 0)
+  found = try read_quantity(samples.full_dictionary, chars, 0)
   (found.value, text_of(chars[found.end..]))
 }
 

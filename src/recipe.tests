@@ -2,7 +2,7 @@ import ./samples
 
 // Returns each step's number and wording.
 fn steps_of(text: Str) -> Text {
-  recipe = read(samples.dictionary(), "材料\n卵 1個\n作り方\n{text}")
+  recipe = read(samples.full_dictionary, "材料\n卵 1個\n作り方\n{text}")
   recipe.steps
     .map(step => {
       wording =
@@ -41,13 +41,14 @@ test "preparations are step 0, numbers may skip, and remarks are left out" {
 }
 
 test "headings may be decorated" {
-  recipe = read(samples.dictionary(), "目玉焼き\n【材料】（2人分）\n卵 2個\n## 作り方\n材料を焼く")
+  recipe =
+    read(samples.full_dictionary, "目玉焼き\n【材料】（2人分）\n卵 2個\n## 作り方\n材料を焼く")
   expect recipe.ingredients.size == 1 and recipe.steps.size == 1
 }
 
 test "a submission needs ingredients and steps" {
-  expect read(samples.dictionary(), each("", "卵 1個\n作り方\n焼く")) fails :no_ingredients
-  expect read(samples.dictionary(), "材料\n卵 1個\n作り方\n\n") fails :no_steps
+  expect read(samples.full_dictionary, each("", "卵 1個\n作り方\n焼く")) fails :no_ingredients
+  expect read(samples.full_dictionary, "材料\n卵 1個\n作り方\n\n") fails :no_steps
 }
 
 test "any particle after 1 makes it a reference, and any listed food makes it a label" {
@@ -62,7 +63,7 @@ test "any particle after 1 makes it a reference, and any listed food makes it a 
   )
   is_label = each(true, false)
   start = if is_label { "1{food}を" } else { "1{particle}卵を" }
-  recipe = read(samples.dictionary(), "材料\n{food} 少々\n作り方\n洗う\n{start}切る")
+  recipe = read(samples.full_dictionary, "材料\n{food} 少々\n作り方\n洗う\n{start}切る")
   expect recipe.steps.map(step => step.number) == if is_label { [0, 1] } else { [1, 2] }
 }
 

@@ -1,64 +1,8 @@
 // Whole submissions from bug reports, with the small dictionary that they came with.
-import ./dictionary
 import ./samples
 
-const few_words = """
-  [foods]
-  豚肉
-  玉ねぎ
-  じゃがいも
-  キャベツ
-  パスタ
-  卵
-  [seasonings]
-  しょうゆ 醤油
-  みりん
-  砂糖
-  塩
-  バター
-  牛乳
-  [staples]
-  水 湯
-  [families]
-  野菜: 玉ねぎ じゃがいも キャベツ
-  [liquids]
-  水気
-  [pans]
-  フライパン
-  鍋
-  [bowls]
-  ボウル
-  [dishes]
-  皿
-  器
-  [actions]
-  prepare: 切る 取る 水にさらす
-  put: 入れる 移す
-  add: 加える
-  top: かける のせる 添える
-  mix: 混ぜる 和える
-  cook: 焼く 炒める 煮る 煮詰める 熱する ゆでる 塩ゆで
-  drain: 湯を切る 水気を切る
-  discard: 捨てる
-  serve: 盛る
-  [portions]
-  1/2: 半量
-  rest: 残り
-  [units]
-  ml
-  小さじ: 5 ml
-  大さじ: 15 ml
-  g
-  個
-  本
-  枚
-  [fillers]
-  いったん 強火 手早く
-  """
-
 fn printed(listed: Str, steps: Str) -> List<Text> {
-  supplied = dictionary.parse(few_words) catch e { panic("{e.message}") }
-  samples.printed(supplied, listed, steps)
+  samples.printed(samples.small_dictionary, listed, steps)
 }
 
 test "the steps below a tip are read" {

@@ -6,7 +6,7 @@ const listed = "豚肉 / 豆もやし / 醤油 大さじ2 / カレールー"
 
 // Returns the steps as they're read, with a dash for each filler that an answer has made.
 fn read_as(steps: Str, answers_file: Str) -> Text {
-  supplied = samples.dictionary()
+  supplied = samples.full_dictionary
   submission = samples.submission(listed, steps)
   questions = check.check(supplied, submission).notes
     .filter(note => note.kind is :unclear | :not_listed)
@@ -67,12 +67,12 @@ test "a wording may be a word, or a part of what only looks like one" {
 }
 
 test "a long listed name doesn't slow the search for longer words" {
-  found = samples.printed(samples.dictionary(), "謎".repeat(300), "奥".repeat(1000), "奥 = -")
+  found = samples.printed(samples.full_dictionary, "謎".repeat(300), "奥".repeat(1000), "奥 = -")
   expect found == ["2:1: problem: {"謎".repeat(300)} is never added [never-added]"]
 }
 
 fn notes_on(steps: Str, answers_file: Str) -> List<Text> {
-  samples.printed(samples.dictionary(), "豚肉 / 醤油 大さじ2", steps, answers_file)
+  samples.printed(samples.full_dictionary, "豚肉 / 醤油 大さじ2", steps, answers_file)
 }
 
 test "a filler is a word of its own, whatever it or its neighbors spell" {
@@ -164,7 +164,7 @@ fn lines_of(report: Report, place: fn(Quote) -> Place) -> List<Text> {
 test "the notes and the trace are those of a submission that's reworded by hand" (
   clauses: List<(Piece, Ending)>,
 ) {
-  supplied = samples.dictionary()
+  supplied = samples.full_dictionary
 
   // The steps have numbers, since a sentence can't go on in the next line if each line is a step.
   top = samples.submission(listed, "1. 豚肉を切る。 / 2. 鍋を熱する。")
@@ -214,7 +214,7 @@ test "any answer can be read in place of any part of a questioned sentence" (
   answered = answers.parse("{wording} = {each(answer, "-")}") catch _ { return }
   submission = samples.submission(listed, "1. 謎{before}{wording}{after}")
   rows = line.rows(submission)
-  for note in check.check(samples.dictionary(), submission, answered).notes {
+  for note in check.check(samples.full_dictionary, submission, answered).notes {
     expect 1 <= note.quote.written_column <= rows[note.quote.line - 1].char_count()
   }
 }

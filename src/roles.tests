@@ -2,7 +2,7 @@
 import ./samples
 
 fn printed(listed: Str, steps: Str) -> List<Text> {
-  samples.printed(samples.dictionary(), listed, steps)
+  samples.printed(samples.full_dictionary, listed, steps)
 }
 
 test "what a step says not to take out isn't added again" {
@@ -11,7 +11,7 @@ test "what a step says not to take out isn't added again" {
 
 test "saying what not to do to another thing changes no note" {
   set_time_limit(120s)
-  supplied = samples.dictionary()
+  supplied = samples.full_dictionary
   verb = each("取り出さず", "混ぜず", "ひかず", "焼かず", "切らず", "入れず", "溶かず")
   for noun in ["豚肉", "油", "★"] {
     for action in ["ねぎを加える", "ねぎを炒める", "皿にねぎを盛る"] {

@@ -1,74 +1,11 @@
 // Wordings for toppings, seasonings, dips and sauces. A sound recipe gets no problem, and a food
 // that's forgotten or added twice does.
-import ./dictionary
 import ./samples
-
-const few_words = """
-  [foods]
-  豚肉
-  ぶり
-  ひき肉
-  食パン
-  卵
-  バナナ
-  小ねぎ
-  [seasonings]
-  しょうゆ 醤油
-  みりん
-  酒
-  塩
-  バター
-  牛乳
-  パン粉
-  片栗粉
-  ごま油
-  ごま
-  [staples]
-  水
-  [mixtures]
-  タレ
-  卵液
-  下味
-  トッピング
-  衣
-  [pans]
-  フライパン
-  [bowls]
-  ボウル
-  バット
-  [dishes]
-  皿
-  [actions]
-  prepare: 切る おく
-  put: 入れる 浸す
-  add: 加える
-  top: かける のせる つける 絡める 下味をつける
-  mix: 混ぜる こねる
-  beat: 溶く 溶かす
-  cook: 焼く 熱する
-  make: 作る
-  serve: 盛る
-  [portions]
-  1/2: 半量 半分
-  rest: 残り 残った
-  [units]
-  ml
-  小さじ: 5 ml
-  大さじ: 15 ml
-  g
-  個
-  本
-  枚
-  切れ
-  [fillers]
-  仕上げ
-  """
 
 // Returns the notes, which have to be the same with a small dictionary as with dictionary.txt.
 fn printed(listed: Str, steps: Str) -> List<Text> {
-  small = dictionary.parse(few_words) catch e { panic("{e.message}") }
-  found = samples.printed(small, listed, steps)
-  expect found == samples.printed(samples.dictionary(), listed, steps)
+  found = samples.printed(samples.small_dictionary, listed, steps)
+  expect found == samples.printed(samples.full_dictionary, listed, steps)
   found
 }
 
@@ -202,7 +139,7 @@ test "調味料 names the members that a sentence seasons with" {
 test "seasoning with something else leaves a group that a later step adds" {
   listed = "豚肉 200g / 塩 1g / 【味付け】 / 酒 大さじ1 / 醤油 大さじ1"
   steps = "豚肉に塩で味付けする。 / 味付けした豚肉を焼く。 / 酒と醤油を加える。"
-  expect samples.printed(samples.dictionary(), listed, steps) == []
+  expect samples.printed(samples.full_dictionary, listed, steps) == []
 }
 
 test "bread that's dipped in egg goes on by its own name" {
@@ -213,7 +150,7 @@ test "bread that's dipped in egg goes on by its own name" {
 }
 
 fn outline_in_full(listed: Str, steps: Str) -> List<Text> {
-  outline(samples.printed(samples.dictionary(), listed, steps))
+  outline(samples.printed(samples.full_dictionary, listed, steps))
 }
 
 test "a dipped food goes on as it does in seasonings, whatever is in the mixture" {
@@ -265,7 +202,7 @@ test "foods that are dipped together each go on by their own names" {
 
 test "a dipped food that's cooked with no pan named leaves the other behind" {
   steps = "なすとピーマンを醤油に漬ける。 / なすを焼く。 / 器に盛る。"
-  expect samples.printed(samples.dictionary(), "なす / ピーマン / 醤油", steps) == [
+  expect samples.printed(samples.full_dictionary, "なす / ピーマン / 醤油", steps) == [
     "6:12: question: the mixture of ピーマン、醤油 from step 1 never reaches the dish, or do the steps mean something else? [not-in-dish]",
   ]
 }
@@ -285,7 +222,7 @@ test "however one dipped food goes on, the other is noted exactly if it's forgot
   steps = "{dipping} / {cooking}"
   expect outline_in_full(listed, "{steps} / {other}を加える。 / 器に盛る。") == []
   [note] =
-    samples.printed(samples.dictionary(), listed, "{steps} / 器に盛る。") else panic("one note")
+    samples.printed(samples.full_dictionary, listed, "{steps} / 器に盛る。") else panic("one note")
   expect note.starts_with("8:") and note.contains(": question: ") and note.contains(other)
   expect note.ends_with("[not-in-dish]") and not note.contains(food)
 }

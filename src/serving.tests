@@ -2,7 +2,7 @@
 import ./samples
 
 fn printed(listed: Str, steps: Str) -> List<Text> {
-  samples.printed(samples.dictionary(), listed, steps)
+  samples.printed(samples.full_dictionary, listed, steps)
 }
 
 test "meat that's taken out onto a plate, and a finished sauce, can still be forgotten" {
@@ -67,12 +67,12 @@ test "a plate gets no note if it's served last, or anything goes onto it or come
 }
 
 fn verdicts(listed: Str, steps: Str) -> Text {
-  samples.verdicts(samples.dictionary(), listed, steps)
+  samples.verdicts(samples.full_dictionary, listed, steps)
 }
 
 // The rice is served too, so that nothing passes by being taken for the dish.
 test "a topping with no noun is served with all that's on the plate" {
-  supplied = samples.dictionary()
+  supplied = samples.full_dictionary
   start = each(
     "フライパンで豚肉となすを焼き、皿に@。",
     "フライパンで豚肉を焼き、皿に@。 / なすを焼き、皿に@。",

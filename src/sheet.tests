@@ -4,7 +4,7 @@ import ./samples
 
 // Returns the sheet for these submissions, each of which has a name, a list and steps.
 fn sheet_for(run: [(Str, Str, Str)], answers_file: Str = "") -> List<Text> {
-  supplied = samples.dictionary()
+  supplied = samples.full_dictionary
   var sheet = Sheet.new()
   for (name, listed, steps) in run {
     submission = samples.submission(listed, steps)
@@ -22,7 +22,8 @@ test "each wording comes once, by its first place" {
 
 test "other questions, and wordings that would spoil their line, are left out" {
   steps = each("それを焼く", "タレをかける", "③を焼く", "塩を", "謎=謎を焼く", "謎#に塩をふる")
-  expect samples.printed(samples.dictionary(), "塩", steps).any(note => note.ends_with("[unclear]"))
+  expect samples.printed(samples.full_dictionary, "塩", steps)
+    .any(note => note.ends_with("[unclear]"))
   expect sheet_for([("a", "塩", steps)]) == []
 }
 
@@ -92,7 +93,7 @@ test "a wording is spelled as it's written, one line at a time" {
 }
 
 test "a question and a suggestion still go by the words alone" {
-  expect samples.printed(samples.dictionary(), "塩", "塩をソテー(強め)する")
+  expect samples.printed(samples.full_dictionary, "塩", "塩をソテー(強め)する")
     == ["4:3: question: what does ソテー強めする mean? [unclear]"]
   expect sheet_for([("a", "オニオンスライス", "オニオン スライスを焼く")])
     == ["[a]", "オニオン スライス = ? オニオンスライス # a:4"]
@@ -135,7 +136,7 @@ type Pieces = List<u8> where it.size <= 60
 test "each line of a sheet rewords its own line of the submission" (numbers: Pieces) {
   steps = numbers.map(number => spaced_pieces[Int(number) % spaced_pieces.size]).join("")
   submission = samples.submission("塩", "1. 塩を切る。 / 2. {steps}")
-  supplied = samples.dictionary()
+  supplied = samples.full_dictionary
   written = recipe.read(supplied, submission)
   report = check.check(supplied, submission)
   questions =
@@ -188,7 +189,7 @@ fn odd_text(numbers: [u8]) -> Text {
 type Name = List<u8> where it.size <= 50
 
 test "an unedited sheet is a file of no answers" (run: List<(List<u8>, Name, List<u8>)>) {
-  supplied = samples.dictionary()
+  supplied = samples.full_dictionary
   var sheet = Sheet.new()
   for (name, food, steps) in run {
     submission = samples.submission("塩 / 謎{odd_text(food)}", "1. {odd_text(steps)}")

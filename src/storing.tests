@@ -9,11 +9,11 @@ const half_sauce = "ボウルで★を混ぜてタレを作る。 / フライパ
 const half_onion = "フライパンで豚肉と玉ねぎの半量を炒める。"
 
 fn printed(listed: Str, steps: Str) -> List<Text> {
-  samples.printed(samples.dictionary(), listed, steps)
+  samples.printed(samples.full_dictionary, listed, steps)
 }
 
 fn traced(listed: Str, steps: Str) -> List<Text> {
-  report = check.check(samples.dictionary(), samples.submission(listed, steps)) catch e {
+  report = check.check(samples.full_dictionary, samples.submission(listed, steps)) catch e {
     panic("{e.message}")
   }
 
@@ -127,7 +127,7 @@ test "a tip doesn't excuse what no step has used" {
     ),
   )
   without = steps + each("", " / 器に盛る。")
-  expect samples.verdicts(samples.dictionary(), listed, without).starts_with("problem")
+  expect samples.verdicts(samples.full_dictionary, listed, without).starts_with("problem")
   expect printed(listed, "{without} / {tip}。") == printed(listed, without)
 }
 
@@ -277,13 +277,13 @@ test "a recipe that serves nothing may end by storing what it has made, and noth
     (pork, "豚肉は冷凍する。 / ボウルで★を混ぜて保存する。", "problem 豚肉"),
     (with_onion, "鍋で豚肉を煮て保存する。 / 玉ねぎは冷凍する。", "problem 玉ねぎ"),
   )
-  expect samples.verdicts(samples.dictionary(), listed, steps) == noted
+  expect samples.verdicts(samples.full_dictionary, listed, steps) == noted
 }
 
 test "storing some of a group doesn't make a leftover of a member that's all stored" {
   steps =
     "豚肉を焼く。 / 塩の1/6は保存できます。 / ★の1/6は保存できます。 / 残りの塩は保存できます。"
-  expect samples.verdicts(samples.dictionary(), "豚肉 / ★酒 / ★塩", steps)
+  expect samples.verdicts(samples.full_dictionary, "豚肉 / ★酒 / ★塩", steps)
     == "problem 酒, problem 塩"
 }
 
@@ -308,7 +308,7 @@ test "a tip doesn't excuse the rest of what has only been stored" {
 
 test "boxing a leftover doesn't excuse what's in the container already" {
   steps = "鍋で豚肉と★の半量を煮る。 / 保存袋になすを入れる。残りの★を保存袋に入れて冷凍する。 / 豚肉を盛る。"
-  expect samples.verdicts(samples.dictionary(), "{pork} / なす", steps)
+  expect samples.verdicts(samples.full_dictionary, "{pork} / なす", steps)
     == "problem しょうゆ、みりん、なす"
 }
 

@@ -2,7 +2,7 @@
 import ./samples
 
 fn verdicts(listed: Str, steps: Str) -> Text {
-  samples.verdicts(samples.dictionary(), listed, steps)
+  samples.verdicts(samples.full_dictionary, listed, steps)
 }
 
 test "an unknown name is only a question exactly if a step adds a family by its name" {
@@ -30,7 +30,7 @@ test "what a family can't explain is still a problem" {
 }
 
 test "a food is in the list whether the dictionary has it or not" {
-  supplied = samples.dictionary()
+  supplied = samples.full_dictionary
   layout = each(
     "豚肉 200g、@ 小さじ2",
     "豚肉 200g, @小さじ2",

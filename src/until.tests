@@ -2,7 +2,7 @@
 import ./samples
 
 fn verdicts(listed: Str, steps: Str) -> Text {
-  samples.verdicts(samples.dictionary(), listed, steps)
+  samples.verdicts(samples.full_dictionary, listed, steps)
 }
 
 // `@` is what's described.
@@ -26,7 +26,7 @@ const stir_fry = "豚肉 / ★なす / ★ピーマン / バター / 酒"
 
 test "in a pan with no food, describing foods gives the notes that cooking them does" {
   set_time_limit(120s)
-  supplied = samples.dictionary()
+  supplied = samples.full_dictionary
   (until, subject) = (each(Until.all).text, each(Subject.all).text)
   verb = if until.contains("混ぜながら") { "炒めて混ぜる" } else { "炒める" }
   starts = [

@@ -1,59 +1,9 @@
 // Everyday wordings of home recipes. A sound recipe gets no problem, and a forgotten food does.
-import ./dictionary
 import ./fraction
 import ./samples
 
-// A site's own dictionary may be this small, so nothing here may depend on dictionary.txt.
-const few_words = """
-  [foods]
-  豚肉
-  ひき肉
-  卵
-  バナナ
-  [seasonings]
-  しょうゆ 醤油
-  酢
-  塩
-  バター
-  牛乳
-  パン粉
-  片栗粉
-  薄力粉
-  [staples]
-  水
-  [mixtures]
-  タレ
-  [pans]
-  フライパン
-  [bowls]
-  ボウル
-  [dishes]
-  皿
-  [actions]
-  prepare: つぶす 輪切り 切る おく
-  put: 入れる 浸す
-  add: 加える 味を調える
-  top: まぶす のせる ふる
-  mix: 混ぜる こねる
-  beat: 溶く 溶かす
-  cook: 焼く 熱する
-  serve: 盛る
-  [portions]
-  1/2: 半量 半分
-  rest: 残り
-  a_little: 少々
-  [units]
-  ml
-  小さじ: 5 ml
-  大さじ: 15 ml
-  g
-  個
-  本
-  """
-
 fn printed(listed: Str, steps: Str) -> List<Text> {
-  supplied = dictionary.parse(few_words) catch e { panic("{e.message}") }
-  samples.printed(supplied, listed, steps)
+  samples.printed(samples.small_dictionary, listed, steps)
 }
 
 test "a marked heading names a group, and isn't an ingredient" {
@@ -65,7 +15,8 @@ test "a marked heading names a group, and isn't an ingredient" {
 }
 
 test "steps may call a marked heading's group by its name or its mark" {
-  (mark, name) = each(("■", "甘酢"), ("●", "調味料"), ("A", "タルタルソース"), ("◆", "衣"))
+  (mark, name) =
+    each(("■", "甘酢"), ("●", "調味料"), ("A", "タルタルソース"), ("◆", "衣"), ("◆", "餡"))
   heading = each("{mark}{name}", "({mark}) {name}", "{name}({mark})")
   listed = "豚肉 200g / {heading} / 醤油 大さじ2 / 酢 大さじ2"
   group = each(name, mark, "{name}の材料", "{mark}{name}", "{mark}の{name}")
