@@ -1,10 +1,6 @@
 // Ways to say how much a step takes.
 import ./fraction
-import ./samples
-
-fn printed(listed: Str, steps: Str) -> List<Text> {
-  samples.printed(samples.full_dictionary, listed, steps)
-}
+import ./samples { checked, printed }
 
 const sweet_pork = "豚肉 200g / 砂糖 大さじ6"
 
@@ -133,7 +129,6 @@ test "any part of a group's rest is a second use exactly if no member remains" {
 }
 
 test "entries of one name can be used in any order, and just those that are left out are noted" {
-  supplied = samples.full_dictionary
   (name, amounts) = each(
     ("砂糖", ["30g", "50g", "大さじ1"]),
     ("玉ねぎ", ["1個", "1/2個", "2個"]),
@@ -147,7 +142,7 @@ test "entries of one name can be used in any order, and just those that are left
     for done, entry in order {
       steps.add(" / {wording.replace("@", name).replace("%", amounts[entry])}加える。")
       left = order[done + 1..].sorted()
-      expect (steps, samples.printed(supplied, listed, steps))
+      expect (steps, printed(listed, steps))
         == (steps, left.map(at => "{at + 3}:1: problem: {name} is never added [never-added]"))
     }
   }
@@ -164,6 +159,6 @@ test "the list's order holds among the entries that an amount fits, or if it fit
     ("サラダ油 大さじ1 / ごま油 小さじ1", "油小さじ1", [3, 4]),
     ("鶏もも肉 200g / 鶏むね肉 100g", "鶏もも肉100g", [3, 4]),
   )
-  found = printed("卵 / {listed}", "卵を焼く。 / {used}を加える。")
-  expect found.map(note => "{note.cut(':').0}") == forgotten.map(number => "{number}")
+  found = checked("卵 / {listed}", "卵を焼く。 / {used}を加える。").notes
+  expect found.map(note => note.quote.line) == forgotten
 }

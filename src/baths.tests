@@ -1,9 +1,5 @@
 // Listed water and salt that a step only implies.
-import ./samples
-
-fn verdicts(listed: Str, steps: Str) -> Text {
-  samples.verdicts(samples.full_dictionary, listed, steps)
-}
+import ./samples { verdicts }
 
 table Wetting | text: Str                | implies: Str {
   boiled      | "なすをゆでる"           | "水"
@@ -33,7 +29,6 @@ table Drying  | text: Str                                  | pours_off: Bool {
 }
 
 test "what's implied is a question until it's added or poured off, and all else is a problem" {
-  supplied = samples.full_dictionary
   (wetting, drying) = (each(Wetting.all), each(Drying.all))
   names = ["水", "塩", "氷", "酒", "水菜"]
   for added in ["", "水", "塩"] {
@@ -42,7 +37,7 @@ test "what's implied is a question until it's added or poured off, and all else 
     expected = names
       .filter(name => name != added and not (wetting.implies.contains(name) and drying.pours_off))
       .map(name => "{if wetting.implies.contains(name) { "question" } else { "problem" }} {name}")
-    expect (steps, samples.verdicts(supplied, "なす / 豆腐 / {names.join(" / ")}", steps))
+    expect (steps, verdicts("なす / 豆腐 / {names.join(" / ")}", steps))
       == (steps, expected.join(", "))
   }
 }

@@ -1,11 +1,5 @@
 // Brackets after a name may only say which food is meant.
-import ./check
-import ./dictionary { Dictionary }
-import ./samples
-
-fn verdicts(listed: Str, steps: Str) -> Text {
-  samples.verdicts(samples.full_dictionary, listed, steps)
-}
+import ./samples { checked, printed, verdicts }
 
 const pantry = "豚肉 200g / 砂糖(A) 20g / 酢(A) / 砂糖(B) 40g / 玉ねぎ 1個 / にんじん / キャベツ / ★しょうゆ 大さじ2 / ★みりん 大さじ2 / 【ソース】 / 玉ねぎ 1/4個 / ケチャップ"
 
@@ -38,27 +32,22 @@ const uses = [
 ]
 
 // Returns where each ingredient ends up.
-fn places(supplied: Dictionary, steps: Str) -> List<Text> {
-  report = check.check(supplied, samples.submission("{pantry} / 塩 適量", steps)) catch e {
-    panic("{e.message}")
-  }
-
+fn places(steps: Str) -> List<Text> {
+  report = checked("{pantry} / 塩 適量", steps)
   report.kitchen.items.map(item => {
     item.stock.places().map(place => "{item.stock.share_at(place)} at {place}").sorted().join(", ")
   })
 }
 
 test "brackets move just what the plain wording does, and only a second use is called one" {
-  supplied = samples.full_dictionary
   wording = each(Wording.all)
   for use in uses {
     steps =
       "玉ねぎとにんじんを切る。 / にんじんとキャベツを洗う。 / フライパンを熱する。 / 次に{use}。"
     bracketed = steps.replace("@", wording.bracketed)
-    expect (bracketed, places(supplied, bracketed))
-      == (bracketed, places(supplied, steps.replace("@", wording.plain)))
+    expect (bracketed, places(bracketed)) == (bracketed, places(steps.replace("@", wording.plain)))
 
-    found = samples.printed(supplied, "{pantry} / 塩 適量", bracketed)
+    found = printed("{pantry} / 塩 適量", bracketed)
     expect (
       bracketed,
       found.any(note => note.ends_with("[used-twice]") or note.ends_with("[unclear]")),
@@ -91,15 +80,12 @@ test "brackets may say what a mixture is" {
 }
 
 test "what's in the brackets of a sentence that can't be followed gets only its question" {
-  expect samples.printed(
-    samples.full_dictionary,
-    "豚肉 / なす / しめじ",
-    "豚肉を焼く。 / 野菜(なす、しめじ)をソテーする。",
-  ) == ["7:12: question: what does ソテーする mean? [unclear]"]
+  expect printed("豚肉 / なす / しめじ", "豚肉を焼く。 / 野菜(なす、しめじ)をソテーする。")
+    == ["7:12: question: what does ソテーする mean? [unclear]"]
 }
 
 test "a question quotes what's in the brackets too" {
-  expect samples.printed(samples.full_dictionary, "★酒 / ★塩", "謎の謎★(酒)謎を加える。")
+  expect printed("★酒 / ★塩", "謎の謎★(酒)謎を加える。")
     == ["5:1: question: what does 謎の謎★酒謎 mean? [unclear]"]
 }
 
@@ -112,6 +98,6 @@ test "brackets that name something else still add it" {
   )
   expect verdicts(listed, step) == ""
   expect verdicts("(A)酒 / (B)酒 / (B)塩", "(A)酒(B)塩(B)酒を混ぜる。") == ""
-  expect samples.printed(samples.full_dictionary, "砂糖(A)", "砂糖(C)を混ぜる。")
+  expect printed("砂糖(A)", "砂糖(C)を混ぜる。")
     == ["4:4: problem: no ingredient is marked C (the list has A) [undefined-group]"]
 }

@@ -1,22 +1,4 @@
-import ./samples
-
-fn notes_on(listed: Str, steps: Str) -> List<Note> {
-  report = check(samples.full_dictionary, samples.submission(listed, steps)) catch e {
-    panic("{e.message}")
-  }
-
-  report.notes
-}
-
-// Returns the notes' messages. Those of questions, and no others, end with a question mark.
-fn messages(listed: Str, steps: Str) -> List<Text> {
-  found = notes_on(listed, steps)
-  for note in found {
-    expect note.message.ends_with("?") == (note.severity == :question)
-  }
-
-  found.map(note => note.message)
-}
+import ./samples { checked, messages }
 
 const salad = "トマト 1個 / 砂糖 大さじ3 / ★酢 大さじ1 / ★塩 少々"
 
@@ -25,7 +7,8 @@ test "a recipe that uses everything once gets no notes" {
 }
 
 test "an ingredient that's never added is reported where it's listed" {
-  expect notes_on(salad, "ボウルにトマトと★を入れる").map(note => (note.quote.line, note.kind.code))
+  expect checked(salad, "ボウルにトマトと★を入れる").notes
+      .map(note => (note.quote.line, note.kind.code))
     == [(3, "never-added")]
   expect messages(salad, "トマトを切る / ボウルに砂糖と塩を入れる")
     == ["トマト is prepared in step 1 but never added", "酢 is never added"]
@@ -44,7 +27,7 @@ test "using a group uses each of its members" {
 }
 
 test "a group that the list doesn't have is reported where it's used" {
-  found = notes_on(salad, "トマトに砂糖と★、☆をかける")
+  found = checked(salad, "トマトに砂糖と★、☆をかける").notes
   expect found.map(note => note.message) == ["no ingredient is marked ☆ (the list has ★)"]
   expect found[0].quote.line == 7 and found[0].quote.column == 10
 }
@@ -144,7 +127,8 @@ test "mixing and cooking follow the usual wordings" {
 }
 
 test "a mixture that never reaches the dish is reported where it was last handled" {
-  found = notes_on(stir_fry, "ボウルにAを混ぜておく。 / 油で豚肉と玉ねぎを炒める。 / 皿に盛る。")
+  found =
+    checked(stir_fry, "ボウルにAを混ぜておく。 / 油で豚肉と玉ねぎを炒める。 / 皿に盛る。").notes
   expect found.map(note => note.message)
     == ["the mixture of しょうゆ、砂糖 is set aside in step 1 and never reaches the dish"]
   expect found[0].quote.line == 8 and found[0].quote.text == "混ぜておく"
@@ -226,7 +210,7 @@ test "what's taken out has to come back" {
     stir_fry,
     "{start} / 4. {each("豚肉を戻す", "1を戻す", "2を戻し入れる")}。 / 5. 盛る。",
   ) == []
-  [note] = notes_on(stir_fry, "{start} / 4. 盛る。") else panic("one note")
+  [note] = checked(stir_fry, "{start} / 4. 盛る。").notes else panic("one note")
   expect note.severity == :problem and note.kind == :set_aside and note.quote.text == "取り出す"
   expect note.message.contains("豚肉")
     and note.message.ends_with("is set aside in step 2 and never reaches the dish")
@@ -311,7 +295,7 @@ test "what has been discarded can't be used" {
 }
 
 test "wording that can't be followed yields only a question" {
-  found = notes_on(stir_fry, "油で豚肉と玉ねぎを炒める。 / Aをぶち込む。 / 盛る。")
+  found = checked(stir_fry, "油で豚肉と玉ねぎを炒める。 / Aをぶち込む。 / 盛る。").notes
   expect found.map(note => note.message) == ["what does ぶち込む mean?"]
   expect found[0].quote.line == 9 and found[0].quote.column == 3
   expect messages(
@@ -396,7 +380,8 @@ test "以外 can leave out a mixture, or a food that's in one" {
     ("★とバターを混ぜておく。", "★"),
   )
   steps = "{start} / 玉ねぎをゆでておく。 / 鍋に{sauce}以外の材料を入れる。 / 皿に盛る。"
-  expect notes_on(patty, steps).map(note => (note.severity.name, note.kind.code, note.quote.line))
+  expect checked(patty, steps).notes
+      .map(note => (note.severity.name, note.kind.code, note.quote.line))
     == [("problem", "set-aside", 8)]
   expect messages(patty, "{steps} / 1をかける。") == []
   expect messages("豚肉 / ねぎ", "鍋で豚肉とねぎを煮る。 / ねぎ以外の材料を皿に盛る。")

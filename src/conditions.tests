@@ -1,7 +1,5 @@
 // A condition is passed over without a question, but an unknown word before it isn't.
-import ./check
-import ./dictionary { Dictionary }
-import ./samples
+import ./samples { checked, printed }
 import ./sheet { Sheet }
 
 const listed = "豚肉 200g / 玉ねぎ 1個 / 塩"
@@ -16,44 +14,39 @@ const conditions = [
   "とろみがついたら", "粘りが出たら", "芯まで火が通ったら", "香りがしたら", "色がこんがりしたら",
 ]
 
-fn sheet_rows(supplied: Dictionary, steps: Str) -> List<Text> {
+fn sheet_rows(steps: Str) -> List<Text> {
   var asked = Sheet.new()
-  asked.add("-", check.check(supplied, samples.submission(listed, steps)))
+  asked.add("-", checked(listed, steps))
   asked.rows()
 }
 
 test "an unknown verb before a condition is asked about as it is before a 、, and can be answered" {
   set_time_limit(120s)
-  supplied = samples.full_dictionary
   verb = unknown_verbs[each(0..unknown_verbs.size)]
   for food in ["玉ねぎを", "玉ねぎも", "玉ねぎ1個も", "野菜もさっと", "玉ねぎをフライパンで"] {
     for condition in conditions {
       steps = "フライパンで豚肉を炒める。 / {food}{verb}@{condition}器に盛る。"
       joined = steps.replace("@", "")
-      found = samples.printed(supplied, listed, joined)
-      expect (joined, found)
-        == (joined, samples.printed(supplied, listed, steps.replace("@", "、")))
+      found = printed(listed, joined)
+      expect (joined, found) == (joined, printed(listed, steps.replace("@", "、")))
       expect found.any(note => note.ends_with("[unclear]"))
 
-      rows = sheet_rows(supplied, joined)
-      expect rows.size == 2 and rows == sheet_rows(supplied, steps.replace("@", "、"))
-      expect (joined, samples.printed(supplied, listed, joined, "{verb} = 加えて"))
+      rows = sheet_rows(joined)
+      expect rows.size == 2 and rows == sheet_rows(steps.replace("@", "、"))
+      expect (joined, printed(listed, joined, answers_file: "{verb} = 加えて"))
         == (joined, ["4:1: problem: 塩 is never added [never-added]"])
     }
   }
 }
 
 test "a word that isn't a verb gets its question too, if the condition starts after it" {
-  expect samples.printed(samples.full_dictionary, "玉ねぎ", "玉ねぎをいため火が通ったら盛る。")
+  expect printed("玉ねぎ", "玉ねぎをいため火が通ったら盛る。")
     == ["4:5: question: what does いため mean? [unclear]"]
 }
 
 test "a food isn't lost with an unknown verb before まで" {
-  expect samples.printed(
-    samples.full_dictionary,
-    "玉ねぎ",
-    "玉ねぎもソテーして火が通るまで混ぜる。",
-  ) == ["4:5: question: what does ソテーして mean? [unclear]"]
+  expect printed("玉ねぎ", "玉ねぎもソテーして火が通るまで混ぜる。")
+    == ["4:5: question: what does ソテーして mean? [unclear]"]
 }
 
 test "a condition's own unknown words get no question" {
@@ -70,6 +63,5 @@ test "a condition's own unknown words get no question" {
     "玉ねぎをきれいな焼き色がつくまで炒め、",
     "玉ねぎを加え、玉ねぎも芯に火が通ったら",
   )
-  expect samples.printed(samples.full_dictionary, listed, "豚肉を塩で炒める。{step}器に盛る。")
-    == []
+  expect printed(listed, "豚肉を塩で炒める。{step}器に盛る。") == []
 }

@@ -1,12 +1,6 @@
 // What's deliberately thrown away is never called forgotten, and nothing else goes with it.
-import ./check
-import ./dictionary { Dictionary }
-import ./samples
+import ./samples { checked, printed, unplaced }
 import ./trace
-
-fn printed(listed: Str, steps: Str) -> List<Text> {
-  samples.printed(samples.full_dictionary, listed, steps)
-}
 
 test "it's the peel or the seeds that are thrown away, and not the food" {
   expect printed("ピーマン 2個", "ピーマンは種を取り出して捨てる。 / ピーマンを焼く。") == []
@@ -28,9 +22,7 @@ test "a food is noted just as it would be if its scraps weren't mentioned" {
   )
   end = "フライパンで卵を焼く。 / {each("", "にんじんを加える。")}皿に盛る。"
   problems = [plain, with_scraps].map(start => {
-    printed("にんじん / 卵", "{start} / {end}")
-      .filter(note => note.contains(": problem: "))
-      .map(note => "{note.cut(' ').1 else ""}")
+    unplaced("にんじん / 卵", "{start} / {end}").filter(note => note.starts_with("problem: "))
   })
 
   expect problems[1] == problems[0]
@@ -89,15 +81,14 @@ const trimmings = [
 ]
 
 // Returns each note without its place, and then each move.
-fn outcome(supplied: Dictionary, steps: Str) -> List<Text> {
-  report = check.check(supplied, samples.submission("豚肉 / にんじん 1本 / 大根", steps))
+fn outcome(steps: Str) -> List<Text> {
+  report = checked("豚肉 / にんじん 1本 / 大根", steps)
   report.notes.map(note => "{note.severity.name}: {note.message}")
     + trace.describe(report.kitchen).map(((_, text)) => text)
 }
 
 test "trimming a food has the notes and the trace that cutting it has" {
   set_time_limit(120s)
-  supplied = samples.full_dictionary
   trimming = trimmings[each(0..trimmings.size)]
   for food in ["にんじん", "にんじんと大根", "野菜", "にんじんの半量"] {
     for verb in ["切り落とす", "捨てる", "取り除いておく"] {
@@ -105,8 +96,7 @@ test "trimming a food has the notes and the trace that cutting it has" {
         "鍋に入れる。", "豚肉を焼く。", "豚肉と①を焼く。", "豚肉とにんじんと大根を焼く。",
       ] {
         steps = "{trimming.replace("@", food).replace("%", verb)}。 / {end}"
-        expect (steps, outcome(supplied, steps))
-          == (steps, outcome(supplied, "{food}は切る。 / {end}"))
+        expect (steps, outcome(steps)) == (steps, outcome("{food}は切る。 / {end}"))
       }
     }
   }
@@ -134,6 +124,6 @@ test "a verb that discards more than a place or a length still discards" {
     ("にんじんの上半分を切り落とす", "1/2 of にんじん"),
     ("にんじんは先を1/3切り落とす", "1/3 of にんじん"),
   )
-  expect outcome(samples.full_dictionary, step).filter(row => row.ends_with("discarded"))
+  expect outcome(step).filter(row => row.ends_with("discarded"))
     == ["step 1: {discarded} -> discarded"]
 }

@@ -1,10 +1,5 @@
 // A name may stand for several entries, of which a step means those that an earlier one handled.
-import ./check
-import ./samples
-
-fn verdicts(listed: Str, steps: Str) -> Text {
-  samples.verdicts(samples.full_dictionary, listed, steps)
-}
+import ./samples { checked, verdicts }
 
 table Handling | text: Str                               | is_set_aside: Bool {
   cut          | "@を切る。"                             | false
@@ -18,7 +13,6 @@ table Handling | text: Str                               | is_set_aside: Bool {
 
 test "the dish gets just the vegetables that step 1 handled, and the others are noted" {
   set_time_limit(120s)
-  supplied = samples.full_dictionary
   foods = ["玉ねぎ", "にんじん", "キャベツ"]
   handling = each(Handling.all)
   is_handled = [each(true, false), each(true, false), each(true, false)]
@@ -31,7 +25,7 @@ test "the dish gets just the vegetables that step 1 handled, and the others are 
     for mark in ["", "★"] {
       listed = "{mark}玉ねぎ / にんじん / キャベツ / 豚肉 / 塩 適量"
       steps = "{handling.text.replace("@", handled.join("と"))} / 鍋で豚肉を塩で炒め、{wording}。 / 器に盛る。"
-      report = check.check(supplied, samples.submission(listed, steps))
+      report = checked(listed, steps)
       found = report.notes.map(note => "{note.severity.name} {note.message}")
       expected =
         foods.filter(food => not handled.has(food)).map(food => "problem {food} is never added")

@@ -4,7 +4,7 @@ import ./fraction
 import ./line
 import ./notes { Note }
 import ./recipe
-import ./samples
+import ./samples { checked, printed }
 
 const examples = embed "../examples/"
 
@@ -153,10 +153,9 @@ test "a closing tip on leftovers adds no note, and hides no food that no step ha
   listed = "豚肉 100g / 玉ねぎ 1個 / 卵黄 2個 / 砂糖 大さじ2 / 昆布 / ★酒 / ★塩"
   noun = pick(["余ったタレは", "余った玉ねぎは", "余った材料は", "余ったら", "残りは"], tip.0)
   packing = pick(["", "保存容器に入れて", "刻んでラップに包んで"], tip.1)
-  supplied = samples.full_dictionary
   steps = "{steps_from(clauses)}。"
-  before = check.check(supplied, samples.submission(listed, steps))
-  after = check.check(supplied, samples.submission(listed, "{steps}{noun}{packing}保存できます。"))
+  before = checked(listed, steps)
+  after = checked(listed, "{steps}{noun}{packing}保存できます。")
 
   // If a step has stored a part and the tip stores the rest, it's stored whole, and is noted as
   // such.
@@ -179,7 +178,6 @@ test "a closing tip on leftovers adds no note, and hides no food that no step ha
 
 test "no note says that a step takes none of something" {
   listed = "豚肉 100g / 玉ねぎ 1個 / 砂糖 大さじ2 / ★酒 / ★塩"
-  supplied = samples.full_dictionary
   start = each("", "豚肉と玉ねぎを焼く。", "★を混ぜておく。")
   verb = each("加える", "混ぜる", "盛る", "取っておく", "捨てる", "保存する")
   names = [
@@ -187,7 +185,7 @@ test "no note says that a step takes none of something" {
   ]
   for first in names {
     for second in names {
-      found = samples.printed(supplied, listed, "{start}{first}と{second}を{verb}。")
+      found = printed(listed, "{start}{first}と{second}を{verb}。")
       expect found.filter(note => note.contains("takes 0 of")) == []
     }
   }

@@ -1,10 +1,6 @@
 // How a submission is laid out mustn't change what's found in it.
 import ./recipe
-import ./samples
-
-fn printed(listed: Str, steps: Str) -> List<Text> {
-  samples.printed(samples.full_dictionary, listed, steps)
-}
+import ./samples { printed, unplaced }
 
 test "a step may start with 材料 and a mark" {
   expect printed("豚肉 200g / A酒 大さじ1", "豚肉を焼く。 / 材料(A)を加える。 / 皿に盛る。") == []
@@ -103,15 +99,14 @@ table Marking           | text: Str                                 | has_name: 
 
 test "a group has the same members however it's marked" {
   (marking, mark) = (each(Marking.all), each("★", "A"))
-  supplied = samples.full_dictionary
   listed = "豚肉 200g / {marking.text.replace("@", mark)}"
   for group in [mark, "材料{mark}", if marking.has_name { "タレ" } else { "調味料({mark})" }] {
-    expect samples.printed(supplied, listed, "豚肉に{group}をふる。") == []
-    [half] = samples.printed(supplied, listed, "豚肉に{group}の半量をふる。") else panic("one note")
+    expect printed(listed, "豚肉に{group}をふる。") == []
+    [half] = printed(listed, "豚肉に{group}の半量をふる。") else panic("one note")
     expect half.contains("problem: 1/2 of ") and half.contains("(酒、塩) is left")
   }
 
-  expect samples.printed(supplied, listed, "全ての材料を混ぜる。") == []
+  expect printed(listed, "全ての材料を混ぜる。") == []
 }
 
 test "a size or a unit isn't a mark" {
@@ -136,7 +131,7 @@ test "a remark or a rule can go anywhere in the list, and changes no note" {
   at = each(0..=lines.size)
   listed = (lines[..at].map(row => "{row}") + ["{aside}"] + lines[at..].map(row => "{row}"))
   expect printed(listed.join(" / "), "豚肉にタレをふる。") == []
-  expect printed(listed.join(" / "), "豚肉に酒と塩をふる。").map(note => note.cut(' ').1 else "")
+  expect unplaced(listed.join(" / "), "豚肉に酒と塩をふる。")
     == ["problem: ※ (ナンプラー、こしょう) is never added [never-added]"]
 }
 

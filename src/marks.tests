@@ -1,8 +1,4 @@
-import ./samples
-
-fn printed(listed: Str, steps: Str) -> List<Text> {
-  samples.printed(samples.full_dictionary, listed, steps)
-}
+import ./samples { printed, unplaced }
 
 test "the stars of ☆完成☆ aren't a group" {
   expect printed("豚肉 200g / 塩 少々", "豚肉を焼く。塩をふって☆完成☆") == []
@@ -18,9 +14,9 @@ test "decoration changes no note" {
     "豚肉を焼く♪混ぜる♪、塩を加える♪",
   )
   listed = each("豚肉 200g / 塩 10g", "豚肉 200g / 塩 10g / ★酒 大さじ1")
-  found = printed(listed, decorated.replace("@", mark)).map(note => note.cut(' ').1 else "")
-  plain = printed(listed, decorated.replace("@", "").replace("♪", " "))
-  expect found == plain.map(note => note.cut(' ').1 else "")
+  found = unplaced(listed, decorated.replace("@", mark))
+  plain = unplaced(listed, decorated.replace("@", "").replace("♪", " "))
+  expect found == plain
 }
 
 test "a group that's only left out has to be in the list too" {

@@ -1,7 +1,6 @@
 // Compares the checker with a plain model of the spec's rules, on generated recipes.
-import ./check
 import ./fraction
-import ./samples
+import ./samples { checked, printed }
 
 // The model counts in sixths, and the members are positions among 砂糖, ★酒 and ★塩.
 table Named | text: Str | first: Size | last: Size {
@@ -50,7 +49,7 @@ test "groups, portions and discards agree with a plain count" (generated: List<U
     if is_short or is_repeat { repeats.push(first_use_line + index) }
   }
 
-  report = check.check(samples.full_dictionary, samples.submission(listed, steps))
+  report = checked(listed, steps)
   expect report.notes.all(note => note.severity == :problem)
   var found = report.notes.filter(note => note.kind == :used_twice).map(note => note.quote.line)
   found.dedup()
@@ -106,18 +105,16 @@ test "全ての材料 brings together all that's waiting, and nothing else" (
   earlier: [Earlier; 3],
   is_star_mixed: Bool,
 ) {
-  supplied = samples.full_dictionary
   foods = ["玉ねぎ", "じゃがいも", "にんじん"]
   var start = if is_star_mixed { "別のボウルで★を混ぜておく。" } else { "" }
   for at, done in earlier { start.add(" / {done.before}{foods[at]}{done.after}。") }
   for everything in Everything.all {
     // With no vessel named, things are added to a dish that has just been served.
     if everything == :into_latest and earlier.has(:served) { continue }
-    submission = samples.submission(
+    report = checked(
       "{foods.join(" / ")} / ひき肉 / ★酒 / ★塩",
       "{start} / {everything.text}。 / 別の器に盛る。",
     )
-    report = check.check(supplied, submission)
     places = report.kitchen.items.map(item => item.stock.places())
     [dish] = places[3] else panic("the meat is in one place")
     for at, done in earlier { expect (places[at] == [dish]) == done.is_waiting }
@@ -157,7 +154,6 @@ fn worded(text: Str, food: Str, seasoning: Str) -> Text {
 // This doesn't look at the kitchen, so it sees a bowl that's wrongly taken to be spent or served.
 test "a food that's left waiting is noted at its step exactly if no later step deals with it" {
   set_time_limit(120s)
-  supplied = samples.full_dictionary
   foods = [("なす", "酒"), ("にんじん", "塩")]
   ways = [each(Waiting.all), each(Waiting.all)]
   for fates in Fate.all.flat_map(first => Fate.all.map(second => [first, second])) {
@@ -168,8 +164,7 @@ test "a food that's left waiting is noted at its step exactly if no later step d
     }
 
     steps = "{start}別のフライパンで豚肉を焼く。 / {end}豚肉を別の器に盛る。"
-    submission = samples.submission("豚肉 / なす / にんじん / 酒 / 塩", steps)
-    found = check.check(supplied, submission).notes
+    found = checked("豚肉 / なす / にんじん / 酒 / 塩", steps).notes
     for at, (food, _) in foods {
       lines = found.filter(note => note.message.contains(food)).map(note => note.quote.line)
       expect (steps, lines) == (steps, if fates[at] == :forgotten { [8 + at] } else { List<Int>() })
@@ -205,7 +200,7 @@ test "what's stored and what's still forgotten agree with a plain count" (shares
     }
   }
 
-  report = check.check(samples.full_dictionary, samples.submission(listed, steps))
+  report = checked(listed, steps)
   expect report.notes.all(
     note => note.severity == :problem and note.kind is :never_added | :partly_added
   )
@@ -256,7 +251,6 @@ table Keeping | text: Str {
 // This doesn't look at the kitchen, so it sees a bowl that's wrongly taken for a leftover.
 test "what's stored is noted exactly if the dish gets none of it" {
   set_time_limit(120s)
-  supplied = samples.full_dictionary
   (thing, keeping) = (each(Storable.all), each(Keeping.all))
   stored = "{thing.ready}{keeping.text.replace("@", thing.noun)}"
   for cooking in ["鍋で豚肉を煮る。", "フライパンで豚肉を焼く。", "豚肉を焼く。"] {
@@ -264,7 +258,7 @@ test "what's stored is noted exactly if the dish gets none of it" {
       for is_added in [false, true] {
         adding = if is_added { "{thing.noun}を加える。" } else { "" }
         steps = "{stored} / {cooking}{adding}{ending}"
-        found = check.check(supplied, samples.submission("豚肉 / {thing.foods}", steps)).notes
+        found = checked("豚肉 / {thing.foods}", steps).notes
         expect (steps, found.is_empty()) == (steps, is_added)
         for food in thing.foods.replace("★", "").split_text(" / ") {
           expect (steps, found.any(note => note.message.contains(food))) == (steps, not is_added)
@@ -274,5 +268,5 @@ test "what's stored is noted exactly if the dish gets none of it" {
   }
 
   // With nothing else in the recipe, it's the dish.
-  if keeping != :thawed { expect samples.printed(supplied, thing.foods, stored) == [] }
+  if keeping != :thawed { expect printed(thing.foods, stored) == [] }
 }

@@ -1,5 +1,5 @@
 import ./check { Report }
-import ./samples
+import ./samples { printed }
 import ./trace
 
 const listed = "豚肉 / 豆もやし / 醤油 大さじ2 / カレールー"
@@ -67,12 +67,12 @@ test "a wording may be a word, or a part of what only looks like one" {
 }
 
 test "a long listed name doesn't slow the search for longer words" {
-  found = samples.printed(samples.full_dictionary, "謎".repeat(300), "奥".repeat(1000), "奥 = -")
+  found = printed("謎".repeat(300), "奥".repeat(1000), answers_file: "奥 = -")
   expect found == ["2:1: problem: {"謎".repeat(300)} is never added [never-added]"]
 }
 
 fn notes_on(steps: Str, answers_file: Str) -> List<Text> {
-  samples.printed(samples.full_dictionary, "豚肉 / 醤油 大さじ2", steps, answers_file)
+  printed("豚肉 / 醤油 大さじ2", steps, :full, answers_file)
 }
 
 test "a filler is a word of its own, whatever it or its neighbors spell" {

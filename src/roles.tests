@@ -1,9 +1,5 @@
 // Each noun of a sentence has to go with its own verb.
-import ./samples
-
-fn printed(listed: Str, steps: Str) -> List<Text> {
-  samples.printed(samples.full_dictionary, listed, steps)
-}
+import ./samples { printed, unplaced }
 
 test "what a step says not to take out isn't added again" {
   expect printed("豚肉 / ねぎ", "豚肉を焼く。 / 豚肉を取り出さずにねぎを加える。") == []
@@ -11,14 +7,11 @@ test "what a step says not to take out isn't added again" {
 
 test "saying what not to do to another thing changes no note" {
   set_time_limit(120s)
-  supplied = samples.full_dictionary
   verb = each("取り出さず", "混ぜず", "ひかず", "焼かず", "切らず", "入れず", "溶かず")
   for noun in ["豚肉", "油", "★"] {
     for action in ["ねぎを加える", "ねぎを炒める", "皿にねぎを盛る"] {
       notes = ["", "{noun}を{verb}に"].map(aside => {
-        found =
-          samples.printed(supplied, "豚肉 / ねぎ / 油 / ★酒", "豚肉を焼く。 / {aside}{action}。")
-        found.map(note => "{note.cut(' ').1 else ""}")
+        unplaced("豚肉 / ねぎ / 油 / ★酒", "豚肉を焼く。 / {aside}{action}。")
       })
 
       expect (noun, action, notes[1]) == (noun, action, notes[0])
@@ -70,8 +63,7 @@ test "describing a food by its sauce notes just what adding the sauce does" {
   )
   used = "{sauce}{each("", "の半量")}"
   notes = ["{used}を{described}豚肉を焼く。", "豚肉に{used}を{told}。豚肉を焼く。"].map(step => {
-    found = printed("豚肉 / ★酒 / ★塩", "{start}{step}")
-    found.map(note => "{note.cut(' ').1 else ""}")
+    unplaced("豚肉 / ★酒 / ★塩", "{start}{step}")
   })
 
   expect notes[0] == notes[1]

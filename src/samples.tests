@@ -1,8 +1,11 @@
 // What the other tests share.
 import ./answers
-import ./check
+import ./check { Report }
 import ./dictionary { Dictionary }
+import ./line { Quote }
+import ./notes { Note }
 import ./recipe
+import ./trace
 import ./words { Token, Vocabulary }
 
 pub const dictionary_file: [u8] = embed "../dictionary.txt"
@@ -10,7 +13,7 @@ pub const dictionary_file: [u8] = embed "../dictionary.txt"
 pub const full_dictionary = parsed(dictionary_file.utf8_lossy())
 
 // A site's own dictionary may be this small, so no rule may depend on dictionary.txt.
-pub const small_dictionary = parsed(few_words)
+const small_dictionary = parsed(few_words)
 
 fn parsed(text: Str) -> Dictionary {
   dictionary.parse(text) catch e { panic("line {e.line_number}: {e.message}") }
@@ -22,22 +25,70 @@ pub fn submission(listed: Str, steps: Str) -> Text {
   "材料\n{listed.replace(" / ", "\n")}\n作り方\n{steps.replace(" / ", "\n")}\n"
 }
 
-// Returns each note as the command prints it, without the file's name.
-pub fn printed(
-  supplied: Dictionary,
-  listed: Str,
-  steps: Str,
-  answers_file: Str = "",
-) -> List<Text> {
+// Which dictionary a submission is checked with. With `both`, they have to give the same notes.
+pub type Words = full | small | both
+
+pub fn checked(listed: Str, steps: Str, words: Words = :full, answers_file: Str = "") -> Report {
   answered = answers.parse(answers_file) catch e { panic("{e.message}") }
+  supplied = if words == :full { full_dictionary } else { small_dictionary }
   report = check.check(supplied, submission(listed, steps), answered) catch e {
     panic("{e.message}")
   }
 
-  report.notes.map(note => {
-    place = "{note.quote.line}:{note.quote.written_column}"
-    "{place}: {note.severity.name}: {note.message} [{note.kind.code}]"
-  })
+  if words == :both {
+    expect report.notes.map(as_printed) == printed(listed, steps, :full, answers_file)
+  }
+
+  report
+}
+
+fn at_place(quote: Quote, text: Str) -> Text { "{quote.line}:{quote.written_column}: {text}" }
+
+fn without_place(note: Note) -> Text { "{note.severity.name}: {note.message} [{note.kind.code}]" }
+
+fn as_printed(note: Note) -> Text { at_place(note.quote, without_place(note)) }
+
+// Returns each note as the command prints it, without the file's name.
+pub fn printed(
+  listed: Str,
+  steps: Str,
+  words: Words = :full,
+  answers_file: Str = "",
+) -> List<Text> {
+  checked(listed, steps, words, answers_file).notes.map(as_printed)
+}
+
+// Like `printed`, but without the lines and columns, for comparing two wordings of a recipe.
+pub fn unplaced(listed: Str, steps: Str, words: Words = :full) -> List<Text> {
+  checked(listed, steps, words).notes.map(without_place)
+}
+
+// Returns each note's line, severity and code, as in "3 problem never-added".
+pub fn outline(listed: Str, steps: Str, words: Words = :full) -> List<Text> {
+  checked(listed, steps, words).notes
+    .map(note => "{note.quote.line} {note.severity.name} {note.kind.code}")
+}
+
+// Returns the notes' messages. Those of questions, and no others, end with a question mark.
+pub fn messages(listed: Str, steps: Str) -> List<Text> {
+  found = checked(listed, steps).notes
+  for note in found {
+    expect note.message.ends_with("?") == (note.severity == :question)
+  }
+
+  found.map(note => note.message)
+}
+
+// Returns each note's severity and the ingredients that it's about, as in "question 水、塩".
+pub fn verdicts(listed: Str, steps: Str) -> Text {
+  report = checked(listed, steps)
+  report.notes.map(note => "{note.severity.name} {report.kitchen.names(note.items)}").join(", ")
+}
+
+// Returns each line of the trace, without the file's name.
+pub fn traced(listed: Str, steps: Str, words: Words = :full) -> List<Text> {
+  trace.describe(checked(listed, steps, words).kitchen)
+    .map(((quote, text)) => at_place(quote, text))
 }
 
 // Returns the sentences of a submission's first step.
@@ -45,12 +96,6 @@ pub fn sentences(listed: Str, steps: Str) -> List<List<Token>> {
   supplied = full_dictionary
   read = recipe.read(supplied, submission(listed, steps)) catch e { panic("{e.message}") }
   Vocabulary.new(supplied, read.ingredients).sentences(supplied, read.steps[0])
-}
-
-// Returns each note's severity and the ingredients that it's about, as in "question 水、塩".
-pub fn verdicts(supplied: Dictionary, listed: Str, steps: Str) -> Text {
-  report = check.check(supplied, submission(listed, steps)) catch e { panic("{e.message}") }
-  report.notes.map(note => "{note.severity.name} {report.kitchen.names(note.items)}").join(", ")
 }
 
 pub const few_words = """

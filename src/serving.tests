@@ -1,9 +1,5 @@
 // What's only resting on a plate, or is only finished as a sauce, hasn't reached the dish.
-import ./samples
-
-fn printed(listed: Str, steps: Str) -> List<Text> {
-  samples.printed(samples.full_dictionary, listed, steps)
-}
+import ./samples { printed, verdicts }
 
 test "meat that's taken out onto a plate, and a finished sauce, can still be forgotten" {
   expect printed("豚肉 / ねぎ", "豚肉を焼いていったん皿に取る。 / ねぎを炒める。 / 器に盛る。").size
@@ -66,13 +62,8 @@ test "a plate gets no note if it's served last, or anything goes onto it or come
   expect printed("豚肉 / ねぎ", steps.replace("@", moving)) == []
 }
 
-fn verdicts(listed: Str, steps: Str) -> Text {
-  samples.verdicts(samples.full_dictionary, listed, steps)
-}
-
 // The rice is served too, so that nothing passes by being taken for the dish.
 test "a topping with no noun is served with all that's on the plate" {
-  supplied = samples.full_dictionary
   start = each(
     "フライパンで豚肉となすを焼き、皿に@。",
     "フライパンで豚肉を焼き、皿に@。 / なすを焼き、皿に@。",
@@ -85,8 +76,7 @@ test "a topping with no noun is served with all that's on the plate" {
       ("★ねぎ / ★塩", "添える"),
     ] {
       steps = "{start} / {topping}{verb}。 / ご飯を器に盛る。"
-      expect (steps, samples.printed(supplied, "豚肉 / なす / ご飯 / {listed}", steps))
-        == (steps, List<Text>())
+      expect (steps, printed("豚肉 / なす / ご飯 / {listed}", steps)) == (steps, List<Text>())
     }
   }
 }

@@ -1,6 +1,6 @@
 import ./recipe
 import ./rewording
-import ./samples
+import ./samples { printed }
 
 // Returns the sheet for these submissions, each of which has a name, a list and steps.
 fn sheet_for(run: [(Str, Str, Str)], answers_file: Str = "") -> List<Text> {
@@ -22,8 +22,7 @@ test "each wording comes once, by its first place" {
 
 test "other questions, and wordings that would spoil their line, are left out" {
   steps = each("それを焼く", "タレをかける", "③を焼く", "塩を", "謎=謎を焼く", "謎#に塩をふる")
-  expect samples.printed(samples.full_dictionary, "塩", steps)
-    .any(note => note.ends_with("[unclear]"))
+  expect printed("塩", steps).any(note => note.ends_with("[unclear]"))
   expect sheet_for([("a", "塩", steps)]) == []
 }
 
@@ -93,7 +92,7 @@ test "a wording is spelled as it's written, one line at a time" {
 }
 
 test "a question and a suggestion still go by the words alone" {
-  expect samples.printed(samples.full_dictionary, "塩", "塩をソテー(強め)する")
+  expect printed("塩", "塩をソテー(強め)する")
     == ["4:3: question: what does ソテー強めする mean? [unclear]"]
   expect sheet_for([("a", "オニオンスライス", "オニオン スライスを焼く")])
     == ["[a]", "オニオン スライス = ? オニオンスライス # a:4"]

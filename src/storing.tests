@@ -1,25 +1,10 @@
 // A leftover that's stored for another day isn't forgotten, and nothing else goes with it.
-import ./check
-import ./samples
-import ./trace
+import ./samples { printed, traced, verdicts }
 
 const pork = "豚肉 200g / ★しょうゆ 大さじ2 / ★みりん 大さじ2"
 const with_onion = "豚肉 200g / 玉ねぎ 1個"
 const half_sauce = "ボウルで★を混ぜてタレを作る。 / フライパンで豚肉を焼き、タレの半量を加える。"
 const half_onion = "フライパンで豚肉と玉ねぎの半量を炒める。"
-
-fn printed(listed: Str, steps: Str) -> List<Text> {
-  samples.printed(samples.full_dictionary, listed, steps)
-}
-
-fn traced(listed: Str, steps: Str) -> List<Text> {
-  report = check.check(samples.full_dictionary, samples.submission(listed, steps)) catch e {
-    panic("{e.message}")
-  }
-
-  trace.describe(report.kitchen)
-    .map(((quote, text)) => "{quote.line}:{quote.written_column}: {text}")
-}
 
 // Returns what each line of the trace says is stored.
 fn stored_by(listed: Str, steps: Str) -> List<Text> {
@@ -127,7 +112,7 @@ test "a tip doesn't excuse what no step has used" {
     ),
   )
   without = steps + each("", " / 器に盛る。")
-  expect samples.verdicts(samples.full_dictionary, listed, without).starts_with("problem")
+  expect verdicts(listed, without).starts_with("problem")
   expect printed(listed, "{without} / {tip}。") == printed(listed, without)
 }
 
@@ -277,14 +262,13 @@ test "a recipe that serves nothing may end by storing what it has made, and noth
     (pork, "豚肉は冷凍する。 / ボウルで★を混ぜて保存する。", "problem 豚肉"),
     (with_onion, "鍋で豚肉を煮て保存する。 / 玉ねぎは冷凍する。", "problem 玉ねぎ"),
   )
-  expect samples.verdicts(samples.full_dictionary, listed, steps) == noted
+  expect verdicts(listed, steps) == noted
 }
 
 test "storing some of a group doesn't make a leftover of a member that's all stored" {
   steps =
     "豚肉を焼く。 / 塩の1/6は保存できます。 / ★の1/6は保存できます。 / 残りの塩は保存できます。"
-  expect samples.verdicts(samples.full_dictionary, "豚肉 / ★酒 / ★塩", steps)
-    == "problem 酒, problem 塩"
+  expect verdicts("豚肉 / ★酒 / ★塩", steps) == "problem 酒, problem 塩"
 }
 
 test "a dish that ends in the fridge has leftovers too" {
@@ -308,8 +292,7 @@ test "a tip doesn't excuse the rest of what has only been stored" {
 
 test "boxing a leftover doesn't excuse what's in the container already" {
   steps = "鍋で豚肉と★の半量を煮る。 / 保存袋になすを入れる。残りの★を保存袋に入れて冷凍する。 / 豚肉を盛る。"
-  expect samples.verdicts(samples.full_dictionary, "{pork} / なす", steps)
-    == "problem しょうゆ、みりん、なす"
+  expect verdicts("{pork} / なす", steps) == "problem しょうゆ、みりん、なす"
 }
 
 test "a sound recipe gets no note for storing something whole" {

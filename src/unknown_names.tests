@@ -1,9 +1,5 @@
 // A listed name that the dictionary lacks may be one of a family, or may not be a food at all.
-import ./samples
-
-fn verdicts(listed: Str, steps: Str) -> Text {
-  samples.verdicts(samples.full_dictionary, listed, steps)
-}
+import ./samples { verdicts }
 
 test "an unknown name is only a question exactly if a step adds a family by its name" {
   (family, member) = each(("野菜", "なす"), ("きのこ", "しめじ"), ("魚", "鮭"))
@@ -30,7 +26,6 @@ test "what a family can't explain is still a problem" {
 }
 
 test "a food is in the list whether the dictionary has it or not" {
-  supplied = samples.full_dictionary
   layout = each(
     "豚肉 200g、@ 小さじ2",
     "豚肉 200g, @小さじ2",
@@ -51,7 +46,7 @@ test "a food is in the list whether the dictionary has it or not" {
   ] {
     listed = layout.replace("@", name)
     found = ["", "{name}を加える。", "{name}小さじ1を加える。"].map(
-      step => samples.verdicts(supplied, listed, "豚肉を焼く。{step}")
+      step => verdicts(listed, "豚肉を焼く。{step}")
     )
     expect (listed, found.join("; ")) == (listed, "{severity} {name}; ; problem {name}")
   }

@@ -1,9 +1,5 @@
 // Foods that a step names only to say how long it cooks them.
-import ./samples
-
-fn verdicts(listed: Str, steps: Str) -> Text {
-  samples.verdicts(samples.full_dictionary, listed, steps)
-}
+import ./samples { verdicts }
 
 // `@` is what's described.
 table Until | text: Str {
@@ -26,7 +22,6 @@ const stir_fry = "豚肉 / ★なす / ★ピーマン / バター / 酒"
 
 test "in a pan with no food, describing foods gives the notes that cooking them does" {
   set_time_limit(120s)
-  supplied = samples.full_dictionary
   (until, subject) = (each(Until.all).text, each(Subject.all).text)
   verb = if until.contains("混ぜながら") { "炒めて混ぜる" } else { "炒める" }
   starts = [
@@ -42,8 +37,7 @@ test "in a pan with no food, describing foods gives the notes that cooking them 
     for end in ["", "豚肉と酒を加える。", "ピーマンを加える。"] {
       steps = "{start}{until.replace("@", subject)} / {end}器に盛る。"
       direct = "{start}{subject}を{verb}。 / {end}器に盛る。"
-      expect (steps, samples.verdicts(supplied, stir_fry, steps))
-        == (steps, samples.verdicts(supplied, stir_fry, direct))
+      expect (steps, verdicts(stir_fry, steps)) == (steps, verdicts(stir_fry, direct))
     }
   }
 }

@@ -1,16 +1,12 @@
 // Everyday wordings of home recipes. A sound recipe gets no problem, and a forgotten food does.
 import ./fraction
-import ./samples
-
-fn printed(listed: Str, steps: Str) -> List<Text> {
-  samples.printed(samples.small_dictionary, listed, steps)
-}
+import ./samples { printed, unplaced }
 
 test "a marked heading names a group, and isn't an ingredient" {
   listed = "豚肉 200g / ■甘酢 / 醤油 大さじ2 / 酢 大さじ2"
   start = "1. フライパンで豚肉を焼く。"
-  expect printed(listed, "{start} / 2. 甘酢を加える。 / 3. 皿に盛る。") == []
-  expect printed(listed, "{start} / 2. 醤油を加える。 / 3. 皿に盛る。")
+  expect printed(listed, "{start} / 2. 甘酢を加える。 / 3. 皿に盛る。", :small) == []
+  expect printed(listed, "{start} / 2. 醤油を加える。 / 3. 皿に盛る。", :small)
     == ["5:1: problem: 酢 is never added [never-added]"]
 }
 
@@ -20,9 +16,9 @@ test "steps may call a marked heading's group by its name or its mark" {
   heading = each("{mark}{name}", "({mark}) {name}", "{name}({mark})")
   listed = "豚肉 200g / {heading} / 醤油 大さじ2 / 酢 大さじ2"
   group = each(name, mark, "{name}の材料", "{mark}{name}", "{mark}の{name}")
-  expect printed(listed, "豚肉を焼く。 / {group}を加える。") == []
-  expect printed(listed, "{group}を混ぜておく。 / 豚肉を焼き、{name}を加える。") == []
-  [note] = printed(listed, "豚肉を焼く。 / {group}の1/3を加える。") else panic("one note")
+  expect printed(listed, "豚肉を焼く。 / {group}を加える。", :small) == []
+  expect printed(listed, "{group}を混ぜておく。 / 豚肉を焼き、{name}を加える。", :small) == []
+  [note] = printed(listed, "豚肉を焼く。 / {group}の1/3を加える。", :small) else panic("one note")
   expect note.contains("problem: 2/3 of {mark} (醤油、酢) is left")
 }
 
@@ -30,11 +26,16 @@ test "全ての材料 takes the crumbs that were soaked" {
   expect printed(
     "ひき肉 200g / パン粉 大さじ3 / 牛乳 大さじ2",
     "1. パン粉は牛乳に浸しておく。 / 2. ボウルに全ての材料を入れてこねる。 / 3. フライパンで焼く。 / 4. 皿に盛る。",
+    :small,
   ) == []
 }
 
 test "a food is cooked in the butter that was just melted" {
-  expect printed("豚肉 200g / バター 10g", "1. バターを溶かし、豚肉を焼く。 / 2. 皿に盛る。") == []
+  expect printed(
+    "豚肉 200g / バター 10g",
+    "1. バターを溶かし、豚肉を焼く。 / 2. 皿に盛る。",
+    :small,
+  ) == []
 }
 
 test "melting butter gets a pan ready, just as heating it does" {
@@ -58,8 +59,8 @@ test "melting butter gets a pan ready, just as heating it does" {
   steps = "{before}{butter}を熱し{after} / 皿に盛る。"
 
   // The verbs differ in length, so the columns do.
-  melted = printed(listed, steps.replace("熱し", "溶かし")).map(note => note.cut(' ').1 else "")
-  expect melted == printed(listed, steps).map(note => note.cut(' ').1 else "")
+  melted = unplaced(listed, steps.replace("熱し", "溶かし"), :small)
+  expect melted == unplaced(listed, steps, :small)
 }
 
 test "what's melted or beaten for later isn't cooked in" {
@@ -72,9 +73,9 @@ test "what's melted or beaten for later isn't cooked in" {
     ("片栗粉", "片栗粉を水で溶かし、"),
   )
   listed = "豚肉 200g / {food} 10g"
-  [note] = printed(listed, "{start}豚肉を焼く。 / 皿に盛る。") else panic("one note")
+  [note] = printed(listed, "{start}豚肉を焼く。 / 皿に盛る。", :small) else panic("one note")
   expect note.contains("problem: {food} ") and note.contains("never reaches the dish")
-  expect printed(listed, "{start}豚肉を焼く。 / {food}を加える。 / 皿に盛る。") == []
+  expect printed(listed, "{start}豚肉を焼く。 / {food}を加える。 / 皿に盛る。", :small) == []
 }
 
 test "a later step may show what the melted butter is for" {
@@ -82,19 +83,22 @@ test "a later step may show what the melted butter is for" {
     "バターを溶かし、豚肉を焼く。 / 溶かしたバターを加える。",
     "バターを溶かす。 / 豚肉を焼く。 / {each("バター", "★", "1", "タレ")}を加える。",
   )
-  expect printed("豚肉 200g / ★バター 10g", "{steps} / 皿に盛る。") == []
+  expect printed("豚肉 200g / ★バター 10g", "{steps} / 皿に盛る。", :small) == []
 }
 
 test "melted butter goes into the pan that the sentence then names" {
-  expect printed("豚肉 200g / バター 10g", "バターを溶かし、フライパンで豚肉を焼く。 / 皿に盛る。")
-    == []
+  expect printed(
+    "豚肉 200g / バター 10g",
+    "バターを溶かし、フライパンで豚肉を焼く。 / 皿に盛る。",
+    :small,
+  ) == []
 }
 
 test "the mashed half of a banana isn't the sliced half" {
   listed = "バナナ 1本 / 薄力粉 100g / 卵 1個"
   start = "1. バナナは半分をつぶし、残りは輪切りにする。 / 2. ボウルに卵、薄力粉、つぶしたバナナを入れて混ぜる。 / 3. フライパンで焼く。"
-  expect printed(listed, "{start} / 4. 皿に盛り、残りのバナナをのせる。") == []
-  expect printed(listed, "{start} / 4. 皿に盛る。")
+  expect printed(listed, "{start} / 4. 皿に盛り、残りのバナナをのせる。", :small) == []
+  expect printed(listed, "{start} / 4. 皿に盛る。", :small)
     == ["2:1: problem: 1/2 of バナナ is left after step 2 and never added [partly-added]"]
 }
 
@@ -139,7 +143,7 @@ test "each preparation takes its own portion, and what's left is reported exactl
     sliced -= from_sliced
   }
 
-  found = printed("バナナ 3本 / 卵 1個", "{steps} / 皿に盛る。")
+  found = printed("バナナ 3本 / 卵 1個", "{steps} / 皿に盛る。", :small)
   left = mashed + sliced
   expect found.all(note => note.contains(": problem: "))
   expect found.count(note => note.ends_with("[used-twice]")) == repeats
@@ -153,6 +157,7 @@ test "水溶き片栗粉 is the starch that's waiting in water, and not the coat
   expect printed(
     "豚肉 200g / 片栗粉 大さじ1 / ★片栗粉 小さじ1 / ★水 小さじ2",
     "1. 豚肉に片栗粉をまぶす。★は混ぜておく。 / 2. フライパンで豚肉を焼く。 / 3. {each("★の", "")}水溶き片栗粉を加える。 / 4. 皿に盛る。",
+    :small,
   ) == []
 }
 
@@ -171,12 +176,13 @@ test "水溶き片栗粉 takes its share of the waiting mixture, and nothing els
   )
   foods = "豚肉 200g / {listed}"
   coated = "豚肉に片栗粉をまぶす。{mixing} / フライパンで豚肉を焼く。"
-  expect printed(foods, "{coated} / {starch}を加える。 / 皿に盛る。") == []
+  expect printed(foods, "{coated} / {starch}を加える。 / 皿に盛る。", :small) == []
 
-  [third] = printed(foods, "{coated} / {starch}の1/3を加える。 / 皿に盛る。") else panic("one note")
+  [third] =
+    printed(foods, "{coated} / {starch}の1/3を加える。 / 皿に盛る。", :small) else panic("one note")
   expect third.contains("problem: 2/3 of ") and third.ends_with("[set-aside]")
 
-  [uncoated] = printed(foods, "{mixing} / 豚肉を焼く。 / {starch}を加える。 / 皿に盛る。")
+  [uncoated] = printed(foods, "{mixing} / 豚肉を焼く。 / {starch}を加える。 / 皿に盛る。", :small)
     else panic("one note")
   expect uncoated.ends_with(":1: problem: 片栗粉 is never added [never-added]")
 }
@@ -187,7 +193,8 @@ test "starch that's listed twice can still be used once too often" {
     "卵に片栗粉をまぶして焼く。 / 豚肉と★を加える。",
     "卵と豚肉を焼き、水溶き片栗粉を加える。 / 水溶き片栗粉を加える。",
   )
-  [note] = printed(listed, "豚肉に片栗粉をまぶす。★は混ぜておく。 / {steps}") else panic("one note")
+  [note] = printed(listed, "豚肉に片栗粉をまぶす。★は混ぜておく。 / {steps}", :small)
+    else panic("one note")
   expect note.contains("problem: 片栗粉 is used again")
 }
 
@@ -195,6 +202,7 @@ test "the mark before 水溶き片栗粉 has to be in the list" {
   expect printed(
     "豚肉 / ★片栗粉 小さじ1 / ★水",
     "★は混ぜておく。 / 豚肉を焼き、☆の水溶き片栗粉を加える。",
+    :small,
   ) == ["7:7: problem: no ingredient is marked ☆ (the list has ★) [undefined-group]"]
 }
 
@@ -202,6 +210,7 @@ test "a listed pinch that's used twice gets a question" {
   expect printed(
     "豚肉 200g / 塩 少々",
     "1. 豚肉に塩をふる。 / 2. フライパンで豚肉を焼く。 / 3. 塩で味を調える。 / 4. 皿に盛る。",
+    :small,
   )
     == [
       "7:4: question: 塩 is used again, but none is left after step 1, or do the steps mean something else? [used-twice]",
@@ -226,12 +235,12 @@ test "running out is a problem only if what ran out was listed exactly" {
     "豚肉に★の半量をふる。 / ★の2/3を加える。",
     "★を混ぜておく。 / 豚肉に1をふる。 / 1を加える。",
   )
-  [note] = printed(listed, steps) else panic("one note")
+  [note] = printed(listed, steps, :small) else panic("one note")
   expect note.ends_with("[used-twice]") and note.contains(": problem: ") == is_exact
 
   // However it's listed, it mustn't be forgotten.
-  [forgotten] = printed(listed, "豚肉を焼く。") else panic("one note")
+  [forgotten] = printed(listed, "豚肉を焼く。", :small) else panic("one note")
   expect forgotten.contains(": problem: ") and forgotten.ends_with("[never-added]")
-  [half] = printed(listed, "豚肉に★の半量をふる。") else panic("one note")
+  [half] = printed(listed, "豚肉に★の半量をふる。", :small) else panic("one note")
   expect half.contains(": problem: 1/2 of ")
 }
