@@ -162,3 +162,11 @@ test "the list's order holds among the entries that an amount fits, or if it fit
   found = checked("卵 / {listed}", "卵を焼く。 / {used}を加える。").notes
   expect found.map(note => note.quote.line) == forgotten
 }
+
+test "an amount chooses between two entries with one name" {
+  expect printed(
+    "砂糖 30g / バター 10g / 卵 2個 / 牛乳 200ml / 砂糖 50g",
+    "1. ボウルに卵と牛乳と砂糖50gを入れて混ぜる。 / 2. フライパンにバターと砂糖30gを入れて熱する。 / 3. ①を加えて焼き、器に盛る。",
+    :small,
+  ) == []
+}

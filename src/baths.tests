@@ -1,5 +1,5 @@
 // Listed water and salt that a step only implies.
-import ./samples { verdicts }
+import ./samples { printed, verdicts }
 
 table Wetting | text: Str                | implies: Str {
   boiled      | "なすをゆでる"           | "水"
@@ -65,4 +65,20 @@ test "pouring water off doesn't hide the water that's for something else" {
 test "boiling in a sentence that can't be followed makes no problem of its water" {
   expect verdicts("パスタ / 豚肉 / 水", "パスタをゆで、豚肉をソテーする。")
     == "question 水, question パスタ、豚肉"
+}
+
+test "implied water and salt get no note once they're poured off" {
+  expect printed(
+    "パスタ 100g / 水 1000ml / 塩 10g / バター 10g / 醤油 小さじ1",
+    "1. パスタを塩ゆでする。 / 2. 湯を切り、バターを和える。 / 3. 器に盛る。",
+    :small,
+  ) == ["6:1: problem: 醤油 is never added [never-added]"]
+}
+
+test "implied water gets a question if the food is only dried" {
+  expect printed(
+    "じゃがいも 2個 / 豚肉 200g / 水 400ml / 醤油 大さじ2",
+    "1. じゃがいもを水にさらし、水気を切る。 / 2. 鍋で豚肉とじゃがいもを炒め、醤油を加えて煮る。 / 3. 器に盛る。",
+    :small,
+  ) == ["4:1: question: 水 is never added, or do the steps mean something else? [never-added]"]
 }

@@ -101,3 +101,26 @@ test "brackets that name something else still add it" {
   expect printed("砂糖(A)", "砂糖(C)を混ぜる。")
     == ["4:4: problem: no ingredient is marked C (the list has A) [undefined-group]"]
 }
+
+test "brackets that only say which food is meant add nothing more" {
+  expect printed(
+    "卵黄 2個 / 砂糖(A) 20g / 卵白 2個 / 砂糖(B) 40g",
+    "1. ボウルに卵黄と砂糖(A)を入れて混ぜる。 / 2. 別のボウルで卵白と砂糖(B)を泡立てる。 / 3. ①に②を加え、型に流して焼く。",
+    :small,
+  ) == []
+  expect printed(
+    "卵黄 2個 / 砂糖(A) 20g / 卵白 2個 / 砂糖(B) 40g",
+    "1. ボウルに卵黄を入れて混ぜる。 / 2. 別のボウルで卵白と砂糖(B)を泡立てる。 / 3. ①に②を加え、型に流して焼く。",
+    :small,
+  ) == ["3:1: problem: 砂糖 is never added [never-added]"]
+  expect printed(
+    "豚肉 200g / ★しょうゆ 大さじ2 / ★みりん 大さじ2",
+    "1. フライパンで豚肉を炒める。 / 2. ★の調味料(しょうゆ、みりん)を加える。 / 3. 器に盛る。",
+    :small,
+  ) == []
+  expect printed(
+    "豚肉 200g / 玉ねぎ 1個",
+    "1. 玉ねぎを切る。 / 2. フライパンで豚肉を炒め、玉ねぎ(①)を加える。 / 3. 器に盛る。",
+    :small,
+  ) == []
+}

@@ -65,3 +65,21 @@ test "a condition's own unknown words get no question" {
   )
   expect printed(listed, "豚肉を塩で炒める。{step}器に盛る。") == []
 }
+
+test "an unknown verb before a condition gets a question" {
+  expect printed(
+    "豚肉 200g / 玉ねぎ 1個",
+    "1. 豚肉を炒める。 / 2. 玉ねぎもソテーして火が通ったら器に盛る。",
+    :small,
+  ) == ["6:8: question: what does ソテーして mean? [unclear]"]
+  expect printed(
+    "豚肉 200g / 玉ねぎ 1個",
+    "1. 豚肉を炒める。 / 2. 玉ねぎをいためて色が変わったら器に盛る。",
+    :small,
+  ) == ["6:8: question: what does いためて mean? [unclear]"]
+  expect printed(
+    "豚肉 200g / 玉ねぎ 1個",
+    "1. 豚肉を炒める。 / 2. 豚肉の色が変わったら玉ねぎを加え、玉ねぎに火が通ったら器に盛る。",
+    :small,
+  ) == []
+}

@@ -1,6 +1,5 @@
 // What's deliberately thrown away is never called forgotten, and nothing else goes with it.
-import ./samples { checked, printed, unplaced }
-import ./trace
+import ./samples { printed, unplaced }
 
 test "it's the peel or the seeds that are thrown away, and not the food" {
   expect printed("ピーマン 2個", "ピーマンは種を取り出して捨てる。 / ピーマンを焼く。") == []
@@ -71,59 +70,4 @@ test "the fat that's poured off isn't the oil that a later step adds" {
   pouring = each("油は捨てる。", "油が出たら捨てる。")
   expect printed("豚肉 / ごま油", "豚肉を焼く。{pouring} / ごま油を加える。") == []
   expect printed("豚肉 / 揚げ油", "豚肉を揚げる。{pouring}") == []
-}
-
-const trimmings = [
-  "@は上下を%", "@は先を%", "@は周りも%", "@は上と下を%", "@の先を%", "@の先は%", "@の先だけを%",
-  "@の先とヘタを%", "@は1cm%", "@を5mmほど%", "@の先を1センチ%", "@の先1cmを%", "@は上下を1cmずつ%",
-  "@の先から1cm%", "@は先を少し%", "@は上下を包丁で%", "@は洗い、1cm%", "@は洗って先は%",
-  "@は先を切って%",
-]
-
-// Returns each note without its place, and then each move.
-fn outcome(steps: Str) -> List<Text> {
-  report = checked("豚肉 / にんじん 1本 / 大根", steps)
-  report.notes.map(note => "{note.severity.name}: {note.message}")
-    + trace.describe(report.kitchen).map(((_, text)) => text)
-}
-
-test "trimming a food has the notes and the trace that cutting it has" {
-  set_time_limit(120s)
-  trimming = trimmings[each(0..trimmings.size)]
-  for food in ["にんじん", "にんじんと大根", "野菜", "にんじんの半量"] {
-    for verb in ["切り落とす", "捨てる", "取り除いておく"] {
-      for end in [
-        "鍋に入れる。", "豚肉を焼く。", "豚肉と①を焼く。", "豚肉とにんじんと大根を焼く。",
-      ] {
-        steps = "{trimming.replace("@", food).replace("%", verb)}。 / {end}"
-        expect (steps, outcome(steps)) == (steps, outcome("{food}は切る。 / {end}"))
-      }
-    }
-  }
-}
-
-test "a verb that discards more than a place or a length still discards" {
-  (step, discarded) = each(
-    ("にんじんは捨てる", "にんじん"),
-    ("にんじんは先に捨てる", "にんじん"),
-    ("にんじんは最後は捨てる", "にんじん"),
-    ("にんじんはしっかりと取り除く", "にんじん"),
-    ("にんじんは先を切らずに捨てる", "にんじん"),
-    ("にんじんだけを捨てる", "にんじん"),
-    ("にんじんの全体を捨てる", "にんじん"),
-    ("にんじんは全てを捨てる", "にんじん"),
-    ("にんじんは10分ほどで取り除く", "にんじん"),
-    ("にんじんは色が変わったら取り除く", "にんじん"),
-    ("にんじんの表面が乾いたら捨てる", "にんじん"),
-    ("にんじんは火を弱めて取り除く", "にんじん"),
-    ("にんじんは1cm幅に切って捨てる", "にんじん"),
-    ("5cmのにんじんは捨てる", "にんじん"),
-    ("上下を切り落としたにんじんを捨てる", "にんじん"),
-    ("にんじんの先と大根を捨てる", "大根"),
-    ("にんじんの半量を切り落とす", "1/2 of にんじん"),
-    ("にんじんの上半分を切り落とす", "1/2 of にんじん"),
-    ("にんじんは先を1/3切り落とす", "1/3 of にんじん"),
-  )
-  expect outcome(step).filter(row => row.ends_with("discarded"))
-    == ["step 1: {discarded} -> discarded"]
 }

@@ -1,5 +1,5 @@
 // A name may stand for several entries, of which a step means those that an earlier one handled.
-import ./samples { checked, verdicts }
+import ./samples { checked, printed, verdicts }
 
 table Handling | text: Str                               | is_set_aside: Bool {
   cut          | "@を切る。"                             | false
@@ -75,4 +75,32 @@ test "a vegetable that a step only stores or throws away isn't one that it has h
   start = "なすを切る。キャベツの半量は{each("冷凍する", "捨てる")}。"
   expect verdicts("豚肉 / なす / キャベツ", "{start} / 豚肉を焼き、①の野菜を加える。")
     == "problem キャベツ"
+}
+
+test "①の野菜 and 野菜を戻す mean just the vegetables that were handled" {
+  expect printed(
+    "豚肉 200g / 玉ねぎ 1個 / にんじん 1本 / キャベツ 2枚",
+    "1. 玉ねぎとにんじんを切る。 / 2. フライパンで豚肉を炒め、①の野菜を加える。 / 3. 器に盛る。",
+    :small,
+  ) == ["5:1: problem: キャベツ is never added [never-added]"]
+  expect printed(
+    "豚肉 200g / 玉ねぎ 1個 / にんじん 1本 / キャベツ 2枚",
+    "1. フライパンで玉ねぎとにんじんを炒めて取り出す。 / 2. 豚肉を炒め、①の野菜を戻す。 / 3. 器に盛り、キャベツを添える。",
+    :small,
+  ) == []
+  expect printed(
+    "豚肉 200g / 玉ねぎ 1個 / にんじん 1本 / キャベツ 2枚",
+    "1. フライパンで玉ねぎとにんじんを炒めて取り出す。 / 2. 豚肉を炒め、炒めた野菜を戻す。 / 3. 器に盛り、キャベツを添える。",
+    :small,
+  ) == []
+  expect printed(
+    "豚肉 200g / 玉ねぎ 1個 / にんじん 1本 / キャベツ 2枚",
+    "1. フライパンで玉ねぎとにんじんを炒めて取り出す。 / 2. 豚肉を炒め、野菜を戻す。 / 3. 器に盛り、キャベツを添える。",
+    :small,
+  ) == []
+  expect printed(
+    "豚肉 200g / 玉ねぎ 1個 / 【ソース】 / 玉ねぎ 1/4個 / しょうゆ 大さじ1",
+    "1. フライパンで玉ねぎを炒めて取り出す。 / 2. 豚肉を焼き、①の玉ねぎを戻す。 / 3. ソースを加え、器に盛る。",
+    :small,
+  ) == []
 }

@@ -143,3 +143,8 @@ test "a number at the start of a line is a label only where the author meant one
     "下準備 / ①豚肉を切る。 / 作り方 / ①フライパンで豚肉を焼く。 / ②酒を加える。",
   ) == []
 }
+
+test "the steps below a tip are read" {
+  steps = "フライパンで豚肉を炒める。 / ポイント：強火で手早く / 醤油を加える。 / 器に盛る。"
+  expect printed("豚肉 200g / 醤油 大さじ1", steps, :small) == []
+}

@@ -95,3 +95,22 @@ test "a plate is still asked about if the topping goes somewhere else" {
     "豚肉を焼き、皿に取る。 / なすを焼き、別の皿に取る。 / 酒を煮詰め、かける。",
   ) == "question 豚肉"
 }
+
+test "pork that's moved to a plate and forgotten gets a question" {
+  expect printed(
+    "豚肉 200g / 玉ねぎ 1個 / 醤油 大さじ1",
+    "1. フライパンで豚肉を焼き、いったん皿に移す。 / 2. 玉ねぎを炒め、醤油を加える。 / 3. 器に盛る。",
+    :small,
+  )
+    == [
+      "6:22: question: 豚肉 is set aside in step 1 and never reaches the dish, or do the steps mean something else? [set-aside]",
+    ]
+}
+
+test "a sauce is poured on the pork that was taken out onto a plate" {
+  expect printed(
+    "豚肉 200g / 醤油 大さじ1 / みりん 大さじ1",
+    "1. フライパンで豚肉を焼き、皿に取る。 / 2. フライパンで醤油とみりんを煮詰め、かける。",
+    :small,
+  ) == []
+}

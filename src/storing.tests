@@ -395,3 +395,48 @@ test "an early tip doesn't store what a later step mixes and forgets" {
       "6:11: problem: 1/2 of 玉ねぎ is set aside in step 2 and never reaches the dish [set-aside]",
     ]
 }
+
+test "what's stored whole and never added is reported" {
+  expect printed(
+    "豚肉 200g / ★しょうゆ 大さじ2 / ★みりん 大さじ2",
+    "1. ボウルで★を混ぜてタレを作り、冷蔵庫で保存する。 / 2. フライパンで豚肉を炒める。 / 3. 器に盛る。",
+    :small,
+  )
+    == [
+      "6:16: problem: the mixture of しょうゆ、みりん from step 1 never reaches the dish [not-in-dish]",
+    ]
+  expect printed(
+    "豚肉 200g / 玉ねぎ 1個",
+    "1. 豚肉は使うまで冷蔵庫で保存する。 / 2. フライパンで玉ねぎを炒める。 / 3. 器に盛る。",
+    :small,
+  ) == ["2:1: problem: 豚肉 is never added [never-added]"]
+  expect printed(
+    "豚肉 200g / 玉ねぎ 1個",
+    "1. 豚肉を冷凍する。 / 2. 豚肉を解凍して切る。 / 3. フライパンで玉ねぎを炒め、器に盛る。",
+    :small,
+  ) == ["2:1: problem: 豚肉 is prepared in step 2 but never added [never-added]"]
+}
+
+test "a leftover, a dish and what's taken out again may be stored" {
+  expect printed(
+    "豚肉 200g / ★しょうゆ 大さじ2 / ★みりん 大さじ2",
+    "1. ボウルで★を混ぜてタレを作り、冷蔵庫で保存する。 / 2. フライパンで豚肉を炒め、タレを加える。 / 3. 器に盛る。",
+    :small,
+  ) == []
+  expect printed(
+    "豚肉 200g / ★しょうゆ 大さじ2 / ★みりん 大さじ2",
+    "1. フライパンで豚肉を炒め、★を加える。 / 2. 保存容器に入れて冷蔵庫で保存する。",
+    :small,
+  ) == []
+  expect printed(
+    "★しょうゆ 大さじ2 / ★みりん 大さじ2",
+    "1. ボウルで★を混ぜてタレを作り、冷蔵庫で保存する。",
+    :small,
+  ) == []
+  expect printed("バナナ 2本", "1. バナナは切って冷凍する。", :small) == []
+  expect printed(
+    "豚肉 200g / 玉ねぎ 1個",
+    "1. 玉ねぎの半量は冷凍する。 / 2. フライパンで豚肉と残りの玉ねぎを炒め、器に盛る。",
+    :small,
+  ) == []
+}

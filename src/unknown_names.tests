@@ -1,5 +1,5 @@
 // A listed name that the dictionary lacks may be one of a family, or may not be a food at all.
-import ./samples { verdicts }
+import ./samples { printed, verdicts }
 
 test "an unknown name is only a question exactly if a step adds a family by its name" {
   (family, member) = each(("野菜", "なす"), ("きのこ", "しめじ"), ("魚", "鮭"))
@@ -70,4 +70,27 @@ test "an unknown name is only doubted where it might be a remark" {
     each("豚肉 200g なければ、ラム 200g", "豚肉 / 少々 ラム", "豚肉 / 200gラム", "豚肉 / 1/2 ラム")
   expect verdicts(listed, "豚肉を焼く。") == "question ラム"
   expect verdicts("豚肉 / {each("ラム 200g", "お好みで ラム")}", "豚肉を焼く。") == "problem ラム"
+}
+
+test "野菜 may mean a vegetable that the dictionary lacks" {
+  expect printed(
+    "豚肉 200g / キャベツ 2枚 / ズッキーニ 1本 / 醤油 大さじ1 / みりん 大さじ1",
+    "フライパンで豚肉を炒める。 / ポイント：強火で手早く / 野菜と醤油を加える。 / 器に盛る。",
+    :small,
+  )
+    == [
+      "4:1: question: ズッキーニ is never added, or do the steps mean something else? [never-added]",
+      "6:1: problem: みりん is never added [never-added]",
+    ]
+}
+
+test "a food that the dictionary lacks may come after an amount in the list" {
+  expect printed(
+    "豚肉 200g、ナンプラー 小さじ1 / 大さじ1 コチュジャン",
+    "1. フライパンで豚肉を焼き、コチュジャンを加える。 / 2. 器に盛る。",
+    :small,
+  )
+    == [
+      "2:9: question: ナンプラー is never added, or do the steps mean something else? [never-added]",
+    ]
 }

@@ -1,5 +1,5 @@
 // Foods that a step names only to say how long it cooks them.
-import ./samples { verdicts }
+import ./samples { printed, verdicts }
 
 // `@` is what's described.
 table Until | text: Str {
@@ -104,4 +104,15 @@ test "what's described in a sentence that can't be followed is no problem" {
 test "a sauce that's mixed just before can still be forgotten" {
   steps = "ボウルで★を混ぜる。 / フライパンでなすがしんなりするまで炒める。 / 器に盛る。"
   expect verdicts("なす / ★酒 / ★塩", steps) == "problem 酒、塩"
+}
+
+test "what's cooked until it's done goes in, unless the pan has a food" {
+  expect printed(
+    "玉ねぎ 1個 / 豚肉 200g / じゃがいも 2個 / バター 10g",
+    "1. 鍋にバターを熱し、玉ねぎが透き通るまで炒める。 / 2. 豚肉と水を加え、じゃがいもが柔らかくなるまで煮る。 / 3. 器に盛る。",
+    :small,
+  )
+    == [
+      "4:1: question: じゃがいも is never added, or do the steps mean something else? [never-added]",
+    ]
 }
