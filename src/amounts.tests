@@ -170,3 +170,42 @@ test "an amount chooses between two entries with one name" {
     :small,
   ) == []
 }
+
+test "a listed pinch that's used twice gets a question" {
+  expect printed(
+    "豚肉 200g / 塩 少々",
+    "1. 豚肉に塩をふる。 / 2. フライパンで豚肉を焼く。 / 3. 塩で味を調える。 / 4. 皿に盛る。",
+    :small,
+  )
+    == [
+      "7:4: question: 塩 is used again, but none is left after step 1, or do the steps mean something else? [used-twice]",
+    ]
+}
+
+test "running out is a problem only if what ran out was listed exactly" {
+  (salt, is_exact) = each(
+    ("★塩 少々", false),
+    ("★塩少々", false),
+    ("★塩 / 少々", false),
+    ("★塩・片栗粉 各少々", false),
+    ("★塩 小さじ1", true),
+    ("★塩", true),
+    ("★塩 少々 / ★酢 大さじ1", true),
+    ("★酢 大さじ1 / ★塩 少々", true),
+  )
+  listed = "豚肉 200g / {salt}"
+  steps = each(
+    "豚肉に★をふる。 / ★で味を調える。",
+    "豚肉に★をふる。 / 残りの★を加える。",
+    "豚肉に★の半量をふる。 / ★の2/3を加える。",
+    "★を混ぜておく。 / 豚肉に1をふる。 / 1を加える。",
+  )
+  [note] = printed(listed, steps, :small) else panic("one note")
+  expect note.ends_with("[used-twice]") and note.contains(": problem: ") == is_exact
+
+  // However it's listed, it mustn't be forgotten.
+  [forgotten] = printed(listed, "豚肉を焼く。", :small) else panic("one note")
+  expect forgotten.contains(": problem: ") and forgotten.ends_with("[never-added]")
+  [half] = printed(listed, "豚肉に★の半量をふる。", :small) else panic("one note")
+  expect half.contains(": problem: 1/2 of ")
+}

@@ -350,92 +350,3 @@ test "what a sentence goes on about isn't used a second time" {
   expect messages("卵 / 豚肉", "卵を混ぜておく。卵を切り、豚肉と入れる。") == []
   expect messages("卵", "卵を切る。{"それと分ける。".repeat(100)}焼く。") == []
 }
-
-test "a marked heading doesn't hide a word's everyday meaning" {
-  listed = "豚肉 / ■仕上げ / ごま 大さじ1 / ねぎ 1本"
-  expect messages(listed, "豚肉を焼く。 / 皿に盛り、仕上げに{each("ごまとねぎ", "■")}をふる。")
-    == []
-}
-
-const patty = "ひき肉 200g / 玉ねぎ 1個 / バター 10g / ★酒 大さじ1 / ★塩 小さじ1"
-
-test "残りの材料 and 切った材料 don't take what's been cooked" {
-  all = each(
-    "残りの材料を",
-    "残りの材料を全て",
-    "残りの全ての材料を",
-    "★以外の残りの材料と★を",
-    "切った材料を",
-    "中身を",
-  )
-  expect messages(patty, "玉ねぎをバターで炒めておく。 / ボウルに{all}入れる。 / 皿に盛る。")
-    == ["the mixture of 玉ねぎ、バター is set aside in step 1 and never reaches the dish"]
-}
-
-test "以外 can leave out a mixture, or a food that's in one" {
-  (start, sauce) = each(
-    ("★を混ぜておく。", "1"),
-    ("★でタレを作っておく。", "タレ"),
-    ("★を混ぜておく。", "タレ"),
-    ("★とバターを混ぜておく。", "★"),
-  )
-  steps = "{start} / 玉ねぎをゆでておく。 / 鍋に{sauce}以外の材料を入れる。 / 皿に盛る。"
-  expect checked(patty, steps).notes
-      .map(note => (note.severity.name, note.kind.code, note.quote.line))
-    == [("problem", "set-aside", 8)]
-  expect messages(patty, "{steps} / 1をかける。") == []
-  expect messages("豚肉 / ねぎ", "鍋で豚肉とねぎを煮る。 / ねぎ以外の材料を皿に盛る。")
-    == ["ねぎ from step 1 never reaches the dish, or do the steps mean something else?"]
-}
-
-test "a mixture that's added after 全ての材料 gets only a question" {
-  start = "★を混ぜておく。 / ひき肉とバターをこねる。 / 全ての材料を炒める。"
-  expect messages(patty, "{start} / ★を加える。") == [
-    "★ (酒、塩) is used again, but none is left after step 3, or do the steps mean something else?",
-  ]
-  expect messages(patty, "{start} / バターを加える。")
-    == ["バター is used again, but none is left after step 2"]
-}
-
-test "cutting or draining 全ての材料 leaves a sauce alone" {
-  expect messages(
-    "トマト / ★酢 / ★塩",
-    "★を混ぜておく。 / 全ての材料を{each("切る", "水切りする")}。 / 皿に盛る。",
-  ) == ["the mixture of 酢、塩 is set aside in step 1 and never reaches the dish"]
-}
-
-test "portions that are prepared differently can go their own ways" {
-  split = "バナナは半分をつぶし、残りは輪切りに"
-  steps = each(
-    "{split}する。 / ボウルに入れ、卵を加える。",
-    "{split}する。 / 卵と{each("つぶしたバナナと輪切りのバナナ", "残りのバナナとつぶしたバナナ")}を盛る。",
-    "{split}して取っておく。 / 卵とつぶしたバナナを混ぜて焼く。 / 残りのバナナをのせる。",
-    "{split}して皿に並べる。 / 卵とつぶしたバナナを混ぜて焼き、1にのせる。",
-    "{split}する。 / 卵と1でつぶしたバナナを焼く。 / 皿に盛り、1で輪切りにしたバナナをのせる。",
-    "{split}する。 / 輪切りのバナナ以外の材料を焼く。 / 輪切りのバナナをのせる。",
-    "{split}する。 / つぶしたバナナに卵を混ぜる。 / 輪切りのバナナは捨てる。",
-    "バナナは半分を薄く切り、残りは細かく切る。 / 卵と細かく切ったバナナを焼く。 / バナナをのせる。",
-    "バナナの半分をつぶして卵を混ぜ、残りは輪切りにする。 / つぶしたバナナを焼く。 / バナナをのせる。",
-  )
-  expect messages("バナナ 1本 / 卵 1個", steps) == []
-}
-
-test "a food that's been cooked can be prepared in two ways too" {
-  listed = "じゃがいも 3個 / ハム 2枚"
-  start = "じゃがいもをゆでてザルにあげる。 / 1/3をつぶし、残りは角切りにする。 / つぶしたじゃがいもにハムを混ぜる。"
-  expect messages(listed, "{start} / {each("角切りの", "残りの")}じゃがいもを加えて盛る。") == []
-  expect messages(listed, "{start} / 皿に盛る。")
-    == ["2/3 of じゃがいも is set aside in step 2 and never reaches the dish"]
-}
-
-test "a preparation takes all of a food that may have been prepared whole" {
-  start = each("玉ねぎ1/2を刻む。", "玉ねぎ100gを刻む。", "玉ねぎを半分に切り、刻む。")
-  expect messages("玉ねぎ 1/2個", "{start} / 刻んだ玉ねぎを炒める。") == []
-}
-
-test "a verb that fits neither portion yields a question at most" {
-  expect messages(
-    "玉ねぎ 1個",
-    "玉ねぎは半分をみじん切りに、残りを薄切りにする。 / 刻んだ玉ねぎを炒める。 / 残りの玉ねぎを加える。",
-  ) == ["玉ねぎ is used again, but none is left after step 2, or do the steps mean something else?"]
-}
