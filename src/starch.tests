@@ -1,5 +1,5 @@
 // 水溶き片栗粉 is the starch that a step has dissolved, even if the list has more starch.
-import ./samples { printed }
+import ./samples { outline, printed }
 
 test "水溶き片栗粉 is the starch that's waiting in water, and not the coating" {
   expect printed(
@@ -52,4 +52,26 @@ test "the mark before 水溶き片栗粉 has to be in the list" {
     "★は混ぜておく。 / 豚肉を焼き、☆の水溶き片栗粉を加える。",
     :small,
   ) == ["7:7: problem: no ingredient is marked ☆ (the list has ★) [undefined-group]"]
+}
+
+test "★で水溶き片栗粉を作る mixes the ★" {
+  expect printed(
+    "豚肉 200g / ★片栗粉 小さじ1 / ★水 小さじ2",
+    "1. ★で水溶き片栗粉を作る。 / 2. フライパンで豚肉を焼く。 / 3. 水溶き片栗粉を加える。 / 4. 皿に盛る。",
+    :both,
+  ) == []
+}
+
+test "making starch water with something is the same as mixing that first" {
+  listed = "豚肉 200g / {each("", "片栗粉 大さじ1 / ")}★片栗粉 小さじ1 / ★水 小さじ2"
+  means = each("★", "★の半量", "片栗粉と水", "☆")
+  made = "水溶き片栗粉を{each("作る", "作っておく")}。"
+  (before, after) = each(
+    ("", "フライパンで豚肉を焼く。 / 水溶き片栗粉を加える。"),
+    ("", "フライパンで豚肉を焼く。"),
+    ("ボウルに", "フライパンで豚肉を焼く。 / ★を加える。 / 水溶き片栗粉を加える。"),
+    ("フライパンで豚肉を焼く。 / ボウルで", "豚肉に水溶き片栗粉を加える。"),
+  )
+  expect outline(listed, "{before}{means}で{made} / {after} / 皿に盛る。", :both)
+    == outline(listed, "{before}{means}を混ぜて{made} / {after} / 皿に盛る。", :both)
 }
