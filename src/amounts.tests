@@ -209,3 +209,11 @@ test "running out is a problem only if what ran out was listed exactly" {
   [half] = printed(listed, "豚肉に★の半量をふる。", :small) else panic("one note")
   expect half.contains(": problem: 1/2 of ")
 }
+
+test "a half is of the listed amount, even after a half of the rest" {
+  expect printed(
+    "豚肉 200g / 砂糖 大さじ3",
+    "1. フライパンで豚肉を焼き、砂糖大さじ1を加える。 / 2. 残りの砂糖の半量を加える。 / 3. 砂糖の半量を加え、器に盛る。",
+    :small,
+  ) == ["7:4: problem: this takes 1/2 of 砂糖, but only 1/3 is left [used-twice]"]
+}

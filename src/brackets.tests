@@ -124,3 +124,16 @@ test "brackets that only say which food is meant add nothing more" {
     :small,
   ) == []
 }
+
+test "brackets narrow a family to their food, but leave a group whole" {
+  expect printed(
+    "豚肉 200g / 玉ねぎ 1個 / にんじん 1本",
+    "1. フライパンで豚肉と野菜(にんじん)を炒める。 / 2. 器に盛る。",
+    :small,
+  ) == ["3:1: problem: 玉ねぎ is never added [never-added]"]
+  expect printed(
+    "豚肉 200g / ★しょうゆ 大さじ2 / ★みりん 大さじ2",
+    "1. フライパンで豚肉を焼き、★(しょうゆ)を加える。 / 2. 器に盛る。",
+    :small,
+  ) == []
+}

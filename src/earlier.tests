@@ -104,3 +104,11 @@ test "①の野菜 and 野菜を戻す mean just the vegetables that were handle
     :small,
   ) == []
 }
+
+test "野菜を戻す means just what was moved onto a plate" {
+  expect printed(
+    "豚肉 200g / 玉ねぎ 1個 / にんじん 1本",
+    "1. フライパンで玉ねぎを炒めて皿に移す。 / 2. フライパンで豚肉を焼き、野菜を戻す。 / 3. 器に盛る。",
+    :small,
+  ) == ["4:1: problem: にんじん is never added [never-added]"]
+}

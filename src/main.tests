@@ -75,6 +75,32 @@ test "a mistake in the dictionary stops the run" with scenarios {
   })
 }
 
+test "a submission with no steps doesn't hold up the others" with scenarios {
+  with_tool(() => {
+    write_file("words.txt", samples.few_words)
+    write_file("a.txt", "材料\n豚肉 200g\n")
+    steps = "1. フライパンで豚肉を焼いて取り出す。 / 2. 玉ねぎを炒め、器に盛る。"
+    write_file("b.txt", samples.submission("豚肉 200g / 玉ねぎ 1個", steps))
+    result = run_command("-d words.txt a.txt b.txt")
+    expect result.exit_code == 2 and result.stderr.contains("a.txt")
+    expect result.stdout
+      == "b.txt:5:16: problem: 豚肉 is set aside in step 1 and never reaches the dish [set-aside]\n"
+  })
+}
+
+test "a mistake in the dictionary is reported with its line, and nothing is checked"
+    with scenarios {
+  with_tool(() => {
+    write_file("words.txt", "[foods]\n豚肉\n[actions]\nfry: 焼く\n")
+    steps = "1. フライパンで豚肉を焼き、器に盛る。"
+    write_file("a.txt", samples.submission("豚肉 200g / 玉ねぎ 1個", steps))
+    expect run_command("-d words.txt a.txt") == CommandResult {
+      exit_code: 2,
+      stderr: "recipe-check: words.txt:4: there's no action fry\n",
+    }
+  })
+}
+
 test "a submission can't send escapes to the terminal" with scenarios {
   with_tool(() => {
     result =

@@ -440,3 +440,47 @@ test "a leftover, a dish and what's taken out again may be stored" {
     :small,
   ) == []
 }
+
+test "the white of an egg whose yolk is used is forgotten, unless it's stored" {
+  expect printed(
+    "卵 2個 / 砂糖 20g",
+    "1. ボウルで卵黄と砂糖を混ぜる。 / 2. 型に流して焼く。",
+    :small,
+  ) == ["2:1: problem: 卵の卵白 is never added [never-added]"]
+  expect printed(
+    "卵 2個 / 砂糖 20g",
+    "1. ボウルで卵黄と砂糖を混ぜる。 / 2. 型に流して焼く。 / 3. 残った卵白は冷凍する。",
+    :small,
+  ) == []
+}
+
+test "余ったら takes just the rest, whether that's discarded or stored" {
+  (verb, place) = each(("捨てる", "discarded"), ("保存する", "stored"))
+  steps = "1. フライパンで豚肉を焼き、★の1/3を加える。 / 2. 器に盛る。 / 3. ★が余ったら{verb}。"
+  expect printed(pork, steps, :small) == []
+  expect traced(pork, steps, :small) == [
+    "6:13: step 1: 豚肉 -> フライパン #1",
+    "6:22: step 1: 1/3 of しょうゆ, 1/3 of みりん -> フライパン #1",
+    "7:6: step 2: 豚肉, 1/3 of しょうゆ, 1/3 of みりん -> 器 #2 (the dish)",
+    "8:10: step 3: 2/3 of しょうゆ, 2/3 of みりん -> {place}",
+  ]
+}
+
+test "a sauce that's stored whole gets a question if the next food is cooked in its pan" {
+  expect printed(
+    "豚肉 200g / ★しょうゆ 大さじ2 / ★みりん 大さじ2",
+    "1. フライパンで★を煮詰め、冷蔵庫で保存する。 / 2. フライパンで豚肉を焼く。 / 3. 器に盛る。",
+    :small,
+  )
+    == [
+      "6:12: question: the mixture of しょうゆ、みりん from step 1 never reaches the dish, or do the steps mean something else? [not-in-dish]",
+    ]
+}
+
+test "a food that's all stored in two portions is never added" {
+  expect printed(
+    "豚肉 200g / 玉ねぎ 1個",
+    "1. 玉ねぎの半量は冷蔵庫で保存し、残りは冷凍する。 / 2. フライパンで豚肉を焼き、器に盛る。",
+    :small,
+  ) == ["3:1: problem: 玉ねぎ is never added [never-added]"]
+}

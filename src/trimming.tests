@@ -79,3 +79,19 @@ test "a verb that discards more than a place or a length still discards" {
   expect outcome(step).filter(row => row.ends_with("discarded"))
     == ["step 1: {discarded} -> discarded"]
 }
+
+test "one verb may trim a food and discard another" {
+  expect printed(
+    "豚肉 200g / 玉ねぎ 1個 / にんじん 1本",
+    "1. にんじんの先と玉ねぎを捨てる。 / 2. フライパンで豚肉を焼き、器に盛る。",
+    :small,
+  ) == ["4:1: problem: にんじん is prepared in step 1 but never added [never-added]"]
+}
+
+test "先を切って捨てる throws away only the tip" {
+  expect printed(
+    "豚肉 200g / にんじん 1本",
+    "1. にんじんは先を切って捨てる。 / 2. フライパンで豚肉とにんじんを焼き、器に盛る。",
+    :small,
+  ) == []
+}
