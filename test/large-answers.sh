@@ -2,24 +2,20 @@
 # Asks, answers and checks again, on a recipe with thousands of wordings, and on thousands of recipes.
 set -eu
 
+names=$(cat "$(dirname "$0")/names.awk")
 count=3000
 printf '[foods]\n豚肉\n[seasonings]\n塩\n[actions]\nadd: 加える\n' > words
 
 # Each food is listed by a longer name than its step has. Each small recipe has one such food.
-awk -v count="$count" '
-  function name(i,    text, place) {
-    for (place = 0; place < 4; place++) { text = text kana[i % 10 + 1]; i = int(i / 10) }
-    return text
-  }
+awk -v count="$count" "$names"'
   BEGIN {
-    split("ア イ ウ エ オ カ キ ク ケ コ", kana, " ")
     print "材料\n豚肉\n塩"
-    for (i = 0; i < count; i++) print "謎" name(i) "粉"
+    for (i = 0; i < count; i++) print name(i) "粉"
     print "作り方"
     for (i = 0; i < count; i++) {
-      print "奥で、豚肉に" name(i) "を加える。"
+      print "奥で、豚肉に" katakana(i) "を加える。"
       file = "small" i
-      print "材料\n豚肉\n謎" name(i) "粉\n作り方\n奥で、豚肉に" name(i) "を加える。" > file
+      print "材料\n豚肉\n" name(i) "粉\n作り方\n奥で、豚肉に" katakana(i) "を加える。" > file
       close(file)
     }
   }' > recipe

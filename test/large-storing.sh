@@ -2,19 +2,14 @@
 # Runs the built program on a recipe that boxes and stores thousands of leftovers.
 set -eu
 
+names=$(cat "$(dirname "$0")/names.awk")
 count=3000
 printf '[foods]\n豚肉\n[seasonings]\n塩\n[bowls]\n容器\n[portions]\n1/2: 半量\nrest: 余った\n' > words
 printf '[actions]\nput: 入れる\nadd: 加える\ncook: 焼く\nstore: 保存する\n' >> words
 
 # Each step adds half of one ingredient and stores the rest. No step adds any of the salt.
-awk -v count="$count" '
-  function name(i,    text, place) {
-    text = "謎"
-    for (place = 0; place < 4; place++) { text = text kana[i % 10 + 1]; i = int(i / 10) }
-    return text
-  }
+awk -v count="$count" "$names"'
   BEGIN {
-    split("ア イ ウ エ オ カ キ ク ケ コ", kana, " ")
     print "材料\n豚肉\n塩"
     for (i = 0; i < count; i++) print name(i)
     print "作り方\n豚肉を焼く。"

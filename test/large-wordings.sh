@@ -2,19 +2,14 @@
 # Runs the built program on thousands of foods that are trimmed, stored whole and named with brackets.
 set -eu
 
+names=$(cat "$(dirname "$0")/names.awk")
 count=3000
 printf '[foods]\n豚肉\n[actions]\nadd: 加える\ncook: 焼く\ndiscard: 切り落とす\nstore: 保存する\n' > words
 printf '[fillers]\n先 火\n' >> words
 
 # Each step trims and stores one food. Every other one is then added, by its step's number.
-awk -v count="$count" '
-  function name(i,    text, place) {
-    text = "謎"
-    for (place = 0; place < 4; place++) { text = text kana[i % 10 + 1]; i = int(i / 10) }
-    return text
-  }
+awk -v count="$count" "$names"'
   BEGIN {
-    split("ア イ ウ エ オ カ キ ク ケ コ", kana, " ")
     print "材料\n豚肉"
     for (i = 1; i <= count; i++) print name(i)
     print "作り方"

@@ -2,19 +2,14 @@
 # Runs the built program on a recipe with thousands of ingredients, steps and bowls.
 set -eu
 
+names=$(cat "$(dirname "$0")/names.awk")
 count=3000
 printf '[foods]\n豚肉\n[seasonings]\n塩\n[bowls]\nボウル\n[actions]\nput: 入れる\nadd: 加える\n' > words
 
 # Each step puts one ingredient in a bowl of its own, adds that to the pork with a share of the
 # salt, and the last share of salt is never added.
-awk -v count="$count" '
-  function name(i,    text, place) {
-    text = "謎"
-    for (place = 0; place < 4; place++) { text = text kana[i % 10 + 1]; i = int(i / 10) }
-    return text
-  }
+awk -v count="$count" "$names"'
   BEGIN {
-    split("ア イ ウ エ オ カ キ ク ケ コ", kana, " ")
     print "材料\n豚肉\n★塩"
     for (i = 0; i < count; i++) print name(i)
     print "作り方\nボウルに豚肉を入れる。"
