@@ -143,7 +143,7 @@ test "any steps can be checked, and the notes agree with where the food is" (
 }
 
 fn is_in_store(report: check.Report, item: Int) -> Bool {
-  report.kitchen.holders(item).any(id => report.kitchen.bowls[id].stored_at is not none)
+  report.kitchen.holders(item).any(id => report.kitchen.stored_at.has(id))
 }
 
 test "a closing tip on leftovers adds no note, and hides no food that no step has handled" (

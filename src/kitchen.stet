@@ -27,6 +27,12 @@ pub data Item {
   is_excused: Bool = false,  // the wording may explain why some of it is still unused
 }
 
+// What a verb that stores has done to a bowl, if no step has worked on it since.
+pub type Storage =
+  | unstored
+  | stored     // it's for another day, so it needn't reach the dish
+  | abandoned  // no step will use it, so it's left in its pan, to be noted as forgotten there
+
 // Anything that holds a mixture: a bowl, a pan, a plate or just a heap on the counter.
 pub data Bowl {
   last_touch: Site,
@@ -44,13 +50,13 @@ pub data Bowl {
   // only 皿に移す has served it, and nothing has gone on or come off since
   is_parked: Bool = false,
   is_set_aside: Bool = false,
-  is_stored: Bool = false,  // it's kept for another day, and no step has worked on it since
-  is_put_away: Bool = false,  // a step has stored it, but it's left here to be noted as forgotten
-  stored_at: Site? = none,  // the verb that filled it, if that was one that stores
+  storage: Storage = :unstored,
   is_spent: Bool = false,  // it holds only the water, oil or marinade that a food was taken out of
   has_juices: Bool = false,  // a food has been taken out of it, so it's what 煮汁 means
   is_doubtful: Bool = false,  // the wording may mean that it went on with another mixture
 }
+
+pub fn Bowl.is_stored(self) -> Bool { @storage == :stored }
 
 // One ingredient's part in an action. `share` is a fraction of the listed amount.
 pub data Move { site: Site, item: Int, share: Fraction, target: Place, vessel: Text? }
@@ -60,6 +66,7 @@ pub type Kitchen {
   pub readonly items: List<Item>,
   pub readonly bowls: List<Bowl> = [],
   pub readonly moves: List<Move> = [],
+  pub readonly stored_at: Map<Int, Site> = Map(),  // the verb that made each bowl to store in
   pub readonly turns: Int = 0,
 }
   // A bowl knows all that's in it, so nothing is passed over when it's poured or drained.
@@ -115,7 +122,7 @@ pub spec fn Kitchen.is_served(self, id: Int) -> Bool {
 }
 
 pub spec fn Kitchen.is_stored(self, id: Int) -> Bool {
-  0 <= id < @bowls.size and @bowls[id].is_stored
+  0 <= id < @bowls.size and @bowls[id].storage == :stored
 }
 
 pub spec fn Kitchen.has(self, item: Int, place: Place) -> Bool {
@@ -251,7 +258,7 @@ pub fn Kitchen.unserve(edit self, bowl: Int) {
 
 pub fn Kitchen.set_name(edit self, bowl: Int, name: Text) { @bowls[bowl].name = name }
 pub fn Kitchen.set_aside(edit self, bowl: Int) { @bowls[bowl].is_set_aside = true }
-pub fn Kitchen.put_away(edit self, bowl: Int) { @bowls[bowl].is_put_away = true }
+pub fn Kitchen.abandon(edit self, bowl: Int) { @bowls[bowl].storage = :abandoned }
 pub fn Kitchen.park(edit self, bowl: Int) { @bowls[bowl].is_parked = true }
 pub fn Kitchen.doubt(edit self, bowl: Int) { @bowls[bowl].is_doubtful = true }
 pub fn Kitchen.heat(edit self, bowl: Int) { @bowls[bowl].is_pan = true }
@@ -259,14 +266,13 @@ pub fn Kitchen.take_off_heat(edit self, bowl: Int) { @bowls[bowl].is_pan = false
 
 pub fn Kitchen.store(edit self, bowl: Int, site: Site) {
   @bowls[bowl].is_set_aside = true
-  @bowls[bowl].is_stored = true
-  @bowls[bowl].stored_at = site
+  @bowls[bowl].storage = :stored
+  @stored_at[bowl] = site
 }
 
 pub fn Kitchen.take_up(edit self, bowl: Int) {
   @bowls[bowl].is_set_aside = false
-  @bowls[bowl].is_stored = false
-  @bowls[bowl].is_put_away = false
+  @bowls[bowl].storage = :unstored
 }
 
 pub fn Kitchen.set_vessel(edit self, bowl: Int, vessel: Text, is_pan: Bool) {
@@ -323,7 +329,7 @@ pub fn Kitchen.move(
     bowl.arrivals.push_unique(item)
     bowl.left = fraction.of(1)
     bowl.is_spent = false
-    bowl.is_stored = false
+    if bowl.is_stored() { bowl.storage = :unstored }
     bowl.is_parked = false
   }
 }
@@ -452,7 +458,7 @@ fn Kitchen.is_final(self, item: Int, place: Place) -> Bool {
     :discarded => true
     :bowl(id) => @bowls[id].is_served
       or @bowls[id].is_spent
-      or @bowls[id].is_stored
+      or @bowls[id].is_stored()
       or @kind(item) == :staple
       or (@kind(item) == :steeped and @bowls[id].is_set_aside)
   }
@@ -481,7 +487,7 @@ pub fn Kitchen.leftovers(self) -> List<Leftover> {
           and @items[item].ingredient.kind is :solid | :seasoning
           and not @bowls[id].is_served
           and not @bowls[id].is_spent
-          and not @bowls[id].is_stored {
+          and @bowls[id].storage != :stored {
         result.has(Leftover { item, place: :bowl(id) })
       }
     }
@@ -509,7 +515,7 @@ pub spec fn Kitchen.is_leftover(self, item: Int, place: Place) -> Bool {
     :bowl(id) => 0 <= id < @bowls.size
       and not @bowls[id].is_served
       and not @bowls[id].is_spent
-      and not @bowls[id].is_stored
+      and @bowls[id].storage != :stored
       and match @items[item].ingredient.kind {
         :solid | :seasoning => true
         :steeped => not @bowls[id].is_set_aside

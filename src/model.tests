@@ -220,7 +220,7 @@ test "what's stored and what's still forgotten agree with a plain count" (shares
     expect notes == min(left[member], 1)
 
     var in_store = fraction.of(0)
-    for id in report.kitchen.holders(item).filter(id => report.kitchen.bowls[id].is_stored) {
+    for id in report.kitchen.holders(item).filter(id => report.kitchen.bowls[id].is_stored()) {
       in_store = in_store.plus(report.kitchen.items[item].stock.share_at(:bowl(id)))
     }
 

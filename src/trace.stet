@@ -7,7 +7,7 @@ pub fn describe(kitchen: Kitchen) -> List<(Quote, Text)> {
   // A bowl that's only stored has no number.
   var numbers = List<Int>()
   for bowl in kitchen.bowls {
-    numbers.push((numbers.last() else 0) + if bowl.is_stored { 0 } else { 1 })
+    numbers.push((numbers.last() else 0) + if bowl.is_stored() { 0 } else { 1 })
   }
 
   var lines = List<(Quote, Text)>()
@@ -31,7 +31,7 @@ fn describe_share(kitchen: Kitchen, move: Move) -> Text {
 
 fn describe_place(kitchen: Kitchen, numbers: [Int], move: Move) -> Text {
   :bowl(id) = move.target else return "discarded"
-  if kitchen.bowls[id].stored_at == move.site { return "stored" }
+  if kitchen.stored_at.get(id) == move.site { return "stored" }
   label = "{move.vessel else "mixture"} #{numbers[id]}"
   if kitchen.bowls[id].is_served { "{label} (the dish)" } else { label }
 }

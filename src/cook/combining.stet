@@ -98,7 +98,7 @@ fn Cook.pan_for(edit self, sources: [Source], clause: Clause) -> Int {
     pan = @kitchen.bowls[id]
     is_recent = pan.turn > @step_turn
     has_solids = @kitchen.has_solids(id)
-    if not (pan.is_set_aside or pan.is_put_away or pan.is_served)
+    if not (pan.is_set_aside or pan.storage == :abandoned or pan.is_served)
         and (is_recent or not has_solids) {
       // It may be a pan of its own, which a later step will add.
       if has_solids or not is_recent { @loosen_contents(id) }

@@ -314,7 +314,12 @@ fn Cook.assume_dish(edit self) {
   candidates = filled.filter(id => not @is_stored_leftover(id))
   dish = candidates.max_by(id => {
     bowl = @kitchen.bowls[id]
-    (@kitchen.holds_food(id), not bowl.is_spent, bowl.is_stored or not bowl.is_set_aside, bowl.turn)
+    (
+      @kitchen.holds_food(id),
+      not bowl.is_spent,
+      bowl.is_stored() or not bowl.is_set_aside,
+      bowl.turn,
+    )
   }) else return
 
   // Having a food counts for most in the ranking.

@@ -23,7 +23,7 @@ fn Cook.kept(edit self, source: Source, clause: Clause) -> Source? {
     if source.origin is :whole(id)
         and @kitchen.bowls[id].is_pan
         and not (wants_rest or verbs.is_possibility(clause.quote.text)) {
-      @kitchen.put_away(id)
+      @kitchen.abandon(id)
     }
 
     return none
@@ -45,7 +45,7 @@ fn Cook.kept(edit self, source: Source, clause: Clause) -> Source? {
 // After 野菜は保存する, working on one of them mustn't take the others along.
 fn Cook.leaves_store(self, source: Source) -> Bool {
   source.origin is :pick(item, id)
-    and @kitchen.bowls[id].is_stored
+    and @kitchen.bowls[id].is_stored()
     and @keepings.last_where(keeping => keeping.items.has(item))?.is_mixture == false
 }
 
@@ -113,7 +113,7 @@ fn Cook.is_used_besides_storing(self, item: Int) -> Bool {
   @kitchen.items[item].stock.places().any(place => match place {
     :unused => false
     :discarded => true
-    :bowl(id) => not @kitchen.bowls[id].is_stored
+    :bowl(id) => not @kitchen.bowls[id].is_stored()
       or @kitchen.bowls[id].is_served
       or @kitchen.bowls[id].is_spent
   })

@@ -37,7 +37,7 @@ fn Cook.resolve_step(edit self, noun: Mention, number: Int) -> List<Referent> {
 }
 
 fn Cook.unstored_if_any(self, take stuffs: List<Stuff>) -> List<Stuff> {
-  unstored = stuffs.filter(stuff => stuff is not :bowl(id) or not @kitchen.bowls[id].is_stored)
+  unstored = stuffs.filter(stuff => stuff is not :bowl(id) or not @kitchen.bowls[id].is_stored())
   if unstored.is_empty() { stuffs } else { unstored }
 }
 
@@ -93,8 +93,8 @@ fn Cook.resolve_mixture(edit self, noun: Mention, name: Text, action: Action?) -
     sauces
   }
 
-  if likely.any(id => not @kitchen.bowls[id].is_stored) {
-    likely.retain(id => not @kitchen.bowls[id].is_stored)
+  if likely.any(id => not @kitchen.bowls[id].is_stored()) {
+    likely.retain(id => not @kitchen.bowls[id].is_stored())
   }
 
   id = likely.max_by(id => @kitchen.bowls[id].turn) else {

@@ -82,15 +82,15 @@ fn Cook.turn_from_store(edit self) {
 }
 
 fn Cook.is_stored_leftover(self, id: Int) -> Bool {
-  @kitchen.bowls[id].is_stored and not @stored_whole.has(id)
+  @kitchen.bowls[id].is_stored() and not @stored_whole.has(id)
 }
 
 // A food's name means the part that isn't stored, unless the wording asks for that part.
 fn Cook.holders_meant(self, item: Int, noun: Mention, avoided: Int?) -> List<Int> {
   holders = @kitchen.holders(item)
-  stored = holders.filter(id => @kitchen.bowls[id].is_stored)
+  stored = holders.filter(id => @kitchen.bowls[id].is_stored())
   if stored.is_empty() { return holders }
-  others = holders.filter(id => not @kitchen.bowls[id].is_stored)
+  others = holders.filter(id => not @kitchen.bowls[id].is_stored())
   means_stored = others.is_empty()
     or noun.treatment?.action == :store
     or ((noun.extent.is_of_rest() or noun.treatment?.action == :set_aside)
@@ -157,7 +157,7 @@ fn Cook.can_store(self, source: Source) -> Bool {
 }
 
 fn Cook.can_store_from(self, id: Int) -> Bool {
-  not (@kitchen.bowls[id].is_served or @kitchen.bowls[id].is_stored or @kitchen.is_empty(id))
+  not (@kitchen.bowls[id].is_served or @kitchen.bowls[id].is_stored() or @kitchen.is_empty(id))
 }
 
 // Whether this is a leftover, though no step has taken any of it.
@@ -199,7 +199,7 @@ fn Cook.parts_of_entry(self, item: Int) -> List<Int> {
 // Whether a bowl has only what remains of these items, now that some has gone into another.
 fn Cook.is_remainder(self, id: Int, items: [Int]) -> Bool {
   @kitchen.bowls[id].is_spent or not @kitchen.bowls[id].left.is_one() or items.all(item => {
-    @kitchen.holders(item).any(other => other != id and not @kitchen.bowls[other].is_stored)
+    @kitchen.holders(item).any(other => other != id and not @kitchen.bowls[other].is_stored())
   })
 }
 
