@@ -239,7 +239,7 @@ table Storable | ready: Str                            | noun: Str | foods: Str 
   boiled_down  | "フライパンで★を煮詰めてタレを作る。" | "タレ"    | "★酒 / ★塩"
 }
 
-table Keeping | text: Str {
+table Storing | text: Str {
   plain       | "@は冷蔵庫で保存する。"
   boxed       | "@は保存容器に入れて冷凍する。"
   twice       | "@は冷凍する。@は2週間保存できます。"
@@ -251,8 +251,8 @@ table Keeping | text: Str {
 // This doesn't look at the kitchen, so it sees a bowl that's wrongly taken for a leftover.
 test "what's stored is noted exactly if the dish gets none of it" {
   set_time_limit(120s)
-  (thing, keeping) = (each(Storable.all), each(Keeping.all))
-  stored = "{thing.ready}{keeping.text.replace("@", thing.noun)}"
+  (thing, storing) = (each(Storable.all), each(Storing.all))
+  stored = "{thing.ready}{storing.text.replace("@", thing.noun)}"
   for cooking in ["鍋で豚肉を煮る。", "フライパンで豚肉を焼く。", "豚肉を焼く。"] {
     for ending in ["", "器に盛る。", "冷蔵庫で保存する。"] {
       for is_added in [false, true] {
@@ -268,5 +268,5 @@ test "what's stored is noted exactly if the dish gets none of it" {
   }
 
   // With nothing else in the recipe, it's the dish.
-  if keeping != :thawed { expect printed(thing.foods, stored) == [] }
+  if storing != :thawed { expect printed(thing.foods, stored) == [] }
 }

@@ -14,7 +14,7 @@ pub type Action =
   | set_aside  // takes something out, or keeps it for later
   | drain      // throws away the liquid
   | discard    // throws something away
-  | store      // keeps something for another day
+  | store      // saves something for another day
   | serve      // puts something on the table
 
 pub type Form =

@@ -10,7 +10,7 @@ data Bath {
   places: List<Stuff>,  // where its food was
   vessel: Text? = none,
   poured_off: Site? = none,
-  is_stored: Bool = false,  // it was poured off to be kept
+  is_stored: Bool = false,  // it was poured off to be stored, and not thrown away
 }
 
 fn implied_by(verb: Str) -> List<Implied> {

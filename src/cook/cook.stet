@@ -8,7 +8,6 @@ part combining
 part dipping
 part earlier
 part excuses
-part keeping
 part melting
 part mixtures
 part nouns
@@ -71,13 +70,7 @@ type Cook {
   last_added: Set<Int> = Set(),     // what was last put into a bowl that didn't have it
   baths: List<Bath> = [],
   plates: List<Plate> = [],
-  tips: List<Tip> = [],
-  stored_whole: Set<Int> = Set(),  // the stored bowls that may be the dish, and not a leftover
-  has_just_stored: Bool = false,   // the clause before this one stores, in any sentence
-  keepings: List<Keeping> = [],
-  keepings_before_cooking: Int = 0,  // how many there were when food was last combined or cooked
-  ends_by_storing: Bool = false,
-  sound_keepings: Set<KeepingKey>? = none,  // none until the steps have been followed once
+  storing: Storing = Storing {},
   last_served: Int? = none,
   melted: Int? = none,       // the bowl that butter has just been melted in
   previous: Action? = none,  // the action before this one, in the same sentence
@@ -125,8 +118,8 @@ pub fn follow(dictionary: Dictionary, recipe: Recipe) -> Outcome {
   // again without storing it, so that it's noted where it was.
   var cook = copy start
   cook.follow_steps(steps)
-  if cook.keepings_besides_forgotten() is some(sound) {
-    cook = Cook { ..start, sound_keepings: sound }
+  if cook.wholes_for_second_pass() is some(allowed) {
+    cook = Cook { ..start, storing: Storing { allowed } }
     cook.follow_steps(steps)
   }
 
@@ -147,7 +140,7 @@ fn Cook.follow_steps(edit self, steps: [(Int, List<List<Token>>)]) {
   @settle_baths()
   @excuse_never_added()
   @doubt_parked_plates()
-  @settle_keepings()
+  @settle_products()
   @assume_dish()
 }
 
@@ -232,8 +225,7 @@ fn Cook.follow_clause(edit self, clause: Clause) {
   if clause.is_in_advance and clause.action != :store { @keep_for_later(clause) }
   if @has_solids(@focus) { @in_hand = @focus }
   @previous = clause.action
-  @has_just_stored = clause.action == :store
-  @record_ending(clause)
+  @storing.record_clause(clause)
   @is_step_start = false
 }
 
@@ -293,7 +285,7 @@ fn Cook.assume_dish(edit self) {
   // apart from a stored leftover, which is never the dish.
   claim Kitchen.serve.calls.size <= 1
   claim before Kitchen.serve(kitchen, dish) {
-    not kitchen.is_stored(dish) or (old @stored_whole).has(dish)
+    not kitchen.is_stored(dish) or (old @storing.made_ahead).has(dish)
   }
 
   claim before Kitchen.serve(kitchen, dish) {
@@ -303,7 +295,7 @@ fn Cook.assume_dish(edit self) {
           not kitchen.is_served(id)
             and (kitchen.has_food(dish)
               or not kitchen.has_food(id)
-              or (kitchen.is_stored(id) and not (old @stored_whole).has(id)))
+              or (kitchen.is_stored(id) and not (old @storing.made_ahead).has(id)))
         }
       }
     }

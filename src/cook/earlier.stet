@@ -88,7 +88,7 @@ fn Cook.is_set_aside(self, item: Int) -> Bool {
   @kitchen.holders(item).any(id => {
     bowl = @kitchen.bowls[id]
     if bowl.is_served { return bowl.is_parked }
-    if bowl.is_stored() { return @stored_whole.has(id) }
+    if bowl.is_stored() { return @storing.made_ahead.has(id) }
     (bowl.is_set_aside and not bowl.is_spent)
       or (not bowl.is_pan and @kitchen.bowls.any(other => other.is_pan and other.moved_to == id))
   })

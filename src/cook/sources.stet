@@ -105,6 +105,19 @@ fn Cook.locate(self, referents: [Referent], avoided: Int?) -> List<Source> {
   sources
 }
 
+// A food's name means the part that isn't stored, unless the wording asks for that part.
+fn Cook.holders_meant(self, item: Int, noun: Mention, avoided: Int?) -> List<Int> {
+  holders = @kitchen.holders(item)
+  stored = holders.filter(id => @kitchen.bowls[id].is_stored())
+  if stored.is_empty() { return holders }
+  others = holders.filter(id => not @kitchen.bowls[id].is_stored())
+  means_stored = others.is_empty()
+    or noun.treatment?.action == :store
+    or ((noun.extent.is_of_rest() or noun.treatment?.action == :set_aside)
+      and others.all(id => id == avoided or @kitchen.bowls[id].is_served))
+  if means_stored { stored } else { others }
+}
+
 // `used` is the batch that the noun names, if that has been taken. Another batch can't stand in.
 fn Cook.origin_of(
   self,
