@@ -21,7 +21,7 @@ fn Cook.act(edit self, clause: Clause) {
     // ★を合わせてタレにする
     :prepare
       if clause.objects.is_empty()
-        and @previous is not none
+        and @sentence.previous is not none
         and clause.targets.first()?.thing is some(:mixture(_)) => @make(clause, clause.targets)
     :prepare | :divide => @prepare(clause)
     :make => @make(clause, clause.objects)
@@ -36,7 +36,7 @@ fn Cook.act(edit self, clause: Clause) {
 
 // Returns what a verb with no object acts on. That's usually what was last handled.
 fn Cook.subject(edit self, clause: Clause) -> List<Referent> {
-  is_opening = @previous is none
+  is_opening = @sentence.previous is none
   if not @has_solids(@focus) {
     if not @turns_back(clause.action) { return @focus }
     if is_opening and @focus_bowl() is some(id) and not @kitchen.bowls[id].is_set_aside {
@@ -83,12 +83,12 @@ fn Cook.turns_back(self, action: Action) -> Bool {
   bowls =
     @in_hand.filter_map(held => if held.stuff is :bowl(id) { @kitchen.bowls[id] } else { none })
   if bowls.any(bowl => bowl.is_served) { return false }
-  is_heated =
-    @previous == :cook or (@previous == :beat and @melted is some(id) and @kitchen.bowls[id].is_pan)
+  is_heated = @sentence.previous == :cook
+    or (@sentence.previous == :beat and @sentence.melted is some(id) and @kitchen.bowls[id].is_pan)
   match action {
-    :serve => @previous is none and not bowls.any(bowl => bowl.is_set_aside)
-    :put => @is_step_start
-    :cook => (@is_step_start or is_heated) and not bowls.any(bowl => bowl.is_pan)
+    :serve => @sentence.previous is none and not bowls.any(bowl => bowl.is_set_aside)
+    :put => @step.is_at_start
+    :cook => (@step.is_at_start or is_heated) and not bowls.any(bowl => bowl.is_pan)
     else => false
   }
 }
@@ -109,7 +109,10 @@ fn Cook.prepared_in(self, step: Int) -> List<Int> {
 // 混ぜておく puts a mixture to one side, but 油を熱しておく leaves the pan ready for the next step.
 fn Cook.keep_for_later(edit self, clause: Clause) {
   id = @focus_bowl() else return
-  if clause.action == :prepare and clause.objects.is_empty() and @previous is none { return }
+  if clause.action == :prepare and clause.objects.is_empty() and @sentence.previous is none {
+    return
+  }
+
   flavors = @kitchen.contents(id).count(item => @kitchen.kind(item) != :staple)
   is_ready = @kitchen.bowls[id].is_pan and not @kitchen.has_solids(id) and flavors <= 1
   if flavors > 0 and not is_ready { @kitchen.set_aside(id) }
@@ -146,7 +149,7 @@ fn Cook.pick_up(edit self, referents: [Referent], clause: Clause) {
   if referents.is_empty() { return }
 
   // 玉ねぎを切り、にんじんを刻んで鍋に入れる puts both in.
-  goes_on = @previous == :prepare and not clause.is_topical and @focus_bowl() is none
+  goes_on = @sentence.previous == :prepare and not clause.is_topical and @focus_bowl() is none
   var focus = if goes_on {
     @focus.filter(earlier => not referents.any(now => now.stuff == earlier.stuff))
   } else {
@@ -161,7 +164,7 @@ fn Cook.pick_up(edit self, referents: [Referent], clause: Clause) {
       }
       :unused(item) => {
         @kitchen.prepare(item, @site)
-        if @is_family(source.referent.mention) { @prepared_as_family.add(item) }
+        if @is_family(source.referent.mention) { @excuses.prepared_as_family.add(item) }
         focus.push(source.referent)
       }
       else => focus.push(source.referent)
@@ -228,7 +231,7 @@ fn Cook.add(edit self, clause: Clause) {
   is_food = sources.any(source => source.origin is not :unused(item) or @kitchen.is_solid(item))
   if plate is not none or (is_food and clause.targets.any(noun => noun.thing is :dish(_))) {
     @kitchen.serve(target)
-    @last_served = target
+    @serving.last_served = target
     if arrived == 0 and verbs.may_park(clause.verb) { @kitchen.park(target) }
   }
 
@@ -265,18 +268,22 @@ fn Cook.unnamed_target(edit self, sources: [Source], clause: Clause) -> Int {
 // Whether a verb with no object pours the mixture in hand into another, as in ★を混ぜて加える.
 fn Cook.is_ready_to_add(self, id: Int, workplace: Int?, action: Action) -> Bool {
   other = workplace else return false
-  if @previous is some(:put | :add | :top) or @kitchen.bowls[id].is_served { return false }
+  if @sentence.previous is some(:put | :add | :top) or @kitchen.bowls[id].is_served { return false }
   if not @kitchen.has_solids(id) or @kitchen.bowls[id].is_set_aside { return true }
-  id >= @sentence_bowls and (action == :add or @kitchen.bowls[other].is_served)
+  id >= @sentence.first_new_bowl and (action == :add or @kitchen.bowls[other].is_served)
 }
 
 // Whether things go on what was last handled, as in 肉を切り、塩をふる, and not into the workplace.
 fn Cook.goes_on_focus(self, sources: [Source], workplace: Int?, clause: Clause) -> Bool {
   if workplace is none { return true }
-  if @focus_bowl() is not none { return clause.action == :top or @previous == :drain }
+  if @focus_bowl() is not none { return clause.action == :top or @sentence.previous == :drain }
   is_seasoning =
     sources.all(source => source.origin is :unused(item) and not @kitchen.is_solid(item))
-  if clause.action == :top { not @is_step_start } else { @previous is not none and is_seasoning }
+  if clause.action == :top {
+    not @step.is_at_start
+  } else {
+    @sentence.previous is not none and is_seasoning
+  }
 }
 
 fn Cook.serve(edit self, clause: Clause) {
@@ -300,7 +307,7 @@ fn Cook.serve(edit self, clause: Clause) {
 
   @gather_in(sources, target)
   @kitchen.serve(target)
-  @last_served = target
+  @serving.last_served = target
   @kitchen.take_up(target)
   @focus_on(target)
 }

@@ -13,15 +13,20 @@ data Batch {
   destination: Place? = none,  // where some of it was last taken to
 }
 
+type Batches {
+  all: List<Batch> = [],
+  in_hand: List<Int> = [],  // the positions of those that are being prepared
+}
+
 fn Batch.was(self, verb: Str) -> Bool { @treatments.any(treatment => treatment.verb == verb) }
 
 fn Cook.batches_where(self, is_wanted: fn(Batch) -> Bool) -> List<Int> {
-  range_of(@batches.size).filter(at => is_wanted(@batches[at]))
+  range_of(@batches.all.size).filter(at => is_wanted(@batches.all[at]))
 }
 
 // A step may have taken some of a batch by the food's bare name.
 fn Cook.left_of_batch(self, at: Int) -> Fraction {
-  batch = @batches[at]
+  batch = @batches.all[at]
   there = @kitchen.items[batch.item].stock.share_at(batch.place)
   if batch.left.exceeds(there) { there } else { batch.left }
 }
@@ -34,12 +39,12 @@ fn Cook.is_waiting(self, batch: Batch) -> Bool {
 fn Cook.prepare_batches(edit self, referents: [Referent], treatment: Treatment) -> List<Referent> {
   // In 残りは皮をむいて刻む, the last verb is about the same portion as the first.
   var prepared = copy referents
-  if not referents.is_empty() or @previous != :prepare { @batches_in_hand = [] }
+  if not referents.is_empty() or @sentence.previous != :prepare { @batches.in_hand = [] }
   for edit referent in prepared {
     if referent.batch is some(at) {
-      if takes_all(referent.mention) { @batches_in_hand.push(at) }
+      if takes_all(referent.mention) { @batches.in_hand.push(at) }
     } else if @add_batch(@locate([referent], none)[0]) is some(at) {
-      @batches_in_hand.push(at)
+      @batches.in_hand.push(at)
 
       // 残りは刻んで鍋に入れる puts it all in, unless a later step asks for the other portion.
       if not takes_all(referent.mention) or @is_other_batch_asked_for(at) {
@@ -49,7 +54,7 @@ fn Cook.prepare_batches(edit self, referents: [Referent], treatment: Treatment) 
     }
   }
 
-  for at in @batches_in_hand { @batches[at].treatments.push_unique(treatment) }
+  for at in @batches.in_hand { @batches.all[at].treatments.push_unique(treatment) }
   prepared
 }
 
@@ -65,12 +70,12 @@ fn Cook.add_batch(edit self, source: Source) -> Int? {
   }
 
   others = @batches_where(batch => batch.item == item and batch.place == place)
-  if source.referent.mention.extent == :unsaid { @batches_in_hand.extend(others) }
+  if source.referent.mention.extent == :unsaid { @batches.in_hand.extend(others) }
 
   // Here "the rest" is what no other batch has.
   there = @kitchen.items[item].stock.share_at(place)
   var free = there
-  for at in others { free = without(free, @batches[at].left) }
+  for at in others { free = without(free, @batches.all[at].left) }
   if free.is_zero() { return none }
 
   // A fraction of a mixture isn't one of the listed amount.
@@ -83,9 +88,9 @@ fn Cook.add_batch(edit self, source: Source) -> Int? {
   reading = @read_extent(source.referent, free_of_whole)
   share = free.times(reading.portion.take_from(free_of_whole).part)
   if share.is_zero() or (others.is_empty() and share == there) { return none }
-  is_inexact = reading.is_inexact or others.any(at => @batches[at].is_inexact)
-  @batches.push(Batch { item, place, treatments: [], share, left: share, is_inexact })
-  @batches.size - 1
+  is_inexact = reading.is_inexact or others.any(at => @batches.all[at].is_inexact)
+  @batches.all.push(Batch { item, place, treatments: [], share, left: share, is_inexact })
+  @batches.all.size - 1
 }
 
 // Returns what's left of an amount after this share, or all that there is, has been taken.
@@ -94,7 +99,8 @@ fn without(amount: Fraction, share: Fraction) -> Fraction {
 }
 
 fn Cook.is_other_batch_asked_for(self, at: Int) -> Bool {
-  others = @batches[..at].filter(batch => batch.item == @batches[at].item and @is_waiting(batch))
+  others =
+    @batches.all[..at].filter(batch => batch.item == @batches.all[at].item and @is_waiting(batch))
   @later_tokens().any(token => {
     token.word is :known(:verb(verb))
       and verb.form is :past | :kept | :stem
@@ -113,20 +119,23 @@ fn Cook.narrowed(self, take referent: Referent) -> Referent {
   })
 
   // Another verb may mean one of them, as 刻んだ may mean みじん切り.
-  var named = all.filter(at => @batches[at].was(treatment.verb))
+  var named = all.filter(at => @batches.all[at].was(treatment.verb))
   if named.is_empty()
       and treatment.action == :prepare
-      and all.count(at => @is_waiting(@batches[at])) > 1 {
+      and all.count(at => @is_waiting(@batches.all[at])) > 1 {
     return Referent { ..referent, mention: loosened(referent.mention, true) }
   }
 
   // 薄く切った and 細かく切った share their verb.
-  if named.size > 1 { named.retain(at => @batches[at].treatments.has(treatment)) }
+  if named.size > 1 {
+    named.retain(at => @batches.all[at].treatments.has(treatment))
+  }
+
   [at] = named else return referent
 
   // If the list has 玉ねぎ 1/2個, the 玉ねぎ1/2 that was chopped may be all of it.
-  if all.size == 1 and @batches[at].is_inexact { return referent }
-  Referent { ..referent, stuff: :item(@batches[at].item), batch: at }
+  if all.size == 1 and @batches.all[at].is_inexact { return referent }
+  Referent { ..referent, stuff: :item(@batches.all[at].item), batch: at }
 }
 
 fn Cook.batches_named(self, noun: Mention) -> List<Int> {
@@ -137,10 +146,10 @@ fn Cook.batches_named(self, noun: Mention) -> List<Int> {
 // 輪切りのバナナ以外の材料 still has the banana's other batches in it.
 fn Cook.batches_besides(self, excepted: Mention, noun: Mention) -> List<Referent> {
   left_out = @batches_named(excepted)
-  items = left_out.map(at => @batches[at].item)
+  items = left_out.map(at => @batches.all[at].item)
   @batches_where(batch => items.has(batch.item) and @is_waiting(batch))
     .filter(at => not left_out.has(at))
-    .map(at => Referent { stuff: :item(@batches[at].item), mention: noun, batch: at })
+    .map(at => Referent { stuff: :item(@batches.all[at].item), mention: noun, batch: at })
 }
 
 // A batch may go by its preparation alone, so this turns 輪切りを and バナナの輪切りを into
@@ -178,7 +187,7 @@ fn Cook.with_batches_named(self, tokens: [Token]) -> List<Token> {
 }
 
 fn Cook.items_that_were(self, verb: Str) -> List<Int> {
-  @batches.filter_map(batch => if batch.was(verb) { batch.item } else { none })
+  @batches.all.filter_map(batch => if batch.was(verb) { batch.item } else { none })
 }
 
 fn Cook.token_for(self, item: Int, written: Token) -> Token {
@@ -187,7 +196,7 @@ fn Cook.token_for(self, item: Int, written: Token) -> Token {
 
 // Like `read_extent`, but a fraction is of the batch. The result is still of the listed amount.
 fn Cook.read_batch_extent(self, referent: Referent, at: Int) -> Reading {
-  batch = @batches[at]
+  batch = @batches.all[at]
   left = @left_of_batch(at)
   var reading = @read_extent(referent, left.over(batch.share))
   if referent.mention.extent is :portion(:of_whole(share)) {
@@ -203,7 +212,7 @@ fn Cook.read_batch_extent(self, referent: Referent, at: Int) -> Reading {
 // Takes this part of what's left of a batch, and returns what part that is of all that's there.
 fn Cook.draw_batch(edit self, at: Int, part: Fraction, target: Place) -> Fraction {
   left = @left_of_batch(at)
-  edit batch = @batches[at]
+  edit batch = @batches.all[at]
   batch.left = left.times(part.complement())
   batch.destination = target
   left.times(part).over(@kitchen.items[batch.item].stock.share_at(batch.place))

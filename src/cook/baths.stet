@@ -39,7 +39,7 @@ fn Cook.is_implied(self, name: Str, implied: Implied) -> Bool {
 fn Cook.implied_entries(self, implied: Implied) -> List<Int> {
   range_of(@listed.size).filter(item => {
     @is_implied(@listed[item].name, implied)
-      and not @listed[item].groups.any(label => @used_groups.has(label))
+      and not @listed[item].groups.any(label => @survey.used_groups.has(label))
   })
 }
 

@@ -60,7 +60,8 @@ fn Cook.vessel_meant(self, noun: Mention, action: Action) -> Int? {
 fn Cook.is_continued(self, id: Int, action: Action) -> Bool {
   bowl = @kitchen.bowls[id]
   if bowl.is_served or action == :add { return true }
-  not (bowl.is_set_aside or bowl.storage == :abandoned) and (bowl.is_pan or bowl.turn > @step_turn)
+  not (bowl.is_set_aside or bowl.storage == :abandoned)
+    and (bowl.is_pan or bowl.turn > @step.start_turn)
 }
 
 // Returns the bowl that a clause's に names, after gathering those things in it.

@@ -160,7 +160,7 @@ fn Cook.overlaps(self, name: Mention, which: Mention) -> Bool {
 fn Cook.items_behind(self, noun: Mention) -> List<Int> {
   match noun.thing {
     :food(_) | :family(_) => @possible_entries(noun)
-    :step(number) => @handled.get(number)?.keys() else []
+    :step(number) => @earlier.handled.get(number)?.keys() else []
     :mixture(name) | :group(name) if @bowl_named(name) is some(id) => @kitchen.bowls[id].arrivals
     else => @items_named(noun.thing)
   }

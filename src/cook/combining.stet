@@ -38,7 +38,7 @@ fn Cook.combine(edit self, clause: Clause) {
   @transfer(sources, :bowl(target), if is_addition { :addition } else { :arrangement })
   prove if is_group { @has_used_group(old self, clause.objects[0]) }
   if clause.action != :cook {
-    @melted = if @melts_fat(clause, sources, target) { target } else { none }
+    @sentence.melted = if @melts_fat(clause, sources, target) { target } else { none }
   }
 
   @name_after_group(target, clause.objects)
@@ -75,8 +75,10 @@ fn Cook.homes(self, sources: [Source]) -> List<Int> {
 fn Cook.continued_bowl(self, clause: Clause) -> Int? {
   id = try @focus_bowl()
   bowl = @kitchen.bowls[id]
-  goes_on =
-    @previous is not none and not clause.is_topical and not bowl.is_set_aside and not bowl.is_served
+  goes_on = @sentence.previous is not none
+    and not clause.is_topical
+    and not bowl.is_set_aside
+    and not bowl.is_served
   if goes_on and @kitchen.is_in_use(id) { id } else { none }
 }
 
@@ -94,9 +96,9 @@ fn Cook.pan_for(edit self, sources: [Source], clause: Clause) -> Int {
 
   last_pan = @kitchen.latest(id => @kitchen.bowls[id].is_pan and @kitchen.is_in_use(id))
   if last_pan is some(id) and not clause.is_topical and not sources.is_empty() {
-    if @has_topic and @kitchen.has_solids(id) { return homes.first() else @new_bowl() }
+    if @sentence.has_topic and @kitchen.has_solids(id) { return homes.first() else @new_bowl() }
     pan = @kitchen.bowls[id]
-    is_recent = pan.turn > @step_turn
+    is_recent = pan.turn > @step.start_turn
     has_solids = @kitchen.has_solids(id)
     if not (pan.is_set_aside or pan.storage == :abandoned or pan.is_served)
         and (is_recent or not has_solids) {
@@ -114,7 +116,9 @@ fn Cook.pan_for(edit self, sources: [Source], clause: Clause) -> Int {
 
 // Whether this step has got a pan ready, with nothing but oil or water in it.
 fn Cook.is_hot_and_waiting(self, id: Int) -> Bool {
-  @kitchen.bowls[id].is_pan and @kitchen.bowls[id].turn > @step_turn and not @kitchen.has_solids(id)
+  @kitchen.bowls[id].is_pan
+    and @kitchen.bowls[id].turn > @step.start_turn
+    and not @kitchen.has_solids(id)
 }
 
 fn Cook.loosen_contents(edit self, id: Int) {
@@ -131,7 +135,7 @@ fn Cook.bowl_for(edit self, sources: [Source], clause: Clause) -> Int {
 
   // ★を混ぜておく starts a mixture, but 砂糖を混ぜておく can only add to the sentence's own.
   is_mixed_in = clause.action == :mix
-    and @previous is not none
+    and @sentence.previous is not none
     and clause.means.is_empty()
     and clause.objects is [noun]
     and noun.thing is :food(_)
@@ -146,7 +150,7 @@ fn Cook.bowl_for(edit self, sources: [Source], clause: Clause) -> Int {
 
   // きゅうりを切り、★を和える
   is_other = not sources.any(source => @focus.any(held => held.stuff == source.referent.stuff))
-  if @previous is some(:prepare | :drain) and is_other and not @focus.is_empty() {
+  if @sentence.previous is some(:prepare | :drain) and is_other and not @focus.is_empty() {
     return @gather(copy @focus)
   }
 

@@ -21,6 +21,7 @@ part sauces
 part seasoning
 part sources
 part storing
+part survey
 part until
 
 import /src/clauses { Clause }
@@ -44,40 +45,47 @@ import /src/words { Token, Vocabulary }
 pub data Outcome { kitchen: Kitchen, findings: List<Misuse>, gaps: List<Gap> }
 
 type Cook {
+  // These are fixed for a recipe.
   dictionary: read Dictionary,
   listed: [Ingredient],
-  tokens: [Token],         // all of the steps, but for the leftovers that they store
-  lines: Map<Int, Line>,   // their lines, by number
-  labels: Set<Text>,       // every group that's in the list
-  used_groups: Set<Text>,  // every mark that's in the steps
-  used_steps: Set<Int>,    // every step that one refers to
+  survey: read Survey,
+
+  // These make up the outcome.
   kitchen: Kitchen,
-  site: Site,  // the verb that's being followed
   findings: List<Misuse> = [],
   gaps: List<Gap> = [],
-  focus: List<Referent> = [],  // what was last handled, which a verb with no object acts on
+
+  // These say how far the steps have been followed.
+  site: Site,  // the verb that's being followed
+  step: CurrentStep = CurrentStep {},
+  sentence: CurrentSentence = CurrentSentence {},
+
+  // These are what a clause may leave unsaid. They last from one step to the next.
+  focus: List<Referent> = [],    // what was last handled, which a verb with no object acts on
   in_hand: List<Referent> = [],  // the last focus that had solid food in it
   divided: List<Referent> = [],  // what 残り means when it's by itself
-  results: Map<Int, List<Stuff>> = Map(),  // what each finished step left behind
-  handled: Map<Int, Set<Int>> = Map(),  // the items in that, for each of `used_steps`
-  reserved: Map<Text, Int> = Map(),  // the item that stands for each byproduct that was kept
-  prepared_as_family: Set<Int> = Set(),  // what 野菜を切る has cut
-  has_added_family: Bool = false,
-  described: Set<Int> = Set(),  // what まで has spoken of as cooking
-  kept_back: Set<Int> = Set(),  // the bowls that unused food has been set aside in
-  batches: List<Batch> = [],
-  batches_in_hand: List<Int> = [],  // those that the sentence is preparing
-  last_added: Set<Int> = Set(),     // what was last put into a bowl that didn't have it
+  last_added: Set<Int> = Set(),  // what was last put into a bowl that didn't have it
+
+  // Each of these has the records of one part of this module.
+  asides: Asides = Asides {},
+  batches: Batches = Batches {},
   baths: List<Bath> = [],
-  plates: List<Plate> = [],
+  earlier: EarlierSteps = EarlierSteps {},
+  excuses: Excuses = Excuses {},
+  serving: Serving = Serving {},
   storing: Storing = Storing {},
-  last_served: Int? = none,
+}
+
+type CurrentStep {
+  start_turn: Int = 0,       // the kitchen's turn when it began
+  is_at_start: Bool = true,  // none of its clauses has been followed
+}
+
+type CurrentSentence {
+  first_new_bowl: Int = 0,   // how many bowls there were when it began
+  previous: Action? = none,  // the action before this one
+  has_topic: Bool = false,   // it has turned to something new, with は
   melted: Int? = none,       // the bowl that butter has just been melted in
-  previous: Action? = none,  // the action before this one, in the same sentence
-  has_topic: Bool = false,   // the sentence has turned to something new, with は
-  is_step_start: Bool = true,
-  sentence_bowls: Int = 0,  // how many bowls there were when this sentence began
-  step_turn: Int = 0,       // the kitchen's turn when this step began
 }
 
 pub fn follow(dictionary: Dictionary, recipe: Recipe) -> Outcome {
@@ -90,43 +98,24 @@ pub fn follow(dictionary: Dictionary, recipe: Recipe) -> Outcome {
   steps = recipe.steps.map(
     step => (step.number, with_storing_joined(vocabulary.sentences(dictionary, step)))
   )
-  tokens = steps.flat_map(((_, sentences)) => sentences.flat_map(sentence => sentence))
-  words = tokens.map(token => token.word)
-  foods: List<Text> =
-    words.filter_map(word => if word is :known(:food(name)) { name } else { none })
-  listed = ingredients.separate_parts(dictionary, recipe.ingredients, Set.of(foods))
-  cooking = steps.flat_map(((_, sentences)) => {
-    sentences.flat_map(sentence => without_stored_leftovers(dictionary, sentence))
-  })
-
-  start = Cook {
-    dictionary,
-    listed,
-    tokens: cooking,
-    lines: Map.of(
-      recipe.steps.flat_map(step => step.passages),
-      passage => (passage.source.number, passage.source),
-    ),
-    labels: Set.of(listed.flat_map(ingredient => ingredient.groups)),
-    used_groups: Set.of(words.filter_map(word => if word is :group(label) { label } else { none })),
-    used_steps: Set.of(words.filter_map(word => if word is :step(number) { number } else { none })),
-    kitchen: Kitchen.new(listed),
-    site: Site { step: 0, quote: listed[0].quote },
-  }
+  listed = ingredients.separate_parts(dictionary, recipe.ingredients, foods_named_in(steps))
+  survey = Survey.new(dictionary, recipe, listed, steps)
+  site = Site { step: 0, quote: listed[0].quote }
+  var cook = Cook { dictionary, listed, survey, kitchen: Kitchen.new(listed), site }
+  cook.follow_steps(steps)
 
   // Only the end shows whether what's stored whole is forgotten. If it is, the steps are followed
   // again without storing it, so that it's noted where it was.
-  var cook = copy start
-  cook.follow_steps(steps)
   if cook.wholes_for_second_pass() is some(allowed) {
-    cook = Cook { ..start, storing: Storing { allowed } }
+    storing = Storing { allowed }
+    cook = Cook { dictionary, listed, survey, kitchen: Kitchen.new(listed), site, storing }
     cook.follow_steps(steps)
   }
 
   Outcome { kitchen: cook.kitchen, findings: cook.findings, gaps: cook.gaps }
 }
 
-fn Cook.follow_steps(edit self, steps: [(Int, List<List<Token>>)]) {
+fn Cook.follow_steps(edit self, steps: [StepWords]) {
   claim Cook.assume_dish.calls.size <= 1
   claim before Cook.follow_sentence(_, _) { Cook.assume_dish never called }
 
@@ -146,8 +135,13 @@ fn Cook.follow_steps(edit self, steps: [(Int, List<List<Token>>)]) {
 
 fn Cook.begin_step(edit self, number: Int) {
   @site.step = number
-  @is_step_start = true
-  @step_turn = @kitchen.turns
+  @step = CurrentStep { start_turn: @kitchen.turns }
+}
+
+// If the last sentence ended by melting butter, this one may cook in it.
+fn Cook.begin_sentence(edit self) {
+  melted = if @sentence.previous == :beat { @sentence.melted } else { none }
+  @sentence = CurrentSentence { first_new_bowl: @kitchen.bowls.size, melted }
 }
 
 // A sentence is followed as a whole or not at all.
@@ -162,7 +156,7 @@ fn Cook.follow_sentence(edit self, sentence: [Token]) {
   described = instructions.described.flat_map(
     food => brackets.nouns([food.noun]).map(noun => Described { ..food, noun })
   )
-  for food in described { @described.extend(@items_explained(food.noun)) }
+  for food in described { @excuses.described.extend(@items_explained(food.noun)) }
   tokens = @with_batches_named(instructions.tokens)
   written = clauses.parse(tokens) catch puzzling {
     // The question is about the sentence as it's written, with all that's in its brackets.
@@ -172,10 +166,7 @@ fn Cook.follow_sentence(edit self, sentence: [Token]) {
   }
 
   parsed = with_packing_joined(@dictionary, written.map(clause => brackets.clause(clause)))
-  if @previous != :beat { @melted = none }
-  @previous = none
-  @has_topic = false
-  @sentence_bowls = @kitchen.bowls.size
+  @begin_sentence()
   for clause in parsed {
     @site.quote = clause.quote
     @season_described(clause, parsed)
@@ -199,7 +190,7 @@ fn Cook.follow_sentence(edit self, sentence: [Token]) {
 }
 
 fn Cook.follow_clause(edit self, clause: Clause) {
-  if clause.is_topical { @has_topic = true }
+  if clause.is_topical { @sentence.has_topic = true }
   if clause.is_relative {
     objects = @added_by(clause)
     if objects.is_empty() { return }
@@ -224,9 +215,9 @@ fn Cook.follow_clause(edit self, clause: Clause) {
 
   if clause.is_in_advance and clause.action != :store { @keep_for_later(clause) }
   if @has_solids(@focus) { @in_hand = @focus }
-  @previous = clause.action
+  @sentence.previous = clause.action
   @storing.record_clause(clause)
-  @is_step_start = false
+  @step.is_at_start = false
 }
 
 // In 肉を切らずに塩をふる, the salt goes on the meat, if that isn't in a bowl yet.
@@ -255,28 +246,6 @@ fn Cook.added_by(self, relative: Clause) -> List<Mention> {
   relative.objects.filter(noun => not relative.targets.any(target => {
     (noun.thing is :step(_) and not @batches_named(target).is_empty()) or @is_water_of(noun, target)
   }))
-}
-
-// Returns the wording after the verb that's being followed.
-fn Cook.later_tokens(self) -> [Token] { @tokens_after(@site.quote) }
-
-fn Cook.tokens_after(self, quote: Quote) -> [Token] {
-  here = (quote.line, quote.column)
-  @tokens[@tokens.partition_point(token => (token.quote.line, token.quote.column) <= here)..]
-}
-
-// Whether the wording after this verb has the name or the mark of any of these.
-fn Cook.is_named_later(self, items: [Int]) -> Bool { @is_named_in(@later_tokens(), items) }
-
-fn Cook.is_named_in(self, tokens: [Token], items: [Int]) -> Bool {
-  names = Set.of(items.map(item => @kitchen.items[item].ingredient.name))
-  labels = Set.of(items.flat_map(item => @kitchen.items[item].ingredient.groups))
-  tokens.any(token => match token.word {
-    :known(:food(name)) => names.has(name)
-    :known(:family(name)) => @dictionary.families[name].members.any(food => names.has(food))
-    :group(label) => labels.has(label)
-    else => false
-  })
 }
 
 // Many recipes stop without serving anything. Their dish is the main mixture that they end with.

@@ -2,14 +2,19 @@
 // have worked on.
 part of cook
 
+type EarlierSteps {
+  results: Map<Int, List<Stuff>> = Map(),  // what each finished step left behind
+  handled: Map<Int, Set<Int>> = Map(),  // the items in that, for each step that another refers to
+}
+
 fn Cook.record_handled(edit self) {
-  if not @used_steps.has(@site.step) { return }
-  items = @unstored_if_any(@results[@site.step]).flat_map(stuff => match stuff {
+  if not @survey.used_steps.has(@site.step) { return }
+  items = @unstored_if_any(@earlier.results[@site.step]).flat_map(stuff => match stuff {
     :item(item) => [item]
     :bowl(id) => @kitchen.contents(id)
   })
 
-  @handled[@site.step] = Set.of(items)
+  @earlier.handled[@site.step] = Set.of(items)
 }
 
 // Returns each entry that a food or a family may mean, even one that its bare name wouldn't.
@@ -23,7 +28,7 @@ fn Cook.possible_entries(self, noun: Mention) -> List<Int> {
 // Returns the entries of ①の野菜 that step 1 handled, if there are any.
 fn Cook.handled_entries(self, noun: Mention) -> List<Int>? {
   some(:step(number)) = noun.owner else return none
-  handled = try @handled.get(number)
+  handled = try @earlier.handled.get(number)
   items = @possible_entries(noun).filter(item => handled.has(item))
   if items.is_empty() { none } else { items }
 }
@@ -45,7 +50,7 @@ fn Cook.waiting_entries(self, noun: Mention) -> List<Int>? {
   handled = try @handled_entries(noun)
   if @has_one_entry(noun) { return none }
   waiting = handled.filter(item => {
-    @kitchen.is_unused(item) or @is_set_aside(item) or not @results[number].has(:item(item))
+    @kitchen.is_unused(item) or @is_set_aside(item) or not @earlier.results[number].has(:item(item))
   })
 
   if waiting.is_empty() { handled } else { waiting }

@@ -15,9 +15,9 @@ fn Cook.melts_fat(self, clause: Clause, sources: [Source], id: Int) -> Bool {
 
 // Returns the bowl of melted butter that this clause cooks in, if there is one.
 fn Cook.cooking_fat(self, clause: Clause) -> Int? {
-  id = try @melted
+  id = try @sentence.melted
   bowl = @kitchen.bowls[id]
-  is_same_sentence = id >= @sentence_bowls
+  is_same_sentence = id >= @sentence.first_new_bowl
   names_place = not clause.targets.is_empty() or clause.means.any(noun => noun.thing.is_container())
   is_ready = clause.action == :cook
     and not clause.is_topical
@@ -48,7 +48,7 @@ fn Cook.is_asked_for_later(self, id: Int) -> Bool {
       else => false
     }
 
-    if names_it and (is_described or id < @sentence_bowls) { return true }
+    if names_it and (is_described or id < @sentence.first_new_bowl) { return true }
     is_described = token.word is :known(:verb(verb)) and verb.action == :beat
   }
 

@@ -4,15 +4,15 @@ part of cook
 // Remembers what this step leaves behind, so that a later one can say ①を加える.
 fn Cook.end_step(edit self) {
   touched = range_of(@kitchen.bowls.size)
-    .filter(id => @kitchen.bowls[id].turn > @step_turn and @kitchen.is_in_use(id))
-  @results[@site.step] =
+    .filter(id => @kitchen.bowls[id].turn > @step.start_turn and @kitchen.is_in_use(id))
+  @earlier.results[@site.step] =
     @prepared_in(@site.step).map(item => Stuff.item(item)) + touched.map(id => Stuff.bowl(id))
   @record_handled()
   if @blank_bowl() is some(id) { @kitchen.set_aside(id) }
 }
 
 fn Cook.resolve_step(edit self, noun: Mention, number: Int) -> List<Referent> {
-  all = @results.get(number) else {
+  all = @earlier.results.get(number) else {
     @gaps.push(Gap {
       quote: noun.quote,
       message: "there's no step {number} before this, so what is meant?",
@@ -43,7 +43,7 @@ fn Cook.unstored_if_any(self, take stuffs: List<Stuff>) -> List<Stuff> {
 
 // Returns the bowl that "①のボウル" means.
 fn Cook.vessel_of_step(self, number: Int, name: Text) -> Int? {
-  made = try @results.get(number)
+  made = try @earlier.results.get(number)
   bowls =
     made.filter_map(stuff => if stuff is :bowl(id) and @kitchen.is_in_use(id) { id } else { none })
   bowls.first_where(id => @kitchen.bowls[id].vessel == name) else bowls.first_where(
@@ -71,7 +71,7 @@ fn Cook.bowl_named(self, name: Text) -> Int? {
 }
 
 fn Cook.resolve_mixture(edit self, noun: Mention, name: Text, action: Action?) -> List<Referent> {
-  if noun.owner is some(:step(number)) and @results.get(number)?.size == 1 {
+  if noun.owner is some(:step(number)) and @earlier.results.get(number)?.size == 1 {
     return @resolve_step(noun, number)
   }
 
@@ -124,7 +124,7 @@ fn Cook.make(edit self, clause: Clause, nouns: [Mention]) {
 
   if not clause.means.is_empty() {
     @mix_means(clause)
-  } else if @previous is none {
+  } else if @sentence.previous is none {
     @focus_on(@kitchen.add_bowl(@site))
   } else {
     @focus_on(@gather(copy @focus))

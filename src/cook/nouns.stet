@@ -116,7 +116,8 @@ fn Cook.resolve(edit self, noun: Mention, action: Action?) -> List<Referent> {
 
 // Whether there are more of these than if each word of the steps had named everything there is.
 fn Cook.is_runaway(self, referents: [Referent]) -> Bool {
-  referents.size > @tokens.size * (@kitchen.items.size + @kitchen.bowls.size + @batches.size)
+  referents.size
+    > @survey.tokens.size * (@kitchen.items.size + @kitchen.bowls.size + @batches.all.size)
 }
 
 // A thing may be named twice, as in それとそれ, and what それ means mustn't double each time.
@@ -165,7 +166,7 @@ fn Cook.resolve_food(edit self, noun: Mention, name: Str, action: Action?) -> Li
   if @is_staple(noun) {
     // Water for boiling isn't the water that a group needs.
     if noun.owner is none {
-      items.retain(item => not @listed[item].groups.any(label => @used_groups.has(label)))
+      items.retain(item => not @listed[item].groups.any(label => @survey.used_groups.has(label)))
     }
 
     if not items.any(item => @kitchen.is_unused(item)) { return @resolve_water(noun, action) }
@@ -271,7 +272,7 @@ fn Cook.members(edit self, label: Text, quote: Quote) -> List<Int> {
 
   members = lookup.members(@listed, label)
   if members.is_empty() and not @findings.any(finding => finding.quote == quote) {
-    defined = @labels.keys()
+    defined = @survey.labels.keys()
     hint = if defined.is_empty() { "" } else { " (the list has {defined.join("、")})" }
     message = "no ingredient is marked {label}{hint}"
     @findings.push(Finding { kind: :undefined_group, quote, message })

@@ -70,7 +70,7 @@ fn Cook.wordings_of(self, phrase: [Quote]) -> List<Wording> {
     .chunks_by(word => word.line)
     .map(piece => Wording {
       quote: joined(piece),
-      spelling: @lines[piece[0].line].spelling(piece[0], piece[piece.size - 1]),
+      spelling: @survey.lines[piece[0].line].spelling(piece[0], piece[piece.size - 1]),
     })
 }
 
@@ -93,7 +93,7 @@ fn is_unknown_verb(tokens: [Token], at: Int) -> Bool {
 // Returns the ingredients that would move if this thing did.
 fn Cook.items_affected(self, thing: Thing) -> List<Int> {
   stuffs = match thing {
-    :step(number) => @results.get(number) else return []
+    :step(number) => @earlier.results.get(number) else return []
     :mixture(name) => [Stuff.bowl(@bowl_named(name) else return [])]
     :everything | :seasonings => return []
     else => @items_named(thing).map(item => Stuff.item(item))

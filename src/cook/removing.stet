@@ -1,6 +1,11 @@
 // Setting things aside, draining them and throwing them away.
 part of cook
 
+type Asides {
+  byproducts: Map<Text, Int> = Map(),  // the item that stands for each one that was kept
+  kept_back: Set<Int> = Set(),         // the bowls that unused food has been set aside in
+}
+
 fn Cook.set_aside(edit self, clause: Clause) {
   var referents = if clause.objects.is_empty() { copy @focus } else { List<Referent>() }
   for noun in foods_among(clause.objects) {
@@ -42,7 +47,7 @@ fn Cook.put_by(edit self, sources: [Source]) -> List<Referent> {
     aside = id
     _ = @take(source, :bowl(id))
     @kitchen.set_aside(id)
-    if source.origin is :unused(_) { @kept_back.add(id) }
+    if source.origin is :unused(_) { @asides.kept_back.add(id) }
 
     // ねぎを少し残して加える adds the rest.
     goes_on = source.origin is :unused(item) and @kitchen.is_unused(item)
@@ -88,7 +93,7 @@ fn Cook.reserve(edit self, noun: Mention, name: Text) -> Int {
     amount: Amount { is_to_taste: true },
   })
 
-  @reserved[name] = item
+  @asides.byproducts[name] = item
   id = @kitchen.add_bowl(@site)
   @kitchen.move(item, :unused, :bowl(id), fraction.of(1), @site)
   @kitchen.set_aside(id)
@@ -102,7 +107,9 @@ fn Cook.tracked_byproduct(self, noun: Mention, name: Text) -> List<Referent> {
   }
 
   // Nobody knows how much was kept, so any use of it is all of it.
-  refer_to_items(Mention { ..noun, extent: :to_taste }, [@reserved.get(name) else return []])
+  refer_to_items(Mention { ..noun, extent: :to_taste }, [
+    @asides.byproducts.get(name) else return [],
+  ])
 }
 
 // `action` is none if the noun is a target.
@@ -207,7 +214,7 @@ fn Cook.pour_off(edit self) {
 // Returns the mixture in hand, or the pan that it was just taken out of, unless that's served.
 fn Cook.liquid_in_hand(self) -> Int? {
   // 肉は水気を拭く is about the meat, but a sentence that starts with 湯を捨てる is about the pan.
-  fallback = if @previous is none { @workplace() } else { none }
+  fallback = if @sentence.previous is none { @workplace() } else { none }
   held = @focus_bowl() else fallback else return none
   is_taken_out = @kitchen.bowls[held].is_set_aside or @kitchen.bowls[held].is_served
   id = if is_taken_out and @juices() is some(pan) and pan > held { pan } else { held }

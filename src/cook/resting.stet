@@ -1,6 +1,14 @@
 // A plate or the word 完成 usually means that something is served, but it may only be resting.
 part of cook
 
+type Serving {
+  plates: List<Plate> = [],
+  last_served: Int? = none,  // the bowl that a clause served most recently
+}
+
+// A plate that foods have been taken out onto. Each keeps its own bowl, to come back by itself.
+data Plate { dish: Text, bowls: List<Int> }
+
 // Returns the clause that's meant, if this one only seems to serve something.
 fn Cook.as_resting(self, clause: Clause, sentence: [Clause]) -> Clause? {
   // ★を混ぜたらタレの完成 only names the sauce, if the recipe goes on.
@@ -9,7 +17,7 @@ fn Cook.as_resting(self, clause: Clause, sentence: [Clause]) -> Clause? {
       and clause.targets.is_empty()
       and clause.objects is [noun]
       and is_sauce(noun)
-      and @previous is not none
+      and @sentence.previous is not none
       and @later_tokens()
         .any(token => token.word is :known(:food(_) | :family(_)) | :group(_) | :step(_))
     return if is_part { Clause { ..clause, action: :make, is_in_advance: true } } else { none }
@@ -40,18 +48,16 @@ fn Cook.follow_resting(edit self, clause: Clause) {
   if clause.action == :set_aside or @kitchen.has_solids(id) { @kitchen.doubt(id) }
 }
 
-// A plate that foods have been taken out onto. Each keeps its own bowl, to come back by itself.
-data Plate { dish: Text, bowls: List<Int> }
-
 fn Cook.record_plate(edit self, clause: Clause) {
   if clause.action != :set_aside and not verbs.may_park(clause.verb) { return }
   for noun in clause.targets {
     :dish(dish) = noun.thing else continue
     bowls = @focus.filter_map(held => if held.stuff is :bowl(id) { id } else { none })
-    if not noun.is_another and @plates.find_last_where(plate => plate.dish == dish) is some(at) {
-      @plates[at].bowls.extend(bowls)
+    if not noun.is_another
+        and @serving.plates.find_last_where(plate => plate.dish == dish) is some(at) {
+      @serving.plates[at].bowls.extend(bowls)
     } else {
-      @plates.push(Plate { dish, bowls })
+      @serving.plates.push(Plate { dish, bowls })
     }
   }
 }
@@ -68,9 +74,10 @@ fn is_bare_garnish(clause: Clause) -> Bool {
 // Returns the plate that these things go on, with all that's on it in one bowl. There's none if the
 // steps have gone on to another mixture or dish since, which is then what they go on.
 fn Cook.open_plate(edit self, sources: [Source]) -> Int? {
-  for edit plate in @plates { plate.bowls.retain(id => not @kitchen.is_empty(id)) }
-  plated =
-    Set.of(@plates.flat_map(plate => plate.bowls).filter(id => not @kitchen.bowls[id].is_pan))
+  for edit plate in @serving.plates { plate.bowls.retain(id => not @kitchen.is_empty(id)) }
+  plated = Set.of(
+    @serving.plates.flat_map(plate => plate.bowls).filter(id => not @kitchen.bowls[id].is_pan)
+  )
   origins = sources.filter_map(source => source.bowl())
   if sources.is_empty() or origins.any(id => plated.has(id) or @kitchen.bowls[id].is_served) {
     return none
@@ -82,7 +89,7 @@ fn Cook.open_plate(edit self, sources: [Source]) -> Int? {
   })
 
   if not plated.has(latest) { return none }
-  plate = @plates.last_where(other => other.bowls.has(latest)) else panic("it's on a plate")
+  plate = @serving.plates.last_where(other => other.bowls.has(latest)) else panic("it's on a plate")
   for id in plate.bowls.filter(id => id != latest and plated.has(id)) {
     @kitchen.pour(id, :bowl(latest), fraction.of(1), @site)
   }
@@ -93,10 +100,10 @@ fn Cook.open_plate(edit self, sources: [Source]) -> Int? {
 // If the recipe leaves a plate after 皿に移す and serves something else, it may have forgotten it.
 fn Cook.doubt_parked_plates(edit self) {
   claim before Kitchen.unserve(kitchen, id) {
-    kitchen.bowls[id].is_parked and id != old @last_served
+    kitchen.bowls[id].is_parked and id != old @serving.last_served
   }
 
   for id in 0..@kitchen.bowls.size {
-    if @kitchen.bowls[id].is_parked and id != @last_served { @kitchen.unserve(id) }
+    if @kitchen.bowls[id].is_parked and id != @serving.last_served { @kitchen.unserve(id) }
   }
 }

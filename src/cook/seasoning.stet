@@ -53,7 +53,7 @@ fn joined_with_verb(clause: Clause) -> Clause {
 fn Cook.group_in(self, verb: Str) -> Text? {
   name = verb.trim_suffix("をつける")
   ["{name}", name.replace("つけ", "付け"), name.replace("付け", "つけ")].first_where(
-    label => @labels.has(label)
+    label => @survey.labels.has(label)
   )
 }
 

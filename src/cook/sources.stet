@@ -83,7 +83,7 @@ fn Cook.locate(self, referents: [Referent], avoided: Int?) -> List<Source> {
       }
     }
 
-    batch = referent.batch.map(at => @batches[at])
+    batch = referent.batch.map(at => @batches.all[at])
     if batch is some(waiting) and @is_waiting(waiting) {
       origin: Origin = if waiting.place is :bowl(id) { :whole(id) } else { :unused(waiting.item) }
       sources.push(Source { origin, referent })
@@ -270,7 +270,10 @@ fn Cook.transfer(edit self, sources: [Source], target: Place, intent: Intent) {
     @report_repeat(chunk, target)
   }
 
-  if sources.any(source => @is_named_as_family(source.referent)) { @has_added_family = true }
+  if sources.any(source => @is_named_as_family(source.referent)) {
+    @excuses.has_added_family = true
+  }
+
   if target is :bowl(id) { @kitchen.touch(id, @site) }
 }
 

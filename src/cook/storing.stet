@@ -63,7 +63,7 @@ fn Cook.resolve_all_to_store(edit self, clause: Clause) -> List<Source> {
     referents.append(@resolve_to_store(noun))
   }
 
-  @locate(referents, @last_served)
+  @locate(referents, @serving.last_served)
     .map(source => @singled_out(source))
     .filter(source => @can_store(source))
 }
@@ -223,7 +223,7 @@ fn says_rest(noun: Mention, clause: Clause) -> Bool {
 fn Cook.split_off_rest(edit self, source: Source, clause: Clause) -> Int? {
   if source.referent.mention.extent != :portion(:rest) { return none }
   if not clause.objects.is_empty() { return @add_batch(source) }
-  @batches_in_hand.last_where(at => @batches[at].item == source.referent.item())
+  @batches.in_hand.last_where(at => @batches.all[at].item == source.referent.item())
 }
 
 fn Cook.whole_key(self, source: Source) -> WholeKey { (@site.quote, @items_of(source)[0]) }

@@ -43,7 +43,7 @@ fn Cook.may_have_food(self, thing: Thing) -> Bool {
 fn Cook.is_added(self, item: Int) -> Bool {
   @kitchen.items[item].stock.places().any(place => match place {
     :unused => false
-    :bowl(id) => not (@kept_back.has(id) and @kitchen.bowls[id].is_set_aside)
+    :bowl(id) => not (@asides.kept_back.has(id) and @kitchen.bowls[id].is_set_aside)
     :discarded => true
   })
 }
@@ -57,7 +57,7 @@ fn Cook.has_food_in_pan(self, clause: Clause) -> Bool {
 
   // With no vessel named, a gratin or a toast is heated where it is.
   if @workplace() is some(id) and @kitchen.holds_food(id) {
-    is_in_hand = @previous is not none and @focus_bowl() == id
+    is_in_hand = @sentence.previous is not none and @focus_bowl() == id
     is_served = @kitchen.bowls[id].is_served
     if is_in_hand and not is_served { return true }
     if (is_in_hand or not is_served) and not @is_wanted_later(:bowl(id)) { return true }
@@ -103,7 +103,7 @@ fn Cook.is_wanted_later(self, stuff: Stuff) -> Bool {
   solids = items.filter(item => @kitchen.is_solid(item))
   @is_named_later(if solids.is_empty() { items } else { solids })
     or @later_tokens().any(token => match token.word {
-      :step(number) => @results.get(number)?.has(stuff) == true
+      :step(number) => @earlier.results.get(number)?.has(stuff) == true
       :known(:mixture(_)) => stuff is :bowl(id) and @kitchen.bowls[id].is_stirred
       else => false
     })
