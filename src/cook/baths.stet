@@ -118,20 +118,22 @@ fn Cook.pours_off(self, clause: Clause) -> Bool {
   }
 }
 
-// Records which baths a clause is about to pour off, and returns the clause that's meant.
-fn Cook.with_baths_poured(edit self, take clause: Clause) -> Clause {
-  if not @pours_off(clause) { return clause }
-  poured = @baths_meant(clause)
-  for at in poured {
+// Records which baths a clause is about to pour off.
+fn Cook.record_poured_baths(edit self, clause: Clause) {
+  if not @pours_off(clause) { return }
+  for at in @baths_meant(clause) {
     if @baths[at].poured_off is not none { continue }
     @baths[at].poured_off = @site
     @baths[at].is_stored = clause.action == :store
   }
+}
 
-  // お湯を切る mustn't pick up the listed water, as if to chop it.
+// お湯を切る mustn't pick up the listed water, as if to chop it.
+fn Cook.with_draining(self, take clause: Clause) -> Clause {
   is_draining = clause.action == :prepare
-    and not poured.is_empty()
+    and @pours_off(clause)
     and @entries(clause.objects[0]).any(item => @kitchen.is_unused(item))
+    and not @baths_meant(clause).is_empty()
   if is_draining { Clause { ..clause, action: :drain, objects: [] } } else { clause }
 }
 

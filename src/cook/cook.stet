@@ -167,26 +167,47 @@ fn Cook.follow_sentence(edit self, sentence: [Token]) {
 
   parsed = with_packing_joined(@dictionary, written.map(clause => brackets.clause(clause)))
   @begin_sentence()
-  for clause in parsed {
-    @site.quote = clause.quote
-    @season_described(clause, parsed)
-    @record_described_baths(clause)
-    meant = @with_baths_poured(
-      @with_seasoning(@with_purposes(@with_pan_sauce(@with_spared(clause))), parsed)
-    )
-    if @as_resting(meant, parsed) is some(resting) {
-      @follow_resting(resting)
-    } else {
-      @follow_clause(@with_described(meant, described))
-    }
-
-    @record_bath(meant, parsed)
-  }
+  for clause in parsed { @follow_as_meant(clause, parsed, described) }
 
   // A mark has to be in the list even if nothing of it moves, as in ☆以外の材料.
   for token in tokens {
     if token.word is :group(label) and marks.is_mark(label) { _ = @members(label, token.quote) }
   }
+}
+
+// Rewrites a clause as what it means at this point in the recipe, and follows that. A method whose
+// name starts with `with_` only returns a clause. One that starts with `apply_` changes the cook
+// too.
+fn Cook.follow_as_meant(edit self, written: Clause, sentence: [Clause], described: [Described]) {
+  @site.quote = written.quote
+
+  // What 下味をつけた豚肉 or ゆでたパスタ describes has happened before the clause's own verb.
+  @season_described(written, sentence)
+  @record_described_baths(written)
+
+  // This is only for a clause that's written with no target, and the next two take targets away.
+  var clause = @with_spared(written)
+
+  // The タレ of フライパンに残ったタレに has to be found before it can be taken for a purpose.
+  @apply_pan_sauce(edit clause)
+  @apply_purposes(edit clause)
+
+  // This goes by which entries the nouns mean, which a purpose may have changed.
+  clause = @with_seasoning(clause, sentence)
+
+  // A bath is found by where its food is before the clause moves it, and by the water that
+  // `with_draining` leaves out.
+  @record_poured_baths(clause)
+  clause = @with_draining(clause)
+
+  // The foods of まで come last, so that the rewrites above only see the nouns that were written.
+  if @as_resting(clause, sentence) is some(resting) {
+    @follow_resting(resting)
+  } else {
+    @follow_clause(@with_described(clause, described))
+  }
+
+  @record_bath(clause, sentence)
 }
 
 fn Cook.follow_clause(edit self, clause: Clause) {

@@ -1,12 +1,12 @@
 // A heading's name may only say what a food is for, as in 薬味に小ねぎをのせる.
 part of cook
 
-// Takes such names out of a clause's targets, and has its foods mean those groups' entries.
-fn Cook.with_purposes(edit self, written: Clause) -> Clause {
-  var clause = Clause { ..written, targets: [] }
-  for target in written.targets {
-    if target.thing is :group(label) and @says_purpose(target, label, written) {
-      if @started_mixture(label, written) is some(id) {
+// Takes such names out of a clause's targets, and has its foods mean those groups' entries. But if
+// the group's other members are mixed and waiting, the name stays, and their bowl is given it.
+fn Cook.apply_purposes(edit self, edit clause: Clause) {
+  for target in replace(edit clause.targets, []) {
+    if target.thing is :group(label) and @says_purpose(target, label, clause) {
+      if @started_mixture(label, clause) is some(id) {
         @kitchen.set_name(id, label)
       } else {
         clause.purposes.push(label)
@@ -21,8 +21,6 @@ fn Cook.with_purposes(edit self, written: Clause) -> Clause {
     for edit noun in clause.objects { noun = @as_member(noun, label) }
     for edit noun in clause.means { noun = @as_member(noun, label) }
   }
-
-  clause
 }
 
 fn Cook.says_purpose(self, target: Mention, label: Text, clause: Clause) -> Bool {

@@ -18,20 +18,21 @@ fn Cook.still_to_coat(self, clause: Clause, sources: [Source], target: Int) -> L
   })
 }
 
-// In フライパンに残ったタレ, the pan is where the sauce is, and not where it goes.
-fn Cook.with_pan_sauce(edit self, take clause: Clause) -> Clause {
+// In フライパンに残ったタレ, the pan is where the sauce is, and not where it goes. This has the
+// noun mean that pan, and may give the pan the sauce's name.
+fn Cook.apply_pan_sauce(edit self, edit clause: Clause) {
   sauce = (clause.objects + clause.means + clause.targets).first_where(
     noun => is_sauce(noun) and noun.left_in is not none
-  ) else return clause
+  ) else return
   vessel = sauce.left_in else panic("the sauce has a vessel")
-  if not @dictionary.pans.has(vessel) { return clause }
+  if not @dictionary.pans.has(vessel) { return }
   items = @sauce_items(sauce)
   pan = @kitchen.latest(id => {
     bowl = @kitchen.bowls[id]
     @has_been_pan(id)
       and (bowl.vessel is none or bowl.vessel == vessel)
       and bowl.arrivals.any(item => items.has(item))
-  }) else return clause
+  }) else return
 
   // If some was kept back, フライパンに残ったタレを加える adds that to the pan.
   has_food = @kitchen.bowls[pan].is_pan
@@ -40,7 +41,7 @@ fn Cook.with_pan_sauce(edit self, take clause: Clause) -> Clause {
     and clause.objects.has(sauce)
     and (clause.action is :put | :add or (clause.action == :top and has_food))
   is_some_kept = items.any(item => @is_kept_back(item, items))
-  if goes_in_pan and is_some_kept { return clause }
+  if goes_in_pan and is_some_kept { return }
 
   // If it's boiled down or added to with the food out, it's what a later タレ means.
   is_worked_on = clause.action is :cook | :mix or clause.targets.has(sauce)
@@ -51,12 +52,10 @@ fn Cook.with_pan_sauce(edit self, take clause: Clause) -> Clause {
   }
 
   in_pan = Mention { ..sauce, thing: :pan_sauce(pan, has_food) }
-  Clause {
-    ..clause,
-    objects: replaced(clause.objects, sauce, in_pan),
-    means: replaced(clause.means, sauce, in_pan),
-    targets: replaced(clause.targets, sauce, in_pan).filter(noun => noun.thing != :vessel(vessel)),
-  }
+  clause.objects = replaced(clause.objects, sauce, in_pan)
+  clause.means = replaced(clause.means, sauce, in_pan)
+  clause.targets = replaced(clause.targets, sauce, in_pan)
+  clause.targets.retain(noun => noun.thing != :vessel(vessel))
 }
 
 fn replaced(nouns: [Mention], written: Mention, meant: Mention) -> List<Mention> {
