@@ -191,6 +191,12 @@ pub fn Kitchen.is_in_use(self, bowl: Int) -> Bool {
   @bowls[bowl].arrivals.is_empty() or not @is_empty(bowl)
 }
 
+pub fn Kitchen.has_been_pan(self, bowl: Int) -> Bool { @bowls[bowl].is_pan or @bowls[bowl].was_pan }
+
+pub fn Kitchen.has_been_in_pan(self, item: Int) -> Bool {
+  @latest(id => @has_been_pan(id) and @bowls[id].arrivals.has(item)) is not none
+}
+
 // Returns the bowls that have some of an item.
 pub fn Kitchen.holders(self, item: Int) -> List<Int> {
   @items[item].stock.places().filter_map(place => if place is :bowl(id) { id } else { none })

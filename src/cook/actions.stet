@@ -93,13 +93,6 @@ fn Cook.turns_back(self, action: Action) -> Bool {
   }
 }
 
-fn Cook.has_solids(self, referents: [Referent]) -> Bool {
-  referents.any(referent => match referent.stuff {
-    :item(item) => @kitchen.is_solid(item)
-    :bowl(id) => @kitchen.has_solids(id)
-  })
-}
-
 // Returns the ingredients that a step prepared, and that are still waiting.
 fn Cook.prepared_in(self, step: Int) -> List<Int> {
   range_of(@kitchen.items.size)
@@ -140,10 +133,6 @@ fn Cook.prepare(edit self, clause: Clause) {
   if clause.action == :divide { @divided = @focus }
 }
 
-fn Cook.is_staple(self, noun: Mention) -> Bool {
-  noun.thing is :food(name) and @dictionary.kinds.get(name) == :staple
-}
-
 // Turns to these things, without moving them.
 fn Cook.pick_up(edit self, referents: [Referent], clause: Clause) {
   if referents.is_empty() { return }
@@ -179,10 +168,6 @@ fn turned_around(clause: Clause) -> Clause? {
   means = foods_among(clause.means)
   if means.is_empty() or not clause.targets.is_empty() { return none }
   Clause { ..clause, action: :top, objects: means, targets: clause.objects, means: [] }
-}
-
-fn foods_among(nouns: [Mention]) -> List<Mention> {
-  nouns.filter(noun => not noun.thing.is_container())
 }
 
 fn Cook.add(edit self, clause: Clause) {

@@ -140,7 +140,8 @@ fn Cook.narrowed(self, take referent: Referent) -> Referent {
 
 fn Cook.batches_named(self, noun: Mention) -> List<Int> {
   if noun.treatment is none { return [] }
-  refer_to_items(noun, @items_named(noun.thing)).filter_map(referent => @narrowed(referent).batch)
+  refer_to_items(noun, @entries_by_name(noun.thing))
+    .filter_map(referent => @narrowed(referent).batch)
 }
 
 // 輪切りのバナナ以外の材料 still has the banana's other batches in it.
@@ -175,7 +176,7 @@ fn Cook.with_batches_named(self, tokens: [Token]) -> List<Token> {
     if tokens.get(at - 1)?.word == :particle(:of)
         and tokens.get(at - 2) is some(owner)
         and mention.thing_of(owner.word) is some(thing) {
-      if not @items_named(thing).any(item => items.has(item)) { continue }
+      if not @entries_by_name(thing).any(item => items.has(item)) { continue }
       food = owner
       named.remove_range(named.size - 3, named.size - 1)
     }

@@ -53,7 +53,7 @@ fn Cook.record_described_baths(edit self, clause: Clause) {
   for noun in clause.objects + clause.targets {
     implied = implied_by(noun.treatment?.verb else continue)
     if implied.is_empty() { continue }
-    places = @entries(noun)
+    places = @entries_by_noun(noun)
       .filter(
         item => @kitchen.is_untouched(item) and not @baths.any(bath => bath.places.has(:item(item)))
       )
@@ -132,7 +132,7 @@ fn Cook.record_poured_baths(edit self, clause: Clause) {
 fn Cook.with_draining(self, take clause: Clause) -> Clause {
   is_draining = clause.action == :prepare
     and @pours_off(clause)
-    and @entries(clause.objects[0]).any(item => @kitchen.is_unused(item))
+    and @entries_by_noun(clause.objects[0]).any(item => @kitchen.is_unused(item))
     and not @baths_meant(clause).is_empty()
   if is_draining { Clause { ..clause, action: :drain, objects: [] } } else { clause }
 }
@@ -146,7 +146,7 @@ fn Cook.baths_meant(self, clause: Clause) -> List<Int> {
     return [at]
   }
 
-  named = things.flat_map(thing => @items_affected(thing))
+  named = things.flat_map(thing => @items_moving_with(thing))
   places = @places_of(
     if named.is_empty() {
       @focus
@@ -160,7 +160,7 @@ fn Cook.baths_meant(self, clause: Clause) -> List<Int> {
 
   // 湯を捨てる may come after the food has left its water, but not once another pan is in hand.
   names_water = clause.verb.contains("湯") or clause.objects.any(noun => @is_bath_water(noun))
-  is_other_pan = places.any(place => place is :bowl(id) and @has_been_pan(id))
+  is_other_pan = places.any(place => place is :bowl(id) and @kitchen.has_been_pan(id))
     and not clause.objects.any(noun => noun.thing is :byproduct(_))
   if names_water and not is_other_pan and not @baths.is_empty() { [@baths.size - 1] } else { [] }
 }

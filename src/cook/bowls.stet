@@ -113,10 +113,6 @@ fn Cook.gather_in(edit self, sources: [Source], id: Int) {
   @transfer(movable, :bowl(id), :arrangement)
 }
 
-fn takes_all(noun: Mention) -> Bool { noun.extent is :unsaid | :portion(:rest) }
-
-fn Source.takes_all(self) -> Bool { takes_all(@referent.mention) and @referent.batch is none }
-
 fn Cook.focus_on(edit self, id: Int) {
   @kitchen.touch(id, @site)
   @focus = refer_to_bowls(Mention { thing: :it, quote: @site.quote }, [id])

@@ -131,14 +131,14 @@ fn Cook.gloss_by_groups(self, name: Mention, groups: [Mention], last: Quote) -> 
   if later.first() is some(next)
       and next.quote.line == last.line
       and next.word is :known(:food(food)) {
-    marked = groups.flat_map(group => @items_named(group.thing))
-    if @items_named(:food(food)).any(item => marked.has(item)) { return :other }
+    marked = groups.flat_map(group => @entries_by_name(group.thing))
+    if @entries_by_name(:food(food)).any(item => marked.has(item)) { return :other }
   }
 
   match name.thing {
     :food(_) | :family(_) => {
       is_marked =
-        groups.all(group => @overlaps(name, group) and not @items_named(group.thing).is_empty())
+        groups.all(group => @overlaps(name, group) and not @entries_by_name(group.thing).is_empty())
       if is_marked { :which } else { :other }
     }
     :mixture(_) if @is_unknown_mixture(name) => if is_being_made(later) { :other } else { :which }
@@ -152,25 +152,15 @@ fn Cook.gloss_by_groups(self, name: Mention, groups: [Mention], last: Quote) -> 
 }
 
 fn Cook.overlaps(self, name: Mention, which: Mention) -> Bool {
-  named = Set.of(@items_behind(name))
-  @items_behind(which).any(item => named.has(item))
-}
-
-// Returns the entries that a noun may mean, or that have gone into the mixture that it means.
-fn Cook.items_behind(self, noun: Mention) -> List<Int> {
-  match noun.thing {
-    :food(_) | :family(_) => @possible_entries(noun)
-    :step(number) => @earlier.handled.get(number)?.keys() else []
-    :mixture(name) | :group(name) if @bowl_named(name) is some(id) => @kitchen.bowls[id].arrivals
-    else => @items_named(noun.thing)
-  }
+  named = Set.of(@items_making_up(name))
+  @items_making_up(which).any(item => named.has(item))
 }
 
 // Whether ★(酒、塩) or ①(玉ねぎ) means just those foods. A group is still all of its members,
 // unless the wording shows that the others go in at another time.
 fn Cook.means_only(self, name: Mention, inside: [Mention], last: Quote) -> Bool {
-  named = @items_behind(name)
-  listed = inside.flat_map(which => @items_behind(which))
+  named = @items_making_up(name)
+  listed = inside.flat_map(which => @items_making_up(which))
   others = named.filter(item => not listed.has(item))
   if name.thing is :mixture(_)
       or named.any(item => listed.has(item) and not @kitchen.is_unused(item)) {
@@ -186,7 +176,7 @@ fn Cook.means_only(self, name: Mention, inside: [Mention], last: Quote) -> Bool 
 fn Cook.is_unknown_mixture(self, noun: Mention) -> Bool {
   noun.thing is :mixture(name) | :group(name)
     and not marks.is_mark(name)
-    and @items_behind(noun).is_empty()
+    and @items_making_up(noun).is_empty()
 }
 
 fn is_being_made(later: [Token]) -> Bool {

@@ -7,6 +7,7 @@ part brackets
 part combining
 part dipping
 part earlier
+part entries
 part excuses
 part melting
 part mixtures
@@ -156,7 +157,7 @@ fn Cook.follow_sentence(edit self, sentence: [Token]) {
   described = instructions.described.flat_map(
     food => brackets.nouns([food.noun]).map(noun => Described { ..food, noun })
   )
-  for food in described { @excuses.described.extend(@items_explained(food.noun)) }
+  for food in described { @excuses.described.extend(@excused_by_until(food.noun)) }
   tokens = @with_batches_named(instructions.tokens)
   written = clauses.parse(tokens) catch puzzling {
     // The question is about the sentence as it's written, with all that's in its brackets.
@@ -245,7 +246,7 @@ fn Cook.follow_clause(edit self, clause: Clause) {
 fn Cook.with_spared(self, take clause: Clause) -> Clause {
   if clause.action is not :add | :top | :mix or not clause.targets.is_empty() { return clause }
   targets = clause.spared.filter(noun => {
-    @items_named(noun.thing).any(item => @kitchen.is_solid(item) and @kitchen.is_unused(item))
+    @entries_by_name(noun.thing).any(item => @kitchen.is_solid(item) and @kitchen.is_unused(item))
   })
 
   Clause { ..clause, targets }

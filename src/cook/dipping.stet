@@ -117,7 +117,8 @@ fn Cook.leaves_coating(self, item: Int, id: Int) -> Bool {
 // `target` yet.
 fn Cook.is_awaited(self, source: Source, clause: Clause, target: Int) -> Bool {
   source.origin is :whole(id)
-    and (verbs.is_dipping(clause.verb) or not (@kitchen.has_solids(id) or @has_been_pan(id)))
+    and (verbs.is_dipping(clause.verb)
+      or not (@kitchen.has_solids(id) or @kitchen.has_been_pan(id)))
     and not @kitchen.bowls[id].is_served
     and not @kitchen.bowls[id].is_spent
     and not @kitchen.contents(id).any(item => @kitchen.holds(target, item))

@@ -17,30 +17,18 @@ fn Cook.record_handled(edit self) {
   @earlier.handled[@site.step] = Set.of(items)
 }
 
-// Returns each entry that a food or a family may mean, even one that its bare name wouldn't.
-fn Cook.possible_entries(self, noun: Mention) -> List<Int> {
-  (:food(name) | :family(name)) = noun.thing else return []
-  spelling = line.normalize(noun.quote.text)
-  likely = lookup.candidates(@dictionary, @listed, name, spelling).items
-  Set.of(likely + lookup.family_entries(@dictionary, @listed, name, spelling)).keys()
-}
-
 // Returns the entries of ①の野菜 that step 1 handled, if there are any.
 fn Cook.handled_entries(self, noun: Mention) -> List<Int>? {
   some(:step(number)) = noun.owner else return none
   handled = try @earlier.handled.get(number)
-  items = @possible_entries(noun).filter(item => handled.has(item))
+  items = @entries_even_if_marked(noun).filter(item => handled.has(item))
   if items.is_empty() { none } else { items }
-}
-
-fn Cook.items_excepted(self, noun: Mention) -> List<Int> {
-  @handled_entries(noun) else @items_named(noun.thing)
 }
 
 // Returns the entries of 野菜を戻す that are set aside, if there are any.
 fn Cook.returned_entries(self, noun: Mention) -> List<Int>? {
   if not noun.is_returned or @has_one_entry(noun) { return none }
-  items = @owned_by(noun, @possible_entries(noun)).filter(item => @is_set_aside(item))
+  items = @owned_by(noun, @entries_even_if_marked(noun)).filter(item => @is_set_aside(item))
   if items.is_empty() { none } else { items }
 }
 
@@ -57,7 +45,7 @@ fn Cook.waiting_entries(self, noun: Mention) -> List<Int>? {
 }
 
 fn Cook.has_one_entry(self, noun: Mention) -> Bool {
-  noun.thing is :food(_) and @possible_entries(noun).size == 1
+  noun.thing is :food(_) and @entries_even_if_marked(noun).size == 1
 }
 
 // Resolves a noun that has ①の or 戻す, if that chooses among its entries.
@@ -83,7 +71,7 @@ fn Cook.members_in_pan(self, noun: Mention, clause: Clause) -> List<Referent>? {
   is_plain = noun.extent == :unsaid and noun.owner is none and noun.except.is_empty()
   if not (@is_family(noun) and is_plain and verbs.is_lifting(clause.verb)) { return none }
   pan = try @workplace()
-  items = @possible_entries(noun).filter(item => @kitchen.holds(pan, item))
+  items = @entries_even_if_marked(noun).filter(item => @kitchen.holds(pan, item))
   if items.is_empty() or not @kitchen.bowls[pan].is_pan { return none }
   refer_to_items(Mention { ..loosened(noun, items.size > 1), is_earlier: true }, items)
 }

@@ -7,10 +7,6 @@ type Excuses {
   described: Set<Int> = Set(),  // what まで has spoken of as cooking
 }
 
-fn Cook.is_family(self, noun: Mention) -> Bool {
-  noun.thing is :family(name) and @dictionary.families[name].is_collective
-}
-
 // Whether this is named as 野菜, either here or in the 野菜を切る that a ① stands for.
 fn Cook.is_named_as_family(self, referent: Referent) -> Bool {
   if referent.mention.thing is not :step(_) | :it { return @is_family(referent.mention) }

@@ -34,7 +34,7 @@ fn Cook.is_asked_for_later(self, id: Int) -> Bool {
   item = @kitchen.bowls[id].arrivals.first() else return false
   ingredient = @kitchen.items[item].ingredient
   is_all_there_is = @kitchen.items[item].stock.share_at(:bowl(id)).is_one()
-    and @items_named(:food(ingredient.name)).size == 1
+    and @entries_by_name(:food(ingredient.name)).size == 1
   if not is_all_there_is { return false }
 
   step = @kitchen.bowls[id].last_touch.step

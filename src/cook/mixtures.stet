@@ -196,9 +196,10 @@ fn Cook.has_water(self, id: Int) -> Bool {
 // Whether the first noun is only the water that the second has been dissolved in already.
 fn Cook.is_water_of(self, water: Mention, noun: Mention) -> Bool {
   if not @is_staple(water) { return false }
-  dissolved = @resolve_dissolved(noun, @owned_by(noun, @items_named(noun.thing))) else return false
+  dissolved =
+    @resolve_dissolved(noun, @owned_by(noun, @entries_by_name(noun.thing))) else return false
   @locate([dissolved], none)[0].bowl() is some(id)
-    and (@has_water(id) or not @items_named(water.thing).any(item => @kitchen.is_unused(item)))
+    and (@has_water(id) or not @entries_by_name(water.thing).any(item => @kitchen.is_unused(item)))
 }
 
 // ★の水溶き片栗粉 is parsed as two nouns. The ★ goes with both, and once mixed they're one thing.

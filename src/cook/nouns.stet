@@ -96,10 +96,11 @@ fn Cook.resolve(edit self, noun: Mention, action: Action?) -> List<Referent> {
         and identical(@focus, old @focus)
     }
 
-    excepted = @items_excepted(other)
+    excepted = @entries_excepted(other)
 
     // In 砂糖と塩以外の★, sugar that isn't a ★ is meant as well, and not left out.
-    if noun.thing is :group(_) and not @items_named(noun.thing).any(item => excepted.has(item)) {
+    if noun.thing is :group(_)
+        and not @entries_by_name(noun.thing).any(item => excepted.has(item)) {
       referents.append(@resolve(other, action))
       continue
     }
@@ -143,15 +144,21 @@ fn loosened(noun: Mention, is_loose: Bool) -> Mention {
   Mention { ..noun, is_loose: noun.is_loose or is_loose }
 }
 
-// Returns every listed ingredient that a thing may stand for, wherever they are by now.
-fn Cook.items_named(self, thing: Thing) -> List<Int> {
-  match thing {
-    :food(name) | :family(name) => lookup.candidates(@dictionary, @listed, name, name).items
-    :group(label) => lookup.members(@listed, label)
-    :seasonings => range_of(@listed.size).filter(item => not @kitchen.is_solid(item))
-    :everything => range_of(@listed.size)
-    else => []
-  }
+// Whether this is a word such as 野菜, and not a general name such as 油.
+fn Cook.is_family(self, noun: Mention) -> Bool {
+  noun.thing is :family(name) and @dictionary.families[name].is_collective
+}
+
+fn Cook.is_staple(self, noun: Mention) -> Bool {
+  noun.thing is :food(name) and @dictionary.kinds.get(name) == :staple
+}
+
+fn is_sauce(noun: Mention) -> Bool { noun.thing is :group(_) | :mixture(_) }
+
+fn takes_all(noun: Mention) -> Bool { noun.extent is :unsaid | :portion(:rest) }
+
+fn foods_among(nouns: [Mention]) -> List<Mention> {
+  nouns.filter(noun => not noun.thing.is_container())
 }
 
 fn Cook.resolve_food(edit self, noun: Mention, name: Str, action: Action?) -> List<Referent> {
@@ -235,15 +242,6 @@ fn Cook.with_stated_amount(self, take noun: Mention, item: Int) -> Mention {
   Mention { ..noun, extent: :measure(stated) }
 }
 
-// Narrows the entries for ★の砂糖 to those that are marked ★, and for ①の砂糖 to those that step 1
-// handled, if any is.
-fn Cook.owned_by(self, noun: Mention, items: [Int]) -> List<Int> {
-  if @handled_entries(noun) is some(handled) { return handled }
-  some(:group(label)) = noun.owner else return items
-  owned = items.filter(item => @listed[item].groups.has(label))
-  if owned.is_empty() { items } else { owned }
-}
-
 // Water that isn't listed isn't tracked, but 湯に入れる means the pan that it's boiling in.
 fn Cook.resolve_water(self, noun: Mention, action: Action?) -> List<Referent> {
   id = @workplace() else return []
@@ -283,7 +281,7 @@ fn Cook.members(edit self, label: Text, quote: Quote) -> List<Int> {
 
 // 残りの材料 means whatever hasn't been used yet. If that's nothing, it means all that has.
 fn Cook.resolve_everything(self, noun: Mention, action: Action?) -> List<Referent> {
-  items = @items_named(noun.thing).filter(item => action != :prepare or @kitchen.is_solid(item))
+  items = @entries_by_name(noun.thing).filter(item => action != :prepare or @kitchen.is_solid(item))
   unused = items.filter(item => @kitchen.is_unused(item))
   refer_to_items(loosened(noun, true), if unused.is_empty() { items } else { unused })
 }
@@ -293,7 +291,7 @@ fn Cook.resolve_everything(self, noun: Mention, action: Action?) -> List<Referen
 fn Cook.resolve_all_ingredients(edit self, noun: Mention, action: Action?) -> List<Referent> {
   var excepted = Set<Int>(), settled_bowls = Set<Int>()
   for other in noun.except {
-    excepted.extend(@items_excepted(other))
+    excepted.extend(@entries_excepted(other))
     if other.thing is not :step(_) | :mixture(_) { continue }
     for made in @resolve(other, :add) {
       match made.stuff {
@@ -361,4 +359,11 @@ fn Cook.remains(self, stuff: Stuff) -> Bool {
     :item(item) => @kitchen.is_unused(item)
     :bowl(bowl) => not @kitchen.is_empty(bowl)
   }
+}
+
+fn Cook.has_solids(self, referents: [Referent]) -> Bool {
+  referents.any(referent => match referent.stuff {
+    :item(item) => @kitchen.is_solid(item)
+    :bowl(id) => @kitchen.has_solids(id)
+  })
 }

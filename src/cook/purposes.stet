@@ -39,19 +39,9 @@ fn Cook.says_purpose(self, target: Mention, label: Text, clause: Clause) -> Bool
 
 // Whether the noun names an entry of this group, and no other entry is likelier.
 fn Cook.may_be_member(self, noun: Mention, label: Text) -> Bool {
-  members = @entries(noun).filter(item => @listed[item].groups.has(label))
+  members = @entries_by_noun(noun).filter(item => @listed[item].groups.has(label))
   members.any(item => @kitchen.is_unused(item))
     or (not members.is_empty() and not @has_unused_outside(noun, label))
-}
-
-fn Cook.has_unused_outside(self, noun: Mention, label: Text) -> Bool {
-  @entries(noun).any(item => not @listed[item].groups.has(label) and @kitchen.is_unused(item))
-}
-
-// Returns the entries that a noun calls by their name or their mark.
-fn Cook.entries(self, noun: Mention) -> List<Int> {
-  if noun.is_unlisted or noun.thing is :everything | :seasonings { return [] }
-  @owned_by(noun, @items_named(noun.thing))
 }
 
 fn Cook.as_member(self, take noun: Mention, label: Text) -> Mention {
@@ -66,7 +56,7 @@ fn Cook.as_member(self, take noun: Mention, label: Text) -> Mention {
 // After 醤油とみりんを混ぜる, the タレ of タレにごまを加える is the bowl that they're in.
 fn Cook.started_mixture(self, label: Text, clause: Clause) -> Int? {
   if clause.action is not :put | :add | :mix { return none }
-  named = clause.objects.flat_map(noun => @entries(noun))
+  named = clause.objects.flat_map(noun => @entries_by_noun(noun))
   others = lookup.members(@listed, label).filter(item => not named.has(item))
   @kitchen.latest(
     id => @holds_only(id, others) and (@kitchen.bowls[id].is_stirred or not @kitchen.has_solids(id))

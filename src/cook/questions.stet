@@ -32,7 +32,7 @@ fn Cook.ask_about(edit self, tokens: [Token], at: Int) {
   @gaps.push(Gap {
     quote,
     message,
-    items: things.flat_map(thing => @items_affected(thing)),
+    items: things.flat_map(thing => @items_moving_with(thing)),
     is_contained,
     wordings: phrases.flat_map(phrase => @wordings_of(phrase)),
   })
@@ -88,21 +88,4 @@ fn is_unknown_verb(tokens: [Token], at: Int) -> Bool {
   tokens.get(at - 2)?.word is some(:known(:food(_) | :family(_)) | :group(_) | :step(_))
     and tokens[at - 1].word == :particle(:object)
     and tokens.get(at + 1)?.word is none | some(:does(_))
-}
-
-// Returns the ingredients that would move if this thing did.
-fn Cook.items_affected(self, thing: Thing) -> List<Int> {
-  stuffs = match thing {
-    :step(number) => @earlier.results.get(number) else return []
-    :mixture(name) => [Stuff.bowl(@bowl_named(name) else return [])]
-    :everything | :seasonings => return []
-    else => @items_named(thing).map(item => Stuff.item(item))
-  }
-
-  stuffs.flat_map(stuff => match stuff {
-    :bowl(id) => @kitchen.bowls[id].arrivals
-    :item(item) if @kitchen.is_solid(item) =>
-      [item] + @kitchen.holders(item).flat_map(id => @kitchen.contents(id))
-    :item(item) => [item]
-  })
 }

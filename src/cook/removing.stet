@@ -119,7 +119,7 @@ fn Cook.resolve_byproduct(edit self, noun: Mention, name: Text, action: Action?)
 
   // Peeling a carrot prepares the carrot, and adding a lemon's zest uses the lemon.
   owners = if noun.owner is some(owner) {
-    @items_named(owner).first_items(1) + []
+    @entries_by_name(owner).first_items(1) + []
   } else {
     List<Int>()
   }
@@ -149,7 +149,7 @@ fn Cook.juices(self) -> Int? {
 fn Cook.dispose(edit self, clause: Clause) {
   if clause.objects.is_empty() { @dispose_of(copy @focus, clause) }
   for noun in clause.objects.filter(noun => noun.is_contents or not noun.thing.is_container()) {
-    items = @items_named(noun.thing)
+    items = @entries_by_name(noun.thing)
     unused = items.filter(item => @kitchen.is_unused(item))
 
     // It may have meant what's unused after all.

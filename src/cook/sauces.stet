@@ -1,8 +1,6 @@
 // A sauce that has gone into a pan, which a step may name again without asking for more of it.
 part of cook
 
-fn is_sauce(noun: Mention) -> Bool { noun.thing is :group(_) | :mixture(_) }
-
 // Leaves out a sauce and its food if 絡める finds them together already.
 fn Cook.still_to_coat(self, clause: Clause, sources: [Source], target: Int) -> List<Source> {
   present = (clause.objects + clause.means + clause.targets).filter(noun => {
@@ -29,7 +27,7 @@ fn Cook.apply_pan_sauce(edit self, edit clause: Clause) {
   items = @sauce_items(sauce)
   pan = @kitchen.latest(id => {
     bowl = @kitchen.bowls[id]
-    @has_been_pan(id)
+    @kitchen.has_been_pan(id)
       and (bowl.vessel is none or bowl.vessel == vessel)
       and bowl.arrivals.any(item => items.has(item))
   }) else return
@@ -64,22 +62,14 @@ fn replaced(nouns: [Mention], written: Mention, meant: Mention) -> List<Mention>
 
 // A sauce that no list or step has named may be of any seasonings.
 fn Cook.sauce_items(self, sauce: Mention) -> List<Int> {
-  :mixture(name) = sauce.thing else return @items_named(sauce.thing)
-  id = @bowl_named(name) else return @items_named(:seasonings)
+  :mixture(name) = sauce.thing else return @entries_by_name(sauce.thing)
+  id = @bowl_named(name) else return @entries_by_name(:seasonings)
   @kitchen.bowls[id].arrivals.filter(item => not @kitchen.is_solid(item))
 }
 
 fn Cook.is_kept_back(self, item: Int, sauce: [Int]) -> Bool {
   @kitchen.is_unused(item)
-    or @kitchen.holders(item).any(id => not @has_been_pan(id) and @holds_only(id, sauce))
-}
-
-fn Cook.has_been_pan(self, id: Int) -> Bool {
-  @kitchen.bowls[id].is_pan or @kitchen.bowls[id].was_pan
-}
-
-fn Cook.has_been_in_pan(self, item: Int) -> Bool {
-  @kitchen.latest(id => @has_been_pan(id) and @kitchen.bowls[id].arrivals.has(item)) is not none
+    or @kitchen.holders(item).any(id => not @kitchen.has_been_pan(id) and @holds_only(id, sauce))
 }
 
 // Sauce is only followed by itself once the food is out. If it went along with the food, or is

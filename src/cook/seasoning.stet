@@ -64,7 +64,8 @@ fn Cook.adds_member(self, clause: Clause, label: Text, seasoned: Quote) -> Bool 
   is_later = (clause.quote.line, clause.quote.column) > (seasoned.line, seasoned.column)
   (clause.objects + clause.means + clause.targets).any(noun => {
     not @is_staple(noun)
-      and (noun.thing == :seasonings or @entries(noun).any(item => @listed[item].groups.has(label)))
+      and (noun.thing == :seasonings
+        or @entries_by_noun(noun).any(item => @listed[item].groups.has(label)))
       and not (is_later and @has_unused_outside(noun, label))
   })
 }

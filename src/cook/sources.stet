@@ -21,6 +21,8 @@ fn Source.is_same(self, other: Source) -> Bool {
   @origin == other.origin and @referent.batch == other.referent.batch
 }
 
+fn Source.takes_all(self) -> Bool { takes_all(@referent.mention) and @referent.batch is none }
+
 fn Referent.item(self) -> Int? {
   if @stuff is :item(item) { item } else { none }
 }
@@ -373,7 +375,7 @@ fn Cook.listed_share(self, referent: Referent, id: Int) -> Fraction? {
   there = @kitchen.items[try referent.item()].stock.share_at(:bowl(id))
   is_of_listed = match noun.extent {
     :measure(_) => true
-    :portion(:of_whole(share)) => @holds_only(id, @items_named(noun.thing))
+    :portion(:of_whole(share)) => @holds_only(id, @entries_by_name(noun.thing))
       and (share == there or (not noun.is_earlier and noun.treatment is none))
     else => false
   }
@@ -550,7 +552,8 @@ fn Cook.report_repeat(edit self, sources: [Source], target: Place) {
   names = @kitchen.names(items)
   subject = if noun.thing is :food(_) { noun.quote.text } else { "{noun.quote.text} ({names})" }
   is_picked = sources[0].origin is :pick(_, id) and target != :bowl(id)
-  is_in_pan = noun.is_leftover and is_sauce(noun) and items.all(item => @has_been_in_pan(item))
+  is_in_pan =
+    noun.is_leftover and is_sauce(noun) and items.all(item => @kitchen.has_been_in_pan(item))
   may_be_left = is_in_pan
     or (noun.extent == :portion(:rest) and items.any(item => @kitchen.items[item].is_carried))
   @findings.push(Finding {

@@ -79,7 +79,7 @@ fn Cook.resolve_to_store(edit self, noun: Mention) -> List<Referent> {
       @rest_of_unnamed(noun)
     // A list that has only 卵黄 leaves the 卵白 over.
     :food(name)
-      if @items_named(noun.thing).is_empty()
+      if @entries_by_name(noun.thing).is_empty()
         and @dictionary.parts.any((_, parts) => parts.has(name)) => []
     else => @resolve(noun, :store)
   }
@@ -160,15 +160,6 @@ fn Cook.is_left_over(self, source: Source) -> Bool {
   @parts_of_entry(@items_of(source)[0]).any(item => not @kitchen.is_untouched(item))
 }
 
-// Returns this item, and any others that the same entry of the list has been separated into.
-fn Cook.parts_of_entry(self, item: Int) -> List<Int> {
-  own = @kitchen.items[item].ingredient.quote
-  range_of(@kitchen.items.size).filter(other => {
-    listed_at = @kitchen.items[other].ingredient.quote
-    (listed_at.line, listed_at.column) == (own.line, own.column)
-  })
-}
-
 // Whether a bowl has only what remains of these items, now that some has gone into another.
 fn Cook.is_remainder(self, id: Int, items: [Int]) -> Bool {
   @kitchen.bowls[id].is_spent or not @kitchen.bowls[id].left.is_one() or items.all(item => {
@@ -187,11 +178,11 @@ fn Cook.is_spare(self, source: Source) -> Bool {
     or (not noun.is_leftover and (noun.thing is :everything | :seasonings or @is_family(noun)))
   is_collective
     and source.origin is :unused(_)
-    and @items_named(noun.thing).any(item => @has_been_added(item))
+    and @entries_by_name(noun.thing).any(item => @is_used_or_in_stored_mixture(item))
 }
 
-// The mixture that an item went into may have been stored since.
-fn Cook.has_been_added(self, item: Int) -> Bool {
+// Going into a mixture is a use, even if that mixture has been stored since.
+fn Cook.is_used_or_in_stored_mixture(self, item: Int) -> Bool {
   @is_used_besides_storing(item)
     or (not @kitchen.is_untouched(item)
       and @storing.wholes.any(whole => whole.is_mixture and whole.items.has(item)))
@@ -278,7 +269,7 @@ fn Cook.put_in_store(edit self, sources: [Source]) -> Int {
 fn Cook.is_made_ahead(self, id: Int, sources: [Source]) -> Bool {
   contents = @kitchen.contents(id)
   is_made = sources.any(source => {
-    source.origin is :whole(from) and (contents.size > 1 or @has_been_pan(from))
+    source.origin is :whole(from) and (contents.size > 1 or @kitchen.has_been_pan(from))
   })
 
   is_made and contents.any(item => {

@@ -4,14 +4,15 @@ part of cook
 // Makes such foods the verb's objects, if the pan has no food and no step has added any of them.
 fn Cook.with_described(self, take clause: Clause, described: [Described]) -> Clause {
   nouns = described
-    .filter(food => food.verb == clause.quote and not @items_described(food.noun).is_empty())
+    .filter(food => food.verb == clause.quote and not @subjects_of_until(food.noun).is_empty())
     .map(food => food.noun)
   if nouns.is_empty() or clause.action != :cook { return clause }
 
   has_own_food = (clause.objects + clause.targets + clause.means).any(
     own => @may_have_food(own.thing) and not nouns.any(noun => noun.quote == own.quote)
   )
-  is_any_added = nouns.any(noun => @items_described(noun).any(item => @is_added(item)))
+  is_any_added =
+    nouns.any(noun => @subjects_of_until(noun).any(item => @is_used_besides_keeping_back(item)))
   if has_own_food or is_any_added or @has_food_in_pan(clause) { return clause }
 
   if clause.objects.is_empty() {
@@ -22,25 +23,26 @@ fn Cook.with_described(self, take clause: Clause, described: [Described]) -> Cla
   Clause { ..clause, objects: clause.objects + others }
 }
 
-fn Cook.items_described(self, noun: Mention) -> List<Int> {
-  if noun.thing is :step(_) { @items_affected(noun.thing) } else { @entries(noun) }
+// Returns the ingredients that a noun before まで speaks of.
+fn Cook.subjects_of_until(self, noun: Mention) -> List<Int> {
+  if noun.thing is :step(_) { @items_moving_with(noun.thing) } else { @entries_by_noun(noun) }
 }
 
 // 油 or 砂糖 speaks of just one entry, and that's one that has been added if any has.
-fn Cook.items_explained(self, noun: Mention) -> List<Int> {
-  items = @items_described(noun)
+fn Cook.excused_by_until(self, noun: Mention) -> List<Int> {
+  items = @subjects_of_until(noun)
   (:food(name) | :family(name)) = noun.thing else return items
   if not lookup.candidates(@dictionary, @listed, name, name).means_one { return items }
-  if items.any(item => @is_added(item)) { [] } else { items.first_items(1) }
+  if items.any(item => @is_used_besides_keeping_back(item)) { [] } else { items.first_items(1) }
 }
 
 fn Cook.may_have_food(self, thing: Thing) -> Bool {
   thing is :everything | :mixture(_) | :it
-    or @items_affected(thing).any(item => @kitchen.kind(item) == :solid)
+    or @items_moving_with(thing).any(item => @kitchen.kind(item) == :solid)
 }
 
 // Keeping some back doesn't add it.
-fn Cook.is_added(self, item: Int) -> Bool {
+fn Cook.is_used_besides_keeping_back(self, item: Int) -> Bool {
   @kitchen.items[item].stock.places().any(place => match place {
     :unused => false
     :bowl(id) => not (@asides.kept_back.has(id) and @kitchen.bowls[id].is_set_aside)
@@ -86,7 +88,9 @@ fn Cook.resolve_described(edit self, nouns: [Mention], verb: Quote) -> List<Refe
     }
 
     is_done = held.stuff is :bowl(id)
-      and (@has_been_pan(id) or @kitchen.bowls[id].is_set_aside or @kitchen.bowls[id].is_served)
+      and (@kitchen.has_been_pan(id)
+        or @kitchen.bowls[id].is_set_aside
+        or @kitchen.bowls[id].is_served)
     not is_done and not @is_wanted_later(held.stuff)
   })
 
