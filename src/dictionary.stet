@@ -3,8 +3,9 @@ import ./fraction { Fraction }
 import ./line
 import ./verbs { Action, Verb }
 
+// These are named after the dictionary's sections. A "solid" is a food or something steeped.
 pub type FoodKind =
-  | solid      // can be taken out of a pan again, and can lend a mixture its name
+  | food       // can be taken out of a pan again, and can lend a mixture its name
   | seasoning  // blends into whatever it's added to
   | steeped    // a solid that has done its job once it's taken out, such as kombu
   | staple     // such as water, which a recipe may use freely without listing it
@@ -98,7 +99,7 @@ fn parse_heading(entry: Str) -> Section {
 fn Dictionary.add_entry(edit self, section: Section, entry: Str) {
   first = "{entry.cut(' ').0}"
   match section {
-    :foods => @add_food(entry, :solid)
+    :foods => @add_food(entry, :food)
     :seasonings => @add_food(entry, :seasoning)
     :steeped => @add_food(entry, :steeped)
     :staples => @add_food(entry, :staple)

@@ -539,7 +539,7 @@ fn identify(
     quote,
     name: spelling,
     spelling,
-    kind: if is_poured { :seasoning } else { :solid },
+    kind: if is_poured { :seasoning } else { :food },
     amount,
   }
 }

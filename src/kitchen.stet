@@ -131,7 +131,7 @@ pub spec fn Kitchen.has(self, item: Int, place: Place) -> Bool {
 
 pub spec fn Kitchen.has_food(self, id: Int) -> Bool {
   any item in 0..@items.size {
-    @items[item].ingredient.kind == :solid and @has(item, :bowl(id))
+    @items[item].ingredient.kind == :food and @has(item, :bowl(id))
   }
 }
 
@@ -149,7 +149,8 @@ pub fn Kitchen.new(listed: [Ingredient]) -> Kitchen {
 }
 
 pub fn Kitchen.kind(self, item: Int) -> FoodKind { @items[item].ingredient.kind }
-pub fn Kitchen.is_solid(self, item: Int) -> Bool { @kind(item) is :solid | :steeped }
+pub fn Kitchen.is_food(self, item: Int) -> Bool { @kind(item) == :food }
+pub fn Kitchen.is_solid(self, item: Int) -> Bool { @kind(item) is :food | :steeped }
 pub fn Kitchen.is_unused(self, item: Int) -> Bool { @items[item].stock.is_at(:unused) }
 
 // Whether no step has taken any of an item, though one may have cut or washed it.
@@ -174,7 +175,7 @@ pub fn Kitchen.is_empty(self, bowl: Int) -> Bool {
 pub fn Kitchen.holds_food(self, bowl: Int) -> Bool {
   claim result == @has_food(bowl)
 
-  @contents(bowl).any(item => @kind(item) == :solid)
+  @contents(bowl).any(item => @is_food(item))
 }
 
 pub fn Kitchen.has_solids(self, bowl: Int) -> Bool {
@@ -381,14 +382,14 @@ pub fn Kitchen.pour(edit self, source: Int, target: Place, part: Fraction, site:
 pub fn Kitchen.pick(edit self, item: Int, source: Int, target: Place, part: Fraction, site: Site) {
   claim every id: Int {
     if @is_spent(id) and not (old self).is_spent(id) {
-      id == source and (@kind(item) == :solid or @items[item].dip == :dipped(id))
+      id == source and (@kind(item) == :food or @items[item].dip == :dipped(id))
     }
   }
 
   @move(item, :bowl(source), target, part, site)
   is_marinade = @is_in_dip(item, source)
     and @contents(source).all(other => not @is_solid(other) or @items[other].dip == :coating)
-  if is_marinade or (@kind(item) == :solid and not @has_solids(source)) {
+  if is_marinade or (@is_food(item) and not @has_solids(source)) {
     @bowls[source].is_spent = true
     @bowls[source].has_juices = true
   }
@@ -398,7 +399,7 @@ pub fn Kitchen.pick(edit self, item: Int, source: Int, target: Place, part: Frac
 pub fn Kitchen.move_liquid(edit self, source: Int, target: Place, site: Site) {
   claim @has_same_items(old self) and @bowls.size == old @bowls.size
   claim every item in 0..@items.size {
-    if @items[item].ingredient.kind is :solid | :steeped {
+    if @items[item].ingredient.kind is :food | :steeped {
       identical(@items[item], (old @items)[item])
     }
   }
@@ -417,7 +418,7 @@ pub fn Kitchen.move_liquid(edit self, source: Int, target: Place, site: Site) {
   for at, item in contents {
     invariant @has_same_items(old self) and @bowls.size == old @bowls.size
     invariant every other in 0..@items.size {
-      if not contents[..at].has(other) or @items[other].ingredient.kind is :solid | :steeped {
+      if not contents[..at].has(other) or @items[other].ingredient.kind is :food | :steeped {
         identical(@items[other], (old @items)[other])
       } else {
         @items[other].is_carried or (not @has(other, :bowl(source)) and @has(other, target))
@@ -490,7 +491,7 @@ pub fn Kitchen.leftovers(self) -> List<Leftover> {
   claim every item in 0..@items.size {
     every id in 0..@bowls.size {
       if @items[item].stock.units_at(:bowl(id)) > 0
-          and @items[item].ingredient.kind is :solid | :seasoning
+          and @items[item].ingredient.kind is :food | :seasoning
           and not @bowls[id].is_served
           and not @bowls[id].is_spent
           and @bowls[id].storage != :stored {
@@ -523,7 +524,7 @@ pub spec fn Kitchen.is_leftover(self, item: Int, place: Place) -> Bool {
       and not @bowls[id].is_spent
       and @bowls[id].storage != :stored
       and match @items[item].ingredient.kind {
-        :solid | :seasoning => true
+        :food | :seasoning => true
         :steeped => not @bowls[id].is_set_aside
         :staple => false
       }

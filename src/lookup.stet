@@ -45,7 +45,7 @@ pub fn candidates(
     exact = same.filter(item => listed[item].spelling == spelling)
     is_shared =
       exact.is_empty() and same.any(item => listed[item].spelling != listed[same[0]].spelling)
-    if is_shared and listed[same[0]].kind == :solid {
+    if is_shared and listed[same[0]].kind == :food {
       return Candidates { items: same, means_one: false, is_loose: true }
     }
 

@@ -23,7 +23,7 @@ fn Cook.record_dip(edit self, clause: Clause, sources: [Source], id: Int, arrive
     @foods_to_dip(added, sources.filter_map(source => source.bowl()).filter(from => from != id))
   }
 
-  for item in contents.filter(item => @kitchen.kind(item) == :solid) {
+  for item in contents.filter(item => @kitchen.is_food(item)) {
     is_food = foods.has(item) or @kitchen.items[item].dip == :dipped(id)
     @kitchen.set_dip(item, if is_food { :dipped(id) } else { :coating })
   }
@@ -84,14 +84,13 @@ fn Cook.is_dipped(self, item: Int) -> Bool { @kitchen.items[item].dip is :dipped
 fn Cook.is_lifted_out(self, item: Int, id: Int, named: Set<Int>) -> Bool {
   if not @kitchen.is_in_dip(item, id) { return false }
   bowl = @kitchen.bowls[id]
-  solids = @kitchen.contents(id).filter(other => @kitchen.kind(other) == :solid)
-  others = solids.filter(other => not named.has(other))
+  foods = @kitchen.contents(id).filter(other => @kitchen.is_food(other))
+  others = foods.filter(other => not named.has(other))
 
   // A stirred mixture goes by its first food, unless a later step shows otherwise. A sauce that was
   // stirred before the food went in doesn't.
-  is_namesake = bowl.is_stirred
-    and named.has(solids[0])
-    and bowl.arrivals[..bowl.stirred_arrivals].has(solids[0])
+  is_namesake =
+    bowl.is_stirred and named.has(foods[0]) and bowl.arrivals[..bowl.stirred_arrivals].has(foods[0])
   if not is_namesake and others.any(other => @kitchen.is_in_dip(other, id)) { return true }
   separate =
     others.filter(other => @kitchen.is_in_dip(other, id) or not (bowl.is_stirred or @is_egg(other)))
@@ -107,10 +106,10 @@ fn Cook.leaves_dip(self, source: Source, sources: [Source]) -> Bool {
 
 // Whether taking a dipped food out leaves an egg or an onion behind, as part of its marinade.
 fn Cook.leaves_coating(self, item: Int, id: Int) -> Bool {
-  solids = @kitchen.contents(id).filter(other => @kitchen.kind(other) == :solid)
+  foods = @kitchen.contents(id).filter(other => @kitchen.is_food(other))
   @kitchen.is_in_dip(item, id)
-    and solids.any(other => @kitchen.items[other].dip == :coating)
-    and not (@kitchen.bowls[id].is_stirred and solids[0] == item)
+    and foods.any(other => @kitchen.items[other].dip == :coating)
+    and not (@kitchen.bowls[id].is_stirred and foods[0] == item)
 }
 
 // Whether 卵液に浸したパン or タレをかけた肉 names a mixture that no step has put with the food in

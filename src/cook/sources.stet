@@ -160,14 +160,14 @@ fn Cook.origin_of(
 fn Cook.goes_by(self, id: Int, noun: Mention, named: Set<Int>) -> Bool {
   bowl = @kitchen.bowls[id]
   contents = @kitchen.contents(id)
-  var solids = contents.filter(item => @kitchen.kind(item) == :solid)
-  if solids.any(item => named.has(item) and @is_dipped(item)) {
-    solids.retain(item => @kitchen.items[item].dip != :coating)
+  var foods = contents.filter(item => @kitchen.is_food(item))
+  if foods.any(item => named.has(item) and @is_dipped(item)) {
+    foods.retain(item => @kitchen.items[item].dip != :coating)
   }
 
-  if solids.first() is some(first) {
+  if foods.first() is some(first) {
     is_namesake = bowl.is_stirred and named.has(first) and not @kitchen.items[first].is_carried
-    return is_namesake or solids.all(item => named.has(item))
+    return is_namesake or foods.all(item => named.has(item))
   }
 
   // Oil that's left in a pan isn't what a later 油 means, but it's what 残った油 means.
@@ -477,7 +477,7 @@ fn Cook.read_extent(self, referent: Referent, left: Fraction) -> Reading {
     }
     :a_little => {
       is_pinch =
-        ingredient is some(listed) and listed.kind != :solid and listed.amount.measures.is_empty()
+        ingredient is some(listed) and listed.kind != :food and listed.amount.measures.is_empty()
       if is_pinch { Reading { portion: :rest, is_loose: true } } else { some_of_it }
     }
   }

@@ -273,7 +273,7 @@ fn Cook.is_made_ahead(self, id: Int, sources: [Source]) -> Bool {
   })
 
   is_made and contents.any(item => {
-    @kitchen.kind(item) == :solid and @kitchen.items[item].stock.share_at(:bowl(id)).is_one()
+    @kitchen.is_food(item) and @kitchen.items[item].stock.share_at(:bowl(id)).is_one()
   })
 }
 

@@ -38,7 +38,7 @@ fn Cook.excused_by_until(self, noun: Mention) -> List<Int> {
 
 fn Cook.may_have_food(self, thing: Thing) -> Bool {
   thing is :everything | :mixture(_) | :it
-    or @items_moving_with(thing).any(item => @kitchen.kind(item) == :solid)
+    or @items_moving_with(thing).any(item => @kitchen.is_food(item))
 }
 
 // Keeping some back doesn't add it.
