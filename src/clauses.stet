@@ -1,4 +1,5 @@
 // Parses a sentence into clauses, each of which is one action and the things that it's done to.
+part finishing
 part trimming
 
 import ./line { Quote }
@@ -60,9 +61,7 @@ type Parser {
   purposes: List<Text> = [],
   spared: List<Mention> = [],   // the objects of a negative verb, which the next may go on about
   sources: List<Mention> = [],  // with から
-  // it's done to a place on the food or a length of it, as in 先を or 1cm
-  takes_edge: Bool = false,
-  took_edge: Bool = false,  // the verb before has cut off only that
+  edge: Edge = Edge {},
   has_other_object: Bool = false,  // it's done to something that isn't food, as in ラップを敷く
   is_separate: Bool = false,  // it's done to each object by itself
   adverb: Mention? = none,  // a portion that comes after its particle, as in 砂糖を半量加える
@@ -187,7 +186,7 @@ fn Parser.read_noun(edit self, thing: Thing, quote: Quote) {
   if prefix.extent.is_fraction() { @is_shared = true }
 
   // 5cmの昆布 is all of the kombu.
-  if is_food(thing) { @takes_edge = false }
+  if is_food(thing) { @edge.is_named = false }
 
   // ★砂糖 means the same as ★の砂糖.
   follows_mark = @previous == :noun and @ahead(-1) is :group(_) and thing is :food(_) | :everything
@@ -518,127 +517,7 @@ fn Parser.read_negative(edit self, verb: Verb, quote: Quote) {
     else => @spared.append(replace(edit @objects, []))
   }
 
-  @takes_edge = false
+  @edge.is_named = false
   @is_possessive = false
   @previous = :verb
-}
-
-fn Parser.finish_clause(edit self, verb: Verb, quote: Quote) {
-  var action = verb.action
-  if @follows_bare_place(verb) { @mark_edge() }
-
-  // ツナと和える mixes the tuna with something that's understood.
-  if replace(edit @is_joined, false) and @objects.is_empty() and @topic.is_empty() {
-    @objects = if @spared.is_empty() {
-      [Mention { thing: :it, quote }]
-    } else {
-      replace(edit @spared, [])
-    }
-  }
-
-  // バナナは半分はつぶす means バナナは半分をつぶす.
-  if action == :prepare
-      and @objects.is_empty()
-      and @has_second_topic
-      and @topic is [_, portion]
-      and portion.thing == :it {
-    @objects = @topic.split_off(1)
-  }
-
-  var objects = replace(edit @objects, []) + @finish_phrase()
-  var targets = replace(edit @targets, [])
-  topic = replace(edit @topic, [])
-  if objects.is_empty() and topic.is_empty() { objects = replace(edit @spared, []) }
-  if objects.is_empty() {
-    objects = topic
-  } else if not topic.is_empty() {
-    // In 砂糖は半量を加える the topic is what's divided, and in 肉は塩をふる it's what's seasoned.
-    if objects is [portion] and portion.thing == :it {
-      extent = portion.extent
-      objects = topic
-      for edit noun in objects { noun.add_extent(extent, is_part: true) }
-    } else {
-      @clauses.push(Clause { action: :prepare, quote, objects: topic, is_topical: true })
-      if targets.is_empty() and action is :add | :mix { targets = [Mention { thing: :it, quote }] }
-    }
-  }
-
-  if @only_trims(verb, quote, edit objects) {
-    action = :prepare
-    targets = []
-  }
-
-  // 皮をむいて捨てる throws away the peel, and not the food that's in hand.
-  if action == :discard
-      and objects.is_empty()
-      and @clauses.last_where(other => not other.objects.is_empty()) is some(earlier)
-      and earlier.objects.all(noun => noun.thing is :byproduct(_)) {
-    objects = earlier.objects
-  }
-
-  // 少し煮る is about time, and not a portion.
-  if @adverb.take() is some(adverb) and (adverb.extent.is_exact() or moves(action)) {
-    if objects.is_empty() {
-      if adverb.extent != :to_taste { objects = [adverb] }
-    } else {
-      for edit noun in objects { noun.add_extent(adverb.extent, is_part: true) }
-    }
-  }
-
-  if verbs.is_returning(verb.word) { @mark_returned(edit objects) }
-  if @prefix.extent != :unsaid or @prefix.relative is not none { fail Puzzling { at: @at } }
-  is_idle = replace(edit @has_other_object, false) and objects.is_empty() and moves(action)
-  if is_idle { targets = [] }
-  is_each = @is_separate and objects.is_empty()
-  clause = Clause {
-    action: if is_idle { :prepare } else { action },
-    quote,
-    verb: verb.word,
-    manner: @treatment(verb).manner,
-    place: @place(),
-    objects,
-    targets,
-    means: replace(edit @means, []),
-    purposes: replace(edit @purposes, []),
-    spared: replace(edit @spared, []),
-    is_each,
-    is_in_advance: verb.form == :in_advance,
-    is_topical: not topic.is_empty(),
-  }
-
-  is_separate = replace(edit @is_separate, false) and action is :mix | :beat | :cook | :put
-  if is_separate and clause.objects.size > 1 {
-    @clauses.append(separated(clause))
-  } else {
-    @clauses.push(clause)
-  }
-
-  @prefix = Prefix {}
-  @previous = :verb
-}
-
-// In ①で炒めた野菜を戻す, the verb that describes the noun is about the same vegetables.
-fn Parser.mark_returned(edit self, edit objects: List<Mention>) {
-  for edit noun in objects { noun.is_returned = true }
-  for edit earlier in @clauses {
-    if not earlier.is_relative { continue }
-    for edit noun in earlier.targets {
-      if objects.any(object => object.quote == noun.quote) { noun.is_returned = true }
-    }
-  }
-}
-
-fn moves(action: Action) -> Bool {
-  action is :put | :add | :top | :set_aside | :discard | :store
-}
-
-// AとBをそれぞれ混ぜる makes two mixtures, each in a bowl of its own.
-fn separated(clause: Clause) -> List<Clause> {
-  clause.objects.map(noun => Clause {
-    ..clause,
-    objects: [noun],
-    targets: clause.targets.map(target => Mention { ..target, is_another: true }),
-    means: clause.means.map(means => Mention { ..means, is_another: true, is_loose: true }),
-    is_topical: true,
-  })
 }

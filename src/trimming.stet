@@ -2,6 +2,16 @@
 // にんじんは上下を切り落とす, or a length.
 part of clauses
 
+// What the parser knows of an edge that isn't part of a noun. One that is, as in にんじんの先, is
+// marked by that noun's `is_edge`.
+data Edge {
+  is_named: Bool = false,   // the clause has a place or a length by itself, as in 先を or 1cm
+  is_offcut: Bool = false,  // the verb before has cut off only an edge, which this one may discard
+}
+
+// Which of its objects a verb takes only an edge of.
+type Trimmed = nothing | only(List<Mention>) | all
+
 fn is_food(thing: Thing) -> Bool { thing is not :byproduct(_) and not thing.is_container() }
 
 // A dictionary has 先 and 周り among fillers that are no part of a food, or are all of it.
@@ -65,7 +75,7 @@ fn Parser.follows_bare_place(self, verb: Verb) -> Bool {
 // In にんじんと大根の先, the place is on both.
 fn Parser.mark_edge(edit self) {
   if @previous != :noun {
-    @takes_edge = true
+    @edge.is_named = true
     return
   }
 
@@ -75,26 +85,49 @@ fn Parser.mark_edge(edit self) {
   }
 }
 
-// Returns whether a verb that discards takes nothing but edges. If it takes other things too, this
-// leaves just those among its objects, and cuts the rest in a clause of their own.
-fn Parser.only_trims(edit self, verb: Verb, quote: Quote, edit objects: List<Mention>) -> Bool {
+fn Parser.trimmed(self, objects: [Mention]) -> Trimmed {
+  // 先を1/3切り落とす discards that third.
+  if @adverb?.extent.is_exact() == true { return :nothing }
+
   // In 先を切って捨てる, it's the tip that's thrown away.
-  is_edge = replace(edit @takes_edge, false) or (@took_edge and objects.is_empty())
-  sources = replace(edit @sources, [])
-  trimmed = objects.filter(noun => is_food(noun.thing) and (is_edge or noun.is_edge))
-  has_portion = @adverb?.extent.is_exact() == true
-  is_all = trimmed.size == objects.size and (is_edge or not objects.is_empty()) and not has_portion
-
-  // 1cm幅に切る cuts all of it.
-  is_cut_off = verb.action == :prepare and @ahead(-1) is not :particle(:target | :of)
-  @took_edge = is_all and (verb.action == :discard or is_cut_off)
-  if verb.action != :discard or has_portion { return false }
-
-  if is_all and objects.is_empty() { objects = sources.filter(noun => is_food(noun.thing)) }
-  if not is_all and not trimmed.is_empty() {
-    @clauses.push(Clause { action: :prepare, quote, verb: verb.word, objects: trimmed })
-    objects.retain(noun => not trimmed.has(noun))
+  if objects.is_empty() {
+    return if @edge.is_named or @edge.is_offcut { :all } else { :nothing }
   }
 
-  is_all
+  edges = objects.filter(noun => is_food(noun.thing) and (@edge.is_named or noun.is_edge))
+  if edges.is_empty() { :nothing } else if edges.size == objects.size { :all } else { :only(edges) }
+}
+
+// Has a verb that discards cut the foods that it only trims. If it takes other things too, those
+// stay its objects, and the foods are cut in a clause of their own.
+fn Parser.apply_trimming(edit self, edit clause: Clause) {
+  trimmed = @trimmed(clause.objects)
+  sources = replace(edit @sources, [])
+
+  // 1cm幅に切る cuts all of it, and leaves no offcut.
+  cuts_off = clause.action == :discard
+    or (clause.action == :prepare and @ahead(-1) is not :particle(:target | :of))
+  @edge = Edge { is_offcut: cuts_off and trimmed is :all }
+  if clause.action != :discard { return }
+
+  match trimmed {
+    :nothing => {}
+    :only(foods) => {
+      @clauses.push(Clause {
+        action: :prepare,
+        quote: clause.quote,
+        verb: clause.verb,
+        objects: foods,
+      })
+
+      clause.objects.retain(noun => not foods.has(noun))
+    }
+    :all => {
+      clause.action = :prepare
+      clause.targets = []
+
+      // にんじんの先から1cm切り落とす names its food with から.
+      if clause.objects.is_empty() { clause.objects = sources.filter(noun => is_food(noun.thing)) }
+    }
+  }
 }
