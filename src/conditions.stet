@@ -1,8 +1,8 @@
 // Finds where a condition starts if an unknown verb runs straight into it, as in
 // 玉ねぎもソテーして火が通ったら. Otherwise the verb would be left out along with the condition.
-import ./descriptions { cooking_verb, description_start, is_boundary, is_condition, names_food }
 import ./line
 import ./mention
+import ./phrases { cooking_verb, description_start, is_boundary, is_condition, names_food }
 import ./words { Token, Word }
 
 // Puts a 、 before each such condition.

@@ -6,6 +6,7 @@ import ./line { Line, Quote, text_of }
 import ./marks
 import ./quantity { Found, Quantity }
 import ./recipe { Passage, Step }
+import ./surplus
 import ./verbs { Form }
 
 pub type Particle = object | topic | also | target | means | source | of | along_with | subject
@@ -245,9 +246,7 @@ fn Vocabulary.words_at(self, dictionary: Dictionary, chars: [Char], at: Int) -> 
     text.push_char(chars[end - 1])
 
     // A dictionary that stores has 余った for the rest, but 余ったら is still a condition.
-    if dictionary.can_store and chars.get(end) == 'ら' and text is "余った" | "あまった" {
-      continue
-    }
+    if dictionary.can_store and surplus.runs_on(text, chars.get(end)) { continue }
 
     if @look_up(dictionary, text) is some(word) { found.push(Found { value: word, end }) }
   }
