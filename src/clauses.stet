@@ -300,8 +300,7 @@ fn Parser.read_extent(edit self, extent: Extent, quote: Quote) {
   } else {
     whole = replace(edit @prefix.extent, :unsaid).then(extent)
     @adverb = Mention {
-      thing: :it,
-      quote,
+      ..Mention.it(quote),
       extent: (@adverb?.extent else Extent.unsaid).then(whole),
     }
 
@@ -326,7 +325,7 @@ fn Parser.read_surplus(edit self, quote: Quote) {
   }
 
   if @topic.is_empty() {
-    @adverb = Mention { thing: :it, quote, extent: :portion(:rest), is_leftover: true }
+    @adverb = Mention { ..Mention.it(quote), extent: :portion(:rest), is_leftover: true }
   }
 
   @previous = :nothing

@@ -27,7 +27,7 @@ fn Parser.supply_partner(edit self, verb: Quote) {
   }
 
   @objects = replace(edit @spared, [])
-  if @objects.is_empty() { @objects.push(Mention { thing: :it, quote: verb }) }
+  if @objects.is_empty() { @objects.push(Mention.it(verb)) }
 }
 
 // バナナは半分はつぶす means バナナは半分をつぶす.
@@ -77,7 +77,7 @@ fn Parser.apply_topic(edit self, edit clause: Clause) {
     })
 
     if clause.targets.is_empty() and clause.action is :add | :mix {
-      clause.targets = [Mention { thing: :it, quote: clause.quote }]
+      clause.targets = [Mention.it(clause.quote)]
     }
   }
 }

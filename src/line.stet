@@ -11,6 +11,15 @@ pub type Quote {
   pub readonly text: Text,
 }
 
+// Returns its line and its column as the line is read, to sort quotes by or look them up by.
+pub fn Quote.position(self) -> (Int, Int) { (@line, @column) }
+
+pub fn Quote.precedes(self, other: Quote) -> Bool {
+  claim result == (@line < other.line or (@line == other.line and @column < other.column))
+
+  @position() < other.position()
+}
+
 pub fn Quote.reworded(self, take text: Text) -> Quote {
   claim result.line == @line and result.column == @column
   claim result.written_column == @written_column

@@ -57,6 +57,9 @@ pub data Mention {
   is_contents: Bool = false,  // 鍋の中身, and not the 鍋 itself
 }
 
+// Returns a noun for whatever is understood at this place, as if the step had said それ.
+pub fn Mention.it(take quote: Quote) -> Mention { Mention { thing: :it, quote } }
+
 // Whether this is 材料, 全ての材料 or ★以外の材料, and not 残りの材料 or 切った材料.
 pub fn Mention.means_all_ingredients(self) -> Bool {
   @thing == :everything and (@is_all or not @except.is_empty()) and not @extent.is_of_rest()

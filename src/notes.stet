@@ -44,13 +44,11 @@ pub data Gap {
 pub type Severity = problem | question
 pub data Note { severity: Severity, kind: Kind, quote: Quote, message: Text, items: List<Int> }
 
-fn precedes(a: Quote, b: Quote) -> Bool { (a.line, a.column) < (b.line, b.column) }
-
 // Whether the finding might go away if we could follow the wording.
 fn could_explain(gap: Gap, finding: Finding) -> Bool {
   match finding.kind {
     :undefined_group => false
-    :used_twice => precedes(gap.quote, finding.quote)
+    :used_twice => gap.quote.precedes(finding.quote)
     else => not gap.is_contained
       or not finding.is_untouched
       or finding.items.any(item => gap.items.has(item))
@@ -141,7 +139,7 @@ pub fn judge(findings: [Finding], gaps: [Gap]) -> List<Note> {
     every gap in gaps {
       if note.severity == :problem and not gap.is_contained {
         note.kind == :undefined_group
-          or (note.kind == :used_twice and not precedes(gap.quote, note.quote))
+          or (note.kind == :used_twice and not gap.quote.precedes(note.quote))
       }
     }
   }
@@ -180,7 +178,7 @@ pub fn judge(findings: [Finding], gaps: [Gap]) -> List<Note> {
     }
   }
 
-  claim every at in 1..result.size { not precedes(result[at].quote, result[at - 1].quote) }
+  claim every at in 1..result.size { not result[at].quote.precedes(result[at - 1].quote) }
 
   var notes = gaps.map(gap => Note {
     severity: :question,
@@ -194,6 +192,6 @@ pub fn judge(findings: [Finding], gaps: [Gap]) -> List<Note> {
     if not is_covered(finding, gaps) { notes.push(note_on(finding, gaps)) }
   }
 
-  notes.sort_by(note => (note.quote.line, note.quote.column))
+  notes.sort_by(note => note.quote.position())
   notes
 }

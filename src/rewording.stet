@@ -23,17 +23,15 @@ pub fn reword(
 ) -> Recipe {
   vocabulary = Vocabulary.new(dictionary, written.ingredients)
   finder = Finder { dictionary, vocabulary, answers: answered, heading: answers.heading_for(name) }
-  asked_at = Set.of(questions.map(place_of))
+  asked_at = Set.of(questions.map(quote => quote.position()))
   Recipe { ..written, steps: written.steps.map(step => finder.reworded(step, asked_at)) }
 }
-
-fn place_of(quote: Quote) -> (Int, Int) { (quote.line, quote.column) }
 
 fn Finder.reworded(self, take step: Step, asked_at: Set<(Int, Int)>) -> Step {
   // A sentence may go on over several lines, and its question is on only one of them.
   var questioned = Set<(Int, Int)>()
   for sentence in @vocabulary.sentences(@dictionary, step) {
-    places = sentence.map(token => place_of(token.quote))
+    places = sentence.map(token => token.quote.position())
     if places.any(place => asked_at.has(place)) { questioned.extend(places) }
   }
 
@@ -43,7 +41,7 @@ fn Finder.reworded(self, take step: Step, asked_at: Set<(Int, Int)>) -> Step {
     var replacements = List<Replacement>()
     for sentence in spans.split_where(span => span.word == :stop) {
       if sentence.any(
-        span => questioned.has(place_of(passage.source.quote(span.start, span.end)))
+        span => questioned.has(passage.source.quote(span.start, span.end).position())
       ) {
         replacements.append(@replacements(passage.source, sentence))
       }

@@ -189,7 +189,7 @@ test "the notes and the trace are those of a submission that's reworded by hand"
     check.check(supplied, written.text).notes.filter(note => note.kind is :unclear | :not_listed)
   for at, sentence in sentences {
     end = sentences.get(at + 1).map(next => next[0].1) else written.next
-    is_asked = questions.any(note => sentence[0].1 <= place_of(note.quote) < end)
+    is_asked = questions.any(note => sentence[0].1 <= note.quote.position() < end)
     for (piece, start, ending, ending_start) in sentence {
       is_answer = is_asked and piece.answered != piece.written
       by_hand.add(if is_answer { piece.answered } else { piece.written }, start, is_answer)
@@ -199,7 +199,7 @@ test "the notes and the trace are those of a submission that's reworded by hand"
 
   answered = check.check(supplied, written.text, answers.parse(model_answers))
   expect lines_of(answered, quote => (quote.line, quote.written_column))
-    == lines_of(check.check(supplied, by_hand.text), quote => by_hand.places[place_of(quote)])
+    == lines_of(check.check(supplied, by_hand.text), quote => by_hand.places[quote.position()])
 }
 
 // A long answer to a wording that's repeated as often makes a line of millions of characters.

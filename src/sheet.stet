@@ -16,7 +16,7 @@ pub fn Sheet.new() -> Sheet { Sheet {} }
 pub fn Sheet.add(edit self, name: Str, report: Report) {
   edit blanks = @by_name.get_or_insert(name, Map())
   names = report.listed.map(ingredient => in_hiragana(ingredient.spelling))
-  for asked in report.wordings.sorted_by(asked => (asked.quote.line, asked.quote.column)) {
+  for asked in report.wordings.sorted_by(asked => asked.quote.position()) {
     quote = asked.quote.reworded(printable(asked.spelling))
     wording = line.normalize(quote.text)
     if blanks.has(wording) or quote.text.has('#') or quote.text.has('=') { continue }

@@ -56,14 +56,14 @@ fn Cook.subject(edit self, clause: Clause) -> List<Referent> {
     clause.targets.is_empty() and clause.means.is_empty() and clause.action is :mix | :cook
   if @workplace() is some(id) and @kitchen.has_solids(id) and not @kitchen.bowls[id].is_served {
     if clause.action == :serve or (is_placeless and @kitchen.bowls[id].is_pan) {
-      return refer_to_bowls(Mention { thing: :it, quote: clause.quote }, [id])
+      return refer_to_bowls(Mention.it(clause.quote), [id])
     }
   }
 
   // After 玉ねぎは切る。にんじんも切る。, the sentence 鍋に入れる is about both.
   step = @kitchen.items[@focus[0].item() else panic("an item")].preparation?.step else return @focus
   others = @prepared_in(step).filter(item => not @focus.any(held => held.stuff == :item(item)))
-  refer_to_items(Mention { thing: :it, quote: clause.quote, is_loose: true }, others) + @focus
+  refer_to_items(loosened(Mention.it(clause.quote), true), others) + @focus
 }
 
 // After 生地の半分にココアを混ぜる, それぞれ means both halves.

@@ -151,7 +151,7 @@ fn Cook.baths_meant(self, clause: Clause) -> List<Int> {
     if named.is_empty() {
       @focus
     } else {
-      refer_to_items(Mention { thing: :it, quote: clause.quote, is_earlier: true }, named)
+      refer_to_items(Mention { ..Mention.it(clause.quote), is_earlier: true }, named)
     }
   )
   around = range_of(@baths.size)

@@ -115,7 +115,7 @@ fn Cook.gather_in(edit self, sources: [Source], id: Int) {
 
 fn Cook.focus_on(edit self, id: Int) {
   @kitchen.touch(id, @site)
-  @focus = refer_to_bowls(Mention { thing: :it, quote: @site.quote }, [id])
+  @focus = refer_to_bowls(Mention.it(@site.quote), [id])
 }
 
 fn Cook.focus_bowl(self) -> Int? {

@@ -258,7 +258,7 @@ fn Cook.add_means(edit self, clause: Clause) {
     noun => noun.thing is :food(_) | :family(_) | :group(_) | :mixture(_) and not @is_staple(noun)
   )
   if means.is_empty() or @focus.is_empty() { return }
-  food = Mention { thing: :it, quote: clause.quote }
+  food = Mention.it(clause.quote)
   @act(Clause { action: :top, quote: clause.quote, objects: means, targets: [food] })
 }
 

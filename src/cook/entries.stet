@@ -73,11 +73,9 @@ fn Cook.items_moving_with(self, thing: Thing) -> List<Int> {
 
 // Returns this item, and any others that the same entry of the list has been separated into.
 fn Cook.parts_of_entry(self, item: Int) -> List<Int> {
-  own = @kitchen.items[item].ingredient.quote
-  range_of(@kitchen.items.size).filter(other => {
-    listed_at = @kitchen.items[other].ingredient.quote
-    (listed_at.line, listed_at.column) == (own.line, own.column)
-  })
+  own = @kitchen.items[item].ingredient.quote.position()
+  range_of(@kitchen.items.size)
+    .filter(other => @kitchen.items[other].ingredient.quote.position() == own)
 }
 
 // Whether the noun may mean an unused entry that isn't in this group.

@@ -118,5 +118,5 @@ fn Cook.box(edit self, sources: [Source], container: Mention, verb: Quote) -> So
   }
 
   @site.quote = storing
-  @locate(refer_to_bowls(Mention { thing: :it, quote: verb }, [id]), none)[0]
+  @locate(refer_to_bowls(Mention.it(verb), [id]), none)[0]
 }

@@ -65,13 +65,10 @@ fn joined(phrase: [Quote]) -> Quote { phrase[0].reworded(phrase.map(word => word
 
 // An answer can't match over a line break, so each of a phrase's lines has a wording of its own.
 fn Cook.wordings_of(self, phrase: [Quote]) -> List<Wording> {
-  phrase
-    .sorted_by(word => (word.line, word.column))
-    .chunks_by(word => word.line)
-    .map(piece => Wording {
-      quote: joined(piece),
-      spelling: @survey.lines[piece[0].line].spelling(piece[0], piece[piece.size - 1]),
-    })
+  phrase.sorted_by(word => word.position()).chunks_by(word => word.line).map(piece => Wording {
+    quote: joined(piece),
+    spelling: @survey.lines[piece[0].line].spelling(piece[0], piece[piece.size - 1]),
+  })
 }
 
 fn ends_phrase(tokens: [Token], at: Int) -> Bool {

@@ -32,7 +32,7 @@ fn Cook.set_aside(edit self, clause: Clause) {
 // Sets aside what one noun names, and returns what the sentence goes on about.
 fn Cook.put_by(edit self, sources: [Source]) -> List<Referent> {
   var focus = List<Referent>(), aside: Int? = none
-  it = Mention { thing: :it, quote: @site.quote }
+  it = Mention.it(@site.quote)
   for found in sources {
     source = @singled_out(found)
     if source.bowl() is some(id) and @kitchen.bowls[id].is_served { continue }
@@ -178,7 +178,7 @@ fn Cook.is_own_fat(self, noun: Mention, listed: [Int]) -> Bool {
   noun.thing is :family(_)
     and (listed.is_empty()
       or (takes_all(noun)
-        and listed.all(item => @kitchen.items[item].last_draw is none)
+        and listed.all(item => @kitchen.is_untouched(item))
         and @is_named_later(listed)))
 }
 

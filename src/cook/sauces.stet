@@ -87,5 +87,5 @@ fn Cook.resolve_pan_sauce(
   }
 
   extent: Extent = if takes_all(noun) { :unsaid } else { noun.extent }
-  refer_to_bowls(Mention { thing: :it, quote: noun.quote, extent }, [pan])
+  refer_to_bowls(Mention { ..Mention.it(noun.quote), extent }, [pan])
 }

@@ -25,7 +25,7 @@ fn Cook.season_described(edit self, clause: Clause, sentence: [Clause]) {
   for noun in clause.objects + clause.targets {
     label = @group_in(noun.treatment?.verb else continue) else continue
     members = lookup.members(@listed, label)
-    is_placed = members.any(item => @kitchen.items[item].last_draw is not none)
+    is_placed = members.any(item => not @kitchen.is_untouched(item))
       or sentence.any(other => @adds_member(other, label, clause.quote))
       or @is_named_later(members)
     if is_placed { continue }
@@ -61,7 +61,7 @@ fn Cook.group_in(self, verb: Str) -> Text? {
 // that's listed twice means its other entry.
 fn Cook.adds_member(self, clause: Clause, label: Text, seasoned: Quote) -> Bool {
   if clause.action is :prepare | :beat { return false }
-  is_later = (clause.quote.line, clause.quote.column) > (seasoned.line, seasoned.column)
+  is_later = seasoned.precedes(clause.quote)
   (clause.objects + clause.means + clause.targets).any(noun => {
     not @is_staple(noun)
       and (noun.thing == :seasonings
@@ -78,5 +78,5 @@ fn Cook.resolve_unused(self, noun: Mention, label: Text) -> List<Referent> {
   )
   stuffs = holders.keys().filter(id => @holds_only(id, members)).map(id => Stuff.bowl(id))
     + members.filter(item => @kitchen.is_unused(item)).map(item => Stuff.item(item))
-  stuffs.map(stuff => Referent { stuff, mention: Mention { thing: :it, quote: noun.quote } })
+  stuffs.map(stuff => Referent { stuff, mention: Mention.it(noun.quote) })
 }

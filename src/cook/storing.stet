@@ -287,7 +287,7 @@ fn Cook.turn_from_store(edit self, clause: Clause) {
   if not is_focus_stored { return }
   id = @kitchen.latest(id => @kitchen.has_solids(id) and not @is_stored_leftover(id))
     else @kitchen.bowls.size - 1
-  @focus = refer_to_bowls(Mention { thing: :it, quote: @site.quote }, [id])
+  @focus = refer_to_bowls(Mention.it(@site.quote), [id])
 }
 
 // After 野菜は保存する, working on one of them mustn't take the others along.
@@ -370,6 +370,6 @@ fn without_stored_leftovers(dictionary: Dictionary, sentence: [Token]) -> List<T
   stored = with_packing_joined(dictionary, parsed)
     .filter(clause => clause.action == :store)
     .flat_map(clause => clause.objects.filter(noun => noun.extent.is_of_rest()))
-  places = Set.of(stored.map(noun => (noun.quote.line, noun.quote.column)))
-  sentence.filter(token => not places.has((token.quote.line, token.quote.column)))
+  places = Set.of(stored.map(noun => noun.quote.position()))
+  sentence.filter(token => not places.has(token.quote.position()))
 }

@@ -56,10 +56,7 @@ fn foods_named_in(steps: [StepWords]) -> Set<Text> {
 fn Cook.later_tokens(self) -> [Token] { @tokens_after(@site.quote) }
 
 fn Cook.tokens_after(self, quote: Quote) -> [Token] {
-  here = (quote.line, quote.column)
-  @survey.tokens[
-    @survey.tokens.partition_point(token => (token.quote.line, token.quote.column) <= here)..
-  ]
+  @survey.tokens[@survey.tokens.partition_point(token => not quote.precedes(token.quote))..]
 }
 
 // Whether the wording after this verb has the name or the mark of any of these.
