@@ -482,25 +482,7 @@ pub fn Kitchen.leftovers(self) -> List<Leftover> {
       and @items[leftover.item].stock.units_at(leftover.place) > 0
   }
 
-  // Any share that was never added is reported, however small.
-  claim every item in 0..@items.size {
-    if @items[item].stock.units_at(:unused) > 0 { result.has(Leftover { item, place: :unused }) }
-  }
-
-  // So is any food or seasoning in a bowl that isn't served, spent or stored.
-  claim every item in 0..@items.size {
-    every id in 0..@bowls.size {
-      if @items[item].stock.units_at(:bowl(id)) > 0
-          and @items[item].ingredient.kind is :food | :seasoning
-          and not @bowls[id].is_served
-          and not @bowls[id].is_spent
-          and @bowls[id].storage != :stored {
-        result.has(Leftover { item, place: :bowl(id) })
-      }
-    }
-  }
-
-  // Exactly the shares that are left over are listed.
+  // Exactly the shares that are left over are listed, however small.
   claim every leftover in result { @is_leftover(leftover.item, leftover.place) }
   claim every item in 0..@items.size {
     every place: Place {
