@@ -118,26 +118,24 @@ fn Cook.pours_off(self, clause: Clause) -> Bool {
   }
 }
 
-// Records which baths a clause is about to pour off.
-fn Cook.record_poured_baths(edit self, clause: Clause) {
-  if not @pours_off(clause) { return }
-  for at in @baths_meant(clause) {
+// Records that a clause is about to pour off these baths.
+fn Cook.record_poured(edit self, baths: [Int], clause: Clause) {
+  for at in baths {
     if @baths[at].poured_off is not none { continue }
     @baths[at].poured_off = @site
     @baths[at].is_stored = clause.action == :store
   }
 }
 
-// お湯を切る mustn't pick up the listed water, as if to chop it.
+// An お湯を切る that pours off a bath mustn't pick up the listed water, as if to chop it.
 fn Cook.with_draining(self, take clause: Clause) -> Clause {
   is_draining = clause.action == :prepare
-    and @pours_off(clause)
     and @entries_by_noun(clause.objects[0]).any(item => @kitchen.is_unused(item))
-    and not @baths_meant(clause).is_empty()
   if is_draining { Clause { ..clause, action: :drain, objects: [] } } else { clause }
 }
 
-fn Cook.baths_meant(self, clause: Clause) -> List<Int> {
+fn Cook.baths_poured_by(self, clause: Clause) -> List<Int> {
+  if not @pours_off(clause) { return [] }
   things = clause.objects.filter_map(noun => {
     if noun.thing is :byproduct(_) or @is_staple(noun) { noun.owner } else { some(noun.thing) }
   })

@@ -198,8 +198,9 @@ fn Cook.follow_as_meant(edit self, written: Clause, sentence: [Clause], describe
 
   // A bath is found by where its food is before the clause moves it, and by the water that
   // `with_draining` leaves out.
-  @record_poured_baths(clause)
-  clause = @with_draining(clause)
+  baths = @baths_poured_by(clause)
+  @record_poured(baths, clause)
+  if not baths.is_empty() { clause = @with_draining(clause) }
 
   // The foods of まで come last, so that the rewrites above only see the nouns that were written.
   if @as_resting(clause, sentence) is some(resting) {
