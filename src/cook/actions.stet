@@ -95,8 +95,10 @@ fn Cook.turns_back(self, action: Action) -> Bool {
 
 // Returns the ingredients that a step prepared, and that are still waiting.
 fn Cook.prepared_in(self, step: Int) -> List<Int> {
-  range_of(@kitchen.items.size)
-    .filter(item => @kitchen.items[item].preparation?.step == step and @kitchen.is_unused(item))
+  indexes_where(
+    @kitchen.items.size,
+    item => @kitchen.items[item].preparation?.step == step and @kitchen.is_unused(item),
+  )
 }
 
 // 混ぜておく puts a mixture to one side, but 油を熱しておく leaves the pan ready for the next step.

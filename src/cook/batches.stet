@@ -21,7 +21,7 @@ type Batches {
 fn Batch.was(self, verb: Str) -> Bool { @treatments.any(treatment => treatment.verb == verb) }
 
 fn Cook.batches_where(self, is_wanted: fn(Batch) -> Bool) -> List<Int> {
-  range_of(@batches.all.size).filter(at => is_wanted(@batches.all[at]))
+  indexes_where(@batches.all.size, at => is_wanted(@batches.all[at]))
 }
 
 // A step may have taken some of a batch by the food's bare name.

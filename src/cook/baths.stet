@@ -37,7 +37,7 @@ fn Cook.is_implied(self, name: Str, implied: Implied) -> Bool {
 
 // Water for boiling isn't the water of a group that a step adds.
 fn Cook.implied_entries(self, implied: Implied) -> List<Int> {
-  range_of(@listed.size).filter(item => {
+  indexes_where(@listed.size, item => {
     @is_implied(@listed[item].name, implied)
       and not @listed[item].groups.any(label => @survey.used_groups.has(label))
   })
@@ -152,8 +152,8 @@ fn Cook.baths_poured_by(self, clause: Clause) -> List<Int> {
       refer_to_items(Mention { ..Mention.it(clause.quote), is_earlier: true }, named)
     }
   )
-  around = range_of(@baths.size)
-    .filter(at => @baths[at].places.any(place => places.has(@place_now(place))))
+  around =
+    indexes_where(@baths.size, at => @baths[at].places.any(place => places.has(@place_now(place))))
   if not around.is_empty() or not named.is_empty() { return around }
 
   // 湯を捨てる may come after the food has left its water, but not once another pan is in hand.

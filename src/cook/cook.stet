@@ -312,3 +312,12 @@ fn Cook.assume_dish(edit self) {
 }
 
 fn range_of(size: Size) -> List<Int> { List.filled_by(size, index => index) }
+
+fn indexes_where(size: Size, is_wanted: fn(Int) -> Bool) -> List<Int> {
+  var found = List<Int>()
+  for index in 0..size {
+    if is_wanted(index) { found.push(index) }
+  }
+
+  found
+}

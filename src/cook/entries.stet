@@ -10,7 +10,7 @@ fn Cook.entries_by_name(self, thing: Thing) -> List<Int> {
   match thing {
     :food(name) | :family(name) => lookup.candidates(@dictionary, @listed, name, name).items
     :group(label) => lookup.members(@listed, label)
-    :seasonings => range_of(@listed.size).filter(item => not @kitchen.is_solid(item))
+    :seasonings => indexes_where(@listed.size, item => not @kitchen.is_solid(item))
     :everything => range_of(@listed.size)
     else => []
   }
@@ -74,8 +74,10 @@ fn Cook.items_moving_with(self, thing: Thing) -> List<Int> {
 // Returns this item, and any others that the same entry of the list has been separated into.
 fn Cook.parts_of_entry(self, item: Int) -> List<Int> {
   own = @kitchen.items[item].ingredient.quote.position()
-  range_of(@kitchen.items.size)
-    .filter(other => @kitchen.items[other].ingredient.quote.position() == own)
+  indexes_where(
+    @kitchen.items.size,
+    other => @kitchen.items[other].ingredient.quote.position() == own,
+  )
 }
 
 // Whether the noun may mean an unused entry that isn't in this group.

@@ -3,8 +3,10 @@ part of cook
 
 // Remembers what this step leaves behind, so that a later one can say ①を加える.
 fn Cook.end_step(edit self) {
-  touched = range_of(@kitchen.bowls.size)
-    .filter(id => @kitchen.bowls[id].turn > @step.start_turn and @kitchen.is_in_use(id))
+  touched = indexes_where(
+    @kitchen.bowls.size,
+    id => @kitchen.bowls[id].turn > @step.start_turn and @kitchen.is_in_use(id),
+  )
   @earlier.results[@site.step] =
     @prepared_in(@site.step).map(item => Stuff.item(item)) + touched.map(id => Stuff.bowl(id))
   @record_handled()
@@ -78,7 +80,7 @@ fn Cook.resolve_mixture(edit self, noun: Mention, name: Text, action: Action?) -
   if @bowl_named(name) is some(id) { return @refer_to_mixture(noun, id) }
 
   // A recipe often mixes something in one step, and first calls it 生地 in a later one.
-  unnamed = range_of(@kitchen.bowls.size).filter(id => {
+  unnamed = indexes_where(@kitchen.bowls.size, id => {
     bowl = @kitchen.bowls[id]
     bowl.name is none and not bowl.is_served and not bowl.is_spent and not @kitchen.is_empty(id)
   })

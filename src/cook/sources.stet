@@ -208,7 +208,7 @@ fn Cook.transfer(edit self, sources: [Source], target: Place, intent: Intent) {
   }
 
   var repeated = List<Source>(), moved = List<Quote>()
-  named = range_of(sources.size).filter(at => not is_whatever_is_left(sources[at]))
+  named = indexes_where(sources.size, at => not is_whatever_is_left(sources[at]))
   for at, source in sources {
     invariant @kitchen.items.size == old @kitchen.items.size
     invariant every item in 0..@kitchen.items.size {

@@ -87,9 +87,10 @@ fn Cook.resolve_to_store(edit self, noun: Mention) -> List<Referent> {
 
 // If no step has said what the タレ is, 残りのタレ is of a mixture or a group that's partly used.
 fn Cook.rest_of_unnamed(self, noun: Mention) -> List<Referent> {
-  unnamed = range_of(@kitchen.bowls.size)
-    .filter(id => @kitchen.bowls[id].name is none and @can_store_from(id))
-    .sorted_by(id => @kitchen.bowls[id].turn)
+  unnamed = indexes_where(
+    @kitchen.bowls.size,
+    id => @kitchen.bowls[id].name is none and @can_store_from(id),
+  ).sorted_by(id => @kitchen.bowls[id].turn)
   if unnamed.last_where(id => @is_remainder(id, @kitchen.contents(id))) is some(id) {
     return refer_to_bowls(noun, [id])
   }
