@@ -1,14 +1,12 @@
 # Recipe Step Checker
 
-Follows the ingredients of a Japanese recipe through its bowls and pans, and leaves located notes on
-anything that's never added, used twice, or set aside and forgotten.
+This is a command for the editors of a Japanese recipe site. It reads a recipe that a home cook has submitted, and
+follows each ingredient through the bowls and pans of its steps. It then points out anything that's never added, used
+twice, or set aside and forgotten. Where it can't follow the wording, it asks a question.
 
-Build it with `stet build`, which writes tmp/main, and run it like this:
-
-    tmp/main --dictionary FILE [--answers FILE] [--trace | --ask] [RECIPE...]
-
-With no RECIPE it reads standard input. `--trace` also prints where each step moves each ingredient.
-It exits with 1 if there's a problem, with 2 if a file can't be read, and otherwise with 0.
+## Checking a recipe
+Run `stet build`, which writes the program to tmp/main. Then give it a dictionary and a recipe. Each example on this page
+runs as it's shown, from the project's top folder.
 
 ```sh
 tmp/main -d dictionary.txt <<'END'
@@ -31,15 +29,63 @@ END
 -:10:8: problem: no ingredient is marked ☆ (the list has ★) [undefined-group]
 ```
 
-The other notes are `never-added`, `not-in-dish` for a mixture, `not-listed` for a food that only the
-steps have, and `unclear`. A note is a **question** and not a problem if it's about wording that
-can't be followed, if such wording might explain it, or if it rests on a guess. Adding the quoted
-word to the dictionary usually settles it, and so does answering it. Columns count characters.
+Each note starts with the file, the line and the column that it's about. Here the file is `-`, for standard input, and
+columns count characters. To check files, name them. The seven recipes in examples/ are sound, so this prints nothing:
+
+```sh
+tmp/main -d dictionary.txt examples/*.txt
+```
+
+A note is a **problem** if the checker is sure of it. It's a **question** if it's about wording that can't be followed, if
+such wording might explain it, or if it rests on a guess. It ends with one of these codes.
+
+| Code | What it means |
+|-|-|
+| `never-added` | No step adds this ingredient. |
+| `partly-added` | The steps add only some of it. |
+| `used-twice` | A step takes more of it than is left. |
+| `set-aside` | It's set aside and never comes back. |
+| `not-in-dish` | This mixture never reaches the dish. |
+| `undefined-group` | A step names a mark or a group that the list doesn't have. |
+| `not-listed` | A step names a food that the list doesn't have. |
+| `unclear` | The checker can't follow this wording. |
+
+The program exits with 1 if there's a problem, with 2 if a file can't be read, and otherwise with 0. If a note surprises
+you, add `--trace`, which also prints where each step moves each ingredient. These are all of the options:
+
+    tmp/main --dictionary FILE [--answers FILE] [--trace | --ask] [RECIPE...]
+
+## What a submission looks like
+A submission is UTF-8 text, with the ingredients under a 材料 heading and the steps under 作り方.
+
+- **The list** usually has one ingredient and its amount on each line. A line may also have several foods
+  (`塩 こしょう 少々`, `豚肉 200g、ねぎ 1本`), or start with its amount (`大さじ1 砂糖`).
+- **A group** is marked on each of its lines (`★砂糖`, `A 砂糖`, `砂糖(A)`, `砂糖 10g ★`). It may instead have a heading
+  (`【タレ】`, `【調味料A】`, `タレの材料`, `■甘酢`), which lasts until a blank line or the next heading. A step that uses
+  a group uses each of its members.
+- **The steps** are numbered (`1.`, `①`, `【1】`), or else each line is a step. `①を加える` adds what step 1 made.
+- **A portion** is a fraction (`半量`, `1/3`, `3分の2`), an amount (`大さじ1` of a listed `大さじ3`) or `残り`, which is
+  whatever remains at that step.
+- **What's drained or thrown away** isn't forgotten. Nor is a leftover that's stored, as in `残りのタレは冷蔵庫で保存する`.
+  But something that's stored whole still has to be used later, unless it's what the recipe makes.
+
+NOTES.md says how each particular wording is read.
 
 ## Answering the questions
-Here b.txt gets only questions, since its 豚肉 isn't listed by that name and 鍋肌 is unknown:
+Adding the quoted word to the dictionary usually settles a question. If the word doesn't belong there, you can answer the
+question instead. These two recipes get only questions, since the dictionary lacks 鍋肌, and the second doesn't list its
+豚肉 by that name.
 
-```text
+```sh
+cat > tmp/a.txt <<'END'
+材料
+なす 2本
+しょうゆ 大さじ1
+作り方
+1. フライパンでなすを焼く。
+2. 鍋肌からしょうゆを加え、器に盛る。
+END
+cat > tmp/b.txt <<'END'
 材料
 豚ロース薄切り肉 200g
 玉ねぎ 1個
@@ -47,132 +93,48 @@ Here b.txt gets only questions, since its 豚肉 isn't listed by that name and �
 作り方
 1. フライパンで豚肉を焼く。
 2. 鍋肌からしょうゆを加え、器に盛る。
+END
 ```
 
-**Ask.** `--ask` prints a sheet in place of the notes. Say that a.txt has 鍋肌 too.
+**First, ask.** With `--ask`, the program prints a sheet of the wordings to explain, in place of the notes.
 
 ```sh
-tmp/main -d dictionary.txt --ask a.txt b.txt > answers.txt
+tmp/main -d dictionary.txt --ask tmp/a.txt tmp/b.txt
 ```
 ```text
-鍋肌 = ? # 2 submissions, first a.txt:7
-[b.txt]
-豚肉 = ? 豚ロース薄切り肉 # b.txt:6
+鍋肌 = ? # 2 submissions, first tmp/a.txt:6
+[tmp/b.txt]
+豚肉 = ? 豚ロース薄切り肉 # tmp/b.txt:6
 ```
 
-**Answer.** Edit the sheet. Deleting a `?` accepts its suggestion, and you may change or add wordings.
+**Then answer.** Save the sheet and edit it. Deleting a `?` accepts the suggestion after it, and a `-` says that a wording
+moves no food. You may change or add wordings too. This writes the edited sheet:
 
-```text
+```sh
+cat > tmp/answers.txt <<'END'
 鍋肌から = -
-[b.txt]
-豚肉 = 豚ロース薄切り肉 # b.txt:6
+[tmp/b.txt]
+豚肉 = 豚ロース薄切り肉 # tmp/b.txt:6
+END
 ```
 
-**Check again.** With `--ask` as well, this would print a sheet of what's still asked about.
+**Then check again.** The checker can now follow both recipes, and is sure that one forgets its onion.
 
 ```sh
-tmp/main -d dictionary.txt --answers answers.txt b.txt
+tmp/main -d dictionary.txt --answers tmp/answers.txt tmp/a.txt tmp/b.txt
 ```
 ```text
-b.txt:3:1: problem: 玉ねぎ is never added [never-added]
+tmp/b.txt:3:1: problem: 玉ねぎ is never added [never-added]
 ```
 
-- **The file** is UTF-8, with lines of `WORDING = ANSWER`, and `#` starts a comment. Lines under `[b.txt]` are
-  for the submission that notes call b.txt (`[-]` for standard input), and those above every heading are
-  for all. A line with no `=` or an empty side, or a second, different answer in one section, is reported
-  with its line. Nothing is checked then, and the exit code is 2.
-- **ANSWER** is any wording that a step could have, such as `②` or `★の半量`. A lone `-` makes WORDING a
-  filler, like 弱火, and a line whose answer starts with `?` is ignored.
-- **Only sentences that get an `unclear` or `not-listed` question** without answers are reworded. Notes and
-  traces still point into the submission as written, and what's in an answer points to its WORDING.
-- **WORDING** matches letter for letter in any width, from left to right. The longest wins, and then the
-  submission's own answer. It isn't matched inside a longer word of the dictionary or the list (カレー in
-  カレールー), or inside an answer.
-- **The sheet** has each wording of "what does … mean?" and of `not-listed`, unless it has `#` or `=`. A
-  question leaves out spaces and brackets, but the sheet spells a wording as it's written, from its first
-  character to its last (`ソテー(強め)する`). One that runs over a line break is one wording for each line. The sheet
-  suggests a listed name if that's the only one with the wording's characters in order, counting katakana
-  as hiragana. Wordings that several submissions have with no suggestion come first, commonest first.
-  `--ask` exits with 0 whatever the notes would be, or with 2 if a submission can't be read.
-- **An unknown word that's wholly inside an answer** (the 粗じお of `あらじお = 粗じお`) is on the next sheet as it is.
-  Answering that line does nothing, so mend the first answer instead.
+An answers file is UTF-8, with lines of `WORDING = ANSWER`, and `#` starts a comment. An answer is any wording that a step
+could have, such as `②` or `★の半量`, and a line whose answer starts with `?` is ignored. The lines under a heading are for
+the submission of that name (`[-]` for standard input), and those above every heading are for all. If the file has a
+mistake, the program reports its line, checks nothing and exits with 2.
 
-## Submissions
-A submission is UTF-8 text, with the ingredients under a 材料 heading and the steps under 作り方.
-examples/ has seven sound ones.
-
-- **A line** may have several foods (`塩 こしょう 少々`, `豚肉 200g、ねぎ 1本`), or start with its amount
-  (`大さじ1 砂糖`). A name that the dictionary lacks is an ingredient too, if it's between 、 and its
-  own amount, or after an amount that starts the line. It might be a remark, so never adding it is only
-  a question.
-- **Groups** are marked on each line (`★砂糖`, `A 砂糖`, `砂糖(A)`, `砂糖 10g ★`), or by a heading (`【タレ】`,
-  `【調味料A】`, `タレの材料`) that lasts until a blank line or the next heading. `A～C` means A, B and C.
-- **A marked heading** (`■甘酢`) is a line with a mark, no amount and a name that the dictionary
-  doesn't have as a food, with an ingredient straight below it, unless a line with an amount has the
-  same mark. Steps may call the group by its name or its mark.
-- **A heading's name** may say what a food is for, so `薬味に小ねぎをのせる` adds just the 小ねぎ. It may
-  also be part of a verb, so `下味をつける` adds what's unused of `【下味】`.
-- **Steps** are numbered (`1.`, `①`, `【1】`), or else each line is one. The numbers may start again
-  after 下準備. `①を加える` adds what step 1 made, and `①～③` what steps 1 to 3 did. A tip such as
-  `ポイント：強火で` is skipped, and so is all that's under a ポイント that stands alone.
-- **`①の野菜`** means just the vegetables that step 1 handled, if it handled any, and so does `①の` before a name
-  that's listed twice. `野菜を戻す` means just those that are set aside, if any are.
-- **Brackets after a name** may say which is meant, and then add nothing more. `砂糖(A)` is `Aの砂糖`, `玉ねぎ(①)` is
-  `①の玉ねぎ`, and `★の調味料(しょうゆ、みりん)` and `野菜(玉ねぎ、にんじん)` add each food once.
-- **Portions** are fractions (`半量`, `1/3`, `3分の2`), amounts (`大さじ1` of a listed `大さじ3`) or `残り`.
-  After `半分をつぶし、残りは輪切りにする`, `つぶしたバナナ` takes just the half that was mashed.
-- **Trimming** only cuts a food, if a verb that discards takes just a place on it (`上下を`, `にんじんの先を`) or a length
-  (`1cm`). The place has to be one of the dictionary's fillers. `にんじんの半量を切り落とす` discards that half.
-- **Implied foods** count too. `玉ねぎが透き通るまで炒める` puts the onion in a pan that has no food yet, and
-  `塩ゆでする` with `湯を切る` accounts for the listed water and salt.
-- **A plate** is served by the bare `かける` of `醤油を煮詰め、かける`, even after `皿に取る`.
-- **Leftovers** may be stored, by `残りのタレは冷蔵庫で保存する`, `玉ねぎの1/4は冷凍できます` or
-  `余ったら保存容器に入れて保存する`. They get no note, and `--trace` shows them going to `stored`. If nothing
-  is left over, such a sentence is only a tip. A sauce that no step has used any of is still forgotten.
-- **What's stored whole** (`タレは冷蔵庫で保存する`, `豚肉は冷凍できます`) is forgotten too, unless a later step adds
-  some of it. But a recipe that serves nothing may end by storing what it has made, even a sliced banana.
-
-## Limits
-The wording can't settle these. A forgotten food gets no note:
-- **In a marinade.** After `なすとピーマンと醤油を入れて漬ける`, `なすを焼く` takes the ピーマン along.
-- **Lying together.** After `バットになすとピーマンを並べる`, `なすを焼く` with no vessel cooks both. So does
-  `なすがしんなりするまで炒める` after `なすとピーマンを切る`, unless a later step names the ピーマン.
-- **Taken for a heading,** as ★ナンプラー is above ★酒 if neither has an amount. Adding the food to the
-  dictionary settles it.
-- **Thrown away.** `油は捨てる` discards a listed oil that no step uses or names again. Pouring off implied
-  water discards what's unused of the listed 水, and of the 塩 of 塩ゆで, even if it was for something else.
-- **Taken for a leftover.** A stored sauce counts as one if some of each of its ingredients is used elsewhere.
-- **Stored at the end.** If nothing is served, all that's been cut or mixed and is stored after the last cooking
-  counts as the dish, even if it should have been put together.
-- **Stored where it is.** A mixture that's stored whole goes on with a food that a later step puts in with no vessel
-  named. After `保存しておく` or `保存できます`, so does one that's in the pan where the next food is cooked.
-- **In brackets.** `豚肉(A)` adds the pork and all of A, if the pork isn't one of them. `★(しょうゆ)` adds all of ★, unless
-  another member is used before or named later.
-- **On a plate.** What's parked by `皿に移す` counts as served if nothing else is served later, or anything
-  more goes onto the plate or comes off it. A later `皿に盛る` or a bare `盛る` means that same plate.
-- **Taken for a remark.** A later name on a line needs its own amount after it. If the dictionary lacks
-  it, it needs a 、 before it too.
-
-A sound recipe gets a problem:
-- `ミリンいれたら` adds nothing, since two unknown words read just like 煮えたら. Nor does
-  `玉ねぎがしんなりしたら`, or まで before a verb that doesn't cook.
-- An unknown verb straight before a condition gets its question in `玉ねぎもソテーして火が通ったら`, but is passed over after
-  は or a known verb (`玉ねぎを切ってソテーして火が通ったら`). So is one with no て before an unknown subject
-  (`いため粘りが出たら`). A 、 before the condition settles it.
-- With any verb but 戻す, `炒めた野菜` means the unused vegetables, if there are any. `野菜を戻す` brings back all that
-  are set aside, even one that's waiting for something else.
-- `昆布10cmは捨てる` only cuts the kombu, even if that's all there is, and `大根とにんじんの先を捨てる` only trims both. They
-  still have to be added.
-- After `皿に取る`, only かける, のせる and 添える find the plate by themselves, and only with no noun.
-
-Packing has to be in the same step as the storing. Otherwise `残りはラップに包む` is read as an addition to the
-dish, and `余ったタレは保存容器に入れる` as a second use if none is left.
-
-There's only a question, whether the recipe is sound or not, if no step adds:
-- a food that まで describes, when the pan has a food or some of those described have been added
-- implied water or salt that isn't poured off, or a second entry of it. `水気を切る` only dries the food
-- a name that the dictionary lacks, once a step has added a family such as 野菜, even if it's no vegetable
-- such a name after 、 or a line's first amount, even if it's a remark, as in `キャベツ 1/4個、正味 300g`
+Answers only reword the sentences that get an `unclear` or `not-listed` question without them. Notes and traces still point
+into the submission as it was written. With both `--answers` and `--ask`, the sheet has what's still asked about. `--ask`
+exits with 0 whatever the notes would be, or with 2 if a submission can't be read.
 
 ## The dictionary
 dictionary.txt is one to start from. It has `[section]` headings, and `#` starts a comment. Words on
@@ -189,19 +151,110 @@ name.
 | `mixtures` | names such as タレ and 生地 |
 | `liquids`, `scraps` | byproducts such as ゆで汁 and 皮, which are tracked if a step keeps them |
 | `pans`, `bowls`, `dishes` | vessels. What's put on a dish is served, unless it's only resting there, as in 皿に取る |
-| `actions` | `add: 加える 足す`. Give a verb's dictionary form, or a noun that takes する. The actions are `prepare`, `divide`, `put`, `add`, `top`, `mix`, `beat`, `cook`, `make`, `set_aside`, `drain`, `discard`, `store` and `serve`. Under `store`, 保存する also gives 保存できる and 保存できます. Under `beat`, 溶かす (or とかす, 融かす) also means melting, so a food can be cooked in the butter. Under `put`, `add` or `top`, 浸す, 漬ける and 絡める also mean that the food goes on by its own name. トッピングする needs no entry. A verb with ゆで or 茹で in it, or that ends in 水にさらす or 水に取る, also implies water |
+| `actions` | `add: 加える 足す`. Give a verb's dictionary form, or a noun that takes する. The actions are `prepare`, `divide`, `put`, `add`, `top`, `mix`, `beat`, `cook`, `make`, `set_aside`, `drain`, `discard`, `store` and `serve`. |
 | `portions` | `1/2: 半量`, or `rest`, `a_little` or `to_taste` in place of the fraction |
 | `units`, `other_units` | `ml cc` or `大さじ: 15 ml`, and units that don't measure food, such as 分 |
 | `fillers` | words that move nothing, such as 弱火 |
 
+A few verbs mean more than their action says:
+- Under `store`, 保存する also gives 保存できる and 保存できます.
+- Under `beat`, 溶かす (or とかす, 融かす) also means melting, so a food can be cooked in the butter.
+- Under `put`, `add` or `top`, 浸す, 漬ける and 絡める also mean that the food goes on by its own name.
+- A verb with ゆで or 茹 in it, or that ends in 水にさらす or 水に取る, also implies water.
+- トッピングする needs no entry.
+
+## Limits
+The checker can misread a recipe. So a recipe with no notes may still have a mistake, and a problem is worth a look before
+you send it to the author. `--trace` shows how the steps were read. These are the wrong answers that we know of.
+
+### A mistake may get no note
+**The list is misread.**
+- Nothing is read below a remark in the list that starts with ポイント, such as `※ポイント 国産がおすすめ`.
+- A food that the dictionary lacks may be taken for a heading, as ★ナンプラー is above ★酒 if neither has an amount.
+- A later food on a line is missed if it has no amount after it, or if the dictionary lacks it and it has no 、 before it.
+- Aliases stand for each other. `溶き卵` also takes a listed ゆで卵, and naming 豚ひき肉 twice uses up a listed 鶏ひき肉.
+
+**A forgotten food goes along with another.**
+- `豚肉をオーブンで焼く` may put the pork in the pan of a sauce that's never used. So may グリル, トースター and レンジ.
+- After `なすとピーマンと醤油を入れて漬ける` or `バットになすとピーマンを並べる`, `なすを焼く` cooks both. So does
+  `なすがしんなりするまで炒める` after `なすとピーマンを切る`, unless a later step names the ピーマン.
+- `豚肉(A)` adds all of A too, if the pork isn't an A. `★(しょうゆ)` usually adds all of ★.
+- What's left on a plate by `皿に移す` counts as served if nothing else is served later, or if anything more goes onto the
+  plate or comes off it. A later `皿に盛る` or a bare `盛る` means that same plate.
+
+**A forgotten food is taken to be thrown away.**
+- Draining throws away a food that's measured in cups or spoons, if the dictionary lacks it (`マカロニ 1カップ`).
+  Adding it afterwards is then called a second use.
+- `油は捨てる` discards a listed oil that no step uses or names again.
+- Pouring off the water of ゆでる discards what's unused of the listed 水, and of the 塩 of 塩ゆで, even if it was for
+  something else.
+
+**A forgotten food is taken to be stored.**
+- A closing `余ったら冷凍できます` stores the forgotten half of an ingredient, even if the author meant the dish.
+- `余ったタレは保存できます` stores a sauce that's never used, if some of each of its ingredients is used elsewhere. It also
+  stores a forgotten member of 【タレ】, if the others were mixed without being called タレ.
+- If nothing is served, all that's been cut or mixed and is stored after the last cooking counts as the dish, even if it
+  should have been put together.
+- A mixture that's stored whole goes on with a food that a later step puts in with no vessel named. After `保存しておく` or
+  `保存できます`, so does one that's in the pan where the next food is cooked.
+
+**An undefined group is missed** if it's only in a condition, as in `☆が煮立ったら`.
+
+### A sound recipe may get a problem
+Many of these misreadings can also hide a mistake.
+
+**The list is misread.**
+- A blank line ends a group, so a double-spaced list loses members from under its headings.
+- `酒とみりん` and `酒/みりん` are read as one ingredient. `酒・みりん` is read as two.
+- Only a part of an amount such as `10g+10g`, `10g×2`, `大さじ1杯半`, `1カップと1/2`, `2枚(1枚250g)` or
+  `大さじ1(下味用)、大さじ1(仕上げ用)` is counted.
+
+**The steps have no numbers.**
+- A decimal at the start of a line (`1.5カップの牛乳を`) is taken for a step's number.
+- A tip such as `【ポイント】強火で手早く` or `※ポイント 強火で炒める` hides all of the steps below it.
+
+**A step is taken for a second use.**
+- A step that only looks back (`玉ねぎを加えたら`) or ahead (`★は最後に加える`) adds its food too.
+- `にんじんを除く材料` throws the carrot away, and `一度フライパンから取り除く` throws away what's in the pan.
+- A food that's taken out by `キッチンペーパーに取る` stays in the pan, so it can't be put back.
+- A leftover has to be packed in the step that stores it. Otherwise `残りはラップに包む` adds it to the dish, and
+  `余ったタレは保存容器に入れる` is a second use, or a question about one, if none is left.
+
+**A food is taken to be forgotten.**
+- Cooking in batches (`生地の1/4を焼く。全部で4枚焼く。`) only cooks the first batch.
+- After `フライパンにバターを熱する`, a next step of `なすとピーマンを混ぜながら炒める` says that the butter never reaches the dish.
+- `★の野菜` takes the unmarked vegetables, if there are any.
+- With any verb but 戻す, `炒めた野菜` takes the unused vegetables, if there are any. `野菜を戻す` brings back all that are
+  set aside, even one that's waiting for something else.
+- `ミリンいれたら` adds nothing, since two unknown words read just like 煮えたら. Nor does `玉ねぎがしんなりしたら`, or まで
+  before a verb that doesn't cook.
+- An unknown verb before a condition is passed over if it follows は or a known verb (`玉ねぎを切ってソテーして火が通ったら`),
+  or if it has no て and the condition's subject is unknown too (`いため粘りが出たら`). A 、 before the condition settles it.
+- `昆布10cmは捨てる` only cuts the kombu, even if that's all there is, and `大根とにんじんの先を捨てる` only trims both.
+- After `皿に取る`, only かける, のせる and 添える find the plate by themselves, and only with no noun.
+
+### A question may be needless, or hard to read
+- Some everyday ways to store get a question: `余った分は`, `冷蔵で保存できます`, `常温で保存する`, `冷凍もできます` and
+  `残りのタレは冷凍保存。`
+- A question may quote only part of a word, such as the ころ of ころがして. Widen that line of the sheet before you answer it.
+- If no step adds one of these, it gets only a question, whether the recipe is sound or not:
+  - a food that まで describes, when the pan has a food or some of those described have been added
+  - water or salt that's implied and isn't poured off, or a second entry of it
+  - a name that the dictionary lacks, once a step has added a family such as 野菜, even if it's no vegetable
+  - such a name after a 、 or a line's first amount, even if it's a remark, as in `キャベツ 1/4個、正味 300g`
+
+### An odd submission may be slow
+A step that repeats some clauses 80 times, such as `全て少々を切った豚肉大さじ1と切り、`, takes seconds. It holds up the other
+submissions in the run.
+
 ## What's proved, and what's only tested
 The checker first reads the Japanese, and then keeps track of the food. The proofs cover only the second
 job, and start from what the checker takes the list and each step to mean. So a step that's misread can
-still hide a forgotten food, or get a sound recipe a problem. REVIEWS.md has examples.
+still hide a forgotten food, or get a sound recipe a problem. Limits, above, has examples.
 
 Below, a *bowl* is anything that holds a mixture, even a pan or a plate. A *solid* is an entry under the
-dictionary's `foods`. A name that the dictionary lacks is taken for a solid too, unless it's measured in ml,
-spoons or cups, which makes it a seasoning. These rules are proved for every input.
+dictionary's `foods` or `steeped`. A name that the dictionary lacks is taken for a solid too, unless it's measured in
+ml, spoons or cups, which makes it a seasoning. These rules are proved for every input.
 
 **Shares and portions**
 - An ingredient's shares always add up to exactly the listed amount. Moving some changes only where it
@@ -235,7 +288,7 @@ spoons or cups, which makes it a seasoning. These rules are proved for every inp
 - A step only serves a bowl if it says to serve, names a dish, or has a bare verb such as かける. It serves
   the bowl that it has just put things in.
 - If nothing is served by the end, at most one bowl is taken to be the dish. It's never a stored leftover.
-  Those aside, it has a solid in it if any bowl has.
+  Those aside, it has a solid that isn't just steeped, if any bowl has.
 - What's served stays served, except on a plate where it was only parked (`皿に移す`) and that isn't the last
   one served. That plate is then marked as uncertain.
 
@@ -258,24 +311,25 @@ spoons or cups, which makes it a seasoning. These rules are proved for every inp
   of its words.
 - Every note is printed, and a readable submission fails the check exactly if it has a problem.
 
-**Checked on every call,** and not proved: that reducing a fraction divides exactly, that a move has two
-different places and puts nothing back among the unused, and that a mixture that's lifted out of its vessel
-has a food in it.
+**Three rules are checked on every call,** and not proved. Reducing a fraction divides exactly. A move has two
+different places and puts nothing back among the unused. A mixture that's lifted out of its vessel
+has a solid in it.
 
-**Only tested**
-- The list: which lines are headings, which ingredients and marks it has, and which are solids.
-- The steps: which words are unclear or passed over, what each step moves and where to, what it drains,
-  discards, stores or serves, what it only implies, and what's only a tip. The proofs excuse all that ends up stored,
-  so it's only tested that food that's stored whole and never added gets its note.
-- Amounts: what fraction 大さじ1 is, what a fraction is of once a food is in a bowl, how much of a mixture is
-  left, and which entry or portion a step means, as with ①の, 戻す, brackets and trimming.
-- Noticing each second use, undefined group and piece of unclear wording, and handing them all to the code
-  that makes the notes. Deciding what's uncertain, what's a guess, and what no step handles.
-- Reading an answers file, what's reworded and to what, and all of the sheet, including that an unedited one
-  has no answers.
-- Splitting the text into lines, finding the column of a character such as ① or ｺﾞ, the text of each
-  printed note with its line and column, the trace, and the exit code.
+**Everything else is only tested.**
+- Only tests check how the list is read: which lines are headings, which ingredients and marks it has, and which are solids.
+- Only tests check how the steps are read: which words are unclear or passed over, what each step moves and where to,
+  what it drains, discards, stores or serves, what it only implies, and what's only a tip.
+- The proofs excuse all that ends up stored, so it's only tested that food that's stored whole and never added gets its note.
+- Working out amounts is only tested: what fraction 大さじ1 is, what a fraction is of once a food is in a bowl, how much
+  of a mixture is left, and which entry or portion a step means, as with ①の, 戻す, brackets and trimming.
+- It's only tested that each second use, undefined group and piece of unclear wording is noticed, and reaches the code that
+  makes the notes. So is deciding what's uncertain, what's a guess, and what no step handles.
+- Reading an answers file, rewording the steps and writing the sheet are only tested. So is the rule that an unedited
+  sheet has no answers.
+- Splitting the text into lines and finding the column of a character such as ① or ｺﾞ are only tested. So are the text of
+  each printed note with its line and column, the trace, and the exit code.
 
 The tests have examples, plain models of headings, groups, portions, storing, waiting foods, columns
 and rewording, wordings that have to agree with each other, random steps, and sound recipes with each
-character of their wording garbled in turn.
+character of their wording garbled in turn. They're in src/, with a file for each subject. To check it all,
+run `stet prove --thorough` and then `stet test --thorough --scripts`.
