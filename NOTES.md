@@ -213,8 +213,8 @@ None.
 - The sheet has each wording of "what does … mean?" and of `not-listed`, unless it has # or =, with the line that the
   wording itself is on. Wordings that several submissions have with no suggestion come first, commonest first. A
   submission that's named twice counts once.
-- A question leaves out spaces and brackets, but the sheet spells a wording as it's written, from its first character to
-  its last (ソテー(強め)する). One that runs over a line break is one wording for each line. It has a space for a tab, and
+- A question leaves out spaces, brackets and conditions, but the sheet spells a wording as it's written, from its first
+  character to its last (ソテー(強め)する). One that runs over a line break is one wording for each line. It has a space for a tab, and
   U+FFFD for any other control character, which matches that character as a WORDING.
 - It suggests a listed ingredient, and never a heading, if that's the only one with the wording's characters in order,
   counting katakana as hiragana. This goes by the wording as a question quotes it.

@@ -83,3 +83,9 @@ test "an unknown verb before a condition gets a question" {
     :small,
   ) == []
 }
+
+test "a question leaves out a condition that's in the middle of its wording, but the sheet has it" {
+  steps = "豚肉を切る。豚肉を輪切りに余ったら謎を切り、"
+  expect printed("豚肉", steps) == ["4:10: question: what does 輪切り謎 mean? [unclear]"]
+  expect sheet_rows(steps) == ["[-]", "輪切りに余ったら謎 = ? # -:6"]
+}

@@ -109,7 +109,8 @@ test "any steps can be checked, and the notes agree with where the food is" (
 
     // A question leaves out brackets, and any condition that's in the middle of its wording.
     there = line.text_of(written[note.quote.column - 1..])
-    is_cut = note.kind == :unclear and (there.contains("(") or there.contains("が出たら"))
+    has_condition = there.contains("が出たら") or there.cut_text("。").0.contains("余ったら")
+    is_cut = note.kind == :unclear and (there.contains("(") or has_condition)
     expect there.starts_with(quoted) or (is_cut and starts_with_letters_of(there, quoted))
     expect (note.quote.line < first_step_line) == (note.kind is :never_added | :partly_added)
     if note.kind is :set_aside | :not_in_dish {
