@@ -219,6 +219,8 @@ Many of these misreadings can also hide a mistake.
 - A food that's taken out by `キッチンペーパーに取る` stays in the pan, so it can't be put back.
 - A leftover has to be packed in the step that stores it. Otherwise `残りはラップに包む` adds it to the dish, and
   `余ったタレは保存容器に入れる` is a second use, or a question about one, if none is left.
+- If a recipe serves nothing, and stores a food whole and takes it out again, a closing `余ったタレは保存できます` can make
+  that a second use.
 
 **A food is taken to be forgotten.**
 - Cooking in batches (`生地の1/4を焼く。全部で4枚焼く。`) only cooks the first batch.
